@@ -1,0 +1,16 @@
+# Notes
+
+## Open questions
+- **What happens at the top of a "plain wide counter"?** The spec doesn't say how wide one is. Here it's an unsigned 64-bit number. A change that would pass 2^64 - 1, or go below 0, fails, since a count that wrapped or stuck would no longer be exact.
+- **Can tables of different sizes be added?** The spec doesn't say. It's refused, since such tables are unlikely to count the same things.
+
+## Rules that must always hold
+1. Every counter reads exactly what a plain 64-bit counter would.
+2. Changing one counter never changes another.
+3. A group is spilled only while none of the divisions can hold it. It's back in its word as soon as one can.
+4. Adding, halving and totaling tables give what doing so a counter at a time would.
+5. A change that's refused leaves the whole table as it was.
+6. Counters that go up and down don't leak memory: the room that a group gives back is used again.
+
+## Other rules
+None so far.
