@@ -1,0 +1,93 @@
+// The ways that a word's 56 bits of room can be divided among its 14 counters, and the search for
+// one that holds a group's counts.
+
+pub const group_size = 14
+pub const even_width = 4
+pub const room = group_size * even_width
+
+// A counter's position in its group.
+pub type Slot = Int where 0 <= it < group_size
+
+// A group's counts, outside any word.
+pub type Counts = [u64; group_size]
+
+// How many bits each counter gets.
+pub type Widths = [u8; group_size]
+
+// A division's selector is its position here. The even one is first, so a word of 0 is all zeros.
+pub const all: List<Widths> = list_divisions()
+pub const even: u8 = 0
+
+fn list_divisions() -> List<Widths> {
+  var list: List<Widths> = [[u8(even_width); group_size]]
+
+  // One busy counter, which can take the whole word.
+  for slot in 0..group_size {
+    for narrow in reverse 0..even_width { list.push(lend_to([slot], narrow)) }
+  }
+
+  // Any two busy counters.
+  for second in 0..group_size {
+    for first in 0..second { list.push(lend_to([first, second], 3)) }
+  }
+
+  // A run of busy neighbors, such as the lines of a loop.
+  for length in 3..=7 {
+    for start in 0..=group_size - length {
+      run = List.filled_by(length, i => start + i)
+      for narrow in [3, 1] { list.push(lend_to(run, narrow)) }
+    }
+  }
+
+  list
+}
+
+// Leaves the other counters `narrow` bits each, and deals the rest out to the borrowers in turn.
+fn lend_to(borrowers: [Int], narrow: Int) -> Widths {
+  var widths = [u8(narrow); group_size]
+  for bit in 0..room - narrow * group_size { widths[borrowers[bit % borrowers.size]] += 1 }
+  widths
+}
+
+// A bit for each selector.
+type SelectorSet = [u64; 4]
+
+// wide_enough[bits][slot] is the divisions that give that slot at least that many bits.
+const wide_enough: [[SelectorSet; group_size]; 65] = index_by_width()
+
+fn index_by_width() -> [[SelectorSet; group_size]; 65] {
+  var sets = [[[u64(0); 4]; group_size]; 65]
+  for selector, widths in all {
+    for slot, width in widths {
+      for bits in 0..=Int(width) { sets[bits][slot][selector / 64] |= u64(1) << (selector % 64) }
+    }
+  }
+
+  sets
+}
+
+// Returns the selector of the first division that holds these counts. It tries them all at once, by
+// intersecting the sets that suit each counter.
+pub fn first_holding(counts: Counts) -> u8? {
+  tested claim if result is some(selector) {
+    holds(all[selector], counts)
+  } else {
+    not all.any(widths => holds(widths, counts))
+  }
+
+  var suitable = [u64.max_value(); 4]
+  for slot in 0..group_size {
+    set = wide_enough[counts[slot].bit_width()][slot]
+    for k in 0..4 { suitable[k] &= set[k] }
+  }
+
+  for k in 0..4 {
+    if suitable[k] != 0 { return u8(64 * k + suitable[k].trailing_zeros()) }
+  }
+
+  none
+}
+
+spec fn holds(widths: Widths, counts: Counts) -> Bool {
+  every slot in 0..group_size { counts[slot].bit_width() <= widths[slot] }
+}
