@@ -1,0 +1,44 @@
+expect pack([0; 14]) == 0
+expect pack([1, 2, 3, 4, 5, 6, 7, 8, 9, 10, 11, 12, 13, 15]) == 0x00fd_cba9_8765_4321
+expect pack([0x1_ffff, 0, 0, 0, 0, 0, 0, 0, 0, 0, 0, 0, 0, 7]) == 0x01e0_0000_0001_ffff
+expect pack([16; 14]) is none
+
+// Generated numbers tend to be small, so the multiplication spreads their bits over the word.
+fn word_of(selector: Int, seed: u64) -> u64 {
+  (u64(selector) << 56) | ((seed *% 0x9e37_79b9_7f4a_7c15) >> 8)
+}
+
+// Reads a word as a number in mixed radix, without any masks.
+fn digits(word: u64) -> Counts {
+  var counts = [u64(0); 14], rest = word
+  for slot, width in divisions.all[Int(word >> 56)] {
+    counts[slot] = rest % u64(2).pow(width)
+    rest /= u64(2).pow(width)
+  }
+
+  counts
+}
+
+type Selector = Int where 0 <= it < 248
+
+test "a word's counts survive being packed again" (selector: Selector, seed: u64) {
+  word = word_of(selector, seed)
+  expect unpack(word) == digits(word)
+  expect pack(digits(word)) is some(again) and digits(again) == digits(word)
+}
+
+test "every field fills to its brim and no further, without touching the others" {
+  for selector, widths in divisions.all {
+    for slot, width in widths {
+      word = word_of(selector, u64(selector * 14 + slot))
+      var counts = digits(word)
+      headroom = u64(2).pow(width) - 1 - counts[slot]
+      expect increment(word, slot) == add(word, slot, 1)
+      expect add(word, slot, headroom + 1) is none
+
+      full = add(word, slot, headroom) else panic("it should fit")
+      counts[slot] += headroom
+      expect digits(full) == counts and increment(full, slot) is none
+    }
+  }
+}
