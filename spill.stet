@@ -1,0 +1,106 @@
+// Wider storage for the groups that no division can hold. Such a group gets a row of equal lanes,
+// as narrow as its largest count allows, and its own word says where that row is.
+
+import ./divisions { Counts, Slot, group_size, room }
+
+// A row's lanes have 8, 16, 32 or 64 bits.
+type Tier = Int where 0 <= it < 4
+
+// The last four selectors stand for the tiers.
+const first_selector = 252
+
+pub type Row { tier: Tier, start: Size }
+
+// Returns the row that a group's word refers to, or none if the group is packed.
+pub fn row_of(word: u64) -> Row? {
+  selector = Int(word >> room)
+  if selector < first_selector { return none }
+  Row { tier: selector - first_selector, start: Int(word & ((1 << room) - 1)) }
+}
+
+pub fn Row.word(self) -> u64 { (u64(first_selector + @tier) << room) | u64(@start) }
+
+fn Row.lane_width(self) -> Int { 8 << @tier }
+fn Row.max_count(self) -> u64 { u64.max_value() >> (64 - @lane_width()) }
+fn Row.word_count(self) -> Int { (group_size * @lane_width()).ceil_div(64) }
+
+// Returns the index of the word that a lane is in, and the bit where it starts.
+fn Row.locate(self, slot: Slot) -> (Int, Int) {
+  bit = slot * @lane_width()
+  (@start + bit / 64, bit % 64)
+}
+
+fn narrowest_tier(counts: Counts) -> Tier {
+  var all_bits = u64(0)
+  for count in counts { all_bits |= count }
+  Int(all_bits > 0xff) + Int(all_bits > 0xffff) + Int(all_bits > 0xffff_ffff)
+}
+
+const end_of_list = u64.max_value()
+
+pub type Pool {
+  words: List<u64>,
+
+  // Each tier has a list of vacant rows, in which a row's first word is the start of the next.
+  first_vacant: [u64; 4],
+  pub readonly rows_in_use: Size,
+}
+
+pub fn Pool.new() -> Pool {
+  Pool { words: [], first_vacant: [end_of_list; 4], rows_in_use: 0 }
+}
+
+// Includes the vacant rows.
+pub fn Pool.word_count(self) -> Int { @words.size }
+
+pub fn Pool.insert(edit self, counts: Counts) -> Row {
+  tested claim @unpack(result) == counts
+
+  row = @allocate(narrowest_tier(counts))
+  @words[row.start..row.start + row.word_count()].fill(0)
+  for slot in 0..group_size {
+    (at, shift) = row.locate(slot)
+    @words[at] |= counts[slot] << shift
+  }
+
+  row
+}
+
+fn Pool.allocate(edit self, tier: Tier) -> Row {
+  @rows_in_use += 1
+  if @first_vacant[tier] != end_of_list {
+    vacant = Row { tier, start: Int(@first_vacant[tier]) }
+    @first_vacant[tier] = @words[vacant.start]
+    return vacant
+  }
+
+  row = Row { tier, start: @words.size }
+  @words.grow_by(row.word_count(), 0)
+  row
+}
+
+// The row mustn't be used after this.
+pub fn Pool.release(edit self, row: Row) {
+  @words[row.start] = @first_vacant[row.tier]
+  @first_vacant[row.tier] = u64(row.start)
+  @rows_in_use -= 1
+}
+
+pub fn Pool.get(self, row: Row, slot: Slot) -> u64 {
+  (at, shift) = row.locate(slot)
+  (@words[at] >> shift) & row.max_count()
+}
+
+pub fn Pool.unpack(self, row: Row) -> Counts {
+  var counts = [u64(0); group_size]
+  for slot in 0..group_size { counts[slot] = @get(row, slot) }
+  counts
+}
+
+// Adds to a counter where it is. Returns false, and changes nothing, if its lane is too narrow.
+pub fn Pool.add(edit self, row: Row, slot: Slot, amount: u64) -> Bool {
+  if amount > row.max_count() - @get(row, slot) { return false }
+  (at, shift) = row.locate(slot)
+  @words[at] += amount << shift
+  true
+}

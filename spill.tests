@@ -1,0 +1,30 @@
+test "no division's word is mistaken for a row" {
+  for selector in 0..divisions.all.size { expect row_of(u64(selector) << 56) is none }
+}
+
+test "a row is as narrow as its largest count allows, and a lane never carries into the next" {
+  (largest, words) = each((u64(0xff), 2), (0xffff, 4), (0xffff_ffff, 7), (u64.max_value(), 14))
+  slot = each(0..14)
+  var pool = Pool.new(), counts = [u64(200); 14]
+  counts[slot] = largest - 1
+  row = pool.insert(counts)
+  expect pool.word_count() == words and row_of(row.word()) == row
+
+  expect not pool.add(row, slot, 2)
+  expect pool.add(row, slot, 1)
+  counts[slot] = largest
+  expect pool.unpack(row) == counts
+}
+
+test "released rows are used again, and the others keep their counts" (groups: List<Counts>) {
+  var pool = Pool.new(), rows = List<Row>()
+  for counts in groups { rows.push(pool.insert(counts)) }
+  words = pool.word_count()
+
+  for i in 0..rows.size by 2 { pool.release(rows[i]) }
+  expect pool.rows_in_use == rows.size / 2
+  for i in 0..rows.size by 2 { rows[i] = pool.insert(groups[i]) }
+
+  expect pool.word_count() == words
+  expect rows.map(row => pool.unpack(row)) == groups
+}
