@@ -1,0 +1,129 @@
+// Runs a table beside a plain list of 64-bit counters, and compares them after every step.
+
+import counters { Overflow, Table, Underflow }
+import random
+
+// A step's u16 picks a counter.
+type Step = increment(u16) | add(u16, u64) | subtract(u16, u64) | set(u16, u64)
+
+type Pair { table: Table, plain: List<u64> }
+
+fn Pair.of(counts: [u64]) -> Pair { Pair { table: Table.of(counts), plain: counts } }
+
+fn Pair.apply(edit self, step: Step) {
+  match step {
+    :increment(pick) => {
+      index = Int(pick) % @plain.size
+      if @plain[index] == u64.max_value() {
+        expect @table.increment(index) fails Overflow { .. }
+      } else {
+        @table.increment(index)
+        @plain[index] += 1
+      }
+    }
+    :add(pick, amount) => {
+      index = Int(pick) % @plain.size
+      if amount > u64.max_value() - @plain[index] {
+        expect @table.add(index, amount) fails Overflow { .. }
+      } else {
+        @table.add(index, amount)
+        @plain[index] += amount
+      }
+    }
+    :subtract(pick, amount) => {
+      index = Int(pick) % @plain.size
+      if amount > @plain[index] {
+        expect @table.subtract(index, amount) fails Underflow { .. }
+      } else {
+        @table.subtract(index, amount)
+        @plain[index] -= amount
+      }
+    }
+    :set(pick, count) => {
+      index = Int(pick) % @plain.size
+      @table.set(index, count)
+      @plain[index] = count
+    }
+  }
+
+  @compare()
+}
+
+fn Pair.compare(self) {
+  expect @table.to_list() == @plain
+  expect List.filled_by(@table.size, index => @table.get(index)) == @plain
+
+  var spilled = 0
+  for start in 0..@plain.size by 14 {
+    must_spill = not fits_a_division(@plain[start..].first_items(14))
+    expect @table.is_spilled(start) == must_spill
+    spilled += Int(must_spill)
+  }
+
+  expect @table.spilled_groups() == spilled
+}
+
+// The divisions are written out here, so that the model shares nothing with the package. Each entry
+// is the widths of a run of counters, which can start anywhere, and the width of all the others.
+const runs: List<(List<Int>, Int)> = [
+  ([4], 4),
+  ([17], 3),
+  ([30], 2),
+  ([43], 1),
+  ([56], 0),
+  ([8, 8, 7], 3),
+  ([7, 7, 6, 6], 3),
+  ([6, 6, 6, 6, 5], 3),
+  ([6, 6, 5, 5, 5, 5], 3),
+  ([5, 5, 5, 5, 5, 5, 5], 3),
+  ([15, 15, 15], 1),
+  ([12, 12, 11, 11], 1),
+  ([10, 10, 9, 9, 9], 1),
+  ([8, 8, 8, 8, 8, 8], 1),
+  ([7, 7, 7, 7, 7, 7, 7], 1),
+]
+
+fn fits_a_division(group: [u64]) -> Bool {
+  // Any two counters can have 10 bits, if the others make do with 3.
+  if group.count(count => count > 7) <= 2 and group.all(count => count < 1024) { return true }
+
+  for (widths, others) in runs {
+    for start in 0..=14 - widths.size {
+      if every slot, count in group { count < u64(1) << (widths.get(slot - start) else others) } {
+        return true
+      }
+    }
+  }
+
+  false
+}
+
+test "a table agrees with plain counters" (extra: u8, steps: List<Step>) {
+  var pair = Pair.of(List.filled(1 + Int(extra) % 45, u64(0)))
+  for step in steps { pair.apply(step) }
+}
+
+// What a random count looks like. One in `rarity` has up to `large_bits` bits.
+data Mix { small_bits: Int, large_bits: Int, rarity: Int }
+
+fn Mix.draw(self, edit rng: random.Rng) -> u64 {
+  bits = if rng.below(@rarity) == 0 { 1 + rng.below(@large_bits) } else { @small_bits }
+  if bits == 0 { 0 } else { rng.next() >> (64 - bits) }
+}
+
+fn Mix.step(self, edit rng: random.Rng) -> Step {
+  pick = u16.wrap(rng.next())
+  match rng.below(8) {
+    0 => :increment(pick)
+    1 => :add(pick, @draw(edit rng))
+    2 => :subtract(pick, @draw(edit rng))
+    else => :set(pick, @draw(edit rng))
+  }
+}
+
+test "it agrees through long runs in which groups keep spilling and returning" {
+  mix = Mix { small_bits: each(0..4), large_bits: each(6, 18, 64), rarity: 6 }
+  var rng = random.new(mix.small_bits * 100 + mix.large_bits)
+  var pair = Pair.of(List.filled_by(31, _ => mix.draw(edit rng)))
+  for _ in 0..1500 { pair.apply(mix.step(edit rng)) }
+}
