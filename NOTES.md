@@ -13,4 +13,4 @@
 6. Counters that go up and down don't leak memory: the room that a group gives back is used again.
 
 ## Other rules
-None so far.
+- Halving rounds down.

@@ -111,6 +111,34 @@ pub fn Table.set(edit self, index: Int, count: u64) {
   @store(group, counts)
 }
 
+// Halves every counter, rounding down. This also frees the wider storage that's no longer needed.
+pub fn Table.halve(edit self) {
+  old_pool = replace(edit @pool, spill.Pool.new())
+  for edit word in @words {
+    if spill.row_of(word) is some(row) {
+      var counts = old_pool.unpack(row)
+      for edit count in counts { count /= 2 }
+      word = place(counts, edit @pool)
+    } else {
+      word = packed.halve(word)
+    }
+  }
+}
+
+// Returns the sum of all the counters, which may need more than 64 bits.
+pub fn Table.total(self) -> i128 {
+  var total = i128(0)
+  for word in @words {
+    if spill.row_of(word) is some(row) {
+      for count in @pool.unpack(row) { total += count }
+    } else {
+      total += packed.total(word)
+    }
+  }
+
+  total
+}
+
 // Whether this counter's group is in wider storage.
 pub fn Table.is_spilled(self, index: Int) -> Bool {
   require 0 <= index < @size
@@ -133,8 +161,12 @@ fn Table.load(self, group: Int) -> Counts {
   if spill.row_of(word) is some(row) { @pool.unpack(row) } else { packed.unpack(word) }
 }
 
-// This is the one place that decides whether a group is packed or spilled.
 fn Table.store(edit self, group: Int, counts: Counts) {
   if spill.row_of(@words[group]) is some(row) { @pool.release(row) }
-  @words[group] = packed.pack(counts) else @pool.insert(counts).word()
+  @words[group] = place(counts, edit @pool)
+}
+
+// Returns a word for these counts. Nothing else decides whether a group is packed or spilled.
+fn place(counts: Counts, edit pool: spill.Pool) -> u64 {
+  packed.pack(counts) else pool.insert(counts).word()
 }

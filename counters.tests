@@ -56,3 +56,22 @@ test "groups that spill in turn use the same room" {
 
   expect table.bytes_used() == 800 + 14 * 8
 }
+
+test "halving brings a group back from the widest row, and frees its room" {
+  var table = Table.of([top; 14])
+  for bits in reverse 0..64 {
+    table.halve()
+    row_bytes = match bits {
+      0..=4 => 0
+      5..=8 => 16
+      9..=16 => 32
+      17..=32 => 56
+      else => 112
+    }
+
+    expect table.to_list() == [(u64(1) << bits) - 1; 14] and table.bytes_used() == 8 + row_bytes
+  }
+}
+
+expect Table.new(0).total() == 0
+expect Table.of([top; 30]).total() == 30 * i128(top)

@@ -1,7 +1,7 @@
 // A group that's packed into one word. The top byte is the selector of a division, and the 56 bits
 // below it are that division's fields, with slot 0 lowest.
 
-import ./divisions { Counts, Slot, group_size, room }
+import ./divisions { Counts, Slot, even_width, group_size, room }
 
 // Where a division's fields are. A row has 16 masks so that finding one takes only a shift. A
 // selector that isn't a division's has empty fields.
@@ -20,13 +20,33 @@ fn list_field_masks() -> [[u64; 16]; 256] {
   masks
 }
 
+// For each division, the highest bit of every field.
+const top_bits: [u64; 256] = mask_of_each_field(field => field & ~(field >> 1))
+
+// For each division, the bits that its fields have beyond their first four.
+const borrowed_bits: [u64; 256] = mask_of_each_field(field => field & (field << even_width))
+
+fn mask_of_each_field(part: fn(u64) -> u64) -> [u64; 256] {
+  var masks = [u64(0); 256]
+  for selector, fields in field_masks {
+    for field in fields { masks[selector] |= part(field) }
+  }
+
+  masks
+}
+
+const room_mask: u64 = (1 << room) - 1
+
 pub fn selector_of(word: u64) -> u8 { u8(word >> room) }
 
 // Returns none if no division holds these counts.
 pub fn pack(counts: Counts) -> u64? {
   tested claim if result is some(word) { unpack(word) == counts }
 
-  selector = try divisions.first_holding(counts)
+  pack_under(try divisions.first_holding(counts), counts)
+}
+
+fn pack_under(selector: u8, counts: Counts) -> u64 {
   var word = u64(selector) << room
   for slot in 0..group_size {
     word |= counts[slot] * lowest_bit(field_masks[selector][slot])
@@ -60,6 +80,30 @@ pub fn increment(word: u64, slot: Slot) -> u64? {
 
   field = field_masks[selector_of(word)][slot]
   if (word & field) != field { word + lowest_bit(field) } else { none }
+}
+
+// Halves every count, rounding down. The group goes back to the even division if it can, since
+// that's the likeliest to match another table's.
+pub fn halve(word: u64) -> u64 {
+  tested claim every slot in 0..group_size { get(result, slot) == get(word, slot) / 2 }
+
+  selector = selector_of(word)
+  halved = (word & ~room_mask) | halve_fields(word, top_bits[selector])
+  if selector == divisions.even or (halved & borrowed_bits[selector]) != 0 { return halved }
+  pack_under(divisions.even, unpack(halved))
+}
+
+// The shift drops each field's lowest bit into the top of the field below, where it's masked off.
+fn halve_fields(word: u64, tops: u64) -> u64 { (word >> 1) & ~tops & room_mask }
+
+pub fn total(word: u64) -> u64 {
+  tested claim result == unpack(word).sum()
+
+  if selector_of(word) != divisions.even { return unpack(word).sum() }
+
+  // The multiplication adds up all the bytes in the top one. Their sum is at most 14 * 15.
+  pairs = (word & 0x0f0f_0f0f_0f0f_0f0f) + ((word >> 4) & 0x0f0f_0f0f_0f0f_0f0f)
+  (pairs *% 0x0101_0101_0101_0101) >> 56
 }
 
 // An empty field is taken to start where the room ends.

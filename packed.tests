@@ -42,3 +42,18 @@ test "every field fills to its brim and no further, without touching the others"
     }
   }
 }
+
+test "every division is halved and totaled without one field reaching another" {
+  for selector in 0..248 {
+    for word in [word_of(selector, u64(selector + 1)), (u64(selector) << 56) | room_mask] {
+      expect digits(halve(word)) == digits(word).map(count => count / 2)
+      expect total(word) == digits(word).sum()
+    }
+  }
+}
+
+test "a group that's halved goes back to the even division once it fits" {
+  word = pack([0, 63, 7, 0, 0, 0, 0, 0, 0, 0, 0, 0, 0, 4]) else panic("it should fit")
+  expect selector_of(halve(word)) != divisions.even
+  expect halve(halve(word)) == 0x0010_0000_0000_01f0
+}

@@ -4,7 +4,7 @@ import counters { Overflow, Table, Underflow }
 import random
 
 // A step's u16 picks a counter.
-type Step = increment(u16) | add(u16, u64) | subtract(u16, u64) | set(u16, u64)
+type Step = increment(u16) | add(u16, u64) | subtract(u16, u64) | set(u16, u64) | halve
 
 type Pair { table: Table, plain: List<u64> }
 
@@ -44,6 +44,10 @@ fn Pair.apply(edit self, step: Step) {
       @table.set(index, count)
       @plain[index] = count
     }
+    :halve => {
+      @table.halve()
+      for edit count in @plain { count /= 2 }
+    }
   }
 
   @compare()
@@ -52,6 +56,7 @@ fn Pair.apply(edit self, step: Step) {
 fn Pair.compare(self) {
   expect @table.to_list() == @plain
   expect List.filled_by(@table.size, index => @table.get(index)) == @plain
+  expect @table.total() == @plain.sum(count => i128(count))
 
   var spilled = 0
   for start in 0..@plain.size by 14 {
@@ -117,6 +122,7 @@ fn Mix.step(self, edit rng: random.Rng) -> Step {
     0 => :increment(pick)
     1 => :add(pick, @draw(edit rng))
     2 => :subtract(pick, @draw(edit rng))
+    3 => :halve
     else => :set(pick, @draw(edit rng))
   }
 }
