@@ -25,12 +25,21 @@ pub data Overflow { index: Int }
 // The counter at this index would have gone below 0. The table is as it was.
 pub data Underflow { index: Int }
 
+// The two tables that were to be added have different sizes.
+pub data SizeMismatch { size: Int, other_size: Int }
+
 Overflow is Shown {
   fn text(self) -> Text { "counter {@index} would pass 2^64 - 1" }
 }
 
 Underflow is Shown {
   fn text(self) -> Text { "counter {@index} would go below 0" }
+}
+
+SizeMismatch is Shown {
+  fn text(self) -> Text {
+    "can't add a table of size {@other_size} to one of size {@size}"
+  }
 }
 
 // Returns a table of `size` counters, which are all 0.
@@ -111,6 +120,41 @@ pub fn Table.set(edit self, index: Int, count: u64) {
   @store(group, counts)
 }
 
+// Adds each of the other table's counters to the one at the same index here. If any would overflow,
+// it fails with the first of them, and adds nothing.
+pub fn Table.add_table(edit self, other: Table) fails SizeMismatch | Overflow {
+  if other.size != @size { fail SizeMismatch { size: @size, other_size: other.size } }
+  if @first_overflow(other) is some(index) { fail Overflow { index } }
+
+  for group, addend in other.words {
+    if packed.add_matching(@words[group], addend) is some(word) {
+      @words[group] = word
+    } else if addend != 0 {
+      var sums = @load(group)
+      for slot, count in other.load(group) { sums[slot] += count }
+      @store(group, sums)
+    }
+  }
+}
+
+// A sum can only overflow if one of its counts is at least 2^63, and so is in the widest kind of
+// row.
+fn Table.first_overflow(self, other: Table) -> Int? {
+  if not @pool.has_widest_row() and not other.pool.has_widest_row() { return none }
+
+  for group, addend in other.words {
+    if not is_widest_row(@words[group]) and not is_widest_row(addend) { continue }
+    counts = @load(group)
+    for slot, count in other.load(group) {
+      if counts[slot].checked_add(count) is none { return group * group_size + slot }
+    }
+  }
+
+  none
+}
+
+fn is_widest_row(word: u64) -> Bool { spill.row_of(word) is some(row) and row.is_widest() }
+
 // Halves every counter, rounding down. This also frees the wider storage that's no longer needed.
 pub fn Table.halve(edit self) {
   old_pool = replace(edit @pool, spill.Pool.new())
@@ -147,7 +191,7 @@ pub fn Table.is_spilled(self, index: Int) -> Bool {
 }
 
 // Returns how many groups of 14 counters are in wider storage.
-pub fn Table.spilled_groups(self) -> Int { @pool.rows_in_use }
+pub fn Table.spilled_groups(self) -> Int { @pool.rows_in_use() }
 
 // Returns the bytes of the groups' words and the wider storage, including any that a group has left
 // and that no other has taken yet. It leaves out what's allocated ahead for growth.

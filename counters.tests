@@ -75,3 +75,29 @@ test "halving brings a group back from the widest row, and frees its room" {
 
 expect Table.new(0).total() == 0
 expect Table.of([top; 30]).total() == 30 * i128(top)
+
+test "a table can be added to itself" {
+  var table = Table.of([1, 0, 3])
+  for _ in 0..62 { table.add_table(table) }
+  expect table.to_list() == [1 << 62, 0, 3 << 62]
+  expect table.add_table(table) fails Overflow { index: 2 }
+}
+
+test "if one sum would overflow, nothing is added, whichever table has the large count" {
+  ones = List.filled(45, u64(1))
+  var large = copy ones
+  (large[3], large[30], large[44]) = (top - 1, top, top)
+
+  (mine, theirs) = each((ones, large), (large, ones))
+  var table = Table.of(mine)
+  expect table.add_table(Table.of(theirs)) fails Overflow { index: 30 }
+  expect table.to_list() == mine
+}
+
+test "tables of different sizes aren't added, even if they have as many words" {
+  var table = Table.new(2)
+  expect table.add_table(Table.of([1, 1, 1])) fails SizeMismatch { size: 2, other_size: 3 }
+  expect table.total() == 0
+}
+
+expect "{SizeMismatch { size: 2, other_size: 3 }}" == "can't add a table of size 3 to one of size 2"

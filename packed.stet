@@ -82,6 +82,22 @@ pub fn increment(word: u64, slot: Slot) -> u64? {
   if (word & field) != field { word + lowest_bit(field) } else { none }
 }
 
+// Adds two groups with one addition. Returns none if their divisions differ, if a field would carry
+// into the next, or if the words aren't packed.
+pub fn add_matching(a: u64, b: u64) -> u64? {
+  tested claim if result is some(word) {
+    every slot in 0..group_size { get(word, slot) == get(a, slot) + get(b, slot) }
+  }
+
+  tops = top_bits[selector_of(a)]
+  sum = a +% (b & room_mask)
+  matches = selector_of(a) == selector_of(b) and tops != 0
+  if matches and (carries(a, b, sum) & tops) == 0 { sum } else { none }
+}
+
+// Returns the bits that carry into the next one when a and b are added.
+fn carries(a: u64, b: u64, sum: u64) -> u64 { (a & b) | ((a | b) & ~sum) }
+
 // Halves every count, rounding down. The group goes back to the even division if it can, since
 // that's the likeliest to match another table's.
 pub fn halve(word: u64) -> u64 {

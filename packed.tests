@@ -57,3 +57,20 @@ test "a group that's halved goes back to the even division once it fits" {
   expect selector_of(halve(word)) != divisions.even
   expect halve(halve(word)) == 0x0010_0000_0000_01f0
 }
+
+test "matching words are added exactly when no field carries" {
+  for selector, widths in divisions.all {
+    word = word_of(selector, u64(selector + 1))
+    full = word | room_mask
+    expect add_matching(word, word ^ room_mask) == full
+
+    for slot, width in widths {
+      if width == 0 { continue }
+      one = increment(word_of(selector, 0), slot) else panic("it should fit")
+      expect add_matching(full, one) is none and add_matching(one, full) is none
+    }
+  }
+}
+
+expect add_matching(word_of(1, 0), word_of(2, 0)) is none
+expect add_matching(word_of(255, 0), word_of(255, 0)) is none

@@ -5,6 +5,7 @@ import ./divisions { Counts, Slot, group_size, room }
 
 // A row's lanes have 8, 16, 32 or 64 bits.
 type Tier = Int where 0 <= it < 4
+const widest_tier = 3
 
 // The last four selectors stand for the tiers.
 const first_selector = 252
@@ -19,6 +20,8 @@ pub fn row_of(word: u64) -> Row? {
 }
 
 pub fn Row.word(self) -> u64 { (u64(first_selector + @tier) << room) | u64(@start) }
+
+pub fn Row.is_widest(self) -> Bool { @tier == widest_tier }
 
 fn Row.lane_width(self) -> Int { 8 << @tier }
 fn Row.max_count(self) -> u64 { u64.max_value() >> (64 - @lane_width()) }
@@ -43,12 +46,15 @@ pub type Pool {
 
   // Each tier has a list of vacant rows, in which a row's first word is the start of the next.
   first_vacant: [u64; 4],
-  pub readonly rows_in_use: Size,
+  rows_by_tier: [Size; 4],
 }
 
 pub fn Pool.new() -> Pool {
-  Pool { words: [], first_vacant: [end_of_list; 4], rows_in_use: 0 }
+  Pool { words: [], first_vacant: [end_of_list; 4], rows_by_tier: [0; 4] }
 }
+
+pub fn Pool.rows_in_use(self) -> Int { @rows_by_tier.sum() }
+pub fn Pool.has_widest_row(self) -> Bool { @rows_by_tier[widest_tier] > 0 }
 
 // Includes the vacant rows.
 pub fn Pool.word_count(self) -> Int { @words.size }
@@ -67,7 +73,7 @@ pub fn Pool.insert(edit self, counts: Counts) -> Row {
 }
 
 fn Pool.allocate(edit self, tier: Tier) -> Row {
-  @rows_in_use += 1
+  @rows_by_tier[tier] += 1
   if @first_vacant[tier] != end_of_list {
     vacant = Row { tier, start: Int(@first_vacant[tier]) }
     @first_vacant[tier] = @words[vacant.start]
@@ -83,7 +89,7 @@ fn Pool.allocate(edit self, tier: Tier) -> Row {
 pub fn Pool.release(edit self, row: Row) {
   @words[row.start] = @first_vacant[row.tier]
   @first_vacant[row.tier] = u64(row.start)
-  @rows_in_use -= 1
+  @rows_by_tier[row.tier] -= 1
 }
 
 pub fn Pool.get(self, row: Row, slot: Slot) -> u64 {

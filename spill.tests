@@ -22,7 +22,7 @@ test "released rows are used again, and the others keep their counts" (groups: L
   words = pool.word_count()
 
   for i in 0..rows.size by 2 { pool.release(rows[i]) }
-  expect pool.rows_in_use == rows.size / 2
+  expect pool.rows_in_use() == rows.size / 2
   for i in 0..rows.size by 2 { rows[i] = pool.insert(groups[i]) }
 
   expect pool.word_count() == words

@@ -53,6 +53,18 @@ fn Pair.apply(edit self, step: Step) {
   @compare()
 }
 
+fn Pair.add_table(edit self, other: Pair) {
+  sums = List.filled_by(@plain.size, index => i128(@plain[index]) + other.plain[index])
+  if sums.find_where(sum => sum > u64.max_value()) is some(first) {
+    expect @table.add_table(other.table) fails Overflow { index } and index == first
+  } else {
+    @table.add_table(other.table)
+    @plain = sums.map(sum => u64(sum))
+  }
+
+  @compare()
+}
+
 fn Pair.compare(self) {
   expect @table.to_list() == @plain
   expect List.filled_by(@table.size, index => @table.get(index)) == @plain
@@ -132,4 +144,14 @@ test "it agrees through long runs in which groups keep spilling and returning" {
   var rng = random.new(mix.small_bits * 100 + mix.large_bits)
   var pair = Pair.of(List.filled_by(31, _ => mix.draw(edit rng)))
   for _ in 0..1500 { pair.apply(mix.step(edit rng)) }
+}
+
+test "it agrees when tables are added, whether their groups are even, lent or spilled" {
+  mix = Mix { small_bits: each(0..5), large_bits: each(6, 9, 18, 34, 64), rarity: each(2, 12, 200) }
+  var rng = random.new(mix.small_bits * 100 + mix.large_bits + mix.rarity)
+  var pair = Pair.of(List.filled(1000, u64(0)))
+  for round in 0..6 {
+    pair.add_table(Pair.of(List.filled_by(1000, _ => mix.draw(edit rng))))
+    pair.apply(if round % 2 == 1 { :halve } else { mix.step(edit rng) })
+  }
 }
