@@ -6,6 +6,7 @@
 
 pub module
 
+import hint
 import ./divisions { Counts, Slot, group_size }
 import ./packed
 import ./spill
@@ -69,7 +70,7 @@ pub fn Table.to_list(self) -> List<u64> {
   counts
 }
 
-pub fn Table.get(self, index: Int) -> u64 {
+pub inline fn Table.get(self, index: Int) -> u64 {
   require 0 <= index < @size
 
   (group, slot) = locate(index)
@@ -78,16 +79,18 @@ pub fn Table.get(self, index: Int) -> u64 {
 }
 
 // Adds 1 to a counter.
-pub fn Table.increment(edit self, index: Int) fails Overflow {
+pub inline fn Table.increment(edit self, index: Int) fails Overflow {
   require 0 <= index < @size
 
-  // A spilled group's word has no fields, so it needs no test of its own here.
+  // A spilled group's word has no fields, so the common case can be tried first.
   (group, slot) = locate(index)
   if packed.increment(@words[group], slot) is some(word) {
     @words[group] = word
-  } else {
-    @add(index, 1)
+    return
   }
+
+  if spill.row_of(@words[group]) is some(row) and @pool.increment(row, slot) { return }
+  @add_by_repacking(index, 1)
 }
 
 pub fn Table.add(edit self, index: Int, amount: u64) fails Overflow {
@@ -102,6 +105,11 @@ pub fn Table.add(edit self, index: Int, amount: u64) fails Overflow {
     return
   }
 
+  @add_by_repacking(index, amount)
+}
+
+fn Table.add_by_repacking(edit self, index: Int, amount: u64) fails Overflow {
+  hint.no_inline()  // It's long and rare, and would crowd the caller's loop.
   @set(index, @get(index).checked_add(amount) else fail Overflow { index })
 }
 

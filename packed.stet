@@ -2,6 +2,7 @@
 // below it are that division's fields, with slot 0 lowest.
 
 import ./divisions { Counts, Slot, even_width, group_size, room }
+import ./fields
 
 // Where a division's fields are. A row has 16 masks so that finding one takes only a shift. A
 // selector that isn't a division's has empty fields.
@@ -12,7 +13,7 @@ fn list_field_masks() -> [[u64; 16]; 256] {
   for selector, widths in divisions.all {
     var start = 0
     for slot, width in widths {
-      masks[selector][slot] = ((u64(1) << width) - 1) << start
+      masks[selector][slot] = fields.mask(start, width)
       start += width
     }
   }
@@ -28,8 +29,8 @@ const borrowed_bits: [u64; 256] = mask_of_each_field(field => field & (field << 
 
 fn mask_of_each_field(part: fn(u64) -> u64) -> [u64; 256] {
   var masks = [u64(0); 256]
-  for selector, fields in field_masks {
-    for field in fields { masks[selector] |= part(field) }
+  for selector, division in field_masks {
+    for field in division { masks[selector] |= part(field) }
   }
 
   masks
@@ -49,7 +50,7 @@ pub fn pack(counts: Counts) -> u64? {
 fn pack_under(selector: u8, counts: Counts) -> u64 {
   var word = u64(selector) << room
   for slot in 0..group_size {
-    word |= counts[slot] * lowest_bit(field_masks[selector][slot])
+    word |= counts[slot] * fields.lowest_bit(field_masks[selector][slot])
   }
 
   word
@@ -61,26 +62,16 @@ pub fn unpack(word: u64) -> Counts {
   counts
 }
 
-pub fn get(word: u64, slot: Slot) -> u64 {
-  field = field_masks[selector_of(word)][slot]
-  (word & field) >> start_of(field)
-}
+pub fn get(word: u64, slot: Slot) -> u64 { fields.get(word, field_of(word, slot)) }
 
 // Adds to a counter where it is. Returns none if its field is too narrow for the sum.
 pub fn add(word: u64, slot: Slot, amount: u64) -> u64? {
-  field = field_masks[selector_of(word)][slot]
-  start = start_of(field)
-  headroom = (~word & field) >> start
-  if amount <= headroom { word + (amount << start) } else { none }
+  fields.add(word, field_of(word, slot), amount)
 }
 
-// The same as adding 1, without the shifts.
-pub fn increment(word: u64, slot: Slot) -> u64? {
-  tested claim result == add(word, slot, 1)
+pub fn increment(word: u64, slot: Slot) -> u64? { fields.increment(word, field_of(word, slot)) }
 
-  field = field_masks[selector_of(word)][slot]
-  if (word & field) != field { word + lowest_bit(field) } else { none }
-}
+fn field_of(word: u64, slot: Slot) -> u64 { field_masks[selector_of(word)][slot] }
 
 // Adds two groups with one addition. Returns none if their divisions differ, if a field would carry
 // into the next, or if the words aren't packed.
@@ -121,8 +112,3 @@ pub fn total(word: u64) -> u64 {
   pairs = (word & 0x0f0f_0f0f_0f0f_0f0f) + ((word >> 4) & 0x0f0f_0f0f_0f0f_0f0f)
   (pairs *% 0x0101_0101_0101_0101) >> 56
 }
-
-// An empty field is taken to start where the room ends.
-fn start_of(field: u64) -> Int { (field | (1 << room)).trailing_zeros() }
-
-fn lowest_bit(field: u64) -> u64 { field & (0 -% field) }

@@ -2,6 +2,7 @@
 // as narrow as its largest count allows, and its own word says where that row is.
 
 import ./divisions { Counts, Slot, group_size, room }
+import ./fields
 
 // A row's lanes have 8, 16, 32 or 64 bits.
 type Tier = Int where 0 <= it < 4
@@ -23,14 +24,23 @@ pub fn Row.word(self) -> u64 { (u64(first_selector + @tier) << room) | u64(@star
 
 pub fn Row.is_widest(self) -> Bool { @tier == widest_tier }
 
-fn Row.lane_width(self) -> Int { 8 << @tier }
-fn Row.max_count(self) -> u64 { u64.max_value() >> (64 - @lane_width()) }
-fn Row.word_count(self) -> Int { (group_size * @lane_width()).ceil_div(64) }
+fn lane_width(tier: Tier) -> Int { 8 << tier }
+fn Row.word_count(self) -> Int { (group_size * lane_width(@tier)).ceil_div(64) }
 
-// Returns the index of the word that a lane is in, and the bit where it starts.
-fn Row.locate(self, slot: Slot) -> (Int, Int) {
-  bit = slot * @lane_width()
-  (@start + bit / 64, bit % 64)
+// The index in the pool of the word that a lane is in, and its mask there.
+fn Row.index_of(self, slot: Slot) -> Int { @start + (slot << @tier) / 8 }
+fn Row.lane(self, slot: Slot) -> u64 { lane_masks[@tier][slot] }
+
+const lane_masks: [[u64; group_size]; 4] = list_lane_masks()
+
+fn list_lane_masks() -> [[u64; group_size]; 4] {
+  var masks = [[u64(0); group_size]; 4]
+  for tier in 0..4 {
+    width = lane_width(tier)
+    for slot in 0..group_size { masks[tier][slot] = fields.mask(slot * width % 64, width) }
+  }
+
+  masks
 }
 
 fn narrowest_tier(counts: Counts) -> Tier {
@@ -63,10 +73,12 @@ pub fn Pool.insert(edit self, counts: Counts) -> Row {
   tested claim @unpack(result) == counts
 
   row = @allocate(narrowest_tier(counts))
-  @words[row.start..row.start + row.word_count()].fill(0)
-  for slot in 0..group_size {
-    (at, shift) = row.locate(slot)
-    @words[at] |= counts[slot] << shift
+  edit words = @words[row.start..]
+  match row.tier {
+    0 => write_lanes(edit words, 8, counts)
+    1 => write_lanes(edit words, 16, counts)
+    2 => write_lanes(edit words, 32, counts)
+    3 => write_lanes(edit words, 64, counts)
   }
 
   row
@@ -93,20 +105,47 @@ pub fn Pool.release(edit self, row: Row) {
 }
 
 pub fn Pool.get(self, row: Row, slot: Slot) -> u64 {
-  (at, shift) = row.locate(slot)
-  (@words[at] >> shift) & row.max_count()
+  fields.get(@words[row.index_of(slot)], row.lane(slot))
 }
 
 pub fn Pool.unpack(self, row: Row) -> Counts {
-  var counts = [u64(0); group_size]
-  for slot in 0..group_size { counts[slot] = @get(row, slot) }
-  counts
+  words = @words[row.start..]
+  match row.tier {
+    0 => read_lanes(words, 8)
+    1 => read_lanes(words, 16)
+    2 => read_lanes(words, 32)
+    3 => read_lanes(words, 64)
+  }
 }
 
 // Adds to a counter where it is. Returns false, and changes nothing, if its lane is too narrow.
 pub fn Pool.add(edit self, row: Row, slot: Slot, amount: u64) -> Bool {
-  if amount > row.max_count() - @get(row, slot) { return false }
-  (at, shift) = row.locate(slot)
-  @words[at] += amount << shift
+  edit word = @words[row.index_of(slot)]
+  word = fields.add(word, row.lane(slot), amount) else return false
   true
+}
+
+pub fn Pool.increment(edit self, row: Row, slot: Slot) -> Bool {
+  edit word = @words[row.index_of(slot)]
+  word = fields.increment(word, row.lane(slot)) else return false
+  true
+}
+
+// These two are given literal widths, so that each tier gets a copy with constant shifts.
+inline fn read_lanes(words: [u64], width: Int) -> Counts {
+  var counts = [u64(0); group_size]
+  for slot in 0..group_size {
+    counts[slot] = (words[slot * width / 64] >> (slot * width % 64)) & fields.mask(0, width)
+  }
+
+  counts
+}
+
+inline fn write_lanes(edit words: [u64], width: Int, counts: Counts) {
+  var word = u64(0)
+  for slot in 0..group_size {
+    shift = slot * width % 64
+    word = if shift == 0 { counts[slot] } else { word | (counts[slot] << shift) }
+    words[slot * width / 64] = word
+  }
 }
