@@ -93,6 +93,31 @@ pub inline fn Table.increment(edit self, index: Int) fails Overflow {
   @add_by_repacking(index, 1)
 }
 
+// How many increments ahead to ask for a row. Its group's word is needed first, so that's asked for
+// twice as far ahead.
+const prefetch_distance = 16
+
+// Increments a counter for each time that its index is listed. On a large table this is faster than
+// a loop, since it fetches memory ahead. If any would overflow, none is incremented.
+pub fn Table.increment_all(edit self, indexes: [Int]) fails Overflow {
+  for done, index in indexes {
+    if done + 2 * prefetch_distance < indexes.size {
+      @words.prefetch(indexes[done + 2 * prefetch_distance] / group_size)
+      @prefetch_row(indexes[done + prefetch_distance] / group_size)
+    }
+
+    @increment(index) catch overflow {
+      for earlier in indexes[..done] { @set(earlier, @get(earlier) - 1) }
+      fail overflow
+    }
+  }
+}
+
+// An index that's out of range is left for `increment` to refuse when its turn comes.
+fn Table.prefetch_row(self, group: Int) {
+  if @words.get(group) is some(word) and spill.row_of(word) is some(row) { @pool.prefetch(row) }
+}
+
 pub fn Table.add(edit self, index: Int, amount: u64) fails Overflow {
   require 0 <= index < @size
 

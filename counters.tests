@@ -101,3 +101,20 @@ test "tables of different sizes aren't added, even if they have as many words" {
 }
 
 expect "{SizeMismatch { size: 2, other_size: 3 }}" == "can't add a table of size 3 to one of size 2"
+
+test "a batch counts each index as often as it's listed" {
+  indexes = List.filled_by(each(0, 1, 32, 33, 5000), i => i * i % 61)
+  var table = Table.new(61)
+  table.increment_all(indexes)
+  for index in 0..61 {
+    expect table.get(index) == indexes.count(listed => listed == index)
+  }
+}
+
+test "a batch that overflows partway is undone, along with the spills that it caused" {
+  var counts = List.filled(20, u64(15))
+  counts[19] = top - 1
+  var table = Table.of(counts)
+  expect table.increment_all([0, 19, 0, 5, 19, 6]) fails Overflow { index: 19 }
+  expect table.to_list() == counts and not table.is_spilled(0)
+}

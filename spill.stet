@@ -108,6 +108,11 @@ pub fn Pool.get(self, row: Row, slot: Slot) -> u64 {
   fields.get(@words[row.index_of(slot)], row.lane(slot))
 }
 
+pub fn Pool.prefetch(self, row: Row) {
+  @words.prefetch(row.start)
+  @words.prefetch(row.index_of(group_size - 1))
+}
+
 pub fn Pool.unpack(self, row: Row) -> Counts {
   words = @words[row.start..]
   match row.tier {

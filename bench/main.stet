@@ -62,6 +62,15 @@ fn run(load: Load) {
     }),
   )
 
+  report(
+    "increment_all",
+    hit_count,
+    time(() => table.increment_all(hits)),
+    time(() => {
+      for index in hits { plain[index] += 1 }
+    }),
+  )
+
   bits = F64(8 * table.bytes_used()) / F64(size)
   spilled = table.spilled_groups()
 
