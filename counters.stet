@@ -163,11 +163,19 @@ pub fn Table.add_table(edit self, other: Table) fails SizeMismatch | Overflow {
     if packed.add_matching(@words[group], addend) is some(word) {
       @words[group] = word
     } else if addend != 0 {
-      var sums = @load(group)
-      for slot, count in other.load(group) { sums[slot] += count }
-      @store(group, sums)
+      @add_group(group, other)
     }
   }
+}
+
+fn Table.add_group(edit self, group: Int, other: Table) {
+  if spill.row_of(@words[group]) is some(row) and spill.row_of(other.words[group]) is some(addend) {
+    if @pool.add_matching(row, other.pool, addend) { return }
+  }
+
+  var sums = @load(group)
+  for slot, count in other.load(group) { sums[slot] += count }
+  @store(group, sums)
 }
 
 // A sum can only overflow if one of its counts is at least 2^63, and so is in the widest kind of

@@ -19,7 +19,16 @@ pub fn increment(word: u64, field: u64) -> u64? {
   if (word & field) != field { word + lowest_bit(field) } else { none }
 }
 
+// Adds every field of two words with one addition. `tops` has the highest bit of each field.
+// Returns none if any field would carry into the next.
+pub fn add_all(a: u64, b: u64, tops: u64) -> u64? {
+  sum = a +% b
+  carries = (a & b) | ((a | b) & ~sum)
+  if (carries & tops) == 0 { sum } else { none }
+}
+
 // An empty field has 64 trailing zeros, and is taken to start at 0.
 fn start_of(field: u64) -> Int { field.trailing_zeros() % 64 }
 
 pub fn lowest_bit(field: u64) -> u64 { field & (0 -% field) }
+pub fn highest_bit(field: u64) -> u64 { field & ~(field >> 1) }

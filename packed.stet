@@ -22,7 +22,7 @@ fn list_field_masks() -> [[u64; 16]; 256] {
 }
 
 // For each division, the highest bit of every field.
-const top_bits: [u64; 256] = mask_of_each_field(field => field & ~(field >> 1))
+const top_bits: [u64; 256] = mask_of_each_field(fields.highest_bit)
 
 // For each division, the bits that its fields have beyond their first four.
 const borrowed_bits: [u64; 256] = mask_of_each_field(field => field & (field << even_width))
@@ -81,13 +81,9 @@ pub fn add_matching(a: u64, b: u64) -> u64? {
   }
 
   tops = top_bits[selector_of(a)]
-  sum = a +% (b & room_mask)
-  matches = selector_of(a) == selector_of(b) and tops != 0
-  if matches and (carries(a, b, sum) & tops) == 0 { sum } else { none }
+  if selector_of(a) != selector_of(b) or tops == 0 { return none }
+  fields.add_all(a, b & room_mask, tops)
 }
-
-// Returns the bits that carry into the next one when a and b are added.
-fn carries(a: u64, b: u64, sum: u64) -> u64 { (a & b) | ((a | b) & ~sum) }
 
 // Halves every count, rounding down. The group goes back to the even division if it can, since
 // that's the likeliest to match another table's.

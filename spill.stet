@@ -43,6 +43,14 @@ fn list_lane_masks() -> [[u64; group_size]; 4] {
   masks
 }
 
+// For each tier, the highest bit of every lane.
+const top_bits: [u64; 4] = [
+  0x8080_8080_8080_8080,
+  0x8000_8000_8000_8000,
+  0x8000_0000_8000_0000,
+  0x8000_0000_0000_0000,
+]
+
 fn narrowest_tier(counts: Counts) -> Tier {
   var all_bits = u64(0)
   for count in counts { all_bits |= count }
@@ -133,6 +141,20 @@ pub fn Pool.add(edit self, row: Row, slot: Slot, amount: u64) -> Bool {
 pub fn Pool.increment(edit self, row: Row, slot: Slot) -> Bool {
   edit word = @words[row.index_of(slot)]
   word = fields.increment(word, row.lane(slot)) else return false
+  true
+}
+
+// Adds a row of another pool to one of this pool's, a word at a time. Returns false, and changes
+// nothing, if their lanes differ or one is too narrow for its sum.
+pub fn Pool.add_matching(edit self, row: Row, other: Pool, other_row: Row) -> Bool {
+  if row.tier != other_row.tier { return false }
+  edit words = @words[row.start..row.start + row.word_count()]
+  addends = other.words[other_row.start..other_row.start + words.size]
+  for i, addend in addends {
+    if fields.add_all(words[i], addend, top_bits[row.tier]) is none { return false }
+  }
+
+  for i, addend in addends { words[i] += addend }
   true
 }
 

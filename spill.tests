@@ -28,3 +28,16 @@ test "released rows are used again, and the others keep their counts" (groups: L
   expect pool.word_count() == words
   expect rows.map(row => pool.unpack(row)) == groups
 }
+
+test "matching rows are added unless a lane would carry, and then nothing changes" {
+  largest = each(u64(0xff), 0xffff, 0xffff_ffff, u64.max_value())
+  var counts = [u64(3); 14], pool = Pool.new(), other = Pool.new()
+  counts[each(0..14)] = largest / 2
+  _ = other.insert([9; 14])  // This makes the two rows start at different places.
+  row = pool.insert(counts)
+  addend = other.insert(counts)
+
+  expect pool.add_matching(row, other, addend)
+  expect not pool.add_matching(row, other, addend)
+  expect pool.unpack(row) == counts.map(count => 2 * count)
+}
