@@ -70,6 +70,17 @@ pub fn Table.to_list(self) -> List<u64> {
   counts
 }
 
+// Calls visit with the index and count of each counter that isn't 0, in order. It stops at the
+// first call that fails.
+pub fn Table.each_nonzero<E>(self, visit: fn(Int, u64) fails E) fails E {
+  for group, word in @words {
+    if word == 0 { continue }
+    for slot, count in @load(group) {
+      if count != 0 { visit(group * group_size + slot, count) }
+    }
+  }
+}
+
 pub inline fn Table.get(self, index: Int) -> u64 {
   require 0 <= index < @size
 

@@ -70,6 +70,14 @@ fn Pair.compare(self) {
   expect List.filled_by(@table.size, index => @table.get(index)) == @plain
   expect @table.total() == @plain.sum(count => i128(count))
 
+  var visited = List<(Int, u64)>(), nonzero = List<(Int, u64)>()
+  @table.each_nonzero((index, count) => visited.push((index, count)))
+  for index, count in @plain {
+    if count > 0 { nonzero.push((index, count)) }
+  }
+
+  expect visited == nonzero
+
   var spilled = 0
   for start in 0..@plain.size by 14 {
     must_spill = not fits_a_division(@plain[start..].first_items(14))
