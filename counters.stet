@@ -249,6 +249,17 @@ pub fn Table.spilled_groups(self) -> Int { @pool.rows_in_use() }
 // and that no other has taken yet. It leaves out what's allocated ahead for growth.
 pub fn Table.bytes_used(self) -> Int { 8 * (@words.size + @pool.word_count()) }
 
+// Frees the wider storage that groups have left. Without this, it's kept for the next ones to
+// spill.
+pub fn Table.shrink_to_fit(edit self) {
+  old_pool = replace(edit @pool, spill.Pool.new())
+  for edit word in @words {
+    if spill.row_of(word) is some(row) { word = @pool.insert(old_pool.unpack(row)).word() }
+  }
+
+  @pool.shrink_to_fit()
+}
+
 // Returns a counter's group, and its slot there.
 fn locate(index: Size) -> (Size, Slot) { (index / group_size, index % group_size) }
 

@@ -118,3 +118,14 @@ test "a batch that overflows partway is undone, along with the spills that it ca
   expect table.increment_all([0, 19, 0, 5, 19, 6]) fails Overflow { index: 19 }
   expect table.to_list() == counts and not table.is_spilled(0)
 }
+
+test "shrinking frees the rows that groups have outgrown or left" {
+  var table = Table.of([16; 28])
+  table.set(0, 256)
+  for index in 14..28 { table.set(index, 0) }
+  counts = table.to_list()
+  expect table.bytes_used() == 2 * 8 + 2 * 16 + 32
+
+  table.shrink_to_fit()
+  expect table.bytes_used() == 2 * 8 + 32 and table.to_list() == counts
+}

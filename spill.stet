@@ -77,6 +77,8 @@ pub fn Pool.has_widest_row(self) -> Bool { @rows_by_tier[widest_tier] > 0 }
 // Includes the vacant rows.
 pub fn Pool.word_count(self) -> Int { @words.size }
 
+pub fn Pool.shrink_to_fit(edit self) { @words.shrink_to_fit() }
+
 pub fn Pool.insert(edit self, counts: Counts) -> Row {
   tested claim @unpack(result) == counts
 

@@ -4,7 +4,7 @@ import counters { Overflow, Table, Underflow }
 import random
 
 // A step's u16 picks a counter.
-type Step = increment(u16) | add(u16, u64) | subtract(u16, u64) | set(u16, u64) | halve
+type Step = increment(u16) | add(u16, u64) | subtract(u16, u64) | set(u16, u64) | halve | shrink
 
 type Pair { table: Table, plain: List<u64> }
 
@@ -44,6 +44,7 @@ fn Pair.apply(edit self, step: Step) {
       @table.set(index, count)
       @plain[index] = count
     }
+    :shrink => @table.shrink_to_fit()
     :halve => {
       @table.halve()
       for edit count in @plain { count /= 2 }
@@ -142,7 +143,7 @@ fn Mix.step(self, edit rng: random.Rng) -> Step {
     0 => :increment(pick)
     1 => :add(pick, @draw(edit rng))
     2 => :subtract(pick, @draw(edit rng))
-    3 => :halve
+    3 => if rng.chance(0.5) { :halve } else { :shrink }
     else => :set(pick, @draw(edit rng))
   }
 }
