@@ -1,3 +1,6 @@
+import sim
+import tasks
+
 const top = u64.max_value()
 
 test "a new table is all zeros, and takes a word for 14 counters" {
@@ -128,4 +131,22 @@ test "shrinking frees the rows that groups have outgrown or left" {
 
   table.shrink_to_fit()
   expect table.bytes_used() == 2 * 8 + 32 and table.to_list() == counts
+}
+
+test "an index that's out of range panics, even if the last word has a slot for it" {
+  index = each(-1, 3, 14, Int.max_value(), Int.min_value())
+  call = each(0..7)
+  sim.allow_panics(1)
+  expect tasks.isolated(() => {
+    var table = Table.new(3)
+    match call {
+      0 => _ = table.get(index)
+      1 => _ = table.is_spilled(index)
+      2 => table.increment(index)
+      3 => table.increment_all(List.filled(40, 0) + [index])
+      4 => table.add(index, 0)
+      5 => table.subtract(index, 0)
+      else => table.set(index, 0)
+    }
+  }) fails tasks.StopReport { .. }
 }

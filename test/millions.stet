@@ -1,0 +1,40 @@
+// Takes five million counters from tiny to spilled and back, beside a plain list.
+
+import counters { Table }
+import random
+
+const size = 5_000_001
+
+fn compare(table: Table, plain: [u64]) {
+  if table.to_list() != plain { panic("a count differs from the plain list's") }
+  if table.total() != plain.sum() { panic("the total differs from the plain list's") }
+}
+
+fn main() {
+  var table = Table.new(size), plain = List.filled(size, u64(0)), rng = random.new(1)
+  empty_bytes = table.bytes_used()
+
+  // Lower indexes are busier, so there's every kind of group between spilled and nearly empty.
+  hits = List.filled_by(2 * size, _ => rng.below(size >> rng.below(22)))
+  table.increment_all(hits)
+  for index in hits { plain[index] += 1 }
+  compare(table, plain)
+
+  for _ in 0..5 {
+    table.add_table(copy table)
+    for edit count in plain { count *= 2 }
+  }
+
+  table.add_table(Table.of(plain.reversed()))
+  for index, count in plain.reversed() { plain[index] += count }
+  compare(table, plain)
+  if table.spilled_groups() < 100_000 { panic("too few groups spilled to test anything") }
+
+  while plain.any(count => count > 15) {
+    table.halve()
+    for edit count in plain { count /= 2 }
+    compare(table, plain)
+  }
+
+  if table.bytes_used() != empty_bytes { panic("a group that fits is still spilled") }
+}
