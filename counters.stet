@@ -6,7 +6,6 @@
 
 pub module
 
-import hint
 import ./divisions { Counts, Slot, group_size }
 import ./packed
 import ./spill
@@ -145,7 +144,6 @@ pub fn Table.add(edit self, index: Int, amount: u64) fails Overflow {
 }
 
 fn Table.add_by_repacking(edit self, index: Int, amount: u64) fails Overflow {
-  hint.no_inline()  // It's long and rare, and would crowd the caller's loop.
   @set(index, @get(index).checked_add(amount) else fail Overflow { index })
 }
 
