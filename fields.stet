@@ -1,4 +1,7 @@
 // Arithmetic on the bit fields of a word. A field is given by its mask, which may be empty.
+//
+// The claims compare fields where they are in the word, as `word & field`, which is a field's count
+// times its lowest bit.
 
 pub fn mask(start: Int, width: Int) -> u64 {
   if width == 0 { 0 } else { (u64.max_value() >> (64 - width)) << start }
@@ -8,13 +11,25 @@ pub fn get(word: u64, field: u64) -> u64 { (word & field) >> start_of(field) }
 
 // Returns none if the field is too narrow for the sum.
 pub fn add(word: u64, field: u64, amount: u64) -> u64? {
-  headroom = get(~word, field)
-  if amount <= headroom { word + (amount << start_of(field)) } else { none }
+  if amount > get(field, field) { return none }
+  add_shifted(word, field, amount << start_of(field))
+}
+
+fn add_shifted(word: u64, field: u64, amount: u64) -> u64? {
+  claim (result is none) == ((word & field) + amount > field)
+  claim if is_field(field) and (amount & ~field) == 0 and result is some(sum) {
+    (sum & field) == (word & field) + amount and (sum & ~field) == (word & ~field)
+  } by bits
+
+  if amount <= (~word & field) { word + amount } else { none }
 }
 
 // The same as adding 1, without the shifts.
 pub fn increment(word: u64, field: u64) -> u64? {
-  tested claim result == add(word, field, 1)
+  claim (result is none) == ((word & field) == field)
+  claim if is_field(field) and result is some(sum) {
+    (sum & field) == (word & field) + lowest_bit(field) and (sum & ~field) == (word & ~field)
+  } by bits
 
   if (word & field) != field { word + lowest_bit(field) } else { none }
 }
@@ -27,8 +42,40 @@ pub fn add_all(a: u64, b: u64, tops: u64) -> u64? {
   if (carries & tops) == 0 { sum } else { none }
 }
 
+pub proof fn add_all_adds_each_field(a: u64, b: u64, tops: u64, field: u64) {
+  claim if is_marked(field, tops) and add_all(a, b, tops) is some(sum) {
+    (sum & field) == (a & field) + (b & field)
+  } by bits
+}
+
+// Halves every field. The shift drops each one's lowest bit into the top of the field below, where
+// it's masked off.
+pub fn halve_all(word: u64, tops: u64) -> u64 { (word >> 1) & ~tops }
+
+pub proof fn halve_all_halves_each_field(word: u64, tops: u64, field: u64) {
+  // A count is twice its half, plus the remainder.
+  claim if is_marked(field, tops) {
+    (word & field) == 2 * (halve_all(word, tops) & field) + (word & lowest_bit(field))
+  } by bits
+}
+
 // An empty field has 64 trailing zeros, and is taken to start at 0.
 fn start_of(field: u64) -> Int { field.trailing_zeros() % 64 }
 
-pub fn lowest_bit(field: u64) -> u64 { field & (0 -% field) }
+pub fn lowest_bit(field: u64) -> u64 {
+  claim if field == 0 { result == 0 } else { result == u64(1) << field.trailing_zeros() }
+
+  field & (0 -% field)
+}
+
 pub fn highest_bit(field: u64) -> u64 { field & ~(field >> 1) }
+
+// A field's bits are all next to each other, so adding the lowest carries through them all.
+pub spec fn is_field(field: u64) -> Bool { ((field +% lowest_bit(field)) & field) == 0 }
+
+// Whether this is one of the fields that `tops` divides a word into.
+pub spec fn is_marked(field: u64, tops: u64) -> Bool {
+  is_field(field)
+    and (field & tops) == highest_bit(field)
+    and ((lowest_bit(field) >> 1) & ~tops) == 0
+}

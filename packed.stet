@@ -91,16 +91,13 @@ pub fn halve(word: u64) -> u64 {
   tested claim every slot in 0..group_size { get(result, slot) == get(word, slot) / 2 }
 
   selector = selector_of(word)
-  halved = (word & ~room_mask) | halve_fields(word, top_bits[selector])
+  halved = (word & ~room_mask) | fields.halve_all(word & room_mask, top_bits[selector])
   if selector == divisions.even or (halved & borrowed_bits[selector]) != 0 { return halved }
   pack_under(divisions.even, unpack(halved))
 }
 
-// The shift drops each field's lowest bit into the top of the field below, where it's masked off.
-fn halve_fields(word: u64, tops: u64) -> u64 { (word >> 1) & ~tops & room_mask }
-
 pub fn total(word: u64) -> u64 {
-  tested claim result == unpack(word).sum()
+  claim result == unpack(word).sum()
 
   if selector_of(word) != divisions.even { return unpack(word).sum() }
 

@@ -74,3 +74,8 @@ test "matching words are added exactly when no field carries" {
 
 expect add_matching(word_of(1, 0), word_of(2, 0)) is none
 expect add_matching(word_of(255, 0), word_of(255, 0)) is none
+
+test "every division's masks are what the proofs about fields assume" {
+  selector = each(0..256)
+  claim every field in field_masks[selector] { fields.is_marked(field, top_bits[selector]) }
+}

@@ -80,7 +80,7 @@ pub fn Pool.word_count(self) -> Int { @words.size }
 pub fn Pool.shrink_to_fit(edit self) { @words.shrink_to_fit() }
 
 pub fn Pool.insert(edit self, counts: Counts) -> Row {
-  tested claim @unpack(result) == counts
+  claim @unpack(result) == counts
 
   row = @allocate(narrowest_tier(counts))
   edit words = @words[row.start..]

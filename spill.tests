@@ -41,3 +41,8 @@ test "matching rows are added unless a lane would carry, and then nothing change
   expect not pool.add_matching(row, other, addend)
   expect pool.unpack(row) == counts.map(count => 2 * count)
 }
+
+test "every tier's masks are what the proofs about fields assume" {
+  tier = each(0..4)
+  claim every lane in lane_masks[tier] { fields.is_marked(lane, top_bits[tier]) }
+}
