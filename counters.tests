@@ -150,3 +150,12 @@ test "an index that's out of range panics, even if the last word has a slot for 
     }
   }) fails tasks.StopReport { .. }
 }
+
+data Found { index: Int }
+
+test "each_nonzero stops at its closure's first failure" {
+  table = Table.of([0, 3, 8, 10])
+  expect table.each_nonzero((index, count) => if count > 5 { fail Found { index } }) fails Found {
+    index: 2,
+  }
+}
