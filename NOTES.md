@@ -9,8 +9,11 @@
 2. Changing one counter never changes another.
 3. A group is spilled only while none of the divisions can hold it. It's back in its word as soon as one can.
 4. Adding, halving and totaling tables give what doing so a counter at a time would.
-5. A change that's refused leaves the whole table as it was.
+5. A change that's refused leaves every counter as it was.
 6. Counters that go up and down don't leak memory: the room that a group gives back is used again.
 
 ## Other rules
-- Halving rounds down.
+- An `Overflow` from `add_table` names the lowest index that would overflow. One from `increment_all` names the first in the batch's order.
+- A vacant row is only used again for a group that needs lanes of the same width.
+- `bytes_used` counts vacant rows, so it may have grown after an `increment_all` that failed and was undone.
+- `halve` and `shrink_to_fit` rebuild the wider storage, and hold both the old and the new while they run.

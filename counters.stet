@@ -19,10 +19,10 @@ pub type Table {
   pool: spill.Pool,
 }
 
-// The counter at this index would have passed 2^64 - 1. The table is as it was.
+// The counter at this index would have passed 2^64 - 1. No counter has changed.
 pub data Overflow { index: Int }
 
-// The counter at this index would have gone below 0. The table is as it was.
+// The counter at this index would have gone below 0. No counter has changed.
 pub data Underflow { index: Int }
 
 // The two tables that were to be added have different sizes.
