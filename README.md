@@ -69,11 +69,11 @@ When a counter outgrows its field, the word is repacked under the first division
 If most of your counters get large, a plain list is faster.
 
 ## What's proved
-The proofs cover the arithmetic on a word, for every word and every way of dividing it:
+The proofs cover the arithmetic on a single word or row, whatever it holds:
 - Incrementing a field, or adding an amount that's been shifted into its place, gives the exact sum and changes no other bit. It's refused exactly when the sum doesn't fit.
-- When two words are added in one addition, each field gets its own exact sum, with no carry from its neighbor.
+- When two words are added in one addition, each field gets its own exact sum, with no carry from its neighbor. That this is done whenever the sums fit is only tested.
 - Halving a word halves each field, with no bit from its neighbor.
-- A word's total is the sum of its counters.
+- A word's total is the sum of what its counters read.
 - A row that has just been written reads back the counts that it was given, provided that neither call panics.
 
 ## What's only tested
