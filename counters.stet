@@ -6,7 +6,8 @@
 
 pub module
 
-import ./divisions { Counts, Slot, group_size }
+import ./divisions { Counts, group_size }
+import ./indexes { locate }
 import ./packed
 import ./spill
 
@@ -17,7 +18,7 @@ pub type Table {
   // that are past the end stay 0.
   words: List<u64>,
   pool: spill.Pool,
-}
+} where size <= group_size * words.size
 
 // The counter at this index would have passed 2^64 - 1. No counter has changed.
 pub data Overflow { index: Int }
@@ -92,14 +93,14 @@ pub inline fn Table.get(self, index: Int) -> u64 {
 pub inline fn Table.increment(edit self, index: Int) fails Overflow {
   require 0 <= index < @size
 
-  // A spilled group's word has no fields, so the common case can be tried first.
   (group, slot) = locate(index)
-  if packed.increment(@words[group], slot) is some(word) {
+  if spill.row_of(@words[group]) is some(row) {
+    if @pool.increment(row, slot) { return }
+  } else if packed.increment(@words[group], slot) is some(word) {
     @words[group] = word
     return
   }
 
-  if spill.row_of(@words[group]) is some(row) and @pool.increment(row, slot) { return }
   @add_by_repacking(index, 1)
 }
 
@@ -143,7 +144,8 @@ pub fn Table.add(edit self, index: Int, amount: u64) fails Overflow {
   @add_by_repacking(index, amount)
 }
 
-fn Table.add_by_repacking(edit self, index: Int, amount: u64) fails Overflow {
+// `simd` also keeps this from being inlined, which would crowd the caller's loop.
+simd fn Table.add_by_repacking(edit self, index: Int, amount: u64) fails Overflow {
   @set(index, @get(index).checked_add(amount) else fail Overflow { index })
 }
 
@@ -257,9 +259,6 @@ pub fn Table.shrink_to_fit(edit self) {
 
   @pool.shrink_to_fit()
 }
-
-// Returns a counter's group, and its slot there.
-fn locate(index: Size) -> (Size, Slot) { (index / group_size, index % group_size) }
 
 fn Table.load(self, group: Int) -> Counts {
   word = @words[group]

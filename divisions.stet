@@ -3,7 +3,8 @@
 
 pub const group_size = 14
 pub const even_width = 4
-pub const room = group_size * even_width
+const room = group_size * even_width
+pub const selector_width = 64 - room
 
 // A counter's position in its group.
 pub type Slot = Int where 0 <= it < group_size

@@ -24,14 +24,19 @@ fn add_shifted(word: u64, field: u64, amount: u64) -> u64? {
   if amount <= (~word & field) { word + amount } else { none }
 }
 
-// The same as adding 1, without the shifts.
-pub fn increment(word: u64, field: u64) -> u64? {
-  claim (result is none) == ((word & field) == field)
-  claim if is_field(field) and result is some(sum) {
-    (sum & field) == (word & field) + lowest_bit(field) and (sum & ~field) == (word & ~field)
-  } by bits
+// The same as adding 1, without the shifts. `one` is the field's lowest bit. A field that was full
+// wraps to 0, and that sum is thrown away.
+pub fn increment(word: u64, field: u64, one: u64) -> u64? {
+  tested claim if is_field(field) and one == lowest_bit(field) {
+    if result is some(sum) {
+      (sum & field) == (word & field) + one and (sum & ~field) == (word & ~field) and one != 0
+    } else {
+      (word & field) == field
+    }
+  }
 
-  if (word & field) != field { word + lowest_bit(field) } else { none }
+  next = word +% one
+  if (next & field) != 0 { next } else { none }
 }
 
 // Adds every field of two words with one addition. `tops` has the highest bit of each field.

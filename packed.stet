@@ -1,44 +1,54 @@
-// A group that's packed into one word. The top byte is the selector of a division, and the 56 bits
-// below it are that division's fields, with slot 0 lowest.
+// A group that's packed into one word. The low byte is the selector of a division, and the 56 bits
+// above it are that division's fields, with slot 0 lowest.
 
-import ./divisions { Counts, Slot, even_width, group_size, room }
+import ./divisions { Counts, Slot, even_width, group_size, selector_width }
 import ./fields
 
-// Where a division's fields are. A row has 16 masks so that finding one takes only a shift. A
-// selector that isn't a division's has empty fields.
-const field_masks: [[u64; 16]; 256] = list_field_masks()
+const selector_mask: u64 = (1 << selector_width) - 1
 
-fn list_field_masks() -> [[u64; 16]; 256] {
-  var masks = [[u64(0); 16]; 256]
+// Where one slot's field is, for each selector. A selector that isn't a division's has an empty
+// field.
+//
+// The tables are arranged by slot, since a counter's slot is known long before its word arrives
+// from memory. The less work that waits for a word, the more words the processor fetches at once.
+data Column { masks: [u64; 256], ones: [u64; 256], starts: [Shift; 256] }
+
+type Shift = u8 where it < 64
+
+const columns: [Column; group_size] = list_columns()
+
+fn list_columns() -> [Column; group_size] {
+  var list = [Column { masks: [0; 256], ones: [0; 256], starts: [0; 256] }; group_size]
   for selector, widths in divisions.all {
-    var start = 0
+    var start = selector_width
     for slot, width in widths {
-      masks[selector][slot] = fields.mask(start, width)
+      if width == 0 { continue }
+      list[slot].masks[selector] = fields.mask(start, width)
+      list[slot].ones[selector] = u64(1) << start
+      list[slot].starts[selector] = u8(start)
       start += width
     }
   }
 
-  masks
+  list
 }
 
-// For each division, the highest bit of every field.
-const top_bits: [u64; 256] = mask_of_each_field(fields.highest_bit)
+// For each division, the highest bit of every field, and of the selector.
+const top_bits: [u64; 256] = mask_of_each_field(0x80, fields.highest_bit)
 
 // For each division, the bits that its fields have beyond their first four.
-const borrowed_bits: [u64; 256] = mask_of_each_field(field => field & (field << even_width))
+const borrowed_bits: [u64; 256] = mask_of_each_field(0, field => field & (field <<% even_width))
 
-fn mask_of_each_field(part: fn(u64) -> u64) -> [u64; 256] {
-  var masks = [u64(0); 256]
-  for selector, division in field_masks {
-    for field in division { masks[selector] |= part(field) }
+fn mask_of_each_field(initial: u64, part: fn(u64) -> u64) -> [u64; 256] {
+  var masks = [initial; 256]
+  for column in columns {
+    for selector, field in column.masks { masks[selector] |= part(field) }
   }
 
   masks
 }
 
-const room_mask: u64 = (1 << room) - 1
-
-pub fn selector_of(word: u64) -> u8 { u8(word >> room) }
+pub fn selector_of(word: u64) -> u8 { u8.wrap(word) }
 
 // Returns none if no division holds these counts.
 pub fn pack(counts: Counts) -> u64? {
@@ -48,10 +58,8 @@ pub fn pack(counts: Counts) -> u64? {
 }
 
 fn pack_under(selector: u8, counts: Counts) -> u64 {
-  var word = u64(selector) << room
-  for slot in 0..group_size {
-    word |= counts[slot] * fields.lowest_bit(field_masks[selector][slot])
-  }
+  var word = u64(selector)
+  for slot in 0..group_size { word |= counts[slot] * columns[slot].ones[selector] }
 
   word
 }
@@ -62,16 +70,20 @@ pub fn unpack(word: u64) -> Counts {
   counts
 }
 
-pub fn get(word: u64, slot: Slot) -> u64 { fields.get(word, field_of(word, slot)) }
+pub fn get(word: u64, slot: Slot) -> u64 {
+  (word & field_of(word, slot)) >> columns[slot].starts[selector_of(word)]
+}
 
 // Adds to a counter where it is. Returns none if its field is too narrow for the sum.
 pub fn add(word: u64, slot: Slot, amount: u64) -> u64? {
   fields.add(word, field_of(word, slot), amount)
 }
 
-pub fn increment(word: u64, slot: Slot) -> u64? { fields.increment(word, field_of(word, slot)) }
+pub fn increment(word: u64, slot: Slot) -> u64? {
+  fields.increment(word, field_of(word, slot), columns[slot].ones[selector_of(word)])
+}
 
-fn field_of(word: u64, slot: Slot) -> u64 { field_masks[selector_of(word)][slot] }
+fn field_of(word: u64, slot: Slot) -> u64 { columns[slot].masks[selector_of(word)] }
 
 // Adds two groups with one addition. Returns none if their divisions differ, if a field would carry
 // into the next, or if the words aren't packed.
@@ -80,9 +92,8 @@ pub fn add_matching(a: u64, b: u64) -> u64? {
     every slot in 0..group_size { get(word, slot) == get(a, slot) + get(b, slot) }
   }
 
-  tops = top_bits[selector_of(a)]
-  if selector_of(a) != selector_of(b) or tops == 0 { return none }
-  fields.add_all(a, b & room_mask, tops)
+  if selector_of(a) != selector_of(b) or selector_of(a) >= divisions.all.size { return none }
+  fields.add_all(a, b & ~selector_mask, top_bits[selector_of(a)])
 }
 
 // Halves every count, rounding down. The group goes back to the even division if it can, since
@@ -91,13 +102,13 @@ pub fn halve(word: u64) -> u64 {
   tested claim every slot in 0..group_size { get(result, slot) == get(word, slot) / 2 }
 
   selector = selector_of(word)
-  halved = (word & ~room_mask) | fields.halve_all(word & room_mask, top_bits[selector])
+  halved = u64(selector) | fields.halve_all(word & ~selector_mask, top_bits[selector])
   if selector == divisions.even or (halved & borrowed_bits[selector]) != 0 { return halved }
   pack_under(divisions.even, unpack(halved))
 }
 
 pub fn total(word: u64) -> u64 {
-  claim result == unpack(word).sum()
+  tested claim result == unpack(word).sum()
 
   if selector_of(word) != divisions.even { return unpack(word).sum() }
 

@@ -1,17 +1,19 @@
 expect pack([0; 14]) == 0
-expect pack([1, 2, 3, 4, 5, 6, 7, 8, 9, 10, 11, 12, 13, 15]) == 0x00fd_cba9_8765_4321
-expect pack([0x1_ffff, 0, 0, 0, 0, 0, 0, 0, 0, 0, 0, 0, 0, 7]) == 0x01e0_0000_0001_ffff
+expect pack([1, 2, 3, 4, 5, 6, 7, 8, 9, 10, 11, 12, 13, 15]) == 0xfdcb_a987_6543_2100
+expect pack([0x1_ffff, 0, 0, 0, 0, 0, 0, 0, 0, 0, 0, 0, 0, 7]) == 0xe000_0000_01ff_ff01
 expect pack([16; 14]) is none
+
+const room_mask: u64 = 0xffff_ffff_ffff_ff00
 
 // Generated numbers tend to be small, so the multiplication spreads their bits over the word.
 fn word_of(selector: Int, seed: u64) -> u64 {
-  (u64(selector) << 56) | ((seed *% 0x9e37_79b9_7f4a_7c15) >> 8)
+  u64(selector) | ((seed *% 0x9e37_79b9_7f4a_7c15) & room_mask)
 }
 
 // Reads a word as a number in mixed radix, without any masks.
 fn digits(word: u64) -> Counts {
-  var counts = [u64(0); 14], rest = word
-  for slot, width in divisions.all[Int(word >> 56)] {
+  var counts = [u64(0); 14], rest = word / 256
+  for slot, width in divisions.all[Int(word % 256)] {
     counts[slot] = rest % u64(2).pow(width)
     rest /= u64(2).pow(width)
   }
@@ -45,7 +47,7 @@ test "every field fills to its brim and no further, without touching the others"
 
 test "every division is halved and totaled without one field reaching another" {
   for selector in 0..248 {
-    for word in [word_of(selector, u64(selector + 1)), (u64(selector) << 56) | room_mask] {
+    for word in [word_of(selector, u64(selector + 1)), u64(selector) | room_mask] {
       expect digits(halve(word)) == digits(word).map(count => count / 2)
       expect total(word) == digits(word).sum()
     }
@@ -55,7 +57,7 @@ test "every division is halved and totaled without one field reaching another" {
 test "a group that's halved goes back to the even division once it fits" {
   word = pack([0, 63, 7, 0, 0, 0, 0, 0, 0, 0, 0, 0, 0, 4]) else panic("it should fit")
   expect selector_of(halve(word)) != divisions.even
-  expect halve(halve(word)) == 0x0010_0000_0000_01f0
+  expect halve(halve(word)) == 0x1000_0000_0001_f000
 }
 
 test "matching words are added exactly when no field carries" {
@@ -77,5 +79,8 @@ expect add_matching(word_of(255, 0), word_of(255, 0)) is none
 
 test "every division's masks are what the proofs about fields assume" {
   selector = each(0..256)
-  claim every field in field_masks[selector] { fields.is_marked(field, top_bits[selector]) }
+  claim every slot in 0..14 {
+    fields.is_marked(columns[slot].masks[selector], top_bits[selector])
+      and columns[slot].ones[selector] == fields.lowest_bit(columns[slot].masks[selector])
+  }
 }

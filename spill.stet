@@ -1,7 +1,7 @@
 // Wider storage for the groups that no division can hold. Such a group gets a row of equal lanes,
 // as narrow as its largest count allows, and its own word says where that row is.
 
-import ./divisions { Counts, Slot, group_size, room }
+import ./divisions { Counts, Slot, group_size, selector_width }
 import ./fields
 
 // A row's lanes have 8, 16, 32 or 64 bits.
@@ -15,12 +15,14 @@ pub type Row { tier: Tier, start: Size }
 
 // Returns the row that a group's word refers to, or none if the group is packed.
 pub fn row_of(word: u64) -> Row? {
-  selector = Int(word >> room)
+  selector = Int(u8.wrap(word))
   if selector < first_selector { return none }
-  Row { tier: selector - first_selector, start: Int(word & ((1 << room) - 1)) }
+  Row { tier: selector - first_selector, start: Int(word >> selector_width) }
 }
 
-pub fn Row.word(self) -> u64 { (u64(first_selector + @tier) << room) | u64(@start) }
+pub fn Row.word(self) -> u64 {
+  (u64(@start) << selector_width) | u64(first_selector + @tier)
+}
 
 pub fn Row.is_widest(self) -> Bool { @tier == widest_tier }
 
@@ -142,7 +144,7 @@ pub fn Pool.add(edit self, row: Row, slot: Slot, amount: u64) -> Bool {
 
 pub fn Pool.increment(edit self, row: Row, slot: Slot) -> Bool {
   edit word = @words[row.index_of(slot)]
-  word = fields.increment(word, row.lane(slot)) else return false
+  word = fields.increment(word, row.lane(slot), fields.lowest_bit(row.lane(slot))) else return false
   true
 }
 

@@ -1,5 +1,5 @@
 test "no division's word is mistaken for a row" {
-  for selector in 0..divisions.all.size { expect row_of(u64(selector) << 56) is none }
+  for selector in 0..divisions.all.size { expect row_of(u64(selector)) is none }
 }
 
 test "a row is as narrow as its largest count allows, and a lane never carries into the next" {
