@@ -95,13 +95,13 @@ pub inline fn Table.increment(edit self, index: Int) fails Overflow {
 
   (group, slot) = locate(index)
   if spill.row_of(@words[group]) is some(row) {
-    if @pool.increment(row, slot) { return }
+    if @pool.increment_low_byte(row, slot) { return }
   } else if packed.increment(@words[group], slot) is some(word) {
     @words[group] = word
     return
   }
 
-  @add_by_repacking(index, 1)
+  @add(index, 1)
 }
 
 // How many increments ahead to ask for a row. Its group's word is needed first, so that's asked for
@@ -129,7 +129,8 @@ fn Table.prefetch_row(self, group: Int) {
   if @words.get(group) is some(word) and spill.row_of(word) is some(row) { @pool.prefetch(row) }
 }
 
-pub fn Table.add(edit self, index: Int, amount: u64) fails Overflow {
+// `simd` also keeps this from being inlined, which would crowd a loop that calls `increment`.
+pub simd fn Table.add(edit self, index: Int, amount: u64) fails Overflow {
   require 0 <= index < @size
 
   (group, slot) = locate(index)
@@ -141,11 +142,6 @@ pub fn Table.add(edit self, index: Int, amount: u64) fails Overflow {
     return
   }
 
-  @add_by_repacking(index, amount)
-}
-
-// `simd` also keeps this from being inlined, which would crowd the caller's loop.
-simd fn Table.add_by_repacking(edit self, index: Int, amount: u64) fails Overflow {
   @set(index, @get(index).checked_add(amount) else fail Overflow { index })
 }
 
@@ -247,7 +243,7 @@ pub fn Table.spilled_groups(self) -> Int { @pool.rows_in_use() }
 
 // Returns the bytes of the groups' words and the wider storage, including any that a group has left
 // and that no other has taken yet. It leaves out what's allocated ahead for growth.
-pub fn Table.bytes_used(self) -> Int { 8 * (@words.size + @pool.word_count()) }
+pub fn Table.bytes_used(self) -> Int { 8 * @words.size + @pool.size }
 
 // Frees the wider storage that groups have left. Without this, it's kept for the next ones to
 // spill.

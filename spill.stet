@@ -26,24 +26,11 @@ pub fn Row.word(self) -> u64 {
 
 pub fn Row.is_widest(self) -> Bool { @tier == widest_tier }
 
-fn lane_width(tier: Tier) -> Int { 8 << tier }
-fn Row.word_count(self) -> Int { (group_size * lane_width(@tier)).ceil_div(64) }
+// A row is a whole number of words, so the two narrowest have 16 lanes. Their last two stay 0.
+const row_bytes: [u8; 4] = [16, 32, 56, 112]
 
-// The index in the pool of the word that a lane is in, and its mask there.
-fn Row.index_of(self, slot: Slot) -> Int { @start + (slot << @tier) / 8 }
-fn Row.lane(self, slot: Slot) -> u64 { lane_masks[@tier][slot] }
-
-const lane_masks: [[u64; group_size]; 4] = list_lane_masks()
-
-fn list_lane_masks() -> [[u64; group_size]; 4] {
-  var masks = [[u64(0); group_size]; 4]
-  for tier in 0..4 {
-    width = lane_width(tier)
-    for slot in 0..group_size { masks[tier][slot] = fields.mask(slot * width % 64, width) }
-  }
-
-  masks
-}
+// For each tier, the largest count, which is also the mask of a word's first lane.
+const lane_limits: [u64; 4] = [0xff, 0xffff, 0xffff_ffff, 0xffff_ffff_ffff_ffff]
 
 // For each tier, the highest bit of every lane.
 const top_bits: [u64; 4] = [
@@ -52,6 +39,9 @@ const top_bits: [u64; 4] = [
   0x8000_0000_8000_0000,
   0x8000_0000_0000_0000,
 ]
+
+// Where a lane's lowest byte is in the pool.
+fn Row.offset_of(self, slot: Slot) -> Int { @start + (slot << @tier) }
 
 fn narrowest_tier(counts: Counts) -> Tier {
   var all_bits = u64(0)
@@ -62,7 +52,11 @@ fn narrowest_tier(counts: Counts) -> Tier {
 const end_of_list = u64.max_value()
 
 pub type Pool {
-  words: List<u64>,
+  // The rows are followed by a spare word, so that any lane can be read as the start of a word.
+  bytes: List<u8>,
+
+  // The bytes of all the rows, including the vacant ones.
+  pub readonly size: Size,
 
   // Each tier has a list of vacant rows, in which a row's first word is the start of the next.
   first_vacant: [u64; 4],
@@ -70,27 +64,25 @@ pub type Pool {
 }
 
 pub fn Pool.new() -> Pool {
-  Pool { words: [], first_vacant: [end_of_list; 4], rows_by_tier: [0; 4] }
+  Pool { bytes: [], size: 0, first_vacant: [end_of_list; 4], rows_by_tier: [0; 4] }
 }
 
 pub fn Pool.rows_in_use(self) -> Int { @rows_by_tier.sum() }
 pub fn Pool.has_widest_row(self) -> Bool { @rows_by_tier[widest_tier] > 0 }
 
-// Includes the vacant rows.
-pub fn Pool.word_count(self) -> Int { @words.size }
-
-pub fn Pool.shrink_to_fit(edit self) { @words.shrink_to_fit() }
+pub fn Pool.shrink_to_fit(edit self) { @bytes.shrink_to_fit() }
 
 pub fn Pool.insert(edit self, counts: Counts) -> Row {
-  claim @unpack(result) == counts
+  tested claim @unpack(result) == counts
 
   row = @allocate(narrowest_tier(counts))
-  edit words = @words[row.start..]
+  edit bytes = @bytes[row.start..row.start + row_bytes[row.tier]]
+  bytes.store_le64(bytes.size - 8, 0)
   match row.tier {
-    0 => write_lanes(edit words, 8, counts)
-    1 => write_lanes(edit words, 16, counts)
-    2 => write_lanes(edit words, 32, counts)
-    3 => write_lanes(edit words, 64, counts)
+    0 => for slot, count in counts { bytes[slot] = u8(count) }
+    1 => for slot, count in counts { bytes.store_le16(2 * slot, u16(count)) }
+    2 => for slot, count in counts { bytes.store_le32(4 * slot, u32(count)) }
+    3 => for slot, count in counts { bytes.store_le64(8 * slot, count) }
   }
 
   row
@@ -100,51 +92,59 @@ fn Pool.allocate(edit self, tier: Tier) -> Row {
   @rows_by_tier[tier] += 1
   if @first_vacant[tier] != end_of_list {
     vacant = Row { tier, start: Int(@first_vacant[tier]) }
-    @first_vacant[tier] = @words[vacant.start]
+    @first_vacant[tier] = @bytes.load_le64(vacant.start)
     return vacant
   }
 
-  row = Row { tier, start: @words.size }
-  @words.grow_by(row.word_count(), 0)
+  row = Row { tier, start: @size }
+  @size += row_bytes[tier]
+  @bytes.grow_to(@size + 8, 0)
   row
 }
 
 // The row mustn't be used after this.
 pub fn Pool.release(edit self, row: Row) {
-  @words[row.start] = @first_vacant[row.tier]
+  @bytes.store_le64(row.start, @first_vacant[row.tier])
   @first_vacant[row.tier] = u64(row.start)
   @rows_by_tier[row.tier] -= 1
 }
 
 pub fn Pool.get(self, row: Row, slot: Slot) -> u64 {
-  fields.get(@words[row.index_of(slot)], row.lane(slot))
+  @bytes.load_le64(row.offset_of(slot)) & lane_limits[row.tier]
 }
 
 pub fn Pool.prefetch(self, row: Row) {
-  @words.prefetch(row.start)
-  @words.prefetch(row.index_of(group_size - 1))
+  @bytes.prefetch(row.start)
+  @bytes.prefetch(row.offset_of(group_size - 1))
 }
 
 pub fn Pool.unpack(self, row: Row) -> Counts {
-  words = @words[row.start..]
+  bytes = @bytes[row.start..row.start + row_bytes[row.tier]]
+  var counts = [u64(0); group_size]
   match row.tier {
-    0 => read_lanes(words, 8)
-    1 => read_lanes(words, 16)
-    2 => read_lanes(words, 32)
-    3 => read_lanes(words, 64)
+    0 => for slot in 0..group_size { counts[slot] = bytes[slot] }
+    1 => for slot in 0..group_size { counts[slot] = bytes.load_le16(2 * slot) }
+    2 => for slot in 0..group_size { counts[slot] = bytes.load_le32(4 * slot) }
+    3 => for slot in 0..group_size { counts[slot] = bytes.load_le64(8 * slot) }
   }
+
+  counts
 }
 
 // Adds to a counter where it is. Returns false, and changes nothing, if its lane is too narrow.
 pub fn Pool.add(edit self, row: Row, slot: Slot, amount: u64) -> Bool {
-  edit word = @words[row.index_of(slot)]
-  word = fields.add(word, row.lane(slot), amount) else return false
+  offset = row.offset_of(slot)
+  sum = fields.add(@bytes.load_le64(offset), lane_limits[row.tier], amount) else return false
+  @bytes.store_le64(offset, sum)
   true
 }
 
-pub fn Pool.increment(edit self, row: Row, slot: Slot) -> Bool {
-  edit word = @words[row.index_of(slot)]
-  word = fields.increment(word, row.lane(slot), fields.lowest_bit(row.lane(slot))) else return false
+// Increments a lane's lowest byte, so that neighbors needn't wait for each other's writes. Returns
+// false, and changes nothing, if that byte is full.
+pub fn Pool.increment_low_byte(edit self, row: Row, slot: Slot) -> Bool {
+  edit byte = @bytes[row.offset_of(slot)]
+  if byte == 0xff { return false }
+  byte += 1
   true
 }
 
@@ -152,31 +152,16 @@ pub fn Pool.increment(edit self, row: Row, slot: Slot) -> Bool {
 // nothing, if their lanes differ or one is too narrow for its sum.
 pub fn Pool.add_matching(edit self, row: Row, other: Pool, other_row: Row) -> Bool {
   if row.tier != other_row.tier { return false }
-  edit words = @words[row.start..row.start + row.word_count()]
-  addends = other.words[other_row.start..other_row.start + words.size]
-  for i, addend in addends {
-    if fields.add_all(words[i], addend, top_bits[row.tier]) is none { return false }
+  edit bytes = @bytes[row.start..row.start + row_bytes[row.tier]]
+  addends = other.bytes[other_row.start..other_row.start + bytes.size]
+  tops = top_bits[row.tier]
+  for at in 0..bytes.size by 8 {
+    if fields.add_all(bytes.load_le64(at), addends.load_le64(at), tops) is none { return false }
   }
 
-  for i, addend in addends { words[i] += addend }
+  for at in 0..bytes.size by 8 {
+    bytes.store_le64(at, bytes.load_le64(at) + addends.load_le64(at))
+  }
+
   true
-}
-
-// These two are given literal widths, so that each tier gets a copy with constant shifts.
-inline fn read_lanes(words: [u64], width: Int) -> Counts {
-  var counts = [u64(0); group_size]
-  for slot in 0..group_size {
-    counts[slot] = (words[slot * width / 64] >> (slot * width % 64)) & fields.mask(0, width)
-  }
-
-  counts
-}
-
-inline fn write_lanes(edit words: [u64], width: Int, counts: Counts) {
-  var word = u64(0)
-  for slot in 0..group_size {
-    shift = slot * width % 64
-    word = if shift == 0 { counts[slot] } else { word | (counts[slot] << shift) }
-    words[slot * width / 64] = word
-  }
 }

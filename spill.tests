@@ -8,7 +8,7 @@ test "a row is as narrow as its largest count allows, and a lane never carries i
   var pool = Pool.new(), counts = [u64(200); 14]
   counts[slot] = largest - 1
   row = pool.insert(counts)
-  expect pool.word_count() == words and row_of(row.word()) == row
+  expect pool.size == 8 * words and row_of(row.word()) == row
 
   expect not pool.add(row, slot, 2)
   expect pool.add(row, slot, 1)
@@ -19,13 +19,13 @@ test "a row is as narrow as its largest count allows, and a lane never carries i
 test "released rows are used again, and the others keep their counts" (groups: List<Counts>) {
   var pool = Pool.new(), rows = List<Row>()
   for counts in groups { rows.push(pool.insert(counts)) }
-  words = pool.word_count()
+  size = pool.size
 
   for i in 0..rows.size by 2 { pool.release(rows[i]) }
   expect pool.rows_in_use() == rows.size / 2
   for i in 0..rows.size by 2 { rows[i] = pool.insert(groups[i]) }
 
-  expect pool.word_count() == words
+  expect pool.size == size
   expect rows.map(row => pool.unpack(row)) == groups
 }
 
@@ -44,5 +44,6 @@ test "matching rows are added unless a lane would carry, and then nothing change
 
 test "every tier's masks are what the proofs about fields assume" {
   tier = each(0..4)
-  claim every lane in lane_masks[tier] { fields.is_marked(lane, top_bits[tier]) }
+  shift = each(0..8 >> tier) * (8 << tier)
+  claim fields.is_marked(lane_limits[tier] << shift, top_bits[tier])
 }
