@@ -6,8 +6,9 @@
 
 pub module
 
-import ./divisions { Counts, group_size }
+import ./divisions { Counts, full_lane, group_size }
 import ./indexes { locate }
+import ./nonzero { sheet_groups }
 import ./packed
 import ./spill
 
@@ -70,13 +71,32 @@ pub fn Table.to_list(self) -> List<u64> {
   counts
 }
 
+// How many sheets are filled at once, on several cores. With many more, the other cores would fall
+// asleep while the sheets are visited, and waking them takes longer than filling a few.
+const sheets_at_once = 16
+
 // Calls visit with the index and count of each counter that isn't 0, in order. It stops at the
 // first call that fails.
 pub fn Table.each_nonzero<E>(self, visit: fn(Int, u64) fails E) fails E {
-  for group, word in @words {
-    if word == 0 { continue }
-    for slot, count in @load(group) {
-      if count != 0 { visit(group * group_size + slot, count) }
+  var sheets = List<nonzero.Sheet>()
+  for first in 0..@words.size by sheets_at_once * sheet_groups {
+    words = @words[first..].first_items(sheets_at_once * sheet_groups)
+    needed = words.size.ceil_div(sheet_groups)
+    while sheets.size < needed { sheets.push(nonzero.Sheet.new()) }
+    sheets[..needed].parallel_each(
+      (k, edit sheet) => sheet.fill(words.chunk_up_to(k, sheet_groups), @pool)
+    )
+
+    for k, sheet in sheets[..needed] {
+      start: Size = (first + k * sheet_groups) * group_size
+      if sheet.has_full_lane {
+        for i in 0..sheet.size {
+          index = start + sheet.offsets[i]
+          visit(index, if sheet.counts[i] == full_lane { @get(index) } else { sheet.counts[i] })
+        }
+      } else {
+        for i in 0..sheet.size { visit(start + sheet.offsets[i], sheet.counts[i]) }
+      }
     }
   }
 }

@@ -159,3 +159,22 @@ test "each_nonzero stops at its closure's first failure" {
     index: 2,
   }
 }
+
+test "each_nonzero visits the right counters across runs, sheets and empty stretches" {
+  size = each(895, 896, 897, 3584, 3585, 57_344, 58_300)
+  var counts = List.filled(size, each(u64(0), 1))
+  samples: List<u64> = [15, 16, 0, 255, 256, 65_534, 65_535, 65_536, 1 << 32, top]
+  for i in 0..40 {
+    counts[size - 1 - i * i * i % size] = samples[i % samples.size]
+  }
+
+  var visited = List<u64>()
+  Table.of(counts).each_nonzero((index, count) => {
+    expect index >= visited.size and count > 0
+    visited.grow_to(index, 0)
+    visited.push(count)
+  })
+
+  visited.grow_to(size, 0)
+  expect visited == counts
+}

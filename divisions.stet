@@ -12,6 +12,11 @@ pub type Slot = Int where 0 <= it < group_size
 // A group's counts, outside any word.
 pub type Counts = [u64; group_size]
 
+// A group's counts as a vector, whose last two lanes are 0. A lane that's `full_lane` stands for
+// that count or any larger one.
+pub type Lanes = [u16; 16]
+pub const full_lane: u16 = 0xffff
+
 // How many bits each counter gets.
 pub type Widths = [u8; group_size]
 

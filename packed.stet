@@ -1,7 +1,7 @@
 // A group that's packed into one word. The low byte is the selector of a division, and the 56 bits
 // above it are that division's fields, with slot 0 lowest.
 
-import ./divisions { Counts, Slot, even_width, group_size, selector_width }
+import ./divisions { Counts, Lanes, Slot, even_width, group_size, selector_width }
 import ./fields
 
 const selector_mask: u64 = (1 << selector_width) - 1
@@ -27,6 +27,23 @@ fn list_columns() -> [Column; group_size] {
       list[slot].ones[selector] = u64(1) << start
       list[slot].starts[selector] = u8(start)
       start += width
+    }
+  }
+
+  list
+}
+
+// The same fields arranged by division, for vector code that reads a whole word.
+data Layout { masks: [u64; 16], starts: [Shift; 16] }
+
+const layouts: [Layout; 256] = list_layouts()
+
+fn list_layouts() -> [Layout; 256] {
+  var list = [Layout { masks: [0; 16], starts: [0; 16] }; 256]
+  for selector in 0..256 {
+    for slot, column in columns {
+      list[selector].masks[slot] = column.masks[selector]
+      list[selector].starts[slot] = column.starts[selector]
     }
   }
 
@@ -67,6 +84,28 @@ fn pack_under(selector: u8, counts: Counts) -> u64 {
 pub fn unpack(word: u64) -> Counts {
   var counts = [u64(0); group_size]
   for slot in 0..group_size { counts[slot] = get(word, slot) }
+  counts
+}
+
+pub inline fn lanes(word: u64) -> Lanes {
+  layout = layouts[selector_of(word)]
+  var counts = [u16(0); 16]
+  for k in 0..16 {
+    counts[k] = u16(min((word & layout.masks[k]) >> layout.starts[k], u64(divisions.full_lane)))
+  }
+
+  counts
+}
+
+// The same, for a word under the even division. Each of its bytes holds a pair of counts.
+pub inline fn even_lanes(word: u64) -> Lanes {
+  var pairs = [u32(0); 8], counts = [u16(0); 16]
+  bytes = (word >> selector_width).le_bytes()
+  for k in 0..8 {
+    pairs[k] = (u32(bytes[k]) | (u32(bytes[k]) <<% 12)) & 0x000f_000f
+  }
+
+  for k in 0..16 { counts[k] = u16.wrap(pairs[k / 2] >> (16 * (k % 2))) }
   counts
 }
 

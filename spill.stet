@@ -1,7 +1,7 @@
 // Wider storage for the groups that no division can hold. Such a group gets a row of equal lanes,
 // as narrow as its largest count allows, and its own word says where that row is.
 
-import ./divisions { Counts, Slot, group_size, selector_width }
+import ./divisions { Counts, Lanes, Slot, group_size, selector_width }
 import ./fields
 
 // A row's lanes have 8, 16, 32 or 64 bits.
@@ -9,15 +9,18 @@ type Tier = Int where 0 <= it < 4
 const widest_tier = 3
 
 // The last four selectors stand for the tiers.
-const first_selector = 252
+pub const first_selector = 252
 
 pub type Row { tier: Tier, start: Size }
 
 // Returns the row that a group's word refers to, or none if the group is packed.
 pub fn row_of(word: u64) -> Row? {
-  selector = Int(u8.wrap(word))
-  if selector < first_selector { return none }
-  Row { tier: selector - first_selector, start: Int(word >> selector_width) }
+  if u8.wrap(word) >= first_selector { row_in(word) } else { none }
+}
+
+// The same, for a word that's known to be a spilled group's.
+pub fn row_in(word: u64) -> Row {
+  Row { tier: Int(word % 4), start: Int(word >> selector_width) }
 }
 
 pub fn Row.word(self) -> u64 {
@@ -113,10 +116,7 @@ pub fn Pool.get(self, row: Row, slot: Slot) -> u64 {
   @bytes.load_le64(row.offset_of(slot)) & lane_limits[row.tier]
 }
 
-pub fn Pool.prefetch(self, row: Row) {
-  @bytes.prefetch(row.start)
-  @bytes.prefetch(row.offset_of(group_size - 1))
-}
+pub fn Pool.prefetch(self, row: Row) { @bytes.prefetch(row.start) }
 
 pub fn Pool.unpack(self, row: Row) -> Counts {
   bytes = @bytes[row.start..row.start + row_bytes[row.tier]]
@@ -129,6 +129,27 @@ pub fn Pool.unpack(self, row: Row) -> Counts {
   }
 
   counts
+}
+
+pub inline fn Pool.lanes(self, row: Row) -> Lanes {
+  var lanes = [u16(0); 16]
+  if row.tier == 0 {
+    bytes = @bytes[row.start..row.start + 16]
+    for k in 0..16 { lanes[k] = bytes[k] }
+  } else if row.tier == 1 {
+    bytes = @bytes[row.start..row.start + 32]
+    for k in 0..16 { lanes[k] = bytes.load_le16(2 * k) }
+  } else {
+    lanes = @wide_lanes(row)
+  }
+
+  lanes
+}
+
+fn Pool.wide_lanes(self, row: Row) -> Lanes {
+  var lanes = [u16(0); 16]
+  for slot, count in @unpack(row) { lanes[slot] = u16(min(count, u64(divisions.full_lane))) }
+  lanes
 }
 
 // Adds to a counter where it is. Returns false, and changes nothing, if its lane is too narrow.

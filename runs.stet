@@ -1,0 +1,42 @@
+// Work on a whole table takes its words in runs of 64. It sorts a run's words into kinds, with a
+// bit mask for each, and then handles one kind at a time. A branch on each word's kind would often
+// be mispredicted.
+
+import masks
+import ./divisions
+import ./packed
+import ./spill
+
+pub const length = 64
+
+// A bit for each word of a run. A word that's in neither mask is under the even division.
+pub data Kinds { lent: u64, spilled: u64 }
+
+pub inline fn kinds_of(run: [u64]) -> Kinds {
+  require run.size <= length
+
+  var selectors = [divisions.even; length]
+  if run.size == length {
+    for k in 0..length { selectors[k] = packed.selector_of(run[k]) }
+  } else {
+    selectors = padded_selectors(run)
+  }
+
+  spilled = masks.bitmask_x64(k => selectors[k] >= spill.first_selector)
+  Kinds { lent: masks.bitmask_x64(k => selectors[k] != divisions.even) & ~spilled, spilled }
+}
+
+fn padded_selectors(run: [u64]) -> [u8; length] {
+  var selectors = [divisions.even; length]
+  for k, word in run { selectors[k] = packed.selector_of(word) }
+  selectors
+}
+
+// Calls visit with the position of each bit that's set, from the lowest.
+pub inline fn each_bit(mask: u64, visit: fn(masks.Lane64)) {
+  var rest = mask
+  while rest != 0 {
+    visit(rest.trailing_zeros())
+    rest = masks.clear_first_set_bit(rest)
+  }
+}
