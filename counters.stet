@@ -6,11 +6,14 @@
 
 pub module
 
+import parallel
 import ./divisions { Counts, full_lane, group_size }
 import ./indexes { locate }
 import ./nonzero { sheet_groups }
 import ./packed
+import ./runs
 import ./spill
+import ./sweeps
 
 pub type Table {
   pub readonly size: Size,
@@ -225,30 +228,26 @@ fn is_widest_row(word: u64) -> Bool { spill.row_of(word) is some(row) and row.is
 
 // Halves every counter, rounding down. This also frees the wider storage that's no longer needed.
 pub fn Table.halve(edit self) {
+  @words.parallel_chunks(sweeps.chunk_groups, (_, edit words) => sweeps.halve_packed(edit words))
   old_pool = replace(edit @pool, spill.Pool.new())
-  for edit word in @words {
-    if spill.row_of(word) is some(row) {
-      var counts = old_pool.unpack(row)
-      for edit count in counts { count /= 2 }
-      word = place(counts, edit @pool)
-    } else {
-      word = packed.halve(word)
-    }
+  if old_pool.rows_in_use() > 0 { halve_spilled(edit @words, old_pool, edit @pool) }
+}
+
+simd fn halve_spilled(edit words: [u64], old_pool: spill.Pool, edit pool: spill.Pool) {
+  for first in 0..words.size by runs.length {
+    edit run = words[first..min(first + runs.length, words.size)]
+    runs.each_bit(runs.kinds_of(run).spilled, group => {
+      var counts = old_pool.unpack(spill.row_in(run[group]))
+      for slot in 0..group_size { counts[slot] /= 2 }
+      run[group] = place(counts, edit pool)
+    })
   }
 }
 
 // Returns the sum of all the counters, which may need more than 64 bits.
 pub fn Table.total(self) -> i128 {
-  var total = i128(0)
-  for word in @words {
-    if spill.row_of(word) is some(row) {
-      for count in @pool.unpack(row) { total += count }
-    } else {
-      total += packed.total(word)
-    }
-  }
-
-  total
+  if @words.size <= sweeps.chunk_groups { return sweeps.total(@words, @pool) }
+  parallel.map(@words.chunks(sweeps.chunk_groups).list(), words => sweeps.total(words, @pool)).sum()
 }
 
 // Whether this counter's group is in wider storage.

@@ -53,6 +53,8 @@ fn list_layouts() -> [Layout; 256] {
 // For each division, the highest bit of every field, and of the selector.
 const top_bits: [u64; 256] = mask_of_each_field(0x80, fields.highest_bit)
 
+const even_tops: u64 = top_bits[divisions.even]
+
 // For each division, the bits that its fields have beyond their first four.
 const borrowed_bits: [u64; 256] = mask_of_each_field(0, field => field & (field <<% even_width))
 
@@ -74,16 +76,19 @@ pub fn pack(counts: Counts) -> u64? {
   pack_under(try divisions.first_holding(counts), counts)
 }
 
-fn pack_under(selector: u8, counts: Counts) -> u64 {
-  var word = u64(selector)
-  for slot in 0..group_size { word |= counts[slot] * columns[slot].ones[selector] }
-
-  word
+inline fn pack_under(selector: u8, counts: Counts) -> u64 {
+  var room = u64(0)
+  for slot in 0..group_size { room |= counts[slot] << layouts[selector].starts[slot] }
+  room | selector
 }
 
-pub fn unpack(word: u64) -> Counts {
+pub inline fn unpack(word: u64) -> Counts {
+  layout = layouts[selector_of(word)]
   var counts = [u64(0); group_size]
-  for slot in 0..group_size { counts[slot] = get(word, slot) }
+  for slot in 0..group_size {
+    counts[slot] = (word & layout.masks[slot]) >> layout.starts[slot]
+  }
+
   counts
 }
 
@@ -102,7 +107,7 @@ pub inline fn even_lanes(word: u64) -> Lanes {
   var pairs = [u32(0); 8], counts = [u16(0); 16]
   bytes = (word >> selector_width).le_bytes()
   for k in 0..8 {
-    pairs[k] = (u32(bytes[k]) | (u32(bytes[k]) <<% 12)) & 0x000f_000f
+    pairs[k] = (u32(bytes[k]) | (u32(bytes[k]) << 12)) & 0x000f_000f
   }
 
   for k in 0..16 { counts[k] = u16.wrap(pairs[k / 2] >> (16 * (k % 2))) }
@@ -137,7 +142,7 @@ pub fn add_matching(a: u64, b: u64) -> u64? {
 
 // Halves every count, rounding down. The group goes back to the even division if it can, since
 // that's the likeliest to match another table's.
-pub fn halve(word: u64) -> u64 {
+pub inline fn halve(word: u64) -> u64 {
   tested claim every slot in 0..group_size { get(result, slot) == get(word, slot) / 2 }
 
   selector = selector_of(word)
@@ -146,12 +151,35 @@ pub fn halve(word: u64) -> u64 {
   pack_under(divisions.even, unpack(halved))
 }
 
-pub fn total(word: u64) -> u64 {
+// Halves a word under the even division, and returns any other as it is.
+pub fn halve_if_even(word: u64) -> u64 {
+  tested claim result == if selector_of(word) == divisions.even { halve(word) } else { word }
+
+  if (word & selector_mask) == divisions.even { fields.halve_all(word, even_tops) } else { word }
+}
+
+pub inline fn total(word: u64) -> u64 {
   tested claim result == unpack(word).sum()
 
-  if selector_of(word) != divisions.even { return unpack(word).sum() }
+  unpack(word).sum()
+}
 
-  // The multiplication adds up all the bytes in the top one. Their sum is at most 14 * 15.
+// Returns the total of those words that are under the even division.
+pub inline fn even_total(words: [u64]) -> u64 {
+  require words.size <= 64
+
+  // Each quarter of `sums` gains at most 60 from a word, so none carries into the next. The
+  // multiplication adds them up in the top one.
+  var sums = u64(0)
+  for word in words {
+    sums += quarter_sums(if (word & selector_mask) == divisions.even { word } else { 0 })
+  }
+
+  (sums *% 0x0001_0001_0001_0001) >> 48
+}
+
+// Adds up the four nibbles in each quarter of a word.
+fn quarter_sums(word: u64) -> u64 {
   pairs = (word & 0x0f0f_0f0f_0f0f_0f0f) + ((word >> 4) & 0x0f0f_0f0f_0f0f_0f0f)
-  (pairs *% 0x0101_0101_0101_0101) >> 56
+  (pairs + (pairs >> 8)) & 0x00ff_00ff_00ff_00ff
 }

@@ -50,6 +50,8 @@ test "every division is halved and totaled without one field reaching another" {
     for word in [word_of(selector, u64(selector + 1)), u64(selector) | room_mask] {
       expect digits(halve(word)) == digits(word).map(count => count / 2)
       expect total(word) == digits(word).sum()
+      expect even_total([word; 64]) == if selector == 0 { 64 * total(word) } else { 0 }
+      expect halve_if_even(word) == if selector == 0 { halve(word) } else { word }
     }
   }
 }

@@ -118,26 +118,50 @@ pub fn Pool.get(self, row: Row, slot: Slot) -> u64 {
 
 pub fn Pool.prefetch(self, row: Row) { @bytes.prefetch(row.start) }
 
-pub fn Pool.unpack(self, row: Row) -> Counts {
-  bytes = @bytes[row.start..row.start + row_bytes[row.tier]]
+// The bytes of a row. It's given the tier as a literal, so that their number is a constant.
+inline fn Pool.bytes_of(self, row: Row, tier: Tier) -> edit [u8] {
+  @bytes[row.start..row.start + row_bytes[tier]]
+}
+
+pub inline fn Pool.unpack(self, row: Row) -> Counts {
   var counts = [u64(0); group_size]
   match row.tier {
-    0 => for slot in 0..group_size { counts[slot] = bytes[slot] }
-    1 => for slot in 0..group_size { counts[slot] = bytes.load_le16(2 * slot) }
-    2 => for slot in 0..group_size { counts[slot] = bytes.load_le32(4 * slot) }
-    3 => for slot in 0..group_size { counts[slot] = bytes.load_le64(8 * slot) }
+    0 => {
+      bytes = @bytes_of(row, 0)
+      for slot in 0..group_size { counts[slot] = bytes[slot] }
+    }
+    1 => {
+      bytes = @bytes_of(row, 1)
+      for slot in 0..group_size { counts[slot] = bytes.load_le16(2 * slot) }
+    }
+    2 => {
+      bytes = @bytes_of(row, 2)
+      for slot in 0..group_size { counts[slot] = bytes.load_le32(4 * slot) }
+    }
+    3 => {
+      bytes = @bytes_of(row, 3)
+      for slot in 0..group_size { counts[slot] = bytes.load_le64(8 * slot) }
+    }
   }
 
   counts
 }
 
+pub inline fn Pool.total(self, row: Row) -> i128 {
+  if row.tier > 1 { return @unpack(row).sum(count => i128(count)) }
+  lanes = @lanes(row)
+  var sum = u32(0)
+  for k in 0..16 { sum += lanes[k] }
+  sum
+}
+
 pub inline fn Pool.lanes(self, row: Row) -> Lanes {
   var lanes = [u16(0); 16]
   if row.tier == 0 {
-    bytes = @bytes[row.start..row.start + 16]
+    bytes = @bytes_of(row, 0)
     for k in 0..16 { lanes[k] = bytes[k] }
   } else if row.tier == 1 {
-    bytes = @bytes[row.start..row.start + 32]
+    bytes = @bytes_of(row, 1)
     for k in 0..16 { lanes[k] = bytes.load_le16(2 * k) }
   } else {
     lanes = @wide_lanes(row)
