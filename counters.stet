@@ -11,9 +11,9 @@ import ./divisions { Counts, full_lane, group_size }
 import ./indexes { locate }
 import ./nonzero { sheet_groups }
 import ./packed
-import ./runs
 import ./spill
-import ./sweeps
+import ./sweeps { chunk_groups }
+import ./groups
 
 pub type Table {
   pub readonly size: Size,
@@ -59,7 +59,7 @@ pub fn Table.of(counts: [u64]) -> Table {
     given = counts[group * group_size..].first_items(group_size)
     var padded = [u64(0); group_size]
     padded[..given.size].copy_from(given)
-    table.store(group, padded)
+    table.words[group] = groups.place(padded, edit table.pool)
   }
 
   table
@@ -69,7 +69,7 @@ pub fn Table.of(counts: [u64]) -> Table {
 pub fn Table.to_list(self) -> List<u64> {
   var counts = List<u64>()
   counts.reserve(@words.size * group_size)
-  for group in 0..@words.size { counts.extend(@load(group)) }
+  for group in 0..@words.size { counts.extend(groups.load(@words[group], @pool)) }
   counts.truncate(@size)
   counts
 }
@@ -178,9 +178,9 @@ pub fn Table.set(edit self, index: Int, count: u64) {
   require 0 <= index < @size
 
   (group, slot) = locate(index)
-  var counts = @load(group)
+  var counts = groups.load(@words[group], @pool)
   counts[slot] = count
-  @store(group, counts)
+  groups.store(edit @words[group], edit @pool, counts)
 }
 
 // Adds each of the other table's counters to the one at the same index here. If any would overflow,
@@ -189,23 +189,19 @@ pub fn Table.add_table(edit self, other: Table) fails SizeMismatch | Overflow {
   if other.size != @size { fail SizeMismatch { size: @size, other_size: other.size } }
   if @first_overflow(other) is some(index) { fail Overflow { index } }
 
-  for group, addend in other.words {
-    if packed.add_matching(@words[group], addend) is some(word) {
-      @words[group] = word
-    } else if addend != 0 {
-      @add_group(group, other)
-    }
-  }
-}
+  // The pool is left to this core, since any group may have a row anywhere in it.
+  edit words = @words[..]
+  var leftovers = List.filled(words.size.ceil_div(chunk_groups), List<sweeps.Leftover>())
+  parallel.each_index(leftovers.size, k => {
+    leftovers[k] = sweeps.add_packed(
+      edit words.chunk_up_to(k, chunk_groups),
+      other.words.chunk_up_to(k, chunk_groups),
+    )
+  })
 
-fn Table.add_group(edit self, group: Int, other: Table) {
-  if spill.row_of(@words[group]) is some(row) and spill.row_of(other.words[group]) is some(addend) {
-    if @pool.add_matching(row, other.pool, addend) { return }
+  for k, listed in leftovers {
+    sweeps.add_leftovers(edit words.chunk_up_to(k, chunk_groups), edit @pool, listed, other.pool)
   }
-
-  var sums = @load(group)
-  for slot, count in other.load(group) { sums[slot] += count }
-  @store(group, sums)
 }
 
 // A sum can only overflow if one of its counts is at least 2^63, and so is in the widest kind of
@@ -215,8 +211,8 @@ fn Table.first_overflow(self, other: Table) -> Int? {
 
   for group, addend in other.words {
     if not is_widest_row(@words[group]) and not is_widest_row(addend) { continue }
-    counts = @load(group)
-    for slot, count in other.load(group) {
+    counts = groups.load(@words[group], @pool)
+    for slot, count in groups.load(addend, other.pool) {
       if counts[slot].checked_add(count) is none { return group * group_size + slot }
     }
   }
@@ -228,26 +224,15 @@ fn is_widest_row(word: u64) -> Bool { spill.row_of(word) is some(row) and row.is
 
 // Halves every counter, rounding down. This also frees the wider storage that's no longer needed.
 pub fn Table.halve(edit self) {
-  @words.parallel_chunks(sweeps.chunk_groups, (_, edit words) => sweeps.halve_packed(edit words))
+  @words.parallel_chunks(chunk_groups, (_, edit words) => sweeps.halve_packed(edit words))
   old_pool = replace(edit @pool, spill.Pool.new())
-  if old_pool.rows_in_use() > 0 { halve_spilled(edit @words, old_pool, edit @pool) }
-}
-
-simd fn halve_spilled(edit words: [u64], old_pool: spill.Pool, edit pool: spill.Pool) {
-  for first in 0..words.size by runs.length {
-    edit run = words[first..min(first + runs.length, words.size)]
-    runs.each_bit(runs.kinds_of(run).spilled, group => {
-      var counts = old_pool.unpack(spill.row_in(run[group]))
-      for slot in 0..group_size { counts[slot] /= 2 }
-      run[group] = place(counts, edit pool)
-    })
-  }
+  if old_pool.rows_in_use() > 0 { sweeps.halve_spilled(edit @words, old_pool, edit @pool) }
 }
 
 // Returns the sum of all the counters, which may need more than 64 bits.
 pub fn Table.total(self) -> i128 {
-  if @words.size <= sweeps.chunk_groups { return sweeps.total(@words, @pool) }
-  parallel.map(@words.chunks(sweeps.chunk_groups).list(), words => sweeps.total(words, @pool)).sum()
+  if @words.size <= chunk_groups { return sweeps.total(@words, @pool) }
+  parallel.map(@words.chunks(chunk_groups).list(), words => sweeps.total(words, @pool)).sum()
 }
 
 // Whether this counter's group is in wider storage.
@@ -273,19 +258,4 @@ pub fn Table.shrink_to_fit(edit self) {
   }
 
   @pool.shrink_to_fit()
-}
-
-fn Table.load(self, group: Int) -> Counts {
-  word = @words[group]
-  if spill.row_of(word) is some(row) { @pool.unpack(row) } else { packed.unpack(word) }
-}
-
-fn Table.store(edit self, group: Int, counts: Counts) {
-  if spill.row_of(@words[group]) is some(row) { @pool.release(row) }
-  @words[group] = place(counts, edit @pool)
-}
-
-// Returns a word for these counts. Nothing else decides whether a group is packed or spilled.
-fn place(counts: Counts, edit pool: spill.Pool) -> u64 {
-  packed.pack(counts) else pool.insert(counts).word()
 }

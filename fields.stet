@@ -42,10 +42,11 @@ pub fn increment(word: u64, field: u64, one: u64) -> u64? {
 // Adds every field of two words with one addition. `tops` has the highest bit of each field.
 // Returns none if any field would carry into the next.
 pub fn add_all(a: u64, b: u64, tops: u64) -> u64? {
-  sum = a +% b
-  carries = (a & b) | ((a | b) & ~sum)
-  if (carries & tops) == 0 { sum } else { none }
+  if (carries(a, b) & tops) == 0 { a +% b } else { none }
 }
+
+// The bits that carry out when two words are added.
+pub fn carries(a: u64, b: u64) -> u64 { (a & b) | ((a | b) & ~(a +% b)) }
 
 pub proof fn add_all_adds_each_field(a: u64, b: u64, tops: u64, field: u64) {
   claim if is_marked(field, tops) and add_all(a, b, tops) is some(sum) {

@@ -70,7 +70,7 @@ fn mask_of_each_field(initial: u64, part: fn(u64) -> u64) -> [u64; 256] {
 pub fn selector_of(word: u64) -> u8 { u8.wrap(word) }
 
 // Returns none if no division holds these counts.
-pub fn pack(counts: Counts) -> u64? {
+pub simd fn pack(counts: Counts) -> u64? {
   tested claim if result is some(word) { unpack(word) == counts }
 
   pack_under(try divisions.first_holding(counts), counts)
@@ -138,6 +138,40 @@ pub fn add_matching(a: u64, b: u64) -> u64? {
 
   if selector_of(a) != selector_of(b) or selector_of(a) >= divisions.all.size { return none }
   fields.add_all(a, b & ~selector_mask, top_bits[selector_of(a)])
+}
+
+// `add_matching` for the even division, in a form that a loop can be vectorized with. Returns the
+// word and what's still to be added to it, which is either the sum and 0, or `a` and `b`.
+pub fn add_if_even(a: u64, b: u64) -> (u64, u64) {
+  tested claim result
+    == if selector_of(a) == divisions.even and add_matching(a, b) is some(sum) {
+      (sum, 0)
+    } else {
+      (a, b)
+    }
+
+  fits = (((a | b) & selector_mask) | (fields.carries(a, b) & even_tops)) == 0
+  (if fits { a +% b } else { a }, if fits { 0 } else { b })
+}
+
+// Adds a group to a packed one, whatever their divisions are. Returns none if the addend isn't
+// packed, or if no division holds the sums.
+pub inline fn add_words(word: u64, addend: u64) -> u64? {
+  tested claim if result is some(sum) {
+    every slot in 0..group_size { get(sum, slot) == get(word, slot) + get(addend, slot) }
+  }
+
+  if add_matching(word, addend) is some(sum) { return sum }
+  if selector_of(addend) >= divisions.all.size { return none }
+  var sums = unpack(word)
+  amounts = unpack(addend)
+  for slot in 0..group_size { sums[slot] += amounts[slot] }
+
+  // The word's own division usually still holds them, which saves a search.
+  limits = unpack(word | ~selector_mask)
+  var excess = u64(0)
+  for slot in 0..group_size { excess |= sums[slot] & ~limits[slot] }
+  if excess == 0 { pack_under(selector_of(word), sums) } else { pack(sums) }
 }
 
 // Halves every count, rounding down. The group goes back to the even division if it can, since

@@ -86,3 +86,20 @@ test "every division's masks are what the proofs about fields assume" {
       and columns[slot].ones[selector] == fields.lowest_bit(columns[slot].masks[selector])
   }
 }
+
+test "words of any two divisions are added exactly when a division holds the sums" (
+  a: Selector,
+  b: Selector,
+  seed: u64,
+) {
+  // Halving leaves room in the fields, so that some sums fit.
+  for word in [word_of(a, seed), halve(word_of(a, seed))] {
+    for addend in [word_of(b, ~seed), word_of(0, seed) & 0x1111_1111_1111_1100, word_of(b, 0)] {
+      var sums = digits(word)
+      for slot, count in digits(addend) { sums[slot] += count }
+      expect add_words(word, addend).map(digits) == pack(sums).map(digits)
+    }
+  }
+}
+
+expect add_words(0, word_of(255, 1)) is none

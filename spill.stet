@@ -1,6 +1,7 @@
 // Wider storage for the groups that no division can hold. Such a group gets a row of equal lanes,
 // as narrow as its largest count allows, and its own word says where that row is.
 
+import masks
 import ./divisions { Counts, Lanes, Slot, group_size, selector_width }
 import ./fields
 
@@ -190,6 +191,26 @@ pub fn Pool.increment_low_byte(edit self, row: Row, slot: Slot) -> Bool {
   edit byte = @bytes[row.offset_of(slot)]
   if byte == 0xff { return false }
   byte += 1
+  true
+}
+
+// Adds to all of a row's counters, where they are. Returns false, and changes nothing, if a lane is
+// too narrow for its sum, or is wider than 16 bits.
+pub inline fn Pool.add_lanes(edit self, row: Row, amounts: Lanes) -> Bool {
+  var lanes = [u16(0); 16]
+  if row.tier == 0 {
+    edit bytes = @bytes_of(row, 0)
+    for k in 0..16 { lanes[k] = amounts[k].saturating_add(bytes[k]) }
+    if masks.bitmask_x16(k => lanes[k] > 0xff) != 0 { return false }
+    for k in 0..16 { bytes[k] = u8.wrap(lanes[k]) }
+    return true
+  }
+
+  if row.tier > 1 { return false }
+  edit bytes = @bytes_of(row, 1)
+  for k in 0..16 { lanes[k] = amounts[k].saturating_add(bytes.load_le16(2 * k)) }
+  if masks.bitmask_x16(k => lanes[k] == divisions.full_lane) != 0 { return false }
+  for k in 0..16 { bytes.store_le16(2 * k, lanes[k]) }
   true
 }
 

@@ -47,3 +47,15 @@ test "every tier's masks are what the proofs about fields assume" {
   shift = each(0..8 >> tier) * (8 << tier)
   claim fields.is_marked(lane_limits[tier] << shift, top_bits[tier])
 }
+
+test "lanes are added to a narrow row unless one would carry, and then nothing changes" {
+  largest = each(u64(0xff), 0xffff)
+  var counts = [u64(3); 14], pool = Pool.new()
+  counts[each(0..14)] = largest - 3
+  row = pool.insert(counts)
+  twos: Lanes = [2, 2, 2, 2, 2, 2, 2, 2, 2, 2, 2, 2, 2, 2, 0, 0]
+
+  expect pool.add_lanes(row, twos)
+  expect not pool.add_lanes(row, twos)
+  expect pool.unpack(row) == counts.map(count => count + 2)
+}
