@@ -13,6 +13,7 @@ import ./nonzero { sheet_groups }
 import ./packed
 import ./spill
 import ./sweeps { chunk_groups }
+import ./batch
 import ./groups
 
 pub type Table {
@@ -131,9 +132,19 @@ pub inline fn Table.increment(edit self, index: Int) fails Overflow {
 // twice as far ahead.
 const prefetch_distance = 16
 
-// Increments a counter for each time that its index is listed. On a large table this is faster than
-// a loop, since it fetches memory ahead. If any would overflow, none is incremented.
+// Increments a counter for each time that its index is listed, which is faster than a loop. If any
+// would overflow, none is incremented.
 pub fn Table.increment_all(edit self, indexes: [Int]) fails Overflow {
+  // Sorting a batch only pays if it has many hits for the table's size. It also loses their order,
+  // which matters if one overflows, and that takes a count that's in the widest kind of row.
+  if indexes.size < max(@words.size / 2, 1 << 15) or @pool.has_widest_row() {
+    @increment_in_order(indexes)
+  } else {
+    batch.count(indexes, @size, edit @words, edit @pool)
+  }
+}
+
+fn Table.increment_in_order(edit self, indexes: [Int]) fails Overflow {
   for done, index in indexes {
     if done + 2 * prefetch_distance < indexes.size {
       @words.prefetch(indexes[done + 2 * prefetch_distance] / group_size)
@@ -152,20 +163,13 @@ fn Table.prefetch_row(self, group: Int) {
   if @words.get(group) is some(word) and spill.row_of(word) is some(row) { @pool.prefetch(row) }
 }
 
-// `simd` also keeps this from being inlined, which would crowd a loop that calls `increment`.
-pub simd fn Table.add(edit self, index: Int, amount: u64) fails Overflow {
+pub fn Table.add(edit self, index: Int, amount: u64) fails Overflow {
   require 0 <= index < @size
 
   (group, slot) = locate(index)
-  if spill.row_of(@words[group]) is some(row) {
-    // No division held the group before it grew, so none does after.
-    if @pool.add(row, slot, amount) { return }
-  } else if packed.add(@words[group], slot, amount) is some(word) {
-    @words[group] = word
-    return
+  if not groups.add_to_slot(edit @words[group], edit @pool, slot, amount) {
+    fail Overflow { index }
   }
-
-  @set(index, @get(index).checked_add(amount) else fail Overflow { index })
 }
 
 pub fn Table.subtract(edit self, index: Int, amount: u64) fails Underflow {

@@ -135,7 +135,7 @@ test "shrinking frees the rows that groups have outgrown or left" {
 
 test "an index that's out of range panics, even if the last word has a slot for it" {
   index = each(-1, 3, 14, Int.max_value(), Int.min_value())
-  call = each(0..7)
+  call = each(0..8)
   sim.allow_panics(1)
   expect tasks.isolated(() => {
     var table = Table.new(3)
@@ -146,6 +146,7 @@ test "an index that's out of range panics, even if the last word has a slot for 
       3 => table.increment_all(List.filled(40, 0) + [index])
       4 => table.add(index, 0)
       5 => table.subtract(index, 0)
+      6 => table.increment_all(List.filled(33_000, 0) + [index])
       else => table.set(index, 0)
     }
   }) fails tasks.StopReport { .. }
@@ -177,4 +178,18 @@ test "each_nonzero visits the right counters across runs, sheets and empty stret
 
   visited.grow_to(size, 0)
   expect visited == counts
+}
+
+test "a large batch may have all its hits on one counter, at either end of a bucket" {
+  index = each(0, 57_343, 57_344, 65_536, 69_999)
+  hits = each(32_768, 65_535, 65_536, 140_001)
+  var table = Table.new(70_000)
+  table.increment_all(List.filled(hits, index))
+  expect table.get(index) == hits and table.total() == hits and table.spilled_groups() == 0
+}
+
+test "a large batch names the first counter to overflow in its own order, and is undone" {
+  var table = Table.of([0, top, top])
+  expect table.increment_all(List.filled(33_000, 0) + [2, 1]) fails Overflow { index: 2 }
+  expect table.to_list() == [0, top, top]
 }

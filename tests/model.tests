@@ -66,6 +66,12 @@ fn Pair.add_table(edit self, other: Pair) {
   @compare()
 }
 
+fn Pair.increment_all(edit self, indexes: [Int]) {
+  @table.increment_all(indexes)
+  for index in indexes { @plain[index] += 1 }
+  @compare()
+}
+
 fn Pair.compare(self) {
   expect @table.to_list() == @plain
   expect List.filled_by(@table.size, index => @table.get(index)) == @plain
@@ -163,4 +169,11 @@ test "it agrees when tables are added, whether their groups are even, lent or sp
     pair.add_table(Pair.of(List.filled_by(1000, _ => mix.draw(edit rng))))
     pair.apply(if round % 2 == 1 { :halve } else { mix.step(edit rng) })
   }
+}
+
+test "it agrees after a batch that's large enough to be sorted" {
+  mix = Mix { small_bits: each(0, 3), large_bits: each(9, 31), rarity: each(3, 50) }
+  var rng = random.new(mix.small_bits * 100 + mix.large_bits + mix.rarity)
+  var pair = Pair.of(List.filled_by(9001, _ => mix.draw(edit rng)))
+  pair.increment_all(List.filled_by(33_000, _ => rng.below(9001 >> rng.below(13)) * 1237 % 9001))
 }

@@ -1,0 +1,155 @@
+// Counts a large batch of hits without jumping about the table. The hits are first sorted into
+// buckets, each for a stretch of the table that fits in a core's cache. Each bucket is then tallied
+// into a small table of its own, which is added to its stretch.
+
+import masks
+import parallel
+import ./divisions { group_size }
+import ./groups
+import ./runs
+import ./spill
+import ./sweeps
+
+const bucket_groups = 4096
+const bucket_size = bucket_groups * group_size
+
+// How many pieces the hits are cut into, for the cores to sort.
+const piece_count = 16
+
+// A bucket's sorted hits are kept in blocks of this many.
+const block_size = 128
+
+// Sorting takes two bytes for each hit, and adding the tallies takes a sweep of the table. So a
+// batch is counted in passes of this many hits for each group, which takes about as much memory as
+// the table's words do.
+const hits_per_group = 4
+const smallest_pass_limit = 1 << 20
+
+// Increments a counter for each hit. The caller has to know that none will overflow.
+pub fn count(hits: [Int], size: Size, edit words: [u64], edit pool: spill.Pool) {
+  require hits.size > 0
+
+  passes = hits.size.ceil_div(max(hits_per_group * words.size, smallest_pass_limit))
+  piece_size = hits.size.ceil_div(passes * piece_count)
+  bucket_count = words.size.ceil_div(bucket_groups)
+  room = piece_size + bucket_count * block_size
+  var blocks = List.filled(piece_count * room, u16(0))
+
+  for pass in hits.chunks(piece_count * piece_size) {
+    var chains = List.filled(pass.size.ceil_div(piece_size), Chains {})
+    parallel.each_index(chains.size, k => {
+      chains[k] = sort(pass.chunk_up_to(k, piece_size), size, edit blocks.chunk(k, room))
+    })
+
+    var rests = List.filled(bucket_count, Rest {})
+    parallel.each_index(bucket_count, bucket => {
+      rests[bucket] =
+        add_bucket(chains, blocks, bucket, edit words.chunk_up_to(bucket, bucket_groups))
+    })
+
+    for bucket, rest in rests {
+      edit stretch = words.chunk_up_to(bucket, bucket_groups)
+      sweeps.add_leftovers(edit stretch, edit pool, rest.leftovers, rest.pool)
+    }
+  }
+}
+
+// Where a piece's sorted hits are, in its share of the blocks. Each bucket has a chain of blocks,
+// which starts at the block with its own number, and ends with one that isn't full.
+type Chains {
+  // For each full block, where the next one of its chain starts.
+  links: List<Size> = [],
+
+  // For each bucket, where its hits end.
+  ends: List<Size> = [],
+}
+
+// Only the low 16 bits of a hit are kept, since they tell a bucket's counters apart.
+simd fn sort(hits: [Int], size: Size, edit blocks: [u16]) -> Chains {
+  var links = List<Size>.filled(blocks.size / block_size, 0)
+  var ends = List<Size>.filled_by(size.ceil_div(bucket_size), bucket => bucket * block_size)
+  var unused: Size = ends.size * block_size
+
+  for i, index in hits {
+    hits.prefetch(i + 256)
+    if not (0 <= index < size) { panic("a counter's index is out of range") }
+    edit end = ends[index / bucket_size]
+    blocks[end] = u16.wrap(index)
+    end += 1
+    if end % block_size == 0 {
+      links[end / block_size - 1] = unused
+      end = unused
+      unused += block_size
+    }
+  }
+
+  Chains { links, ends }
+}
+
+inline fn Chains.each_block(self, blocks: [u16], bucket: Int, visit: fn([u16])) {
+  var start = bucket * block_size
+  while start + block_size <= @ends[bucket] {
+    next = @links[start / block_size]
+    for line in 0..block_size by 32 { blocks.prefetch(next + line) }
+    visit(blocks[start..start + block_size])
+    start = next
+  }
+
+  visit(blocks[start..@ends[bucket]])
+}
+
+// What's left of a bucket's own table once all that can be added without the real pool has been.
+type Rest { leftovers: List<sweeps.Leftover> = [], pool: spill.Pool = spill.Pool.new() }
+
+type Tallies = [u16; bucket_size]
+
+simd fn add_bucket(chains: [Chains], blocks: [u16], bucket: Size, edit words: [u64]) -> Rest {
+  var tallies: Tallies = [0; bucket_size], tallied = 0, rest = Rest {}
+  first = u16.wrap(bucket * bucket_size)
+  for k, piece in chains {
+    piece.each_block(blocks.chunk(k, blocks.size / piece_count), bucket, hits => {
+      // No tally can overflow, even if all the hits are on one counter.
+      if tallied + hits.size > u16.max_value() {
+        add_tallies(tallies, edit words, edit rest)
+        tallies.fill(0)
+        tallied = 0
+      }
+
+      for hit in hits { tallies[hit -% first] += 1 }
+      tallied += hits.size
+    })
+  }
+
+  if tallied > 0 { add_tallies(tallies, edit words, edit rest) }
+  rest
+}
+
+simd fn add_tallies(tallies: Tallies, edit words: [u64], edit rest: Rest) {
+  require words.size <= bucket_groups
+
+  // Two tallies make a byte of a word under the even division, if both are small enough.
+  var pairs = [u8(0); bucket_size / 2 + 1], addends = [u64(0); bucket_groups]
+  for at in 0..bucket_size / 2 by 16 {
+    var lanes = [u16(0); 32], twos = [u32(0); 16]
+    for k in 0..32 { lanes[k] = tallies[2 * at + k] }
+    for k in 0..16 { twos[k] = u32(lanes[2 * k]) | (u32(lanes[2 * k + 1]) << 16) }
+    for k in 0..16 { pairs[at + k] = u8.wrap(twos[k] | (twos[k] >> 12)) }
+  }
+
+  for group in 0..bucket_groups { addends[group] = pairs.load_le64(7 * group) <<% 8 }
+
+  // The groups that have a larger one are packed again.
+  var done = -1
+  for at in 0..bucket_size by 64 {
+    runs.each_bit(masks.bitmask_x64(k => tallies[at + k] > 15), k => {
+      group = (at + k) / group_size
+      if group == done { return }
+      var counts = [u64(0); group_size]
+      for slot in 0..group_size { counts[slot] = tallies[group * group_size + slot] }
+      addends[group] = groups.place(counts, edit rest.pool)
+      done = group
+    })
+  }
+
+  rest.leftovers.append(sweeps.add_packed(edit words, addends[..words.size]))
+}
