@@ -33,12 +33,12 @@ pub fn count(hits: [Int], size: Size, edit words: [u64], edit pool: spill.Pool) 
   piece_size = hits.size.ceil_div(passes * piece_count)
   bucket_count = words.size.ceil_div(bucket_groups)
   room = piece_size + bucket_count * block_size
-  var blocks = List.filled(piece_count * room, u16(0))
+  var blocks = List.filled_by(piece_count, _ => List.filled(room, u16(0)))
 
   for pass in hits.chunks(piece_count * piece_size) {
     var chains = List.filled(pass.size.ceil_div(piece_size), Chains {})
     parallel.each_index(chains.size, k => {
-      chains[k] = sort(pass.chunk_up_to(k, piece_size), size, edit blocks.chunk(k, room))
+      chains[k] = sort(pass.chunk_up_to(k, piece_size), size, edit blocks[k])
     })
 
     var rests = List.filled(bucket_count, Rest {})
@@ -48,13 +48,12 @@ pub fn count(hits: [Int], size: Size, edit words: [u64], edit pool: spill.Pool) 
     })
 
     for bucket, rest in rests {
-      edit stretch = words.chunk_up_to(bucket, bucket_groups)
-      sweeps.add_leftovers(edit stretch, edit pool, rest.leftovers, rest.pool)
+      rest.add_to(edit words.chunk_up_to(bucket, bucket_groups), edit pool)
     }
   }
 }
 
-// Where a piece's sorted hits are, in its share of the blocks. Each bucket has a chain of blocks,
+// Where a piece's sorted hits are in its blocks. Each bucket has a chain of blocks,
 // which starts at the block with its own number, and ends with one that isn't full.
 type Chains {
   // For each full block, where the next one of its chain starts.
@@ -98,16 +97,25 @@ inline fn Chains.each_block(self, blocks: [u16], bucket: Int, visit: fn([u16])) 
   visit(blocks[start..@ends[bucket]])
 }
 
-// What's left of a bucket's own table once all that can be added without the real pool has been.
-type Rest { leftovers: List<sweeps.Leftover> = [], pool: spill.Pool = spill.Pool.new() }
+// The part of a bucket's tallies that can't be added without the table's pool: the groups, a word
+// to add to each, and the rows that those words refer to.
+type Rest {
+  leftovers: List<u16> = [],
+  addends: List<u64> = [],
+  pool: spill.Pool = spill.Pool.new(),
+}
+
+simd fn Rest.add_to(self, edit words: [u64], edit table_pool: spill.Pool) {
+  sweeps.add_leftovers(edit words, edit table_pool, @leftovers, @pool, i => @addends[i])
+}
 
 type Tallies = [u16; bucket_size]
 
-simd fn add_bucket(chains: [Chains], blocks: [u16], bucket: Size, edit words: [u64]) -> Rest {
+simd fn add_bucket(chains: [Chains], blocks: [List<u16>], bucket: Size, edit words: [u64]) -> Rest {
   var tallies: Tallies = [0; bucket_size], tallied = 0, rest = Rest {}
   first = u16.wrap(bucket * bucket_size)
   for k, piece in chains {
-    piece.each_block(blocks.chunk(k, blocks.size / piece_count), bucket, hits => {
+    piece.each_block(blocks[k], bucket, hits => {
       // No tally can overflow, even if all the hits are on one counter.
       if tallied + hits.size > u16.max_value() {
         add_tallies(tallies, edit words, edit rest)
@@ -151,5 +159,8 @@ simd fn add_tallies(tallies: Tallies, edit words: [u64], edit rest: Rest) {
     })
   }
 
-  rest.leftovers.append(sweeps.add_packed(edit words, addends[..words.size]))
+  for group in sweeps.add_packed(edit words, addends[..words.size]) {
+    rest.leftovers.push(group)
+    rest.addends.push(addends[group])
+  }
 }

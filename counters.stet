@@ -6,13 +6,12 @@
 
 pub module
 
-import parallel
 import ./divisions { Counts, full_lane, group_size }
 import ./indexes { locate }
 import ./nonzero { sheet_groups }
 import ./packed
 import ./spill
-import ./sweeps { chunk_groups }
+import ./sweeps
 import ./batch
 import ./groups
 
@@ -193,19 +192,7 @@ pub fn Table.add_table(edit self, other: Table) fails SizeMismatch | Overflow {
   if other.size != @size { fail SizeMismatch { size: @size, other_size: other.size } }
   if @first_overflow(other) is some(index) { fail Overflow { index } }
 
-  // The pool is left to this core, since any group may have a row anywhere in it.
-  edit words = @words[..]
-  var leftovers = List.filled(words.size.ceil_div(chunk_groups), List<sweeps.Leftover>())
-  parallel.each_index(leftovers.size, k => {
-    leftovers[k] = sweeps.add_packed(
-      edit words.chunk_up_to(k, chunk_groups),
-      other.words.chunk_up_to(k, chunk_groups),
-    )
-  })
-
-  for k, listed in leftovers {
-    sweeps.add_leftovers(edit words.chunk_up_to(k, chunk_groups), edit @pool, listed, other.pool)
-  }
+  sweeps.add(edit @words, edit @pool, other.words, other.pool)
 }
 
 // A sum can only overflow if one of its counts is at least 2^63, and so is in the widest kind of
@@ -227,17 +214,10 @@ fn Table.first_overflow(self, other: Table) -> Int? {
 fn is_widest_row(word: u64) -> Bool { spill.row_of(word) is some(row) and row.is_widest() }
 
 // Halves every counter, rounding down. This also frees the wider storage that's no longer needed.
-pub fn Table.halve(edit self) {
-  @words.parallel_chunks(chunk_groups, (_, edit words) => sweeps.halve_packed(edit words))
-  old_pool = replace(edit @pool, spill.Pool.new())
-  if old_pool.rows_in_use() > 0 { sweeps.halve_spilled(edit @words, old_pool, edit @pool) }
-}
+pub fn Table.halve(edit self) { sweeps.halve(edit @words, edit @pool) }
 
 // Returns the sum of all the counters, which may need more than 64 bits.
-pub fn Table.total(self) -> i128 {
-  if @words.size <= chunk_groups { return sweeps.total(@words, @pool) }
-  parallel.map(@words.chunks(chunk_groups).list(), words => sweeps.total(words, @pool)).sum()
-}
+pub fn Table.total(self) -> i128 { sweeps.total(@words, @pool) }
 
 // Whether this counter's group is in wider storage.
 pub fn Table.is_spilled(self, index: Int) -> Bool {

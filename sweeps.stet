@@ -1,7 +1,8 @@
-// Passes over a table's words. Those that don't change the pool take one chunk of the words, so
-// that several cores can share the work.
+// Totals, halves and adds whole tables. The cores each take a chunk of the words at a time. Changes
+// to the pool are left to one core, since any group may have a row anywhere in it.
 
 import masks
+import parallel
 import ./divisions { group_size }
 import ./groups
 import ./packed
@@ -9,9 +10,15 @@ import ./runs
 import ./spill
 
 // A chunk takes some tens of microseconds, which is long enough to be worth handing to a core.
-pub const chunk_groups = 256 * runs.length
+const chunk_runs = 256
+const chunk_groups = chunk_runs * runs.length
 
-pub simd fn total(words: [u64], pool: spill.Pool) -> i128 {
+pub fn total(words: [u64], pool: spill.Pool) -> i128 {
+  if words.size <= chunk_groups { return total_chunk(words, pool) }
+  parallel.map(words.chunks(chunk_groups).list(), chunk => total_chunk(chunk, pool)).sum()
+}
+
+simd fn total_chunk(words: [u64], pool: spill.Pool) -> i128 {
   var sum = i128(0)
   for first in 0..words.size by runs.length {
     run = words[first..].first_items(runs.length)
@@ -26,8 +33,14 @@ pub simd fn total(words: [u64], pool: spill.Pool) -> i128 {
   sum
 }
 
+pub fn halve(edit words: [u64], edit pool: spill.Pool) {
+  words.parallel_chunks(chunk_groups, (_, edit chunk) => halve_packed(edit chunk))
+  old_pool = replace(edit pool, spill.Pool.new())
+  if old_pool.rows_in_use() > 0 { halve_spilled(edit words, old_pool, edit pool) }
+}
+
 // Halves the groups that aren't spilled.
-pub simd fn halve_packed(edit words: [u64]) {
+simd fn halve_packed(edit words: [u64]) {
   for first in 0..words.size by runs.length {
     edit run = words[first..min(first + runs.length, words.size)]
     lent = runs.kinds_of(run).lent
@@ -37,7 +50,7 @@ pub simd fn halve_packed(edit words: [u64]) {
 }
 
 // Halves the spilled groups, and gives those that stay spilled a row in a new pool.
-pub simd fn halve_spilled(edit words: [u64], old_pool: spill.Pool, edit pool: spill.Pool) {
+simd fn halve_spilled(edit words: [u64], old_pool: spill.Pool, edit pool: spill.Pool) {
   for first in 0..words.size by runs.length {
     edit run = words[first..min(first + runs.length, words.size)]
     runs.each_bit(runs.kinds_of(run).spilled, group => {
@@ -48,14 +61,39 @@ pub simd fn halve_spilled(edit words: [u64], old_pool: spill.Pool, edit pool: sp
   }
 }
 
-// A word that has yet to be added to a group, since that takes a pool.
-pub data Leftover { group: Int, addend: u64 }
+// The caller has to know that no counter will overflow.
+pub fn add(edit words: [u64], edit pool: spill.Pool, addends: [u64], addend_pool: spill.Pool) {
+  var leftovers = List.filled(words.size.ceil_div(chunk_groups), List<u16>())
+  parallel.each_index(leftovers.size, k => {
+    edit chunk = words.chunk_up_to(k, chunk_groups)
+    leftovers[k] = add_packed(edit chunk, addends.chunk_up_to(k, chunk_groups))
+  })
 
-// Adds to each group that's packed both before and after, if its addend is packed too.
-pub simd fn add_packed(edit words: [u64], addends: [u64]) -> List<Leftover> {
-  require words.size == addends.size
+  for k, listed in leftovers {
+    edit chunk = words.chunk_up_to(k, chunk_groups)
+    finish_chunk(edit chunk, edit pool, listed, addends.chunk_up_to(k, chunk_groups), addend_pool)
+  }
+}
 
-  var leftovers = List<Leftover>(), unmatched = [u64(0); runs.length]
+simd fn finish_chunk(
+  edit words: [u64],
+  edit pool: spill.Pool,
+  leftovers: [u16],
+  addends: [u64],
+  addend_pool: spill.Pool,
+) {
+  add_leftovers(edit words, edit pool, leftovers, addend_pool, i => {
+    if leftovers.get(i + 2 * prefetch_distance) is some(later) { addends.prefetch(later) }
+    addends[leftovers[i]]
+  })
+}
+
+// Adds to each group that's packed both before and after, if its addend is packed too. Returns the
+// groups that are left over, which need a pool.
+pub simd fn add_packed(edit words: [u64], addends: [u64]) -> List<u16> {
+  require words.size == addends.size, words.size <= chunk_groups
+
+  var unmatched = [u64(0); runs.length], leftovers = List<u16>()
   for first in 0..words.size by runs.length {
     edit run = words[first..min(first + runs.length, words.size)]
     if run.size < runs.length { unmatched.fill(0) }
@@ -63,18 +101,14 @@ pub simd fn add_packed(edit words: [u64], addends: [u64]) -> List<Leftover> {
       (run[k], unmatched[k]) = packed.add_if_even(run[k], addend)
     }
 
-    rest = masks.bitmask_x64(k => unmatched[k] != 0)
+    var rest = masks.bitmask_x64(k => unmatched[k] != 0)
     if rest == 0 { continue }
-    var left = rest & runs.kinds_of(run).spilled
-    runs.each_bit(rest & ~left, k => {
-      if packed.add_words(run[k], unmatched[k]) is some(sum) {
-        run[k] = sum
-      } else {
-        left |= u64(1) << k
-      }
+    runs.each_bit(rest & ~runs.kinds_of(run).spilled, k => {
+      run[k] = packed.add_words(run[k], unmatched[k]) else return
+      rest ^= u64(1) << k
     })
 
-    runs.each_bit(left, k => leftovers.push(Leftover { group: first + k, addend: unmatched[k] }))
+    runs.each_bit(rest, k => leftovers.push(u16(first + k)))
   }
 
   leftovers
@@ -83,21 +117,20 @@ pub simd fn add_packed(edit words: [u64], addends: [u64]) -> List<Leftover> {
 // How many leftovers ahead to ask for a row. Its group's word is asked for twice as far ahead.
 const prefetch_distance = 12
 
-// Finishes what `add_packed` began. The caller has to know that no counter will overflow.
-pub simd fn add_leftovers(
+// Finishes what `add_packed` began. `addend_at(i)` is the word to add to the group `leftovers[i]`.
+pub inline fn add_leftovers(
   edit words: [u64],
   edit pool: spill.Pool,
-  leftovers: [Leftover],
+  leftovers: [u16],
   addend_pool: spill.Pool,
+  addend_at: fn(Int) -> u64,
 ) {
-  for i, leftover in leftovers {
+  for i, group in leftovers {
     if i + 2 * prefetch_distance < leftovers.size {
-      words.prefetch(leftovers[i + 2 * prefetch_distance].group)
-      if spill.row_of(words[leftovers[i + prefetch_distance].group]) is some(row) {
-        pool.prefetch(row)
-      }
+      words.prefetch(leftovers[i + 2 * prefetch_distance])
+      if spill.row_of(words[leftovers[i + prefetch_distance]]) is some(row) { pool.prefetch(row) }
     }
 
-    groups.add(edit words[leftover.group], edit pool, leftover.addend, addend_pool)
+    groups.add(edit words[group], edit pool, addend_at(i), addend_pool)
   }
 }

@@ -92,6 +92,10 @@ fn run(job: Job) {
   io.print_error("  the running table uses {running.bytes_used().with_commas()} bytes")
 }
 
+// Runs the jobs that are named, or else both.
 fn main() {
-  for job in Job.all { run(job) }
+  names = Env.args()
+  for job in Job.all {
+    if names.is_empty() or names.any(name => name == job.name) { run(job) }
+  }
 }
