@@ -74,13 +74,28 @@ pub fn Table.to_list(self) -> List<u64> {
   counts
 }
 
+// Calls visit with the index and count of each counter that isn't 0, in order. It stops at the
+// first call that fails.
+pub fn Table.each_nonzero<E>(self, visit: fn(Int, u64) fails E) fails E {
+  // Sheets don't pay for a small table, or for one whose counts are mostly too large for them.
+  if @words.size >= sheet_groups and @pool.wide_rows() < @words.size / 4 {
+    @each_nonzero_by_sheets(visit)
+    return
+  }
+
+  for group, word in @words {
+    if word == 0 { continue }
+    for slot, count in groups.load(word, @pool) {
+      if count != 0 { visit(group * group_size + slot, count) }
+    }
+  }
+}
+
 // How many sheets are filled at once, on several cores. With many more, the other cores would fall
 // asleep while the sheets are visited, and waking them takes longer than filling a few.
 const sheets_at_once = 16
 
-// Calls visit with the index and count of each counter that isn't 0, in order. It stops at the
-// first call that fails.
-pub fn Table.each_nonzero<E>(self, visit: fn(Int, u64) fails E) fails E {
+inline fn Table.each_nonzero_by_sheets<E>(self, visit: fn(Int, u64) fails E) fails E {
   var sheets = List<nonzero.Sheet>()
   for first in 0..@words.size by sheets_at_once * sheet_groups {
     words = @words[first..].first_items(sheets_at_once * sheet_groups)
@@ -127,27 +142,29 @@ pub inline fn Table.increment(edit self, index: Int) fails Overflow {
   @add(index, 1)
 }
 
-// How many increments ahead to ask for a row. Its group's word is needed first, so that's asked for
-// twice as far ahead.
-const prefetch_distance = 16
-
 // Increments a counter for each time that its index is listed, which is faster than a loop. If any
 // would overflow, none is incremented.
 pub fn Table.increment_all(edit self, indexes: [Int]) fails Overflow {
   // Sorting a batch only pays if it has many hits for the table's size. It also loses their order,
   // which matters if one overflows, and that takes a count that's in the widest kind of row.
-  if indexes.size < max(@words.size / 2, 1 << 15) or @pool.has_widest_row() {
+  if indexes.size < max(@words.size, 1 << 15) or @pool.has_widest_row() {
     @increment_in_order(indexes)
   } else {
     batch.count(indexes, @size, edit @words, edit @pool)
   }
 }
 
-fn Table.increment_in_order(edit self, indexes: [Int]) fails Overflow {
+// How many increments ahead to ask for a row. Its group's word is needed first, so that's asked for
+// twice as far ahead.
+const prefetch_distance = 16
+
+simd fn Table.increment_in_order(edit self, indexes: [Int]) fails Overflow {
   for done, index in indexes {
     if done + 2 * prefetch_distance < indexes.size {
       @words.prefetch(indexes[done + 2 * prefetch_distance] / group_size)
-      @prefetch_row(indexes[done + prefetch_distance] / group_size)
+      if @pool.size > 0 {
+        @prefetch_row(indexes[done + prefetch_distance] / group_size)
+      }
     }
 
     @increment(index) catch overflow {

@@ -30,13 +30,22 @@ type RunCounts = [u16; runs.length * group_size + 2]
 pub simd fn Sheet.fill(edit self, words: [u64], pool: spill.Pool) {
   require words.size <= sheet_groups
 
-  var counts: RunCounts = [0; runs.length * group_size + 2], size: Size = 0, has_full_lane = false
+  var counts: RunCounts = [0; runs.length * group_size + 2], size: Size = 0
   for first in 0..words.size by runs.length {
     run = words[first..].first_items(runs.length)
-    if run.all(word => word == 0) { continue }
-    if run.size < runs.length { counts.fill(0) }
-    if unpack_run(run, pool, edit counts) { has_full_lane = true }
+    if run.count(word => word != 0) <= most_words_of_sparse_run {
+      size += list_sparse(
+        run,
+        pool,
+        first * group_size,
+        edit @offsets[size..],
+        edit @counts[size..],
+      )
+      continue
+    }
 
+    if run.size < runs.length { counts.fill(0) }
+    unpack_run(run, pool, edit counts)
     for at in 0..run.size * group_size by 64 {
       size += list_nonzero(
         counts[at..at + 64],
@@ -47,11 +56,36 @@ pub simd fn Sheet.fill(edit self, words: [u64], pool: spill.Pool) {
     }
   }
 
-  (@size, @has_full_lane) = (size, has_full_lane)
+  (@size, @has_full_lane) = (size, @counts[..size].has(full_lane))
 }
 
-// Returns whether any lane is full.
-inline fn unpack_run(run: [u64], pool: spill.Pool, edit counts: RunCounts) -> Bool {
+// With this few nonzero words, it's faster to take their counters one at a time.
+const most_words_of_sparse_run = 12
+
+// Lists a run's nonzero counters, and returns how many there are. `start` is the first one's
+// offset.
+inline fn list_sparse(
+  run: [u64],
+  pool: spill.Pool,
+  start: Int,
+  edit offsets_out: [u16],
+  edit counts_out: [u16],
+) -> Size {
+  var found = 0
+  for group, word in run {
+    if word == 0 { continue }
+    lanes = if spill.row_of(word) is some(row) { pool.lanes(row) } else { packed.lanes(word) }
+    runs.each_bit(masks.bitmask_x16(k => lanes[k] != 0), slot => {
+      (offsets_out[found], counts_out[found]) =
+        (u16(start + group * group_size + slot), lanes[slot])
+      found += 1
+    })
+  }
+
+  found
+}
+
+inline fn unpack_run(run: [u64], pool: spill.Pool, edit counts: RunCounts) {
   kinds = runs.kinds_of(run)
   runs.each_bit(kinds.spilled, group => pool.prefetch(spill.row_in(run[group])))
 
@@ -61,20 +95,13 @@ inline fn unpack_run(run: [u64], pool: spill.Pool, edit counts: RunCounts) -> Bo
     for k in 0..16 { counts[group * group_size + k] = lanes[k] }
   }
 
-  var largest: Lanes = [0; 16]
-  runs.each_bit(
-    kinds.lent,
-    group => put(packed.lanes(run[group]), group, edit counts, edit largest),
-  )
-  runs.each_bit(
-    kinds.spilled,
-    group => put(pool.lanes(spill.row_in(run[group])), group, edit counts, edit largest),
-  )
-  masks.bitmask_x16(k => largest[k] == full_lane) != 0
+  runs.each_bit(kinds.lent, group => put(packed.lanes(run[group]), group, edit counts))
+  runs.each_bit(kinds.spilled, group => {
+    put(pool.lanes(spill.row_in(run[group])), group, edit counts)
+  })
 }
 
-inline fn put(lanes: Lanes, group: masks.Lane64, edit counts: RunCounts, edit largest: Lanes) {
-  for k in 0..16 { largest[k] = max(largest[k], lanes[k]) }
+inline fn put(lanes: Lanes, group: masks.Lane64, edit counts: RunCounts) {
   for slot in 0..group_size { counts[group * group_size + slot] = lanes[slot] }
 }
 

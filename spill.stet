@@ -74,6 +74,9 @@ pub fn Pool.new() -> Pool {
 pub fn Pool.rows_in_use(self) -> Int { @rows_by_tier.sum() }
 pub fn Pool.has_widest_row(self) -> Bool { @rows_by_tier[widest_tier] > 0 }
 
+// How many rows have lanes of more than 16 bits.
+pub fn Pool.wide_rows(self) -> Int { @rows_by_tier[2] + @rows_by_tier[3] }
+
 pub fn Pool.shrink_to_fit(edit self) { @bytes.shrink_to_fit() }
 
 pub fn Pool.insert(edit self, counts: Counts) -> Row {
@@ -173,7 +176,10 @@ pub inline fn Pool.lanes(self, row: Row) -> Lanes {
 
 fn Pool.wide_lanes(self, row: Row) -> Lanes {
   var lanes = [u16(0); 16]
-  for slot, count in @unpack(row) { lanes[slot] = u16(min(count, u64(divisions.full_lane))) }
+  for slot in 0..group_size {
+    lanes[slot] = u16(min(@get(row, slot), u64(divisions.full_lane)))
+  }
+
   lanes
 }
 

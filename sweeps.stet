@@ -10,8 +10,7 @@ import ./runs
 import ./spill
 
 // A chunk takes some tens of microseconds, which is long enough to be worth handing to a core.
-const chunk_runs = 256
-const chunk_groups = chunk_runs * runs.length
+const chunk_groups = 256 * runs.length
 
 pub fn total(words: [u64], pool: spill.Pool) -> i128 {
   if words.size <= chunk_groups { return total_chunk(words, pool) }
@@ -63,6 +62,12 @@ simd fn halve_spilled(edit words: [u64], old_pool: spill.Pool, edit pool: spill.
 
 // The caller has to know that no counter will overflow.
 pub fn add(edit words: [u64], edit pool: spill.Pool, addends: [u64], addend_pool: spill.Pool) {
+  if words.size <= chunk_groups {
+    listed = add_packed(edit words, addends)
+    finish_chunk(edit words, edit pool, listed, addends, addend_pool)
+    return
+  }
+
   var leftovers = List.filled(words.size.ceil_div(chunk_groups), List<u16>())
   parallel.each_index(leftovers.size, k => {
     edit chunk = words.chunk_up_to(k, chunk_groups)
