@@ -8,6 +8,19 @@ const size = 5_000_001
 fn compare(table: Table, plain: [u64]) {
   if table.to_list() != plain { panic("a count differs from the plain list's") }
   if table.total() != plain.sum() { panic("the total differs from the plain list's") }
+
+  var visited = List<u64>()
+  table.each_nonzero((index, count) => {
+    if index < visited.size or count == 0 { panic("a visit is out of order, or to a zero") }
+    visited.grow_to(index, 0)
+    visited.push(count)
+  })
+
+  visited.grow_to(size, 0)
+  if visited != plain { panic("the visits differ from the plain list") }
+  if table.spilled_groups() != Table.of(plain).spilled_groups() {
+    panic("a group is spilled that a new table would pack")
+  }
 }
 
 fn main() {
@@ -18,6 +31,18 @@ fn main() {
   hits = List.filled_by(2 * size, _ => rng.below(size >> rng.below(22)))
   table.increment_all(hits)
   for index in hits { plain[index] += 1 }
+  compare(table, plain)
+
+  // Runs of neighbors, as coverage gives, land on groups that are already lent or spilled.
+  var lines = List<Int>()
+  while lines.size < size {
+    block = rng.below((size / 20) >> rng.below(17))
+    for line in 0..3 + block % 18 { lines.push(20 * block + line) }
+  }
+
+  table.increment_all(lines)
+  for index in lines { table.increment(index) }
+  for index in lines { plain[index] += 2 }
   compare(table, plain)
 
   for _ in 0..5 {
