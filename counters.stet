@@ -6,14 +6,14 @@
 
 pub module
 
-import ./divisions { Counts, full_lane, group_size }
+import ./batch
+import ./divisions { full_lane, group_size }
+import ./groups
 import ./indexes { locate }
 import ./nonzero { sheet_groups }
 import ./packed
 import ./spill
 import ./sweeps
-import ./batch
-import ./groups
 
 pub type Table {
   pub readonly size: Size,
@@ -77,7 +77,7 @@ pub fn Table.to_list(self) -> List<u64> {
 // Calls visit with the index and count of each counter that isn't 0, in order. It stops at the
 // first call that fails.
 pub fn Table.each_nonzero<E>(self, visit: fn(Int, u64) fails E) fails E {
-  // Sheets don't pay for a small table, or for one whose counts are mostly too large for them.
+  // Sheets don't pay for a small table, or for one with many counts that are too large for them.
   if @words.size >= sheet_groups and @pool.wide_rows() < @words.size / 4 {
     @each_nonzero_by_sheets(visit)
     return

@@ -27,7 +27,7 @@ fn add_shifted(word: u64, field: u64, amount: u64) -> u64? {
 // The same as adding 1, without the shifts. `one` is the field's lowest bit. A field that was full
 // wraps to 0, and that sum is thrown away.
 pub fn increment(word: u64, field: u64, one: u64) -> u64? {
-  tested claim if is_field(field) and one == lowest_bit(field) {
+  claim if is_field(field) and one == lowest_bit(field) {
     if result is some(sum) {
       (sum & field) == (word & field) + one and (sum & ~field) == (word & ~field) and one != 0
     } else {

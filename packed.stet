@@ -83,6 +83,8 @@ inline fn pack_under(selector: u8, counts: Counts) -> u64 {
 }
 
 pub inline fn unpack(word: u64) -> Counts {
+  tested claim every slot in 0..group_size { result[slot] == get(word, slot) }
+
   layout = layouts[selector_of(word)]
   var counts = [u64(0); group_size]
   for slot in 0..group_size {
@@ -187,20 +189,18 @@ pub inline fn halve(word: u64) -> u64 {
 
 // Halves a word under the even division, and returns any other as it is.
 pub fn halve_if_even(word: u64) -> u64 {
-  tested claim result == if selector_of(word) == divisions.even { halve(word) } else { word }
+  claim result == if selector_of(word) == divisions.even { halve(word) } else { word }
 
   if (word & selector_mask) == divisions.even { fields.halve_all(word, even_tops) } else { word }
 }
 
-pub inline fn total(word: u64) -> u64 {
-  tested claim result == unpack(word).sum()
-
-  unpack(word).sum()
-}
+pub inline fn total(word: u64) -> u64 { unpack(word).sum() }
 
 // Returns the total of those words that are under the even division.
 pub inline fn even_total(words: [u64]) -> u64 {
   require words.size <= 64
+  tested claim result
+    == words.sum(word => if selector_of(word) == divisions.even { total(word) } else { 0 })
 
   // Each quarter of `sums` gains at most 60 from a word, so none carries into the next. The
   // multiplication adds them up in the top one.

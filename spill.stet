@@ -80,16 +80,32 @@ pub fn Pool.wide_rows(self) -> Int { @rows_by_tier[2] + @rows_by_tier[3] }
 pub fn Pool.shrink_to_fit(edit self) { @bytes.shrink_to_fit() }
 
 pub fn Pool.insert(edit self, counts: Counts) -> Row {
-  tested claim @unpack(result) == counts
+  claim @unpack(result) == counts
 
   row = @allocate(narrowest_tier(counts))
   edit bytes = @bytes[row.start..row.start + row_bytes[row.tier]]
   bytes.store_le64(bytes.size - 8, 0)
   match row.tier {
-    0 => for slot, count in counts { bytes[slot] = u8(count) }
-    1 => for slot, count in counts { bytes.store_le16(2 * slot, u16(count)) }
-    2 => for slot, count in counts { bytes.store_le32(4 * slot, u32(count)) }
-    3 => for slot, count in counts { bytes.store_le64(8 * slot, count) }
+    0 => for slot, count in counts {
+      invariant every k in 0..slot { bytes[k] == counts[k] }
+
+      bytes[slot] = u8(count)
+    }
+    1 => for slot, count in counts {
+      invariant every k in 0..slot { bytes.load_le16(2 * k) == counts[k] }
+
+      bytes.store_le16(2 * slot, u16(count))
+    }
+    2 => for slot, count in counts {
+      invariant every k in 0..slot { bytes.load_le32(4 * k) == counts[k] }
+
+      bytes.store_le32(4 * slot, u32(count))
+    }
+    3 => for slot, count in counts {
+      invariant every k in 0..slot { bytes.load_le64(8 * k) == counts[k] }
+
+      bytes.store_le64(8 * slot, count)
+    }
   }
 
   row
