@@ -15,5 +15,6 @@
 ## Other rules
 - An `Overflow` from `add_table` names the lowest index that would overflow. One from `increment_all` names the first in the batch's order.
 - A vacant row is only used again for a group that needs lanes of the same width.
-- `bytes_used` counts vacant rows, so it may have grown after an `increment_all` that failed and was undone.
+- `bytes_used` counts vacant rows, so it may have grown after an `increment_all` that failed and was undone. A large batch may leave different vacant rows than a loop of `increment` would.
+- `increment_all` only sorts a batch that has at least 32,768 hits, and at least one for each group. It takes the hits one at a time while any spilled group has a count of 2^32 or more, so that it can name the first to overflow.
 - `halve` and `shrink_to_fit` rebuild the wider storage, and hold both the old and the new while they run.

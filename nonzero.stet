@@ -120,6 +120,7 @@ inline fn list_nonzero(
   starts = [start; 8]
   var found: Size = 0
   for eight in 0..8 {
+    // This is why there's always room to write eight more.
     invariant found <= 8 * eight
 
     bits = u8.wrap(nonzero >> (8 * eight))
