@@ -1,6 +1,8 @@
 // The ways that a word's 56 bits of room can be divided among its 14 counters, and the search for
 // one that holds a group's counts.
 
+part proofs/divisions
+
 pub const group_size = 14
 pub const even_width = 4
 const room = group_size * even_width
@@ -58,10 +60,13 @@ fn lend_to(borrowers: [Int], narrow: Int) -> Widths {
 // A bit for each selector.
 type SelectorSet = [u64; 4]
 
-// wide_enough[bits][slot] is the divisions that give that slot at least that many bits.
-const wide_enough: [[SelectorSet; group_size]; 65] = index_by_width()
+// sets[bits][slot] is the divisions that give that slot at least that many bits.
+type WidthIndex { sets: [[SelectorSet; group_size]; 65] }
+  claim is_right_index(@sets)
 
-fn index_by_width() -> [[SelectorSet; group_size]; 65] {
+const wide_enough: WidthIndex = index_by_width()
+
+fn index_by_width() -> WidthIndex {
   var sets = [[[u64(0); 4]; group_size]; 65]
   for selector, widths in all {
     for slot, width in widths {
@@ -69,21 +74,25 @@ fn index_by_width() -> [[SelectorSet; group_size]; 65] {
     }
   }
 
-  sets
+  if not check_index(sets) { panic("the index doesn't match the divisions") }
+  WidthIndex { sets }
 }
 
 // Returns the selector of the first division that holds these counts. It tries them all at once, by
 // intersecting the sets that suit each counter.
 pub fn first_holding(counts: Counts) -> u8? {
-  tested claim if result is some(selector) {
-    holds(all[selector], counts)
-  } else {
-    not all.any(widths => holds(widths, counts))
-  }
+  claim (result is not none) == fits(counts)
+  claim if result is some(selector) { selector < all.size and holds(all[selector], counts) }
 
   var suitable = [u64.max_value(); 4]
   for slot in 0..group_size {
-    set = wide_enough[counts[slot].bit_width()][slot]
+    invariant every selector: u8 {
+      has_selector(suitable, selector)
+        == (every k in 0..slot { gives(selector, k, counts[k].bit_width()) })
+    }
+
+    proof index_is_right(counts[slot].bit_width(), slot)
+    set = wide_enough.sets[counts[slot].bit_width()][slot]
     for k in 0..4 { suitable[k] &= set[k] }
   }
 
@@ -94,6 +103,25 @@ pub fn first_holding(counts: Counts) -> u8? {
   none
 }
 
-spec fn holds(widths: Widths, counts: Counts) -> Bool {
+pub spec fn holds(widths: Widths, counts: Counts) -> Bool {
   every slot in 0..group_size { counts[slot].bit_width() <= widths[slot] }
+}
+
+// Whether any division holds these counts.
+pub spec fn fits(counts: Counts) -> Bool {
+  opaque
+  any selector in 0..all.size { holds(all[selector], counts) }
+}
+
+// This is why a spilled group can be added to without a search.
+pub proof fn smaller_counts_fit(smaller: Counts, larger: Counts) {
+  require every slot in 0..group_size { smaller[slot] <= larger[slot] }
+  claim if fits(larger) { fits(smaller) }
+
+  prove every slot in 0..group_size { smaller[slot].bit_width() <= larger[slot].bit_width() } by {
+    bit_width_grows(smaller[slot], larger[slot])
+  }
+
+  unfold fits(larger)
+  unfold fits(smaller)
 }
