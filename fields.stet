@@ -3,6 +3,10 @@
 // The claims compare fields where they are in the word, as `word & field`, which is a field's count
 // times its lowest bit.
 
+part proofs/fields
+
+pub type Shift = u8 where it < 64
+
 pub fn mask(start: Int, width: Int) -> u64 {
   if width == 0 { 0 } else { (u64.max_value() >> (64 - width)) << start }
 }
@@ -11,7 +15,12 @@ pub fn get(word: u64, field: u64) -> u64 { (word & field) >> start_of(field) }
 
 // Returns none if the field is too narrow for the sum.
 pub fn add(word: u64, field: u64, amount: u64) -> u64? {
+  claim if is_field(field) and result is some(sum) {
+    get(sum, field) == get(word, field) + amount and (sum & ~field) == (word & ~field)
+  }
+
   if amount > get(field, field) { return none }
+  proof if is_field(field) { add_adds_to_count(word, field, amount) }
   add_shifted(word, field, amount << start_of(field))
 }
 
@@ -66,7 +75,7 @@ pub proof fn halve_all_halves_each_field(word: u64, tops: u64, field: u64) {
 }
 
 // An empty field has 64 trailing zeros, and is taken to start at 0.
-fn start_of(field: u64) -> Int { field.trailing_zeros() % 64 }
+pub fn start_of(field: u64) -> Int { field.trailing_zeros() % 64 }
 
 pub fn lowest_bit(field: u64) -> u64 {
   claim if field == 0 { result == 0 } else { result == u64(1) << field.trailing_zeros() }
@@ -77,10 +86,10 @@ pub fn lowest_bit(field: u64) -> u64 {
 pub fn highest_bit(field: u64) -> u64 { field & ~(field >> 1) }
 
 // A field's bits are all next to each other, so adding the lowest carries through them all.
-pub spec fn is_field(field: u64) -> Bool { ((field +% lowest_bit(field)) & field) == 0 }
+pub fn is_field(field: u64) -> Bool { ((field +% lowest_bit(field)) & field) == 0 }
 
 // Whether this is one of the fields that `tops` divides a word into.
-pub spec fn is_marked(field: u64, tops: u64) -> Bool {
+pub fn is_marked(field: u64, tops: u64) -> Bool {
   is_field(field)
     and (field & tops) == highest_bit(field)
     and ((lowest_bit(field) >> 1) & ~tops) == 0

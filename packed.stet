@@ -2,7 +2,9 @@
 // above it are that division's fields, with slot 0 lowest.
 
 import ./divisions { Counts, Lanes, Slot, even_width, group_size, selector_width }
-import ./fields
+import ./fields { Shift }
+
+part proofs/packed
 
 const selector_mask: u64 = (1 << selector_width) - 1
 
@@ -13,11 +15,9 @@ const selector_mask: u64 = (1 << selector_width) - 1
 // from memory. The less work that waits for a word, the more words the processor fetches at once.
 data Column { masks: [u64; 256], ones: [u64; 256], starts: [Shift; 256] }
 
-type Shift = u8 where it < 64
+type Columns = [Column; group_size]
 
-const columns: [Column; group_size] = list_columns()
-
-fn list_columns() -> [Column; group_size] {
+fn list_columns() -> Columns {
   var list = [Column { masks: [0; 256], ones: [0; 256], starts: [0; 256] }; group_size]
   for selector, widths in divisions.all {
     var start = selector_width
@@ -36,9 +36,7 @@ fn list_columns() -> [Column; group_size] {
 // The same fields arranged by division, for vector code that reads a whole word.
 data Layout { masks: [u64; 16], starts: [Shift; 16] }
 
-const layouts: [Layout; 256] = list_layouts()
-
-fn list_layouts() -> [Layout; 256] {
+fn list_layouts(columns: Columns) -> [Layout; 256] {
   var list = [Layout { masks: [0; 16], starts: [0; 16] }; 256]
   for selector in 0..256 {
     for slot, column in columns {
@@ -50,15 +48,7 @@ fn list_layouts() -> [Layout; 256] {
   list
 }
 
-// For each division, the highest bit of every field, and of the selector.
-const top_bits: [u64; 256] = mask_of_each_field(0x80, fields.highest_bit)
-
-const even_tops: u64 = top_bits[divisions.even]
-
-// For each division, the bits that its fields have beyond their first four.
-const borrowed_bits: [u64; 256] = mask_of_each_field(0, field => field & (field <<% even_width))
-
-fn mask_of_each_field(initial: u64, part: fn(u64) -> u64) -> [u64; 256] {
+fn mask_of_each_field(columns: Columns, initial: u64, part: fn(u64) -> u64) -> [u64; 256] {
   var masks = [initial; 256]
   for column in columns {
     for selector, field in column.masks { masks[selector] |= part(field) }
@@ -67,7 +57,43 @@ fn mask_of_each_field(initial: u64, part: fn(u64) -> u64) -> [u64; 256] {
   masks
 }
 
+type Tables {
+  columns: Columns,
+  layouts: [Layout; 256],
+
+  // For each division, the highest bit of every field, and of the selector.
+  top_bits: [u64; 256],
+
+  // For each division, the bits that its fields have beyond their first four.
+  borrowed_bits: [u64; 256],
+}
+  claim are_right_tables(@columns, @layouts, @top_bits, @borrowed_bits)
+
+const tables: Tables = make_tables()
+const even_tops: u64 = tables.top_bits[divisions.even]
+
+fn make_tables() -> Tables {
+  columns = list_columns()
+  layouts = list_layouts(columns)
+  top_bits = mask_of_each_field(columns, 0x80, fields.highest_bit)
+  borrowed_bits = mask_of_each_field(columns, 0, field => field & (field <<% even_width))
+  if not check_tables(columns, layouts, top_bits, borrowed_bits) {
+    panic("the tables don't match the divisions")
+  }
+
+  Tables { columns, layouts, top_bits, borrowed_bits }
+}
+
 pub fn selector_of(word: u64) -> u8 { u8.wrap(word) }
+
+// Whether the word's selector is a division's.
+pub spec fn is_packed(word: u64) -> Bool { selector_of(word) < divisions.all.size }
+
+// What a counter reads, as `get` claims.
+pub spec fn count(word: u64, slot: Slot) -> u64 {
+  opaque
+  (word & mask_at(selector_of(word), slot)) >> start_at(selector_of(word), slot)
+}
 
 // Returns none if no division holds these counts.
 pub simd fn pack(counts: Counts) -> u64? {
@@ -78,14 +104,18 @@ pub simd fn pack(counts: Counts) -> u64? {
 
 inline fn pack_under(selector: u8, counts: Counts) -> u64 {
   var room = u64(0)
-  for slot in 0..group_size { room |= counts[slot] << layouts[selector].starts[slot] }
+  for slot in 0..group_size {
+    room |= counts[slot] << tables.layouts[selector].starts[slot]
+  }
+
   room | selector
 }
 
 pub inline fn unpack(word: u64) -> Counts {
-  tested claim every slot in 0..group_size { result[slot] == get(word, slot) }
+  claim every slot in 0..group_size { result[slot] == count(word, slot) }
 
-  layout = layouts[selector_of(word)]
+  proof layout_gives_counts(word)
+  layout = tables.layouts[selector_of(word)]
   var counts = [u64(0); group_size]
   for slot in 0..group_size {
     counts[slot] = (word & layout.masks[slot]) >> layout.starts[slot]
@@ -95,7 +125,7 @@ pub inline fn unpack(word: u64) -> Counts {
 }
 
 pub inline fn lanes(word: u64) -> Lanes {
-  layout = layouts[selector_of(word)]
+  layout = tables.layouts[selector_of(word)]
   var counts = [u16(0); 16]
   for k in 0..16 {
     counts[k] = u16(min((word & layout.masks[k]) >> layout.starts[k], u64(divisions.full_lane)))
@@ -117,19 +147,44 @@ pub inline fn even_lanes(word: u64) -> Lanes {
 }
 
 pub fn get(word: u64, slot: Slot) -> u64 {
-  (word & field_of(word, slot)) >> columns[slot].starts[selector_of(word)]
+  claim result == count(word, slot)
+
+  proof field_is_right(selector_of(word), slot)
+  (word & field_of(word, slot)) >> tables.columns[slot].starts[selector_of(word)]
+}
+
+// Whether `sum` is the word with an amount added to one counter, and to no other.
+pub spec fn is_added_to(word: u64, slot: Slot, amount: u64, sum: u64) -> Bool {
+  selector_of(sum) == selector_of(word) and every k in 0..group_size {
+    count(sum, k) == count(word, k) + if k == slot { amount } else { 0 }
+  }
 }
 
 // Adds to a counter where it is. Returns none if its field is too narrow for the sum.
 pub fn add(word: u64, slot: Slot, amount: u64) -> u64? {
+  claim if result is some(sum) { is_added_to(word, slot, amount, sum) }
+
+  prove every sum: u64 {
+    if fields.add(word, field_of(word, slot), amount) returns some(added) and added == sum {
+      is_added_to(word, slot, amount, sum)
+    }
+  } by {
+    field_is_right(selector_of(word), slot)
+    one_field_changes(word, slot, sum)
+  }
+
   fields.add(word, field_of(word, slot), amount)
 }
 
 pub fn increment(word: u64, slot: Slot) -> u64? {
-  fields.increment(word, field_of(word, slot), columns[slot].ones[selector_of(word)])
+  claim if result is some(sum) { is_added_to(word, slot, 1, sum) }
+
+  proof field_is_right(selector_of(word), slot)
+  proof increment_adds_one(word, slot)
+  fields.increment(word, field_of(word, slot), tables.columns[slot].ones[selector_of(word)])
 }
 
-fn field_of(word: u64, slot: Slot) -> u64 { columns[slot].masks[selector_of(word)] }
+fn field_of(word: u64, slot: Slot) -> u64 { tables.columns[slot].masks[selector_of(word)] }
 
 // Adds two groups with one addition. Returns none if their divisions differ, if a field would carry
 // into the next, or if the words aren't packed.
@@ -139,7 +194,7 @@ pub fn add_matching(a: u64, b: u64) -> u64? {
   }
 
   if selector_of(a) != selector_of(b) or selector_of(a) >= divisions.all.size { return none }
-  fields.add_all(a, b & ~selector_mask, top_bits[selector_of(a)])
+  fields.add_all(a, b & ~selector_mask, tables.top_bits[selector_of(a)])
 }
 
 // `add_matching` for the even division, in a form that a loop can be vectorized with. Returns the
@@ -182,8 +237,8 @@ pub inline fn halve(word: u64) -> u64 {
   tested claim every slot in 0..group_size { get(result, slot) == get(word, slot) / 2 }
 
   selector = selector_of(word)
-  halved = u64(selector) | fields.halve_all(word & ~selector_mask, top_bits[selector])
-  if selector == divisions.even or (halved & borrowed_bits[selector]) != 0 { return halved }
+  halved = u64(selector) | fields.halve_all(word & ~selector_mask, tables.top_bits[selector])
+  if selector == divisions.even or (halved & tables.borrowed_bits[selector]) != 0 { return halved }
   pack_under(divisions.even, unpack(halved))
 }
 

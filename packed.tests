@@ -82,8 +82,9 @@ expect add_matching(word_of(255, 0), word_of(255, 0)) is none
 test "every division's masks are what the proofs about fields assume" {
   selector = each(0..256)
   claim every slot in 0..14 {
-    fields.is_marked(columns[slot].masks[selector], top_bits[selector])
-      and columns[slot].ones[selector] == fields.lowest_bit(columns[slot].masks[selector])
+    fields.is_marked(tables.columns[slot].masks[selector], tables.top_bits[selector])
+      and tables.columns[slot].ones[selector]
+        == fields.lowest_bit(tables.columns[slot].masks[selector])
   }
 }
 

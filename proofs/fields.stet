@@ -1,0 +1,72 @@
+// From fields where they are in a word, to the counts that they hold.
+
+part of fields
+
+// Whether this is a field whose lowest bit is at `start`, or an empty one.
+pub fn starts_at(field: u64, start: Shift) -> Bool {
+  largest = field >> start
+  (largest <<% start) == field and (largest & (largest +% 1)) == 0
+}
+
+proof fn start_is_found(field: u64) {
+  require is_field(field)
+  claim starts_at(field, u8(start_of(field))) by bits
+}
+
+pub proof fn shift_loses_nothing(word: u64, field: u64, start: Shift) {
+  require starts_at(field, start)
+  claim (word & field) == ((word & field) >> start) << start by bits
+  claim ((word & field) >> start) <= field >> start by bits
+}
+
+pub proof fn count_fits_in_place(count: u64, field: u64, start: Shift) {
+  require starts_at(field, start), count <= field >> start
+  claim ((count <<% start) & ~field) == 0 and ((count <<% start) >> start) == count by bits
+  claim count <<% start == count << start
+}
+
+pub proof fn sum_of_fields_is_sum_of_counts(a: u64, b: u64, sum: u64, field: u64, start: Shift) {
+  require starts_at(field, start), (sum & field) == (a & field) + (b & field)
+  claim ((sum & field) >> start) == ((a & field) >> start) + ((b & field) >> start)
+
+  shift_loses_nothing(a, field, start)
+  shift_loses_nothing(b, field, start)
+  shift_loses_nothing(sum, field, start)
+}
+
+pub proof fn halve_all_halves_each_count(word: u64, tops: u64, field: u64, start: Shift) {
+  require starts_at(field, start), is_marked(field, tops)
+  claim ((halve_all(word, tops) & field) >> start) == ((word & field) >> start) / 2 by bits
+}
+
+pub proof fn other_field_is_kept(before: u64, after: u64, field: u64, other: u64) {
+  require (after & ~field) == (before & ~field), (field & other) == 0
+  claim (after & other) == (before & other) by bits
+}
+
+proof fn add_adds_to_count(word: u64, field: u64, amount: u64) {
+  require is_field(field), amount <= get(field, field)
+  claim amount << start_of(field) <= field and ((amount <<% start_of(field)) & ~field) == 0
+  claim amount << start_of(field) == amount <<% start_of(field)
+  claim every sum: u64 {
+    if (sum & field) == (word & field) + (amount << start_of(field)) {
+      get(sum, field) == get(word, field) + amount
+    }
+  }
+
+  start = u8(start_of(field))
+  start_is_found(field)
+  count_fits_in_place(amount, field, start)
+  shifted = amount <<% start
+  prove (shifted & field) == shifted
+  prove every sum: u64 {
+    if (sum & field) == (word & field) + shifted { get(sum, field) == get(word, field) + amount }
+  } by {
+    sum_of_fields_is_sum_of_counts(word, shifted, sum, field, start)
+  }
+}
+
+pub proof fn lowest_bit_counts_one(field: u64, start: Shift) {
+  require starts_at(field, start), field != 0
+  claim (lowest_bit(field) & field) == lowest_bit(field) and lowest_bit(field) >> start == 1 by bits
+}
