@@ -95,18 +95,35 @@ pub spec fn count(word: u64, slot: Slot) -> u64 {
   (word & mask_at(selector_of(word), slot)) >> start_at(selector_of(word), slot)
 }
 
+// Whether this is a packed word with just these counts.
+pub spec fn holds(word: u64, counts: Counts) -> Bool {
+  is_packed(word) and every slot in 0..group_size { count(word, slot) == counts[slot] }
+}
+
 // Returns none if no division holds these counts.
 pub simd fn pack(counts: Counts) -> u64? {
-  tested claim if result is some(word) { unpack(word) == counts }
+  claim (result is not none) == divisions.fits(counts)
+  claim if result is some(word) { holds(word, counts) }
 
-  pack_under(try divisions.first_holding(counts), counts)
+  selector = try divisions.first_holding(counts)
+  proof widths_are_limits(selector, counts)
+  pack_under(selector, counts)
 }
 
 inline fn pack_under(selector: u8, counts: Counts) -> u64 {
+  proved require is_within_limits(selector, counts)
+  claim selector_of(result) == selector
+  claim every slot in 0..group_size { count(result, slot) == counts[slot] }
+
   var room = u64(0)
   for slot in 0..group_size {
+    invariant is_packed_up_to(selector, counts, slot, room)
+
+    proof packs_next_slot(selector, counts, slot, room)
     room |= counts[slot] << tables.layouts[selector].starts[slot]
   }
+
+  proof packing_ends(selector, counts, room)
 
   room | selector
 }
@@ -186,27 +203,37 @@ pub fn increment(word: u64, slot: Slot) -> u64? {
 
 fn field_of(word: u64, slot: Slot) -> u64 { tables.columns[slot].masks[selector_of(word)] }
 
+// Whether all three words are packed, and each count of `sum` is the other two's added up.
+pub spec fn is_sum(a: u64, b: u64, sum: u64) -> Bool {
+  is_packed(a)
+    and is_packed(b)
+    and is_packed(sum)
+    and every slot in 0..group_size { count(sum, slot) == count(a, slot) + count(b, slot) }
+}
+
 // Adds two groups with one addition. Returns none if their divisions differ, if a field would carry
 // into the next, or if the words aren't packed.
 pub fn add_matching(a: u64, b: u64) -> u64? {
-  tested claim if result is some(word) {
-    every slot in 0..group_size { get(word, slot) == get(a, slot) + get(b, slot) }
-  }
+  claim if result is some(sum) { is_sum(a, b, sum) }
 
   if selector_of(a) != selector_of(b) or selector_of(a) >= divisions.all.size { return none }
+  proof matching_words_add_up(a, b)
   fields.add_all(a, b & ~selector_mask, tables.top_bits[selector_of(a)])
 }
 
 // `add_matching` for the even division, in a form that a loop can be vectorized with. Returns the
 // word and what's still to be added to it, which is either the sum and 0, or `a` and `b`.
 pub fn add_if_even(a: u64, b: u64) -> (u64, u64) {
-  tested claim result
+  claim result == (a, b) or (result.1 == 0 and is_sum(a, b, result.0))
+  claim result
     == if selector_of(a) == divisions.even and add_matching(a, b) is some(sum) {
       (sum, 0)
     } else {
       (a, b)
     }
 
+  proof matching_words_add_up(a, b)
+  proof even_test_is_carry_test(a, b)
   fits = (((a | b) & selector_mask) | (fields.carries(a, b) & even_tops)) == 0
   (if fits { a +% b } else { a }, if fits { 0 } else { b })
 }
@@ -214,9 +241,7 @@ pub fn add_if_even(a: u64, b: u64) -> (u64, u64) {
 // Adds a group to a packed one, whatever their divisions are. Returns none if the addend isn't
 // packed, or if no division holds the sums.
 pub inline fn add_words(word: u64, addend: u64) -> u64? {
-  tested claim if result is some(sum) {
-    every slot in 0..group_size { get(sum, slot) == get(word, slot) + get(addend, slot) }
-  }
+  claim if is_packed(word) and result is some(sum) { is_sum(word, addend, sum) }
 
   if add_matching(word, addend) is some(sum) { return sum }
   if selector_of(addend) >= divisions.all.size { return none }
@@ -227,18 +252,29 @@ pub inline fn add_words(word: u64, addend: u64) -> u64? {
   // The word's own division usually still holds them, which saves a search.
   limits = unpack(word | ~selector_mask)
   var excess = u64(0)
-  for slot in 0..group_size { excess |= sums[slot] & ~limits[slot] }
+  for slot in 0..group_size {
+    invariant if excess == 0 {
+      every k in 0..slot { sums[k] <= limits[k] }
+    }
+
+    excess |= sums[slot] & ~limits[slot]
+  }
+
+  proof full_word_gives_limits(word)
   if excess == 0 { pack_under(selector_of(word), sums) } else { pack(sums) }
 }
 
 // Halves every count, rounding down. The group goes back to the even division if it can, since
 // that's the likeliest to match another table's.
 pub inline fn halve(word: u64) -> u64 {
-  tested claim every slot in 0..group_size { get(result, slot) == get(word, slot) / 2 }
+  claim every slot in 0..group_size { count(result, slot) == count(word, slot) / 2 }
+  claim if is_packed(word) { is_packed(result) }
 
   selector = selector_of(word)
   halved = u64(selector) | fields.halve_all(word & ~selector_mask, tables.top_bits[selector])
+  proof shift_halves_counts(word, halved)
   if selector == divisions.even or (halved & tables.borrowed_bits[selector]) != 0 { return halved }
+  proof unborrowed_counts_are_even(halved)
   pack_under(divisions.even, unpack(halved))
 }
 

@@ -207,3 +207,198 @@ proof fn increment_adds_one(word: u64, slot: Slot) {
     fields.sum_of_fields_is_sum_of_counts(word, one, sum, field, start)
   }
 }
+
+// The largest count that a field holds.
+spec fn limit_at(selector: u8, slot: Slot) -> u64 {
+  mask_at(selector, slot) >> start_at(selector, slot)
+}
+
+spec fn is_within_limits(selector: u8, counts: Counts) -> Bool {
+  every slot in 0..group_size { counts[slot] <= limit_at(selector, slot) }
+}
+
+proof fn width_is_limit(value: u64, width: u8) {
+  require width < 64
+  claim (value.bit_width() <= width) == (value <= (u64(1) << width) - 1)
+}
+
+proof fn widths_are_limits(selector: u8, counts: Counts) {
+  require selector < divisions.all.size
+  claim divisions.holds(divisions.all[selector], counts) == is_within_limits(selector, counts)
+
+  widths = divisions.all[selector]
+  prove every slot in 0..group_size {
+    (counts[slot].bit_width() <= widths[slot]) == (counts[slot] <= limit_at(selector, slot))
+  } by {
+    field_is_right(selector, slot)
+    width_is_limit(counts[slot], widths[slot])
+  }
+}
+
+// A group is only packed while a division holds it.
+pub proof fn packed_counts_fit(word: u64, counts: Counts) {
+  require holds(word, counts)
+  claim divisions.fits(counts)
+
+  selector = selector_of(word)
+  prove every slot in 0..group_size { count(word, slot) <= limit_at(selector, slot) } by {
+    field_is_right(selector, slot)
+    fields.shift_loses_nothing(word, mask_at(selector, slot), start_at(selector, slot))
+  }
+
+  widths_are_limits(selector, counts)
+  unfold divisions.fits(counts)
+}
+
+// The fields before `done` have their counts, and the rest of the word is still 0.
+spec fn is_packed_up_to(selector: u8, counts: Counts, done: Int, room: u64) -> Bool {
+  (room & selector_mask) == 0 and every slot in 0..group_size {
+    (room & mask_at(selector, slot))
+      == if slot < done { counts[slot] <<% start_at(selector, slot) } else { 0 }
+  }
+}
+
+proof fn or_sets_one_field(room: u64, shifted: u64, field: u64, other: u64) {
+  require (shifted & ~field) == 0, (room & field) == 0
+  claim ((room | shifted) & field) == shifted by bits
+  claim if (field & other) == 0 { ((room | shifted) & other) == (room & other) } by bits
+}
+
+proof fn packs_next_slot(selector: u8, counts: Counts, slot: Slot, room: u64) {
+  require is_within_limits(selector, counts), is_packed_up_to(selector, counts, slot, room)
+
+  spec start = tables.layouts[selector].starts[slot]
+  claim counts[slot] << start == counts[slot] <<% start
+  claim is_packed_up_to(selector, counts, slot + 1, room | (counts[slot] <<% start))
+
+  field = mask_at(selector, slot)
+  shifted = counts[slot] <<% start
+  field_is_right(selector, slot)
+  layout_is_right(selector, slot)
+  fields.count_fits_in_place(counts[slot], field, start)
+  or_sets_one_field(room, shifted, field, selector_mask)
+  prove every k in 0..group_size {
+    if k != slot {
+      ((room | shifted) & mask_at(selector, k)) == (room & mask_at(selector, k))
+    }
+  } by {
+    fields_are_apart(selector, k, slot)
+    or_sets_one_field(room, shifted, field, mask_at(selector, k))
+  }
+}
+
+proof fn packing_ends(selector: u8, counts: Counts, room: u64) {
+  require is_within_limits(selector, counts), is_packed_up_to(selector, counts, group_size, room)
+  claim selector_of(room | selector) == selector
+  claim every slot in 0..group_size { count(room | selector, slot) == counts[slot] }
+
+  prove selector_of(room | selector) == selector
+  prove every slot in 0..group_size { count(room | selector, slot) == counts[slot] } by {
+    field_is_right(selector, slot)
+    or_sets_one_field(room, selector, selector_mask, mask_at(selector, slot))
+    fields.count_fits_in_place(counts[slot], mask_at(selector, slot), start_at(selector, slot))
+  }
+}
+
+proof fn field_is_above_selector(word: u64, field: u64) {
+  require (field & selector_mask) == 0
+  claim ((word & ~selector_mask) & field) == (word & field) by bits
+  claim ((word | ~selector_mask) & field) == field by bits
+}
+
+proof fn matching_words_add_up(a: u64, b: u64) {
+  spec selector = selector_of(a)
+  claim if is_packed(a)
+      and selector_of(b) == selector
+      and fields.add_all(a, b & ~selector_mask, tables.top_bits[selector]) is some(sum) {
+    is_sum(a, b, sum)
+  }
+
+  tops = tables.top_bits[selector]
+  room = b & ~selector_mask
+  if selector_of(b) == selector and fields.add_all(a, room, tops) is some(sum) {
+    prove selector_of(sum) == selector
+    prove every slot in 0..group_size { count(sum, slot) == count(a, slot) + count(b, slot) } by {
+      field = mask_at(selector, slot)
+      field_is_right(selector, slot)
+      field_is_above_selector(b, field)
+      fields.add_all_adds_each_field(a, room, tops, field)
+      fields.sum_of_fields_is_sum_of_counts(a, b, sum, field, start_at(selector, slot))
+    }
+  }
+}
+
+proof fn full_word_gives_limits(word: u64) {
+  claim every slot in 0..group_size {
+    count(word | ~selector_mask, slot) == limit_at(selector_of(word), slot)
+  }
+
+  prove selector_of(word | ~selector_mask) == selector_of(word)
+  prove every slot in 0..group_size {
+    count(word | ~selector_mask, slot) == limit_at(selector_of(word), slot)
+  } by {
+    field_is_right(selector_of(word), slot)
+    field_is_above_selector(word, mask_at(selector_of(word), slot))
+  }
+}
+
+proof fn shift_halves_counts(word: u64, halved: u64) {
+  spec selector = selector_of(word)
+  spec room = fields.halve_all(word & ~selector_mask, tables.top_bits[selector])
+
+  require halved == u64(selector) | room
+
+  claim selector_of(halved) == selector
+  claim every slot in 0..group_size { count(halved, slot) == count(word, slot) / 2 }
+
+  tops = tables.top_bits[selector]
+  field_is_right(selector, 0)
+  prove (tops & 0x80) != 0
+  prove (room & selector_mask) == 0
+  prove selector_of(halved) == selector
+  prove every slot in 0..group_size { count(halved, slot) == count(word, slot) / 2 } by {
+    field = mask_at(selector, slot)
+    field_is_right(selector, slot)
+    field_is_above_selector(word, field)
+    or_sets_one_field(room, selector, selector_mask, field)
+    fields.halve_all_halves_each_count(word & ~selector_mask, tops, field, start_at(selector, slot))
+  }
+}
+
+proof fn even_fields_are_nibbles(slot: Slot) {
+  claim mask_at(divisions.even, slot) == u64(15) << (selector_width + even_width * slot) by {
+    cases slot
+  }
+
+  claim start_at(divisions.even, slot) == selector_width + even_width * slot by { cases slot }
+  claim limit_at(divisions.even, slot) == 15 by { cases slot }
+}
+
+proof fn unborrowed_count_is_small(word: u64, field: u64, start: Shift, borrowed: u64) {
+  require (word & borrowed) == 0
+  claim (word & field) >> start <= (field & ~borrowed) >> start by bits
+}
+
+proof fn unborrowed_counts_are_even(word: u64) {
+  spec selector = selector_of(word)
+
+  require (word & tables.borrowed_bits[selector]) == 0
+
+  claim every slot in 0..group_size { count(word, slot) <= limit_at(divisions.even, slot) } by {
+    field_is_right(selector, slot)
+    even_fields_are_nibbles(slot)
+    unborrowed_count_is_small(
+      word,
+      mask_at(selector, slot),
+      start_at(selector, slot),
+      tables.borrowed_bits[selector],
+    )
+  }
+}
+
+proof fn even_test_is_carry_test(a: u64, b: u64) {
+  spec both_are_even = selector_of(a) == divisions.even and selector_of(b) == divisions.even
+  claim (((a | b) & selector_mask) == 0) == both_are_even by bits
+  claim if both_are_even { (b & ~selector_mask) == b } by bits
+  claim tables.top_bits[divisions.even] == even_tops
+}
