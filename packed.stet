@@ -285,21 +285,41 @@ pub fn halve_if_even(word: u64) -> u64 {
   if (word & selector_mask) == divisions.even { fields.halve_all(word, even_tops) } else { word }
 }
 
-pub inline fn total(word: u64) -> u64 { unpack(word).sum() }
+// The sum of what a word's counters read.
+pub spec fn sum_of(word: u64) -> Int {
+  opaque
+  range_list(0, group_size).sum(slot => count(word, slot))
+}
+
+pub inline fn total(word: u64) -> u64 {
+  claim result == sum_of(word)
+
+  counts = unpack(word)
+  proof sum_of_counts(word, counts)
+  counts.sum()
+}
+
+pub spec fn sum_if_even(word: u64) -> Int {
+  if selector_of(word) == divisions.even { sum_of(word) } else { 0 }
+}
 
 // Returns the total of those words that are under the even division.
 pub inline fn even_total(words: [u64]) -> u64 {
   require words.size <= 64
-  tested claim result
-    == words.sum(word => if selector_of(word) == divisions.even { total(word) } else { 0 })
+  claim result == words.sum(word => sum_if_even(word))
 
   // Each quarter of `sums` gains at most 60 from a word, so none carries into the next. The
   // multiplication adds them up in the top one.
   var sums = u64(0)
-  for word in words {
+  for done, word in words {
+    invariant has_small_quarters(sums, done)
+    invariant sum_of_quarters(sums) == words[..done].sum(earlier => sum_if_even(earlier))
+
+    proof quarters_gain_word(sums, done, word)
     sums += quarter_sums(if (word & selector_mask) == divisions.even { word } else { 0 })
   }
 
+  proof product_adds_quarters(sums)
   (sums *% 0x0001_0001_0001_0001) >> 48
 }
 

@@ -402,3 +402,83 @@ proof fn even_test_is_carry_test(a: u64, b: u64) {
   claim if both_are_even { (b & ~selector_mask) == b } by bits
   claim tables.top_bits[divisions.even] == even_tops
 }
+
+proof fn sum_of_counts(word: u64, counts: Counts) {
+  require every slot in 0..group_size { counts[slot] == count(word, slot) }
+  claim counts.sum() == sum_of(word)
+
+  unfold sum_of(word)
+}
+
+spec fn nibble(word: u64, k: Int) -> u64 {
+  require 0 <= k < 16
+
+  (word >> (4 * k)) & 15
+}
+
+proof fn even_counts_are_nibbles(word: u64) {
+  require selector_of(word) == divisions.even
+  claim every slot in 0..group_size { count(word, slot) == nibble(word, slot + 2) } by {
+    even_fields_are_nibbles(slot)
+    prove (word & (u64(15) <<% (8 + 4 * slot))) >> (8 + 4 * slot) == nibble(word, slot + 2) by bits
+  }
+}
+
+spec fn quarter(word: u64, k: Int) -> u64 {
+  require 0 <= k < 4
+
+  (word >> (16 * k)) & 0xffff
+}
+
+spec fn sum_of_quarters(word: u64) -> Int {
+  quarter(word, 0) + quarter(word, 1) + quarter(word, 2) + quarter(word, 3)
+}
+
+spec fn has_small_quarters(sums: u64, words: Int) -> Bool {
+  every k in 0..4 { quarter(sums, k) <= 60 * words }
+}
+
+proof fn quarter_sums_add_nibbles(word: u64) {
+  claim every k in 0..4 {
+    quarter(quarter_sums(word), k)
+      == nibble(word, 4 * k)
+        + nibble(word, 4 * k + 1)
+        + nibble(word, 4 * k + 2)
+        + nibble(word, 4 * k + 3)
+  } by bits
+}
+
+proof fn quarter_sums_add_counts(word: u64) {
+  require selector_of(word) == divisions.even
+  claim sum_of_quarters(quarter_sums(word)) == sum_of(word)
+
+  quarter_sums_add_nibbles(word)
+  even_counts_are_nibbles(word)
+  prove nibble(word, 0) == 0 and nibble(word, 1) == 0
+  unfold sum_of(word)
+}
+
+proof fn small_quarters_do_not_carry(a: u64, b: u64) {
+  require every k in 0..4 { quarter(a, k) < 0x8000 and quarter(b, k) < 0x8000 }
+  claim a + b == a +% b
+  claim every k in 0..4 { quarter(a +% b, k) == quarter(a, k) + quarter(b, k) }
+}
+
+proof fn quarters_gain_word(sums: u64, done: Int, word: u64) {
+  spec gain = quarter_sums(if (word & selector_mask) == divisions.even { word } else { 0 })
+
+  require done < 64, has_small_quarters(sums, done)
+
+  claim sums + gain == sums +% gain and has_small_quarters(sums +% gain, done + 1)
+  claim sum_of_quarters(sums +% gain) == sum_of_quarters(sums) + sum_if_even(word)
+
+  quarter_sums_add_nibbles(word)
+  prove has_small_quarters(gain, 1)
+  small_quarters_do_not_carry(sums, gain)
+  if selector_of(word) == divisions.even { quarter_sums_add_counts(word) }
+}
+
+proof fn product_adds_quarters(sums: u64) {
+  require has_small_quarters(sums, 64)
+  claim (sums *% 0x0001_0001_0001_0001) >> 48 == sum_of_quarters(sums)
+}
