@@ -7,17 +7,63 @@ import ./divisions { Counts, Slot, group_size }
 import ./packed
 import ./spill
 
+// What a group's counters read.
+pub spec fn counts_of(word: u64, pool: spill.Pool) -> Counts {
+  if spill.row_of(word) is some(row) { pool.counts(row) } else { packed.counts_in(word) }
+}
+
+// Whether a group is either packed, or has a row because no division holds it.
+pub spec fn is_sound(word: u64, pool: spill.Pool) -> Bool {
+  if spill.row_of(word) is some(row) {
+    pool.has(row) and not divisions.fits(pool.counts(row))
+  } else {
+    packed.is_packed(word)
+  }
+}
+
+pub spec fn has_tier(word: u64, tier: spill.Tier) -> Bool {
+  spill.row_of(word) is some(row) and row.tier == tier
+}
+
+// What a change to one group may do to the pool. It leaves the other groups' rows alone, gives back
+// a row that it has left, and only makes a new row if none of that width is vacant.
+pub spec fn is_local_change(
+  old_word: u64,
+  old_pool: spill.Pool,
+  word: u64,
+  pool: spill.Pool,
+) -> Bool {
+  is_sound(word, pool)
+    and (every row: spill.Row {
+      if old_pool.has(row) and spill.row_of(old_word) != row {
+        pool.has(row) and pool.counts(row) == old_pool.counts(row) and spill.row_of(word) != row
+      }
+    })
+    and (every tier in 0..4 {
+      pool.used(tier) - Int(has_tier(word, tier))
+        == old_pool.used(tier) - Int(has_tier(old_word, tier))
+    })
+    and pool.only_grows_if_full(old_pool)
+}
+
 pub inline fn load(word: u64, pool: spill.Pool) -> Counts {
+  claim result == counts_of(word, pool)
+
   if spill.row_of(word) is some(row) { pool.unpack(row) } else { packed.unpack(word) }
 }
 
 pub inline fn store(edit word: u64, edit pool: spill.Pool, counts: Counts) {
+  proved require is_sound(word, pool)
+  claim counts_of(word, pool) == counts and is_local_change(old word, old pool, word, pool)
+
   if spill.row_of(word) is some(row) { pool.release(row) }
   word = place(counts, edit pool)
 }
 
 // Returns a word for these counts. Nothing else spills a group, or brings one back.
 pub simd fn place(counts: Counts, edit pool: spill.Pool) -> u64 {
+  claim counts_of(result, pool) == counts and is_local_change(0, old pool, result, pool)
+
   packed.pack(counts) else pool.insert(counts).word()
 }
 
@@ -25,8 +71,22 @@ pub simd fn place(counts: Counts, edit pool: spill.Pool) -> u64 {
 //
 // `simd` also keeps this from being inlined, which would crowd a caller's loop of increments.
 pub simd fn add_to_slot(edit word: u64, edit pool: spill.Pool, slot: Slot, amount: u64) -> Bool {
+  spec before = counts_of(old word, old pool)
+  proved require is_sound(word, pool)
+  claim result == (before[slot] + amount <= u64.max_value())
+  claim if result {
+    is_local_change(old word, old pool, word, pool) and every k in 0..group_size {
+      counts_of(word, pool)[k] == before[k] + if k == slot { amount } else { 0 }
+    }
+  } else {
+    word == old word and identical(pool, old pool)
+  }
+
   if spill.row_of(word) is some(row) {
-    if pool.add(row, slot, amount) { return true }
+    if pool.add(row, slot, amount) {
+      proof divisions.smaller_counts_fit(before, pool.counts(row))
+      return true
+    }
   } else if packed.add(word, slot, amount) is some(sum) {
     word = sum
     return true
@@ -38,13 +98,28 @@ pub simd fn add_to_slot(edit word: u64, edit pool: spill.Pool, slot: Slot, amoun
   true
 }
 
+pub spec fn is_sum(a: Counts, b: Counts, sums: Counts) -> Bool {
+  every slot in 0..group_size { sums[slot] == a[slot] + b[slot] }
+}
+
 // Adds a group of another table to this one. The caller has to know that no counter will overflow.
 pub inline fn add(edit word: u64, edit pool: spill.Pool, addend: u64, addend_pool: spill.Pool) {
+  spec before = counts_of(old word, old pool)
+  proved require is_sound(word, pool), is_sound(addend, addend_pool)
+  claim is_local_change(old word, old pool, word, pool)
+  claim is_sum(before, counts_of(addend, addend_pool), counts_of(word, pool))
+
   if spill.row_of(word) is some(row) {
     if packed.selector_of(addend) == divisions.even {
-      if pool.add_lanes(row, packed.even_lanes(addend)) { return }
+      if pool.add_lanes(row, packed.even_lanes(addend)) {
+        proof divisions.smaller_counts_fit(before, pool.counts(row))
+        return
+      }
     } else if spill.row_of(addend) is some(addend_row) {
-      if pool.add_matching(row, addend_pool, addend_row) { return }
+      if pool.add_matching(row, addend_pool, addend_row) {
+        proof divisions.smaller_counts_fit(before, pool.counts(row))
+        return
+      }
     }
   }
 
@@ -57,6 +132,10 @@ simd fn add_by_repacking(
   addend: u64,
   addend_pool: spill.Pool,
 ) {
+  proved require is_sound(word, pool)
+  claim is_local_change(old word, old pool, word, pool)
+  claim is_sum(counts_of(old word, old pool), counts_of(addend, addend_pool), counts_of(word, pool))
+
   var sums = load(word, pool)
   amounts = load(addend, addend_pool)
   for slot in 0..group_size { sums[slot] += amounts[slot] }

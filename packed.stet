@@ -95,6 +95,16 @@ pub spec fn count(word: u64, slot: Slot) -> u64 {
   (word & mask_at(selector_of(word), slot)) >> start_at(selector_of(word), slot)
 }
 
+pub spec fn counts_in(word: u64) -> Counts {
+  opaque
+
+  claim every slot in 0..group_size { result[slot] == count(word, slot) }
+
+  var counts = [u64(0); group_size]
+  for slot in 0..group_size { counts[slot] = count(word, slot) }
+  counts
+}
+
 // Whether this is a packed word with just these counts.
 pub spec fn holds(word: u64, counts: Counts) -> Bool {
   is_packed(word) and every slot in 0..group_size { count(word, slot) == counts[slot] }
@@ -153,6 +163,12 @@ pub inline fn lanes(word: u64) -> Lanes {
 
 // The same, for a word under the even division. Each of its bytes holds a pair of counts.
 pub inline fn even_lanes(word: u64) -> Lanes {
+  claim if selector_of(word) == divisions.even {
+    every slot in 0..group_size { result[slot] == count(word, slot) }
+  }
+
+  claim result[14] == 0 and result[15] == 0
+
   var pairs = [u32(0); 8], counts = [u16(0); 16]
   bytes = (word >> selector_width).le_bytes()
   for k in 0..8 {
@@ -160,6 +176,8 @@ pub inline fn even_lanes(word: u64) -> Lanes {
   }
 
   for k in 0..16 { counts[k] = u16.wrap(pairs[k / 2] >> (16 * (k % 2))) }
+  prove every slot in 0..group_size { counts[slot] == nibble(word, slot + 2) } by { cases slot }
+  proof if selector_of(word) == divisions.even { even_counts_are_nibbles(word) }
   counts
 }
 

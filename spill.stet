@@ -5,14 +5,16 @@ import masks
 import ./divisions { Counts, Lanes, Slot, group_size, selector_width }
 import ./fields
 
+part proofs/spill
+
 // A row's lanes have 8, 16, 32 or 64 bits.
-type Tier = Int where 0 <= it < 4
+pub type Tier = Int where 0 <= it < 4
 const widest_tier = 3
 
 // The last four selectors stand for the tiers.
 pub const first_selector = 252
 
-pub type Row { tier: Tier, start: Size }
+pub type Row { pub readonly tier: Tier, start: Size }
 
 // Returns the row that a group's word refers to, or none if the group is packed.
 pub fn row_of(word: u64) -> Row? {
@@ -25,13 +27,15 @@ pub fn row_in(word: u64) -> Row {
 }
 
 pub fn Row.word(self) -> u64 {
+  claim row_of(result) == self
+
   (u64(@start) << selector_width) | u64(first_selector + @tier)
 }
 
 pub fn Row.is_widest(self) -> Bool { @tier == widest_tier }
 
 // A row is a whole number of words, so the two narrowest have 16 lanes. Their last two stay 0.
-const row_bytes: [u8; 4] = [16, 32, 56, 112]
+pub const row_bytes: [u8; 4] = [16, 32, 56, 112]
 
 // For each tier, the largest count, which is also the mask of a word's first lane.
 const lane_limits: [u64; 4] = [0xff, 0xffff, 0xffff_ffff, 0xffff_ffff_ffff_ffff]
@@ -65,10 +69,65 @@ pub type Pool {
   // Each tier has a list of vacant rows, in which a row's first word is the start of the next.
   first_vacant: [u64; 4],
   rows_by_tier: [Size; 4],
+  ledger: ProofOnly<Ledger>,
+}
+  // No two rows overlap, and each tier's list has just its vacant rows.
+  claim is_right_ledger(@ledger, @bytes, @size, @first_vacant)
+  // No byte is lost. Each is in a row that's either in use or vacant.
+  claim @size == bytes_for(@rows_by_tier, @ledger)
+
+// Whether this row is in use.
+pub spec fn Pool.has(self, row: Row) -> Bool { @ledger.in_use.has(row) }
+
+// What a row's counters read, as `get` claims.
+pub spec fn Pool.counts(self, row: Row) -> Counts { counts_at(@bytes, row) }
+
+// How many of a tier's rows are in use, and how many it has along with the vacant ones.
+pub spec fn Pool.used(self, tier: Tier) -> Int { @rows_by_tier[tier] }
+
+pub spec fn Pool.room(self, tier: Tier) -> Int {
+  @rows_by_tier[tier] + @ledger.vacant_in(tier).size
+}
+
+// Whether the pool has only made a row when all of that width were in use.
+pub spec fn Pool.only_grows_if_full(self, before: Pool) -> Bool {
+  every tier in 0..4 { @room(tier) == max(before.room(tier), @used(tier)) }
+}
+
+// Whether every row but this one is as it was.
+pub spec fn Pool.keeps_others(self, before: Pool, row: Row) -> Bool {
+  every other: Row {
+    other == row
+      or (@has(other) == before.has(other)
+        and (not @has(other) or @counts(other) == before.counts(other)))
+  }
+}
+
+// Whether this row's counts are all that may have changed.
+pub spec fn Pool.only_rewrites(self, before: Pool, row: Row) -> Bool {
+  @has(row) and @keeps_others(before, row) and every tier in 0..4 {
+    @used(tier) == before.used(tier) and @room(tier) == before.room(tier)
+  }
+}
+
+// Whether an amount has been added to one of a row's counters, and nothing else has changed.
+pub spec fn Pool.adds_to(self, before: Pool, row: Row, slot: Slot, amount: u64) -> Bool {
+  @only_rewrites(before, row) and every k in 0..group_size {
+    @counts(row)[k] == before.counts(row)[k] + if k == slot { amount } else { 0 }
+  }
 }
 
 pub fn Pool.new() -> Pool {
-  Pool { bytes: [], size: 0, first_vacant: [end_of_list; 4], rows_by_tier: [0; 4] }
+  claim every row: Row { not result.has(row) }
+  claim every tier in 0..4 { result.used(tier) == 0 and result.room(tier) == 0 }
+
+  Pool {
+    bytes: [],
+    size: 0,
+    first_vacant: [end_of_list; 4],
+    rows_by_tier: [0; 4],
+    ledger: proof_only(empty_ledger()),
+  }
 }
 
 pub fn Pool.rows_in_use(self) -> Int { @rows_by_tier.sum() }
@@ -77,21 +136,34 @@ pub fn Pool.has_widest_row(self) -> Bool { @rows_by_tier[widest_tier] > 0 }
 // How many rows have lanes of more than 16 bits.
 pub fn Pool.wide_rows(self) -> Int { @rows_by_tier[2] + @rows_by_tier[3] }
 
-pub fn Pool.shrink_to_fit(edit self) { @bytes.shrink_to_fit() }
+pub fn Pool.shrink_to_fit(edit self) {
+  claim identical(self, old self)
+
+  @bytes.shrink_to_fit()
+}
 
 pub fn Pool.insert(edit self, counts: Counts) -> Row {
-  claim @unpack(result) == counts
+  claim not (old self).has(result) and @has(result) and @counts(result) == counts
+  claim @keeps_others(old self, result)
+
+  claim @only_grows_if_full(old self)
+  claim every tier in 0..4 {
+    @used(tier) == (old self).used(tier) + Int(tier == result.tier)
+  }
 
   row = @allocate(narrowest_tier(counts))
+  spec before = @bytes
   edit bytes = @bytes[row.start..row.start + row_bytes[row.tier]]
   bytes.store_le64(bytes.size - 8, 0)
   match row.tier {
     0 => for slot, count in counts {
+      invariant bytes[14] == 0 and bytes[15] == 0
       invariant every k in 0..slot { bytes[k] == counts[k] }
 
       bytes[slot] = u8(count)
     }
     1 => for slot, count in counts {
+      invariant bytes.load_le16(28) == 0 and bytes.load_le16(30) == 0
       invariant every k in 0..slot { bytes.load_le16(2 * k) == counts[k] }
 
       bytes.store_le16(2 * slot, u16(count))
@@ -108,31 +180,61 @@ pub fn Pool.insert(edit self, counts: Counts) -> Row {
     }
   }
 
+  prove every slot in 0..group_size { lane(@bytes, row, slot) == counts[slot] }
+  proof row_is_filled(@ledger, before, @bytes, @size, @first_vacant, row)
+  @ledger = proof_only(Ledger { ..@ledger, in_use: @ledger.in_use.with_key(row) })
   row
 }
 
+// Returns a row that's neither in use nor vacant.
 fn Pool.allocate(edit self, tier: Tier) -> Row {
+  claim result.tier == tier
+    and @ledger.is_taken(result)
+    and not @has(result)
+    and not (old self).has(result)
+  claim @keeps_others(old self, result)
+  claim @only_grows_if_full(old self)
+  claim every k in 0..4 { @used(k) == (old self).used(k) + Int(k == tier) }
+
+  proof ledger_lists_vacant_rows(@ledger, @bytes, @size, @first_vacant, tier)
   @rows_by_tier[tier] += 1
   if @first_vacant[tier] != end_of_list {
     vacant = Row { tier, start: Int(@first_vacant[tier]) }
     @first_vacant[tier] = @bytes.load_le64(vacant.start)
+    proof row_is_reused(@ledger, @bytes, @size, old @first_vacant, @first_vacant, vacant)
+    @ledger = proof_only(@ledger.reusing(tier))
     return vacant
   }
 
   row = Row { tier, start: @size }
   @size += row_bytes[tier]
   @bytes.grow_to(@size + 8, 0)
+  proof row_is_made(@ledger, old @bytes, @bytes, @first_vacant, row)
+  @ledger = proof_only(Ledger { ..@ledger, rows: @ledger.rows.with_key(row) })
   row
 }
 
 // The row mustn't be used after this.
 pub fn Pool.release(edit self, row: Row) {
+  proved require @has(row)
+  claim not @has(row) and @keeps_others(old self, row)
+  claim every tier in 0..4 {
+    @used(tier) == (old self).used(tier) - Int(tier == row.tier)
+      and @room(tier) == (old self).room(tier)
+  }
+
   @bytes.store_le64(row.start, @first_vacant[row.tier])
   @first_vacant[row.tier] = u64(row.start)
   @rows_by_tier[row.tier] -= 1
+  proof row_is_released(@ledger, old @bytes, @bytes, @size, old @first_vacant, @first_vacant, row)
+  @ledger = proof_only(@ledger.releasing(row))
 }
 
 pub fn Pool.get(self, row: Row, slot: Slot) -> u64 {
+  claim if @has(row) { result == @counts(row)[slot] }
+
+  proof if @has(row) { row_is_in_bytes(@ledger, @bytes, @size, @first_vacant, row) }
+  proof lane_starts_word(@bytes, row.offset_of(slot), row.tier)
   @bytes.load_le64(row.offset_of(slot)) & lane_limits[row.tier]
 }
 
@@ -144,6 +246,8 @@ inline fn Pool.bytes_of(self, row: Row, tier: Tier) -> edit [u8] {
 }
 
 pub inline fn Pool.unpack(self, row: Row) -> Counts {
+  claim result == @counts(row)
+
   var counts = [u64(0); group_size]
   match row.tier {
     0 => {
@@ -201,30 +305,56 @@ fn Pool.wide_lanes(self, row: Row) -> Lanes {
 
 // Adds to a counter where it is. Returns false, and changes nothing, if its lane is too narrow.
 pub fn Pool.add(edit self, row: Row, slot: Slot, amount: u64) -> Bool {
+  proved require @has(row)
+  claim if result { @adds_to(old self, row, slot, amount) } else { identical(self, old self) }
+
   offset = row.offset_of(slot)
   sum = fields.add(@bytes.load_le64(offset), lane_limits[row.tier], amount) else return false
   @bytes.store_le64(offset, sum)
+  proof word_adds_to_lane(old @bytes, @bytes, offset, row.tier, amount)
+  proof lane_is_rewritten(@ledger, old @bytes, @bytes, @size, @first_vacant, row, slot)
   true
 }
 
 // Increments a lane's lowest byte, so that neighbors needn't wait for each other's writes. Returns
 // false, and changes nothing, if that byte is full.
 pub fn Pool.increment_low_byte(edit self, row: Row, slot: Slot) -> Bool {
+  proved require @has(row)
+  claim if result { @adds_to(old self, row, slot, 1) } else { identical(self, old self) }
+
   edit byte = @bytes[row.offset_of(slot)]
   if byte == 0xff { return false }
   byte += 1
+  proof row_is_in_bytes(@ledger, old @bytes, @size, @first_vacant, row)
+  proof byte_adds_to_lane(old @bytes, @bytes, row.offset_of(slot), row.tier)
+  proof lane_is_rewritten(@ledger, old @bytes, @bytes, @size, @first_vacant, row, slot)
   true
 }
 
 // Adds to all of a row's counters, where they are. Returns false, and changes nothing, if a lane is
 // too narrow for its sum, or is wider than 16 bits.
 pub inline fn Pool.add_lanes(edit self, row: Row, amounts: Lanes) -> Bool {
+  proved require @has(row), amounts[14] == 0, amounts[15] == 0
+  claim if result {
+    @only_rewrites(old self, row) and every slot in 0..group_size {
+      @counts(row)[slot] == (old self).counts(row)[slot] + amounts[slot]
+    }
+  } else {
+    identical(self, old self)
+  }
+
+  proof row_is_in_bytes(@ledger, @bytes, @size, @first_vacant, row)
   var lanes = [u16(0); 16]
   if row.tier == 0 {
     edit bytes = @bytes_of(row, 0)
     for k in 0..16 { lanes[k] = amounts[k].saturating_add(bytes[k]) }
     if masks.bitmask_x16(k => lanes[k] > 0xff) != 0 { return false }
     for k in 0..16 { bytes[k] = u8.wrap(lanes[k]) }
+    prove every k in 0..16 {
+      lane(@bytes, row, k) == lane(old @bytes, row, k) + amounts[k]
+    }
+
+    proof row_is_rewritten(@ledger, old @bytes, @bytes, @size, @first_vacant, row)
     return true
   }
 
@@ -232,24 +362,63 @@ pub inline fn Pool.add_lanes(edit self, row: Row, amounts: Lanes) -> Bool {
   edit bytes = @bytes_of(row, 1)
   for k in 0..16 { lanes[k] = amounts[k].saturating_add(bytes.load_le16(2 * k)) }
   if masks.bitmask_x16(k => lanes[k] == divisions.full_lane) != 0 { return false }
-  for k in 0..16 { bytes.store_le16(2 * k, lanes[k]) }
+  for k in 0..16 {
+    invariant every done in 0..k { bytes.load_le16(2 * done) == lanes[done] }
+
+    bytes.store_le16(2 * k, lanes[k])
+  }
+
+  prove every k in 0..16 {
+    lane(@bytes, row, k) == lane(old @bytes, row, k) + amounts[k]
+  }
+
+  proof row_is_rewritten(@ledger, old @bytes, @bytes, @size, @first_vacant, row)
   true
 }
 
 // Adds a row of another pool to one of this pool's, a word at a time. Returns false, and changes
 // nothing, if their lanes differ or one is too narrow for its sum.
 pub fn Pool.add_matching(edit self, row: Row, other: Pool, other_row: Row) -> Bool {
+  proved require @has(row), other.has(other_row)
+  claim if result {
+    @only_rewrites(old self, row) and every slot in 0..group_size {
+      @counts(row)[slot] == (old self).counts(row)[slot] + other.counts(other_row)[slot]
+    }
+  } else {
+    identical(self, old self)
+  }
+
   if row.tier != other_row.tier { return false }
+  proof row_is_in_bytes(@ledger, @bytes, @size, @first_vacant, row)
+  proof row_is_in_bytes(other.ledger, other.bytes, other.size, other.first_vacant, other_row)
   edit bytes = @bytes[row.start..row.start + row_bytes[row.tier]]
   addends = other.bytes[other_row.start..other_row.start + bytes.size]
   tops = top_bits[row.tier]
+  spec before = bytes
   for at in 0..bytes.size by 8 {
+    invariant every k in 0..at / 8 { never_carries(before, addends, k, tops) }
+
     if fields.add_all(bytes.load_le64(at), addends.load_le64(at), tops) is none { return false }
   }
 
   for at in 0..bytes.size by 8 {
+    invariant is_added_up_to(before, addends, bytes, at)
+
+    spec so_far = bytes
     bytes.store_le64(at, bytes.load_le64(at) + addends.load_le64(at))
+    proof next_word_is_added(before, addends, so_far, bytes, at)
   }
+
+  proof words_add_lanes(before, addends, bytes, row.tier)
+  prove every k in 0..lane_count(row.tier) {
+    lane(@bytes, row, k) == lane(old @bytes, row, k) + lane(other.bytes, other_row, k)
+  } by {
+    lane_is_in_slice(@bytes, row, k)
+    lane_is_in_slice(old @bytes, row, k)
+    lane_is_in_slice(other.bytes, other_row, k)
+  }
+
+  proof row_is_rewritten(@ledger, old @bytes, @bytes, @size, @first_vacant, row)
 
   true
 }
