@@ -23,6 +23,25 @@ pub type Table {
   words: List<u64>,
   pool: spill.Pool,
 } where size <= group_size * words.size
+  // Every group is packed, unless no division holds it, and then it has a row of its own.
+  claim groups.are_sound(@words, @pool)
+  claim @words.size == (@size + group_size - 1) / group_size
+  claim every index in @size..group_size * @words.size {
+    groups.count_at(@words, @pool, index) == 0
+  }
+
+// What a counter reads, as `get` claims. The other claims are stated with this.
+pub spec fn Table.count(self, index: Int) -> u64 { groups.count_at(@words, @pool, index) }
+
+// Whether one counter has this count, and every other is as it was.
+pub spec fn Table.only_sets(self, before: Table, index: Int, count: Int) -> Bool {
+  @size == before.size
+    and @count(index) == count
+    and every other in 0..@size { other == index or @count(other) == before.count(other) }
+}
+
+// Whether the wider storage has only grown where it had no vacant row of the width that was needed.
+pub spec fn Table.reuses_room(self, before: Table) -> Bool { @pool.only_grows_if_full(before.pool) }
 
 // The counter at this index would have passed 2^64 - 1. No counter has changed.
 pub data Overflow { index: Int }
@@ -49,27 +68,52 @@ SizeMismatch is Shown {
 
 // Returns a table of `size` counters, which are all 0.
 pub fn Table.new(size: Size) -> Table {
-  Table { size, words: List.filled(size.ceil_div(group_size), u64(0)), pool: spill.Pool.new() }
+  claim result.size == size and every index in 0..size { result.count(index) == 0 }
+
+  words = List.filled(size.ceil_div(group_size), u64(0))
+  pool = spill.Pool.new()
+  proof groups.zeros_are_sound(words, pool)
+  Table { size, words, pool }
 }
 
 // Returns a table that starts with these counts.
 pub fn Table.of(counts: [u64]) -> Table {
-  var table = Table.new(counts.size)
-  for group in 0..table.words.size {
+  claim result.size == counts.size and every index, count in counts { result.count(index) == count }
+
+  var words = List.filled(counts.size.ceil_div(group_size), u64(0)), pool = spill.Pool.new()
+  proof groups.zeros_are_sound(words, pool)
+  for group in 0..words.size {
+    invariant groups.are_sound(words, pool)
+    invariant every later in group..words.size { words[later] == 0 }
+    invariant every index in 0..group * group_size {
+      groups.count_at(words, pool, index) == (counts.get(index) else 0)
+    }
+
     given = counts[group * group_size..].first_items(group_size)
     var padded = [u64(0); group_size]
     padded[..given.size].copy_from(given)
-    table.words[group] = groups.place(padded, edit table.pool)
+    spec old_words = words
+    spec old_pool = pool
+    words[group] = groups.place(padded, edit pool)
+    proof groups.one_group_changes(old_words, old_pool, words, pool, group)
   }
 
-  table
+  Table { size: counts.size, words, pool }
 }
 
 // Returns every count, at eight bytes each.
 pub fn Table.to_list(self) -> List<u64> {
+  claim result.size == @size and every index in 0..@size { result[index] == @count(index) }
+
   var counts = List<u64>()
   counts.reserve(@words.size * group_size)
-  for group in 0..@words.size { counts.extend(groups.load(@words[group], @pool)) }
+  for group in 0..@words.size {
+    invariant counts.size == group * group_size
+    invariant every index in 0..counts.size { counts[index] == @count(index) }
+
+    counts.extend(groups.load(@words[group], @pool))
+  }
+
   counts.truncate(@size)
   counts
 }
@@ -121,8 +165,10 @@ inline fn Table.each_nonzero_by_sheets<E>(self, visit: fn(Int, u64) fails E) fai
 
 pub inline fn Table.get(self, index: Int) -> u64 {
   require 0 <= index < @size
+  claim result == @count(index)
 
   (group, slot) = locate(index)
+  proof groups.group_is_sound(@words, @pool, group)
   word = @words[group]
   if spill.row_of(word) is some(row) { @pool.get(row, slot) } else { packed.get(word, slot) }
 }
@@ -130,12 +176,23 @@ pub inline fn Table.get(self, index: Int) -> u64 {
 // Adds 1 to a counter.
 pub inline fn Table.increment(edit self, index: Int) fails Overflow {
   require 0 <= index < @size
+  claim fails == ((old self).count(index) == u64.max_value())
+  claim if fails overflow { overflow.index == index and identical(self, old self) }
+  claim if succeeds {
+    @only_sets(old self, index, (old self).count(index) + 1) and @reuses_room(old self)
+  }
 
   (group, slot) = locate(index)
+  proof groups.group_is_sound(@words, @pool, group)
   if spill.row_of(@words[group]) is some(row) {
-    if @pool.increment_low_byte(row, slot) { return }
+    if @pool.increment_low_byte(row, slot) {
+      proof divisions.smaller_counts_fit((old @pool).counts(row), @pool.counts(row))
+      proof groups.one_group_changes(old @words, old @pool, @words, @pool, group)
+      return
+    }
   } else if packed.increment(@words[group], slot) is some(word) {
     @words[group] = word
+    proof groups.one_group_changes(old @words, old @pool, @words, @pool, group)
     return
   }
 
@@ -181,26 +238,41 @@ fn Table.prefetch_row(self, group: Int) {
 
 pub fn Table.add(edit self, index: Int, amount: u64) fails Overflow {
   require 0 <= index < @size
+  spec sum = (old self).count(index) + amount
+  claim fails == (sum > u64.max_value())
+  claim if fails overflow { overflow.index == index and identical(self, old self) }
+  claim if succeeds { @only_sets(old self, index, sum) and @reuses_room(old self) }
 
   (group, slot) = locate(index)
+  proof groups.group_is_sound(@words, @pool, group)
   if not groups.add_to_slot(edit @words[group], edit @pool, slot, amount) {
+    prove @words == old @words
     fail Overflow { index }
   }
+
+  proof groups.one_group_changes(old @words, old @pool, @words, @pool, group)
 }
 
 pub fn Table.subtract(edit self, index: Int, amount: u64) fails Underflow {
   require 0 <= index < @size
+  spec rest = (old self).count(index) - amount
+  claim fails == (rest < 0)
+  claim if fails underflow { underflow.index == index and identical(self, old self) }
+  claim if succeeds { @only_sets(old self, index, rest) and @reuses_room(old self) }
 
   @set(index, @get(index).checked_sub(amount) else fail Underflow { index })
 }
 
 pub fn Table.set(edit self, index: Int, count: u64) {
   require 0 <= index < @size
+  claim @only_sets(old self, index, count) and @reuses_room(old self)
 
   (group, slot) = locate(index)
+  proof groups.group_is_sound(@words, @pool, group)
   var counts = groups.load(@words[group], @pool)
   counts[slot] = count
   groups.store(edit @words[group], edit @pool, counts)
+  proof groups.one_group_changes(old @words, old @pool, @words, @pool, group)
 }
 
 // Adds each of the other table's counters to the one at the same index here. If any would overflow,
@@ -236,15 +308,30 @@ pub fn Table.halve(edit self) { sweeps.halve(edit @words, edit @pool) }
 // Returns the sum of all the counters, which may need more than 64 bits.
 pub fn Table.total(self) -> i128 { sweeps.total(@words, @pool) }
 
+// The counts of a counter's group. Any that are past the end of the table are 0.
+pub spec fn Table.group_of(self, index: Int) -> divisions.Counts {
+  require 0 <= index < @size
+  claim every slot in 0..group_size { result[slot] == @count(index - index % group_size + slot) }
+
+  groups.counts_of(@words[index / group_size], @pool)
+}
+
 // Whether this counter's group is in wider storage.
 pub fn Table.is_spilled(self, index: Int) -> Bool {
   require 0 <= index < @size
+  claim result == not divisions.fits(@group_of(index))
 
+  proof groups.spills_unless_it_fits(@words, @pool, index / group_size)
   spill.row_of(@words[index / group_size]) is not none
 }
 
 // Returns how many groups of 14 counters are in wider storage.
-pub fn Table.spilled_groups(self) -> Int { @pool.rows_in_use() }
+pub fn Table.spilled_groups(self) -> Int {
+  claim result == @words.count(word => spill.row_of(word) is not none)
+
+  proof groups.rows_are_counted(@words, @pool)
+  @pool.rows_in_use()
+}
 
 // Returns the bytes of the groups' words and the wider storage, including any that a group has left
 // and that no other has taken yet. It leaves out what's allocated ahead for growth.

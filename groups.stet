@@ -7,6 +7,8 @@ import ./divisions { Counts, Slot, group_size }
 import ./packed
 import ./spill
 
+part proofs/groups
+
 // What a group's counters read.
 pub spec fn counts_of(word: u64, pool: spill.Pool) -> Counts {
   if spill.row_of(word) is some(row) { pool.counts(row) } else { packed.counts_in(word) }
@@ -23,6 +25,31 @@ pub spec fn is_sound(word: u64, pool: spill.Pool) -> Bool {
 
 pub spec fn has_tier(word: u64, tier: spill.Tier) -> Bool {
   spill.row_of(word) is some(row) and row.tier == tier
+}
+
+// Whether each group is sound, and the rows that are in use are just theirs, with none shared.
+pub spec fn are_sound(words: [u64], pool: spill.Pool) -> Bool {
+  opaque
+  (every group in 0..words.size { is_sound(words[group], pool) })
+    and have_own_rows(words)
+    and every tier in 0..4 { pool.used(tier) == words.count(word => has_tier(word, tier)) }
+}
+
+pub spec fn have_own_rows(words: [u64]) -> Bool {
+  every a in 0..words.size {
+    every b in 0..words.size {
+      a == b or spill.row_of(words[a]) is none or spill.row_of(words[a]) != spill.row_of(words[b])
+    }
+  }
+}
+
+// What the counter at this index reads. It's 0 if there's no such counter.
+pub spec fn count_at(words: [u64], pool: spill.Pool, index: Int) -> u64 {
+  if 0 <= index < group_size * words.size {
+    counts_of(words[index / group_size], pool)[index % group_size]
+  } else {
+    0
+  }
 }
 
 // What a change to one group may do to the pool. It leaves the other groups' rows alone, gives back

@@ -130,7 +130,12 @@ pub fn Pool.new() -> Pool {
   }
 }
 
-pub fn Pool.rows_in_use(self) -> Int { @rows_by_tier.sum() }
+pub fn Pool.rows_in_use(self) -> Int {
+  claim result == @used(0) + @used(1) + @used(2) + @used(3)
+
+  @rows_by_tier.sum()
+}
+
 pub fn Pool.has_widest_row(self) -> Bool { @rows_by_tier[widest_tier] > 0 }
 
 // How many rows have lanes of more than 16 bits.

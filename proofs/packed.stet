@@ -482,3 +482,7 @@ proof fn product_adds_quarters(sums: u64) {
   require has_small_quarters(sums, 64)
   claim (sums *% 0x0001_0001_0001_0001) >> 48 == sum_of_quarters(sums)
 }
+
+pub proof fn zero_word_is_zeros() {
+  claim is_packed(0) and every slot in 0..group_size { count(0, slot) == 0 }
+}
