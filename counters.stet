@@ -306,7 +306,14 @@ fn is_widest_row(word: u64) -> Bool { spill.row_of(word) is some(row) and row.is
 pub fn Table.halve(edit self) { sweeps.halve(edit @words, edit @pool) }
 
 // Returns the sum of all the counters, which may need more than 64 bits.
-pub fn Table.total(self) -> i128 { sweeps.total(@words, @pool) }
+pub fn Table.total(self) -> i128 {
+  claim result == range_list(0, @size).sum(index => @count(index))
+
+  proof groups.all_groups_are_sound(@words, @pool)
+  proof groups.group_totals_add_up(@words, @pool, @words.size)
+  prove range_list(@size, group_size * @words.size).sum(index => @count(index)) == 0
+  sweeps.total(@words, @pool)
+}
 
 // The counts of a counter's group. Any that are past the end of the table are 0.
 pub spec fn Table.group_of(self, index: Int) -> divisions.Counts {

@@ -19,6 +19,12 @@ pub type Counts = [u64; group_size]
 pub type Lanes = [u16; 16]
 pub const full_lane: u16 = 0xffff
 
+pub spec fn are_lanes_of(lanes: Lanes, counts: Counts) -> Bool {
+  lanes[14] == 0
+    and lanes[15] == 0
+    and every slot in 0..group_size { lanes[slot] == min(counts[slot], u64(full_lane)) }
+}
+
 // How many bits each counter gets.
 pub type Widths = [u8; group_size]
 

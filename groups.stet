@@ -52,6 +52,12 @@ pub spec fn count_at(words: [u64], pool: spill.Pool, index: Int) -> u64 {
   }
 }
 
+// The sum of what a group's counters read.
+pub spec fn total_of(word: u64, pool: spill.Pool) -> Int {
+  opaque
+  counts_of(word, pool).sum()
+}
+
 // What a change to one group may do to the pool. It leaves the other groups' rows alone, gives back
 // a row that it has left, and only makes a new row if none of that width is vacant.
 pub spec fn is_local_change(

@@ -12,8 +12,21 @@ pub const length = 64
 // A bit for each word of a run. A word that's in neither mask is under the even division.
 pub data Kinds { lent: u64, spilled: u64 }
 
+pub spec fn is_spilled(word: u64) -> Bool { spill.row_of(word) is not none }
+
+pub spec fn is_lent(word: u64) -> Bool {
+  packed.selector_of(word) != divisions.even and not is_spilled(word)
+}
+
 pub inline fn kinds_of(run: [u64]) -> Kinds {
   require run.size <= length
+  claim every k in 0..length {
+    has_bit(result.spilled, k) == (k < run.size and is_spilled(run[k]))
+  }
+
+  claim every k in 0..length {
+    has_bit(result.lent, k) == (k < run.size and is_lent(run[k]))
+  }
 
   var selectors = [divisions.even; length]
   if run.size == length {
@@ -33,9 +46,13 @@ fn padded_selectors(run: [u64]) -> [u8; length] {
 }
 
 // Calls visit with the position of each bit that's set, from the lowest.
-pub inline fn each_bit(mask: u64, visit: fn(masks.Lane64)) {
+pub inline fn each_bit(mask: u64, visit: fn(Int)) {
   var rest = mask
   while rest != 0 {
+    invariant every k in 0..64 {
+      has_bit(rest, k) == (has_bit(mask, k) and k >= rest.trailing_zeros())
+    }
+
     visit(rest.trailing_zeros())
     rest = masks.clear_first_set_bit(rest)
   }

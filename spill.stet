@@ -277,6 +277,8 @@ pub inline fn Pool.unpack(self, row: Row) -> Counts {
 }
 
 pub inline fn Pool.total(self, row: Row) -> i128 {
+  claim if @has(row) { result == @counts(row).sum() }
+
   if row.tier > 1 { return @unpack(row).sum(count => i128(count)) }
   lanes = @lanes(row)
   var sum = u32(0)
@@ -285,6 +287,9 @@ pub inline fn Pool.total(self, row: Row) -> i128 {
 }
 
 pub inline fn Pool.lanes(self, row: Row) -> Lanes {
+  claim if @has(row) { divisions.are_lanes_of(result, @counts(row)) }
+
+  proof if @has(row) { row_is_in_bytes(@ledger, @bytes, @size, @first_vacant, row) }
   var lanes = [u16(0); 16]
   if row.tier == 0 {
     bytes = @bytes_of(row, 0)

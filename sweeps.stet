@@ -9,24 +9,74 @@ import ./packed
 import ./runs
 import ./spill
 
+part proofs/sweeps
+
 // A chunk takes some tens of microseconds, which is long enough to be worth handing to a core.
 const chunk_groups = 256 * runs.length
 
 pub fn total(words: [u64], pool: spill.Pool) -> i128 {
+  proved require have_rows(words, pool)
+  claim result == words.sum(word => groups.total_of(word, pool))
+
   if words.size <= chunk_groups { return total_chunk(words, pool) }
-  parallel.map(words.chunks(chunk_groups).list(), chunk => total_chunk(chunk, pool)).sum()
+  totals = parallel.filled_by(
+    words.size.ceil_div(chunk_groups),
+    k => total_chunk(words.chunk_up_to(k, chunk_groups), pool),
+  )
+  prove every k in 0..totals.size {
+    totals[k] == words.chunk_up_to(k, chunk_groups).sum(word => groups.total_of(word, pool))
+  }
+
+  prove every k in 0..totals.size + 1 {
+    totals[..k].sum()
+      == words[..min(k * chunk_groups, words.size)].sum(word => groups.total_of(word, pool))
+  }
+
+  totals.sum()
 }
 
 simd fn total_chunk(words: [u64], pool: spill.Pool) -> i128 {
+  proved require have_rows(words, pool)
+  claim result == words.sum(word => groups.total_of(word, pool))
+
   var sum = i128(0)
   for first in 0..words.size by runs.length {
+    invariant sum == words[..min(first, words.size)].sum(word => groups.total_of(word, pool))
+
     run = words[first..].first_items(runs.length)
     kinds = runs.kinds_of(run)
     runs.each_bit(kinds.spilled, group => pool.prefetch(spill.row_in(run[group])))
 
     sum += packed.even_total(run)
-    runs.each_bit(kinds.lent, group => { sum += packed.total(run[group]) })
-    runs.each_bit(kinds.spilled, group => { sum += pool.total(spill.row_in(run[group])) })
+    spec evens = sum
+    spec var from = 0
+    runs.each_bit(kinds.lent, group => {
+      invariant 0 <= from <= group and every k in from..group { not has_bit(kinds.lent, k) }
+      invariant from <= run.size and sum == evens + run[..from].sum(word => sum_if_lent(word))
+
+      prove run[from..group].sum(word => sum_if_lent(word)) == 0
+      sum += packed.total(run[group])
+      spec from = group + 1
+    })
+
+    prove run[from..].sum(word => sum_if_lent(word)) == 0
+    prove sum == evens + run.sum(word => sum_if_lent(word))
+
+    spec packs = sum
+    spec from = 0
+    runs.each_bit(kinds.spilled, group => {
+      invariant 0 <= from <= group and every k in from..group { not has_bit(kinds.spilled, k) }
+      invariant from <= run.size
+        and sum == packs + run[..from].sum(word => sum_if_spilled(word, pool))
+
+      prove run[from..group].sum(word => sum_if_spilled(word, pool)) == 0
+      sum += pool.total(spill.row_in(run[group]))
+      spec from = group + 1
+    })
+
+    prove run[from..].sum(word => sum_if_spilled(word, pool)) == 0
+    prove sum == packs + run.sum(word => sum_if_spilled(word, pool))
+    proof kinds_add_up(run, pool)
   }
 
   sum

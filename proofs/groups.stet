@@ -76,3 +76,28 @@ pub proof fn rows_are_counted(words: [u64], pool: spill.Pool) {
   unfold are_sound(words, pool)
   tiers_add_up(words)
 }
+
+pub proof fn all_groups_are_sound(words: [u64], pool: spill.Pool) {
+  require are_sound(words, pool)
+  claim every group in 0..words.size { is_sound(words[group], pool) }
+  claim have_own_rows(words)
+
+  unfold are_sound(words, pool)
+}
+
+pub proof fn group_totals_add_up(words: [u64], pool: spill.Pool, done: Int) {
+  require 0 <= done <= words.size
+  decreases done
+  claim words[..done].sum(word => total_of(word, pool))
+    == range_list(0, group_size * done).sum(index => count_at(words, pool, index))
+
+  if done > 0 {
+    group_totals_add_up(words, pool, done - 1)
+    start = group_size * (done - 1)
+    counts = counts_of(words[done - 1], pool)
+    prove every slot in 0..group_size { count_at(words, pool, start + slot) == counts[slot] }
+    prove range_list(start, start + group_size).sum(index => count_at(words, pool, index))
+      == counts.sum()
+    unfold total_of(words[done - 1], pool)
+  }
+}

@@ -403,7 +403,7 @@ proof fn even_test_is_carry_test(a: u64, b: u64) {
   claim tables.top_bits[divisions.even] == even_tops
 }
 
-proof fn sum_of_counts(word: u64, counts: Counts) {
+pub proof fn sum_of_counts(word: u64, counts: Counts) {
   require every slot in 0..group_size { counts[slot] == count(word, slot) }
   claim counts.sum() == sum_of(word)
 

@@ -1,0 +1,36 @@
+part of sweeps
+
+spec fn have_rows(words: [u64], pool: spill.Pool) -> Bool {
+  every group in 0..words.size {
+    if spill.row_of(words[group]) is some(row) { pool.has(row) }
+  }
+}
+
+spec fn sum_if_lent(word: u64) -> Int {
+  if runs.is_lent(word) { packed.sum_of(word) } else { 0 }
+}
+
+spec fn sum_if_spilled(word: u64, pool: spill.Pool) -> Int {
+  if spill.row_of(word) is some(row) { pool.counts(row).sum() } else { 0 }
+}
+
+proof fn word_has_one_kind(word: u64, pool: spill.Pool) {
+  claim groups.total_of(word, pool)
+    == packed.sum_if_even(word) + sum_if_lent(word) + sum_if_spilled(word, pool)
+
+  packed.sum_of_counts(word, packed.counts_in(word))
+  unfold groups.total_of(word, pool)
+}
+
+proof fn kinds_add_up(run: [u64], pool: spill.Pool) {
+  claim run.sum(word => groups.total_of(word, pool))
+    == run.sum(word => packed.sum_if_even(word))
+      + run.sum(word => sum_if_lent(word))
+      + run.sum(word => sum_if_spilled(word, pool))
+  decreases run.size
+
+  if run.size > 0 {
+    kinds_add_up(run[..run.size - 1], pool)
+    word_has_one_kind(run[run.size - 1], pool)
+  }
+}
