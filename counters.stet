@@ -43,6 +43,8 @@ pub spec fn Table.only_sets(self, before: Table, index: Int, count: Int) -> Bool
 // Whether the wider storage has only grown where it had no vacant row of the width that was needed.
 pub spec fn Table.reuses_room(self, before: Table) -> Bool { @pool.only_grows_if_full(before.pool) }
 
+pub spec fn Table.has_no_vacant_room(self) -> Bool { @pool.has_no_vacant_row() }
+
 // The counter at this index would have passed 2^64 - 1. No counter has changed.
 pub data Overflow { index: Int }
 
@@ -303,7 +305,13 @@ fn Table.first_overflow(self, other: Table) -> Int? {
 fn is_widest_row(word: u64) -> Bool { spill.row_of(word) is some(row) and row.is_widest() }
 
 // Halves every counter, rounding down. This also frees the wider storage that's no longer needed.
-pub fn Table.halve(edit self) { sweeps.halve(edit @words, edit @pool) }
+pub fn Table.halve(edit self) {
+  claim @size == old @size
+    and every index in 0..@size { @count(index) == (old self).count(index) / 2 }
+  claim @has_no_vacant_room()
+
+  sweeps.halve(edit @words, edit @pool)
+}
 
 // Returns the sum of all the counters, which may need more than 64 bits.
 pub fn Table.total(self) -> i128 {
@@ -347,10 +355,25 @@ pub fn Table.bytes_used(self) -> Int { 8 * @words.size + @pool.size }
 // Frees the wider storage that groups have left. Without this, it's kept for the next ones to
 // spill.
 pub fn Table.shrink_to_fit(edit self) {
+  claim @size == old @size and every index in 0..@size { @count(index) == (old self).count(index) }
+  claim @has_no_vacant_room()
+
   old_pool = replace(edit @pool, spill.Pool.new())
-  for edit word in @words {
-    if spill.row_of(word) is some(row) { word = @pool.insert(old_pool.unpack(row)).word() }
+  proof groups.all_groups_are_sound(@words, old_pool)
+  proof groups.moving_starts(@words, old_pool, @pool, 1)
+  for group in 0..@words.size {
+    invariant groups.are_moved(old @words, old_pool, @words, @pool, 1, group)
+
+    proof groups.rest_is_unmoved(old @words, old_pool, @words, @pool, 1, group)
+    spec (words, pool) = (@words, @pool)
+    if spill.row_of(@words[group]) is some(row) {
+      @words[group] = @pool.insert(old_pool.unpack(row)).word()
+      proof groups.group_moves(old @words, old_pool, words, pool, @words, @pool, 1, group)
+    } else {
+      proof groups.moving_skips(old @words, old_pool, words, pool, 1, group, group + 1)
+    }
   }
 
+  proof groups.moving_ends(old @words, old_pool, @words, @pool, 1)
   @pool.shrink_to_fit()
 }

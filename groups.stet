@@ -58,6 +58,30 @@ pub spec fn total_of(word: u64, pool: spill.Pool) -> Int {
   counts_of(word, pool).sum()
 }
 
+// Whether every count has been divided, which 1 leaves as it was, and no row is vacant.
+pub spec fn are_divided(
+  old_words: [u64],
+  old_pool: spill.Pool,
+  words: [u64],
+  pool: spill.Pool,
+  divisor: Divisor,
+) -> Bool {
+  are_sound(words, pool)
+    and words.size == old_words.size
+    and pool.has_no_vacant_row()
+    and every group in 0..words.size {
+      is_quotient(counts_of(old_words[group], old_pool), divisor, counts_of(words[group], pool))
+    }
+}
+
+pub type Divisor = u64 where 1 <= it <= 2
+
+pub spec fn is_quotient(counts: Counts, divisor: Divisor, quotients: Counts) -> Bool {
+  every slot in 0..group_size {
+    quotients[slot] == if divisor == 1 { counts[slot] } else { counts[slot] / 2 }
+  }
+}
+
 // What a change to one group may do to the pool. It leaves the other groups' rows alone, gives back
 // a row that it has left, and only makes a new row if none of that width is vacant.
 pub spec fn is_local_change(

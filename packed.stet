@@ -282,11 +282,15 @@ pub inline fn add_words(word: u64, addend: u64) -> u64? {
   if excess == 0 { pack_under(selector_of(word), sums) } else { pack(sums) }
 }
 
+pub spec fn is_half(word: u64, half: u64) -> Bool {
+  (not is_packed(word) or is_packed(half))
+    and every slot in 0..group_size { count(half, slot) == count(word, slot) / 2 }
+}
+
 // Halves every count, rounding down. The group goes back to the even division if it can, since
 // that's the likeliest to match another table's.
 pub inline fn halve(word: u64) -> u64 {
-  claim every slot in 0..group_size { count(result, slot) == count(word, slot) / 2 }
-  claim if is_packed(word) { is_packed(result) }
+  claim is_half(word, result)
 
   selector = selector_of(word)
   halved = u64(selector) | fields.halve_all(word & ~selector_mask, tables.top_bits[selector])
@@ -299,6 +303,9 @@ pub inline fn halve(word: u64) -> u64 {
 // Halves a word under the even division, and returns any other as it is.
 pub fn halve_if_even(word: u64) -> u64 {
   claim result == if selector_of(word) == divisions.even { halve(word) } else { word }
+  claim if selector_of(word) == divisions.even { is_half(word, result) } else { result == word }
+
+  proof if selector_of(word) == divisions.even { even_shift_halves_counts(word) }
 
   if (word & selector_mask) == divisions.even { fields.halve_all(word, even_tops) } else { word }
 }

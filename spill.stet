@@ -94,6 +94,10 @@ pub spec fn Pool.only_grows_if_full(self, before: Pool) -> Bool {
   every tier in 0..4 { @room(tier) == max(before.room(tier), @used(tier)) }
 }
 
+pub spec fn Pool.has_no_vacant_row(self) -> Bool {
+  every tier in 0..4 { @room(tier) == @used(tier) }
+}
+
 // Whether every row but this one is as it was.
 pub spec fn Pool.keeps_others(self, before: Pool, row: Row) -> Bool {
   every other: Row {

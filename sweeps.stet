@@ -83,30 +83,116 @@ simd fn total_chunk(words: [u64], pool: spill.Pool) -> i128 {
 }
 
 pub fn halve(edit words: [u64], edit pool: spill.Pool) {
-  words.parallel_chunks(chunk_groups, (_, edit chunk) => halve_packed(edit chunk))
+  proved require groups.are_sound(words, pool)
+  claim groups.are_divided(old words, old pool, words, pool, 2)
+
+  words.parallel_chunks(chunk_groups, (_first, edit chunk) => {
+    invariant every group in 0..words.size {
+      if group < _first {
+        is_halved_unless_spilled((old words)[group], words[group])
+      } else {
+        words[group] == (old words)[group]
+      }
+    }
+
+    halve_packed(edit chunk)
+  })
+
+  spec halfway = words
+  proof packed_groups_are_halved(old words, words, pool)
   old_pool = replace(edit pool, spill.Pool.new())
+  proof groups.moving_starts(words, old_pool, pool, 2)
   if old_pool.rows_in_use() > 0 { halve_spilled(edit words, old_pool, edit pool) }
+  proof groups.rows_are_counted(halfway, old_pool)
+  proof if old_pool.rows_in_use() == 0 {
+    groups.moving_skips(halfway, old_pool, words, pool, 2, 0, words.size)
+  }
+
+  proof groups.moving_ends(halfway, old_pool, words, pool, 2)
+  proof all_groups_are_halved(old words, halfway, old_pool, words, pool)
 }
 
 // Halves the groups that aren't spilled.
 simd fn halve_packed(edit words: [u64]) {
+  claim every group in 0..words.size { is_halved_unless_spilled((old words)[group], words[group]) }
+
   for first in 0..words.size by runs.length {
-    edit run = words[first..min(first + runs.length, words.size)]
-    lent = runs.kinds_of(run).lent
-    for edit word in run { word = packed.halve_if_even(word) }
-    runs.each_bit(lent, group => { run[group] = packed.halve(run[group]) })
+    invariant every group in 0..words.size {
+      if group < first {
+        is_halved_unless_spilled((old words)[group], words[group])
+      } else {
+        words[group] == (old words)[group]
+      }
+    }
+
+    halve_run(edit words[first..min(first + runs.length, words.size)])
   }
+}
+
+inline fn halve_run(edit run: [u64]) {
+  require run.size <= runs.length
+  claim every group in 0..run.size { is_halved_unless_spilled((old run)[group], run[group]) }
+
+  lent = runs.kinds_of(run).lent
+  for edit word in run { word = packed.halve_if_even(word) }
+  runs.each_bit(lent, group => {
+    invariant every k in 0..run.size {
+      if k >= group and has_bit(lent, k) {
+        run[k] == (old run)[k]
+      } else {
+        is_halved_unless_spilled((old run)[k], run[k])
+      }
+    }
+
+    run[group] = packed.halve(run[group])
+  })
 }
 
 // Halves the spilled groups, and gives those that stay spilled a row in a new pool.
 simd fn halve_spilled(edit words: [u64], old_pool: spill.Pool, edit pool: spill.Pool) {
+  proved require groups.are_moved(words, old_pool, words, pool, 2, 0)
+  claim groups.are_moved(old words, old_pool, words, pool, 2, words.size)
+
   for first in 0..words.size by runs.length {
-    edit run = words[first..min(first + runs.length, words.size)]
-    runs.each_bit(runs.kinds_of(run).spilled, group => {
-      var counts = old_pool.unpack(spill.row_in(run[group]))
+    invariant groups.are_moved(old words, old_pool, words, pool, 2, min(first, words.size))
+
+    spilled = runs.kinds_of(words[first..].first_items(runs.length)).spilled
+    proof groups.rest_is_unmoved(old words, old_pool, words, pool, 2, first)
+    spec var done = first
+    runs.each_bit(spilled, k => {
+      invariant first <= done <= min(first + k, words.size)
+        and every j in done - first..k { not has_bit(spilled, j) }
+      invariant groups.are_moved(old words, old_pool, words, pool, 2, done)
+
+      group = first + k
+      proof groups.moving_skips(old words, old_pool, words, pool, 2, done, group)
+      proof groups.rest_is_unmoved(old words, old_pool, words, pool, 2, group)
+      spec (words_before, pool_before) = (words, pool)
+      var counts = old_pool.unpack(spill.row_in(words[group]))
       for slot in 0..group_size { counts[slot] /= 2 }
-      run[group] = groups.place(counts, edit pool)
+      words[group] = groups.place(counts, edit pool)
+      proof groups.group_moves(
+        old words,
+        old_pool,
+        words_before,
+        pool_before,
+        words,
+        pool,
+        2,
+        group,
+      )
+      spec done = group + 1
     })
+
+    proof groups.moving_skips(
+      old words,
+      old_pool,
+      words,
+      pool,
+      2,
+      done,
+      min(first + runs.length, words.size),
+    )
   }
 }
 

@@ -101,3 +101,178 @@ pub proof fn group_totals_add_up(words: [u64], pool: spill.Pool, done: Int) {
     unfold total_of(words[done - 1], pool)
   }
 }
+
+// Work that doesn't touch the pool may only change a word that's packed both before and after.
+pub proof fn packed_words_change(old_words: [u64], words: [u64], pool: spill.Pool) {
+  require are_sound(old_words, pool), words.size == old_words.size
+  require every group in 0..words.size {
+    words[group] == old_words[group]
+      or (packed.is_packed(words[group]) and packed.is_packed(old_words[group]))
+  }
+
+  claim are_sound(words, pool)
+
+  unfold are_sound(old_words, pool)
+  prove every group in 0..words.size {
+    spill.row_of(words[group]) == spill.row_of(old_words[group])
+  }
+
+  prove every tier in 0..4 { pool.used(tier) == words.count(word => has_tier(word, tier)) } by {
+    same_rows_are_counted(old_words, words, tier)
+  }
+
+  prove have_own_rows(words)
+  unfold are_sound(words, pool)
+}
+
+proof fn same_rows_are_counted(a: [u64], b: [u64], tier: spill.Tier) {
+  require a.size == b.size,
+    every group in 0..a.size { spill.row_of(a[group]) == spill.row_of(b[group]) }
+  claim a.count(word => has_tier(word, tier)) == b.count(word => has_tier(word, tier))
+}
+
+// While spilled groups are moved to a new pool, those that are still to move count as zeros.
+spec fn as_moved(words: [u64], done: Int) -> [u64] {
+  opaque
+
+  claim result.size == words.size
+  claim every group in 0..words.size {
+    result[group]
+      == if group >= done and spill.row_of(words[group]) is not none { 0 } else { words[group] }
+  }
+
+  range_list(0, words.size)
+    .map(group => if group >= done and spill.row_of(words[group]) is not none {
+      u64(0)
+    } else {
+      words[group]
+    })
+}
+
+// Whether the spilled groups before `done` have been divided and moved to the new pool.
+pub spec fn are_moved(
+  old_words: [u64],
+  old_pool: spill.Pool,
+  words: [u64],
+  pool: spill.Pool,
+  divisor: Divisor,
+  done: Int,
+) -> Bool {
+  opaque
+  words.size == old_words.size
+    and are_sound(as_moved(words, done), pool)
+    and pool.has_no_vacant_row()
+    and every group in 0..words.size {
+      if group < done and spill.row_of(old_words[group]) is some(row) {
+        is_quotient(old_pool.counts(row), divisor, counts_of(words[group], pool))
+      } else {
+        words[group] == old_words[group]
+      }
+    }
+}
+
+pub proof fn moving_starts(words: [u64], old_pool: spill.Pool, pool: spill.Pool, divisor: Divisor) {
+  require are_sound(words, old_pool),
+    every tier in 0..4 { pool.used(tier) == 0 and pool.room(tier) == 0 }
+  claim are_moved(words, old_pool, words, pool, divisor, 0)
+
+  all_groups_are_sound(words, old_pool)
+  prove every word in as_moved(words, 0) { packed.is_packed(word) }
+  unfold are_sound(as_moved(words, 0), pool)
+  prove are_sound(as_moved(words, 0), pool)
+  unfold are_moved(words, old_pool, words, pool, divisor, 0)
+}
+
+pub proof fn rest_is_unmoved(
+  old_words: [u64],
+  old_pool: spill.Pool,
+  words: [u64],
+  pool: spill.Pool,
+  divisor: Divisor,
+  done: Int,
+) {
+  require are_moved(old_words, old_pool, words, pool, divisor, done), done >= 0
+  claim words.size == old_words.size
+    and every group in done..words.size { words[group] == old_words[group] }
+
+  unfold are_moved(old_words, old_pool, words, pool, divisor, done)
+}
+
+pub proof fn moving_skips(
+  old_words: [u64],
+  old_pool: spill.Pool,
+  words: [u64],
+  pool: spill.Pool,
+  divisor: Divisor,
+  done: Int,
+  next: Int,
+) {
+  require are_moved(old_words, old_pool, words, pool, divisor, done),
+    0 <= done <= next <= old_words.size
+  require every group in done..next { spill.row_of(old_words[group]) is none }
+  claim are_moved(old_words, old_pool, words, pool, divisor, next)
+
+  unfold are_moved(old_words, old_pool, words, pool, divisor, done)
+  prove as_moved(words, next) == as_moved(words, done)
+  unfold are_moved(old_words, old_pool, words, pool, divisor, next)
+}
+
+pub proof fn group_moves(
+  old_words: [u64],
+  old_pool: spill.Pool,
+  words_before: [u64],
+  pool_before: spill.Pool,
+  words: [u64],
+  pool: spill.Pool,
+  divisor: Divisor,
+  group: Int,
+) {
+  require are_moved(old_words, old_pool, words_before, pool_before, divisor, group)
+  require 0 <= group < words.size, words.size == words_before.size, words.size == old_words.size
+  require every other in 0..words.size { other == group or words[other] == words_before[other] }
+  require is_local_change(0, pool_before, words[group], pool)
+  require spill.row_of(old_words[group]) is some(row)
+    and is_quotient(old_pool.counts(row), divisor, counts_of(words[group], pool))
+  claim are_moved(old_words, old_pool, words, pool, divisor, group + 1)
+
+  unfold are_moved(old_words, old_pool, words_before, pool_before, divisor, group)
+  prove as_moved(words_before, group)[group] == 0
+    and as_moved(words, group + 1)[group] == words[group]
+  one_group_changes(
+    as_moved(words_before, group),
+    pool_before,
+    as_moved(words, group + 1),
+    pool,
+    group,
+  )
+  prove every other in 0..group {
+    counts_of(words[other], pool) == counts_of(words_before[other], pool_before)
+  } by {
+    prove as_moved(words, group + 1)[other] == words[other]
+      and as_moved(words_before, group)[other] == words[other]
+  }
+
+  prove pool.has_no_vacant_row()
+  unfold are_moved(old_words, old_pool, words, pool, divisor, group + 1)
+}
+
+pub proof fn moving_ends(
+  old_words: [u64],
+  old_pool: spill.Pool,
+  words: [u64],
+  pool: spill.Pool,
+  divisor: Divisor,
+) {
+  require are_moved(old_words, old_pool, words, pool, divisor, words.size)
+  claim words.size == old_words.size and are_sound(words, pool) and pool.has_no_vacant_row()
+  claim every group in 0..words.size {
+    if spill.row_of(old_words[group]) is some(row) {
+      is_quotient(old_pool.counts(row), divisor, counts_of(words[group], pool))
+    } else {
+      words[group] == old_words[group]
+    }
+  }
+
+  unfold are_moved(old_words, old_pool, words, pool, divisor, words.size)
+  prove as_moved(words, words.size) == words
+}

@@ -486,3 +486,11 @@ proof fn product_adds_quarters(sums: u64) {
 pub proof fn zero_word_is_zeros() {
   claim is_packed(0) and every slot in 0..group_size { count(0, slot) == 0 }
 }
+
+proof fn even_shift_halves_counts(word: u64) {
+  require selector_of(word) == divisions.even
+  claim is_half(word, fields.halve_all(word, even_tops))
+
+  even_test_is_carry_test(word, word)
+  shift_halves_counts(word, fields.halve_all(word, even_tops))
+}

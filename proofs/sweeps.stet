@@ -34,3 +34,35 @@ proof fn kinds_add_up(run: [u64], pool: spill.Pool) {
     word_has_one_kind(run[run.size - 1], pool)
   }
 }
+
+spec fn is_halved_unless_spilled(word: u64, half: u64) -> Bool {
+  if runs.is_spilled(word) { half == word } else { packed.is_half(word, half) }
+}
+
+proof fn packed_groups_are_halved(old_words: [u64], words: [u64], pool: spill.Pool) {
+  require groups.are_sound(old_words, pool), words.size == old_words.size
+  require every group in 0..words.size { is_halved_unless_spilled(old_words[group], words[group]) }
+  claim groups.are_sound(words, pool)
+
+  groups.all_groups_are_sound(old_words, pool)
+  groups.packed_words_change(old_words, words, pool)
+}
+
+proof fn all_groups_are_halved(
+  old_words: [u64],
+  halfway: [u64],
+  old_pool: spill.Pool,
+  words: [u64],
+  pool: spill.Pool,
+) {
+  require groups.are_sound(old_words, old_pool), halfway.size == old_words.size
+  require every group in 0..halfway.size {
+    is_halved_unless_spilled(old_words[group], halfway[group])
+  }
+
+  require groups.are_moved(halfway, old_pool, words, pool, 2, words.size)
+  claim groups.are_divided(old_words, old_pool, words, pool, 2)
+
+  groups.all_groups_are_sound(old_words, old_pool)
+  groups.moving_ends(halfway, old_pool, words, pool, 2)
+}
