@@ -47,9 +47,7 @@ pub fn count(hits: [Int], size: Size, edit words: [u64], edit pool: spill.Pool) 
         add_bucket(chains, blocks, bucket, edit words.chunk_up_to(bucket, bucket_groups))
     })
 
-    for bucket, rest in rests {
-      rest.add_to(edit words.chunk_up_to(bucket, bucket_groups), edit pool)
-    }
+    for bucket, rest in rests { rest.add_to(edit words, edit pool, bucket * bucket_groups) }
   }
 }
 
@@ -105,8 +103,12 @@ type Rest {
   pool: spill.Pool = spill.Pool.new(),
 }
 
-simd fn Rest.add_to(self, edit words: [u64], edit table_pool: spill.Pool) {
-  sweeps.add_leftovers(edit words, edit table_pool, @leftovers, @pool, i => @addends[i])
+// `first` is the bucket's first group.
+simd fn Rest.add_to(self, edit words: [u64], edit table_pool: spill.Pool, first: Size) {
+  for i, leftover in @leftovers {
+    sweeps.prefetch_leftovers(words[first..], table_pool, @leftovers, i)
+    groups.add_at(edit words, edit table_pool, first + leftover, @addends[i], @pool)
+  }
 }
 
 type Tallies = [u16; bucket_size]

@@ -277,11 +277,44 @@ pub fn Table.set(edit self, index: Int, count: u64) {
   proof groups.one_group_changes(old @words, old @pool, @words, @pool, group)
 }
 
+pub spec fn Table.overflows_at(self, other: Table, index: Int) -> Bool {
+  @count(index) + other.count(index) > u64.max_value()
+}
+
+pub spec fn Table.first_overflows_at(self, other: Table, index: Int) -> Bool {
+  0 <= index < @size
+    and @overflows_at(other, index)
+    and every lower in 0..index { not @overflows_at(other, lower) }
+}
+
 // Adds each of the other table's counters to the one at the same index here. If any would overflow,
 // it fails with the first of them, and adds nothing.
 pub fn Table.add_table(edit self, other: Table) fails SizeMismatch | Overflow {
+  spec before = old self
+  claim (fails SizeMismatch) == (other.size != before.size)
+  claim if other.size == before.size {
+    fails == any index in 0..before.size { before.overflows_at(other, index) }
+  }
+
+  claim if fails Overflow { index } { before.first_overflows_at(other, index) }
+  claim if fails { identical(self, before) }
+  claim if succeeds {
+    @size == before.size
+      and every index in 0..@size { @count(index) == before.count(index) + other.count(index) }
+  }
+
   if other.size != @size { fail SizeMismatch { size: @size, other_size: other.size } }
   if @first_overflow(other) is some(index) { fail Overflow { index } }
+
+  prove every group in 0..@words.size {
+    groups.can_add(
+      groups.counts_of(@words[group], @pool),
+      groups.counts_of(other.words[group], other.pool),
+    )
+  } by {
+    groups.slots_are_indexes(@words, @pool, group)
+    groups.slots_are_indexes(other.words, other.pool, group)
+  }
 
   sweeps.add(edit @words, edit @pool, other.words, other.pool)
 }
@@ -289,9 +322,20 @@ pub fn Table.add_table(edit self, other: Table) fails SizeMismatch | Overflow {
 // A sum can only overflow if one of its counts is at least 2^63, and so is in the widest kind of
 // row.
 fn Table.first_overflow(self, other: Table) -> Int? {
+  proved require other.size == @size
+  claim if result is some(index) {
+    @first_overflows_at(other, index)
+  } else {
+    every index in 0..group_size * @words.size { not @overflows_at(other, index) }
+  }
+
+  proof groups.only_widest_rows_have_large_counts(@words, @pool)
+  proof groups.only_widest_rows_have_large_counts(other.words, other.pool)
   if not @pool.has_widest_row() and not other.pool.has_widest_row() { return none }
 
   for group, addend in other.words {
+    invariant every index in 0..group_size * group { not @overflows_at(other, index) }
+
     if not is_widest_row(@words[group]) and not is_widest_row(addend) { continue }
     counts = groups.load(@words[group], @pool)
     for slot, count in groups.load(addend, other.pool) {

@@ -159,8 +159,36 @@ pub spec fn is_sum(a: Counts, b: Counts, sums: Counts) -> Bool {
   every slot in 0..group_size { sums[slot] == a[slot] + b[slot] }
 }
 
-// Adds a group of another table to this one. The caller has to know that no counter will overflow.
-pub inline fn add(edit word: u64, edit pool: spill.Pool, addend: u64, addend_pool: spill.Pool) {
+pub spec fn can_add(a: Counts, b: Counts) -> Bool {
+  every slot in 0..group_size { a[slot] + b[slot] <= u64.max_value() }
+}
+
+// Adds a group of another table to one of these. It panics if a counter overflows.
+pub inline fn add_at(
+  edit words: [u64],
+  edit pool: spill.Pool,
+  group: Size,
+  addend: u64,
+  addend_pool: spill.Pool,
+) {
+  require group < words.size
+  proved require are_sound(words, pool), is_sound(addend, addend_pool)
+  claim are_sound(words, pool)
+  claim is_sum(
+    counts_of((old words)[group], old pool),
+    counts_of(addend, addend_pool),
+    counts_of(words[group], pool),
+  )
+  claim every other in 0..words.size {
+    other == group or counts_of(words[other], pool) == counts_of((old words)[other], old pool)
+  }
+
+  proof group_is_sound(words, pool, group)
+  add(edit words[group], edit pool, addend, addend_pool)
+  proof one_group_changes(old words, old pool, words, pool, group)
+}
+
+inline fn add(edit word: u64, edit pool: spill.Pool, addend: u64, addend_pool: spill.Pool) {
   spec before = counts_of(old word, old pool)
   proved require is_sound(word, pool), is_sound(addend, addend_pool)
   claim is_local_change(old word, old pool, word, pool)

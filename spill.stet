@@ -9,7 +9,7 @@ part proofs/spill
 
 // A row's lanes have 8, 16, 32 or 64 bits.
 pub type Tier = Int where 0 <= it < 4
-const widest_tier = 3
+pub const widest_tier = 3
 
 // The last four selectors stand for the tiers.
 pub const first_selector = 252

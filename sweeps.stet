@@ -196,82 +196,222 @@ simd fn halve_spilled(edit words: [u64], old_pool: spill.Pool, edit pool: spill.
   }
 }
 
-// The caller has to know that no counter will overflow.
 pub fn add(edit words: [u64], edit pool: spill.Pool, addends: [u64], addend_pool: spill.Pool) {
+  proved require groups.are_sound(words, pool),
+    groups.are_sound(addends, addend_pool),
+    words.size == addends.size
+  proved require every group in 0..words.size {
+    groups.can_add(
+      groups.counts_of(words[group], pool),
+      groups.counts_of(addends[group], addend_pool),
+    )
+  }
+
+  claim groups.are_sound(words, pool)
+  claim every group in 0..words.size {
+    groups.is_sum(
+      groups.counts_of((old words)[group], old pool),
+      groups.counts_of(addends[group], addend_pool),
+      groups.counts_of(words[group], pool),
+    )
+  }
+
   if words.size <= chunk_groups {
     listed = add_packed(edit words, addends)
-    finish_chunk(edit words, edit pool, listed, addends, addend_pool)
+    proof packed_sums_are_sound(old words, addends, addend_pool, words, pool, [listed])
+    finish_chunk(edit words, edit pool, 0, listed, addends, addend_pool)
     return
   }
 
   var leftovers = List.filled(words.size.ceil_div(chunk_groups), List<u16>())
   parallel.each_index(leftovers.size, k => {
+    invariant every group in 0..words.size {
+      if group < k * chunk_groups {
+        is_added_or_left(
+          (old words)[group],
+          addends[group],
+          words[group],
+          times_left(leftovers, group),
+        )
+      } else {
+        words[group] == (old words)[group]
+      }
+    }
+
+    invariant every earlier in 0..k { are_below(leftovers[earlier], chunk_groups) }
+
     edit chunk = words.chunk_up_to(k, chunk_groups)
     leftovers[k] = add_packed(edit chunk, addends.chunk_up_to(k, chunk_groups))
   })
 
+  proof packed_sums_are_sound(old words, addends, addend_pool, words, pool, leftovers)
+  spec halfway = words
   for k, listed in leftovers {
-    edit chunk = words.chunk_up_to(k, chunk_groups)
-    finish_chunk(edit chunk, edit pool, listed, addends.chunk_up_to(k, chunk_groups), addend_pool)
+    invariant groups.are_sound(words, pool)
+    invariant every group in 0..words.size {
+      gains(
+        groups.counts_of(halfway[group], old pool),
+        groups.counts_of(addends[group], addend_pool),
+        if group < k * chunk_groups { times_left(leftovers, group) } else { 0 },
+        groups.counts_of(words[group], pool),
+      )
+    }
+
+    finish_chunk(edit words, edit pool, k * chunk_groups, listed, addends, addend_pool)
   }
 }
 
+// Adds the groups that `add_packed` left over in the chunk that starts at `first`.
 simd fn finish_chunk(
   edit words: [u64],
   edit pool: spill.Pool,
+  first: Size,
   leftovers: [u16],
   addends: [u64],
   addend_pool: spill.Pool,
 ) {
-  add_leftovers(edit words, edit pool, leftovers, addend_pool, i => {
-    if leftovers.get(i + 2 * prefetch_distance) is some(later) { addends.prefetch(later) }
-    addends[leftovers[i]]
-  })
+  proved require groups.are_sound(words, pool),
+    groups.are_sound(addends, addend_pool),
+    words.size == addends.size
+  proved require every group in 0..words.size { times_listed(leftovers, group - first) <= 1 }
+  claim groups.are_sound(words, pool)
+  claim every group in 0..words.size {
+    gains(
+      groups.counts_of((old words)[group], old pool),
+      groups.counts_of(addends[group], addend_pool),
+      times_listed(leftovers, group - first),
+      groups.counts_of(words[group], pool),
+    )
+  }
+
+  for i, leftover in leftovers {
+    invariant groups.are_sound(words, pool)
+    invariant every group in 0..words.size {
+      gains(
+        groups.counts_of((old words)[group], old pool),
+        groups.counts_of(addends[group], addend_pool),
+        times_listed(leftovers[..i], group - first),
+        groups.counts_of(words[group], pool),
+      )
+    }
+
+    prefetch_leftovers(words[first..], pool, leftovers, i)
+    if leftovers.get(i + 2 * prefetch_distance) is some(later) { addends.prefetch(first + later) }
+    prove times_listed(leftovers[..i], leftover) < times_listed(leftovers, leftover)
+    addend = addends[first + leftover]
+    proof groups.group_is_sound(addends, addend_pool, first + leftover)
+    groups.add_at(edit words, edit pool, first + leftover, addend, addend_pool)
+  }
 }
 
 // Adds to each group that's packed both before and after, if its addend is packed too. Returns the
 // groups that are left over, which need a pool.
 pub simd fn add_packed(edit words: [u64], addends: [u64]) -> List<u16> {
   require words.size == addends.size, words.size <= chunk_groups
+  claim are_below(result, words.size)
+  claim every group in 0..words.size {
+    is_added_or_left((old words)[group], addends[group], words[group], times_listed(result, group))
+  }
 
   var unmatched = [u64(0); runs.length], leftovers = List<u16>()
   for first in 0..words.size by runs.length {
-    edit run = words[first..min(first + runs.length, words.size)]
-    if run.size < runs.length { unmatched.fill(0) }
-    for k, addend in addends[first..first + run.size] {
-      (run[k], unmatched[k]) = packed.add_if_even(run[k], addend)
+    invariant are_below(leftovers, min(first, words.size))
+    invariant every group in 0..words.size {
+      if group < first {
+        is_added_or_left(
+          (old words)[group],
+          addends[group],
+          words[group],
+          times_listed(leftovers, group),
+        )
+      } else {
+        words[group] == (old words)[group]
+      }
     }
 
-    var rest = masks.bitmask_x64(k => unmatched[k] != 0)
-    if rest == 0 { continue }
-    runs.each_bit(rest & ~runs.kinds_of(run).spilled, k => {
-      run[k] = packed.add_words(run[k], unmatched[k]) else return
-      rest ^= u64(1) << k
-    })
-
-    runs.each_bit(rest, k => leftovers.push(u16(first + k)))
+    end = min(first + runs.length, words.size)
+    rest = add_run(edit words[first..end], addends[first..end], edit unmatched)
+    list_bits(rest, first, edit leftovers)
   }
 
   leftovers
 }
 
+// Returns a bit for each group that's left over. `unmatched` is only scratch space.
+inline fn add_run(edit run: [u64], addends: [u64], edit unmatched: [u64; runs.length]) -> u64 {
+  require run.size == addends.size, run.size <= runs.length
+  claim is_added_except(old run, addends, run, result)
+
+  if run.size < runs.length { unmatched.fill(0) }
+  for k, addend in addends {
+    invariant every j in run.size..runs.length { unmatched[j] == 0 }
+    invariant every j in k..run.size { run[j] == (old run)[j] }
+    invariant every j in 0..k {
+      if unmatched[j] == 0 {
+        is_added((old run)[j], addends[j], run[j])
+      } else {
+        run[j] == (old run)[j] and unmatched[j] == addends[j]
+      }
+    }
+
+    (run[k], unmatched[k]) = packed.add_if_even(run[k], addend)
+  }
+
+  var rest = masks.bitmask_x64(k => unmatched[k] != 0)
+  if rest == 0 { return 0 }
+  lent = rest & ~runs.kinds_of(run).spilled
+  spec all = rest
+  prove every j in 0..runs.length {
+    if has_bit(lent, j) {
+      has_bit(rest, j) and j < run.size and not runs.is_spilled(run[j])
+    }
+  }
+
+  runs.each_bit(lent, k => {
+    invariant is_added_except(old run, addends, run, rest)
+    invariant every j in k..runs.length { has_bit(rest, j) == has_bit(all, j) }
+
+    run[k] = packed.add_words(run[k], unmatched[k]) else return
+    proof xor_flips_one_bit(rest, k)
+    rest ^= u64(1) << k
+  })
+
+  rest
+}
+
+// Lists the groups that have a bit set, in a run that starts at `first`.
+inline fn list_bits(mask: u64, first: Size, edit leftovers: List<u16>) {
+  claim every group in 0..chunk_groups {
+    times_listed(leftovers, group)
+      == times_listed(old leftovers, group) + Int(has_bit(mask, group - first))
+  }
+
+  claim every leftover in leftovers {
+    (old leftovers).has(leftover) or has_bit(mask, leftover - first)
+  }
+
+  runs.each_bit(mask, k => {
+    invariant every group in 0..chunk_groups {
+      times_listed(leftovers, group)
+        == times_listed(old leftovers, group)
+          + Int(group - first < k and has_bit(mask, group - first))
+    }
+
+    invariant every leftover in leftovers {
+      (old leftovers).has(leftover) or has_bit(mask, leftover - first)
+    }
+
+    leftovers.push(u16(first + k))
+  })
+}
+
 // How many leftovers ahead to ask for a row. Its group's word is asked for twice as far ahead.
 const prefetch_distance = 12
 
-// Finishes what `add_packed` began. `addend_at(i)` is the word to add to the group `leftovers[i]`.
-pub inline fn add_leftovers(
-  edit words: [u64],
-  edit pool: spill.Pool,
-  leftovers: [u16],
-  addend_pool: spill.Pool,
-  addend_at: fn(Int) -> u64,
-) {
-  for i, group in leftovers {
-    if i + 2 * prefetch_distance < leftovers.size {
-      words.prefetch(leftovers[i + 2 * prefetch_distance])
-      if spill.row_of(words[leftovers[i + prefetch_distance]]) is some(row) { pool.prefetch(row) }
-    }
-
-    groups.add(edit words[group], edit pool, addend_at(i), addend_pool)
+// Asks for the memory that the leftovers after the one at `i` will need.
+pub inline fn prefetch_leftovers(words: [u64], pool: spill.Pool, leftovers: [u16], i: Size) {
+  if i + 2 * prefetch_distance < leftovers.size {
+    words.prefetch(leftovers[i + 2 * prefetch_distance])
+    if spill.row_of(words[leftovers[i + prefetch_distance]]) is some(row) { pool.prefetch(row) }
   }
 }

@@ -276,3 +276,27 @@ pub proof fn moving_ends(
   unfold are_moved(old_words, old_pool, words, pool, divisor, words.size)
   prove as_moved(words, words.size) == words
 }
+
+pub proof fn slots_are_indexes(words: [u64], pool: spill.Pool, group: Int) {
+  require 0 <= group < words.size
+  claim every slot in 0..group_size {
+    counts_of(words[group], pool)[slot] == count_at(words, pool, group_size * group + slot)
+  }
+}
+
+pub proof fn only_widest_rows_have_large_counts(words: [u64], pool: spill.Pool) {
+  require are_sound(words, pool)
+  claim every index in 0..group_size * words.size {
+    count_at(words, pool, index) < 1 << 56 or has_tier(words[index / group_size], spill.widest_tier)
+  } by {
+    word = words[index / group_size]
+    packed.counts_are_small(word, index % group_size)
+    if spill.row_of(word) is some(row) {
+      spill.narrow_counts_are_small(pool, row, index % group_size)
+    }
+  }
+
+  claim pool.has_widest_row() or every word in words { not has_tier(word, spill.widest_tier) }
+
+  rows_are_counted(words, pool)
+}

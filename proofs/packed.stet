@@ -494,3 +494,14 @@ proof fn even_shift_halves_counts(word: u64) {
   even_test_is_carry_test(word, word)
   shift_halves_counts(word, fields.halve_all(word, even_tops))
 }
+
+pub proof fn counts_are_small(word: u64, slot: Slot) {
+  claim count(word, slot) < 1 << 56
+
+  field_is_right(selector_of(word), slot)
+  fields.shift_loses_nothing(
+    word,
+    mask_at(selector_of(word), slot),
+    start_at(selector_of(word), slot),
+  )
+}

@@ -490,3 +490,7 @@ proof fn next_word_is_added(a: [u8], b: [u8], before: [u8], after: [u8], at: Int
 
   unfold is_added_up_to(a, b, after, at + 8)
 }
+
+pub proof fn narrow_counts_are_small(pool: Pool, row: Row, slot: Slot) {
+  claim row.is_widest() or pool.counts(row)[slot] < 1 << 32
+}
