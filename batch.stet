@@ -10,6 +10,8 @@ import ./runs
 import ./spill
 import ./sweeps
 
+part proofs/batch
+
 const bucket_groups = 4096
 const bucket_size = bucket_groups * group_size
 
@@ -59,17 +61,32 @@ type Chains {
 
   // For each bucket, where its hits end.
   ends: List<Size> = [],
+
+  // The hits that were sorted, and which of them each block has.
+  hits: ProofOnly<List<Int>> = proof_only([]),
+  places: ProofOnly<List<Place>> = proof_only([]),
 }
 
 // Only the low 16 bits of a hit are kept, since they tell a bucket's counters apart.
 simd fn sort(hits: [Int], size: Size, edit blocks: [u16]) -> Chains {
+  claim result.hits == hits and result.ends.size == (size + bucket_size - 1) / bucket_size
+  claim result.are_in(blocks)
+  claim every index in hits { 0 <= index < size }
+
   var links = List<Size>.filled(blocks.size / block_size, 0)
   var ends = List<Size>.filled_by(size.ceil_div(bucket_size), bucket => bucket * block_size)
   var unused: Size = ends.size * block_size
+  spec var places = first_places(ends.size)
+  proof sorting_starts(blocks, links, ends, hits[..0])
 
   for i, index in hits {
+    invariant unused == places.size * block_size
+      and are_chained(hits[..i], blocks, links, ends, places)
+    invariant every earlier in hits[..i] { 0 <= earlier < size }
+
     hits.prefetch(i + 256)
     if not (0 <= index < size) { panic("a counter's index is out of range") }
+    spec (old_blocks, old_links, old_ends) = (blocks, links, ends)
     edit end = ends[index / bucket_size]
     blocks[end] = u16.wrap(index)
     end += 1
@@ -78,9 +95,23 @@ simd fn sort(hits: [Int], size: Size, edit blocks: [u16]) -> Chains {
       end = unused
       unused += block_size
     }
+
+    proof hit_is_sorted(
+      hits[..i],
+      index,
+      old_blocks,
+      old_links,
+      old_ends,
+      places,
+      blocks,
+      links,
+      ends,
+    )
+    spec places = places_after(hits[..i], index, old_ends, places)
+    prove hits[..i] + [index] == hits[..i + 1]
   }
 
-  Chains { links, ends }
+  Chains { links, ends, hits: proof_only(hits), places: proof_only(places) }
 }
 
 inline fn Chains.each_block(self, blocks: [u16], bucket: Int, visit: fn([u16])) {
