@@ -6,6 +6,7 @@ import masks
 import parallel
 import ./divisions { group_size }
 import ./groups
+import ./packed
 import ./runs
 import ./spill
 import ./sweeps
@@ -27,29 +28,129 @@ const block_size = 128
 const hits_per_group = 4
 const smallest_pass_limit = 1 << 20
 
-// Increments a counter for each hit. The caller has to know that none will overflow.
+// How many of these hits are on one counter.
+pub spec fn hits_on(hits: [Int], index: Int) -> Int { hits.count(hit => hit == index) }
+
+// Whether each counter has gained its hits, which were all in range.
+spec fn are_counted(
+  hits: [Int],
+  size: Int,
+  old_words: [u64],
+  old_pool: spill.Pool,
+  words: [u64],
+  pool: spill.Pool,
+) -> Bool {
+  groups.are_sound(words, pool)
+    and (every index in hits { 0 <= index < size })
+    and every index in 0..group_size * words.size {
+      groups.count_at(words, pool, index)
+        == groups.count_at(old_words, old_pool, index) + hits_on(hits, index)
+    }
+}
+
+// Increments a counter for each hit.
 pub fn count(hits: [Int], size: Size, edit words: [u64], edit pool: spill.Pool) {
   require hits.size > 0
+  proved require groups.are_sound(words, pool), words.size == (size + group_size - 1) / group_size
+  proved require every index in 0..size {
+    groups.count_at(words, pool, index) + hits.size <= u64.max_value()
+  }
+
+  claim are_counted(hits, size, old words, old pool, words, pool)
 
   passes = hits.size.ceil_div(max(hits_per_group * words.size, smallest_pass_limit))
   piece_size = hits.size.ceil_div(passes * piece_count)
-  bucket_count = words.size.ceil_div(bucket_groups)
-  room = piece_size + bucket_count * block_size
+  room = piece_size + words.size.ceil_div(bucket_groups) * block_size
   var blocks = List.filled_by(piece_count, _ => List.filled(room, u16(0)))
 
-  for pass in hits.chunks(piece_count * piece_size) {
-    var chains = List.filled(pass.size.ceil_div(piece_size), Chains {})
-    parallel.each_index(chains.size, k => {
-      chains[k] = sort(pass.chunk_up_to(k, piece_size), size, edit blocks[k])
-    })
+  var done: Size = 0
+  while done < hits.size {
+    invariant done <= hits.size
+      and are_counted(hits[..done], size, old words, old pool, words, pool)
 
-    var rests = List.filled(bucket_count, Rest {})
-    parallel.each_index(bucket_count, bucket => {
-      rests[bucket] =
-        add_bucket(chains, blocks, bucket, edit words.chunk_up_to(bucket, bucket_groups))
-    })
+    pass = hits[done..].first_items(piece_count * piece_size)
+    chains = sort_pieces(pass, piece_size, size, edit blocks)
+    add_sorted(chains, blocks, edit words, edit pool)
+    prove hits[..done + pass.size] == hits[..done] + pass
+    done += pass.size
+  }
+}
 
-    for bucket, rest in rests { rest.add_to(edit words, edit pool, bucket * bucket_groups) }
+inline fn sort_pieces(
+  hits: [Int],
+  piece_size: Size,
+  size: Size,
+  edit blocks: [List<u16>],
+) -> List<Chains> {
+  require piece_size > 0
+  claim are_sorted(result, blocks, (size + bucket_size - 1) / bucket_size)
+  claim every index in hits { 0 <= index < size }
+  claim every index: Int { hits_on_all(result, index) == hits_on(hits, index) }
+
+  var chains = List.filled(hits.size.ceil_div(piece_size), Chains {})
+  parallel.each_index(chains.size, k => {
+    invariant are_sorted(chains[..k], blocks, (size + bucket_size - 1) / bucket_size)
+    invariant every earlier in 0..k { chains[earlier].hits == piece_of(hits, piece_size, earlier) }
+    invariant every index in hits[..min(k * piece_size, hits.size)] { 0 <= index < size }
+
+    chains[k] = sort(hits.chunk_up_to(k, piece_size), size, edit blocks[k])
+  })
+
+  prove every index: Int { hits_on_all(chains, index) == hits_on(hits, index) } by {
+    pieces_have_all_hits(chains, hits, piece_size, index)
+  }
+
+  chains
+}
+
+inline fn add_sorted(
+  chains: [Chains],
+  blocks: [List<u16>],
+  edit words: [u64],
+  edit pool: spill.Pool,
+) {
+  proved require groups.are_sound(words, pool),
+    are_sorted(chains, blocks, (words.size + bucket_groups - 1) / bucket_groups)
+  claim groups.are_sound(words, pool)
+  claim every index in 0..group_size * words.size {
+    groups.count_at(words, pool, index)
+      == groups.count_at(old words, old pool, index) + hits_on_all(chains, index)
+  }
+
+  proof groups.all_groups_are_sound(words, pool)
+  var rests = List.filled(words.size.ceil_div(bucket_groups), Rest {})
+  parallel.each_index(rests.size, bucket => {
+    invariant every group in 0..words.size {
+      if group < bucket * bucket_groups {
+        stays_packed((old words)[group], words[group])
+      } else {
+        words[group] == (old words)[group]
+      }
+    }
+
+    invariant every index in 0..min(bucket * bucket_size, group_size * words.size) {
+      packed_count(words, index) + amount_in(rests, index)
+        == packed_count(old words, index) + hits_on_all(chains, index)
+    }
+
+    invariant every earlier in 0..bucket { rests[earlier].is_within(bucket_groups) }
+
+    rests[bucket] =
+      add_bucket(chains, blocks, bucket, edit words.chunk_up_to(bucket, bucket_groups))
+  })
+
+  proof groups.packed_words_change(old words, words, pool)
+  spec halfway = words
+  for bucket, rest in rests {
+    invariant groups.are_sound(words, pool)
+    invariant every index in 0..group_size * words.size {
+      groups.count_at(words, pool, index)
+        == groups.count_at(halfway, old pool, index)
+          + if index < bucket * bucket_size { amount_in(rests, index) } else { 0 }
+    }
+
+    proof rest_stays_in_bucket(rest)
+    rest.add_to(edit words, edit pool, bucket * bucket_groups)
   }
 }
 
@@ -114,29 +215,36 @@ simd fn sort(hits: [Int], size: Size, edit blocks: [u16]) -> Chains {
   Chains { links, ends, hits: proof_only(hits), places: proof_only(places) }
 }
 
-inline fn Chains.each_block(self, blocks: [u16], bucket: Int, visit: fn([u16])) {
-  var start = bucket * block_size
-  while start + block_size <= @ends[bucket] {
-    next = @links[start / block_size]
-    for line in 0..block_size by 32 { blocks.prefetch(next + line) }
-    visit(blocks[start..start + block_size])
-    start = next
-  }
-
-  visit(blocks[start..@ends[bucket]])
-}
-
 // The part of a bucket's tallies that can't be added without the table's pool: the groups, a word
 // to add to each, and the rows that those words refer to.
 type Rest {
   leftovers: List<u16> = [],
   addends: List<u64> = [],
   pool: spill.Pool = spill.Pool.new(),
+  entries: ProofOnly<List<Entry>> = proof_only([]),
 }
+  claim are_entries_of(@entries, @leftovers, @addends, @pool)
 
 // `first` is the bucket's first group.
 simd fn Rest.add_to(self, edit words: [u64], edit table_pool: spill.Pool, first: Size) {
+  proved require groups.are_sound(words, table_pool)
+  claim groups.are_sound(words, table_pool)
+  claim every index in 0..group_size * words.size {
+    groups.count_at(words, table_pool, index)
+      == groups.count_at(old words, old table_pool, index)
+        + amount(@entries, index - group_size * first)
+  }
+
   for i, leftover in @leftovers {
+    invariant groups.are_sound(words, table_pool)
+    invariant every index in 0..group_size * words.size {
+      groups.count_at(words, table_pool, index)
+        == groups.count_at(old words, old table_pool, index)
+          + amount(@entries[..i], index - group_size * first)
+    }
+
+    proof entry_adds_amounts(@entries[..i], @entries[i])
+    prove @entries[..i + 1] == @entries[..i] + [@entries[i]]
     sweeps.prefetch_leftovers(words[first..], table_pool, @leftovers, i)
     groups.add_at(edit words, edit table_pool, first + leftover, @addends[i], @pool)
   }
@@ -145,10 +253,46 @@ simd fn Rest.add_to(self, edit words: [u64], edit table_pool: spill.Pool, first:
 type Tallies = [u16; bucket_size]
 
 simd fn add_bucket(chains: [Chains], blocks: [List<u16>], bucket: Size, edit words: [u64]) -> Rest {
+  require words.size <= bucket_groups
+  proved require are_valid(words),
+    every k, piece in chains {
+      k < blocks.size and piece.are_in(blocks[k]) and bucket < piece.ends.size
+    }
+
+  claim all_stay_packed(old words, words) and result.is_within(words.size)
+  claim every at in 0..group_size * words.size {
+    packed_count(words, at) + amount(result.entries, at)
+      == packed_count(old words, at) + hits_on_all(chains, bucket * bucket_size + at)
+  }
+
   var tallies: Tallies = [0; bucket_size], tallied = 0, rest = Rest {}
-  first = u16.wrap(bucket * bucket_size)
   for k, piece in chains {
-    piece.each_block(blocks[k], bucket, hits => {
+    invariant is_tallying(old words, words, rest, tallies, tallied)
+    invariant every at in 0..group_size * words.size {
+      held(words, rest, tallies, at)
+        == packed_count(old words, at) + hits_on_all(chains[..k], bucket * bucket_size + at)
+    }
+
+    spec own = hits_in(piece.hits, bucket)
+    spec var position = 0
+    proof chain_starts(piece, blocks[k], bucket)
+    var start = bucket * block_size
+    loop {
+      invariant piece.is_at(bucket, start, position) and 0 <= position <= own.size
+      invariant is_tallying(old words, words, rest, tallies, tallied)
+      invariant every at in 0..group_size * words.size {
+        held(words, rest, tallies, at)
+          == packed_count(old words, at)
+            + hits_on_all(chains[..k], bucket * bucket_size + at)
+            + hits_on(own[..position], bucket * bucket_size + at)
+      }
+
+      proof block_has_next_hits(piece, blocks[k], bucket, start, position)
+      is_full = start + block_size <= piece.ends[bucket]
+      next = if is_full { piece.links[start / block_size] } else { start }
+      for line in 0..block_size by 32 { blocks[k].prefetch(next + line) }
+      hits = blocks[k][start..min(start + block_size, piece.ends[bucket])]
+
       // No tally can overflow, even if all the hits are on one counter.
       if tallied + hits.size > u16.max_value() {
         add_tallies(tallies, edit words, edit rest)
@@ -156,44 +300,132 @@ simd fn add_bucket(chains: [Chains], blocks: [List<u16>], bucket: Size, edit wor
         tallied = 0
       }
 
-      for hit in hits { tallies[hit -% first] += 1 }
+      tally(hits, bucket, edit tallies, proof_only(own[position..position + hits.size]))
       tallied += hits.size
-    })
+      prove own[..position + hits.size] == own[..position] + own[position..position + hits.size]
+      spec position += hits.size
+      if not is_full { break }
+      start = next
+    }
+
+    prove own[..position] == own
+    proof bucket_has_its_hits(piece.hits, bucket)
   }
 
   if tallied > 0 { add_tallies(tallies, edit words, edit rest) }
   rest
 }
 
+// `hits` has the low bits of these indexes.
+inline fn tally(hits: [u16], bucket: Size, edit tallies: Tallies, indexes: ProofOnly<List<Int>>) {
+  proved require are_low_bits(hits, indexes, bucket)
+  claim every at in 0..bucket_size {
+    tallies[at] == (old tallies)[at] + hits_on(indexes, bucket * bucket_size + at)
+  }
+
+  first = u16.wrap(bucket * bucket_size)
+  for i, hit in hits {
+    invariant every at in 0..bucket_size {
+      tallies[at] == (old tallies)[at] + hits_on(indexes[..i], bucket * bucket_size + at)
+    }
+
+    prove hit -% first == indexes[i] - bucket * bucket_size
+    tallies[hit -% first] += 1
+  }
+}
+
 simd fn add_tallies(tallies: Tallies, edit words: [u64], edit rest: Rest) {
   require words.size <= bucket_groups
+  proved require are_valid(words), rest.is_within(words.size)
+  claim all_stay_packed(old words, words) and rest.is_within(words.size)
+  claim every at in 0..group_size * words.size {
+    packed_count(words, at) + amount(rest.entries, at) == held(old words, old rest, tallies, at)
+  }
 
-  // Two tallies make a byte of a word under the even division, if both are small enough.
-  var pairs = [u8(0); bucket_size / 2 + 1], addends = [u64(0); bucket_groups]
+  var addends = [u64(0); bucket_groups]
+  pack_small_tallies(tallies, edit addends)
+  pack_large_tallies(tallies, edit addends, edit rest.pool)
+  proof entries_are_kept(rest.entries, rest.leftovers, rest.addends, (old rest).pool, rest.pool)
+
+  listed = sweeps.add_packed(edit words, addends[..words.size])
+  proof tallies_are_added_or_left(tallies, addends, rest.pool, old words, words, listed)
+  spec pool = rest.pool
+  for i, group in listed {
+    invariant identical(rest.pool, pool) and rest.is_within(words.size)
+    invariant are_entries_of(rest.entries, rest.leftovers, rest.addends, rest.pool)
+    invariant every at in 0..group_size * words.size {
+      amount(rest.entries, at)
+        == amount((old rest).entries, at)
+          + if sweeps.times_listed(listed[..i], at / group_size) == 0 { 0 } else { tallies[at] }
+    }
+
+    prove sweeps.times_listed(listed[..i], group) < sweeps.times_listed(listed, group)
+    spec entry = Entry { group, counts: groups.counts_of(addends[group], rest.pool) }
+    proof entry_adds_amounts(rest.entries, entry)
+    rest.leftovers.push(group)
+    rest.addends.push(addends[group])
+    rest.entries = proof_only(rest.entries + [entry])
+  }
+}
+
+// Two tallies make a byte of a word under the even division, if both are small enough.
+inline fn pack_small_tallies(tallies: Tallies, edit addends: [u64; bucket_groups]) {
+  claim every group in 0..bucket_groups {
+    if is_small(tallies, group) { is_even_word_of(tallies, group, addends[group]) }
+  }
+
+  var pairs = [u8(0); bucket_size / 2 + 1]
   for at in 0..bucket_size / 2 by 16 {
+    invariant every k in 0..at { pairs[k] == pair_at(tallies, k) }
+
     var lanes = [u16(0); 32], twos = [u32(0); 16]
     for k in 0..32 { lanes[k] = tallies[2 * at + k] }
     for k in 0..16 { twos[k] = u32(lanes[2 * k]) | (u32(lanes[2 * k + 1]) << 16) }
     for k in 0..16 { pairs[at + k] = u8.wrap(twos[k] | (twos[k] >> 12)) }
   }
 
-  for group in 0..bucket_groups { addends[group] = pairs.load_le64(7 * group) <<% 8 }
+  for group in 0..bucket_groups {
+    invariant every earlier in 0..group {
+      if is_small(tallies, earlier) { is_even_word_of(tallies, earlier, addends[earlier]) }
+    }
 
-  // The groups that have a larger one are packed again.
+    addends[group] = pairs.load_le64(7 * group) <<% 8
+    proof if is_small(tallies, group) { pairs_make_even_word(tallies, pairs, group) }
+  }
+}
+
+// The groups that have a larger tally are packed again, or given a row.
+inline fn pack_large_tallies(
+  tallies: Tallies,
+  edit addends: [u64; bucket_groups],
+  edit pool: spill.Pool,
+) {
+  proved require every group in 0..bucket_groups {
+    if is_small(tallies, group) { is_even_word_of(tallies, group, addends[group]) }
+  }
+
+  claim pool.keeps_rows(old pool)
+  claim every group in 0..bucket_groups { is_word_of(tallies, group, addends[group], pool) }
+
   var done = -1
+  proof large_tallies_start(tallies, addends, pool)
   for at in 0..bucket_size by 64 {
-    runs.each_bit(masks.bitmask_x64(k => tallies[at + k] > 15), k => {
+    invariant pool.keeps_rows(old pool) and are_packed_up_to(tallies, addends, pool, done, at)
+
+    large = masks.bitmask_x64(k => tallies[at + k] > 15)
+    runs.each_bit(large, k => {
+      invariant pool.keeps_rows(old pool) and are_packed_up_to(tallies, addends, pool, done, at + k)
+
       group = (at + k) / group_size
       if group == done { return }
       var counts = [u64(0); group_size]
       for slot in 0..group_size { counts[slot] = tallies[group * group_size + slot] }
-      addends[group] = groups.place(counts, edit rest.pool)
+      spec (addends_before, pool_before) = (addends, pool)
+      addends[group] = groups.place(counts, edit pool)
+      proof word_is_placed(tallies, addends_before, pool_before, addends, pool, group)
       done = group
     })
   }
 
-  for group in sweeps.add_packed(edit words, addends[..words.size]) {
-    rest.leftovers.push(group)
-    rest.addends.push(addends[group])
-  }
+  proof large_tallies_end(tallies, addends, pool, done)
 }

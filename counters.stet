@@ -201,14 +201,42 @@ pub inline fn Table.increment(edit self, index: Int) fails Overflow {
   @add(index, 1)
 }
 
+// Whether each counter has gained 1 for each time that it's listed.
+pub spec fn Table.gains_hits(self, before: Table, indexes: [Int]) -> Bool {
+  @size == before.size and every index in 0..@size {
+    @count(index) == before.count(index) + batch.hits_on(indexes, index)
+  }
+}
+
+// Whether this is the counter at which a loop of increments would stop.
+pub spec fn Table.is_first_to_overflow(self, indexes: [Int], index: Int) -> Bool {
+  any done in 0..indexes.size {
+    indexes[done] == index and @stops_after(indexes[..done], index)
+  }
+}
+
+spec fn Table.stops_after(self, earlier: [Int], index: Int) -> Bool {
+  0 <= index < @size
+    and @count(index) + batch.hits_on(earlier, index) == u64.max_value()
+    and every other in 0..@size {
+      @count(other) + batch.hits_on(earlier, other) <= u64.max_value()
+    }
+}
+
 // Increments a counter for each time that its index is listed, which is faster than a loop. If any
 // would overflow, none is incremented.
 pub fn Table.increment_all(edit self, indexes: [Int]) fails Overflow {
+  claim if succeeds { @gains_hits(old self, indexes) }
+  claim if fails overflow {
+    @gains_hits(old self, []) and (old self).is_first_to_overflow(indexes, overflow.index)
+  }
+
   // Sorting a batch only pays if it has many hits for the table's size. It also loses their order,
   // which matters if one overflows, and that takes a count that's in the widest kind of row.
   if indexes.size < max(@words.size, 1 << 15) or @pool.has_widest_row() {
     @increment_in_order(indexes)
   } else {
+    proof groups.only_widest_rows_have_large_counts(@words, @pool)
     batch.count(indexes, @size, edit @words, edit @pool)
   }
 }
@@ -218,7 +246,14 @@ pub fn Table.increment_all(edit self, indexes: [Int]) fails Overflow {
 const prefetch_distance = 16
 
 simd fn Table.increment_in_order(edit self, indexes: [Int]) fails Overflow {
+  claim if succeeds { @gains_hits(old self, indexes) }
+  claim if fails overflow {
+    @gains_hits(old self, []) and (old self).is_first_to_overflow(indexes, overflow.index)
+  }
+
   for done, index in indexes {
+    invariant @gains_hits(old self, indexes[..done])
+
     if done + 2 * prefetch_distance < indexes.size {
       @words.prefetch(indexes[done + 2 * prefetch_distance] / group_size)
       if @pool.size > 0 {
@@ -227,7 +262,14 @@ simd fn Table.increment_in_order(edit self, indexes: [Int]) fails Overflow {
     }
 
     @increment(index) catch overflow {
-      for earlier in indexes[..done] { @set(earlier, @get(earlier) - 1) }
+      prove (old self).stops_after(indexes[..done], index)
+      for undone, earlier in indexes[..done] {
+        invariant @gains_hits(old self, indexes[undone..done])
+
+        prove indexes[undone..done] == [earlier] + indexes[undone + 1..done]
+        @set(earlier, @get(earlier) - 1)
+      }
+
       fail overflow
     }
   }

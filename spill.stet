@@ -107,6 +107,13 @@ pub spec fn Pool.keeps_others(self, before: Pool, row: Row) -> Bool {
   }
 }
 
+// Whether every row that was in use is as it was.
+pub spec fn Pool.keeps_rows(self, before: Pool) -> Bool {
+  every row: Row {
+    if before.has(row) { @has(row) and @counts(row) == before.counts(row) }
+  }
+}
+
 // Whether this row's counts are all that may have changed.
 pub spec fn Pool.only_rewrites(self, before: Pool, row: Row) -> Bool {
   @has(row) and @keeps_others(before, row) and every tier in 0..4 {

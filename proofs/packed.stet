@@ -505,3 +505,20 @@ pub proof fn counts_are_small(word: u64, slot: Slot) {
     start_at(selector_of(word), slot),
   )
 }
+
+// A word that's seven bytes moved up past the even selector has a pair of counts in each.
+pub proof fn bytes_are_pairs(bytes: u64, slot: Slot) {
+  claim selector_of(bytes <<% 8) == divisions.even
+  claim count(bytes <<% 8, slot)
+    == if slot % 2 == 0 { byte_of(bytes, slot / 2) % 16 } else { byte_of(bytes, slot / 2) / 16 }
+
+  even_counts_are_nibbles(bytes <<% 8)
+  prove nibble(bytes <<% 8, slot + 2)
+      == if slot % 2 == 0 {
+        byte_of(bytes, slot / 2) % 16
+      } else {
+        byte_of(bytes, slot / 2) / 16
+      } by {
+    cases slot
+  }
+}
