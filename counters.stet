@@ -123,6 +123,12 @@ pub fn Table.to_list(self) -> List<u64> {
 // Calls visit with the index and count of each counter that isn't 0, in order. It stops at the
 // first call that fails.
 pub fn Table.each_nonzero<E>(self, visit: fn(Int, u64) fails E) fails E {
+  claim before visit_counter(index, count, _) { @is_next_to_visit(index, count) }
+  claim if succeeds { @has_visited(@size) } else { visit_counter failed }
+
+  proof groups.zeros_add_no_nonzero(@words, @pool, @size, group_size * @words.size)
+  proof groups.none_are_before_start(@words, @pool)
+
   // Sheets don't pay for a small table, or for one with many counts that are too large for them.
   if @words.size >= sheet_groups and @pool.wide_rows() < @words.size / 4 {
     @each_nonzero_by_sheets(visit)
@@ -130,11 +136,36 @@ pub fn Table.each_nonzero<E>(self, visit: fn(Int, u64) fails E) fails E {
   }
 
   for group, word in @words {
-    if word == 0 { continue }
+    invariant @has_visited(group * group_size)
+
+    if word == 0 {
+      proof packed.zero_word_is_zeros()
+      proof groups.zeros_add_no_nonzero(@words, @pool, group * group_size, (group + 1) * group_size)
+      continue
+    }
+
     for slot, count in groups.load(word, @pool) {
-      if count != 0 { visit(group * group_size + slot, count) }
+      invariant @has_visited(group * group_size + slot)
+
+      proof groups.nonzero_is_counted(@words, @pool, group * group_size + slot)
+      if count != 0 { visit_counter(group * group_size + slot, count, visit) }
     }
   }
+}
+
+// A claim can't name a closure's calls, so they all go through this.
+inline fn visit_counter<E>(index: Int, count: u64, visit: fn(Int, u64) fails E) fails E {
+  visit(index, count)
+}
+
+// Whether there have been as many visits as there are nonzero counters before `end`, and none
+// failed.
+spec fn Table.has_visited(self, end: Int) -> Bool {
+  visit_counter.calls.size == groups.nonzero_before(@words, @pool, end) and not visit_counter failed
+}
+
+spec fn Table.is_next_to_visit(self, index: Int, count: u64) -> Bool {
+  0 <= index < @size and count == @count(index) and count != 0 and @has_visited(index)
 }
 
 // How many sheets are filled at once, on several cores. With many more, the other cores would fall
@@ -142,24 +173,55 @@ pub fn Table.each_nonzero<E>(self, visit: fn(Int, u64) fails E) fails E {
 const sheets_at_once = 16
 
 inline fn Table.each_nonzero_by_sheets<E>(self, visit: fn(Int, u64) fails E) fails E {
+  claim before visit_counter(index, count, _) { @is_next_to_visit(index, count) }
+  claim if succeeds { @has_visited(group_size * @words.size) } else { visit_counter failed }
+
+  proof groups.all_groups_are_sound(@words, @pool)
+  proof groups.none_are_before_start(@words, @pool)
   var sheets = List<nonzero.Sheet>()
   for first in 0..@words.size by sheets_at_once * sheet_groups {
+    invariant @has_visited(min(first, @words.size) * group_size)
+
     words = @words[first..].first_items(sheets_at_once * sheet_groups)
     needed = words.size.ceil_div(sheet_groups)
     while sheets.size < needed { sheets.push(nonzero.Sheet.new()) }
-    sheets[..needed].parallel_each(
-      (k, edit sheet) => sheet.fill(words.chunk_up_to(k, sheet_groups), @pool)
-    )
+    sheets[..needed].parallel_each((k, edit sheet) => {
+      invariant every earlier in 0..k {
+        sheets[earlier].lists(words.chunk_up_to(earlier, sheet_groups), @pool)
+      }
+
+      sheet.fill(words.chunk_up_to(k, sheet_groups), @pool)
+    })
 
     for k, sheet in sheets[..needed] {
+      invariant @has_visited(min(first + k * sheet_groups, @words.size) * group_size)
+
       start: Size = (first + k * sheet_groups) * group_size
+      spec before = groups.nonzero_before(@words, @pool, start)
+      proof nonzero.sheet_has_next_counters(
+        @words,
+        @pool,
+        first + k * sheet_groups,
+        words.chunk_up_to(k, sheet_groups),
+        sheet,
+      )
       if sheet.has_full_lane {
         for i in 0..sheet.size {
+          invariant visit_counter.calls.size == before + i and not visit_counter failed
+
           index = start + sheet.offsets[i]
-          visit(index, if sheet.counts[i] == full_lane { @get(index) } else { sheet.counts[i] })
+          visit_counter(
+            index,
+            if sheet.counts[i] == full_lane { @get(index) } else { sheet.counts[i] },
+            visit,
+          )
         }
       } else {
-        for i in 0..sheet.size { visit(start + sheet.offsets[i], sheet.counts[i]) }
+        for i in 0..sheet.size {
+          invariant visit_counter.calls.size == before + i and not visit_counter failed
+
+          visit_counter(start + sheet.offsets[i], sheet.counts[i], visit)
+        }
       }
     }
   }

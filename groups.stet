@@ -43,6 +43,13 @@ pub spec fn have_own_rows(words: [u64]) -> Bool {
   }
 }
 
+// Whether each spilled group's row is in use. Unlike `are_sound`, this holds for part of a table.
+pub spec fn have_rows(words: [u64], pool: spill.Pool) -> Bool {
+  every group in 0..words.size {
+    if spill.row_of(words[group]) is some(row) { pool.has(row) }
+  }
+}
+
 // What the counter at this index reads. It's 0 if there's no such counter.
 pub spec fn count_at(words: [u64], pool: spill.Pool, index: Int) -> u64 {
   if 0 <= index < group_size * words.size {
@@ -50,6 +57,12 @@ pub spec fn count_at(words: [u64], pool: spill.Pool, index: Int) -> u64 {
   } else {
     0
   }
+}
+
+// How many of the counters before this index aren't 0.
+pub spec fn nonzero_before(words: [u64], pool: spill.Pool, index: Int) -> Int {
+  opaque
+  range_list(0, index).count(lower => count_at(words, pool, lower) != 0)
 }
 
 // The sum of what a group's counters read.

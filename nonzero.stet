@@ -2,9 +2,12 @@
 
 import masks
 import ./divisions { Lanes, full_lane, group_size }
+import ./groups
 import ./packed
 import ./runs
 import ./spill
+
+part proofs/nonzero
 
 pub const sheet_groups = 4 * runs.length
 const capacity = sheet_groups * group_size
@@ -23,39 +26,89 @@ pub fn Sheet.new() -> Sheet {
   Sheet { size: 0, offsets: [0; capacity], counts: [0; capacity], has_full_lane: false }
 }
 
+// Whether this has each of these words' nonzero counters once and in order, and nothing else.
+pub spec fn Sheet.lists(self, words: [u64], pool: spill.Pool) -> Bool {
+  opaque
+  is_listing(lanes_of(words, pool), capacity, 0, @offsets, @counts, @size)
+    and @has_full_lane == @counts[..@size].has(full_lane)
+}
+
 // A run's counts, with no gaps between its groups, and then the last group's two spare lanes.
 type RunCounts = [u16; runs.length * group_size + 2]
 
 // Replaces what's listed with the counters of these words.
 pub simd fn Sheet.fill(edit self, words: [u64], pool: spill.Pool) {
   require words.size <= sheet_groups
+  proved require groups.have_rows(words, pool)
+  claim @lists(words, pool)
 
+  spec lanes = lanes_of(words, pool)
   var counts: RunCounts = [0; runs.length * group_size + 2], size: Size = 0
+  proof listing_starts(lanes, 0, @offsets, @counts)
   for first in 0..words.size by runs.length {
+    invariant is_listing(lanes, min(first, words.size) * group_size, 0, @offsets, @counts, size)
+
     run = words[first..].first_items(runs.length)
+    start = first * group_size
+    proof run_has_its_lanes(words, pool, first, run)
     if run.count(word => word != 0) <= most_words_of_sparse_run {
-      size += list_sparse(
-        run,
-        pool,
-        first * group_size,
-        edit @offsets[size..],
-        edit @counts[size..],
+      spec (old_offsets, old_counts) = (@offsets, @counts)
+      found = list_sparse(run, pool, start, edit @offsets[size..], edit @counts[size..])
+      proof listing_grows(
+        lanes,
+        start,
+        0,
+        old_offsets,
+        old_counts,
+        size,
+        lanes_of(run, pool),
+        run.size * group_size,
+        @offsets[size..],
+        @counts[size..],
+        found,
+        @offsets,
+        @counts,
       )
+      size += found
       continue
     }
 
     if run.size < runs.length { counts.fill(0) }
     unpack_run(run, pool, edit counts)
+    spec var end = start
     for at in 0..run.size * group_size by 64 {
-      size += list_nonzero(
+      invariant end == start + at and is_listing(lanes, end, 0, @offsets, @counts, size)
+
+      spec (old_offsets, old_counts) = (@offsets, @counts)
+      found = list_nonzero(
         counts[at..at + 64],
-        u16(first * group_size + at),
+        u16(start + at),
         edit @offsets[size..size + 64],
         edit @counts[size..size + 64],
       )
+      proof listing_grows(
+        lanes,
+        end,
+        0,
+        old_offsets,
+        old_counts,
+        size,
+        counts[at..at + 64],
+        64,
+        @offsets[size..size + 64],
+        @counts[size..size + 64],
+        found,
+        @offsets,
+        @counts,
+      )
+      size += found
+      spec end += 64
     }
+
+    proof zeros_are_skipped(lanes, start + run.size * group_size, end, 0, @offsets, @counts, size)
   }
 
+  proof zeros_are_skipped(lanes, words.size * group_size, capacity, 0, @offsets, @counts, size)
   (@size, @has_full_lane) = (size, @counts[..size].has(full_lane))
 }
 
@@ -71,37 +124,122 @@ inline fn list_sparse(
   edit offsets_out: [u16],
   edit counts_out: [u16],
 ) -> Size {
+  require run.size <= runs.length
+  proved require groups.have_rows(run, pool)
+  claim is_listing(
+    lanes_of(run, pool),
+    run.size * group_size,
+    start,
+    offsets_out,
+    counts_out,
+    result,
+  )
+
+  spec all = lanes_of(run, pool)
   var found = 0
+  proof listing_starts(all, start, offsets_out, counts_out)
   for group, word in run {
-    if word == 0 { continue }
+    invariant is_listing(all, group * group_size, start, offsets_out, counts_out, found)
+
+    spec first = group * group_size
+    proof group_has_its_lanes(run, pool, group)
+    if word == 0 {
+      proof packed.zero_word_is_zeros()
+      proof zeros_are_skipped(all, first, first + group_size, start, offsets_out, counts_out, found)
+      continue
+    }
+
     lanes = if spill.row_of(word) is some(row) { pool.lanes(row) } else { packed.lanes(word) }
-    runs.each_bit(masks.bitmask_x16(k => lanes[k] != 0), slot => {
+    nonzero = masks.bitmask_x16(k => lanes[k] != 0)
+    prove every k in 0..64 {
+      has_bit(nonzero, k) == (k < group_size and all[first + k] != 0)
+    }
+
+    spec var done = 0
+    runs.each_bit(nonzero, slot => {
+      invariant 0 <= done <= min(slot, group_size)
+        and every k in done..slot { not has_bit(nonzero, k) }
+      invariant is_listing(all, first + done, start, offsets_out, counts_out, found)
+
+      proof zeros_are_skipped(
+        all,
+        first + done,
+        first + slot,
+        start,
+        offsets_out,
+        counts_out,
+        found,
+      )
+      spec (old_offsets, old_counts) = (offsets_out, counts_out)
       (offsets_out[found], counts_out[found]) =
         (u16(start + group * group_size + slot), lanes[slot])
+      proof lane_is_listed(
+        all,
+        first + slot,
+        start,
+        old_offsets,
+        old_counts,
+        found,
+        offsets_out,
+        counts_out,
+      )
       found += 1
+      spec done = slot + 1
     })
+
+    proof zeros_are_skipped(
+      all,
+      first + done,
+      first + group_size,
+      start,
+      offsets_out,
+      counts_out,
+      found,
+    )
   }
 
   found
 }
 
 inline fn unpack_run(run: [u64], pool: spill.Pool, edit counts: RunCounts) {
+  require run.size <= runs.length
+  proved require groups.have_rows(run, pool)
+  proved require run.size == runs.length or every count in counts { count == 0 }
+  claim every at in 0..runs.length * group_size { counts[at] == lanes_of(run, pool)[at] }
+
   kinds = runs.kinds_of(run)
   runs.each_bit(kinds.spilled, group => pool.prefetch(spill.row_in(run[group])))
 
   // Every word is read as if it were even, and then those that aren't are read again.
   for group, word in run {
+    invariant is_unpacked_except(run[..group], pool, counts, kinds, 0, 0)
+    invariant run.size == runs.length
+      or every at in group * group_size..counts.size { counts[at] == 0 }
+
     lanes = packed.even_lanes(word)
     for k in 0..16 { counts[group * group_size + k] = lanes[k] }
   }
 
-  runs.each_bit(kinds.lent, group => put(packed.lanes(run[group]), group, edit counts))
+  runs.each_bit(kinds.lent, group => {
+    invariant is_unpacked_except(run, pool, counts, kinds, group, 0)
+    invariant every at in run.size * group_size..runs.length * group_size { counts[at] == 0 }
+
+    put(packed.lanes(run[group]), group, edit counts)
+  })
+
   runs.each_bit(kinds.spilled, group => {
+    invariant is_unpacked_except(run, pool, counts, kinds, runs.length, group)
+    invariant every at in run.size * group_size..runs.length * group_size { counts[at] == 0 }
+
     put(pool.lanes(spill.row_in(run[group])), group, edit counts)
   })
 }
 
 inline fn put(lanes: Lanes, group: masks.Lane64, edit counts: RunCounts) {
+  claim every at in 0..counts.size {
+    counts[at] == if at / group_size == group { lanes[at % group_size] } else { (old counts)[at] }
+  }
+
   for slot in 0..group_size { counts[group * group_size + slot] = lanes[slot] }
 }
 
@@ -115,13 +253,17 @@ inline fn list_nonzero(
   edit counts_out: [u16],
 ) -> Size {
   require counts.size == 64, offsets_out.size == 64, counts_out.size == 64
+  proved require start % 64 == 0
+  claim is_listing(counts, 64, start, offsets_out, counts_out, result)
 
+  proof listing_starts(counts, start, offsets_out, counts_out)
   nonzero = masks.bitmask_x64(k => counts[k] != 0)
   starts = [start; 8]
   var found: Size = 0
   for eight in 0..8 {
     // This is why there's always room to write eight more.
     invariant found <= 8 * eight
+    invariant is_listing(counts, 8 * eight, start, offsets_out, counts_out, found)
 
     bits = u8.wrap(nonzero >> (8 * eight))
     positions = set_bits[bits]
@@ -129,8 +271,33 @@ inline fn list_nonzero(
     for k in 0..8 { source[k] = counts[8 * eight + k] }
     for k in 0..8 { kept[k] = source[positions[k]] }
     for k in 0..8 { offsets[k] = starts[k] | u16(8 * eight) | positions[k] }
+    prove every k in 0..8 { has_bit(bits, k) == (source[k] != 0) } by {
+      byte_has_its_bits(nonzero, eight, k)
+    }
+
+    prove every k in 0..8 { offsets[k] == start + 8 * eight + positions[k] } by {
+      or_adds_offsets(start, eight, positions[k])
+    }
+
+    proof shuffle_lists_eight(source, bits, start + 8 * eight, offsets, kept)
+    spec (old_offsets, old_counts) = (offsets_out, counts_out)
     for k in 0..8 { counts_out[found + k] = kept[k] }
     for k in 0..8 { offsets_out[found + k] = offsets[k] }
+    proof listing_grows(
+      counts,
+      8 * eight,
+      start,
+      old_offsets,
+      old_counts,
+      found,
+      source,
+      8,
+      offsets,
+      kept,
+      bits.count_ones(),
+      offsets_out,
+      counts_out,
+    )
     found += bits.count_ones()
   }
 

@@ -152,6 +152,9 @@ pub inline fn unpack(word: u64) -> Counts {
 }
 
 pub inline fn lanes(word: u64) -> Lanes {
+  claim divisions.are_lanes_of(result, counts_in(word))
+
+  proof layout_gives_counts(word)
   layout = tables.layouts[selector_of(word)]
   var counts = [u16(0); 16]
   for k in 0..16 {

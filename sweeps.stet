@@ -15,7 +15,7 @@ part proofs/sweeps
 const chunk_groups = 256 * runs.length
 
 pub fn total(words: [u64], pool: spill.Pool) -> i128 {
-  proved require have_rows(words, pool)
+  proved require groups.have_rows(words, pool)
   claim result == words.sum(word => groups.total_of(word, pool))
 
   if words.size <= chunk_groups { return total_chunk(words, pool) }
@@ -36,7 +36,7 @@ pub fn total(words: [u64], pool: spill.Pool) -> i128 {
 }
 
 simd fn total_chunk(words: [u64], pool: spill.Pool) -> i128 {
-  proved require have_rows(words, pool)
+  proved require groups.have_rows(words, pool)
   claim result == words.sum(word => groups.total_of(word, pool))
 
   var sum = i128(0)

@@ -300,3 +300,29 @@ pub proof fn only_widest_rows_have_large_counts(words: [u64], pool: spill.Pool) 
 
   rows_are_counted(words, pool)
 }
+
+pub proof fn none_are_before_start(words: [u64], pool: spill.Pool) {
+  claim nonzero_before(words, pool, 0) == 0
+
+  unfold nonzero_before(words, pool, 0)
+}
+
+pub proof fn nonzero_is_counted(words: [u64], pool: spill.Pool, index: Int) {
+  require index >= 0
+  claim nonzero_before(words, pool, index + 1)
+    == nonzero_before(words, pool, index) + Int(count_at(words, pool, index) != 0)
+
+  unfold nonzero_before(words, pool, index)
+  unfold nonzero_before(words, pool, index + 1)
+}
+
+pub proof fn zeros_add_no_nonzero(words: [u64], pool: spill.Pool, start: Int, end: Int) {
+  require 0 <= start <= end, every index in start..end { count_at(words, pool, index) == 0 }
+  decreases end - start
+  claim nonzero_before(words, pool, end) == nonzero_before(words, pool, start)
+
+  if start < end {
+    zeros_add_no_nonzero(words, pool, start, end - 1)
+    nonzero_is_counted(words, pool, end - 1)
+  }
+}

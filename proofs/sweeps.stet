@@ -1,11 +1,5 @@
 part of sweeps
 
-spec fn have_rows(words: [u64], pool: spill.Pool) -> Bool {
-  every group in 0..words.size {
-    if spill.row_of(words[group]) is some(row) { pool.has(row) }
-  }
-}
-
 spec fn sum_if_lent(word: u64) -> Int {
   if runs.is_lent(word) { packed.sum_of(word) } else { 0 }
 }
