@@ -498,7 +498,17 @@ pub fn Table.spilled_groups(self) -> Int {
 
 // Returns the bytes of the groups' words and the wider storage, including any that a group has left
 // and that no other has taken yet. It leaves out what's allocated ahead for growth.
-pub fn Table.bytes_used(self) -> Int { 8 * @words.size + @pool.size }
+pub fn Table.bytes_used(self) -> Int {
+  // Every byte is in a word, in a spilled group's row, or in a vacant row that will be used again.
+  claim result
+    == 8 * @words.size + range_list(0, 4).sum(tier => {
+      spill.row_bytes[tier]
+        * (@words.count(word => groups.has_tier(word, tier)) + @pool.vacant(tier))
+    })
+
+  proof groups.rows_are_counted(@words, @pool)
+  8 * @words.size + @pool.size
+}
 
 // Frees the wider storage that groups have left. Without this, it's kept for the next ones to
 // spill.

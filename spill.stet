@@ -75,6 +75,7 @@ pub type Pool {
   claim is_right_ledger(@ledger, @bytes, @size, @first_vacant)
   // No byte is lost. Each is in a row that's either in use or vacant.
   claim @size == bytes_for(@rows_by_tier, @ledger)
+  claim every method except [bytes_of] { @only_grows_if_full(old self) }
 
 // Whether this row is in use.
 pub spec fn Pool.has(self, row: Row) -> Bool { @ledger.in_use.has(row) }
@@ -82,12 +83,10 @@ pub spec fn Pool.has(self, row: Row) -> Bool { @ledger.in_use.has(row) }
 // What a row's counters read, as `get` claims.
 pub spec fn Pool.counts(self, row: Row) -> Counts { counts_at(@bytes, row) }
 
-// How many of a tier's rows are in use, and how many it has along with the vacant ones.
+// How many of a tier's rows are in use, how many are vacant, and how many there are in all.
 pub spec fn Pool.used(self, tier: Tier) -> Int { @rows_by_tier[tier] }
-
-pub spec fn Pool.room(self, tier: Tier) -> Int {
-  @rows_by_tier[tier] + @ledger.vacant_in(tier).size
-}
+pub spec fn Pool.vacant(self, tier: Tier) -> Int { @ledger.vacant_in(tier).size }
+pub spec fn Pool.room(self, tier: Tier) -> Int { @used(tier) + @vacant(tier) }
 
 // Whether the pool has only made a row when all of that width were in use.
 pub spec fn Pool.only_grows_if_full(self, before: Pool) -> Bool {
@@ -162,7 +161,6 @@ pub fn Pool.insert(edit self, counts: Counts) -> Row {
   claim not (old self).has(result) and @has(result) and @counts(result) == counts
   claim @keeps_others(old self, result)
 
-  claim @only_grows_if_full(old self)
   claim every tier in 0..4 {
     @used(tier) == (old self).used(tier) + Int(tier == result.tier)
   }
@@ -209,7 +207,6 @@ fn Pool.allocate(edit self, tier: Tier) -> Row {
     and not @has(result)
     and not (old self).has(result)
   claim @keeps_others(old self, result)
-  claim @only_grows_if_full(old self)
   claim every k in 0..4 { @used(k) == (old self).used(k) + Int(k == tier) }
 
   proof ledger_lists_vacant_rows(@ledger, @bytes, @size, @first_vacant, tier)
