@@ -49,7 +49,7 @@ spec fn are_counted(
 }
 
 // Increments a counter for each hit.
-pub fn count(hits: [Int], size: Size, edit words: [u64], edit pool: spill.Pool) {
+internal fn count(hits: [Int], size: Size, edit words: [u64], edit pool: spill.Pool) {
   require hits.size > 0
   proved require groups.are_sound(words, pool), words.size == (size + group_size - 1) / group_size
   proved require every index in 0..size {

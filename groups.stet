@@ -2,6 +2,9 @@
 //
 // A spilled group can be added to where it is. No division held it before it grew, so none does
 // after.
+//
+// Here and in the other modules, a function with a `proved require` is `internal`. If it were
+// `pub`, each program that imports the package would have to run most of these proofs again.
 
 import ./divisions { Counts, Slot, group_size }
 import ./packed
@@ -122,7 +125,7 @@ pub inline fn load(word: u64, pool: spill.Pool) -> Counts {
   if spill.row_of(word) is some(row) { pool.unpack(row) } else { packed.unpack(word) }
 }
 
-pub inline fn store(edit word: u64, edit pool: spill.Pool, counts: Counts) {
+internal inline fn store(edit word: u64, edit pool: spill.Pool, counts: Counts) {
   proved require is_sound(word, pool)
   claim counts_of(word, pool) == counts and is_local_change(old word, old pool, word, pool)
 
@@ -140,7 +143,12 @@ pub simd fn place(counts: Counts, edit pool: spill.Pool) -> u64 {
 // Adds to one counter. Returns false, and changes nothing, if it would pass 2^64 - 1.
 //
 // `simd` also keeps this from being inlined, which would crowd a caller's loop of increments.
-pub simd fn add_to_slot(edit word: u64, edit pool: spill.Pool, slot: Slot, amount: u64) -> Bool {
+internal simd fn add_to_slot(
+  edit word: u64,
+  edit pool: spill.Pool,
+  slot: Slot,
+  amount: u64,
+) -> Bool {
   spec before = counts_of(old word, old pool)
   proved require is_sound(word, pool)
   claim result == (before[slot] + amount <= u64.max_value())
@@ -177,7 +185,7 @@ pub spec fn can_add(a: Counts, b: Counts) -> Bool {
 }
 
 // Adds a group of another table to one of these. It panics if a counter overflows.
-pub inline fn add_at(
+internal inline fn add_at(
   edit words: [u64],
   edit pool: spill.Pool,
   group: Size,

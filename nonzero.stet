@@ -37,7 +37,7 @@ pub spec fn Sheet.lists(self, words: [u64], pool: spill.Pool) -> Bool {
 type RunCounts = [u16; runs.length * group_size + 2]
 
 // Replaces what's listed with the counters of these words.
-pub simd fn Sheet.fill(edit self, words: [u64], pool: spill.Pool) {
+internal simd fn Sheet.fill(edit self, words: [u64], pool: spill.Pool) {
   require words.size <= sheet_groups
   proved require groups.have_rows(words, pool)
   claim @lists(words, pool)

@@ -228,7 +228,7 @@ fn Pool.allocate(edit self, tier: Tier) -> Row {
 }
 
 // The row mustn't be used after this.
-pub fn Pool.release(edit self, row: Row) {
+internal fn Pool.release(edit self, row: Row) {
   proved require @has(row)
   claim not @has(row) and @keeps_others(old self, row)
   claim every tier in 0..4 {
@@ -322,7 +322,7 @@ fn Pool.wide_lanes(self, row: Row) -> Lanes {
 }
 
 // Adds to a counter where it is. Returns false, and changes nothing, if its lane is too narrow.
-pub fn Pool.add(edit self, row: Row, slot: Slot, amount: u64) -> Bool {
+internal fn Pool.add(edit self, row: Row, slot: Slot, amount: u64) -> Bool {
   proved require @has(row)
   claim if result { @adds_to(old self, row, slot, amount) } else { identical(self, old self) }
 
@@ -336,7 +336,7 @@ pub fn Pool.add(edit self, row: Row, slot: Slot, amount: u64) -> Bool {
 
 // Increments a lane's lowest byte, so that neighbors needn't wait for each other's writes. Returns
 // false, and changes nothing, if that byte is full.
-pub fn Pool.increment_low_byte(edit self, row: Row, slot: Slot) -> Bool {
+internal fn Pool.increment_low_byte(edit self, row: Row, slot: Slot) -> Bool {
   proved require @has(row)
   claim if result { @adds_to(old self, row, slot, 1) } else { identical(self, old self) }
 
@@ -351,7 +351,7 @@ pub fn Pool.increment_low_byte(edit self, row: Row, slot: Slot) -> Bool {
 
 // Adds to all of a row's counters, where they are. Returns false, and changes nothing, if a lane is
 // too narrow for its sum, or is wider than 16 bits.
-pub inline fn Pool.add_lanes(edit self, row: Row, amounts: Lanes) -> Bool {
+internal inline fn Pool.add_lanes(edit self, row: Row, amounts: Lanes) -> Bool {
   proved require @has(row), amounts[14] == 0, amounts[15] == 0
   claim if result {
     @only_rewrites(old self, row) and every slot in 0..group_size {
@@ -396,7 +396,7 @@ pub inline fn Pool.add_lanes(edit self, row: Row, amounts: Lanes) -> Bool {
 
 // Adds a row of another pool to one of this pool's, a word at a time. Returns false, and changes
 // nothing, if their lanes differ or one is too narrow for its sum.
-pub fn Pool.add_matching(edit self, row: Row, other: Pool, other_row: Row) -> Bool {
+internal fn Pool.add_matching(edit self, row: Row, other: Pool, other_row: Row) -> Bool {
   proved require @has(row), other.has(other_row)
   claim if result {
     @only_rewrites(old self, row) and every slot in 0..group_size {

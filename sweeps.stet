@@ -14,7 +14,7 @@ part proofs/sweeps
 // A chunk takes some tens of microseconds, which is long enough to be worth handing to a core.
 const chunk_groups = 256 * runs.length
 
-pub fn total(words: [u64], pool: spill.Pool) -> i128 {
+internal fn total(words: [u64], pool: spill.Pool) -> i128 {
   proved require groups.have_rows(words, pool)
   claim result == words.sum(word => groups.total_of(word, pool))
 
@@ -82,7 +82,7 @@ simd fn total_chunk(words: [u64], pool: spill.Pool) -> i128 {
   sum
 }
 
-pub fn halve(edit words: [u64], edit pool: spill.Pool) {
+internal fn halve(edit words: [u64], edit pool: spill.Pool) {
   proved require groups.are_sound(words, pool)
   claim groups.are_divided(old words, old pool, words, pool, 2)
 
@@ -196,7 +196,7 @@ simd fn halve_spilled(edit words: [u64], old_pool: spill.Pool, edit pool: spill.
   }
 }
 
-pub fn add(edit words: [u64], edit pool: spill.Pool, addends: [u64], addend_pool: spill.Pool) {
+internal fn add(edit words: [u64], edit pool: spill.Pool, addends: [u64], addend_pool: spill.Pool) {
   proved require groups.are_sound(words, pool),
     groups.are_sound(addends, addend_pool),
     words.size == addends.size
