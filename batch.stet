@@ -71,11 +71,11 @@ internal fn count(hits: [Int], size: Size, edit words: [u64], edit pool: spill.P
     pass = hits[done..].first_items(piece_count * piece_size)
     chains = sort_pieces(pass, piece_size, size, edit blocks)
     add_sorted(chains, blocks, edit words, edit pool)
-    prove hits[..done + pass.size] == hits[..done] + pass
     done += pass.size
   }
 }
 
+// Cuts the hits into pieces, and sorts each into its own blocks, on several cores.
 inline fn sort_pieces(
   hits: [Int],
   piece_size: Size,
@@ -103,6 +103,7 @@ inline fn sort_pieces(
   chains
 }
 
+// Tallies and adds the buckets on several cores, and then adds what needs the pool on one.
 inline fn add_sorted(
   chains: [Chains],
   blocks: [List<u16>],
@@ -117,7 +118,6 @@ inline fn add_sorted(
       == groups.count_at(old words, old pool, index) + hits_on_all(chains, index)
   }
 
-  proof groups.all_groups_are_sound(words, pool)
   var rests = List.filled(words.size.ceil_div(bucket_groups), Rest {})
   parallel.each_index(rests.size, bucket => {
     invariant every group in 0..words.size {
@@ -142,7 +142,6 @@ inline fn add_sorted(
   proof groups.packed_words_change(old words, words, pool)
   spec halfway = words
   for bucket, rest in rests {
-    invariant groups.are_sound(words, pool)
     invariant every index in 0..group_size * words.size {
       groups.count_at(words, pool, index)
         == groups.count_at(halfway, old pool, index)
@@ -178,12 +177,10 @@ simd fn sort(hits: [Int], size: Size, edit blocks: [u16]) -> Chains {
   var ends = List<Size>.filled_by(size.ceil_div(bucket_size), bucket => bucket * block_size)
   var unused: Size = ends.size * block_size
   spec var places = first_places(ends.size)
-  proof sorting_starts(blocks, links, ends, hits[..0])
 
   for i, index in hits {
     invariant unused == places.size * block_size
       and are_chained(hits[..i], blocks, links, ends, places)
-    invariant every earlier in hits[..i] { 0 <= earlier < size }
 
     hits.prefetch(i + 256)
     if not (0 <= index < size) { panic("a counter's index is out of range") }
@@ -209,7 +206,6 @@ simd fn sort(hits: [Int], size: Size, edit blocks: [u16]) -> Chains {
       ends,
     )
     spec places = places_after(hits[..i], index, old_ends, places)
-    prove hits[..i] + [index] == hits[..i + 1]
   }
 
   Chains { links, ends, hits: proof_only(hits), places: proof_only(places) }
@@ -236,15 +232,12 @@ simd fn Rest.add_to(self, edit words: [u64], edit table_pool: spill.Pool, first:
   }
 
   for i, leftover in @leftovers {
-    invariant groups.are_sound(words, table_pool)
     invariant every index in 0..group_size * words.size {
       groups.count_at(words, table_pool, index)
         == groups.count_at(old words, old table_pool, index)
           + amount(@entries[..i], index - group_size * first)
     }
 
-    proof entry_adds_amounts(@entries[..i], @entries[i])
-    prove @entries[..i + 1] == @entries[..i] + [@entries[i]]
     sweeps.prefetch_leftovers(words[first..], table_pool, @leftovers, i)
     groups.add_at(edit words, edit table_pool, first + leftover, @addends[i], @pool)
   }
@@ -252,6 +245,7 @@ simd fn Rest.add_to(self, edit words: [u64], edit table_pool: spill.Pool, first:
 
 type Tallies = [u16; bucket_size]
 
+// Follows the bucket's chain in each piece, and adds its hits to the bucket's words.
 simd fn add_bucket(chains: [Chains], blocks: [List<u16>], bucket: Size, edit words: [u64]) -> Rest {
   require words.size <= bucket_groups
   proved require are_valid(words),
@@ -267,7 +261,6 @@ simd fn add_bucket(chains: [Chains], blocks: [List<u16>], bucket: Size, edit wor
 
   var tallies: Tallies = [0; bucket_size], tallied = 0, rest = Rest {}
   for k, piece in chains {
-    invariant is_tallying(old words, words, rest, tallies, tallied)
     invariant every at in 0..group_size * words.size {
       held(words, rest, tallies, at)
         == packed_count(old words, at) + hits_on_all(chains[..k], bucket * bucket_size + at)
@@ -278,6 +271,7 @@ simd fn add_bucket(chains: [Chains], blocks: [List<u16>], bucket: Size, edit wor
     proof chain_starts(piece, blocks[k], bucket)
     var start = bucket * block_size
     loop {
+      // The block at `start` has the bucket's next hits.
       invariant piece.is_at(bucket, start, position) and 0 <= position <= own.size
       invariant is_tallying(old words, words, rest, tallies, tallied)
       invariant every at in 0..group_size * words.size {
@@ -308,7 +302,6 @@ simd fn add_bucket(chains: [Chains], blocks: [List<u16>], bucket: Size, edit wor
       start = next
     }
 
-    prove own[..position] == own
     proof bucket_has_its_hits(piece.hits, bucket)
   }
 
@@ -324,14 +317,7 @@ inline fn tally(hits: [u16], bucket: Size, edit tallies: Tallies, indexes: Proof
   }
 
   first = u16.wrap(bucket * bucket_size)
-  for i, hit in hits {
-    invariant every at in 0..bucket_size {
-      tallies[at] == (old tallies)[at] + hits_on(indexes[..i], bucket * bucket_size + at)
-    }
-
-    prove hit -% first == indexes[i] - bucket * bucket_size
-    tallies[hit -% first] += 1
-  }
+  for hit in hits { tallies[hit -% first] += 1 }
 }
 
 simd fn add_tallies(tallies: Tallies, edit words: [u64], edit rest: Rest) {
@@ -345,14 +331,10 @@ simd fn add_tallies(tallies: Tallies, edit words: [u64], edit rest: Rest) {
   var addends = [u64(0); bucket_groups]
   pack_small_tallies(tallies, edit addends)
   pack_large_tallies(tallies, edit addends, edit rest.pool)
-  proof entries_are_kept(rest.entries, rest.leftovers, rest.addends, (old rest).pool, rest.pool)
 
   listed = sweeps.add_packed(edit words, addends[..words.size])
   proof tallies_are_added_or_left(tallies, addends, rest.pool, old words, words, listed)
-  spec pool = rest.pool
   for i, group in listed {
-    invariant identical(rest.pool, pool) and rest.is_within(words.size)
-    invariant are_entries_of(rest.entries, rest.leftovers, rest.addends, rest.pool)
     invariant every at in 0..group_size * words.size {
       amount(rest.entries, at)
         == amount((old rest).entries, at)
@@ -361,7 +343,6 @@ simd fn add_tallies(tallies: Tallies, edit words: [u64], edit rest: Rest) {
 
     prove sweeps.times_listed(listed[..i], group) < sweeps.times_listed(listed, group)
     spec entry = Entry { group, counts: groups.counts_of(addends[group], rest.pool) }
-    proof entry_adds_amounts(rest.entries, entry)
     rest.leftovers.push(group)
     rest.addends.push(addends[group])
     rest.entries = proof_only(rest.entries + [entry])
@@ -385,10 +366,6 @@ inline fn pack_small_tallies(tallies: Tallies, edit addends: [u64; bucket_groups
   }
 
   for group in 0..bucket_groups {
-    invariant every earlier in 0..group {
-      if is_small(tallies, earlier) { is_even_word_of(tallies, earlier, addends[earlier]) }
-    }
-
     addends[group] = pairs.load_le64(7 * group) <<% 8
     proof if is_small(tallies, group) { pairs_make_even_word(tallies, pairs, group) }
   }
@@ -426,6 +403,4 @@ inline fn pack_large_tallies(
       done = group
     })
   }
-
-  proof large_tallies_end(tallies, addends, pool, done)
 }

@@ -72,10 +72,7 @@ SizeMismatch is Shown {
 pub fn Table.new(size: Size) -> Table {
   claim result.size == size and every index in 0..size { result.count(index) == 0 }
 
-  words = List.filled(size.ceil_div(group_size), u64(0))
-  pool = spill.Pool.new()
-  proof groups.zeros_are_sound(words, pool)
-  Table { size, words, pool }
+  Table { size, words: List.filled(size.ceil_div(group_size), u64(0)), pool: spill.Pool.new() }
 }
 
 // Returns a table that starts with these counts.
@@ -83,21 +80,14 @@ pub fn Table.of(counts: [u64]) -> Table {
   claim result.size == counts.size and every index, count in counts { result.count(index) == count }
 
   var words = List.filled(counts.size.ceil_div(group_size), u64(0)), pool = spill.Pool.new()
-  proof groups.zeros_are_sound(words, pool)
   for group in 0..words.size {
     invariant groups.are_sound(words, pool)
     invariant every later in group..words.size { words[later] == 0 }
-    invariant every index in 0..group * group_size {
-      groups.count_at(words, pool, index) == (counts.get(index) else 0)
-    }
 
     given = counts[group * group_size..].first_items(group_size)
     var padded = [u64(0); group_size]
     padded[..given.size].copy_from(given)
-    spec old_words = words
-    spec old_pool = pool
     words[group] = groups.place(padded, edit pool)
-    proof groups.one_group_changes(old_words, old_pool, words, pool, group)
   }
 
   Table { size: counts.size, words, pool }
@@ -109,13 +99,7 @@ pub fn Table.to_list(self) -> List<u64> {
 
   var counts = List<u64>()
   counts.reserve(@words.size * group_size)
-  for group in 0..@words.size {
-    invariant counts.size == group * group_size
-    invariant every index in 0..counts.size { counts[index] == @count(index) }
-
-    counts.extend(groups.load(@words[group], @pool))
-  }
-
+  for group in 0..@words.size { counts.extend(groups.load(@words[group], @pool)) }
   counts.truncate(@size)
   counts
 }
@@ -127,7 +111,6 @@ pub fn Table.each_nonzero<E>(self, visit: fn(Int, u64) fails E) fails E {
   claim if succeeds { @has_visited(@size) } else { visit_counter failed }
 
   proof groups.zeros_add_no_nonzero(@words, @pool, @size, group_size * @words.size)
-  proof groups.none_are_before_start(@words, @pool)
 
   // Sheets don't pay for a small table, or for one with many counts that are too large for them.
   if @words.size >= sheet_groups and @pool.wide_rows() < @words.size / 4 {
@@ -177,7 +160,6 @@ inline fn Table.each_nonzero_by_sheets<E>(self, visit: fn(Int, u64) fails E) fai
   claim if succeeds { @has_visited(group_size * @words.size) } else { visit_counter failed }
 
   proof groups.all_groups_are_sound(@words, @pool)
-  proof groups.none_are_before_start(@words, @pool)
   var sheets = List<nonzero.Sheet>()
   for first in 0..@words.size by sheets_at_once * sheet_groups {
     invariant @has_visited(min(first, @words.size) * group_size)
@@ -232,7 +214,6 @@ pub inline fn Table.get(self, index: Int) -> u64 {
   claim result == @count(index)
 
   (group, slot) = locate(index)
-  proof groups.group_is_sound(@words, @pool, group)
   word = @words[group]
   if spill.row_of(word) is some(row) { @pool.get(row, slot) } else { packed.get(word, slot) }
 }
@@ -324,11 +305,9 @@ simd fn Table.increment_in_order(edit self, indexes: [Int]) fails Overflow {
     }
 
     @increment(index) catch overflow {
-      prove (old self).stops_after(indexes[..done], index)
       for undone, earlier in indexes[..done] {
         invariant @gains_hits(old self, indexes[undone..done])
 
-        prove indexes[undone..done] == [earlier] + indexes[undone + 1..done]
         @set(earlier, @get(earlier) - 1)
       }
 
@@ -350,7 +329,6 @@ pub fn Table.add(edit self, index: Int, amount: u64) fails Overflow {
   claim if succeeds { @only_sets(old self, index, sum) and @reuses_room(old self) }
 
   (group, slot) = locate(index)
-  proof groups.group_is_sound(@words, @pool, group)
   if not groups.add_to_slot(edit @words[group], edit @pool, slot, amount) {
     prove @words == old @words
     fail Overflow { index }
@@ -374,7 +352,6 @@ pub fn Table.set(edit self, index: Int, count: u64) {
   claim @only_sets(old self, index, count) and @reuses_room(old self)
 
   (group, slot) = locate(index)
-  proof groups.group_is_sound(@words, @pool, group)
   var counts = groups.load(@words[group], @pool)
   counts[slot] = count
   groups.store(edit @words[group], edit @pool, counts)
@@ -410,6 +387,7 @@ pub fn Table.add_table(edit self, other: Table) fails SizeMismatch | Overflow {
   if other.size != @size { fail SizeMismatch { size: @size, other_size: other.size } }
   if @first_overflow(other) is some(index) { fail Overflow { index } }
 
+  // What holds for each index holds for each slot of each group.
   prove every group in 0..@words.size {
     groups.can_add(
       groups.counts_of(@words[group], @pool),
@@ -438,6 +416,7 @@ fn Table.first_overflow(self, other: Table) -> Int? {
   if not @pool.has_widest_row() and not other.pool.has_widest_row() { return none }
 
   for group, addend in other.words {
+    // This is why the first overflow that's found is the lowest.
     invariant every index in 0..group_size * group { not @overflows_at(other, index) }
 
     if not is_widest_row(@words[group]) and not is_widest_row(addend) { continue }
@@ -465,7 +444,6 @@ pub fn Table.halve(edit self) {
 pub fn Table.total(self) -> i128 {
   claim result == range_list(0, @size).sum(index => @count(index))
 
-  proof groups.all_groups_are_sound(@words, @pool)
   proof groups.group_totals_add_up(@words, @pool, @words.size)
   prove range_list(@size, group_size * @words.size).sum(index => @count(index)) == 0
   sweeps.total(@words, @pool)
@@ -527,8 +505,6 @@ pub fn Table.shrink_to_fit(edit self) {
     if spill.row_of(@words[group]) is some(row) {
       @words[group] = @pool.insert(old_pool.unpack(row)).word()
       proof groups.group_moves(old @words, old_pool, words, pool, @words, @pool, 1, group)
-    } else {
-      proof groups.moving_skips(old @words, old_pool, words, pool, 1, group, group + 1)
     }
   }
 

@@ -123,11 +123,4 @@ pub spec fn fits(counts: Counts) -> Bool {
 pub proof fn smaller_counts_fit(smaller: Counts, larger: Counts) {
   require every slot in 0..group_size { smaller[slot] <= larger[slot] }
   claim if fits(larger) { fits(smaller) }
-
-  prove every slot in 0..group_size { smaller[slot].bit_width() <= larger[slot].bit_width() } by {
-    bit_width_grows(smaller[slot], larger[slot])
-  }
-
-  unfold fits(larger)
-  unfold fits(smaller)
 }

@@ -204,7 +204,6 @@ internal inline fn add_at(
     other == group or counts_of(words[other], pool) == counts_of((old words)[other], old pool)
   }
 
-  proof group_is_sound(words, pool, group)
   add(edit words[group], edit pool, addend, addend_pool)
   proof one_group_changes(old words, old pool, words, pool, group)
 }

@@ -46,6 +46,7 @@ internal simd fn Sheet.fill(edit self, words: [u64], pool: spill.Pool) {
   var counts: RunCounts = [0; runs.length * group_size + 2], size: Size = 0
   proof listing_starts(lanes, 0, @offsets, @counts)
   for first in 0..words.size by runs.length {
+    // The runs before this one have been listed.
     invariant is_listing(lanes, min(first, words.size) * group_size, 0, @offsets, @counts, size)
 
     run = words[first..].first_items(runs.length)
@@ -137,7 +138,6 @@ inline fn list_sparse(
 
   spec all = lanes_of(run, pool)
   var found = 0
-  proof listing_starts(all, start, offsets_out, counts_out)
   for group, word in run {
     invariant is_listing(all, group * group_size, start, offsets_out, counts_out, found)
 
@@ -222,7 +222,6 @@ inline fn unpack_run(run: [u64], pool: spill.Pool, edit counts: RunCounts) {
 
   runs.each_bit(kinds.lent, group => {
     invariant is_unpacked_except(run, pool, counts, kinds, group, 0)
-    invariant every at in run.size * group_size..runs.length * group_size { counts[at] == 0 }
 
     put(packed.lanes(run[group]), group, edit counts)
   })
@@ -256,13 +255,14 @@ inline fn list_nonzero(
   proved require start % 64 == 0
   claim is_listing(counts, 64, start, offsets_out, counts_out, result)
 
-  proof listing_starts(counts, start, offsets_out, counts_out)
   nonzero = masks.bitmask_x64(k => counts[k] != 0)
   starts = [start; 8]
   var found: Size = 0
   for eight in 0..8 {
     // This is why there's always room to write eight more.
     invariant found <= 8 * eight
+
+    // What's written past the entries that are kept does no harm.
     invariant is_listing(counts, 8 * eight, start, offsets_out, counts_out, found)
 
     bits = u8.wrap(nonzero >> (8 * eight))
@@ -271,9 +271,6 @@ inline fn list_nonzero(
     for k in 0..8 { source[k] = counts[8 * eight + k] }
     for k in 0..8 { kept[k] = source[positions[k]] }
     for k in 0..8 { offsets[k] = starts[k] | u16(8 * eight) | positions[k] }
-    prove every k in 0..8 { has_bit(bits, k) == (source[k] != 0) } by {
-      byte_has_its_bits(nonzero, eight, k)
-    }
 
     prove every k in 0..8 { offsets[k] == start + 8 * eight + positions[k] } by {
       or_adds_offsets(start, eight, positions[k])

@@ -127,6 +127,7 @@ inline fn pack_under(selector: u8, counts: Counts) -> u64 {
 
   var room = u64(0)
   for slot in 0..group_size {
+    // No count reaches past its own field, so the later fields are still 0.
     invariant is_packed_up_to(selector, counts, slot, room)
 
     proof packs_next_slot(selector, counts, slot, room)
@@ -179,7 +180,7 @@ pub inline fn even_lanes(word: u64) -> Lanes {
   }
 
   for k in 0..16 { counts[k] = u16.wrap(pairs[k / 2] >> (16 * (k % 2))) }
-  prove every slot in 0..group_size { counts[slot] == nibble(word, slot + 2) } by { cases slot }
+  prove every slot in 0..group_size { counts[slot] == nibble(word, slot + 2) }
   proof if selector_of(word) == divisions.even { even_counts_are_nibbles(word) }
   counts
 }
@@ -308,8 +309,6 @@ pub fn halve_if_even(word: u64) -> u64 {
   claim result == if selector_of(word) == divisions.even { halve(word) } else { word }
   claim if selector_of(word) == divisions.even { is_half(word, result) } else { result == word }
 
-  proof if selector_of(word) == divisions.even { even_shift_halves_counts(word) }
-
   if (word & selector_mask) == divisions.even { fields.halve_all(word, even_tops) } else { word }
 }
 
@@ -322,9 +321,7 @@ pub spec fn sum_of(word: u64) -> Int {
 pub inline fn total(word: u64) -> u64 {
   claim result == sum_of(word)
 
-  counts = unpack(word)
-  proof sum_of_counts(word, counts)
-  counts.sum()
+  unpack(word).sum()
 }
 
 pub spec fn sum_if_even(word: u64) -> Int {
@@ -340,7 +337,6 @@ pub inline fn even_total(words: [u64]) -> u64 {
   // multiplication adds them up in the top one.
   var sums = u64(0)
   for done, word in words {
-    invariant has_small_quarters(sums, done)
     invariant sum_of_quarters(sums) == words[..done].sum(earlier => sum_if_even(earlier))
 
     proof quarters_gain_word(sums, done, word)

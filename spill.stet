@@ -172,7 +172,6 @@ pub fn Pool.insert(edit self, counts: Counts) -> Row {
   match row.tier {
     0 => for slot, count in counts {
       invariant bytes[14] == 0 and bytes[15] == 0
-      invariant every k in 0..slot { bytes[k] == counts[k] }
 
       bytes[slot] = u8(count)
     }
@@ -194,7 +193,6 @@ pub fn Pool.insert(edit self, counts: Counts) -> Row {
     }
   }
 
-  prove every slot in 0..group_size { lane(@bytes, row, slot) == counts[slot] }
   proof row_is_filled(@ledger, before, @bytes, @size, @first_vacant, row)
   @ledger = proof_only(Ledger { ..@ledger, in_use: @ledger.in_use.with_key(row) })
   row
@@ -209,7 +207,6 @@ fn Pool.allocate(edit self, tier: Tier) -> Row {
   claim @keeps_others(old self, result)
   claim every k in 0..4 { @used(k) == (old self).used(k) + Int(k == tier) }
 
-  proof ledger_lists_vacant_rows(@ledger, @bytes, @size, @first_vacant, tier)
   @rows_by_tier[tier] += 1
   if @first_vacant[tier] != end_of_list {
     vacant = Row { tier, start: Int(@first_vacant[tier]) }
@@ -246,8 +243,6 @@ internal fn Pool.release(edit self, row: Row) {
 pub fn Pool.get(self, row: Row, slot: Slot) -> u64 {
   claim if @has(row) { result == @counts(row)[slot] }
 
-  proof if @has(row) { row_is_in_bytes(@ledger, @bytes, @size, @first_vacant, row) }
-  proof lane_starts_word(@bytes, row.offset_of(slot), row.tier)
   @bytes.load_le64(row.offset_of(slot)) & lane_limits[row.tier]
 }
 
@@ -343,8 +338,6 @@ internal fn Pool.increment_low_byte(edit self, row: Row, slot: Slot) -> Bool {
   edit byte = @bytes[row.offset_of(slot)]
   if byte == 0xff { return false }
   byte += 1
-  proof row_is_in_bytes(@ledger, old @bytes, @size, @first_vacant, row)
-  proof byte_adds_to_lane(old @bytes, @bytes, row.offset_of(slot), row.tier)
   proof lane_is_rewritten(@ledger, old @bytes, @bytes, @size, @first_vacant, row, slot)
   true
 }
@@ -361,16 +354,12 @@ internal inline fn Pool.add_lanes(edit self, row: Row, amounts: Lanes) -> Bool {
     identical(self, old self)
   }
 
-  proof row_is_in_bytes(@ledger, @bytes, @size, @first_vacant, row)
   var lanes = [u16(0); 16]
   if row.tier == 0 {
     edit bytes = @bytes_of(row, 0)
     for k in 0..16 { lanes[k] = amounts[k].saturating_add(bytes[k]) }
     if masks.bitmask_x16(k => lanes[k] > 0xff) != 0 { return false }
     for k in 0..16 { bytes[k] = u8.wrap(lanes[k]) }
-    prove every k in 0..16 {
-      lane(@bytes, row, k) == lane(old @bytes, row, k) + amounts[k]
-    }
 
     proof row_is_rewritten(@ledger, old @bytes, @bytes, @size, @first_vacant, row)
     return true
@@ -380,11 +369,7 @@ internal inline fn Pool.add_lanes(edit self, row: Row, amounts: Lanes) -> Bool {
   edit bytes = @bytes_of(row, 1)
   for k in 0..16 { lanes[k] = amounts[k].saturating_add(bytes.load_le16(2 * k)) }
   if masks.bitmask_x16(k => lanes[k] == divisions.full_lane) != 0 { return false }
-  for k in 0..16 {
-    invariant every done in 0..k { bytes.load_le16(2 * done) == lanes[done] }
-
-    bytes.store_le16(2 * k, lanes[k])
-  }
+  for k in 0..16 { bytes.store_le16(2 * k, lanes[k]) }
 
   prove every k in 0..16 {
     lane(@bytes, row, k) == lane(old @bytes, row, k) + amounts[k]
@@ -407,7 +392,6 @@ internal fn Pool.add_matching(edit self, row: Row, other: Pool, other_row: Row) 
   }
 
   if row.tier != other_row.tier { return false }
-  proof row_is_in_bytes(@ledger, @bytes, @size, @first_vacant, row)
   proof row_is_in_bytes(other.ledger, other.bytes, other.size, other.first_vacant, other_row)
   edit bytes = @bytes[row.start..row.start + row_bytes[row.tier]]
   addends = other.bytes[other_row.start..other_row.start + bytes.size]
@@ -420,8 +404,6 @@ internal fn Pool.add_matching(edit self, row: Row, other: Pool, other_row: Row) 
   }
 
   for at in 0..bytes.size by 8 {
-    invariant is_added_up_to(before, addends, bytes, at)
-
     spec so_far = bytes
     bytes.store_le64(at, bytes.load_le64(at) + addends.load_le64(at))
     proof next_word_is_added(before, addends, so_far, bytes, at)
@@ -430,10 +412,6 @@ internal fn Pool.add_matching(edit self, row: Row, other: Pool, other_row: Row) 
   proof words_add_lanes(before, addends, bytes, row.tier)
   prove every k in 0..lane_count(row.tier) {
     lane(@bytes, row, k) == lane(old @bytes, row, k) + lane(other.bytes, other_row, k)
-  } by {
-    lane_is_in_slice(@bytes, row, k)
-    lane_is_in_slice(old @bytes, row, k)
-    lane_is_in_slice(other.bytes, other_row, k)
   }
 
   proof row_is_rewritten(@ledger, old @bytes, @bytes, @size, @first_vacant, row)

@@ -104,12 +104,6 @@ internal fn halve(edit words: [u64], edit pool: spill.Pool) {
   proof groups.moving_starts(words, old_pool, pool, 2)
   if old_pool.rows_in_use() > 0 { halve_spilled(edit words, old_pool, edit pool) }
   proof groups.rows_are_counted(halfway, old_pool)
-  proof if old_pool.rows_in_use() == 0 {
-    groups.moving_skips(halfway, old_pool, words, pool, 2, 0, words.size)
-  }
-
-  proof groups.moving_ends(halfway, old_pool, words, pool, 2)
-  proof all_groups_are_halved(old words, halfway, old_pool, words, pool)
 }
 
 // Halves the groups that aren't spilled.
@@ -154,19 +148,17 @@ simd fn halve_spilled(edit words: [u64], old_pool: spill.Pool, edit pool: spill.
   claim groups.are_moved(old words, old_pool, words, pool, 2, words.size)
 
   for first in 0..words.size by runs.length {
+    // The spilled groups before this run are in the new pool, and the others still in the old.
     invariant groups.are_moved(old words, old_pool, words, pool, 2, min(first, words.size))
 
     spilled = runs.kinds_of(words[first..].first_items(runs.length)).spilled
-    proof groups.rest_is_unmoved(old words, old_pool, words, pool, 2, first)
     spec var done = first
     runs.each_bit(spilled, k => {
       invariant first <= done <= min(first + k, words.size)
         and every j in done - first..k { not has_bit(spilled, j) }
-      invariant groups.are_moved(old words, old_pool, words, pool, 2, done)
 
       group = first + k
       proof groups.moving_skips(old words, old_pool, words, pool, 2, done, group)
-      proof groups.rest_is_unmoved(old words, old_pool, words, pool, 2, group)
       spec (words_before, pool_before) = (words, pool)
       var counts = old_pool.unpack(spill.row_in(words[group]))
       for slot in 0..group_size { counts[slot] /= 2 }
@@ -196,6 +188,7 @@ simd fn halve_spilled(edit words: [u64], old_pool: spill.Pool, edit pool: spill.
   }
 }
 
+// Adds each group of another table to the one in the same place here.
 internal fn add(edit words: [u64], edit pool: spill.Pool, addends: [u64], addend_pool: spill.Pool) {
   proved require groups.are_sound(words, pool),
     groups.are_sound(addends, addend_pool),
@@ -225,19 +218,6 @@ internal fn add(edit words: [u64], edit pool: spill.Pool, addends: [u64], addend
 
   var leftovers = List.filled(words.size.ceil_div(chunk_groups), List<u16>())
   parallel.each_index(leftovers.size, k => {
-    invariant every group in 0..words.size {
-      if group < k * chunk_groups {
-        is_added_or_left(
-          (old words)[group],
-          addends[group],
-          words[group],
-          times_left(leftovers, group),
-        )
-      } else {
-        words[group] == (old words)[group]
-      }
-    }
-
     invariant every earlier in 0..k { are_below(leftovers[earlier], chunk_groups) }
 
     edit chunk = words.chunk_up_to(k, chunk_groups)
@@ -247,7 +227,6 @@ internal fn add(edit words: [u64], edit pool: spill.Pool, addends: [u64], addend
   proof packed_sums_are_sound(old words, addends, addend_pool, words, pool, leftovers)
   spec halfway = words
   for k, listed in leftovers {
-    invariant groups.are_sound(words, pool)
     invariant every group in 0..words.size {
       gains(
         groups.counts_of(halfway[group], old pool),
@@ -285,7 +264,6 @@ simd fn finish_chunk(
   }
 
   for i, leftover in leftovers {
-    invariant groups.are_sound(words, pool)
     invariant every group in 0..words.size {
       gains(
         groups.counts_of((old words)[group], old pool),
@@ -299,7 +277,6 @@ simd fn finish_chunk(
     if leftovers.get(i + 2 * prefetch_distance) is some(later) { addends.prefetch(first + later) }
     prove times_listed(leftovers[..i], leftover) < times_listed(leftovers, leftover)
     addend = addends[first + leftover]
-    proof groups.group_is_sound(addends, addend_pool, first + leftover)
     groups.add_at(edit words, edit pool, first + leftover, addend, addend_pool)
   }
 }
@@ -344,8 +321,6 @@ inline fn add_run(edit run: [u64], addends: [u64], edit unmatched: [u64; runs.le
 
   if run.size < runs.length { unmatched.fill(0) }
   for k, addend in addends {
-    invariant every j in run.size..runs.length { unmatched[j] == 0 }
-    invariant every j in k..run.size { run[j] == (old run)[j] }
     invariant every j in 0..k {
       if unmatched[j] == 0 {
         is_added((old run)[j], addends[j], run[j])
@@ -359,20 +334,12 @@ inline fn add_run(edit run: [u64], addends: [u64], edit unmatched: [u64; runs.le
 
   var rest = masks.bitmask_x64(k => unmatched[k] != 0)
   if rest == 0 { return 0 }
-  lent = rest & ~runs.kinds_of(run).spilled
   spec all = rest
-  prove every j in 0..runs.length {
-    if has_bit(lent, j) {
-      has_bit(rest, j) and j < run.size and not runs.is_spilled(run[j])
-    }
-  }
-
-  runs.each_bit(lent, k => {
+  runs.each_bit(rest & ~runs.kinds_of(run).spilled, k => {
     invariant is_added_except(old run, addends, run, rest)
     invariant every j in k..runs.length { has_bit(rest, j) == has_bit(all, j) }
 
     run[k] = packed.add_words(run[k], unmatched[k]) else return
-    proof xor_flips_one_bit(rest, k)
     rest ^= u64(1) << k
   })
 
@@ -395,10 +362,6 @@ inline fn list_bits(mask: u64, first: Size, edit leftovers: List<u16>) {
       times_listed(leftovers, group)
         == times_listed(old leftovers, group)
           + Int(group - first < k and has_bit(mask, group - first))
-    }
-
-    invariant every leftover in leftovers {
-      (old leftovers).has(leftover) or has_bit(mask, leftover - first)
     }
 
     leftovers.push(u16(first + k))

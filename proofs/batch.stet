@@ -1,3 +1,5 @@
+// No hit is lost or counted twice on its way through a chain, a tally and a Rest to its counter.
+
 part of batch
 
 // A block has its bucket's hits from this position on.
@@ -72,40 +74,12 @@ spec fn Chains.are_in(self, blocks: [u16]) -> Bool {
   are_chained(@hits, blocks, @links, @ends, @places)
 }
 
-proof fn sorting_starts(blocks: [u16], links: [Size], ends: [Size], hits: [Int]) {
-  require hits.is_empty(),
-    ends.size <= 1 << 48,
-    every bucket, end in ends { end == bucket * block_size }
-  claim are_chained(hits, blocks, links, ends, first_places(ends.size))
-
-  places = first_places(ends.size)
-  prove every bucket in 0..ends.size { hits_in(hits, bucket).size == 0 } by {
-    unfold hits_in(hits, bucket)
-  }
-
-  prove every block in 0..places.size { is_linked(hits, links, ends, places, block) }
-  unfold are_chained(hits, blocks, links, ends, places)
-}
-
 spec fn places_after(hits: [Int], index: Int, ends: [Size], places: [Place]) -> [Place] {
   require 0 <= index < ends.size * bucket_size
 
   bucket = index / bucket_size
   if (ends[bucket] + 1) % block_size != 0 { return places }
   places + [Place { bucket, position: hits_in(hits, bucket).size + 1 }]
-}
-
-proof fn hit_joins_its_bucket(hits: [Int], index: Int, bucket: Int) {
-  require index >= 0
-  claim hits_in(hits + [index], bucket)
-    == if bucket == index / bucket_size {
-      hits_in(hits, bucket) + [index]
-    } else {
-      hits_in(hits, bucket)
-    }
-
-  unfold hits_in(hits, bucket)
-  unfold hits_in(hits + [index], bucket)
 }
 
 proof fn hit_is_sorted(
@@ -147,32 +121,6 @@ proof fn hit_is_sorted(
 
   spec places = places_after(hits, index, old_ends, old_places)
   claim are_chained(hits + [index], blocks, links, ends, places)
-
-  more = hits + [index]
-  unfold are_chained(hits, old_blocks, old_links, old_ends, old_places)
-  hit_joins_its_bucket(hits, index, own)
-  prove has_both_ends(old_ends, old_places, own)
-  prove is_linked(hits, old_links, old_ends, old_places, end / block_size)
-  prove every bucket in 0..ends.size { has_both_ends(ends, places, bucket) } by {
-    prove has_both_ends(old_ends, old_places, bucket)
-  }
-
-  prove every block in 0..places.size { is_linked(more, links, ends, places, block) } by {
-    hit_joins_its_bucket(hits, index, places[block].bucket)
-    if block < old_places.size {
-      prove is_linked(hits, old_links, old_ends, old_places, block)
-    }
-  }
-
-  prove every at in 0..places.size * block_size { has_its_hit(more, blocks, places, at) } by {
-    hit_joins_its_bucket(hits, index, places[at / block_size].bucket)
-    if at < unused {
-      prove is_linked(hits, old_links, old_ends, old_places, at / block_size)
-      prove has_its_hit(hits, old_blocks, old_places, at)
-    }
-  }
-
-  unfold are_chained(more, blocks, links, ends, places)
 }
 
 spec fn are_sorted(chains: [Chains], blocks: [List<u16>], bucket_count: Int) -> Bool {
@@ -200,9 +148,6 @@ proof fn pieces_have_all_hits(chains: [Chains], hits: [Int], piece_size: Size, i
   if chains.size > 0 {
     last = chains.size - 1
     pieces_have_all_hits(chains[..last], hits, piece_size, index)
-    prove chains.size * piece_size == last * piece_size + piece_size
-    prove hits[..min(chains.size * piece_size, hits.size)]
-      == hits[..min(last * piece_size, hits.size)] + chains[last].hits
   }
 }
 
@@ -225,9 +170,6 @@ spec fn are_low_bits(hits: [u16], indexes: [Int], bucket: Int) -> Bool {
 proof fn chain_starts(chains: Chains, blocks: [u16], bucket: Int) {
   require chains.are_in(blocks), 0 <= bucket < chains.ends.size
   claim chains.is_at(bucket, bucket * block_size, 0)
-
-  unfold are_chained(chains.hits, blocks, chains.links, chains.ends, chains.places)
-  prove has_both_ends(chains.ends, chains.places, bucket)
 }
 
 proof fn block_has_next_hits(
@@ -254,17 +196,6 @@ proof fn block_has_next_hits(
   claim if start + size <= blocks.size {
     are_low_bits(blocks[start..start + size], own[position..position + size], bucket)
   }
-
-  unfold are_chained(chains.hits, blocks, chains.links, chains.ends, chains.places)
-  prove is_linked(chains.hits, chains.links, chains.ends, chains.places, start / block_size)
-  prove 0 <= size and 0 <= position and position + size <= own.size
-  prove every i in 0..size {
-    start + i < blocks.size and blocks[start + i] == own[position + i] % 65_536
-  } by {
-    prove has_its_hit(chains.hits, blocks, chains.places, start + i)
-  }
-
-  bucket_has_its_hits(chains.hits, bucket)
 }
 
 proof fn bucket_has_its_hits(hits: [Int], bucket: Int) {
@@ -276,8 +207,6 @@ proof fn bucket_has_its_hits(hits: [Int], bucket: Int) {
     hits_on(hits_in(hits, bucket), bucket * bucket_size + at)
       == hits_on(hits, bucket * bucket_size + at)
   }
-
-  unfold hits_in(hits, bucket)
 }
 
 // What a bucket's hits have come to so far. Each is in a word, a Rest or a tally.
@@ -356,28 +285,11 @@ spec fn is_tallying(
     and (tallied > 0 or (tallied == 0 and every at in 0..bucket_size { tallies[at] == 0 }))
 }
 
-proof fn entry_adds_amounts(entries: [Entry], entry: Entry) {
-  claim every at: Int {
-    amount(entries + [entry], at) == amount(entries, at) + entry.amount(at)
-  }
-}
-
 proof fn rest_stays_in_bucket(rest: Rest) {
   require rest.is_within(bucket_groups)
   claim every at: Int {
     if at < 0 or at >= bucket_size { amount(rest.entries, at) == 0 }
   }
-}
-
-proof fn entries_are_kept(
-  entries: [Entry],
-  leftovers: [u16],
-  addends: [u64],
-  before: spill.Pool,
-  pool: spill.Pool,
-) {
-  require are_entries_of(entries, leftovers, addends, before), pool.keeps_rows(before)
-  claim are_entries_of(entries, leftovers, addends, pool)
 }
 
 // From tallies to words.
@@ -413,11 +325,6 @@ spec fn pair_at(tallies: Tallies, k: Int) -> u8 {
   pair_of(tallies.get(2 * k) else 0, tallies.get(2 * k + 1) else 0)
 }
 
-proof fn small_tallies_share_byte(low: u16, high: u16) {
-  require low <= 15, high <= 15
-  claim pair_of(low, high) % 16 == low and pair_of(low, high) / 16 == high by bits
-}
-
 proof fn pairs_make_even_word(tallies: Tallies, pairs: [u8], group: Int) {
   require 0 <= group < bucket_groups, pairs.size == bucket_size / 2 + 1, is_small(tallies, group)
   require every k in 0..bucket_size / 2 { pairs[k] == pair_at(tallies, k) }
@@ -425,19 +332,11 @@ proof fn pairs_make_even_word(tallies: Tallies, pairs: [u8], group: Int) {
 
   bytes = pairs.load_le64(7 * group)
   unfold is_small(tallies, group)
-  loaded_word_has_bytes(pairs, 7 * group)
-  packed.bytes_are_pairs(bytes, 0)
   prove every slot in 0..group_size {
     packed.count(bytes <<% 8, slot) == tally_at(tallies, group, slot)
   } by {
     packed.bytes_are_pairs(bytes, slot)
-    low = tally_at(tallies, group, slot / 2 * 2)
-    high = tally_at(tallies, group, slot / 2 * 2 + 1)
-    small_tallies_share_byte(low, high)
-    prove byte_of(bytes, slot / 2) == pair_of(low, high)
   }
-
-  unfold is_even_word_of(tallies, group, bytes <<% 8)
 }
 
 // Whether each group has its word, unless its large tallies are all from `end` on.
@@ -467,9 +366,6 @@ proof fn large_tallies_start(tallies: Tallies, addends: [u64; bucket_groups], po
 
   claim every group in 0..bucket_groups {
     if is_small(tallies, group) { is_word_of(tallies, group, addends[group], pool) }
-  } by {
-    unfold is_even_word_of(tallies, group, addends[group])
-    unfold is_word_of(tallies, group, addends[group], pool)
   }
 }
 
@@ -492,27 +388,6 @@ proof fn word_is_placed(
     if is_word_of(tallies, other, old_addends[other], old_pool) {
       is_word_of(tallies, other, addends[other], pool)
     }
-  } by {
-    unfold is_word_of(tallies, other, old_addends[other], old_pool)
-    unfold is_word_of(tallies, other, addends[other], pool)
-  }
-
-  unfold is_word_of(tallies, group, addends[group], pool)
-}
-
-proof fn large_tallies_end(
-  tallies: Tallies,
-  addends: [u64; bucket_groups],
-  pool: spill.Pool,
-  done: Int,
-) {
-  require are_packed_up_to(tallies, addends, pool, done, bucket_size)
-  claim every group in 0..bucket_groups { is_word_of(tallies, group, addends[group], pool) } by {
-    prove every slot in 0..group_size {
-      tally_at(tallies, group, slot) <= 15 or is_word_of(tallies, group, addends[group], pool)
-    }
-
-    unfold is_small(tallies, group)
   }
 }
 
@@ -536,9 +411,7 @@ proof fn tallies_are_added_or_left(
   }
 
   claim all_stay_packed(old_words, words)
-  claim every group in 0..words.size { groups.is_sound(addends[group], pool) } by {
-    unfold is_word_of(tallies, group, addends[group], pool)
-  }
+  claim every group in 0..words.size { groups.is_sound(addends[group], pool) }
 
   claim every at in 0..group_size * words.size {
     groups.counts_of(addends[at / group_size], pool)[at % group_size] == tallies[at]
@@ -547,8 +420,5 @@ proof fn tallies_are_added_or_left(
           + if sweeps.times_listed(listed, at / group_size) == 0 { tallies[at] } else { 0 }
   } by {
     packed.zero_word_is_zeros()
-    unfold is_word_of(tallies, at / group_size, addends[at / group_size], pool)
-    prove groups.counts_of(addends[at / group_size], pool)[at % group_size]
-      == tally_at(tallies, at / group_size, at % group_size)
   }
 }

@@ -21,10 +21,6 @@ fn check_set(set: SelectorSet, slot: Slot, bits: Int) -> Bool {
   claim if result { is_right_set(set, slot, bits) }
 
   for selector in 0..256 {
-    invariant every k: u8 {
-      if k < selector { has_selector(set, k) == gives(k, slot, bits) }
-    }
-
     if has_selector(set, u8(selector)) != gives(u8(selector), slot, bits) { return false }
   }
 
@@ -54,12 +50,4 @@ proof fn index_is_right(bits: Int, slot: Slot) {
   claim every selector: u8 {
     has_selector(wide_enough.sets[bits][slot], selector) == gives(selector, slot, bits)
   }
-
-  prove is_right_set(wide_enough.sets[bits][slot], slot, bits)
-
-  unfold is_right_set(wide_enough.sets[bits][slot], slot, bits)
-}
-
-proof fn bit_width_grows(a: u64, b: u64) {
-  claim if a <= b { a.bit_width() <= b.bit_width() }
 }

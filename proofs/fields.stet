@@ -8,11 +8,6 @@ pub fn starts_at(field: u64, start: Shift) -> Bool {
   (largest <<% start) == field and (largest & (largest +% 1)) == 0
 }
 
-proof fn start_is_found(field: u64) {
-  require is_field(field)
-  claim starts_at(field, u8(start_of(field))) by bits
-}
-
 pub proof fn shift_loses_nothing(word: u64, field: u64, start: Shift) {
   require starts_at(field, start)
   claim (word & field) == ((word & field) >> start) << start by bits
@@ -31,7 +26,6 @@ pub proof fn sum_of_fields_is_sum_of_counts(a: u64, b: u64, sum: u64, field: u64
 
   shift_loses_nothing(a, field, start)
   shift_loses_nothing(b, field, start)
-  shift_loses_nothing(sum, field, start)
 }
 
 pub proof fn halve_all_halves_each_count(word: u64, tops: u64, field: u64, start: Shift) {
@@ -55,15 +49,7 @@ proof fn add_adds_to_count(word: u64, field: u64, amount: u64) {
   }
 
   start = u8(start_of(field))
-  start_is_found(field)
   count_fits_in_place(amount, field, start)
-  shifted = amount <<% start
-  prove (shifted & field) == shifted
-  prove every sum: u64 {
-    if (sum & field) == (word & field) + shifted { get(sum, field) == get(word, field) + amount }
-  } by {
-    sum_of_fields_is_sum_of_counts(word, shifted, sum, field, start)
-  }
 }
 
 pub proof fn lowest_bit_counts_one(field: u64, start: Shift) {

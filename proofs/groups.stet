@@ -5,18 +5,6 @@ part of groups
 pub proof fn group_is_sound(words: [u64], pool: spill.Pool, group: Int) {
   require are_sound(words, pool), 0 <= group < words.size
   claim is_sound(words[group], pool)
-
-  unfold are_sound(words, pool)
-}
-
-pub proof fn zeros_are_sound(words: [u64], pool: spill.Pool) {
-  require every word in words { word == 0 }
-  require every tier in 0..4 { pool.used(tier) == 0 }
-  claim are_sound(words, pool)
-  claim every index in 0..group_size * words.size { count_at(words, pool, index) == 0 }
-
-  packed.zero_word_is_zeros()
-  unfold are_sound(words, pool)
 }
 
 pub proof fn one_group_changes(
@@ -34,7 +22,6 @@ pub proof fn one_group_changes(
     other == group or counts_of(words[other], pool) == counts_of(old_words[other], old_pool)
   }
 
-  unfold are_sound(old_words, old_pool)
   prove words == old_words.with_item_at(group, words[group])
   prove every other in 0..words.size {
     if other != group and spill.row_of(words[other]) is some(row) {
@@ -43,17 +30,12 @@ pub proof fn one_group_changes(
         and spill.row_of(words[group]) != row
     }
   }
-
-  prove have_own_rows(words)
-  prove every tier in 0..4 { pool.used(tier) == words.count(word => has_tier(word, tier)) }
-  unfold are_sound(words, pool)
 }
 
 pub proof fn spills_unless_it_fits(words: [u64], pool: spill.Pool, group: Int) {
   require are_sound(words, pool), 0 <= group < words.size
   claim (spill.row_of(words[group]) is none) == divisions.fits(counts_of(words[group], pool))
 
-  group_is_sound(words, pool, group)
   if spill.row_of(words[group]) is none {
     packed.packed_counts_fit(words[group], counts_of(words[group], pool))
   }
@@ -73,7 +55,6 @@ pub proof fn rows_are_counted(words: [u64], pool: spill.Pool) {
     == words.count(word => spill.row_of(word) is not none)
   claim every tier in 0..4 { pool.used(tier) == words.count(word => has_tier(word, tier)) }
 
-  unfold are_sound(words, pool)
   tiers_add_up(words)
 }
 
@@ -81,8 +62,6 @@ pub proof fn all_groups_are_sound(words: [u64], pool: spill.Pool) {
   require are_sound(words, pool)
   claim every group in 0..words.size { is_sound(words[group], pool) }
   claim have_own_rows(words)
-
-  unfold are_sound(words, pool)
 }
 
 pub proof fn group_totals_add_up(words: [u64], pool: spill.Pool, done: Int) {
@@ -98,7 +77,6 @@ pub proof fn group_totals_add_up(words: [u64], pool: spill.Pool, done: Int) {
     prove every slot in 0..group_size { count_at(words, pool, start + slot) == counts[slot] }
     prove range_list(start, start + group_size).sum(index => count_at(words, pool, index))
       == counts.sum()
-    unfold total_of(words[done - 1], pool)
   }
 }
 
@@ -112,23 +90,9 @@ pub proof fn packed_words_change(old_words: [u64], words: [u64], pool: spill.Poo
 
   claim are_sound(words, pool)
 
-  unfold are_sound(old_words, pool)
   prove every group in 0..words.size {
     spill.row_of(words[group]) == spill.row_of(old_words[group])
   }
-
-  prove every tier in 0..4 { pool.used(tier) == words.count(word => has_tier(word, tier)) } by {
-    same_rows_are_counted(old_words, words, tier)
-  }
-
-  prove have_own_rows(words)
-  unfold are_sound(words, pool)
-}
-
-proof fn same_rows_are_counted(a: [u64], b: [u64], tier: spill.Tier) {
-  require a.size == b.size,
-    every group in 0..a.size { spill.row_of(a[group]) == spill.row_of(b[group]) }
-  claim a.count(word => has_tier(word, tier)) == b.count(word => has_tier(word, tier))
 }
 
 // While spilled groups are moved to a new pool, those that are still to move count as zeros.
@@ -176,11 +140,7 @@ pub proof fn moving_starts(words: [u64], old_pool: spill.Pool, pool: spill.Pool,
     every tier in 0..4 { pool.used(tier) == 0 and pool.room(tier) == 0 }
   claim are_moved(words, old_pool, words, pool, divisor, 0)
 
-  all_groups_are_sound(words, old_pool)
-  prove every word in as_moved(words, 0) { packed.is_packed(word) }
   unfold are_sound(as_moved(words, 0), pool)
-  prove are_sound(as_moved(words, 0), pool)
-  unfold are_moved(words, old_pool, words, pool, divisor, 0)
 }
 
 pub proof fn rest_is_unmoved(
@@ -194,8 +154,6 @@ pub proof fn rest_is_unmoved(
   require are_moved(old_words, old_pool, words, pool, divisor, done), done >= 0
   claim words.size == old_words.size
     and every group in done..words.size { words[group] == old_words[group] }
-
-  unfold are_moved(old_words, old_pool, words, pool, divisor, done)
 }
 
 pub proof fn moving_skips(
@@ -212,9 +170,7 @@ pub proof fn moving_skips(
   require every group in done..next { spill.row_of(old_words[group]) is none }
   claim are_moved(old_words, old_pool, words, pool, divisor, next)
 
-  unfold are_moved(old_words, old_pool, words, pool, divisor, done)
   prove as_moved(words, next) == as_moved(words, done)
-  unfold are_moved(old_words, old_pool, words, pool, divisor, next)
 }
 
 pub proof fn group_moves(
@@ -235,9 +191,6 @@ pub proof fn group_moves(
     and is_quotient(old_pool.counts(row), divisor, counts_of(words[group], pool))
   claim are_moved(old_words, old_pool, words, pool, divisor, group + 1)
 
-  unfold are_moved(old_words, old_pool, words_before, pool_before, divisor, group)
-  prove as_moved(words_before, group)[group] == 0
-    and as_moved(words, group + 1)[group] == words[group]
   one_group_changes(
     as_moved(words_before, group),
     pool_before,
@@ -247,13 +200,7 @@ pub proof fn group_moves(
   )
   prove every other in 0..group {
     counts_of(words[other], pool) == counts_of(words_before[other], pool_before)
-  } by {
-    prove as_moved(words, group + 1)[other] == words[other]
-      and as_moved(words_before, group)[other] == words[other]
   }
-
-  prove pool.has_no_vacant_row()
-  unfold are_moved(old_words, old_pool, words, pool, divisor, group + 1)
 }
 
 pub proof fn moving_ends(
@@ -272,9 +219,6 @@ pub proof fn moving_ends(
       words[group] == old_words[group]
     }
   }
-
-  unfold are_moved(old_words, old_pool, words, pool, divisor, words.size)
-  prove as_moved(words, words.size) == words
 }
 
 pub proof fn slots_are_indexes(words: [u64], pool: spill.Pool, group: Int) {
@@ -291,29 +235,15 @@ pub proof fn only_widest_rows_have_large_counts(words: [u64], pool: spill.Pool) 
   } by {
     word = words[index / group_size]
     packed.counts_are_small(word, index % group_size)
-    if spill.row_of(word) is some(row) {
-      spill.narrow_counts_are_small(pool, row, index % group_size)
-    }
   }
 
   claim pool.has_widest_row() or every word in words { not has_tier(word, spill.widest_tier) }
-
-  rows_are_counted(words, pool)
-}
-
-pub proof fn none_are_before_start(words: [u64], pool: spill.Pool) {
-  claim nonzero_before(words, pool, 0) == 0
-
-  unfold nonzero_before(words, pool, 0)
 }
 
 pub proof fn nonzero_is_counted(words: [u64], pool: spill.Pool, index: Int) {
   require index >= 0
   claim nonzero_before(words, pool, index + 1)
     == nonzero_before(words, pool, index) + Int(count_at(words, pool, index) != 0)
-
-  unfold nonzero_before(words, pool, index)
-  unfold nonzero_before(words, pool, index + 1)
 }
 
 pub proof fn zeros_add_no_nonzero(words: [u64], pool: spill.Pool, start: Int, end: Int) {
@@ -321,8 +251,5 @@ pub proof fn zeros_add_no_nonzero(words: [u64], pool: spill.Pool, start: Int, en
   decreases end - start
   claim nonzero_before(words, pool, end) == nonzero_before(words, pool, start)
 
-  if start < end {
-    zeros_add_no_nonzero(words, pool, start, end - 1)
-    nonzero_is_counted(words, pool, end - 1)
-  }
+  if start < end { zeros_add_no_nonzero(words, pool, start, end - 1) }
 }

@@ -48,16 +48,10 @@ spec fn is_listing(
 proof fn lane_is_counted(lanes: [u16], at: Int) {
   require 0 <= at < lanes.size
   claim nonzero_in(lanes, at + 1) == nonzero_in(lanes, at) + Int(lanes[at] != 0)
-
-  unfold nonzero_in(lanes, at)
-  unfold nonzero_in(lanes, at + 1)
 }
 
 proof fn listing_starts(lanes: [u16], start: Int, offsets: [u16], counts: [u16]) {
   claim is_listing(lanes, 0, start, offsets, counts, 0)
-
-  unfold nonzero_in(lanes, 0)
-  unfold is_listing(lanes, 0, start, offsets, counts, 0)
 }
 
 proof fn zeros_are_skipped(
@@ -72,12 +66,6 @@ proof fn zeros_are_skipped(
   require 0 <= from <= to <= lanes.size, every at in from..to { lanes[at] == 0 }
   claim is_listing(lanes, from, start, offsets, counts, found)
     == is_listing(lanes, to, start, offsets, counts, found)
-
-  unfold nonzero_in(lanes, from)
-  unfold nonzero_in(lanes, to)
-  prove nonzero_in(lanes, from) == nonzero_in(lanes, to)
-  unfold is_listing(lanes, from, start, offsets, counts, found)
-  unfold is_listing(lanes, to, start, offsets, counts, found)
 }
 
 spec fn start_alike(a: [u16], b: [u16], size: Int) -> Bool {
@@ -102,22 +90,12 @@ proof fn lane_is_listed(
     offsets[found] == start + at,
     counts[found] == lanes[at]
   claim is_listing(lanes, at + 1, start, offsets, counts, found + 1)
-
-  lane_is_counted(lanes, at)
-  unfold is_listing(lanes, at, start, old_offsets, old_counts, found)
-  unfold is_listing(lanes, at + 1, start, offsets, counts, found + 1)
 }
 
 proof fn stretch_is_counted(lanes: [u16], end: Int, stretch: [u16], length: Int) {
   require 0 <= end, 0 <= length <= stretch.size, end + length <= lanes.size
   require every at in 0..length { stretch[at] == lanes[end + at] }
   claim nonzero_in(lanes, end + length) == nonzero_in(lanes, end) + nonzero_in(stretch, length)
-
-  prove lanes[..end + length] == lanes[..end] + stretch[..length]
-
-  unfold nonzero_in(lanes, end)
-  unfold nonzero_in(lanes, end + length)
-  unfold nonzero_in(stretch, length)
 }
 
 // A list of the lanes before `end` is followed by a list of the next stretch.
@@ -148,18 +126,7 @@ proof fn listing_grows(
   require every i, count in more_counts { counts[size + i] == count }
   claim is_listing(lanes, end + length, start, offsets, counts, size + found)
 
-  unfold is_listing(lanes, end, start, old_offsets, old_counts, size)
-  unfold is_listing(stretch, length, start + end, more_offsets, more_counts, found)
   stretch_is_counted(lanes, end, stretch, length)
-  prove every i in size..size + found {
-    is_entry(lanes, end + length, offsets[i] - start, counts[i], i)
-  } by {
-    at = more_offsets[i - size] - start - end
-    prove is_entry(stretch, length, at, more_counts[i - size], i - size)
-    stretch_is_counted(lanes, end, stretch, at)
-  }
-
-  unfold is_listing(lanes, end + length, start, offsets, counts, size + found)
 }
 
 proof fn run_has_its_lanes(words: [u64], pool: spill.Pool, first: Int, run: [u64]) {
@@ -195,11 +162,6 @@ spec fn is_unpacked_except(
   }
 }
 
-proof fn byte_has_its_bits(mask: u64, eight: Int, k: Int) {
-  require 0 <= eight < 8, 0 <= k < 8
-  claim has_bit(u8.wrap(mask >> (8 * eight)), k) == has_bit(mask, 8 * eight + k) by bits
-}
-
 proof fn or_adds_offsets(start: u16, eight: Int, position: Position) {
   require start % 64 == 0, 0 <= eight < 8
   claim (start | u16(8 * eight) | position) == start + 8 * eight + position by bits
@@ -216,18 +178,15 @@ proof fn bits_count_lanes(source: [u16], bits: u8, end: Int) {
   decreases end
   claim nonzero_in(source, end) == bits_below(bits, end)
 
-  if end == 0 {
-    unfold nonzero_in(source, 0)
-  } else {
+  if end == 0 {} else {
     bits_count_lanes(source, bits, end - 1)
-    lane_is_counted(source, end - 1)
     prove bits_below(bits, end) == bits_below(bits, end - 1) + Int(has_bit(bits, end - 1)) by bits
   }
 }
 
 proof fn set_bits_are_in_order(bits: u8, k: Int) {
   require 0 <= k < 8, k < bits.count_ones()
-  claim has_bit(bits, set_bits[bits][k]) and bits_below(bits, set_bits[bits][k]) == k by { cases k }
+  claim has_bit(bits, set_bits[bits][k]) and bits_below(bits, set_bits[bits][k]) == k
 }
 
 proof fn shuffle_lists_eight(
@@ -245,13 +204,10 @@ proof fn shuffle_lists_eight(
   claim is_listing(source, 8, start, offsets, kept, bits.count_ones())
 
   bits_count_lanes(source, bits, 8)
-  prove bits_below(bits, 8) == bits.count_ones() and bits.count_ones() <= 8 by bits
   prove every k in 0..bits.count_ones() { is_entry(source, 8, offsets[k] - start, kept[k], k) } by {
     set_bits_are_in_order(bits, k)
     bits_count_lanes(source, bits, set_bits[bits][k])
   }
-
-  unfold is_listing(source, 8, start, offsets, kept, bits.count_ones())
 }
 
 // From a sheet to its table. `own` is the sheet's words, which start at the group `first`.
@@ -264,14 +220,9 @@ proof fn sheet_counts_like_table(words: [u64], pool: spill.Pool, first: Int, own
   claim groups.nonzero_before(words, pool, first * group_size + end)
     == groups.nonzero_before(words, pool, first * group_size) + nonzero_in(lanes_of(own, pool), end)
 
-  if end == 0 {
-    unfold nonzero_in(lanes_of(own, pool), 0)
-  } else {
+  if end == 0 {} else {
     sheet_counts_like_table(words, pool, first, own, end - 1)
     lane_is_counted(lanes_of(own, pool), end - 1)
-    groups.nonzero_is_counted(words, pool, first * group_size + end - 1)
-    prove groups.count_at(own, pool, end - 1)
-      == groups.count_at(words, pool, first * group_size + end - 1)
   }
 }
 
@@ -310,12 +261,9 @@ pub proof fn sheet_has_next_counters(
     sheet.counts,
     sheet.size,
   )
-  unfold is_listing(lanes, own.size * group_size, 0, sheet.offsets, sheet.counts, sheet.size)
   sheet_counts_like_table(words, pool, first, own, own.size * group_size)
   prove every i in 0..sheet.size { sheet.has_counter(i, words, pool, first * group_size) } by {
     at = Int(sheet.offsets[i])
-    prove is_entry(lanes, own.size * group_size, at, sheet.counts[i], i)
     sheet_counts_like_table(words, pool, first, own, at)
-    prove groups.count_at(own, pool, at) == groups.count_at(words, pool, first * group_size + at)
   }
 }

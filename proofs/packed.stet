@@ -125,19 +125,12 @@ proof fn slot_is_right(selector: u8, slot: Slot) {
   claim is_right_slot(
     tables.columns, tables.layouts, tables.top_bits, tables.borrowed_bits, selector, slot,
   )
-
-  unfold are_right_tables(tables.columns, tables.layouts, tables.top_bits, tables.borrowed_bits)
 }
 
 proof fn field_is_right(selector: u8, slot: Slot) {
   spec entry = entry_in(tables.columns[slot], tables.top_bits, tables.borrowed_bits, selector)
   claim is_right_entry(entry, selector, slot)
   claim mask_at(selector, slot) == entry.mask and start_at(selector, slot) == entry.start
-
-  slot_is_right(selector, slot)
-  unfold is_right_slot(
-    tables.columns, tables.layouts, tables.top_bits, tables.borrowed_bits, selector, slot,
-  )
 }
 
 proof fn fields_are_apart(selector: u8, slot: Slot, other: Slot) {
@@ -155,11 +148,6 @@ proof fn layout_is_right(selector: u8, slot: Slot) {
   claim layout.masks[slot] == mask_at(selector, slot)
     and layout.starts[slot] == start_at(selector, slot)
   claim layout.masks[14] == 0 and layout.masks[15] == 0
-
-  slot_is_right(selector, slot)
-  unfold is_right_slot(
-    tables.columns, tables.layouts, tables.top_bits, tables.borrowed_bits, selector, slot,
-  )
 }
 
 proof fn layout_gives_counts(word: u64) {
@@ -170,7 +158,7 @@ proof fn layout_gives_counts(word: u64) {
     layout_is_right(selector_of(word), slot)
   }
 
-  claim layout.masks[14] == 0 and layout.masks[15] == 0 by { layout_is_right(selector_of(word), 0) }
+  claim layout.masks[14] == 0 and layout.masks[15] == 0
 }
 
 proof fn one_field_changes(word: u64, slot: Slot, changed: u64) {
@@ -181,9 +169,7 @@ proof fn one_field_changes(word: u64, slot: Slot, changed: u64) {
   claim selector_of(changed) == selector_of(word)
   claim every k in 0..group_size { k == slot or count(changed, k) == count(word, k) }
 
-  field_is_right(selector_of(word), slot)
   fields.other_field_is_kept(word, changed, field, selector_mask)
-  prove selector_of(changed) == selector_of(word)
   prove every k in 0..group_size {
     if k != slot { count(changed, k) == count(word, k) }
   } by {
@@ -217,11 +203,6 @@ spec fn is_within_limits(selector: u8, counts: Counts) -> Bool {
   every slot in 0..group_size { counts[slot] <= limit_at(selector, slot) }
 }
 
-proof fn width_is_limit(value: u64, width: u8) {
-  require width < 64
-  claim (value.bit_width() <= width) == (value <= (u64(1) << width) - 1)
-}
-
 proof fn widths_are_limits(selector: u8, counts: Counts) {
   require selector < divisions.all.size
   claim divisions.holds(divisions.all[selector], counts) == is_within_limits(selector, counts)
@@ -231,7 +212,6 @@ proof fn widths_are_limits(selector: u8, counts: Counts) {
     (counts[slot].bit_width() <= widths[slot]) == (counts[slot] <= limit_at(selector, slot))
   } by {
     field_is_right(selector, slot)
-    width_is_limit(counts[slot], widths[slot])
   }
 }
 
@@ -241,13 +221,8 @@ pub proof fn packed_counts_fit(word: u64, counts: Counts) {
   claim divisions.fits(counts)
 
   selector = selector_of(word)
-  prove every slot in 0..group_size { count(word, slot) <= limit_at(selector, slot) } by {
-    field_is_right(selector, slot)
-    fields.shift_loses_nothing(word, mask_at(selector, slot), start_at(selector, slot))
-  }
 
   widths_are_limits(selector, counts)
-  unfold divisions.fits(counts)
 }
 
 // The fields before `done` have their counts, and the rest of the word is still 0.
@@ -292,7 +267,6 @@ proof fn packing_ends(selector: u8, counts: Counts, room: u64) {
   claim selector_of(room | selector) == selector
   claim every slot in 0..group_size { count(room | selector, slot) == counts[slot] }
 
-  prove selector_of(room | selector) == selector
   prove every slot in 0..group_size { count(room | selector, slot) == counts[slot] } by {
     field_is_right(selector, slot)
     or_sets_one_field(room, selector, selector_mask, mask_at(selector, slot))
@@ -333,7 +307,6 @@ proof fn full_word_gives_limits(word: u64) {
     count(word | ~selector_mask, slot) == limit_at(selector_of(word), slot)
   }
 
-  prove selector_of(word | ~selector_mask) == selector_of(word)
   prove every slot in 0..group_size {
     count(word | ~selector_mask, slot) == limit_at(selector_of(word), slot)
   } by {
@@ -352,9 +325,6 @@ proof fn shift_halves_counts(word: u64, halved: u64) {
   claim every slot in 0..group_size { count(halved, slot) == count(word, slot) / 2 }
 
   tops = tables.top_bits[selector]
-  field_is_right(selector, 0)
-  prove (tops & 0x80) != 0
-  prove (room & selector_mask) == 0
   prove selector_of(halved) == selector
   prove every slot in 0..group_size { count(halved, slot) == count(word, slot) / 2 } by {
     field = mask_at(selector, slot)
@@ -366,12 +336,10 @@ proof fn shift_halves_counts(word: u64, halved: u64) {
 }
 
 proof fn even_fields_are_nibbles(slot: Slot) {
-  claim mask_at(divisions.even, slot) == u64(15) << (selector_width + even_width * slot) by {
-    cases slot
-  }
+  claim mask_at(divisions.even, slot) == u64(15) << (selector_width + even_width * slot)
 
-  claim start_at(divisions.even, slot) == selector_width + even_width * slot by { cases slot }
-  claim limit_at(divisions.even, slot) == 15 by { cases slot }
+  claim start_at(divisions.even, slot) == selector_width + even_width * slot
+  claim limit_at(divisions.even, slot) == 15
 }
 
 proof fn unborrowed_count_is_small(word: u64, field: u64, start: Shift, borrowed: u64) {
@@ -403,13 +371,6 @@ proof fn even_test_is_carry_test(a: u64, b: u64) {
   claim tables.top_bits[divisions.even] == even_tops
 }
 
-pub proof fn sum_of_counts(word: u64, counts: Counts) {
-  require every slot in 0..group_size { counts[slot] == count(word, slot) }
-  claim counts.sum() == sum_of(word)
-
-  unfold sum_of(word)
-}
-
 spec fn nibble(word: u64, k: Int) -> u64 {
   require 0 <= k < 16
 
@@ -420,7 +381,6 @@ proof fn even_counts_are_nibbles(word: u64) {
   require selector_of(word) == divisions.even
   claim every slot in 0..group_size { count(word, slot) == nibble(word, slot + 2) } by {
     even_fields_are_nibbles(slot)
-    prove (word & (u64(15) <<% (8 + 4 * slot))) >> (8 + 4 * slot) == nibble(word, slot + 2) by bits
   }
 }
 
@@ -455,7 +415,6 @@ proof fn quarter_sums_add_counts(word: u64) {
   quarter_sums_add_nibbles(word)
   even_counts_are_nibbles(word)
   prove nibble(word, 0) == 0 and nibble(word, 1) == 0
-  unfold sum_of(word)
 }
 
 proof fn small_quarters_do_not_carry(a: u64, b: u64) {
@@ -473,7 +432,6 @@ proof fn quarters_gain_word(sums: u64, done: Int, word: u64) {
   claim sum_of_quarters(sums +% gain) == sum_of_quarters(sums) + sum_if_even(word)
 
   quarter_sums_add_nibbles(word)
-  prove has_small_quarters(gain, 1)
   small_quarters_do_not_carry(sums, gain)
   if selector_of(word) == divisions.even { quarter_sums_add_counts(word) }
 }
@@ -485,14 +443,6 @@ proof fn product_adds_quarters(sums: u64) {
 
 pub proof fn zero_word_is_zeros() {
   claim is_packed(0) and every slot in 0..group_size { count(0, slot) == 0 }
-}
-
-proof fn even_shift_halves_counts(word: u64) {
-  require selector_of(word) == divisions.even
-  claim is_half(word, fields.halve_all(word, even_tops))
-
-  even_test_is_carry_test(word, word)
-  shift_halves_counts(word, fields.halve_all(word, even_tops))
 }
 
 pub proof fn counts_are_small(word: u64, slot: Slot) {
@@ -514,11 +464,5 @@ pub proof fn bytes_are_pairs(bytes: u64, slot: Slot) {
 
   even_counts_are_nibbles(bytes <<% 8)
   prove nibble(bytes <<% 8, slot + 2)
-      == if slot % 2 == 0 {
-        byte_of(bytes, slot / 2) % 16
-      } else {
-        byte_of(bytes, slot / 2) / 16
-      } by {
-    cases slot
-  }
+    == if slot % 2 == 0 { byte_of(bytes, slot / 2) % 16 } else { byte_of(bytes, slot / 2) / 16 }
 }

@@ -147,34 +147,6 @@ spec fn keeps_counts(ledger: Ledger, before: [u8], after: [u8], row: Row) -> Boo
   }
 }
 
-proof fn lane_is_kept(before: [u8], after: [u8], start: Int, end: Int, at: Int, tier: Tier) {
-  require is_same_outside(before, after, start, end), 0 <= at, at + lane_bytes(tier) <= before.size
-  require at + lane_bytes(tier) <= start or end <= at
-  claim lane_at(after, at, tier) == lane_at(before, at, tier) by { cases tier }
-}
-
-proof fn row_is_kept(before: [u8], after: [u8], row: Row, other: Row) {
-  require is_same_outside(before, after, row.start, row.end())
-  require are_apart(row, other), other.end() <= before.size
-  claim counts_at(after, other) == counts_at(before, other)
-  claim has_spare_zeros(after, other) == has_spare_zeros(before, other)
-  claim lane_at(after, other.start, widest_tier) == lane_at(before, other.start, widest_tier)
-
-  lane_is_kept(before, after, row.start, row.end(), other.start, widest_tier)
-  prove every k in 0..lane_count(other.tier) {
-    lane(after, other, k) == lane(before, other, k)
-  } by {
-    lane_is_kept(
-      before,
-      after,
-      row.start,
-      row.end(),
-      other.start + lane_offset(other.tier, k),
-      other.tier,
-    )
-  }
-}
-
 proof fn other_rows_are_kept(rows: SpecSet<Row>, before: [u8], after: [u8], size: Int, row: Row) {
   require size == 0 or size <= before.size
   require every other: Row {
@@ -188,30 +160,12 @@ proof fn other_rows_are_kept(rows: SpecSet<Row>, before: [u8], after: [u8], size
         and has_spare_zeros(after, other) == has_spare_zeros(before, other)
         and lane_at(after, other.start, widest_tier) == lane_at(before, other.start, widest_tier)
     }
-  } by {
-    row_is_kept(before, after, row, other)
   }
 }
 
 proof fn row_is_in_bytes(ledger: Ledger, bytes: [u8], size: Int, first_vacant: [u64; 4], row: Row) {
   require is_right_ledger(ledger, bytes, size, first_vacant), ledger.in_use.has(row)
   claim row.end() + 8 <= bytes.size and has_spare_zeros(bytes, row) and ledger.is_taken(row)
-
-  unfold is_right_ledger(ledger, bytes, size, first_vacant)
-}
-
-proof fn ledger_lists_vacant_rows(
-  ledger: Ledger,
-  bytes: [u8],
-  size: Int,
-  first_vacant: [u64; 4],
-  tier: Tier,
-) {
-  require is_right_ledger(ledger, bytes, size, first_vacant)
-  claim ledger.vacant.size == 4
-  claim (first_vacant[tier] == end_of_list) == ledger.vacant_in(tier).is_empty()
-
-  unfold is_right_ledger(ledger, bytes, size, first_vacant)
 }
 
 proof fn row_is_filled(
@@ -229,10 +183,7 @@ proof fn row_is_filled(
   claim is_right_ledger(next, after, size, first_vacant)
     and keeps_counts(ledger, before, after, row)
 
-  unfold is_right_ledger(ledger, before, size, first_vacant)
   other_rows_are_kept(ledger.rows, before, after, size, row)
-  prove every tier in 0..4 { is_vacant_list(next, after, tier, first_vacant[tier]) }
-  unfold is_right_ledger(next, after, size, first_vacant)
 }
 
 proof fn row_is_rewritten(
@@ -248,10 +199,7 @@ proof fn row_is_rewritten(
   claim is_right_ledger(ledger, after, size, first_vacant)
     and keeps_counts(ledger, before, after, row)
 
-  unfold is_right_ledger(ledger, before, size, first_vacant)
   other_rows_are_kept(ledger.rows, before, after, size, row)
-  prove every tier in 0..4 { is_vacant_list(ledger, after, tier, first_vacant[tier]) }
-  unfold is_right_ledger(ledger, after, size, first_vacant)
 }
 
 proof fn row_is_made(ledger: Ledger, before: [u8], after: [u8], first_vacant: [u64; 4], row: Row) {
@@ -263,11 +211,7 @@ proof fn row_is_made(ledger: Ledger, before: [u8], after: [u8], first_vacant: [u
     and keeps_counts(ledger, before, after, row)
   claim next.is_taken(row) and not ledger.in_use.has(row)
 
-  unfold is_right_ledger(ledger, before, row.start, first_vacant)
-  prove not ledger.rows.has(row)
   other_rows_are_kept(ledger.rows, before, after, row.start, row)
-  prove every tier in 0..4 { is_vacant_list(next, after, tier, first_vacant[tier]) }
-  unfold is_right_ledger(next, after, row.end(), first_vacant)
 }
 
 proof fn row_is_reused(
@@ -291,7 +235,6 @@ proof fn row_is_reused(
 
   unfold is_right_ledger(ledger, bytes, size, old_firsts)
   prove ledger.vacant_in(row.tier).last() == row
-  prove every tier in 0..4 { is_vacant_list(next, bytes, tier, firsts[tier]) }
   unfold is_right_ledger(next, bytes, size, firsts)
 }
 
@@ -317,15 +260,12 @@ proof fn row_is_released(
 
   unfold is_right_ledger(ledger, before, size, old_firsts)
   other_rows_are_kept(ledger.rows, before, after, size, row)
-  prove every tier in 0..4 { is_vacant_list(next, after, tier, firsts[tier]) }
   unfold is_right_ledger(next, after, size, firsts)
 }
 
 proof fn lane_starts_word(bytes: [u8], at: Int, tier: Tier) {
   claim if 0 <= at and at + 8 <= bytes.size {
     (bytes.load_le64(at) & lane_limits[tier]) == lane_at(bytes, at, tier)
-  } by {
-    cases tier
   }
 }
 
@@ -336,30 +276,18 @@ proof fn word_adds_to_lane(before: [u8], after: [u8], at: Int, tier: Tier, amoun
   claim is_same_outside(before, after, at, at + lane_bytes(tier))
 
   lane_starts_word(before, at, tier)
-  lane_starts_word(after, at, tier)
   loaded_word_has_bytes(before, at)
   loaded_word_has_bytes(after, at)
-  prove fields.is_field(lane_limits[tier]) and fields.start_of(lane_limits[tier]) == 0 by {
-    cases tier
-  }
+  prove fields.is_field(lane_limits[tier]) and fields.start_of(lane_limits[tier]) == 0
 
   high_bytes_are_kept(before.load_le64(at), after.load_le64(at), tier)
-  prove every k in lane_bytes(tier)..8 { after[at + k] == before[at + k] }
 }
 
 proof fn high_bytes_are_kept(before: u64, after: u64, tier: Tier) {
   require (after & ~lane_limits[tier]) == (before & ~lane_limits[tier])
   claim every k in 0..8 {
     k < lane_bytes(tier) or byte_of(after, k) == byte_of(before, k)
-  } by {
-    cases tier
   }
-}
-
-proof fn byte_adds_to_lane(before: [u8], after: [u8], at: Int, tier: Tier) {
-  require 0 <= at, at + 8 <= before.size, is_same_outside(before, after, at, at + 1)
-  require after[at] == before[at] + 1
-  claim lane_at(after, at, tier) == lane_at(before, at, tier) + 1 by { cases tier }
 }
 
 proof fn lane_is_rewritten(
@@ -380,29 +308,7 @@ proof fn lane_is_rewritten(
     and keeps_counts(ledger, before, after, row)
   claim every k in 0..group_size { k == slot or lane(after, row, k) == lane(before, row, k) }
 
-  row_is_in_bytes(ledger, before, size, first_vacant, row)
-  prove every k in 0..lane_count(row.tier) {
-    if k != slot { lane(after, row, k) == lane(before, row, k) }
-  } by {
-    lane_is_kept(
-      before,
-      after,
-      at,
-      at + lane_bytes(row.tier),
-      row.start + lane_offset(row.tier, k),
-      row.tier,
-    )
-  }
-
   row_is_rewritten(ledger, before, after, size, first_vacant, row)
-}
-
-proof fn lane_is_in_slice(bytes: [u8], row: Row, k: Int) {
-  require row.end() <= bytes.size, 0 <= k < lane_count(row.tier)
-  claim lane(bytes, row, k)
-      == lane_at(bytes[row.start..row.end()], lane_offset(row.tier, k), row.tier) by {
-    cases row.tier
-  }
 }
 
 spec fn never_carries(a: [u8], b: [u8], k: Int, tops: u64) -> Bool {
@@ -434,9 +340,7 @@ proof fn lane_is_in_word(bytes: [u8], at: Int, byte: Int, tier: Tier) {
 
 proof fn word_adds_lanes(a: u64, b: u64, byte: Int, tier: Tier) {
   require (fields.carries(a, b) & top_bits[tier]) == 0, starts_lane(byte, tier)
-  claim lane_in(a +% b, byte, tier) == lane_in(a, byte, tier) + lane_in(b, byte, tier) by {
-    cases tier, byte
-  }
+  claim lane_in(a +% b, byte, tier) == lane_in(a, byte, tier) + lane_in(b, byte, tier)
 }
 
 proof fn words_add_lanes(a: [u8], b: [u8], sums: [u8], tier: Tier) {
@@ -450,10 +354,6 @@ proof fn words_add_lanes(a: [u8], b: [u8], sums: [u8], tier: Tier) {
   } by {
     word = lane_offset(tier, k) / 8
     byte = lane_offset(tier, k) % 8
-    prove starts_lane(byte, tier) and 0 <= word < a.size / 8 by { cases tier }
-    prove never_carries(a, b, word, top_bits[tier])
-    unfold is_added_up_to(a, b, sums, a.size)
-    prove sums.load_le64(8 * word) == a.load_le64(8 * word) + b.load_le64(8 * word)
     lane_is_in_word(a, 8 * word, byte, tier)
     lane_is_in_word(b, 8 * word, byte, tier)
     lane_is_in_word(sums, 8 * word, byte, tier)
@@ -481,16 +381,4 @@ proof fn next_word_is_added(a: [u8], b: [u8], before: [u8], after: [u8], at: Int
   require after.size == before.size, is_same_outside(before, after, at, at + 8)
   require after.load_le64(at) == before.load_le64(at) + b.load_le64(at)
   claim is_added_up_to(a, b, after, at + 8)
-
-  unfold is_added_up_to(a, b, before, at)
-  lane_is_kept(a, before, 0, at, at, widest_tier)
-  prove every k in 0..at / 8 { after.load_le64(8 * k) == before.load_le64(8 * k) } by {
-    lane_is_kept(before, after, at, at + 8, 8 * k, widest_tier)
-  }
-
-  unfold is_added_up_to(a, b, after, at + 8)
-}
-
-pub proof fn narrow_counts_are_small(pool: Pool, row: Row, slot: Slot) {
-  claim row.is_widest() or pool.counts(row)[slot] < 1 << 32
 }

@@ -1,3 +1,5 @@
+// What totaling, halving and adding do to each kind of word.
+
 part of sweeps
 
 spec fn sum_if_lent(word: u64) -> Int {
@@ -11,9 +13,6 @@ spec fn sum_if_spilled(word: u64, pool: spill.Pool) -> Int {
 proof fn word_has_one_kind(word: u64, pool: spill.Pool) {
   claim groups.total_of(word, pool)
     == packed.sum_if_even(word) + sum_if_lent(word) + sum_if_spilled(word, pool)
-
-  packed.sum_of_counts(word, packed.counts_in(word))
-  unfold groups.total_of(word, pool)
 }
 
 proof fn kinds_add_up(run: [u64], pool: spill.Pool) {
@@ -38,27 +37,7 @@ proof fn packed_groups_are_halved(old_words: [u64], words: [u64], pool: spill.Po
   require every group in 0..words.size { is_halved_unless_spilled(old_words[group], words[group]) }
   claim groups.are_sound(words, pool)
 
-  groups.all_groups_are_sound(old_words, pool)
   groups.packed_words_change(old_words, words, pool)
-}
-
-proof fn all_groups_are_halved(
-  old_words: [u64],
-  halfway: [u64],
-  old_pool: spill.Pool,
-  words: [u64],
-  pool: spill.Pool,
-) {
-  require groups.are_sound(old_words, old_pool), halfway.size == old_words.size
-  require every group in 0..halfway.size {
-    is_halved_unless_spilled(old_words[group], halfway[group])
-  }
-
-  require groups.are_moved(halfway, old_pool, words, pool, 2, words.size)
-  claim groups.are_divided(old_words, old_pool, words, pool, 2)
-
-  groups.all_groups_are_sound(old_words, old_pool)
-  groups.moving_ends(halfway, old_pool, words, pool, 2)
 }
 
 pub spec fn times_listed(leftovers: [u16], group: Int) -> Int {
@@ -108,13 +87,6 @@ spec fn gains(
   if times == 0 { after == before } else { groups.is_sum(before, amounts, after) }
 }
 
-proof fn xor_flips_one_bit(mask: u64, k: Int) {
-  require 0 <= k < 64
-  claim every j in 0..64 {
-    has_bit(mask ^ (u64(1) << k), j) == (has_bit(mask, j) != (j == k))
-  }
-}
-
 pub proof fn added_word_has_sums(
   word: u64,
   addend: u64,
@@ -129,8 +101,6 @@ pub proof fn added_word_has_sums(
     groups.counts_of(addend, addend_pool),
     groups.counts_of(sum, pool),
   )
-
-  packed.zero_word_is_zeros()
 }
 
 proof fn packed_sums_are_sound(
@@ -159,7 +129,6 @@ proof fn packed_sums_are_sound(
     }
   }
 
-  groups.all_groups_are_sound(old_words, pool)
   prove every group in 0..words.size {
     if times_left(leftovers, group) == 0 {
       (words[group] == old_words[group]
