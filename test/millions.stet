@@ -1,13 +1,15 @@
 // Takes five million counters from tiny to spilled and back, beside a plain list.
 
-import counters { Table }
+import counters { Overflow, Table }
 import random
 
 const size = 5_000_001
 
 fn compare(table: Table, plain: [u64]) {
   if table.to_list() != plain { panic("a count differs from the plain list's") }
-  if table.total() != plain.sum() { panic("the total differs from the plain list's") }
+  if table.total() != plain.sum(count => i128(count)) {
+    panic("the total differs from the plain list's")
+  }
 
   var visited = List<u64>()
   table.each_nonzero((index, count) => {
@@ -21,6 +23,22 @@ fn compare(table: Table, plain: [u64]) {
   if table.spilled_groups() != Table.of(plain).spilled_groups() {
     panic("a group is spilled that a new table would pack")
   }
+}
+
+// The proofs don't rule out a panic, so this shows that an overflow is refused at full size.
+fn refuse_overflows(table: Table, plain: [u64], hits: [Int]) {
+  last = size - 1
+  var full = copy table, counts = copy plain, refusals = 0
+  full.set(last, u64.max_value())
+  counts[last] = u64.max_value()
+
+  full.add_table(Table.of(List.filled(size, u64(1)))) catch Overflow { index } {
+    refusals += Int(index == last)
+  }
+
+  full.increment_all(hits + [last]) catch Overflow { index } { refusals += Int(index == last) }
+  if refusals != 2 { panic("an overflow of the last counter wasn't refused") }
+  compare(full, counts)
 }
 
 fn main() {
@@ -44,6 +62,8 @@ fn main() {
   for index in lines { table.increment(index) }
   for index in lines { plain[index] += 2 }
   compare(table, plain)
+
+  refuse_overflows(table, plain, lines)
 
   for _ in 0..5 {
     table.add_table(copy table)
