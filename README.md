@@ -87,14 +87,21 @@ bench/main.stet compares ten million counters with a plain list, whose loops use
 If most of your counters get large, a plain list is faster one counter at a time. bench/unusual.stet times tiny tables, sparse ones and huge counts.
 
 ## What's proved
-The proofs cover finding a counter, and the arithmetic on a single word or row, whatever it holds:
-- An index leads to the right group and slot, so no two counters share one.
-- Incrementing a field, or adding an amount that's been shifted into its place, gives the exact sum and changes no other bit. It's refused exactly when the sum doesn't fit.
-- When the carry test lets two words be added in one addition, each field gets its own exact sum, with no carry from its neighbor. That it lets them whenever the sums fit is only tested, and so is the vector form, which adds most words.
-- The shift and mask that halve a word halve each field, with no bit from its neighbor.
-- A row that has just been written reads back the counts that it was given, provided that neither call panics.
+These hold for tables of any size and any counts, on the code that really runs, with its vector loops and its work on several cores. They're about calls that don't panic. The claims are in counters.stet, and their lemmas are in proofs/.
+- **Counts are exact.** `get` and `to_list` read what plain 64-bit counters would, after any of the calls above.
+- **One counter never alters another.** `set`, `add`, `increment` and `subtract` change only the counter that they're given.
+- **A group is spilled exactly when no division holds it,** after every call. `is_spilled` and `spilled_groups` say so truly.
+- **Whole tables go a counter at a time.** `add_table` adds each counter, `halve` halves each, and `total` is the sum of what they read. `increment_all` adds 1 for each hit, whether or not it sorts them.
+- **A change fails only if it has to, and then changes no counter.** One that would take a counter out of range, or add tables of different sizes, never succeeds. `add_table` names the lowest index that would overflow, and `increment_all` the first in the batch's order. The code that can't undo its work is only reached when nothing can overflow.
+- **No room is lost.** Every byte of the wider storage is in a spilled group's own row, or in a vacant row. It only gains a row when none of that width is vacant. `halve` and `shrink_to_fit` build it afresh, and leave none vacant.
+- **`each_nonzero` visits each nonzero counter once,** in order and with its count. It stops at the first visit that fails, and then fails too.
+
+The tables of masks, and the index that's searched for a division, aren't proved to be built right. Each entry is checked against the list of divisions when the package is compiled, and the proofs start from that check. The shuffle table in nonzero.stet is proved from its values.
 
 ## What's only tested
-Everything about a whole table is tested: that it reads what plain counters would, that a group is spilled exactly when no division holds it, that a failure changes no counter, and that rows are used again. That includes choosing a division, repacking, shifting a count to and from its field, adding to a row, totaling, sorting a batch, listing the nonzero counters, and the lists of masks that the proved code is given.
+- That a call with good arguments ends, and doesn't panic. Indexes, and the arithmetic that isn't proved safe, are checked at run time. That includes the room for sorting a batch, and the 16-bit tallies of its hits.
+- That the list of divisions is the one under "How it works", that the first to hold a group is chosen, and that a row is as narrow as it can be. The proofs take the list as it is.
+- That the fast paths are taken when they can be, such as adding two words with one addition. The proofs would also accept code that always repacked.
+- The last step of a visit, a one-line helper that calls your closure and passes its failure on. A claim can't name a closure's calls, so the proof is about that helper's.
 
-tests/model.tests compares a table with a plain list after every step, and has its own list of the divisions. Other tests try every field of every division at its limit, and test/millions.stet runs five million counters. Indexes, and the arithmetic that isn't proved safe, are checked at run time.
+tests/model.tests compares a table with a plain list after every step, and has its own list of the divisions. tests/refusals.tests makes calls fail at the edges of sheets, buckets and chunks. Other tests try every field of every division at its limit, and test/millions.stet runs five million counters. Speed, and memory beyond `bytes_used`, are only measured by hand.
