@@ -19,3 +19,31 @@ test "a graph of tables can be walked depth first with each_nonzero" {
   for caller in 0..5999 { calls[caller].increment(caller + 1) }
   expect longest_chain(calls, 0) == 5999
 }
+
+// Makes every call at every level, since any of them may be inlined into this frame.
+fn descend(table: Table, edit scratch: Table, levels: Int) -> Int {
+  if levels == 0 { return 0 }
+
+  scratch = Table.new(2)
+  scratch.set(0, 1 << 60)
+  scratch.add(1, 5)
+  scratch.increment(1)
+  scratch.increment_all([1])
+  scratch.add_table(Table.of([0, 1]))
+  scratch.subtract(0, 1 << 60)
+  scratch.shrink_to_fit()
+  scratch.halve()
+  expect scratch.to_list() == [0, 4] and scratch.get(1) == 4 and scratch.total() == 4
+  expect not scratch.is_spilled(0) and scratch.spilled_groups() == 0 and scratch.bytes_used() == 8
+
+  var visits = 0
+  table.each_nonzero((_, _) => { visits += 1 + descend(table, edit scratch, levels - 1) })
+  visits
+}
+
+// A table is visited a word at a time or by sheets, and a large count has a loop of its own.
+test "every call can be made ten thousand visits deep, however the table is visited" {
+  var table = Table.new(each(1, 3584)), scratch = Table.new(0)
+  table.set(0, each(u64(1), u64.max_value()))
+  expect descend(table, edit scratch, 10_000) == 10_000
+}
