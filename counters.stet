@@ -160,13 +160,12 @@ inline fn Table.each_nonzero_by_sheets<E>(self, visit: fn(Int, u64) fails E) fai
   claim if succeeds { @has_visited(group_size * @words.size) } else { visit_counter failed }
 
   proof groups.all_groups_are_sound(@words, @pool)
-  var sheets = List<nonzero.Sheet>()
+  var sheets = nonzero.empty_sheets(min(@words.size.ceil_div(sheet_groups), sheets_at_once))
   for first in 0..@words.size by sheets_at_once * sheet_groups {
     invariant @has_visited(min(first, @words.size) * group_size)
 
     words = @words[first..].first_items(sheets_at_once * sheet_groups)
     needed = words.size.ceil_div(sheet_groups)
-    while sheets.size < needed { sheets.push(nonzero.Sheet.new()) }
     sheets[..needed].parallel_each((k, edit sheet) => {
       invariant every earlier in 0..k {
         sheets[earlier].lists(words.chunk_up_to(earlier, sheet_groups), @pool)

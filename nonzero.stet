@@ -1,5 +1,6 @@
 // Lists a stretch of a table's nonzero counters, without a branch for each counter.
 
+import hint
 import masks
 import ./divisions { Lanes, full_lane, group_size }
 import ./groups
@@ -22,8 +23,18 @@ pub type Sheet {
   pub readonly has_full_lane: Bool,
 }
 
-pub fn Sheet.new() -> Sheet {
-  Sheet { size: 0, offsets: [0; capacity], counts: [0; capacity], has_full_lane: false }
+// A sheet's 14 KB pass through the stack. If this were inlined, they'd stay in the caller's frame
+// during its visits, which may recurse.
+pub fn empty_sheets(count: Size) -> List<Sheet> {
+  claim result.size == count
+
+  hint.no_inline()
+  List.filled(count, Sheet {
+    size: 0,
+    offsets: [0; capacity],
+    counts: [0; capacity],
+    has_full_lane: false,
+  })
 }
 
 // Whether this has each of these words' nonzero counters once and in order, and nothing else.
