@@ -93,7 +93,7 @@ These hold for tables of any size and any counts, on the code that really runs, 
 - **A group is spilled exactly when no division holds it,** after every call. `is_spilled` and `spilled_groups` say so truly.
 - **Whole tables go a counter at a time.** `add_table` adds each counter, `halve` halves each, and `total` is the sum of what they read. `increment_all` adds 1 for each hit, whether or not it sorts them.
 - **A change fails only if it has to, and then changes no counter.** One that would take a counter out of range, or add tables of different sizes, never succeeds. `add_table` names the lowest index that would overflow, and `increment_all` the first in the batch's order. The code that can't undo its work is only reached when nothing can overflow.
-- **No room is lost.** Every byte of the wider storage is in a spilled group's own row, or in a vacant row. It only gains a row when none of that width is vacant. `halve` and `shrink_to_fit` build it afresh, and leave none vacant.
+- **No room is lost.** But for one spare word, every byte of the wider storage is in a spilled group's own row, or in a vacant row. It only gains a row when none of that width is vacant, so `bytes_used` never passes 224 bytes for each group. A new table has no vacant row, and `halve` and `shrink_to_fit` leave none.
 - **`each_nonzero` visits each nonzero counter once,** in order and with its count. It stops at the first visit that fails, and then fails too.
 
 The tables of masks, and the index that's searched for a division, aren't proved to be built right. Each entry is checked against the list of divisions when the package is compiled, and the proofs start from that check. The shuffle table in nonzero.stet is proved from its values.

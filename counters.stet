@@ -71,6 +71,7 @@ SizeMismatch is Shown {
 // Returns a table of `size` counters, which are all 0.
 pub fn Table.new(size: Size) -> Table {
   claim result.size == size and every index in 0..size { result.count(index) == 0 }
+  claim result.has_no_vacant_room()
 
   Table { size, words: List.filled(size.ceil_div(group_size), u64(0)), pool: spill.Pool.new() }
 }
@@ -78,6 +79,7 @@ pub fn Table.new(size: Size) -> Table {
 // Returns a table that starts with these counts.
 pub fn Table.of(counts: [u64]) -> Table {
   claim result.size == counts.size and every index, count in counts { result.count(index) == count }
+  claim result.has_no_vacant_room()
 
   var words = List.filled(counts.size.ceil_div(group_size), u64(0)), pool = spill.Pool.new()
   for group in 0..words.size {
@@ -482,6 +484,9 @@ pub fn Table.bytes_used(self) -> Int {
       spill.row_bytes[tier]
         * (@words.count(word => groups.has_tier(word, tier)) + @pool.vacant(tier))
     })
+
+  // However long it's used, a table never has more than a word and a row of each width per group.
+  claim result <= (8 + 16 + 32 + 56 + 112) * ((@size + 13) / 14)
 
   proof groups.rows_are_counted(@words, @pool)
   8 * @words.size + @pool.size

@@ -30,12 +30,14 @@ pub spec fn has_tier(word: u64, tier: spill.Tier) -> Bool {
   spill.row_of(word) is some(row) and row.tier == tier
 }
 
-// Whether each group is sound, and the rows that are in use are just theirs, with none shared.
+// Whether each group is sound, and the rows that are in use are just theirs, with none shared. Even
+// with the vacant ones, there are no more rows of a width than there are groups.
 pub spec fn are_sound(words: [u64], pool: spill.Pool) -> Bool {
   opaque
   (every group in 0..words.size { is_sound(words[group], pool) })
     and have_own_rows(words)
     and every tier in 0..4 { pool.used(tier) == words.count(word => has_tier(word, tier)) }
+    and every tier in 0..4 { pool.room(tier) <= words.size }
 }
 
 pub spec fn have_own_rows(words: [u64]) -> Bool {

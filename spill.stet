@@ -75,6 +75,7 @@ pub type Pool {
   claim is_right_ledger(@ledger, @bytes, @size, @first_vacant)
   // No byte is lost. Each is in a row that's either in use or vacant.
   claim @size == bytes_for(@rows_by_tier, @ledger)
+  claim @bytes.size == if @size == 0 { 0 } else { @size + 8 }
   claim every method except [bytes_of] { @only_grows_if_full(old self) }
 
 // Whether this row is in use.

@@ -54,6 +54,7 @@ pub proof fn rows_are_counted(words: [u64], pool: spill.Pool) {
   claim pool.used(0) + pool.used(1) + pool.used(2) + pool.used(3)
     == words.count(word => spill.row_of(word) is not none)
   claim every tier in 0..4 { pool.used(tier) == words.count(word => has_tier(word, tier)) }
+  claim every tier in 0..4 { pool.room(tier) <= words.size }
 
   tiers_add_up(words)
 }
