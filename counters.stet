@@ -232,7 +232,7 @@ pub inline fn Table.increment(edit self, index: Int) fails Overflow {
   proof groups.group_is_sound(@words, @pool, group)
   if spill.row_of(@words[group]) is some(row) {
     if @pool.increment_low_byte(row, slot) {
-      proof divisions.smaller_counts_fit((old @pool).counts(row), @pool.counts(row))
+      proof groups.larger_counts_need_row((old @pool).counts(row), @pool.counts(row), row)
       proof groups.one_group_changes(old @words, old @pool, @words, @pool, group)
       return
     }

@@ -89,6 +89,9 @@ fn index_by_width() -> WidthIndex {
 pub fn first_holding(counts: Counts) -> u8? {
   claim (result is not none) == fits(counts)
   claim if result is some(selector) { selector < all.size and holds(all[selector], counts) }
+  claim if result is some(selector) {
+    every earlier in 0..Int(selector) { not holds(all[earlier], counts) }
+  }
 
   var suitable = [u64.max_value(); 4]
   for slot in 0..group_size {

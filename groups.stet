@@ -17,10 +17,16 @@ pub spec fn counts_of(word: u64, pool: spill.Pool) -> Counts {
   if spill.row_of(word) is some(row) { pool.counts(row) } else { packed.counts_in(word) }
 }
 
-// Whether a group is either packed, or has a row because no division holds it.
+// Whether neither a division nor a narrower row would hold these counts.
+pub spec fn needs_row(counts: Counts, row: spill.Row) -> Bool {
+  opaque
+  not divisions.fits(counts) and spill.needs_tier(counts, row.tier)
+}
+
+// Whether a group is either packed, or has a row that it needs.
 pub spec fn is_sound(word: u64, pool: spill.Pool) -> Bool {
   if spill.row_of(word) is some(row) {
-    pool.has(row) and not divisions.fits(pool.counts(row))
+    pool.has(row) and needs_row(pool.counts(row), row)
   } else {
     packed.is_packed(word)
   }
@@ -164,7 +170,7 @@ internal simd fn add_to_slot(
 
   if spill.row_of(word) is some(row) {
     if pool.add(row, slot, amount) {
-      proof divisions.smaller_counts_fit(before, pool.counts(row))
+      proof larger_counts_need_row(before, pool.counts(row), row)
       return true
     }
   } else if packed.add(word, slot, amount) is some(sum) {
@@ -219,12 +225,12 @@ inline fn add(edit word: u64, edit pool: spill.Pool, addend: u64, addend_pool: s
   if spill.row_of(word) is some(row) {
     if packed.selector_of(addend) == divisions.even {
       if pool.add_lanes(row, packed.even_lanes(addend)) {
-        proof divisions.smaller_counts_fit(before, pool.counts(row))
+        proof larger_counts_need_row(before, pool.counts(row), row)
         return
       }
     } else if spill.row_of(addend) is some(addend_row) {
       if pool.add_matching(row, addend_pool, addend_row) {
-        proof divisions.smaller_counts_fit(before, pool.counts(row))
+        proof larger_counts_need_row(before, pool.counts(row), row)
         return
       }
     }

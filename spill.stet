@@ -51,9 +51,24 @@ const top_bits: [u64; 4] = [
 // Where a lane's lowest byte is in the pool.
 fn Row.offset_of(self, slot: Slot) -> Int { @start + (slot << @tier) }
 
+// Whether no narrower lanes would hold these counts.
+pub spec fn needs_tier(counts: Counts, tier: Tier) -> Bool {
+  tier == 0 or any slot in 0..group_size { counts[slot] > lane_limits[tier - 1] }
+}
+
 fn narrowest_tier(counts: Counts) -> Tier {
+  claim needs_tier(counts, result) and every count in counts { count <= lane_limits[result] }
+
   var all_bits = u64(0)
-  for count in counts { all_bits |= count }
+  for done, count in counts {
+    invariant every tier in 0..4 {
+      (all_bits > lane_limits[tier]) == any slot in 0..done { counts[slot] > lane_limits[tier] }
+    }
+
+    proof or_is_within_limits(all_bits, count)
+    all_bits |= count
+  }
+
   Int(all_bits > 0xff) + Int(all_bits > 0xffff) + Int(all_bits > 0xffff_ffff)
 }
 
@@ -160,7 +175,7 @@ pub fn Pool.shrink_to_fit(edit self) {
 
 pub fn Pool.insert(edit self, counts: Counts) -> Row {
   claim not (old self).has(result) and @has(result) and @counts(result) == counts
-  claim @keeps_others(old self, result)
+  claim @keeps_others(old self, result) and needs_tier(counts, result.tier)
 
   claim every tier in 0..4 {
     @used(tier) == (old self).used(tier) + Int(tier == result.tier)

@@ -7,6 +7,13 @@ pub proof fn group_is_sound(words: [u64], pool: spill.Pool, group: Int) {
   claim is_sound(words[group], pool)
 }
 
+pub proof fn larger_counts_need_row(smaller: Counts, larger: Counts, row: spill.Row) {
+  require every slot in 0..group_size { smaller[slot] <= larger[slot] }
+  claim if needs_row(smaller, row) { needs_row(larger, row) }
+
+  divisions.smaller_counts_fit(smaller, larger)
+}
+
 pub proof fn one_group_changes(
   old_words: [u64],
   old_pool: spill.Pool,

@@ -382,3 +382,9 @@ proof fn next_word_is_added(a: [u8], b: [u8], before: [u8], after: [u8], at: Int
   require after.load_le64(at) == before.load_le64(at) + b.load_le64(at)
   claim is_added_up_to(a, b, after, at + 8)
 }
+
+proof fn or_is_within_limits(a: u64, b: u64) {
+  claim every tier in 0..4 {
+    ((a | b) > lane_limits[tier]) == (a > lane_limits[tier] or b > lane_limits[tier])
+  }
+}

@@ -130,6 +130,32 @@ fn fits_a_division(group: [u64]) -> Bool {
   false
 }
 
+// Each division uses all 56 bits, so no other holds the counts that fill it.
+fn expect_division(width_of: fn(Int) -> Int) {
+  brim = List.filled_by(14, slot => (u64(1) << width_of(slot)) - 1)
+  var table = Table.of(brim)
+  for slot in 0..14 {
+    table.increment(slot)
+    expect table.is_spilled(0)
+    table.subtract(slot, 1)
+    expect not table.is_spilled(0) and table.to_list() == brim
+  }
+}
+
+test "each of the model's divisions fills to the brim, spills at one more, and returns" {
+  for second in 0..14 {
+    for first in 0..second {
+      expect_division(slot => if slot == first or slot == second { 10 } else { 3 })
+    }
+  }
+
+  for (widths, others) in runs {
+    for start in 0..=14 - widths.size {
+      expect_division(slot => widths.get(slot - start) else others)
+    }
+  }
+}
+
 test "a table agrees with plain counters" (extra: u8, steps: List<Step>) {
   var pair = Pair.of(List.filled(1 + Int(extra) % 45, u64(0)))
   for step in steps { pair.apply(step) }
