@@ -92,6 +92,7 @@ These hold for tables of any size and any counts, on the code that really runs, 
 - **One counter never alters another.** `set`, `add`, `increment` and `subtract` change only the counter that they're given.
 - **A group is spilled exactly when no division holds it,** after every call. `is_spilled` and `spilled_groups` say so truly. The search finds the first division that holds a group, and a spilled group's row is always the narrowest that holds it.
 - **Whole tables go a counter at a time.** `add_table` adds each counter, `halve` halves each, and `total` is the sum of what they read. `increment_all` adds 1 for each hit, whether or not it sorts them.
+- **Matching words are added with one addition.** Two groups with the same division are added without being unpacked, whenever it holds their sums. Each function that adds to a field or a row where it is only declines for the reason that it states.
 - **A change fails only if it has to, and then changes no counter.** One that would take a counter out of range, or add tables of different sizes, never succeeds. `add_table` names the lowest index that would overflow, and `increment_all` the first in the batch's order. The code that can't undo its work is only reached when nothing can overflow.
 - **No room is lost.** But for one spare word, every byte of the wider storage is in a spilled group's own row, or in a vacant row. It only gains a row when none of that width is vacant, so `bytes_used` never passes 224 bytes for each group. A new table has no vacant row, and `halve` and `shrink_to_fit` leave none.
 - **`each_nonzero` visits each nonzero counter once,** in order and with its count. It stops at the first visit that fails, and then fails too.
@@ -101,7 +102,6 @@ The tables of masks, and the index that's searched for a division, aren't proved
 ## What's only tested
 - That a call with good arguments ends, and doesn't panic. Indexes, and the arithmetic that isn't proved safe, are checked at run time. That includes the room for sorting a batch, and the 16-bit tallies of its hits.
 - That the list of divisions is the one under "How it works". The proofs take the list as it is.
-- That the fast paths are taken when they can be, such as adding two words with one addition. The proofs would also accept code that always repacked.
 - The last step of a visit, a one-line helper that calls your closure and passes its failure on. A claim can't name a closure's calls, so the proof is about that helper's.
 
-tests/model.tests compares a table with a plain list after every step, and has its own list of the divisions. tests/refusals.tests makes calls fail at the edges of sheets, buckets and chunks. Other tests try every field of every division at its limit, and test/millions.stet runs five million counters. Speed, and memory beyond `bytes_used`, are only measured by hand.
+tests/model.tests compares a table with a plain list after every step, and has its own list of the divisions. tests/refusals.tests makes calls fail at the edges of sheets, buckets and chunks. Other tests try every field of every division at its limit, and test/millions.stet runs five million counters. Speed, and memory beyond `bytes_used`, are only measured by hand, and only a benchmark would show that a caller had stopped using one of the other fast paths.

@@ -19,6 +19,10 @@ pub fn add(word: u64, field: u64, amount: u64) -> u64? {
     get(sum, field) == get(word, field) + amount and (sum & ~field) == (word & ~field)
   }
 
+  claim if is_field(field) {
+    (result is none) == (get(word, field) + amount > get(field, field))
+  }
+
   if amount > get(field, field) { return none }
   proof if is_field(field) { add_adds_to_count(word, field, amount) }
   add_shifted(word, field, amount << start_of(field))

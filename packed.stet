@@ -199,9 +199,16 @@ pub spec fn is_added_to(word: u64, slot: Slot, amount: u64, sum: u64) -> Bool {
   }
 }
 
+// Whether a counter's field is wide enough for this much more.
+pub spec fn has_room(word: u64, slot: Slot, amount: u64) -> Bool {
+  opaque
+  count(word, slot) + amount <= limit_at(selector_of(word), slot)
+}
+
 // Adds to a counter where it is. Returns none if its field is too narrow for the sum.
 pub fn add(word: u64, slot: Slot, amount: u64) -> u64? {
   claim if result is some(sum) { is_added_to(word, slot, amount, sum) }
+  claim (result is not none) == has_room(word, slot, amount)
 
   prove every sum: u64 {
     if fields.add(word, field_of(word, slot), amount) returns some(added) and added == sum {
@@ -212,11 +219,16 @@ pub fn add(word: u64, slot: Slot, amount: u64) -> u64? {
     one_field_changes(word, slot, sum)
   }
 
+  proof field_is_right(selector_of(word), slot)
+  prove fields.get(word, field_of(word, slot)) == count(word, slot)
+  prove fields.get(field_of(word, slot), field_of(word, slot)) == limit_at(selector_of(word), slot)
+  proof unfold has_room(word, slot, amount)
   fields.add(word, field_of(word, slot), amount)
 }
 
 pub fn increment(word: u64, slot: Slot) -> u64? {
   claim if result is some(sum) { is_added_to(word, slot, 1, sum) }
+  claim (result is not none) == has_room(word, slot, 1)
 
   proof field_is_right(selector_of(word), slot)
   proof increment_adds_one(word, slot)
@@ -233,13 +245,23 @@ pub spec fn is_sum(a: u64, b: u64, sum: u64) -> Bool {
     and every slot in 0..group_size { count(sum, slot) == count(a, slot) + count(b, slot) }
 }
 
+// Whether two groups have the same division, and it holds their sums.
+pub spec fn can_add_at_once(a: u64, b: u64) -> Bool {
+  opaque
+  is_packed(a)
+    and selector_of(a) == selector_of(b)
+    and every slot in 0..group_size { has_room(a, slot, count(b, slot)) }
+}
+
 // Adds two groups with one addition. Returns none if their divisions differ, if a field would carry
 // into the next, or if the words aren't packed.
 pub fn add_matching(a: u64, b: u64) -> u64? {
   claim if result is some(sum) { is_sum(a, b, sum) }
+  claim if can_add_at_once(a, b) { result is not none }
 
   if selector_of(a) != selector_of(b) or selector_of(a) >= divisions.all.size { return none }
   proof matching_words_add_up(a, b)
+  proof if can_add_at_once(a, b) { fitting_words_do_not_carry(a, b) }
   fields.add_all(a, b & ~selector_mask, tables.top_bits[selector_of(a)])
 }
 
@@ -264,6 +286,7 @@ pub fn add_if_even(a: u64, b: u64) -> (u64, u64) {
 // packed, or if no division holds the sums.
 pub inline fn add_words(word: u64, addend: u64) -> u64? {
   claim if is_packed(word) and result is some(sum) { is_sum(word, addend, sum) }
+  claim if can_add_at_once(word, addend) { result is not none and unpack never called }
 
   if add_matching(word, addend) is some(sum) { return sum }
   if selector_of(addend) >= divisions.all.size { return none }

@@ -336,8 +336,11 @@ fn Pool.wide_lanes(self, row: Row) -> Lanes {
 internal fn Pool.add(edit self, row: Row, slot: Slot, amount: u64) -> Bool {
   proved require @has(row)
   claim if result { @adds_to(old self, row, slot, amount) } else { identical(self, old self) }
+  claim result == ((old self).counts(row)[slot] + amount <= lane_limits[row.tier])
 
   offset = row.offset_of(slot)
+  proof lane_starts_word(@bytes, offset, row.tier)
+  prove fields.is_field(lane_limits[row.tier]) and fields.start_of(lane_limits[row.tier]) == 0
   sum = fields.add(@bytes.load_le64(offset), lane_limits[row.tier], amount) else return false
   @bytes.store_le64(offset, sum)
   proof word_adds_to_lane(old @bytes, @bytes, offset, row.tier, amount)
@@ -350,6 +353,7 @@ internal fn Pool.add(edit self, row: Row, slot: Slot, amount: u64) -> Bool {
 internal fn Pool.increment_low_byte(edit self, row: Row, slot: Slot) -> Bool {
   proved require @has(row)
   claim if result { @adds_to(old self, row, slot, 1) } else { identical(self, old self) }
+  claim result == ((old self).counts(row)[slot] % 256 != 255)
 
   edit byte = @bytes[row.offset_of(slot)]
   if byte == 0xff { return false }
@@ -359,7 +363,7 @@ internal fn Pool.increment_low_byte(edit self, row: Row, slot: Slot) -> Bool {
 }
 
 // Adds to all of a row's counters, where they are. Returns false, and changes nothing, if a lane is
-// too narrow for its sum, or is wider than 16 bits.
+// too narrow for its sum, would reach `full_lane`, or is wider than 16 bits.
 internal inline fn Pool.add_lanes(edit self, row: Row, amounts: Lanes) -> Bool {
   proved require @has(row), amounts[14] == 0, amounts[15] == 0
   claim if result {
@@ -368,6 +372,10 @@ internal inline fn Pool.add_lanes(edit self, row: Row, amounts: Lanes) -> Bool {
     }
   } else {
     identical(self, old self)
+  }
+
+  claim result or row.tier > 1 or any slot in 0..group_size {
+    (old self).counts(row)[slot] + amounts[slot] > if row.tier == 0 { 0xff } else { 0xfffe }
   }
 
   var lanes = [u16(0); 16]
@@ -407,7 +415,12 @@ internal fn Pool.add_matching(edit self, row: Row, other: Pool, other_row: Row) 
     identical(self, old self)
   }
 
+  claim result or row.tier != other_row.tier or any slot in 0..group_size {
+    (old self).counts(row)[slot] + other.counts(other_row)[slot] > lane_limits[row.tier]
+  }
+
   if row.tier != other_row.tier { return false }
+  proof row_is_in_bytes(@ledger, @bytes, @size, @first_vacant, row)
   proof row_is_in_bytes(other.ledger, other.bytes, other.size, other.first_vacant, other_row)
   edit bytes = @bytes[row.start..row.start + row_bytes[row.tier]]
   addends = other.bytes[other_row.start..other_row.start + bytes.size]
@@ -416,7 +429,13 @@ internal fn Pool.add_matching(edit self, row: Row, other: Pool, other_row: Row) 
   for at in 0..bytes.size by 8 {
     invariant every k in 0..at / 8 { never_carries(before, addends, k, tops) }
 
-    if fields.add_all(bytes.load_le64(at), addends.load_le64(at), tops) is none { return false }
+    if fields.add_all(bytes.load_le64(at), addends.load_le64(at), tops) is none {
+      spec full = lane_that_carries(before, addends, at, row.tier)
+      prove lane(old @bytes, row, full) + lane(other.bytes, other_row, full) > lane_limits[row.tier]
+      prove full < group_size
+        and (old self).counts(row)[full] + other.counts(other_row)[full] > lane_limits[row.tier]
+      return false
+    }
   }
 
   for at in 0..bytes.size by 8 {

@@ -318,6 +318,9 @@ pub simd fn add_packed(edit words: [u64], addends: [u64]) -> List<u16> {
 inline fn add_run(edit run: [u64], addends: [u64], edit unmatched: [u64; runs.length]) -> u64 {
   require run.size == addends.size, run.size <= runs.length
   claim is_added_except(old run, addends, run, result)
+  claim every k in 0..run.size {
+    not (has_bit(result, k) and packed.can_add_at_once((old run)[k], addends[k]))
+  }
 
   if run.size < runs.length { unmatched.fill(0) }
   for k, addend in addends {
@@ -338,6 +341,9 @@ inline fn add_run(edit run: [u64], addends: [u64], edit unmatched: [u64; runs.le
   runs.each_bit(rest & ~runs.kinds_of(run).spilled, k => {
     invariant is_added_except(old run, addends, run, rest)
     invariant every j in k..runs.length { has_bit(rest, j) == has_bit(all, j) }
+    invariant every j in 0..min(k, run.size) {
+      not (has_bit(rest, j) and packed.can_add_at_once((old run)[j], addends[j]))
+    }
 
     run[k] = packed.add_words(run[k], unmatched[k]) else return
     rest ^= u64(1) << k

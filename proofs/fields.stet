@@ -48,11 +48,35 @@ proof fn add_adds_to_count(word: u64, field: u64, amount: u64) {
     }
   }
 
+  claim ((word & field) + (amount <<% start_of(field)) <= field)
+    == (get(word, field) + amount <= get(field, field))
+
   start = u8(start_of(field))
   count_fits_in_place(amount, field, start)
+  shifted = amount <<% start
+  prove (shifted & field) == shifted
+  prove (shifted & field) >> start == amount
+  prove get(word, field) == (word & field) >> start and get(field, field) == field >> start
+  fitting_counts_fit_in_place(word, shifted, field, start)
 }
 
 pub proof fn lowest_bit_counts_one(field: u64, start: Shift) {
   require starts_at(field, start), field != 0
   claim (lowest_bit(field) & field) == lowest_bit(field) and lowest_bit(field) >> start == 1 by bits
+}
+
+pub proof fn fitting_counts_fit_in_place(a: u64, b: u64, field: u64, start: Shift) {
+  require starts_at(field, start)
+  claim (((a & field) >> start) + ((b & field) >> start) <= field >> start)
+    == ((a & field) + (b & field) <= field)
+
+  shift_loses_nothing(a, field, start)
+  shift_loses_nothing(b, field, start)
+  shift_loses_nothing(field, field, start)
+}
+
+// A field whose sum fits only carries out if the one below carries into it.
+pub proof fn fitting_sum_is_not_first_to_carry(a: u64, b: u64, tops: u64, field: u64) {
+  require is_marked(field, tops), (a & field) + (b & field) <= field
+  claim (lowest_bit(carries(a, b) & tops) & field) == 0 by bits
 }

@@ -78,6 +78,13 @@ fn check_slot(
     }
 }
 
+// Whether each bit above a division's selector is in one of its fields.
+fn is_filled(columns: Columns, selector: u8) -> Bool {
+  selector >= divisions.all.size or every bit in selector_width..64 {
+    any slot in 0..group_size { (columns[slot].masks[selector] >> bit) & 1 == 1 }
+  }
+}
+
 spec fn are_right_tables(
   columns: Columns,
   layouts: [Layout; 256],
@@ -86,7 +93,7 @@ spec fn are_right_tables(
 ) -> Bool {
   opaque
   every selector in 0..256 {
-    every slot in 0..group_size {
+    is_filled(columns, u8(selector)) and every slot in 0..group_size {
       is_right_slot(columns, layouts, top_bits, borrowed_bits, u8(selector), slot)
     }
   }
@@ -101,6 +108,7 @@ fn check_tables(
   claim if result { are_right_tables(columns, layouts, top_bits, borrowed_bits) }
 
   for selector in 0..256 {
+    if not is_filled(columns, u8(selector)) { return false }
     for slot in 0..group_size {
       if not check_slot(columns, layouts, top_bits, borrowed_bits, u8(selector), slot) {
         return false
@@ -298,6 +306,47 @@ proof fn matching_words_add_up(a: u64, b: u64) {
       field_is_above_selector(b, field)
       fields.add_all_adds_each_field(a, room, tops, field)
       fields.sum_of_fields_is_sum_of_counts(a, b, sum, field, start_at(selector, slot))
+    }
+  }
+}
+
+proof fn fitting_words_do_not_carry(a: u64, b: u64) {
+  require can_add_at_once(a, b)
+
+  spec selector = selector_of(a)
+  spec room = b & ~selector_mask
+  spec tops = tables.top_bits[selector]
+  claim (fields.carries(a, room) & tops) == 0
+
+  // The lowest top bit to carry would have to be the selector's or a field's.
+  first = fields.lowest_bit(fields.carries(a, room) & tops)
+  field_is_right(selector, 0)
+  fields.fitting_sum_is_not_first_to_carry(a, room, tops, selector_mask)
+  prove every slot in 0..group_size { (first & mask_at(selector, slot)) == 0 } by {
+    field = mask_at(selector, slot)
+    field_is_right(selector, slot)
+    field_is_above_selector(b, field)
+    prove has_room(a, slot, count(b, slot))
+    fields.fitting_counts_fit_in_place(a, room, field, start_at(selector, slot))
+    fields.fitting_sum_is_not_first_to_carry(a, room, tops, field)
+  }
+
+  fields_fill_word(selector, first)
+}
+
+proof fn fields_fill_word(selector: u8, bits: u64) {
+  require (bits & selector_mask) == 0
+  require every slot in 0..group_size { (bits & mask_at(selector, slot)) == 0 }
+  require selector < divisions.all.size
+  claim bits == 0
+
+  if bits != 0 {
+    bit = bits.trailing_zeros()
+    prove is_filled(tables.columns, selector)
+    prove every slot in 0..group_size {
+      not has_bit(tables.columns[slot].masks[selector], bit)
+    } by {
+      field_is_right(selector, slot)
     }
   }
 }

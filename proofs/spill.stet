@@ -343,6 +343,35 @@ proof fn word_adds_lanes(a: u64, b: u64, byte: Int, tier: Tier) {
   claim lane_in(a +% b, byte, tier) == lane_in(a, byte, tier) + lane_in(b, byte, tier)
 }
 
+// The last byte of a word's lowest lane to carry.
+spec fn first_carry(a: u64, b: u64, tier: Tier) -> Int {
+  (fields.carries(a, b) & top_bits[tier]).trailing_zeros() / 8
+}
+
+proof fn first_carry_is_overflow(a: u64, b: u64, byte: Int, tier: Tier) {
+  require (fields.carries(a, b) & top_bits[tier]) != 0
+  require byte == first_carry(a, b, tier) + 1 - lane_bytes(tier)
+  claim starts_lane(byte, tier) by { cases tier }
+  claim lane_in(a, byte, tier) + lane_in(b, byte, tier) > lane_limits[tier] by { cases tier, byte }
+}
+
+// A lane that's too narrow for its sum, given a word that carries.
+spec fn lane_that_carries(a: [u8], b: [u8], at: Int, tier: Tier) -> Int {
+  opaque
+
+  require a.size == row_bytes[tier], b.size == a.size, 0 <= at < a.size, at % 8 == 0
+  require not never_carries(a, b, at / 8, top_bits[tier])
+  claim 0 <= result < lane_count(tier)
+  claim lane_at(a, lane_offset(tier, result), tier) + lane_at(b, lane_offset(tier, result), tier)
+    > lane_limits[tier]
+
+  byte = first_carry(a.load_le64(at), b.load_le64(at), tier) + 1 - lane_bytes(tier)
+  proof first_carry_is_overflow(a.load_le64(at), b.load_le64(at), byte, tier)
+  proof lane_is_in_word(a, at, byte, tier)
+  proof lane_is_in_word(b, at, byte, tier)
+  (at + byte) >> tier
+}
+
 proof fn words_add_lanes(a: [u8], b: [u8], sums: [u8], tier: Tier) {
   require a.size == row_bytes[tier], b.size == a.size, sums.size == a.size
   require is_added_up_to(a, b, sums, a.size)
