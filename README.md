@@ -70,7 +70,7 @@ The times here are medians, from a noisy machine with four cores. `STET_CORES=1`
 | The whole job | 1,329 | 1,417 |
 | The whole job, on one core | 1,797 | 1,793 |
 
-The running tables end at 5.7 and 7.2 MB. While it runs, a large batch borrows about as much memory as the table's words take, or up to some 2 MB for a small table, and `each_nonzero` borrows up to 230 KB.
+The running tables end at 5.7 and 7.2 MB. While it runs, a large batch borrows about as much memory as the table's words take, or some 2 MB for a small table. It borrows two to four times that if most of the groups are spilled. `each_nonzero` borrows up to 230 KB.
 
 bench/main.stet compares ten million counters with a plain list, whose loops use only one core. These are its nanoseconds for each hit or counter.
 
