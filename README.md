@@ -87,7 +87,7 @@ bench/main.stet compares ten million counters with a plain list, whose loops use
 If most of your counters get large, a plain list is faster one counter at a time. bench/unusual.stet times tiny tables, sparse ones and huge counts.
 
 ## What's proved
-These hold for tables of any size and any counts, on the code that really runs, with its vector loops and its work on several cores. They're about calls that don't panic. The claims are in counters.stet, and their lemmas are in proofs/.
+These hold for tables of any size and any counts, on the code that really runs, with its vector loops and its work on several cores. Apart from the last, they're about calls that don't panic. The claims are in counters.stet, and their lemmas are in proofs/.
 - **Counts are exact.** `get` and `to_list` read what plain 64-bit counters would, after any of the calls above.
 - **One counter never alters another.** `set`, `add`, `increment` and `subtract` change only the counter that they're given.
 - **A group is spilled exactly when no division holds it,** after every call. `is_spilled` and `spilled_groups` say so truly. The search finds the first division that holds a group, and a spilled group's row is always the narrowest that holds it.
@@ -96,11 +96,12 @@ These hold for tables of any size and any counts, on the code that really runs, 
 - **A change fails only if it has to, and then changes no counter.** One that would take a counter out of range, or add tables of different sizes, never succeeds. `add_table` names the lowest index that would overflow, and `increment_all` the first in the batch's order. The code that can't undo its work is only reached when nothing can overflow.
 - **No room is lost.** But for one spare word, every byte of the wider storage is in a spilled group's own row, or in a vacant row. It only gains a row when none of that width is vacant, so `bytes_used` never passes 224 bytes for each group. A new table has no vacant row, and `halve` and `shrink_to_fit` leave none.
 - **`each_nonzero` visits each nonzero counter once,** in order and with its count. It stops at the first visit that fails, and then fails too.
+- **A call with good arguments ends, and doesn't panic,** unless memory runs out. That's proved for every call but `increment_all`, `each_nonzero` and `total`.
 
 The tables of masks, and the index that's searched for a division, aren't proved to be built right. Each entry is checked against the list of divisions when the package is compiled, and the proofs start from that check. The shuffle table in nonzero.stet is proved from its values.
 
 ## What's only tested
-- That a call with good arguments ends, and doesn't panic. Indexes, and the arithmetic that isn't proved safe, are checked at run time. That includes the room for sorting a batch, and the 16-bit tallies of its hits.
+- That `increment_all`, `each_nonzero` and `total` end, and don't panic. Their indexes, and the arithmetic that isn't proved safe, are checked at run time. That includes the room for sorting a batch, and the 16-bit tallies of its hits.
 - That the list of divisions is the one under "How it works". The proofs take the list as it is.
 - The last step of a visit, a one-line helper that calls your closure and passes its failure on. A claim can't name a closure's calls, so the proof is about that helper's.
 

@@ -112,6 +112,10 @@ inline fn add_sorted(
 ) {
   proved require groups.are_sound(words, pool),
     are_sorted(chains, blocks, (words.size + bucket_groups - 1) / bucket_groups)
+  proved require every index in 0..group_size * words.size {
+    groups.count_at(words, pool, index) + hits_on_all(chains, index) <= u64.max_value()
+  }
+
   claim groups.are_sound(words, pool)
   claim every index in 0..group_size * words.size {
     groups.count_at(words, pool, index)
@@ -133,7 +137,9 @@ inline fn add_sorted(
         == packed_count(old words, index) + hits_on_all(chains, index)
     }
 
-    invariant every earlier in 0..bucket { rests[earlier].is_within(bucket_groups) }
+    invariant every earlier in 0..bucket {
+      rests[earlier].is_within(min(bucket_groups, words.size - earlier * bucket_groups))
+    }
 
     rests[bucket] =
       add_bucket(chains, blocks, bucket, edit words.chunk_up_to(bucket, bucket_groups))
@@ -223,7 +229,14 @@ type Rest {
 
 // `first` is the bucket's first group.
 simd fn Rest.add_to(self, edit words: [u64], edit table_pool: spill.Pool, first: Size) {
-  proved require groups.are_sound(words, table_pool)
+  proved require groups.are_sound(words, table_pool),
+    first <= words.size,
+    @is_within(words.size - first)
+  proved require every index in 0..group_size * words.size {
+    groups.count_at(words, table_pool, index) + amount(@entries, index - group_size * first)
+      <= u64.max_value()
+  }
+
   claim groups.are_sound(words, table_pool)
   claim every index in 0..group_size * words.size {
     groups.count_at(words, table_pool, index)
@@ -239,6 +252,15 @@ simd fn Rest.add_to(self, edit words: [u64], edit table_pool: spill.Pool, first:
     }
 
     sweeps.prefetch_leftovers(words[first..], table_pool, @leftovers, i)
+    prove @entries[i].group == leftover and first + leftover < words.size
+    prove every slot in 0..group_size {
+      groups.counts_of(words[first + leftover], table_pool)[slot] + @entries[i].counts[slot]
+        <= u64.max_value()
+    } by {
+      groups.slots_are_indexes(words, table_pool, first + leftover)
+      entry_is_part_of_amount(@entries, i, slot)
+    }
+
     groups.add_at(edit words, edit table_pool, first + leftover, @addends[i], @pool)
   }
 }

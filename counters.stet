@@ -70,6 +70,8 @@ SizeMismatch is Shown {
 
 // Returns a table of `size` counters, which are all 0.
 pub fn Table.new(size: Size) -> Table {
+  claim never panics
+  claim terminates
   claim result.size == size and every index in 0..size { result.count(index) == 0 }
   claim result.has_no_vacant_room()
 
@@ -78,6 +80,8 @@ pub fn Table.new(size: Size) -> Table {
 
 // Returns a table that starts with these counts.
 pub fn Table.of(counts: [u64]) -> Table {
+  claim never panics
+  claim terminates
   claim result.size == counts.size and every index, count in counts { result.count(index) == count }
   claim result.has_no_vacant_room()
 
@@ -97,6 +101,8 @@ pub fn Table.of(counts: [u64]) -> Table {
 
 // Returns every count, at eight bytes each.
 pub fn Table.to_list(self) -> List<u64> {
+  claim never panics
+  claim terminates
   claim result.size == @size and every index in 0..@size { result[index] == @count(index) }
 
   var counts = List<u64>()
@@ -212,6 +218,8 @@ inline fn Table.each_nonzero_by_sheets<E>(self, visit: fn(Int, u64) fails E) fai
 
 pub inline fn Table.get(self, index: Int) -> u64 {
   require 0 <= index < @size
+  claim never panics
+  claim terminates
   claim result == @count(index)
 
   (group, slot) = locate(index)
@@ -222,6 +230,8 @@ pub inline fn Table.get(self, index: Int) -> u64 {
 // Adds 1 to a counter.
 pub inline fn Table.increment(edit self, index: Int) fails Overflow {
   require 0 <= index < @size
+  claim never panics
+  claim terminates
   claim fails == ((old self).count(index) == u64.max_value())
   claim if fails overflow { overflow.index == index and identical(self, old self) }
   claim if succeeds {
@@ -324,6 +334,8 @@ fn Table.prefetch_row(self, group: Int) {
 
 pub fn Table.add(edit self, index: Int, amount: u64) fails Overflow {
   require 0 <= index < @size
+  claim never panics
+  claim terminates
   spec sum = (old self).count(index) + amount
   claim fails == (sum > u64.max_value())
   claim if fails overflow { overflow.index == index and identical(self, old self) }
@@ -340,6 +352,8 @@ pub fn Table.add(edit self, index: Int, amount: u64) fails Overflow {
 
 pub fn Table.subtract(edit self, index: Int, amount: u64) fails Underflow {
   require 0 <= index < @size
+  claim never panics
+  claim terminates
   spec rest = (old self).count(index) - amount
   claim fails == (rest < 0)
   claim if fails underflow { underflow.index == index and identical(self, old self) }
@@ -350,6 +364,8 @@ pub fn Table.subtract(edit self, index: Int, amount: u64) fails Underflow {
 
 pub fn Table.set(edit self, index: Int, count: u64) {
   require 0 <= index < @size
+  claim never panics
+  claim terminates
   claim @only_sets(old self, index, count) and @reuses_room(old self)
 
   (group, slot) = locate(index)
@@ -372,8 +388,14 @@ pub spec fn Table.first_overflows_at(self, other: Table, index: Int) -> Bool {
 // Adds each of the other table's counters to the one at the same index here. If any would overflow,
 // it fails with the first of them, and adds nothing.
 pub fn Table.add_table(edit self, other: Table) fails SizeMismatch | Overflow {
+  claim never panics
+  claim terminates
   spec before = old self
   claim (fails SizeMismatch) == (other.size != before.size)
+  claim if fails SizeMismatch { size, other_size } {
+    size == before.size and other_size == other.size
+  }
+
   claim if other.size == before.size {
     fails == any index in 0..before.size { before.overflows_at(other, index) }
   }
@@ -434,6 +456,8 @@ fn is_widest_row(word: u64) -> Bool { spill.row_of(word) is some(row) and row.is
 
 // Halves every counter, rounding down. This also frees the wider storage that's no longer needed.
 pub fn Table.halve(edit self) {
+  claim never panics
+  claim terminates
   claim @size == old @size
     and every index in 0..@size { @count(index) == (old self).count(index) / 2 }
   claim @has_no_vacant_room()
@@ -461,6 +485,8 @@ pub spec fn Table.group_of(self, index: Int) -> divisions.Counts {
 // Whether this counter's group is in wider storage.
 pub fn Table.is_spilled(self, index: Int) -> Bool {
   require 0 <= index < @size
+  claim never panics
+  claim terminates
   claim result == not divisions.fits(@group_of(index))
 
   proof groups.spills_unless_it_fits(@words, @pool, index / group_size)
@@ -469,6 +495,8 @@ pub fn Table.is_spilled(self, index: Int) -> Bool {
 
 // Returns how many groups of 14 counters are in wider storage.
 pub fn Table.spilled_groups(self) -> Int {
+  claim never panics
+  claim terminates
   claim result == @words.count(word => spill.row_of(word) is not none)
 
   proof groups.rows_are_counted(@words, @pool)
@@ -478,6 +506,9 @@ pub fn Table.spilled_groups(self) -> Int {
 // Returns the bytes of the groups' words and the wider storage, including any that a group has left
 // and that no other has taken yet. It leaves out what's allocated ahead for growth.
 pub fn Table.bytes_used(self) -> Int {
+  claim never panics
+  claim terminates
+
   // Every byte is in a word, in a spilled group's row, or in a vacant row that will be used again.
   claim result
     == 8 * @words.size + range_list(0, 4).sum(tier => {
@@ -495,6 +526,8 @@ pub fn Table.bytes_used(self) -> Int {
 // Frees the wider storage that groups have left. Without this, it's kept for the next ones to
 // spill.
 pub fn Table.shrink_to_fit(edit self) {
+  claim never panics
+  claim terminates
   claim @size == old @size and every index in 0..@size { @count(index) == (old self).count(index) }
   claim @has_no_vacant_room()
 

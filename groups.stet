@@ -192,7 +192,7 @@ pub spec fn can_add(a: Counts, b: Counts) -> Bool {
   every slot in 0..group_size { a[slot] + b[slot] <= u64.max_value() }
 }
 
-// Adds a group of another table to one of these. It panics if a counter overflows.
+// Adds a group of another table to one of these.
 internal inline fn add_at(
   edit words: [u64],
   edit pool: spill.Pool,
@@ -202,6 +202,7 @@ internal inline fn add_at(
 ) {
   require group < words.size
   proved require are_sound(words, pool), is_sound(addend, addend_pool)
+  proved require can_add(counts_of(words[group], pool), counts_of(addend, addend_pool))
   claim are_sound(words, pool)
   claim is_sum(
     counts_of((old words)[group], old pool),
@@ -219,6 +220,7 @@ internal inline fn add_at(
 inline fn add(edit word: u64, edit pool: spill.Pool, addend: u64, addend_pool: spill.Pool) {
   spec before = counts_of(old word, old pool)
   proved require is_sound(word, pool), is_sound(addend, addend_pool)
+  proved require can_add(counts_of(word, pool), counts_of(addend, addend_pool))
   claim is_local_change(old word, old pool, word, pool)
   claim is_sum(before, counts_of(addend, addend_pool), counts_of(word, pool))
 
@@ -245,12 +247,20 @@ simd fn add_by_repacking(
   addend: u64,
   addend_pool: spill.Pool,
 ) {
-  proved require is_sound(word, pool)
+  proved require is_sound(word, pool), is_sound(addend, addend_pool)
+  proved require can_add(counts_of(word, pool), counts_of(addend, addend_pool))
   claim is_local_change(old word, old pool, word, pool)
   claim is_sum(counts_of(old word, old pool), counts_of(addend, addend_pool), counts_of(word, pool))
 
   var sums = load(word, pool)
   amounts = load(addend, addend_pool)
-  for slot in 0..group_size { sums[slot] += amounts[slot] }
+  for slot in 0..group_size {
+    invariant every k in 0..group_size {
+      sums[k] == counts_of(word, pool)[k] + if k < slot { amounts[k] } else { 0 }
+    }
+
+    sums[slot] += amounts[slot]
+  }
+
   store(edit word, edit pool, sums)
 }

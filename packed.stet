@@ -292,6 +292,8 @@ pub inline fn add_words(word: u64, addend: u64) -> u64? {
   if selector_of(addend) >= divisions.all.size { return none }
   var sums = unpack(word)
   amounts = unpack(addend)
+  proof all_counts_are_small(word)
+  proof all_counts_are_small(addend)
   for slot in 0..group_size { sums[slot] += amounts[slot] }
 
   // The word's own division usually still holds them, which saves a search.

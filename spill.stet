@@ -439,7 +439,10 @@ internal fn Pool.add_matching(edit self, row: Row, other: Pool, other_row: Row) 
   }
 
   for at in 0..bytes.size by 8 {
+    invariant is_added_up_to(before, addends, bytes, at)
+
     spec so_far = bytes
+    proof next_word_fits(before, addends, bytes, at, row.tier)
     bytes.store_le64(at, bytes.load_le64(at) + addends.load_le64(at))
     proof next_word_is_added(before, addends, so_far, bytes, at)
   }

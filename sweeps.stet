@@ -144,7 +144,8 @@ inline fn halve_run(edit run: [u64]) {
 
 // Halves the spilled groups, and gives those that stay spilled a row in a new pool.
 simd fn halve_spilled(edit words: [u64], old_pool: spill.Pool, edit pool: spill.Pool) {
-  proved require groups.are_moved(words, old_pool, words, pool, 2, 0)
+  proved require groups.are_moved(words, old_pool, words, pool, 2, 0),
+    groups.have_rows(words, old_pool)
   claim groups.are_moved(old words, old_pool, words, pool, 2, words.size)
 
   for first in 0..words.size by runs.length {
@@ -159,6 +160,8 @@ simd fn halve_spilled(edit words: [u64], old_pool: spill.Pool, edit pool: spill.
 
       group = first + k
       proof groups.moving_skips(old words, old_pool, words, pool, 2, done, group)
+      proof groups.rest_is_unmoved(old words, old_pool, words, pool, 2, group)
+      prove old_pool.has(spill.row_in(words[group]))
       spec (words_before, pool_before) = (words, pool)
       var counts = old_pool.unpack(spill.row_in(words[group]))
       for slot in 0..group_size { counts[slot] /= 2 }
@@ -218,7 +221,9 @@ internal fn add(edit words: [u64], edit pool: spill.Pool, addends: [u64], addend
 
   var leftovers = List.filled(words.size.ceil_div(chunk_groups), List<u16>())
   parallel.each_index(leftovers.size, k => {
-    invariant every earlier in 0..k { are_below(leftovers[earlier], chunk_groups) }
+    invariant every earlier in 0..k {
+      are_below(leftovers[earlier], min(chunk_groups, words.size - earlier * chunk_groups))
+    }
 
     edit chunk = words.chunk_up_to(k, chunk_groups)
     leftovers[k] = add_packed(edit chunk, addends.chunk_up_to(k, chunk_groups))
@@ -253,6 +258,15 @@ simd fn finish_chunk(
     groups.are_sound(addends, addend_pool),
     words.size == addends.size
   proved require every group in 0..words.size { times_listed(leftovers, group - first) <= 1 }
+  proved require first <= words.size, are_below(leftovers, min(chunk_groups, words.size - first))
+  proved require every group in 0..words.size {
+    times_listed(leftovers, group - first) == 0
+      or groups.can_add(
+        groups.counts_of(words[group], pool),
+        groups.counts_of(addends[group], addend_pool),
+      )
+  }
+
   claim groups.are_sound(words, pool)
   claim every group in 0..words.size {
     gains(
@@ -378,7 +392,9 @@ inline fn list_bits(mask: u64, first: Size, edit leftovers: List<u16>) {
 const prefetch_distance = 12
 
 // Asks for the memory that the leftovers after the one at `i` will need.
-pub inline fn prefetch_leftovers(words: [u64], pool: spill.Pool, leftovers: [u16], i: Size) {
+internal inline fn prefetch_leftovers(words: [u64], pool: spill.Pool, leftovers: [u16], i: Size) {
+  proved require are_below(leftovers, words.size)
+
   if i + 2 * prefetch_distance < leftovers.size {
     words.prefetch(leftovers[i + 2 * prefetch_distance])
     if spill.row_of(words[leftovers[i + prefetch_distance]]) is some(row) { pool.prefetch(row) }

@@ -285,6 +285,16 @@ spec fn is_tallying(
     and (tallied > 0 or (tallied == 0 and every at in 0..bucket_size { tallies[at] == 0 }))
 }
 
+proof fn entry_is_part_of_amount(entries: [Entry], i: Int, slot: divisions.Slot) {
+  require 0 <= i < entries.size, entries[i].group >= 0
+
+  spec at = group_size * entries[i].group + slot
+  claim amount(entries[..i], at) + entries[i].counts[slot] <= amount(entries, at)
+
+  prove amount(entries[i + 1..], at) >= 0
+  prove amount(entries, at) == amount(entries[..i + 1], at) + amount(entries[i + 1..], at)
+}
+
 proof fn rest_stays_in_bucket(rest: Rest) {
   require rest.is_within(bucket_groups)
   claim every at: Int {

@@ -505,6 +505,12 @@ pub proof fn counts_are_small(word: u64, slot: Slot) {
   )
 }
 
+proof fn all_counts_are_small(word: u64) {
+  claim every slot in 0..group_size { count(word, slot) < 1 << 56 } by {
+    counts_are_small(word, slot)
+  }
+}
+
 // A word that's seven bytes moved up past the even selector has a pair of counts in each.
 pub proof fn bytes_are_pairs(bytes: u64, slot: Slot) {
   claim selector_of(bytes <<% 8) == divisions.even

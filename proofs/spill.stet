@@ -417,3 +417,22 @@ proof fn or_is_within_limits(a: u64, b: u64) {
     ((a | b) > lane_limits[tier]) == (a > lane_limits[tier] or b > lane_limits[tier])
   }
 }
+
+proof fn next_word_fits(a: [u8], b: [u8], sums: [u8], at: Int, tier: Tier) {
+  require is_added_up_to(a, b, sums, at),
+    0 <= at,
+    at % 8 == 0,
+    at + 8 <= sums.size,
+    b.size == sums.size
+  require never_carries(a, b, at / 8, top_bits[tier])
+  claim sums.load_le64(at) + b.load_le64(at) <= u64.max_value()
+
+  unfold is_added_up_to(a, b, sums, at)
+  prove sums.load_le64(at) == a.load_le64(at)
+  sum_without_carry_fits(a.load_le64(at), b.load_le64(at), tier)
+}
+
+proof fn sum_without_carry_fits(a: u64, b: u64, tier: Tier) {
+  require (fields.carries(a, b) & top_bits[tier]) == 0
+  claim a + b <= u64.max_value()
+}
