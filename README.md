@@ -91,12 +91,12 @@ These hold for tables of any size and any counts, on the code that really runs, 
 - **Counts are exact.** `get` and `to_list` read what plain 64-bit counters would, after any of the calls above.
 - **One counter never alters another.** `set`, `add`, `increment` and `subtract` change only the counter that they're given.
 - **A group is spilled exactly when no division holds it,** after every call. `is_spilled` and `spilled_groups` say so truly. The search finds the first division that holds a group, and a spilled group's row is always the narrowest that holds it.
-- **Whole tables go a counter at a time.** `add_table` adds each counter, `halve` halves each, and `total` is the sum of what they read. `increment_all` adds 1 for each hit, whether or not it sorts them.
+- **Whole tables go a counter at a time.** `add_table` adds each counter, `halve` halves each, and `total` is the sum of what they read. `increment_all` adds 1 for each hit, whether or not it sorts them. It never succeeds if an index is out of range.
 - **Matching words are added with one addition.** Two groups with the same division are added without being unpacked, whenever it holds their sums. Each function that adds to a field or a row where it is only declines for the reason that it states.
 - **A change fails only if it has to, and then changes no counter.** One that would take a counter out of range, or add tables of different sizes, never succeeds. `add_table` names the lowest index that would overflow, and `increment_all` the first in the batch's order. The code that can't undo its work is only reached when nothing can overflow.
 - **No room is lost.** But for one spare word, every byte of the wider storage is in a spilled group's own row, or in a vacant row. It only gains a row when none of that width is vacant, so `bytes_used` never passes 224 bytes for each group. A new table has no vacant row, and `halve` and `shrink_to_fit` leave none.
 - **`each_nonzero` visits each nonzero counter once,** in order and with its count. It stops at the first visit that fails, and then fails too.
-- **A call with good arguments ends, and doesn't panic,** unless memory runs out. That's proved for every call but `increment_all`, `each_nonzero` and `total`.
+- **A call with good arguments ends, and doesn't panic,** unless memory runs out. That's proved for every call but `increment_all`, `each_nonzero` and `total`, and for the vector code that lists the counters for `each_nonzero`.
 
 The tables of masks, and the index that's searched for a division, aren't proved to be built right. Each entry is checked against the list of divisions when the package is compiled, and the proofs start from that check. The shuffle table in nonzero.stet is proved from its values.
 

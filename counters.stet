@@ -281,6 +281,10 @@ spec fn Table.stops_after(self, earlier: [Int], index: Int) -> Bool {
 // would overflow, none is incremented.
 pub fn Table.increment_all(edit self, indexes: [Int]) fails Overflow {
   claim if succeeds { @gains_hits(old self, indexes) }
+  claim if succeeds {
+    every index in indexes { 0 <= index < @size }
+  }
+
   claim if fails overflow {
     @gains_hits(old self, []) and (old self).is_first_to_overflow(indexes, overflow.index)
   }
@@ -301,6 +305,10 @@ const prefetch_distance = 16
 
 simd fn Table.increment_in_order(edit self, indexes: [Int]) fails Overflow {
   claim if succeeds { @gains_hits(old self, indexes) }
+  claim if succeeds {
+    every index in indexes { 0 <= index < @size }
+  }
+
   claim if fails overflow {
     @gains_hits(old self, []) and (old self).is_first_to_overflow(indexes, overflow.index)
   }

@@ -51,6 +51,8 @@ type RunCounts = [u16; runs.length * group_size + 2]
 internal simd fn Sheet.fill(edit self, words: [u64], pool: spill.Pool) {
   require words.size <= sheet_groups
   proved require groups.have_rows(words, pool)
+  claim never panics
+  claim terminates
   claim @lists(words, pool)
 
   spec lanes = lanes_of(words, pool)
@@ -59,6 +61,7 @@ internal simd fn Sheet.fill(edit self, words: [u64], pool: spill.Pool) {
   for first in 0..words.size by runs.length {
     // The runs before this one have been listed.
     invariant is_listing(lanes, min(first, words.size) * group_size, 0, @offsets, @counts, size)
+    invariant size <= first * group_size
 
     run = words[first..].first_items(runs.length)
     start = first * group_size
@@ -90,6 +93,7 @@ internal simd fn Sheet.fill(edit self, words: [u64], pool: spill.Pool) {
     spec var end = start
     for at in 0..run.size * group_size by 64 {
       invariant end == start + at and is_listing(lanes, end, 0, @offsets, @counts, size)
+      invariant size <= end
 
       spec (old_offsets, old_counts) = (@offsets, @counts)
       found = list_nonzero(
@@ -137,7 +141,9 @@ inline fn list_sparse(
   edit counts_out: [u16],
 ) -> Size {
   require run.size <= runs.length
-  proved require groups.have_rows(run, pool)
+  proved require groups.have_rows(run, pool), 0 <= start <= capacity
+  proved require run.size * group_size <= min(offsets_out.size, counts_out.size)
+  claim result <= run.size * group_size
   claim is_listing(
     lanes_of(run, pool),
     run.size * group_size,
@@ -151,6 +157,7 @@ inline fn list_sparse(
   var found = 0
   for group, word in run {
     invariant is_listing(all, group * group_size, start, offsets_out, counts_out, found)
+    invariant 0 <= found <= group * group_size
 
     spec first = group * group_size
     proof group_has_its_lanes(run, pool, group)
@@ -171,6 +178,7 @@ inline fn list_sparse(
       invariant 0 <= done <= min(slot, group_size)
         and every k in done..slot { not has_bit(nonzero, k) }
       invariant is_listing(all, first + done, start, offsets_out, counts_out, found)
+      invariant 0 <= found <= first + done
 
       proof zeros_are_skipped(
         all,
