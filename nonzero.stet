@@ -1,6 +1,5 @@
 // Lists a stretch of a table's nonzero counters, without a branch for each counter.
 
-import hint
 import masks
 import ./divisions { Lanes, full_lane, group_size }
 import ./groups
@@ -23,12 +22,11 @@ pub type Sheet {
   pub readonly has_full_lane: Bool,
 }
 
-// A sheet's 14 KB pass through the stack. If this were inlined, they'd stay in the caller's frame
-// during its visits, which may recurse.
-pub fn empty_sheets(count: Size) -> List<Sheet> {
+// A sheet's 14 KB pass through the stack. `simd` keeps this from being inlined, which would leave
+// them in the caller's frame during its visits, and those may recurse.
+pub simd fn empty_sheets(count: Size) -> List<Sheet> {
   claim result.size == count
 
-  hint.no_inline()
   List.filled(count, Sheet {
     size: 0,
     offsets: [0; capacity],
