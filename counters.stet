@@ -115,19 +115,35 @@ pub fn Table.to_list(self) -> List<u64> {
 // Calls visit with the index and count of each counter that isn't 0, in order. It stops at the
 // first call that fails.
 pub fn Table.each_nonzero<E>(self, visit: fn(Int, u64) fails E) fails E {
-  claim before visit_counter(index, count, _) { @is_next_to_visit(index, count) }
-  claim if succeeds { @has_visited(@size) } else { visit_counter failed }
+  claim if succeeds {
+    any Table.visit_nonzero(table) returned _ { identical(table, self) }
+  } else {
+    Table.visit_nonzero failed
+  }
+
+  var visits: ProofOnly<Visits> = proof_only(Visits { count: 0, has_failed: false })
+  @visit_nonzero(visit, edit visits)
+}
+
+// What one walk has done so far. A claim that counted the calls of `visit_counter` would also count
+// those of any walk that a visit starts, and so would forbid those walks.
+spec data Visits { count: Int, has_failed: Bool }
+
+inline fn Table.visit_nonzero<E>(self, visit: fn(Int, u64) fails E, edit visits: ProofOnly<Visits>)
+    fails E {
+  proved require visits.count == 0 and not visits.has_failed
+  claim if succeeds { @has_visited(visits, @size) } else { visits.has_failed }
 
   proof groups.zeros_add_no_nonzero(@words, @pool, @size, group_size * @words.size)
 
   // Sheets don't pay for a small table, or for one with many counts that are too large for them.
   if @words.size >= sheet_groups and @pool.wide_rows() < @words.size / 4 {
-    @each_nonzero_by_sheets(visit)
+    @visit_by_sheets(visit, edit visits)
     return
   }
 
   for group, word in @words {
-    invariant @has_visited(group * group_size)
+    invariant @has_visited(visits, group * group_size)
 
     if word == 0 {
       proof packed.zero_word_is_zeros()
@@ -136,41 +152,54 @@ pub fn Table.each_nonzero<E>(self, visit: fn(Int, u64) fails E) fails E {
     }
 
     for slot, count in groups.load(word, @pool) {
-      invariant @has_visited(group * group_size + slot)
+      invariant @has_visited(visits, group * group_size + slot)
 
       proof groups.nonzero_is_counted(@words, @pool, group * group_size + slot)
-      if count != 0 { visit_counter(group * group_size + slot, count, visit) }
+      if count != 0 {
+        @visit_counter(group * group_size + slot, count, visit, edit visits)
+      }
     }
   }
 }
 
 // A claim can't name a closure's calls, so they all go through this.
-inline fn visit_counter<E>(index: Int, count: u64, visit: fn(Int, u64) fails E) fails E {
+inline fn Table.visit_counter<E>(
+  self,
+  index: Int,
+  count: u64,
+  visit: fn(Int, u64) fails E,
+  edit visits: ProofOnly<Visits>,
+) fails E {
+  proved require 0 <= index < @size, count == @count(index), count != 0, @has_visited(visits, index)
+  claim visits.count == (old visits).count + 1 and visits.has_failed == fails
+
+  visits = proof_only(Visits { count: visits.count + 1, has_failed: true })
   visit(index, count)
+  visits = proof_only(Visits { ..visits, has_failed: false })
 }
 
 // Whether there have been as many visits as there are nonzero counters before `end`, and none
 // failed.
-spec fn Table.has_visited(self, end: Int) -> Bool {
-  visit_counter.calls.size == groups.nonzero_before(@words, @pool, end) and not visit_counter failed
-}
-
-spec fn Table.is_next_to_visit(self, index: Int, count: u64) -> Bool {
-  0 <= index < @size and count == @count(index) and count != 0 and @has_visited(index)
+spec fn Table.has_visited(self, visits: Visits, end: Int) -> Bool {
+  visits.count == groups.nonzero_before(@words, @pool, end) and not visits.has_failed
 }
 
 // How many sheets are filled at once, on several cores. With many more, the other cores would fall
 // asleep while the sheets are visited, and waking them takes longer than filling a few.
 const sheets_at_once = 16
 
-inline fn Table.each_nonzero_by_sheets<E>(self, visit: fn(Int, u64) fails E) fails E {
-  claim before visit_counter(index, count, _) { @is_next_to_visit(index, count) }
-  claim if succeeds { @has_visited(group_size * @words.size) } else { visit_counter failed }
+inline fn Table.visit_by_sheets<E>(
+  self,
+  visit: fn(Int, u64) fails E,
+  edit visits: ProofOnly<Visits>,
+) fails E {
+  proved require @has_visited(visits, 0)
+  claim if succeeds { @has_visited(visits, group_size * @words.size) } else { visits.has_failed }
 
   proof groups.all_groups_are_sound(@words, @pool)
   var sheets = nonzero.empty_sheets(min(@words.size.ceil_div(sheet_groups), sheets_at_once))
   for first in 0..@words.size by sheets_at_once * sheet_groups {
-    invariant @has_visited(min(first, @words.size) * group_size)
+    invariant @has_visited(visits, min(first, @words.size) * group_size)
 
     words = @words[first..].first_items(sheets_at_once * sheet_groups)
     needed = words.size.ceil_div(sheet_groups)
@@ -183,7 +212,7 @@ inline fn Table.each_nonzero_by_sheets<E>(self, visit: fn(Int, u64) fails E) fai
     })
 
     for k, sheet in sheets[..needed] {
-      invariant @has_visited(min(first + k * sheet_groups, @words.size) * group_size)
+      invariant @has_visited(visits, min(first + k * sheet_groups, @words.size) * group_size)
 
       start: Size = (first + k * sheet_groups) * group_size
       spec before = groups.nonzero_before(@words, @pool, start)
@@ -196,20 +225,17 @@ inline fn Table.each_nonzero_by_sheets<E>(self, visit: fn(Int, u64) fails E) fai
       )
       if sheet.has_full_lane {
         for i in 0..sheet.size {
-          invariant visit_counter.calls.size == before + i and not visit_counter failed
+          invariant visits.count == before + i and not visits.has_failed
 
           index = start + sheet.offsets[i]
-          visit_counter(
-            index,
-            if sheet.counts[i] == full_lane { @get(index) } else { sheet.counts[i] },
-            visit,
-          )
+          count = if sheet.counts[i] == full_lane { @get(index) } else { sheet.counts[i] }
+          @visit_counter(index, count, visit, edit visits)
         }
       } else {
         for i in 0..sheet.size {
-          invariant visit_counter.calls.size == before + i and not visit_counter failed
+          invariant visits.count == before + i and not visits.has_failed
 
-          visit_counter(start + sheet.offsets[i], sheet.counts[i], visit)
+          @visit_counter(start + sheet.offsets[i], sheet.counts[i], visit, edit visits)
         }
       }
     }
