@@ -501,6 +501,8 @@ pub fn Table.halve(edit self) {
 
 // Returns the sum of all the counters, which may need more than 64 bits.
 pub fn Table.total(self) -> i128 {
+  claim never panics
+  claim terminates
   claim result == range_list(0, @size).sum(index => @count(index))
 
   proof groups.group_totals_add_up(@words, @pool, @words.size)

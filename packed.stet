@@ -344,8 +344,10 @@ pub spec fn sum_of(word: u64) -> Int {
 }
 
 pub inline fn total(word: u64) -> u64 {
+  claim never panics
   claim result == sum_of(word)
 
+  proof all_counts_are_small(word)
   unpack(word).sum()
 }
 

@@ -297,7 +297,9 @@ pub inline fn Pool.unpack(self, row: Row) -> Counts {
 
 pub inline fn Pool.total(self, row: Row) -> i128 {
   claim if @has(row) { result == @counts(row).sum() }
+  claim 0 <= result <= group_size * u64.max_value()
 
+  proof if @has(row) { row_is_in_bytes(@ledger, @bytes, @size, @first_vacant, row) }
   if row.tier > 1 { return @unpack(row).sum(count => i128(count)) }
   lanes = @lanes(row)
   var sum = u32(0)

@@ -27,6 +27,8 @@ internal fn total(words: [u64], pool: spill.Pool) -> i128 {
     totals[k] == words.chunk_up_to(k, chunk_groups).sum(word => groups.total_of(word, pool))
   }
 
+  prove every k in 0..totals.size { 0 <= totals[k] <= chunk_groups * (1 << 70) }
+  prove every k in 0..totals.size + 1 { 0 <= totals[..k].sum() <= k * chunk_groups * (1 << 70) }
   prove every k in 0..totals.size + 1 {
     totals[..k].sum()
       == words[..min(k * chunk_groups, words.size)].sum(word => groups.total_of(word, pool))
@@ -36,12 +38,16 @@ internal fn total(words: [u64], pool: spill.Pool) -> i128 {
 }
 
 simd fn total_chunk(words: [u64], pool: spill.Pool) -> i128 {
-  proved require groups.have_rows(words, pool)
+  proved require groups.have_rows(words, pool), words.size <= chunk_groups
+  claim never panics
+  claim terminates
+  claim 0 <= result <= chunk_groups * (1 << 70)
   claim result == words.sum(word => groups.total_of(word, pool))
 
   var sum = i128(0)
   for first in 0..words.size by runs.length {
     invariant sum == words[..min(first, words.size)].sum(word => groups.total_of(word, pool))
+    invariant 0 <= sum <= first * (1 << 70)
 
     run = words[first..].first_items(runs.length)
     kinds = runs.kinds_of(run)
@@ -53,6 +59,7 @@ simd fn total_chunk(words: [u64], pool: spill.Pool) -> i128 {
     runs.each_bit(kinds.lent, group => {
       invariant 0 <= from <= group and every k in from..group { not has_bit(kinds.lent, k) }
       invariant from <= run.size and sum == evens + run[..from].sum(word => sum_if_lent(word))
+      invariant evens <= sum <= evens + from * (1 << 64)
 
       prove run[from..group].sum(word => sum_if_lent(word)) == 0
       sum += packed.total(run[group])
@@ -68,8 +75,10 @@ simd fn total_chunk(words: [u64], pool: spill.Pool) -> i128 {
       invariant 0 <= from <= group and every k in from..group { not has_bit(kinds.spilled, k) }
       invariant from <= run.size
         and sum == packs + run[..from].sum(word => sum_if_spilled(word, pool))
+      invariant packs <= sum <= packs + from * (1 << 68)
 
       prove run[from..group].sum(word => sum_if_spilled(word, pool)) == 0
+      prove pool.has(spill.row_in(run[group]))
       sum += pool.total(spill.row_in(run[group]))
       spec from = group + 1
     })
