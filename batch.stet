@@ -89,8 +89,6 @@ inline fn sort_pieces(
 
   var chains = List.filled(hits.size.ceil_div(piece_size), Chains {})
   parallel.each_index(chains.size, k => {
-    invariant are_sorted(chains[..k], blocks, (size + bucket_size - 1) / bucket_size)
-    invariant every earlier in 0..k { chains[earlier].hits == piece_of(hits, piece_size, earlier) }
     invariant every index in hits[..min(k * piece_size, hits.size)] { 0 <= index < size }
 
     chains[k] = sort(hits.chunk_up_to(k, piece_size), size, edit blocks[k])
@@ -252,7 +250,6 @@ simd fn Rest.add_to(self, edit words: [u64], edit table_pool: spill.Pool, first:
     }
 
     sweeps.prefetch_leftovers(words[first..], table_pool, @leftovers, i)
-    prove @entries[i].group == leftover and first + leftover < words.size
     prove every slot in 0..group_size {
       groups.counts_of(words[first + leftover], table_pool)[slot] + @entries[i].counts[slot]
         <= u64.max_value()
@@ -407,7 +404,6 @@ inline fn pack_large_tallies(
   claim every group in 0..bucket_groups { is_word_of(tallies, group, addends[group], pool) }
 
   var done = -1
-  proof large_tallies_start(tallies, addends, pool)
   for at in 0..bucket_size by 64 {
     invariant pool.keeps_rows(old pool) and are_packed_up_to(tallies, addends, pool, done, at)
 

@@ -196,9 +196,9 @@ inline fn Table.visit_by_sheets<E>(
   proved require @has_visited(visits, 0)
   claim if succeeds { @has_visited(visits, group_size * @words.size) } else { visits.has_failed }
 
-  proof groups.all_groups_are_sound(@words, @pool)
   var sheets = nonzero.empty_sheets(min(@words.size.ceil_div(sheet_groups), sheets_at_once))
   for first in 0..@words.size by sheets_at_once * sheet_groups {
+    // The sheets are filled ahead, but the visits still come in the table's order.
     invariant @has_visited(visits, min(first, @words.size) * group_size)
 
     words = @words[first..].first_items(sheets_at_once * sheet_groups)
@@ -452,7 +452,6 @@ pub fn Table.add_table(edit self, other: Table) fails SizeMismatch | Overflow {
     )
   } by {
     groups.slots_are_indexes(@words, @pool, group)
-    groups.slots_are_indexes(other.words, other.pool, group)
   }
 
   sweeps.add(edit @words, edit @pool, other.words, other.pool)

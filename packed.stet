@@ -222,7 +222,6 @@ pub fn add(word: u64, slot: Slot, amount: u64) -> u64? {
   proof field_is_right(selector_of(word), slot)
   prove fields.get(word, field_of(word, slot)) == count(word, slot)
   prove fields.get(field_of(word, slot), field_of(word, slot)) == limit_at(selector_of(word), slot)
-  proof unfold has_room(word, slot, amount)
   fields.add(word, field_of(word, slot), amount)
 }
 
@@ -293,7 +292,6 @@ pub inline fn add_words(word: u64, addend: u64) -> u64? {
   var sums = unpack(word)
   amounts = unpack(addend)
   proof all_counts_are_small(word)
-  proof all_counts_are_small(addend)
   for slot in 0..group_size { sums[slot] += amounts[slot] }
 
   // The word's own division usually still holds them, which saves a search.

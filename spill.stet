@@ -65,7 +65,6 @@ fn narrowest_tier(counts: Counts) -> Tier {
       (all_bits > lane_limits[tier]) == any slot in 0..done { counts[slot] > lane_limits[tier] }
     }
 
-    proof or_is_within_limits(all_bits, count)
     all_bits |= count
   }
 
@@ -186,11 +185,7 @@ pub fn Pool.insert(edit self, counts: Counts) -> Row {
   edit bytes = @bytes[row.start..row.start + row_bytes[row.tier]]
   bytes.store_le64(bytes.size - 8, 0)
   match row.tier {
-    0 => for slot, count in counts {
-      invariant bytes[14] == 0 and bytes[15] == 0
-
-      bytes[slot] = u8(count)
-    }
+    0 => for slot, count in counts { bytes[slot] = u8(count) }
     1 => for slot, count in counts {
       invariant bytes.load_le16(28) == 0 and bytes.load_le16(30) == 0
       invariant every k in 0..slot { bytes.load_le16(2 * k) == counts[k] }
@@ -434,13 +429,12 @@ internal fn Pool.add_matching(edit self, row: Row, other: Pool, other_row: Row) 
     if fields.add_all(bytes.load_le64(at), addends.load_le64(at), tops) is none {
       spec full = lane_that_carries(before, addends, at, row.tier)
       prove lane(old @bytes, row, full) + lane(other.bytes, other_row, full) > lane_limits[row.tier]
-      prove full < group_size
-        and (old self).counts(row)[full] + other.counts(other_row)[full] > lane_limits[row.tier]
       return false
     }
   }
 
   for at in 0..bytes.size by 8 {
+    // The later words are as they were, so the first loop's finding still holds for them.
     invariant is_added_up_to(before, addends, bytes, at)
 
     spec so_far = bytes

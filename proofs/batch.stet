@@ -290,9 +290,6 @@ proof fn entry_is_part_of_amount(entries: [Entry], i: Int, slot: divisions.Slot)
 
   spec at = group_size * entries[i].group + slot
   claim amount(entries[..i], at) + entries[i].counts[slot] <= amount(entries, at)
-
-  prove amount(entries[i + 1..], at) >= 0
-  prove amount(entries, at) == amount(entries[..i + 1], at) + amount(entries[i + 1..], at)
 }
 
 proof fn rest_stays_in_bucket(rest: Rest) {
@@ -367,16 +364,6 @@ spec fn are_packed_up_to(
         is_word_of(tallies, at / group_size, addends[at / group_size], pool)
       }
     }
-}
-
-proof fn large_tallies_start(tallies: Tallies, addends: [u64; bucket_groups], pool: spill.Pool) {
-  require every group in 0..bucket_groups {
-    if is_small(tallies, group) { is_even_word_of(tallies, group, addends[group]) }
-  }
-
-  claim every group in 0..bucket_groups {
-    if is_small(tallies, group) { is_word_of(tallies, group, addends[group], pool) }
-  }
 }
 
 proof fn word_is_placed(

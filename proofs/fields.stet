@@ -55,7 +55,6 @@ proof fn add_adds_to_count(word: u64, field: u64, amount: u64) {
   count_fits_in_place(amount, field, start)
   shifted = amount <<% start
   prove (shifted & field) == shifted
-  prove (shifted & field) >> start == amount
   prove get(word, field) == (word & field) >> start and get(field, field) == field >> start
   fitting_counts_fit_in_place(word, shifted, field, start)
 }
@@ -71,8 +70,6 @@ pub proof fn fitting_counts_fit_in_place(a: u64, b: u64, field: u64, start: Shif
     == ((a & field) + (b & field) <= field)
 
   shift_loses_nothing(a, field, start)
-  shift_loses_nothing(b, field, start)
-  shift_loses_nothing(field, field, start)
 }
 
 // A field whose sum fits only carries out if the one below carries into it.

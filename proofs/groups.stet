@@ -11,6 +11,7 @@ pub proof fn larger_counts_need_row(smaller: Counts, larger: Counts, row: spill.
   require every slot in 0..group_size { smaller[slot] <= larger[slot] }
   claim if needs_row(smaller, row) { needs_row(larger, row) }
 
+  // A division that held the larger counts would have held the smaller ones.
   divisions.smaller_counts_fit(smaller, larger)
 }
 

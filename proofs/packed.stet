@@ -342,7 +342,6 @@ proof fn fields_fill_word(selector: u8, bits: u64) {
 
   if bits != 0 {
     bit = bits.trailing_zeros()
-    prove is_filled(tables.columns, selector)
     prove every slot in 0..group_size {
       not has_bit(tables.columns[slot].masks[selector], bit)
     } by {
@@ -354,13 +353,6 @@ proof fn fields_fill_word(selector: u8, bits: u64) {
 proof fn full_word_gives_limits(word: u64) {
   claim every slot in 0..group_size {
     count(word | ~selector_mask, slot) == limit_at(selector_of(word), slot)
-  }
-
-  prove every slot in 0..group_size {
-    count(word | ~selector_mask, slot) == limit_at(selector_of(word), slot)
-  } by {
-    field_is_right(selector_of(word), slot)
-    field_is_above_selector(word, mask_at(selector_of(word), slot))
   }
 }
 

@@ -232,10 +232,6 @@ proof fn row_is_reused(
   claim is_right_ledger(next, bytes, size, firsts)
     and next.is_taken(row)
     and not ledger.in_use.has(row)
-
-  unfold is_right_ledger(ledger, bytes, size, old_firsts)
-  prove ledger.vacant_in(row.tier).last() == row
-  unfold is_right_ledger(next, bytes, size, firsts)
 }
 
 proof fn row_is_released(
@@ -258,9 +254,7 @@ proof fn row_is_released(
   claim is_right_ledger(next, after, size, firsts) and keeps_counts(ledger, before, after, row)
   claim ledger.vacant.size == 4
 
-  unfold is_right_ledger(ledger, before, size, old_firsts)
   other_rows_are_kept(ledger.rows, before, after, size, row)
-  unfold is_right_ledger(next, after, size, firsts)
 }
 
 proof fn lane_starts_word(bytes: [u8], at: Int, tier: Tier) {
@@ -351,8 +345,8 @@ spec fn first_carry(a: u64, b: u64, tier: Tier) -> Int {
 proof fn first_carry_is_overflow(a: u64, b: u64, byte: Int, tier: Tier) {
   require (fields.carries(a, b) & top_bits[tier]) != 0
   require byte == first_carry(a, b, tier) + 1 - lane_bytes(tier)
-  claim starts_lane(byte, tier) by { cases tier }
-  claim lane_in(a, byte, tier) + lane_in(b, byte, tier) > lane_limits[tier] by { cases tier, byte }
+  claim starts_lane(byte, tier)
+  claim lane_in(a, byte, tier) + lane_in(b, byte, tier) > lane_limits[tier]
 }
 
 // A lane that's too narrow for its sum, given a word that carries.
@@ -412,12 +406,6 @@ proof fn next_word_is_added(a: [u8], b: [u8], before: [u8], after: [u8], at: Int
   claim is_added_up_to(a, b, after, at + 8)
 }
 
-proof fn or_is_within_limits(a: u64, b: u64) {
-  claim every tier in 0..4 {
-    ((a | b) > lane_limits[tier]) == (a > lane_limits[tier] or b > lane_limits[tier])
-  }
-}
-
 proof fn next_word_fits(a: [u8], b: [u8], sums: [u8], at: Int, tier: Tier) {
   require is_added_up_to(a, b, sums, at),
     0 <= at,
@@ -427,8 +415,6 @@ proof fn next_word_fits(a: [u8], b: [u8], sums: [u8], at: Int, tier: Tier) {
   require never_carries(a, b, at / 8, top_bits[tier])
   claim sums.load_le64(at) + b.load_le64(at) <= u64.max_value()
 
-  unfold is_added_up_to(a, b, sums, at)
-  prove sums.load_le64(at) == a.load_le64(at)
   sum_without_carry_fits(a.load_le64(at), b.load_le64(at), tier)
 }
 
