@@ -3,6 +3,8 @@
 ## Open questions
 - **What happens at the top of a "plain wide counter"?** The spec doesn't say how wide one is. Here it's an unsigned 64-bit number. A change that would pass 2^64 - 1, or go below 0, fails, since a count that wrapped or stuck would no longer be exact.
 - **Can tables of different sizes be added?** The spec doesn't say. It's refused, since such tables are unlikely to count the same things.
+- **Should a table free the rows that its groups have outgrown by itself?** It keeps them for other groups until `halve` or `shrink_to_fit`. So a table whose counters all climb past 2^32 together ends at 16 bytes for each, twice a plain list's, and `shrink_to_fit` brings that to 8.6. Freeing them unasked would make an occasional `increment` take as long as a sweep of the table.
+- **Is it worth keeping large batches fast once a count reaches 2^32?** One spilled group with such a count makes every `increment_all` about five times slower, with the same answers. Tracking the counts that are really near 2^64 would avoid that, at some cost to each change of a widest row.
 
 ## Rules that must always hold
 1. Every counter reads exactly what a plain 64-bit counter would.
