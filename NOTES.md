@@ -1,10 +1,11 @@
 # Notes
 
 ## Open questions
-- **What happens at the top of a "plain wide counter"?** The spec doesn't say how wide one is. Here it's an unsigned 64-bit number. A change that would pass 2^64 - 1, or go below 0, fails, since a count that wrapped or stuck would no longer be exact.
-- **Can tables of different sizes be added?** The spec doesn't say. It's refused, since such tables are unlikely to count the same things.
-- **Should a table free the rows that its groups have outgrown by itself?** It keeps them for other groups until `halve` or `shrink_to_fit`. So a table whose counters all climb past 2^32 together ends at 16 bytes for each, twice a plain list's, and `shrink_to_fit` brings that to 8.6. Freeing them unasked would make an occasional `increment` take as long as a sweep of the table.
-- **Is it worth keeping large batches fast once a count reaches 2^32?** One spilled group with such a count makes every `increment_all` about five times slower, with the same answers. Tracking the counts that are really near 2^64 would avoid that, at some cost to each change of a widest row.
+None. The owner has settled the four that were here, all as they were built:
+- Counters are 64 bits, and fail at either end.
+- Tables of different sizes aren't added.
+- Outgrown rows are kept until `halve` or `shrink_to_fit`, so that increments have no pauses.
+- A large batch may be slower beside a count of 2^32 or more.
 
 ## Rules that must always hold
 1. Every counter reads exactly what a plain 64-bit counter would.
@@ -13,6 +14,12 @@
 4. Adding, halving and totaling tables give what doing so a counter at a time would.
 5. A change that's refused leaves every counter as it was.
 6. Counters that go up and down don't leak memory: the room that a group gives back is used again.
+7. Loading what was saved gives the same size and counts. Two tables save to the same bytes exactly when their sizes and counts are equal.
+8. Only bytes that saving some table would give are read. No others crash loading or adding, or give a table that breaks these rules.
+9. Adding saved bytes gives just what adding their table would, or fails and changes no counter.
+10. Bytes that one release saves load in every later one. They name divisions by their place in the list, so version 1 of the format fixes that list and its order.
+11. Saved bytes take at most 64 more than 102% of the shrunk table's. They also take at most 64, plus 16 for each group with a nonzero counter, plus the spilled groups' rows.
+12. Adding saved bytes takes time and extra memory by their length, and not by the table's size. A load that fails takes no memory for the size that the bytes claim.
 
 ## Other rules
 - An `Overflow` from `add_table` names the lowest index that would overflow. One from `increment_all` names the first in the batch's order.
@@ -20,3 +27,5 @@
 - `bytes_used` counts vacant rows, so it may have grown after an `increment_all` that failed and was undone. A large batch may leave different vacant rows than a loop of `increment` would.
 - `increment_all` only sorts a batch that has at least 32,768 hits, and at least one for each group. It takes the hits one at a time while any spilled group has a count of 2^32 or more, so that it can name the first to overflow.
 - `halve` and `shrink_to_fit` rebuild the wider storage, and hold both the old and the new while they run.
+- `load` reads all of its bytes before it compares their size with the limit, so damaged bytes are `Unreadable` whatever the limit is. A negative limit accepts no table.
+- `Unreadable` doesn't say what was wrong with the bytes.
