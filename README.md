@@ -95,7 +95,7 @@ These hold for tables of any size and any counts, on the code that really runs, 
 - **Matching words are added with one addition.** Two groups with the same division are added without being unpacked, whenever it holds their sums. Each function that adds to a field or a row where it is only declines for the reason that it states.
 - **A change fails only if it has to, and then changes no counter.** One that would take a counter out of range, or add tables of different sizes, never succeeds. `add_table` names the lowest index that would overflow, and `increment_all` the first in the batch's order. The code that can't undo its work is only reached when nothing can overflow.
 - **No room is lost.** But for one spare word, every byte of the wider storage is in a spilled group's own row, or in a vacant row. It only gains a row when none of that width is vacant, so `bytes_used` never passes 224 bytes for each group. A new table has no vacant row, and `halve` and `shrink_to_fit` leave none.
-- **`each_nonzero` visits each nonzero counter once,** in order and with its count. It stops at the first visit that fails, and then fails too. A visit may start a walk of its own.
+- **`each_nonzero` visits each nonzero counter once,** in order and with its count. It stops at the first visit that fails, and then fails too. It never walks the table twice, though a visit may start a walk of its own.
 - **A call with good arguments ends, and doesn't panic,** unless memory runs out. That's proved for every call but `increment_all` and `each_nonzero`, and for the vector code that lists the counters for `each_nonzero`.
 
 The tables of masks, and the index that's searched for a division, aren't proved to be built right. Each entry is checked against the list of divisions when the package is compiled, and the proofs start from that check. The shuffle table in nonzero.stet is proved from its values.
@@ -103,6 +103,6 @@ The tables of masks, and the index that's searched for a division, aren't proved
 ## What's only tested
 - That `increment_all` and `each_nonzero` end, and don't panic. Their indexes, and the arithmetic that isn't proved safe, are checked at run time. That includes the room for sorting a batch, and the 16-bit tallies of its hits.
 - That the list of divisions is the one under "How it works". The proofs take the list as it is.
-- That your closure is called once for each step of a walk, and at no other time. A claim can't name a closure's calls, so the proof is about a record that a small helper keeps as it makes them. `each_nonzero` starts that record, and only tests show that it doesn't start a second and walk again.
+- That your closure is called once for each step of a walk, and at no other time. A claim can't name a closure's calls, so the proof is about the calls of a small helper that makes them.
 
 tests/model.tests compares a table with a plain list after every step, and has its own list of the divisions. tests/refusals.tests makes calls fail at the edges of sheets, buckets and chunks. tests/recursion.tests and test/nested_visits.stet call the package from inside a visit. Other tests try every field of every division at its limit, and test/millions.stet runs five million counters. Speed, and memory beyond `bytes_used`, are only measured by hand, and only a benchmark would show that a caller had stopped using one of the other fast paths.

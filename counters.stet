@@ -121,12 +121,17 @@ pub fn Table.each_nonzero<E>(self, visit: fn(Int, u64) fails E) fails E {
     Table.visit_nonzero failed
   }
 
+  // It never walks twice, even with a second record. The walks that a visit starts aren't counted.
+  claim before Table.visit_counter(_, index) {
+    Table.visit_counter.calls.size == groups.nonzero_before(@words, @pool, index)
+  } except [visit]
+
   var visits: ProofOnly<Visits> = proof_only(Visits { count: 0, has_failed: false })
   @visit_nonzero(visit, edit visits)
 }
 
-// What one walk has done so far. A claim that counted the calls of `visit_counter` would also count
-// those of any walk that a visit starts, and so would forbid those walks.
+// What one walk has done so far. The claims about this need no exception for a visit that starts
+// another walk, as one that counts the calls of `visit_counter` does.
 spec data Visits { count: Int, has_failed: Bool }
 
 inline fn Table.visit_nonzero<E>(self, visit: fn(Int, u64) fails E, edit visits: ProofOnly<Visits>)
@@ -144,6 +149,7 @@ inline fn Table.visit_nonzero<E>(self, visit: fn(Int, u64) fails E, edit visits:
 
   for group, word in @words {
     invariant @has_visited(visits, group * group_size)
+    invariant visits.count == Table.visit_counter.calls.size
 
     if word == 0 {
       proof packed.zero_word_is_zeros()
@@ -153,6 +159,7 @@ inline fn Table.visit_nonzero<E>(self, visit: fn(Int, u64) fails E, edit visits:
 
     for slot, count in groups.load(word, @pool) {
       invariant @has_visited(visits, group * group_size + slot)
+      invariant visits.count == Table.visit_counter.calls.size
 
       proof groups.nonzero_is_counted(@words, @pool, group * group_size + slot)
       if count != 0 {
@@ -200,6 +207,7 @@ inline fn Table.visit_by_sheets<E>(
   for first in 0..@words.size by sheets_at_once * sheet_groups {
     // The sheets are filled ahead, but the visits still come in the table's order.
     invariant @has_visited(visits, min(first, @words.size) * group_size)
+    invariant visits.count == Table.visit_counter.calls.size
 
     words = @words[first..].first_items(sheets_at_once * sheet_groups)
     needed = words.size.ceil_div(sheet_groups)
@@ -213,6 +221,7 @@ inline fn Table.visit_by_sheets<E>(
 
     for k, sheet in sheets[..needed] {
       invariant @has_visited(visits, min(first + k * sheet_groups, @words.size) * group_size)
+      invariant visits.count == Table.visit_counter.calls.size
 
       start: Size = (first + k * sheet_groups) * group_size
       spec before = groups.nonzero_before(@words, @pool, start)
@@ -226,6 +235,7 @@ inline fn Table.visit_by_sheets<E>(
       if sheet.has_full_lane {
         for i in 0..sheet.size {
           invariant visits.count == before + i and not visits.has_failed
+          invariant visits.count == Table.visit_counter.calls.size
 
           index = start + sheet.offsets[i]
           count = if sheet.counts[i] == full_lane { @get(index) } else { sheet.counts[i] }
@@ -234,6 +244,7 @@ inline fn Table.visit_by_sheets<E>(
       } else {
         for i in 0..sheet.size {
           invariant visits.count == before + i and not visits.has_failed
+          invariant visits.count == Table.visit_counter.calls.size
 
           @visit_counter(start + sheet.offsets[i], sheet.counts[i], visit, edit visits)
         }
