@@ -35,6 +35,7 @@ demo/main.stet is a longer example, which `stet build demo/main.stet -o tmp/demo
 | `halve()` | Halves every counter, rounding down. |
 | `total()` | Returns the sum of all the counters, as an i128. |
 | `each_nonzero(visit)`, `to_list()` | Reads the counters in order. |
+| `save()` | Returns the table as bytes. Two tables give the same bytes exactly when their sizes and counts are equal. |
 | `is_spilled(index)`, `spilled_groups()`, `bytes_used()` | Say how the table is stored. |
 | `shrink_to_fit()` | Frees the wider storage that groups have left, as `halve` also does. Until then it's kept for the next groups to spill. |
 
@@ -54,6 +55,57 @@ A group of 14 counters shares a 64-bit word. The low 8 bits select one of 248 di
 When a counter outgrows its field, the word is repacked under the first division that holds the group. If there's none, the group spills into a row of 8, 16, 32 or 64-bit lanes, which takes 16 to 112 more bytes. It returns as soon as a division holds it again. Two groups with the same division are added with one addition, and a word is halved with a shift and a mask.
 
 Work on a whole table takes 64 words at a time with vector instructions, and a large table is shared among the cores. A large batch is first sorted into buckets of 57,344 counters, each of which is tallied in a core's cache and then added like a table. The answers are the same on any number of cores, and `each_nonzero` always calls your closure in order, on your own thread.
+
+## The saved format
+This is version 1, which later releases will go on reading. All numbers are unsigned and little-endian.
+
+| Bytes | What they hold |
+|-:|-|
+| 4 | The mark, which is `CNTR` in ASCII |
+| 4 | The version, which is 1 |
+| 8 | The table's size, which is at most 2^56 |
+| Any | The entries |
+| 4 | The CRC-32C of all the bytes before it. That's iSCSI's checksum, with the reflected polynomial 0x82F63B78, started from 0xFFFFFFFF and inverted at the end. `123456789` gives 0xE3069283. |
+
+Group g is the counters from 14g to 14g + 13, in its slots 0 to 13. The entries cover exactly the size ÷ 14 groups, rounded up, in order. Any slots of the last group that are past the size are 0. An entry starts with a 64-bit word, whose first byte says what it is:
+
+| First byte | Entry | The word's other 56 bits | What follows the word |
+|-|-|-|-|
+| 0 to 247 | One packed group, under the division with that number | Its 14 counts, with no space between them and slot 0 in the lowest bits. Each is as wide as the division says. | Nothing |
+| 248 | A gap, which is one or more groups of zeros | How many groups | Nothing |
+| 252, 253, 254 or 255 | One spilled group | 0 | Its 14 counts, at 1, 2, 4 or 8 bytes each |
+
+A division gives most slots the same narrow width, and deals the rest of the 56 bits to its borrowers, one bit at a time in turn, starting from the lowest slot. So three borrowers beside a narrow width of 3 have 8, 8 and 7 bits. The divisions are numbered like this:
+
+| Numbers | Borrowers | Narrow width | Number |
+|-|-|-|-|
+| 0 | None | 4 | 0 |
+| 1 to 56 | Slot s | w, from 0 to 3 | 1 + 4s + (3 - w) |
+| 57 to 147 | Slots a and b, where a < b | 3 | 57 + b(b - 1)/2 + a |
+| 148 to 247 | 3, 4, 5, 6 or 7 neighbors, from slot s on | 3 | 148, 172, 194, 214 or 232, plus 2s |
+| | The same | 1 | One more than that |
+
+There's only one way to write a table, and a reader has to refuse any other:
+- A group of zeros is always in a gap, and a gap never follows another.
+- Any other group is packed, under the division with the lowest number that holds its counts.
+- If none holds them, it's spilled, with the fewest bytes for each count that hold them all.
+
+So the bytes are at most 20 more than `bytes_used` after `shrink_to_fit`. They're also at most 28, plus 16 for each group with a nonzero counter, plus the spilled groups' rows.
+
+Here's a table of 50 counters, with 1 at index 0, 100,000 at index 2, and 200 at indexes 42, 44 and 49:
+
+```text
+43 4e 54 52                CNTR
+01 00 00 00                Version 1
+32 00 00 00 00 00 00 00    50 counters, in 4 groups
+09 01 a8 61 00 00 00 00    Group 0 is under division 9, which gives slot 2 17 bits and the others 3.
+                           Its 56 bits are 1 + 100,000 × 2^6, or 0x61a801.
+f8 02 00 00 00 00 00 00    A gap of 2 groups
+fc 00 00 00 00 00 00 00    Group 3 is spilled, at 1 byte for each count:
+c8 00 c8 00 00 00 00 c8    slots 0 to 7,
+00 00 00 00 00 00          and slots 8 to 13, which are past the size
+f2 ca 93 f3                The checksum
+```
 
 ## Speed
 The times here are medians, from a noisy machine with four cores. `STET_CORES=1` keeps a program to one.

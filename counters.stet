@@ -12,6 +12,7 @@ import ./groups
 import ./indexes { locate }
 import ./nonzero { sheet_groups }
 import ./packed
+import ./saved
 import ./spill
 import ./sweeps
 
@@ -594,3 +595,6 @@ pub fn Table.shrink_to_fit(edit self) {
   proof groups.moving_ends(old @words, old_pool, @words, @pool, 1)
   @pool.shrink_to_fit()
 }
+
+// Returns the table as bytes, which depend only on its size and counts. README.md has the format.
+pub fn Table.save(self) -> List<u8> { saved.write(@size, @words, @pool) }

@@ -29,6 +29,7 @@ pub spec fn are_lanes_of(lanes: Lanes, counts: Counts) -> Bool {
 pub type Widths = [u8; group_size]
 
 // A division's selector is its position here. The even one is first, so a word of 0 is all zeros.
+// Saved tables have these selectors too, so a change to the list needs a new version of the format.
 pub const all: List<Widths> = list_divisions()
 pub const even: u8 = 0
 

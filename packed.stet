@@ -152,6 +152,13 @@ pub inline fn unpack(word: u64) -> Counts {
   counts
 }
 
+// Returns the word that `pack` gives for a packed word's counts. Adding and halving keep a division
+// that still holds them, which needn't be the first.
+pub inline fn repack(word: u64) -> u64 {
+  if selector_of(word) == divisions.even { return word }
+  pack(unpack(word)) else panic("a word's own division holds its counts")
+}
+
 pub inline fn lanes(word: u64) -> Lanes {
   claim divisions.are_lanes_of(result, counts_in(word))
 

@@ -2,6 +2,7 @@
 
 import counters { Overflow, Table, Underflow }
 import random
+import ./by_hand
 
 // A step's u16 picks a counter.
 type Step = increment(u16) | add(u16, u64) | subtract(u16, u64) | set(u16, u64) | halve | shrink
@@ -93,6 +94,17 @@ fn Pair.compare(self) {
   }
 
   expect @table.spilled_groups() == spilled
+  @compare_saved()
+}
+
+fn Pair.compare_saved(self) {
+  bytes = @table.save()
+  expect bytes == by_hand.save(@plain)
+
+  shrunk = Table.of(@plain).bytes_used()
+  rows = shrunk - 8 * @plain.size.ceil_div(14)
+  nonzero_groups = @plain.chunks(14).filter(group => group.any(count => count > 0)).size
+  expect bytes.size <= 64 + shrunk * 102 / 100 and bytes.size <= 64 + 16 * nonzero_groups + rows
 }
 
 // The divisions are written out here, so that the model shares nothing with the package. Each entry
