@@ -55,6 +55,12 @@ pub data Underflow { index: Int }
 // The two tables that were to be added have different sizes.
 pub data SizeMismatch { size: Int, other_size: Int }
 
+// No table saves to these bytes. They're damaged, from a later release, or something else entirely.
+pub data Unreadable {}
+
+// The bytes are a table of more counters than the caller would accept.
+pub data TooLarge { size: Int, limit: Int }
+
 Overflow is Shown {
   fn text(self) -> Text { "counter {@index} would pass 2^64 - 1" }
 }
@@ -66,6 +72,16 @@ Underflow is Shown {
 SizeMismatch is Shown {
   fn text(self) -> Text {
     "can't add a table of size {@other_size} to one of size {@size}"
+  }
+}
+
+Unreadable is Shown {
+  fn text(self) -> Text { "the bytes aren't a saved table that this release can read" }
+}
+
+TooLarge is Shown {
+  fn text(self) -> Text {
+    "the saved table's size is {@size}, and the limit is {@limit}"
   }
 }
 
@@ -598,3 +614,12 @@ pub fn Table.shrink_to_fit(edit self) {
 
 // Returns the table as bytes, which depend only on its size and counts. README.md has the format.
 pub fn Table.save(self) -> List<u8> { saved.write(@size, @words, @pool) }
+
+// Returns the table that was saved as these bytes, if it has at most `limit` counters. A few bytes
+// can stand for any number of zeros, so choose a limit that there's memory for.
+pub fn Table.load(bytes: [u8], limit: Int) -> Table fails Unreadable | TooLarge {
+  checked = saved.check(bytes) else fail Unreadable {}
+  if checked.size > limit { fail TooLarge { size: checked.size, limit } }
+  (words, pool) = checked.load()
+  Table { size: checked.size, words, pool }
+}

@@ -12,6 +12,10 @@ import ./spill { Tier }
 const mark: u32 = 0x5254_4e43  // These bytes spell "CNTR".
 const version: u32 = 1
 
+const header_size = 16
+const head_size = 8
+const checksum_size = 4
+
 // No division has this selector, and no tier. The rest of a gap's head is its number of groups.
 const gap_selector = 248
 
@@ -60,4 +64,107 @@ inline fn put_row(edit bytes: List<u8>, counts: Counts, tier: Tier) {
     2 => for slot, count in counts { row.store_le32(4 * slot, u32(count)) }
     3 => for slot, count in counts { row.store_le64(8 * slot, count) }
   }
+}
+
+// Bytes that `write` could have given. They're checked to their end before anything is made from
+// them, or added to.
+pub type Checked { pub readonly size: Size, entries: [u8] }
+
+// Returns none for any other bytes.
+pub fn check(bytes: [u8]) -> Checked? {
+  end = bytes.size - checksum_size
+  if end < header_size or bytes.load_le32(0) != mark or bytes.load_le32(4) != version {
+    return none
+  }
+
+  if bytes.load_le32(end) != crc.crc32c(0, bytes[..end]) { return none }
+  size = try Size.of(bytes.load_le64(8))
+  entries = bytes[header_size..end]
+  if check_entries(entries, size) { Checked { size, entries } } else { none }
+}
+
+simd fn check_entries(entries: [u8], size: Size) -> Bool {
+  var rest = entries, groups_left = size.ceil_div(group_size), follows_gap = false
+  while not rest.is_empty() {
+    if rest.size < head_size { return false }
+    head = rest.load_le64(0)
+    if rest.size < entry_size(head) or groups_left < span_of(head) { return false }
+    entry = rest[..entry_size(head)]
+    if not check_entry(entry) or (follows_gap and is_gap(head)) { return false }
+
+    groups_left -= span_of(head)
+    if groups_left == 0 and not is_gap(head) and has_count_past(counts_in(entry), size) {
+      return false
+    }
+
+    (rest, follows_gap) = (rest[entry.size..], is_gap(head))
+  }
+
+  groups_left == 0
+}
+
+// Whether this is the entry that `write` gives for its groups.
+inline fn check_entry(entry: [u8]) -> Bool {
+  head = entry.load_le64(0)
+  if is_gap(head) { return span_of(head) > 0 }
+  if spill.row_of(head) is none {
+    return packed.selector_of(head) < divisions.all.size
+      and head != 0
+      and packed.repack(head) == head
+  }
+
+  counts = counts_in(entry)
+  head == spill.first_selector + spill.narrowest_tier(counts)
+    and divisions.first_holding(counts) is none
+}
+
+// Whether a table's last group has a count in a slot that's past the table's end.
+fn has_count_past(counts: Counts, size: Size) -> Bool {
+  size % group_size != 0 and counts[size % group_size..].any(count => count != 0)
+}
+
+fn is_gap(head: u64) -> Bool { packed.selector_of(head) == gap_selector }
+
+// How many groups an entry stands for.
+fn span_of(head: u64) -> Size {
+  if is_gap(head) { Int(head >> selector_width) } else { 1 }
+}
+
+fn entry_size(head: u64) -> Size {
+  if spill.row_of(head) is some(row) { head_size + (group_size << row.tier) } else { head_size }
+}
+
+// The counts of an entry that isn't a gap.
+inline fn counts_in(entry: [u8]) -> Counts {
+  head = entry.load_le64(0)
+  row = spill.row_of(head) else return packed.unpack(head)
+  lanes = entry[head_size..]
+  var counts = [u64(0); group_size]
+  match row.tier {
+    0 => for slot in 0..group_size { counts[slot] = lanes[slot] }
+    1 => for slot in 0..group_size { counts[slot] = lanes.load_le16(2 * slot) }
+    2 => for slot in 0..group_size { counts[slot] = lanes.load_le32(4 * slot) }
+    3 => for slot in 0..group_size { counts[slot] = lanes.load_le64(8 * slot) }
+  }
+
+  counts
+}
+
+// Returns the saved table's words and its pool.
+pub simd fn Checked.load(self) -> (List<u64>, spill.Pool) {
+  var words = List.filled(@size.ceil_div(group_size), u64(0)), pool = spill.Pool.new()
+  var rest = @entries, group: Size = 0
+  while not rest.is_empty() {
+    head = rest.load_le64(0)
+    entry = rest[..entry_size(head)]
+    if spill.row_of(head) is not none {
+      words[group] = pool.insert(counts_in(entry)).word()
+    } else if not is_gap(head) {
+      words[group] = head
+    }
+
+    (rest, group) = (rest[entry.size..], group + span_of(head))
+  }
+
+  (words, pool)
 }

@@ -56,7 +56,7 @@ pub spec fn needs_tier(counts: Counts, tier: Tier) -> Bool {
   tier == 0 or any slot in 0..group_size { counts[slot] > lane_limits[tier - 1] }
 }
 
-fn narrowest_tier(counts: Counts) -> Tier {
+pub fn narrowest_tier(counts: Counts) -> Tier {
   claim needs_tier(counts, result) and every count in counts { count <= lane_limits[result] }
 
   var all_bits = u64(0)

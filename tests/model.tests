@@ -5,7 +5,14 @@ import random
 import ./by_hand
 
 // A step's u16 picks a counter.
-type Step = increment(u16) | add(u16, u64) | subtract(u16, u64) | set(u16, u64) | halve | shrink
+type Step =
+  | increment(u16)
+  | add(u16, u64)
+  | subtract(u16, u64)
+  | set(u16, u64)
+  | halve
+  | shrink
+  | reload
 
 type Pair { table: Table, plain: List<u64> }
 
@@ -46,6 +53,7 @@ fn Pair.apply(edit self, step: Step) {
       @plain[index] = count
     }
     :shrink => @table.shrink_to_fit()
+    :reload => @table = Table.load(@table.save(), @plain.size)
     :halve => {
       @table.halve()
       for edit count in @plain { count /= 2 }
@@ -105,6 +113,9 @@ fn Pair.compare_saved(self) {
   rows = shrunk - 8 * @plain.size.ceil_div(14)
   nonzero_groups = @plain.chunks(14).filter(group => group.any(count => count > 0)).size
   expect bytes.size <= 64 + shrunk * 102 / 100 and bytes.size <= 64 + 16 * nonzero_groups + rows
+
+  loaded = Table.load(bytes, @plain.size)
+  expect loaded.to_list() == @plain and loaded.bytes_used() == shrunk
 }
 
 // The divisions are written out here, so that the model shares nothing with the package. Each entry

@@ -1,5 +1,5 @@
 import codec
-import counters { Table }
+import counters { Table, TooLarge, Unreadable }
 import ./by_hand
 
 const top = u64.max_value()
@@ -10,6 +10,10 @@ fn table_with(size: Size, counts: [(Int, u64)]) -> Table {
   table
 }
 
+fn expect_saved_as(counts: [u64], bytes: [u8]) {
+  expect Table.of(counts).save() == bytes and Table.load(bytes, counts.size).to_list() == counts
+}
+
 // Files like this one are out in the world, so these bytes can never change.
 test "the README's example, byte by byte" {
   table = table_with(50, [(0, 1), (2, 100_000), (42, 200), (44, 200), (49, 200)])
@@ -17,7 +21,7 @@ test "the README's example, byte by byte" {
     + "0901a86100000000f802000000000000fc00000000000000c800c800000000c8000000000000"
     + "f2ca93f3"
   bytes = codec.from_hex(hex) else panic("that isn't hex")
-  expect table.save() == bytes
+  expect table.save() == bytes and Table.load(bytes, 50).to_list() == table.to_list()
 }
 
 test "each division is saved under the README's number, with its counts in the README's places" {
@@ -28,7 +32,7 @@ test "each division is saved under the README's number, with its counts in the R
       brim - (u64(slot) & (brim / 2))
     })
 
-    expect Table.of(counts).save() == by_hand.file(14, [by_hand.packed(division, counts)])
+    expect_saved_as(counts, by_hand.file(14, [by_hand.packed(division, counts)]))
   }
 }
 
@@ -43,12 +47,28 @@ test "a spilled group is saved with the fewest bytes that hold its counts" {
     (top, 255),
   )
   counts = List.filled_by(14, slot => largest - u64(slot))
-  expect Table.of(counts).save() == by_hand.file(14, [by_hand.spilled(first_byte, counts)])
+  expect_saved_as(counts, by_hand.file(14, [by_hand.spilled(first_byte, counts)]))
 }
 
-test "a table with a lent group and a spilled one takes little more than it does in memory" {
-  bytes = table_with(15, [(0, 1), (2, 100_000), (14, top)]).save()
+fn lent_and_spilled() -> Table { table_with(15, [(0, 1), (2, 100_000), (14, top)]) }
+
+test "a table with a lent group and a spilled one loads as an ordinary table" {
+  bytes = lent_and_spilled().save()
   expect bytes.size <= 194
+
+  var table = Table.load(bytes, 15)
+  expect table.to_list() == [1, 0, 100_000, 0, 0, 0, 0, 0, 0, 0, 0, 0, 0, 0, top]
+  expect table.total() == 18_446_744_073_709_651_616
+  expect table.spilled_groups() == 1 and table.bytes_used() == 128
+  table.set(14, 3)
+  expect table.spilled_groups() == 0
+}
+
+test "the limit is the most counters that are loaded" {
+  bytes = lent_and_spilled().save()
+  expect Table.load(bytes, 14) fails TooLarge { size: 15, limit: 14 }
+  expect Table.load(bytes, -1) fails TooLarge { size: 15, limit: -1 }
+  expect Table.load(bytes, Int.max_value()).size == 15
 }
 
 test "a table's history doesn't show in its bytes, and its size does" {
@@ -61,6 +81,7 @@ test "a table's history doesn't show in its bytes, and its size does" {
 
   bytes = worn.save()
   expect Table.of(counts).save() == bytes and Table.of(counts[..27]).save() != bytes
+  expect Table.load(bytes, 28).bytes_used() == 16
 }
 
 test "a group that halving leaves under a later division is saved under the first" {
@@ -74,10 +95,114 @@ test "a group that halving leaves under a later division is saved under the firs
 test "a table of zeros takes a few bytes, whatever its size" {
   size = each(0, 10_000_000)
   bytes = Table.new(size).save()
-  expect bytes.size <= 64
+  expect bytes.size <= 64 and Table.load(bytes, size).size == size
 }
 
 test "a sparse table takes 16 bytes for each nonzero group" {
   bytes = table_with(10_000_000, List.filled_by(1000, k => (10_000 * k, u64(1)))).save()
-  expect bytes.size <= 16_064
+  expect bytes.size <= 16_064 and Table.load(bytes, 10_000_000).total() == 1000
+}
+
+test "bytes for more zeros than memory would hold are too large" {
+  claimed = each(1 << 40, 1 << 56)
+  bytes = by_hand.file(u64(claimed), [by_hand.gap(u64(claimed.ceil_div(14)))])
+  expect Table.load(bytes, 10_000_000) fails TooLarge { size, limit: 10_000_000 }
+    and size == claimed
+}
+
+fn expect_unreadable(bytes: [u8]) {
+  expect Table.load(bytes, 15) fails Unreadable {}
+  expect Table.load(bytes, 0) fails Unreadable {}
+}
+
+test "bytes that are cut short, added to or changed are unreadable" {
+  bytes = lent_and_spilled().save()
+  expect_unreadable(bytes + [0])
+  for at in 0..bytes.size {
+    expect_unreadable(bytes[..at])
+    for flips in 1..256 {
+      var changed = copy bytes
+      changed[at] ^= u8(flips)
+      expect_unreadable(changed)
+    }
+  }
+}
+
+test "bytes that are cut short or added to are unreadable even with a right checksum" {
+  bytes = table_with(50, [(0, 1), (14, top), (28, 1)]).save()
+  unsummed = bytes[..bytes.size - 4]
+  for end in 0..unsummed.size { expect_unreadable(by_hand.with_checksum(unsummed[..end])) }
+  for more in 1..=16 {
+    expect_unreadable(by_hand.with_checksum(concat([unsummed, List.filled(more, u8(0))])))
+  }
+}
+
+test "an unknown mark or version is unreadable, though its checksum is right" {
+  var bytes = lent_and_spilled().save()
+  bytes[each(0..8)] ^= each(u8(1), 3, 0x80)
+  expect_unreadable(by_hand.with_checksum(bytes[..bytes.size - 4]))
+}
+
+test "a count that's past the size is unreadable" {
+  for size in 15..28 {
+    for index in size..28 {
+      var counts = List.filled(14, u64(0))
+      counts[index - 14] = 1
+      expect_unreadable(by_hand.file(u64(size), [by_hand.gap(1), by_hand.packed(0, counts)]))
+      counts[0] = top
+      expect_unreadable(by_hand.file(u64(size), [by_hand.gap(1), by_hand.spilled(255, counts)]))
+    }
+  }
+}
+
+test "a group that's stored in any way but the first is unreadable" {
+  entry = each(
+    by_hand.spilled(252, [1; 14]),
+    by_hand.spilled(252, []),
+    by_hand.spilled(255, [1 << 40]),
+    by_hand.spilled(253, [0xff; 14]),
+    by_hand.spilled(254, [0xffff; 14]),
+    by_hand.spilled(255, [0xffff_ffff; 14]),
+    concat([by_hand.word(252, 16), [u8(0xff); 14]]),
+    by_hand.packed(0, []),
+    by_hand.packed(1, []),
+    by_hand.packed(1, [15]),
+    by_hand.packed(2, [16]),
+    by_hand.word(249, 1),
+    by_hand.word(250, 0),
+    by_hand.word(251, 1),
+  )
+  expect_unreadable(by_hand.file(14, [entry]))
+}
+
+test "entries that don't cover the groups exactly, or that split a gap, are unreadable" {
+  one = by_hand.packed(0, [1])
+  expect_unreadable(by_hand.file(15, []))
+  expect_unreadable(by_hand.file(15, [one]))
+  expect_unreadable(by_hand.file(15, [one, one, one]))
+  expect_unreadable(by_hand.file(15, [one, by_hand.gap(2)]))
+  expect_unreadable(by_hand.file(15, [one, by_hand.gap(0), one]))
+  expect_unreadable(by_hand.file(15, [by_hand.gap(1), by_hand.gap(1)]))
+  expect_unreadable(by_hand.file(15, [by_hand.gap((1 << 56) - 1), one]))
+  expect_unreadable(by_hand.file(0, [by_hand.gap(0)]))
+}
+
+test "a size that no table has is unreadable" {
+  expect_unreadable(by_hand.file((1 << 56) + 1, [by_hand.gap(u64(((1 << 56) + 1).ceil_div(14)))]))
+  expect_unreadable(by_hand.file(each(u64(1) << 63, top), []))
+}
+
+test "bytes that are changed and given a right checksum only load if they're another table's" (
+  changes: List<(u8, u8)>,
+) {
+  var bytes = table_with(75, [(0, 1), (16, 900), (56, 200), (58, 200), (63, 200), (74, 3)]).save()
+  bytes.truncate(bytes.size - 4)
+  for (at, byte) in changes {
+    var changed = copy bytes
+    changed[Int(at) % bytes.size] = byte
+    crafted = by_hand.with_checksum(changed)
+    table = Table.load(crafted, 1000) catch Unreadable {} { continue }
+    expect by_hand.save(table.to_list()) == crafted
+    bytes = changed
+  }
 }
