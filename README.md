@@ -37,6 +37,7 @@ demo/main.stet is a longer example, which `stet build demo/main.stet -o tmp/demo
 | `each_nonzero(visit)`, `to_list()` | Reads the counters in order. |
 | `save()` | Returns the table as bytes. Two tables give the same bytes exactly when their sizes and counts are equal. |
 | `Table.load(bytes, limit)` | Returns the table that was saved. Fails with `Unreadable` if no table saves to those bytes, or else with `TooLarge` if it has more than `limit` counters. |
+| `add_saved(bytes)` | Adds a saved table without loading it, in a time that goes by the number of bytes. Fails with `Unreadable`, or else as `add_table` would. |
 | `is_spilled(index)`, `spilled_groups()`, `bytes_used()` | Say how the table is stored. |
 | `shrink_to_fit()` | Frees the wider storage that groups have left, as `halve` also does. Until then it's kept for the next groups to spill. |
 

@@ -503,7 +503,7 @@ fn Table.first_overflow(self, other: Table) -> Int? {
     // This is why the first overflow that's found is the lowest.
     invariant every index in 0..group_size * group { not @overflows_at(other, index) }
 
-    if not is_widest_row(@words[group]) and not is_widest_row(addend) { continue }
+    if not spill.is_widest_row(@words[group]) and not spill.is_widest_row(addend) { continue }
     counts = groups.load(@words[group], @pool)
     for slot, count in groups.load(addend, other.pool) {
       if counts[slot].checked_add(count) is none { return group * group_size + slot }
@@ -512,8 +512,6 @@ fn Table.first_overflow(self, other: Table) -> Int? {
 
   none
 }
-
-fn is_widest_row(word: u64) -> Bool { spill.row_of(word) is some(row) and row.is_widest() }
 
 // Halves every counter, rounding down. This also frees the wider storage that's no longer needed.
 pub fn Table.halve(edit self) {
@@ -622,4 +620,13 @@ pub fn Table.load(bytes: [u8], limit: Int) -> Table fails Unreadable | TooLarge 
   if checked.size > limit { fail TooLarge { size: checked.size, limit } }
   (words, pool) = checked.load()
   Table { size: checked.size, words, pool }
+}
+
+// Adds the table that was saved as these bytes, as `add_table` would, but without loading it. Its
+// time goes by the number of bytes, and not by the table's size.
+pub fn Table.add_saved(edit self, bytes: [u8]) fails Unreadable | SizeMismatch | Overflow {
+  checked = saved.check(bytes) else fail Unreadable {}
+  if checked.size != @size { fail SizeMismatch { size: @size, other_size: checked.size } }
+  if checked.first_overflow(@words, @pool) is some(index) { fail Overflow { index } }
+  checked.add_to(edit @words, edit @pool)
 }

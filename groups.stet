@@ -252,8 +252,15 @@ simd fn add_by_repacking(
   claim is_local_change(old word, old pool, word, pool)
   claim is_sum(counts_of(old word, old pool), counts_of(addend, addend_pool), counts_of(word, pool))
 
+  add_counts(edit word, edit pool, load(addend, addend_pool))
+}
+
+internal inline fn add_counts(edit word: u64, edit pool: spill.Pool, amounts: Counts) {
+  proved require is_sound(word, pool), can_add(counts_of(word, pool), amounts)
+  claim is_local_change(old word, old pool, word, pool)
+  claim is_sum(counts_of(old word, old pool), amounts, counts_of(word, pool))
+
   var sums = load(word, pool)
-  amounts = load(addend, addend_pool)
   for slot in 0..group_size {
     invariant every k in 0..group_size {
       sums[k] == counts_of(word, pool)[k] + if k < slot { amounts[k] } else { 0 }

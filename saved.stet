@@ -6,6 +6,7 @@
 
 import crc
 import ./divisions { Counts, group_size, selector_width }
+import ./groups
 import ./packed
 import ./spill { Tier }
 
@@ -167,4 +168,43 @@ pub simd fn Checked.load(self) -> (List<u64>, spill.Pool) {
   }
 
   (words, pool)
+}
+
+// Returns the lowest index at which a saved count and a table's would add up to more than 2^64 - 1.
+// One of the two would have to be in the widest kind of row.
+internal simd fn Checked.first_overflow(self, words: [u64], pool: spill.Pool) -> Int? {
+  var rest = @entries, group: Size = 0
+  while not rest.is_empty() {
+    head = rest.load_le64(0)
+    entry = rest[..entry_size(head)]
+    if not is_gap(head) and (spill.is_widest_row(head) or spill.is_widest_row(words[group])) {
+      counts = groups.load(words[group], pool)
+      for slot, count in counts_in(entry) {
+        if counts[slot].checked_add(count) is none { return group * group_size + slot }
+      }
+    }
+
+    (rest, group) = (rest[entry.size..], group + span_of(head))
+  }
+
+  none
+}
+
+// Adds the saved counts to a table of the same size. It never looks at the groups in a gap.
+internal simd fn Checked.add_to(self, edit words: [u64], edit pool: spill.Pool) {
+  var rest = @entries, group: Size = 0
+  while not rest.is_empty() {
+    head = rest.load_le64(0)
+    entry = rest[..entry_size(head)]
+    if not is_gap(head) { add_entry(entry, edit words[group], edit pool) }
+    (rest, group) = (rest[entry.size..], group + span_of(head))
+  }
+}
+
+inline fn add_entry(entry: [u8], edit word: u64, edit pool: spill.Pool) {
+  if spill.row_of(word) is none and packed.add_words(word, entry.load_le64(0)) is some(sum) {
+    word = sum
+  } else {
+    groups.add_counts(edit word, edit pool, counts_in(entry))
+  }
 }

@@ -34,6 +34,8 @@ pub fn Row.word(self) -> u64 {
 
 pub fn Row.is_widest(self) -> Bool { @tier == widest_tier }
 
+pub fn is_widest_row(word: u64) -> Bool { row_of(word) is some(row) and row.is_widest() }
+
 // A row is a whole number of words, so the two narrowest have 16 lanes. Their last two stay 0.
 pub const row_bytes: [u8; 4] = [16, 32, 56, 112]
 

@@ -23,6 +23,10 @@ fn compare(table: Table, plain: [u64]) {
   if table.spilled_groups() != Table.of(plain).spilled_groups() {
     panic("a group is spilled that a new table would pack")
   }
+
+  bytes = table.save()
+  if bytes != Table.of(plain).save() { panic("a table's history shows in its saved bytes") }
+  if Table.load(bytes, size).to_list() != plain { panic("a count differs after loading") }
 }
 
 // The proofs don't rule out a panic, so this shows that an overflow is refused at full size.
@@ -37,7 +41,11 @@ fn refuse_overflows(table: Table, plain: [u64], hits: [Int]) {
   }
 
   full.increment_all(hits + [last]) catch Overflow { index } { refusals += Int(index == last) }
-  if refusals != 2 { panic("an overflow of the last counter wasn't refused") }
+  full.add_saved(Table.of(List.filled(size, u64(1))).save()) catch Overflow { index } {
+    refusals += Int(index == last)
+  }
+
+  if refusals != 3 { panic("an overflow of the last counter wasn't refused") }
   compare(full, counts)
 }
 
@@ -74,6 +82,10 @@ fn main() {
   for index, count in plain.reversed() { plain[index] += count }
   compare(table, plain)
   if table.spilled_groups() < 100_000 { panic("too few groups spilled to test anything") }
+
+  table.add_saved(Table.of(plain.reversed()).save())
+  for index, count in plain.reversed() { plain[index] += count }
+  compare(table, plain)
 
   while plain.any(count => count > 15) {
     table.halve()

@@ -63,16 +63,21 @@ fn Pair.apply(edit self, step: Step) {
   @compare()
 }
 
+// Adds a table, and adds its saved bytes to a copy.
 fn Pair.add_table(edit self, other: Pair) {
+  var merged = copy @table
   sums = List.filled_by(@plain.size, index => i128(@plain[index]) + other.plain[index])
   if sums.find_where(sum => sum > u64.max_value()) is some(first) {
     expect @table.add_table(other.table) fails Overflow { index } and index == first
+    expect merged.add_saved(other.table.save()) fails Overflow { index: lowest } and lowest == first
   } else {
     @table.add_table(other.table)
+    merged.add_saved(other.table.save())
     @plain = sums.map(sum => u64(sum))
   }
 
   @compare()
+  Pair { table: merged, plain: @plain }.compare()
 }
 
 fn Pair.increment_all(edit self, indexes: [Int]) {

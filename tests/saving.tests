@@ -1,5 +1,5 @@
 import codec
-import counters { Table, TooLarge, Unreadable }
+import counters { Overflow, SizeMismatch, Table, TooLarge, Unreadable }
 import ./by_hand
 
 const top = u64.max_value()
@@ -113,6 +113,10 @@ test "bytes for more zeros than memory would hold are too large" {
 fn expect_unreadable(bytes: [u8]) {
   expect Table.load(bytes, 15) fails Unreadable {}
   expect Table.load(bytes, 0) fails Unreadable {}
+
+  var table = Table.of([7; 15])
+  expect table.add_saved(bytes) fails Unreadable {}
+  expect table.to_list() == [7; 15]
 }
 
 test "bytes that are cut short, added to or changed are unreadable" {
@@ -205,4 +209,44 @@ test "bytes that are changed and given a right checksum only load if they're ano
     expect by_hand.save(table.to_list()) == crafted
     bytes = changed
   }
+}
+
+test "adding saved bytes can spill a group, which halving brings back" {
+  var table = Table.of([15; 14])
+  table.add_saved(Table.of([1; 14]).save())
+  expect table.to_list() == [16; 14] and table.is_spilled(0)
+  table.halve()
+  expect table.to_list() == [8; 14] and table.spilled_groups() == 0
+}
+
+test "unreadable bytes fail first, then another size, then the lowest overflow" {
+  var table = table_with(30, [(20, top), (29, top)])
+  before = table.to_list()
+  ones = [(0, u64(1)), (20, 1), (29, 1)]
+  bytes = table_with(30, ones).save()
+  longer = table_with(31, ones).save()
+  expect table.add_saved(bytes) fails Overflow { index: 20 }
+  expect table.add_saved(bytes[..bytes.size - 1]) fails Unreadable {}
+  expect table.add_saved(longer) fails SizeMismatch { size: 30, other_size: 31 }
+  expect table.add_saved(longer[..longer.size - 1]) fails Unreadable {}
+  expect table.get(0) == 0 and table.to_list() == before
+}
+
+test "a sum may be exactly 2^64 - 1, whichever side has the large count" {
+  here = each(u64(1), 1 << 55, 1 << 63, top - 1)
+  var table = table_with(30, [(29, here)])
+  expect table.add_saved(table_with(30, [(0, 1), (29, top - here + 1)]).save()) fails Overflow {
+    index: 29,
+  }
+
+  table.add_saved(table_with(30, [(0, 1), (29, top - here)]).save())
+  expect table.get(0) == 1 and table.get(29) == top
+}
+
+test "bytes for more zeros than memory would hold are only a size mismatch" {
+  var table = Table.new(15)
+  expect table.add_saved(by_hand.file(14 << 40, [by_hand.gap(1 << 40)])) fails SizeMismatch {
+    size: 15,
+    other_size,
+  } and other_size == 14 << 40
 }
