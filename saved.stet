@@ -86,12 +86,10 @@ pub fn check(bytes: [u8]) -> Checked? {
 
 simd fn check_entries(entries: [u8], size: Size) -> Bool {
   var rest = entries, groups_left = size.ceil_div(group_size), follows_gap = false
-  while not rest.is_empty() {
-    if rest.size < head_size { return false }
-    head = rest.load_le64(0)
-    if rest.size < entry_size(head) or groups_left < span_of(head) { return false }
-    entry = rest[..entry_size(head)]
+  while first_entry(rest) is some(entry) {
+    head = entry.load_le64(0)
     if not check_entry(entry) or (follows_gap and is_gap(head)) { return false }
+    if groups_left < span_of(head) { return false }
 
     groups_left -= span_of(head)
     if groups_left == 0 and not is_gap(head) and has_count_past(counts_in(entry), size) {
@@ -101,7 +99,7 @@ simd fn check_entries(entries: [u8], size: Size) -> Bool {
     (rest, follows_gap) = (rest[entry.size..], is_gap(head))
   }
 
-  groups_left == 0
+  rest.is_empty() and groups_left == 0
 }
 
 // Whether this is the entry that `write` gives for its groups.
@@ -131,8 +129,11 @@ fn span_of(head: u64) -> Size {
   if is_gap(head) { Int(head >> selector_width) } else { 1 }
 }
 
-fn entry_size(head: u64) -> Size {
-  if spill.row_of(head) is some(row) { head_size + (group_size << row.tier) } else { head_size }
+// Returns none if there's no entry, or it's cut short. The early return lets the processor guess
+// where the next entry starts, and not wait for this one's head.
+inline fn first_entry(entries: [u8]) -> [u8]? {
+  row = spill.row_of(try entries.le64(0)) else return entries[..head_size]
+  entries.slice(0, head_size + (group_size << row.tier))
 }
 
 // The counts of an entry that isn't a gap.
@@ -155,9 +156,8 @@ inline fn counts_in(entry: [u8]) -> Counts {
 pub simd fn Checked.load(self) -> (List<u64>, spill.Pool) {
   var words = List.filled(@size.ceil_div(group_size), u64(0)), pool = spill.Pool.new()
   var rest = @entries, group: Size = 0
-  while not rest.is_empty() {
-    head = rest.load_le64(0)
-    entry = rest[..entry_size(head)]
+  while first_entry(rest) is some(entry) {
+    head = entry.load_le64(0)
     if spill.row_of(head) is not none {
       words[group] = pool.insert(counts_in(entry)).word()
     } else if not is_gap(head) {
@@ -174,9 +174,8 @@ pub simd fn Checked.load(self) -> (List<u64>, spill.Pool) {
 // One of the two would have to be in the widest kind of row.
 internal simd fn Checked.first_overflow(self, words: [u64], pool: spill.Pool) -> Int? {
   var rest = @entries, group: Size = 0
-  while not rest.is_empty() {
-    head = rest.load_le64(0)
-    entry = rest[..entry_size(head)]
+  while first_entry(rest) is some(entry) {
+    head = entry.load_le64(0)
     if not is_gap(head) and (spill.is_widest_row(head) or spill.is_widest_row(words[group])) {
       counts = groups.load(words[group], pool)
       for slot, count in counts_in(entry) {
@@ -193,9 +192,8 @@ internal simd fn Checked.first_overflow(self, words: [u64], pool: spill.Pool) ->
 // Adds the saved counts to a table of the same size. It never looks at the groups in a gap.
 internal simd fn Checked.add_to(self, edit words: [u64], edit pool: spill.Pool) {
   var rest = @entries, group: Size = 0
-  while not rest.is_empty() {
-    head = rest.load_le64(0)
-    entry = rest[..entry_size(head)]
+  while first_entry(rest) is some(entry) {
+    head = entry.load_le64(0)
     if not is_gap(head) { add_entry(entry, edit words[group], edit pool) }
     (rest, group) = (rest[entry.size..], group + span_of(head))
   }
