@@ -10,6 +10,7 @@ import ./batch
 import ./divisions { full_lane, group_size }
 import ./groups
 import ./indexes { locate }
+import ./layout
 import ./nonzero { sheet_groups }
 import ./packed
 import ./saved
@@ -610,8 +611,38 @@ pub fn Table.shrink_to_fit(edit self) {
   @pool.shrink_to_fit()
 }
 
+// Whether these bytes are in README.md's format, and have this table's size and counts.
+pub spec fn Table.is_saved_as(self, bytes: [u8]) -> Bool {
+  layout.is_readable(bytes)
+    and layout.size_of(bytes) == @size
+    and every index in 0..@size { layout.count_of(bytes, index) == @count(index) }
+}
+
+pub spec fn Table.has_same_counts(self, other: Table) -> Bool {
+  @size == other.size and every index in 0..@size { @count(index) == other.count(index) }
+}
+
 // Returns the table as bytes, which depend only on its size and counts. README.md has the format.
-pub fn Table.save(self) -> List<u8> { saved.write(@size, @words, @pool) }
+pub fn Table.save(self) -> List<u8> {
+  claim never panics
+  claim terminates
+  claim @is_saved_as(result)
+
+  // That's 20 more than `bytes_used` claims for a table with no vacant room.
+  spec rows = groups.bytes_of_rows(@words)
+  claim result.size <= 20 + 8 * @words.size + rows
+  claim result.size <= 28 + 16 * saved.nonzero_groups(groups.all_counts(@words, @pool)) + rows
+
+  proof layout.sizes_agree(groups.all_counts(@words, @pool), @size)
+  saved.write(@size, @words, @pool)
+}
+
+// People compare runs by their bytes.
+pub proof fn only_equal_tables_save_alike(a: Table, b: Table) {
+  claim (a.save() == b.save()) == a.has_same_counts(b)
+
+  if a.has_same_counts(b) { layout.counts_decide_bytes(a.save(), b.save()) }
+}
 
 // Returns the table that was saved as these bytes, if it has at most `limit` counters. A few bytes
 // can stand for any number of zeros, so choose a limit that there's memory for.

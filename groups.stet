@@ -17,6 +17,20 @@ pub spec fn counts_of(word: u64, pool: spill.Pool) -> Counts {
   if spill.row_of(word) is some(row) { pool.counts(row) } else { packed.counts_in(word) }
 }
 
+pub spec fn all_counts(words: [u64], pool: spill.Pool) -> [Counts] {
+  opaque
+
+  claim result.size == words.size
+  claim every group in 0..words.size { result[group] == counts_of(words[group], pool) }
+
+  words.map(word => counts_of(word, pool))
+}
+
+// The bytes of the spilled groups' own rows, which are all that a shrunk pool has.
+pub spec fn bytes_of_rows(words: [u64]) -> Int {
+  range_list(0, 4).sum(tier => spill.row_bytes[tier] * words.count(word => has_tier(word, tier)))
+}
+
 // Whether neither a division nor a narrower row would hold these counts.
 pub spec fn needs_row(counts: Counts, row: spill.Row) -> Bool {
   opaque

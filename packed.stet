@@ -110,14 +110,24 @@ pub spec fn holds(word: u64, counts: Counts) -> Bool {
   is_packed(word) and every slot in 0..group_size { count(word, slot) == counts[slot] }
 }
 
+// Whether this word is under the first division that holds its counts.
+pub spec fn is_first(word: u64) -> Bool {
+  opaque
+  is_packed(word) and every earlier in 0..Int(selector_of(word)) {
+    not divisions.holds(divisions.all[earlier], counts_in(word))
+  }
+}
+
 // Returns none if no division holds these counts.
 pub simd fn pack(counts: Counts) -> u64? {
   claim (result is not none) == divisions.fits(counts)
-  claim if result is some(word) { holds(word, counts) }
+  claim if result is some(word) { holds(word, counts) and is_first(word) }
 
   selector = try divisions.first_holding(counts)
   proof widths_are_limits(selector, counts)
-  pack_under(selector, counts)
+  word = pack_under(selector, counts)
+  prove counts_in(word) == counts
+  word
 }
 
 inline fn pack_under(selector: u8, counts: Counts) -> u64 {
@@ -154,8 +164,13 @@ pub inline fn unpack(word: u64) -> Counts {
 
 // Returns the word that `pack` gives for a packed word's counts. Adding and halving keep a division
 // that still holds them, which needn't be the first.
-pub inline fn repack(word: u64) -> u64 {
+internal inline fn repack(word: u64) -> u64 {
+  proved require is_packed(word)
+  claim never panics
+  claim is_first(result) and counts_in(result) == counts_in(word)
+
   if selector_of(word) == divisions.even { return word }
+  proof packed_counts_fit(word, counts_in(word))
   pack(unpack(word)) else panic("a word's own division holds its counts")
 }
 

@@ -5,10 +5,13 @@
 // the place of at least one group's word, so the entries are never longer than the shrunk table.
 
 import crc
-import ./divisions { Counts, group_size, selector_width }
+import ./divisions { Counts, Slot, group_size, selector_width }
 import ./groups
+import ./layout
 import ./packed
 import ./spill { Tier }
+
+part proofs/saved
 
 const mark: u32 = 0x5254_4e43  // These bytes spell "CNTR".
 const version: u32 = 1
@@ -21,49 +24,128 @@ const checksum_size = 4
 const gap_selector = 248
 
 // Returns the only bytes that stand for this size and these counts.
-pub simd fn write(size: Size, words: [u64], pool: spill.Pool) -> List<u8> {
+internal simd fn write(size: Size, words: [u64], pool: spill.Pool) -> List<u8> {
+  spec all = groups.all_counts(words, pool)
+  proved require groups.are_sound(words, pool), layout.have_size(all, size)
+  claim never panics
+  claim terminates
+  claim layout.is_readable(result) and layout.size_of(result) == size
+  claim layout.groups_of(result) == all
+  claim result.size <= 20 + 8 * words.size + groups.bytes_of_rows(words)
+  claim result.size <= 28 + 16 * nonzero_groups(all) + groups.bytes_of_rows(words)
+
   var bytes = List<u8>(), gap: Size = 0
   bytes.put_le32(mark)
   bytes.put_le32(version)
   bytes.put_le64(u64(size))
 
-  for word in words {
+  spec header = bytes
+  for group, word in words {
+    // The zeros since the last entry are held back, until it's known how many there are.
+    invariant gap <= group and is_written(header, all, group - gap, bytes)
+    invariant every zero in group - gap..group { all[zero] == [0; group_size] }
+    invariant gap == group or all[group - gap - 1] != [0; group_size]
+    invariant bytes.size <= 16 + 8 * (group - gap) + groups.bytes_of_rows(words[..group])
+    invariant bytes.size
+      <= 16 + 16 * nonzero_groups(all[..group]) + groups.bytes_of_rows(words[..group])
+
+    proof groups.group_is_sound(words, pool, group)
+    proof groups.next_row_adds_bytes(words, group)
     head = head_for(word)
+    proof only_zeros_have_no_head(word, pool, head)
     if head == 0 {
       gap += 1
       continue
     }
 
+    spec before = bytes
     put_gap(edit bytes, gap)
+    proof gap_is_written(header, all, group - gap, gap, before, bytes)
     gap = 0
-    bytes.put_le64(head)
-    if spill.row_of(word) is some(row) { put_row(edit bytes, pool.unpack(row), row.tier) }
+    spec before_group = bytes
+    put_group(edit bytes, head, word, pool)
+    proof entry_is_written(header, all, group, before_group, bytes)
   }
 
+  spec before = bytes
   put_gap(edit bytes, gap)
+  proof gap_is_written(header, all, words.size - gap, gap, before, bytes)
+  spec unsummed = bytes
   bytes.put_le32(crc.crc32c(0, bytes))
+  prove bytes[..bytes.size - 4] == unsummed and layout.entries_of(bytes) == unsummed[16..]
+  prove bytes[..16] == header
   bytes
 }
+
+pub spec fn nonzero_groups(all: [Counts]) -> Int { all.count(counts => counts != [0; group_size]) }
 
 // A group's word without its history, which shows in its division and in where its row is. A group
 // of zeros gives 0.
 inline fn head_for(word: u64) -> u64 {
+  proved require spill.row_of(word) is not none or packed.is_packed(word)
+  claim is_head_for(word, result)
+
   if spill.row_of(word) is none { packed.repack(word) } else { packed.selector_of(word) }
 }
 
 inline fn put_gap(edit bytes: List<u8>, gap: Size) {
-  if gap > 0 { bytes.put_le64((u64(gap) << selector_width) | gap_selector) }
+  proved require gap < 1 << 56
+  claim if gap == 0 {
+    bytes == old bytes
+  } else {
+    adds_entry(old bytes, bytes, [0; group_size], gap)
+  }
+
+  claim bytes.size == old bytes.size + if gap == 0 { 0 } else { 8 }
+
+  if gap > 0 {
+    bytes.put_le64((u64(gap) << selector_width) | gap_selector)
+    spec entry = bytes[old bytes.size..]
+    prove layout.head_of(entry) == 256 * gap + 248
+    prove layout.is_entry(entry)
+  }
 }
 
-inline fn put_row(edit bytes: List<u8>, counts: Counts, tier: Tier) {
-  start = bytes.size
-  bytes.grow_by(group_size << tier, 0)
-  edit row = bytes[start..]
+inline fn put_group(edit bytes: List<u8>, head: u64, word: u64, pool: spill.Pool) {
+  proved require groups.is_sound(word, pool), is_head_for(word, head), head != 0
+  claim adds_entry(old bytes, bytes, groups.counts_of(word, pool), 1)
+  claim bytes.size <= old bytes.size + 8 + groups.bytes_of_row(word)
+
+  bytes.put_le64(head)
+  if spill.row_of(word) is some(row) {
+    start = bytes.size
+    bytes.grow_by(group_size << row.tier, 0)
+    fill_row(edit bytes[start..], pool.unpack(row), row.tier)
+  }
+
+  spec entry = bytes[old bytes.size..]
+  prove layout.head_of(entry) == head and entry.size == layout.length_of(entry)
+  prove layout.counts_of(entry) == groups.counts_of(word, pool)
+  proof if spill.row_of(word) is none { packed.only_zero_word_is_zeros(head) }
+  prove layout.is_entry(entry)
+}
+
+inline fn fill_row(edit row: [u8], counts: Counts, tier: Tier) {
+  proved require row.size == group_size << tier, spill.fit_lanes(counts, tier)
+  claim every slot in 0..group_size { lane_of(row, slot, tier) == counts[slot] }
+
   match tier {
     0 => for slot, count in counts { row[slot] = u8(count) }
-    1 => for slot, count in counts { row.store_le16(2 * slot, u16(count)) }
-    2 => for slot, count in counts { row.store_le32(4 * slot, u32(count)) }
-    3 => for slot, count in counts { row.store_le64(8 * slot, count) }
+    1 => for slot, count in counts {
+      invariant every k in 0..slot { row.load_le16(2 * k) == counts[k] }
+
+      row.store_le16(2 * slot, u16(count))
+    }
+    2 => for slot, count in counts {
+      invariant every k in 0..slot { row.load_le32(4 * k) == counts[k] }
+
+      row.store_le32(4 * slot, u32(count))
+    }
+    3 => for slot, count in counts {
+      invariant every k in 0..slot { row.load_le64(8 * k) == counts[k] }
+
+      row.store_le64(8 * slot, count)
+    }
   }
 }
 

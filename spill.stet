@@ -58,6 +58,10 @@ pub spec fn needs_tier(counts: Counts, tier: Tier) -> Bool {
   tier == 0 or any slot in 0..group_size { counts[slot] > lane_limits[tier - 1] }
 }
 
+pub spec fn fit_lanes(counts: Counts, tier: Tier) -> Bool {
+  every slot in 0..group_size { counts[slot] <= lane_limits[tier] }
+}
+
 pub fn narrowest_tier(counts: Counts) -> Tier {
   claim needs_tier(counts, result) and every count in counts { count <= lane_limits[result] }
 

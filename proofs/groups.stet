@@ -262,3 +262,13 @@ pub proof fn zeros_add_no_nonzero(words: [u64], pool: spill.Pool, start: Int, en
 
   if start < end { zeros_add_no_nonzero(words, pool, start, end - 1) }
 }
+
+pub spec fn bytes_of_row(word: u64) -> Int {
+  if spill.row_of(word) is some(row) { spill.row_bytes[row.tier] } else { 0 }
+}
+
+pub proof fn next_row_adds_bytes(words: [u64], group: Int) {
+  require 0 <= group < words.size
+  claim bytes_of_rows(words[..group + 1])
+    == bytes_of_rows(words[..group]) + bytes_of_row(words[group])
+}

@@ -513,3 +513,46 @@ pub proof fn bytes_are_pairs(bytes: u64, slot: Slot) {
   prove nibble(bytes <<% 8, slot + 2)
     == if slot % 2 == 0 { byte_of(bytes, slot / 2) % 16 } else { byte_of(bytes, slot / 2) / 16 }
 }
+
+proof fn same_counts_have_same_bits(a: u64, b: u64, field: u64, start: Shift) {
+  require fields.starts_at(field, start), (a & field) >> start == (b & field) >> start
+  claim ((a ^ b) & field) == 0 by bits
+}
+
+proof fn own_division_holds(word: u64) {
+  require is_packed(word)
+  claim divisions.holds(divisions.all[selector_of(word)], counts_in(word))
+
+  prove every slot in 0..group_size { count(word, slot) <= limit_at(selector_of(word), slot) } by {
+    unfold count(word, slot)
+  }
+
+  widths_are_limits(selector_of(word), counts_in(word))
+}
+
+// This is why equal tables save to the same bytes.
+pub proof fn first_word_is_unique(a: u64, b: u64) {
+  require is_first(a), is_first(b), counts_in(a) == counts_in(b)
+  claim a == b
+
+  selector = selector_of(a)
+  own_division_holds(a)
+  own_division_holds(b)
+  prove selector_of(b) == selector
+  prove every slot in 0..group_size { ((a ^ b) & mask_at(selector, slot)) == 0 } by {
+    field_is_right(selector, slot)
+    prove count(a, slot) == count(b, slot)
+    same_counts_have_same_bits(a, b, mask_at(selector, slot), start_at(selector, slot))
+  }
+
+  fields_fill_word(selector, a ^ b)
+}
+
+pub proof fn only_zero_word_is_zeros(word: u64) {
+  require is_first(word)
+  claim (word == 0) == (counts_in(word) == [0; group_size])
+
+  zero_word_is_zeros()
+  prove is_first(0)
+  if counts_in(word) == [0; group_size] { first_word_is_unique(word, 0) }
+}

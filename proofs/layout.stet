@@ -1,0 +1,220 @@
+// From one entry to all of a saved table's.
+
+part of layout
+
+pub proof fn only_gaps_are_zeros(entry: [u8]) {
+  require is_entry(entry)
+  claim entry.size == length_of(entry) and span_of(entry) > 0
+  claim starts_with_gap(entry) == (counts_of(entry) == [0; group_size])
+
+  packed.zero_word_is_zeros()
+  packed.packed_counts_fit(0, [0; group_size])
+  if spill.row_of(head_of(entry)) is some(row) { unfold groups.needs_row(counts_of(entry), row) }
+}
+
+// What the first of some entries says about their groups.
+pub proof fn front_comes_first(entries: [u8]) {
+  require are_entries(entries), entries.size > 0
+
+  spec entry = front(entries)
+  spec all = groups_in(entries)
+  claim is_entry(entry) and head_of(entry) == head_of(entries) and entry.size == length_of(entries)
+  claim are_entries(back(entries))
+    and not (starts_with_gap(entries) and starts_with_gap(back(entries)))
+  claim 0 < span_of(entry) <= all.size and groups_in(back(entries)) == all[span_of(entry)..]
+  claim every group in 0..span_of(entry) { all[group] == counts_of(entry) }
+  claim starts_with_gap(entries) == (all[0] == [0; group_size])
+
+  unfold are_entries(entries)
+  unfold groups_in(entries)
+  only_gaps_are_zeros(entry)
+}
+
+pub proof fn entry_is_appended(entries: [u8], entry: [u8]) {
+  spec all = groups_in(entries)
+
+  require are_entries(entries), is_entry(entry)
+  require not starts_with_gap(entry) or all.size == 0 or all[all.size - 1] != [0; group_size]
+  decreases entries.size
+
+  claim are_entries(entries + entry) and groups_in(entries + entry) == all + groups_for(entry)
+
+  only_gaps_are_zeros(entry)
+  unfold are_entries(entries + entry)
+  unfold groups_in(entries + entry)
+  unfold groups_in(entries)
+  if entries.size == 0 {
+    prove entries + entry == entry and front(entry) == entry and back(entry).size == 0
+    unfold are_entries(back(entry))
+    unfold groups_in(back(entry))
+  } else {
+    rest = back(entries)
+    front_comes_first(entries)
+    prove head_of(entries + entry) == head_of(entries)
+    prove front(entries + entry) == front(entries) and back(entries + entry) == rest + entry
+    entry_is_appended(rest, entry)
+    if rest.size > 0 {
+      front_comes_first(rest)
+      prove head_of(rest + entry) == head_of(rest)
+    } else {
+      unfold groups_in(rest)
+      prove rest + entry == entry
+    }
+  }
+}
+
+proof fn row_is_narrowest(entry: [u8], tier: spill.Tier) {
+  require spill.row_of(head_of(entry)) is some(row) and row.tier < tier
+  claim not spill.needs_tier(counts_of(entry), tier)
+}
+
+proof fn row_is_unique(a: [u8], b: [u8]) {
+  require head_of(a) == head_of(b), 252 <= head_of(a) <= 255, counts_of(a) == counts_of(b)
+  require a.size == length_of(a), b.size == a.size
+  claim a == b
+
+  loads_same(a, 0, b, 0)
+  prove every at in 8..a.size { a[at] == b[at] } by {
+    if head_of(a) == 252 {
+      prove counts_of(a)[at - 8] == counts_of(b)[at - 8]
+    } else if head_of(a) == 253 {
+      slot = (at - 8) / 2
+      prove counts_of(a)[slot] == counts_of(b)[slot]
+      prove a.load_le16(8 + 2 * slot) == b.load_le16(8 + 2 * slot)
+    } else if head_of(a) == 254 {
+      slot = (at - 8) / 4
+      prove counts_of(a)[slot] == counts_of(b)[slot]
+      prove a.load_le32(8 + 4 * slot) == b.load_le32(8 + 4 * slot)
+    } else {
+      slot = (at - 8) / 8
+      prove counts_of(a)[slot] == counts_of(b)[slot]
+      loads_same(a, 8 + 8 * slot, b, 8 + 8 * slot)
+    }
+  }
+}
+
+pub proof fn entry_is_one_of_three(entry: [u8]) {
+  spec head = head_of(entry)
+
+  require is_entry(entry)
+
+  claim entry.size == length_of(entry)
+  claim if spill.row_of(head) is some(row) {
+    head < 256
+      and not divisions.fits(counts_of(entry))
+      and spill.needs_tier(counts_of(entry), row.tier)
+  }
+
+  claim if spill.row_of(head) is none and not starts_with_gap(entry) {
+    packed.is_first(head)
+      and packed.is_packed(head)
+      and counts_of(entry) == packed.counts_in(head)
+      and divisions.fits(counts_of(entry))
+  }
+
+  unfold is_entry(entry)
+  if spill.row_of(head) is some(row) {
+    unfold groups.needs_row(counts_of(entry), row)
+  } else if not starts_with_gap(entry) {
+    packed.packed_counts_fit(head, counts_of(entry))
+  }
+}
+
+proof fn entry_is_unique(a: [u8], b: [u8]) {
+  require is_entry(a), is_entry(b), counts_of(a) == counts_of(b), span_of(a) == span_of(b)
+  claim a == b
+
+  only_gaps_are_zeros(a)
+  only_gaps_are_zeros(b)
+  entry_is_one_of_three(a)
+  entry_is_one_of_three(b)
+  if spill.row_of(head_of(a)) is some(row) and spill.row_of(head_of(b)) is some(other) {
+    if row.tier < other.tier { row_is_narrowest(a, other.tier) }
+    if other.tier < row.tier { row_is_narrowest(b, row.tier) }
+    row_is_unique(a, b)
+  } else {
+    if not starts_with_gap(a) { packed.first_word_is_unique(head_of(a), head_of(b)) }
+    prove head_of(a) == head_of(b)
+    loads_same(a, 0, b, 0)
+  }
+}
+
+// A gap runs up to the next group that isn't all zeros.
+proof fn gap_is_longest(entries: [u8]) {
+  require are_entries(entries), starts_with_gap(entries)
+
+  spec all = groups_in(entries)
+  spec span = span_of(front(entries))
+  claim span == all.size or (0 <= span < all.size and all[span] != [0; group_size])
+
+  front_comes_first(entries)
+  if back(entries).size > 0 {
+    front_comes_first(back(entries))
+  } else {
+    unfold groups_in(back(entries))
+  }
+}
+
+proof fn entries_are_unique(a: [u8], b: [u8]) {
+  require are_entries(a), are_entries(b), groups_in(a) == groups_in(b)
+  decreases a.size
+  claim a == b
+
+  if a.size > 0 { front_comes_first(a) } else { unfold groups_in(a) }
+  if b.size > 0 { front_comes_first(b) } else { unfold groups_in(b) }
+  if a.size > 0 {
+    if starts_with_gap(a) {
+      gap_is_longest(a)
+      gap_is_longest(b)
+    }
+
+    prove counts_of(front(a)) == groups_in(a)[0] and counts_of(front(b)) == groups_in(b)[0]
+    entry_is_unique(front(a), front(b))
+    entries_are_unique(back(a), back(b))
+    prove a == front(a) + back(a) and b == front(b) + back(b)
+  }
+}
+
+proof fn saved_form_is_unique(a: [u8], b: [u8]) {
+  require is_readable(a), is_readable(b), size_of(a) == size_of(b), groups_of(a) == groups_of(b)
+  claim a == b
+
+  entries_are_unique(entries_of(a), entries_of(b))
+  loads_same(a, 8, b, 8)
+  end = a.size - 4
+  prove a[..end] == a[..8] + a[8..16] + entries_of(a)
+  prove b[..end] == b[..8] + b[8..16] + entries_of(b)
+  prove a[..end] == b[..end]
+  prove a.load_le32(end) == b.load_le32(end)
+}
+
+// The same for a table's counters as for its groups.
+pub proof fn sizes_agree(all: [Counts], size: Int) {
+  require size >= 0, all.size == (size + group_size - 1) / group_size
+  claim have_size(all, size)
+    == every index in size..group_size * all.size { count_at(all, index) == 0 }
+
+  if all.size > 0 {
+    prove every slot in 0..group_size {
+      all[all.size - 1][slot] == count_at(all, group_size * (all.size - 1) + slot)
+    }
+  }
+}
+
+pub proof fn counts_decide_bytes(a: [u8], b: [u8]) {
+  require is_readable(a), is_readable(b), size_of(a) == size_of(b)
+  require every index in 0..size_of(a) { count_of(a, index) == count_of(b, index) }
+  claim a == b
+
+  sizes_agree(groups_of(a), size_of(a))
+  sizes_agree(groups_of(b), size_of(b))
+  prove every group in 0..groups_of(a).size { groups_of(a)[group] == groups_of(b)[group] } by {
+    prove every slot in 0..group_size {
+      groups_of(a)[group][slot] == groups_of(b)[group][slot]
+    } by {
+      prove count_of(a, group_size * group + slot) == count_of(b, group_size * group + slot)
+    }
+  }
+
+  saved_form_is_unique(a, b)
+}
