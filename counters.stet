@@ -647,10 +647,37 @@ pub proof fn only_equal_tables_save_alike(a: Table, b: Table) {
 // Returns the table that was saved as these bytes, if it has at most `limit` counters. A few bytes
 // can stand for any number of zeros, so choose a limit that there's memory for.
 pub fn Table.load(bytes: [u8], limit: Int) -> Table fails Unreadable | TooLarge {
+  claim never panics
+  claim terminates
+  claim (fails Unreadable) == not layout.is_readable(bytes)
+  claim if layout.is_readable(bytes) { (fails TooLarge) == (layout.size_of(bytes) > limit) }
+  claim if fails TooLarge { size, limit: most } { size == layout.size_of(bytes) and most == limit }
+  claim if succeeds { result.is_saved_as(bytes) and result.has_no_vacant_room() }
+
+  // Nothing is allocated for a size until the bytes and the limit have both allowed it.
+  claim if fails { saved.Checked.load never called }
+
   checked = saved.check(bytes) else fail Unreadable {}
   if checked.size > limit { fail TooLarge { size: checked.size, limit } }
   (words, pool) = checked.load()
+  proof layout.sizes_agree(checked.all_counts(), checked.size)
+  prove every index: Int {
+    groups.count_at(words, pool, index) == layout.count_of(bytes, index)
+  }
+
   Table { size: checked.size, words, pool }
+}
+
+pub proof fn loading_undoes_saving(table: Table, limit: Int) {
+  require table.size <= limit
+  claim Table.load(table.save(), limit).has_same_counts(table)
+}
+
+// Bytes that no table saves to are never loaded.
+pub proof fn saving_undoes_loading(bytes: [u8], limit: Int) {
+  claim if Table.load(bytes, limit) returns table { table.save() == bytes }
+
+  if Table.load(bytes, limit) returns table { layout.counts_decide_bytes(table.save(), bytes) }
 }
 
 // Adds the table that was saved as these bytes, as `add_table` would, but without loading it. Its

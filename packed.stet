@@ -168,6 +168,7 @@ internal inline fn repack(word: u64) -> u64 {
   proved require is_packed(word)
   claim never panics
   claim is_first(result) and counts_in(result) == counts_in(word)
+  claim if is_first(word) { result == word } by { first_word_is_unique(word, result) }
 
   if selector_of(word) == divisions.even { return word }
   proof packed_counts_fit(word, counts_in(word))

@@ -152,9 +152,20 @@ inline fn fill_row(edit row: [u8], counts: Counts, tier: Tier) {
 // Bytes that `write` could have given. They're checked to their end before anything is made from
 // them, or added to.
 pub type Checked { pub readonly size: Size, entries: [u8] }
+  claim layout.are_entries(@entries) and layout.have_size(layout.groups_in(@entries), @size)
+
+pub spec fn Checked.all_counts(self) -> [Counts] { layout.groups_in(@entries) }
 
 // Returns none for any other bytes.
 pub fn check(bytes: [u8]) -> Checked? {
+  claim never panics
+  claim terminates
+  claim never allocates
+  claim (result is not none) == layout.is_readable(bytes)
+  claim if result is some(checked) {
+    checked.size == layout.size_of(bytes) and checked.all_counts() == layout.groups_of(bytes)
+  }
+
   end = bytes.size - checksum_size
   if end < header_size or bytes.load_le32(0) != mark or bytes.load_le32(4) != version {
     return none
@@ -167,8 +178,17 @@ pub fn check(bytes: [u8]) -> Checked? {
 }
 
 simd fn check_entries(entries: [u8], size: Size) -> Bool {
+  spec are_right = layout.are_entries(entries) and layout.have_size(layout.groups_in(entries), size)
+  claim never panics
+  claim terminates
+  claim result == are_right
+
   var rest = entries, groups_left = size.ceil_div(group_size), follows_gap = false
   while first_entry(rest) is some(entry) {
+    invariant groups_left >= 0 and are_right == can_finish(rest, groups_left, follows_gap, size)
+    decreases rest.size
+
+    proof finishing_takes_entry(rest, groups_left, follows_gap, size)
     head = entry.load_le64(0)
     if not check_entry(entry) or (follows_gap and is_gap(head)) { return false }
     if groups_left < span_of(head) { return false }
@@ -181,12 +201,17 @@ simd fn check_entries(entries: [u8], size: Size) -> Bool {
     (rest, follows_gap) = (rest[entry.size..], is_gap(head))
   }
 
+  proof finishing_ends(rest, groups_left, follows_gap, size)
   rest.is_empty() and groups_left == 0
 }
 
 // Whether this is the entry that `write` gives for its groups.
 inline fn check_entry(entry: [u8]) -> Bool {
+  proved require entry.size == layout.length_of(entry)
+  claim result == layout.is_entry(entry)
+
   head = entry.load_le64(0)
+  proof layout.entry_has_rules(entry)
   if is_gap(head) { return span_of(head) > 0 }
   if spill.row_of(head) is none {
     return packed.selector_of(head) < divisions.all.size
@@ -201,6 +226,8 @@ inline fn check_entry(entry: [u8]) -> Bool {
 
 // Whether a table's last group has a count in a slot that's past the table's end.
 fn has_count_past(counts: Counts, size: Size) -> Bool {
+  claim result == not layout.is_zero_past(counts, size)
+
   size % group_size != 0 and counts[size % group_size..].any(count => count != 0)
 }
 
@@ -214,12 +241,23 @@ fn span_of(head: u64) -> Size {
 // Returns none if there's no entry, or it's cut short. The early return lets the processor guess
 // where the next entry starts, and not wait for this one's head.
 inline fn first_entry(entries: [u8]) -> [u8]? {
+  claim (result is none) == (entries.size < layout.length_of(entries))
+  claim if result is some(entry) {
+    entry == layout.front(entries)
+      and entry.size == layout.length_of(entry)
+      and entry.size == layout.length_of(entries)
+      and layout.head_of(entry) == layout.head_of(entries)
+  }
+
   row = spill.row_of(try entries.le64(0)) else return entries[..head_size]
   entries.slice(0, head_size + (group_size << row.tier))
 }
 
 // The counts of an entry that isn't a gap.
 inline fn counts_in(entry: [u8]) -> Counts {
+  proved require entry.size == layout.length_of(entry), not layout.starts_with_gap(entry)
+  claim result == layout.counts_of(entry)
+
   head = entry.load_le64(0)
   row = spill.row_of(head) else return packed.unpack(head)
   lanes = entry[head_size..]
@@ -236,19 +274,39 @@ inline fn counts_in(entry: [u8]) -> Counts {
 
 // Returns the saved table's words and its pool.
 pub simd fn Checked.load(self) -> (List<u64>, spill.Pool) {
+  spec all = @all_counts()
+  claim never panics
+  claim terminates
+  claim groups.are_sound(result.0, result.1) and result.1.has_no_vacant_row()
+  claim groups.all_counts(result.0, result.1) == all
+
   var words = List.filled(@size.ceil_div(group_size), u64(0)), pool = spill.Pool.new()
   var rest = @entries, group: Size = 0
+  proof groups.zeros_are_sound(words, pool)
   while first_entry(rest) is some(entry) {
+    invariant is_at(all, rest, group) and is_loaded(all, group, words, pool)
+    decreases rest.size
+
+    proof entry_is_next(all, rest, group)
+    proof layout.entry_is_one_of_three(entry)
+    spec (old_words, old_pool) = (words, pool)
     head = entry.load_le64(0)
-    if spill.row_of(head) is not none {
-      words[group] = pool.insert(counts_in(entry)).word()
-    } else if not is_gap(head) {
-      words[group] = head
+    if is_gap(head) {
+      proof gap_is_loaded(all, group, group + span_of(head), words, pool)
+    } else {
+      words[group] = if spill.row_of(head) is none {
+        head
+      } else {
+        pool.insert(counts_in(entry)).word()
+      }
+
+      proof group_is_loaded(all, group, old_words, old_pool, words, pool)
     }
 
     (rest, group) = (rest[entry.size..], group + span_of(head))
   }
 
+  proof entries_end(all, rest, group)
   (words, pool)
 }
 

@@ -218,3 +218,29 @@ pub proof fn counts_decide_bytes(a: [u8], b: [u8]) {
 
   saved_form_is_unique(a, b)
 }
+
+// `is_entry`, in the terms that the code tests.
+pub proof fn entry_has_rules(entry: [u8]) {
+  spec head = head_of(entry)
+  spec counts = counts_of(entry)
+
+  require entry.size == length_of(entry)
+
+  claim if spill.row_of(head) is some(row) {
+    spill.fit_lanes(counts, row.tier)
+      and is_entry(entry)
+        == (head < 256 and spill.needs_tier(counts, row.tier) and not divisions.fits(counts))
+  } else if starts_with_gap(entry) {
+    is_entry(entry) == (head >= 256)
+  } else {
+    is_entry(entry) == (packed.is_first(head) and head != 0)
+  }
+
+  unfold is_entry(entry)
+  if spill.row_of(head) is some(row) {
+    unfold groups.needs_row(counts, row)
+  } else if packed.is_first(head) and not starts_with_gap(entry) {
+    packed.only_zero_word_is_zeros(head)
+    prove counts == packed.counts_in(head)
+  }
+}

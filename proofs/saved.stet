@@ -84,3 +84,102 @@ proof fn entry_is_written(header: [u8], all: [Counts], done: Int, before: [u8], 
   prove after[16..] == before[16..] + entry
   prove all[..done + 1] == all[..done] + layout.groups_for(entry)
 }
+
+// Whether these entries are a right end for a table that has `left` groups to come.
+spec fn can_finish(rest: [u8], left: Int, follows_gap: Bool, size: Int) -> Bool {
+  all = layout.groups_in(rest)
+  layout.are_entries(rest)
+    and not (follows_gap and layout.starts_with_gap(rest))
+    and all.size == left
+    and (left == 0 or layout.is_zero_past(all[left - 1], size))
+}
+
+proof fn finishing_takes_entry(rest: [u8], left: Int, follows_gap: Bool, size: Int) {
+  spec entry = layout.front(rest)
+  spec is_gap = layout.starts_with_gap(rest)
+  spec later = left - layout.span_of(entry)
+
+  require rest.size > 0
+
+  claim can_finish(rest, left, follows_gap, size)
+    == (layout.is_entry(entry)
+      and not (follows_gap and is_gap)
+      and later >= 0
+      and (later > 0 or is_gap or layout.is_zero_past(layout.counts_of(entry), size))
+      and can_finish(layout.back(rest), later, is_gap, size))
+
+  unfold layout.are_entries(rest)
+  if layout.are_entries(rest) { layout.front_comes_first(rest) }
+}
+
+proof fn finishing_ends(rest: [u8], left: Int, follows_gap: Bool, size: Int) {
+  require rest.size < layout.length_of(rest)
+  claim can_finish(rest, left, follows_gap, size) == (rest.size == 0 and left == 0)
+
+  if rest.size > 0 and layout.are_entries(rest) { layout.front_comes_first(rest) }
+}
+
+// Whether these are the entries for the groups from this one on.
+spec fn is_at(all: [Counts], rest: [u8], group: Int) -> Bool {
+  0 <= group <= all.size and layout.are_entries(rest) and layout.groups_in(rest) == all[group..]
+}
+
+proof fn entry_is_next(all: [Counts], rest: [u8], group: Int) {
+  spec entry = layout.front(rest)
+  spec next = group + layout.span_of(entry)
+
+  require is_at(all, rest, group), rest.size > 0
+
+  claim layout.is_entry(entry) and group < next and is_at(all, layout.back(rest), next)
+  claim every k in group..next { all[k] == layout.counts_of(entry) }
+  claim if layout.starts_with_gap(entry) { layout.counts_of(entry) == [0; group_size] }
+
+  layout.front_comes_first(rest)
+}
+
+proof fn entries_end(all: [Counts], rest: [u8], group: Int) {
+  require is_at(all, rest, group), rest.size < layout.length_of(rest)
+  claim group == all.size
+
+  if rest.size > 0 { layout.front_comes_first(rest) } else { unfold layout.groups_in(rest) }
+}
+
+// Whether the groups before `done` have their counts, and the others are still 0.
+spec fn is_loaded(all: [Counts], done: Int, words: [u64], pool: spill.Pool) -> Bool {
+  words.size == all.size
+    and groups.are_sound(words, pool)
+    and pool.has_no_vacant_row()
+    and every group in 0..words.size {
+      if group < done {
+        groups.counts_of(words[group], pool) == all[group]
+      } else {
+        words[group] == 0
+      }
+    }
+}
+
+proof fn gap_is_loaded(all: [Counts], start: Int, end: Int, words: [u64], pool: spill.Pool) {
+  require is_loaded(all, start, words, pool), 0 <= start <= end <= all.size
+  require every group in start..end { all[group] == [0; group_size] }
+  claim is_loaded(all, end, words, pool)
+
+  packed.zero_word_is_zeros()
+  prove groups.counts_of(0, pool) == [0; group_size]
+}
+
+proof fn group_is_loaded(
+  all: [Counts],
+  group: Int,
+  old_words: [u64],
+  old_pool: spill.Pool,
+  words: [u64],
+  pool: spill.Pool,
+) {
+  require is_loaded(all, group, old_words, old_pool), 0 <= group < all.size, words.size == all.size
+  require every other in 0..words.size { other == group or words[other] == old_words[other] }
+  require groups.is_local_change(0, old_pool, words[group], pool)
+  require groups.counts_of(words[group], pool) == all[group]
+  claim is_loaded(all, group + 1, words, pool)
+
+  groups.one_group_changes(old_words, old_pool, words, pool, group)
+}
