@@ -680,11 +680,55 @@ pub proof fn saving_undoes_loading(bytes: [u8], limit: Int) {
   if Table.load(bytes, limit) returns table { layout.counts_decide_bytes(table.save(), bytes) }
 }
 
+pub spec fn Table.overflows_with(self, bytes: [u8], index: Int) -> Bool {
+  @count(index) + layout.count_of(bytes, index) > u64.max_value()
+}
+
 // Adds the table that was saved as these bytes, as `add_table` would, but without loading it. Its
 // time goes by the number of bytes, and not by the table's size.
 pub fn Table.add_saved(edit self, bytes: [u8]) fails Unreadable | SizeMismatch | Overflow {
+  claim never panics
+  claim terminates
+  spec before = old self
+  spec saved_size = layout.size_of(bytes)
+  claim (fails Unreadable) == not layout.is_readable(bytes)
+  claim if layout.is_readable(bytes) { (fails SizeMismatch) == (saved_size != before.size) }
+  claim if fails SizeMismatch { size, other_size } {
+    size == before.size and other_size == saved_size
+  }
+
+  claim if layout.is_readable(bytes) and saved_size == before.size {
+    fails == any index in 0..before.size { before.overflows_with(bytes, index) }
+  }
+
+  claim if fails Overflow { index } {
+    0 <= index < before.size
+      and before.overflows_with(bytes, index)
+      and every lower in 0..index { not before.overflows_with(bytes, lower) }
+  }
+
+  claim if fails { identical(self, before) }
+  claim if succeeds {
+    @size == before.size and every index in 0..@size {
+      @count(index) == before.count(index) + layout.count_of(bytes, index)
+    }
+  }
+
   checked = saved.check(bytes) else fail Unreadable {}
   if checked.size != @size { fail SizeMismatch { size: @size, other_size: checked.size } }
+  spec all = checked.all_counts()
+  proof layout.sizes_agree(all, @size)
   if checked.first_overflow(@words, @pool) is some(index) { fail Overflow { index } }
+
+  // What holds for each index holds for each slot of each group.
+  prove every group in 0..@words.size {
+    groups.can_add(groups.counts_of(@words[group], @pool), all[group])
+  } by {
+    groups.slots_are_indexes(@words, @pool, group)
+    prove every slot in 0..group_size {
+      not checked.overflows_at(@words, @pool, group_size * group + slot)
+    }
+  }
+
   checked.add_to(edit @words, edit @pool)
 }

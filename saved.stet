@@ -310,15 +310,39 @@ pub simd fn Checked.load(self) -> (List<u64>, spill.Pool) {
   (words, pool)
 }
 
+pub spec fn Checked.overflows_at(self, words: [u64], pool: spill.Pool, index: Int) -> Bool {
+  groups.count_at(words, pool, index) + layout.count_at(@all_counts(), index) > u64.max_value()
+}
+
 // Returns the lowest index at which a saved count and a table's would add up to more than 2^64 - 1.
 // One of the two would have to be in the widest kind of row.
 internal simd fn Checked.first_overflow(self, words: [u64], pool: spill.Pool) -> Int? {
+  spec all = @all_counts()
+  proved require groups.are_sound(words, pool), words.size == all.size
+  claim never panics
+  claim terminates
+  claim never allocates
+  claim if result is some(index) { @overflows_at(words, pool, index) }
+  claim every index in 0..(result else group_size * words.size) {
+    not @overflows_at(words, pool, index)
+  }
+
   var rest = @entries, group: Size = 0
   while first_entry(rest) is some(entry) {
+    invariant is_at(all, rest, group)
+    invariant every index in 0..group_size * group { not @overflows_at(words, pool, index) }
+    decreases rest.size
+
+    proof entry_is_next(all, rest, group)
+    proof only_widest_rows_overflow(entry, words, pool, group)
     head = entry.load_le64(0)
     if not is_gap(head) and (spill.is_widest_row(head) or spill.is_widest_row(words[group])) {
       counts = groups.load(words[group], pool)
       for slot, count in counts_in(entry) {
+        invariant every index in 0..group_size * group + slot {
+          not @overflows_at(words, pool, index)
+        }
+
         if counts[slot].checked_add(count) is none { return group * group_size + slot }
       }
     }
@@ -326,20 +350,60 @@ internal simd fn Checked.first_overflow(self, words: [u64], pool: spill.Pool) ->
     (rest, group) = (rest[entry.size..], group + span_of(head))
   }
 
+  proof entries_end(all, rest, group)
   none
 }
 
 // Adds the saved counts to a table of the same size. It never looks at the groups in a gap.
 internal simd fn Checked.add_to(self, edit words: [u64], edit pool: spill.Pool) {
+  spec all = @all_counts()
+  spec before = groups.all_counts(old words, old pool)
+  proved require groups.are_sound(words, pool), words.size == all.size
+  proved require every group in 0..words.size {
+    groups.can_add(groups.counts_of(words[group], pool), all[group])
+  }
+
+  claim never panics
+  claim terminates
+  claim groups.are_sound(words, pool)
+  claim every group in 0..words.size {
+    groups.is_sum(before[group], all[group], groups.counts_of(words[group], pool))
+  }
+
   var rest = @entries, group: Size = 0
   while first_entry(rest) is some(entry) {
+    invariant is_at(all, rest, group) and is_added(before, all, group, words, pool)
+    decreases rest.size
+
+    proof entry_is_next(all, rest, group)
+    spec (old_words, old_pool) = (words, pool)
     head = entry.load_le64(0)
-    if not is_gap(head) { add_entry(entry, edit words[group], edit pool) }
+    if not is_gap(head) {
+      proof groups.group_is_sound(words, pool, group)
+      prove groups.counts_of(words[group], pool) == groups.counts_of((old words)[group], old pool)
+      prove groups.can_add(groups.counts_of(words[group], pool), layout.counts_of(entry))
+      add_entry(entry, edit words[group], edit pool)
+      proof groups.one_group_changes(old_words, old_pool, words, pool, group)
+    }
+
     (rest, group) = (rest[entry.size..], group + span_of(head))
   }
+
+  proof entries_end(all, rest, group)
 }
 
 inline fn add_entry(entry: [u8], edit word: u64, edit pool: spill.Pool) {
+  proved require layout.is_entry(entry), not layout.starts_with_gap(entry)
+  proved require groups.is_sound(word, pool),
+    groups.can_add(groups.counts_of(word, pool), layout.counts_of(entry))
+  claim groups.is_local_change(old word, old pool, word, pool)
+  claim groups.is_sum(
+    groups.counts_of(old word, old pool),
+    layout.counts_of(entry),
+    groups.counts_of(word, pool),
+  )
+
+  proof layout.entry_is_one_of_three(entry)
   if spill.row_of(word) is none and packed.add_words(word, entry.load_le64(0)) is some(sum) {
     word = sum
   } else {

@@ -183,3 +183,36 @@ proof fn group_is_loaded(
 
   groups.one_group_changes(old_words, old_pool, words, pool, group)
 }
+
+proof fn only_widest_rows_overflow(entry: [u8], words: [u64], pool: spill.Pool, group: Int) {
+  require layout.is_entry(entry), groups.are_sound(words, pool), 0 <= group < words.size
+  claim spill.is_widest_row(layout.head_of(entry))
+    or spill.is_widest_row(words[group])
+    or groups.can_add(groups.counts_of(words[group], pool), layout.counts_of(entry))
+
+  groups.only_widest_rows_have_large_counts(words, pool)
+  groups.slots_are_indexes(words, pool, group)
+  prove every slot in 0..group_size { packed.count(layout.head_of(entry), slot) < 1 << 56 } by {
+    packed.counts_are_small(layout.head_of(entry), slot)
+  }
+}
+
+// Whether the groups before `done` have gained the saved counts, and the others are as they were.
+spec fn is_added(
+  before: [Counts],
+  all: [Counts],
+  done: Int,
+  words: [u64],
+  pool: spill.Pool,
+) -> Bool {
+  words.size == all.size
+    and before.size == all.size
+    and groups.are_sound(words, pool)
+    and every group in 0..words.size {
+      if group < done {
+        groups.is_sum(before[group], all[group], groups.counts_of(words[group], pool))
+      } else {
+        groups.counts_of(words[group], pool) == before[group]
+      }
+    }
+}
