@@ -138,3 +138,31 @@ pub spec fn groups_for(entry: [u8]) -> [Counts] {
 
   range_list(0, span_of(entry)).map(_ => counts_of(entry))
 }
+
+// Damage never turns one saved table into another, which a checksum alone couldn't promise of bytes
+// that are cut short or added to.
+pub proof fn no_saved_table_starts_another(short: [u8], long: [u8]) {
+  require short.size < long.size, short == long[..short.size]
+  claim not (is_readable(short) and is_readable(long))
+
+  if is_readable(short) and is_readable(long) {
+    prove size_of(short) == size_of(long)
+    more_entries_have_more_groups(entries_of(short), entries_of(long))
+  }
+}
+
+pub proof fn changed_byte_is_unreadable(bytes: [u8], at: Int, byte: u8) {
+  require is_readable(bytes), 0 <= at < bytes.size, byte != bytes[at]
+  claim not is_readable(bytes.with_item_at(at, byte))
+
+  changed = bytes.with_item_at(at, byte)
+  end = bytes.size - 4
+  if at < end {
+    crc.crc32c_shows_change(0, bytes[..end], at, byte)
+    prove changed[..end] == bytes[..end].with_item_at(at, byte)
+    prove changed.load_le32(end) == bytes.load_le32(end)
+  } else {
+    prove changed[..end] == bytes[..end]
+    prove changed.load_le32(end) != bytes.load_le32(end)
+  }
+}

@@ -244,3 +244,18 @@ pub proof fn entry_has_rules(entry: [u8]) {
     prove counts == packed.counts_in(head)
   }
 }
+
+proof fn more_entries_have_more_groups(short: [u8], long: [u8]) {
+  require are_entries(short), are_entries(long), short.size < long.size, short == long[..short.size]
+  decreases short.size
+  claim groups_in(short).size < groups_in(long).size
+
+  front_comes_first(long)
+  if short.size == 0 {
+    unfold groups_in(short)
+  } else {
+    front_comes_first(short)
+    prove head_of(short) == head_of(long) and front(short) == front(long)
+    more_entries_have_more_groups(back(short), back(long))
+  }
+}
