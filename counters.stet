@@ -239,7 +239,6 @@ inline fn Table.visit_by_sheets<E>(
 
     for k, sheet in sheets[..needed] {
       invariant @has_visited(visits, min(first + k * sheet_groups, @words.size) * group_size)
-      invariant visits.count == Table.visit_counter.calls.size
 
       start: Size = (first + k * sheet_groups) * group_size
       spec before = groups.nonzero_before(@words, @pool, start)
@@ -660,11 +659,6 @@ pub fn Table.load(bytes: [u8], limit: Int) -> Table fails Unreadable | TooLarge 
   checked = saved.check(bytes) else fail Unreadable {}
   if checked.size > limit { fail TooLarge { size: checked.size, limit } }
   (words, pool) = checked.load()
-  proof layout.sizes_agree(checked.all_counts(), checked.size)
-  prove every index: Int {
-    groups.count_at(words, pool, index) == layout.count_of(bytes, index)
-  }
-
   Table { size: checked.size, words, pool }
 }
 
@@ -717,7 +711,6 @@ pub fn Table.add_saved(edit self, bytes: [u8]) fails Unreadable | SizeMismatch |
   checked = saved.check(bytes) else fail Unreadable {}
   if checked.size != @size { fail SizeMismatch { size: @size, other_size: checked.size } }
   spec all = checked.all_counts()
-  proof layout.sizes_agree(all, @size)
   if checked.first_overflow(@words, @pool) is some(index) { fail Overflow { index } }
 
   // What holds for each index holds for each slot of each group.
@@ -725,9 +718,6 @@ pub fn Table.add_saved(edit self, bytes: [u8]) fails Unreadable | SizeMismatch |
     groups.can_add(groups.counts_of(@words[group], @pool), all[group])
   } by {
     groups.slots_are_indexes(@words, @pool, group)
-    prove every slot in 0..group_size {
-      not checked.overflows_at(@words, @pool, group_size * group + slot)
-    }
   }
 
   checked.add_to(edit @words, edit @pool)

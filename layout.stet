@@ -1,5 +1,5 @@
-// README.md's saved format, as the terms that the claims use. None of this runs, and it shares no
-// constant or helper with the code in saved.stet.
+// README.md's saved format, as the terms that the claims use. None of this runs. It repeats the
+// numbers in saved.stet, and doesn't call its helpers, so that one slip can't change both.
 
 import crc
 import ./divisions { Counts, Slot, group_size }
@@ -146,7 +146,6 @@ pub proof fn no_saved_table_starts_another(short: [u8], long: [u8]) {
   claim not (is_readable(short) and is_readable(long))
 
   if is_readable(short) and is_readable(long) {
-    prove size_of(short) == size_of(long)
     more_entries_have_more_groups(entries_of(short), entries_of(long))
   }
 }
@@ -155,14 +154,6 @@ pub proof fn changed_byte_is_unreadable(bytes: [u8], at: Int, byte: u8) {
   require is_readable(bytes), 0 <= at < bytes.size, byte != bytes[at]
   claim not is_readable(bytes.with_item_at(at, byte))
 
-  changed = bytes.with_item_at(at, byte)
   end = bytes.size - 4
-  if at < end {
-    crc.crc32c_shows_change(0, bytes[..end], at, byte)
-    prove changed[..end] == bytes[..end].with_item_at(at, byte)
-    prove changed.load_le32(end) == bytes.load_le32(end)
-  } else {
-    prove changed[..end] == bytes[..end]
-    prove changed.load_le32(end) != bytes.load_le32(end)
-  }
+  if at < end { crc.crc32c_shows_change(0, bytes[..end], at, byte) }
 }

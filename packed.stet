@@ -125,9 +125,7 @@ pub simd fn pack(counts: Counts) -> u64? {
 
   selector = try divisions.first_holding(counts)
   proof widths_are_limits(selector, counts)
-  word = pack_under(selector, counts)
-  prove counts_in(word) == counts
-  word
+  pack_under(selector, counts)
 }
 
 inline fn pack_under(selector: u8, counts: Counts) -> u64 {

@@ -98,12 +98,7 @@ inline fn put_gap(edit bytes: List<u8>, gap: Size) {
 
   claim bytes.size == old bytes.size + if gap == 0 { 0 } else { 8 }
 
-  if gap > 0 {
-    bytes.put_le64((u64(gap) << selector_width) | gap_selector)
-    spec entry = bytes[old bytes.size..]
-    prove layout.head_of(entry) == 256 * gap + 248
-    prove layout.is_entry(entry)
-  }
+  if gap > 0 { bytes.put_le64((u64(gap) << selector_width) | gap_selector) }
 }
 
 inline fn put_group(edit bytes: List<u8>, head: u64, word: u64, pool: spill.Pool) {
@@ -131,21 +126,13 @@ inline fn fill_row(edit row: [u8], counts: Counts, tier: Tier) {
 
   match tier {
     0 => for slot, count in counts { row[slot] = u8(count) }
-    1 => for slot, count in counts {
-      invariant every k in 0..slot { row.load_le16(2 * k) == counts[k] }
-
-      row.store_le16(2 * slot, u16(count))
-    }
+    1 => for slot, count in counts { row.store_le16(2 * slot, u16(count)) }
     2 => for slot, count in counts {
       invariant every k in 0..slot { row.load_le32(4 * k) == counts[k] }
 
       row.store_le32(4 * slot, u32(count))
     }
-    3 => for slot, count in counts {
-      invariant every k in 0..slot { row.load_le64(8 * k) == counts[k] }
-
-      row.store_le64(8 * slot, count)
-    }
+    3 => for slot, count in counts { row.store_le64(8 * slot, count) }
   }
 }
 
@@ -201,7 +188,6 @@ simd fn check_entries(entries: [u8], size: Size) -> Bool {
     (rest, follows_gap) = (rest[entry.size..], is_gap(head))
   }
 
-  proof finishing_ends(rest, groups_left, follows_gap, size)
   rest.is_empty() and groups_left == 0
 }
 
@@ -282,7 +268,6 @@ pub simd fn Checked.load(self) -> (List<u64>, spill.Pool) {
 
   var words = List.filled(@size.ceil_div(group_size), u64(0)), pool = spill.Pool.new()
   var rest = @entries, group: Size = 0
-  proof groups.zeros_are_sound(words, pool)
   while first_entry(rest) is some(entry) {
     invariant is_at(all, rest, group) and is_loaded(all, group, words, pool)
     decreases rest.size

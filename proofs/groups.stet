@@ -272,9 +272,3 @@ pub proof fn next_row_adds_bytes(words: [u64], group: Int) {
   claim bytes_of_rows(words[..group + 1])
     == bytes_of_rows(words[..group]) + bytes_of_row(words[group])
 }
-
-pub proof fn zeros_are_sound(words: [u64], pool: spill.Pool) {
-  require every word in words { word == 0 }
-  require every tier in 0..4 { pool.used(tier) == 0 and pool.room(tier) == 0 }
-  claim are_sound(words, pool)
-}

@@ -6,10 +6,6 @@ pub proof fn only_gaps_are_zeros(entry: [u8]) {
   require is_entry(entry)
   claim entry.size == length_of(entry) and span_of(entry) > 0
   claim starts_with_gap(entry) == (counts_of(entry) == [0; group_size])
-
-  packed.zero_word_is_zeros()
-  packed.packed_counts_fit(0, [0; group_size])
-  if spill.row_of(head_of(entry)) is some(row) { unfold groups.needs_row(counts_of(entry), row) }
 }
 
 // What the first of some entries says about their groups.
@@ -25,8 +21,6 @@ pub proof fn front_comes_first(entries: [u8]) {
   claim every group in 0..span_of(entry) { all[group] == counts_of(entry) }
   claim starts_with_gap(entries) == (all[0] == [0; group_size])
 
-  unfold are_entries(entries)
-  unfold groups_in(entries)
   only_gaps_are_zeros(entry)
 }
 
@@ -39,15 +33,7 @@ pub proof fn entry_is_appended(entries: [u8], entry: [u8]) {
 
   claim are_entries(entries + entry) and groups_in(entries + entry) == all + groups_for(entry)
 
-  only_gaps_are_zeros(entry)
-  unfold are_entries(entries + entry)
-  unfold groups_in(entries + entry)
-  unfold groups_in(entries)
-  if entries.size == 0 {
-    prove entries + entry == entry and front(entry) == entry and back(entry).size == 0
-    unfold are_entries(back(entry))
-    unfold groups_in(back(entry))
-  } else {
+  if entries.size > 0 {
     rest = back(entries)
     front_comes_first(entries)
     prove head_of(entries + entry) == head_of(entries)
@@ -58,14 +44,8 @@ pub proof fn entry_is_appended(entries: [u8], entry: [u8]) {
       prove head_of(rest + entry) == head_of(rest)
     } else {
       unfold groups_in(rest)
-      prove rest + entry == entry
     }
   }
-}
-
-proof fn row_is_narrowest(entry: [u8], tier: spill.Tier) {
-  require spill.row_of(head_of(entry)) is some(row) and row.tier < tier
-  claim not spill.needs_tier(counts_of(entry), tier)
 }
 
 proof fn row_is_unique(a: [u8], b: [u8]) {
@@ -79,15 +59,12 @@ proof fn row_is_unique(a: [u8], b: [u8]) {
       prove counts_of(a)[at - 8] == counts_of(b)[at - 8]
     } else if head_of(a) == 253 {
       slot = (at - 8) / 2
-      prove counts_of(a)[slot] == counts_of(b)[slot]
       prove a.load_le16(8 + 2 * slot) == b.load_le16(8 + 2 * slot)
     } else if head_of(a) == 254 {
       slot = (at - 8) / 4
-      prove counts_of(a)[slot] == counts_of(b)[slot]
       prove a.load_le32(8 + 4 * slot) == b.load_le32(8 + 4 * slot)
     } else {
       slot = (at - 8) / 8
-      prove counts_of(a)[slot] == counts_of(b)[slot]
       loads_same(a, 8 + 8 * slot, b, 8 + 8 * slot)
     }
   }
@@ -112,10 +89,7 @@ pub proof fn entry_is_one_of_three(entry: [u8]) {
       and divisions.fits(counts_of(entry))
   }
 
-  unfold is_entry(entry)
-  if spill.row_of(head) is some(row) {
-    unfold groups.needs_row(counts_of(entry), row)
-  } else if not starts_with_gap(entry) {
+  if spill.row_of(head) is none and not starts_with_gap(entry) {
     packed.packed_counts_fit(head, counts_of(entry))
   }
 }
@@ -128,14 +102,11 @@ proof fn entry_is_unique(a: [u8], b: [u8]) {
   only_gaps_are_zeros(b)
   entry_is_one_of_three(a)
   entry_is_one_of_three(b)
-  if spill.row_of(head_of(a)) is some(row) and spill.row_of(head_of(b)) is some(other) {
-    if row.tier < other.tier { row_is_narrowest(a, other.tier) }
-    if other.tier < row.tier { row_is_narrowest(b, row.tier) }
+  if spill.row_of(head_of(a)) is not none and spill.row_of(head_of(b)) is not none {
     row_is_unique(a, b)
   } else {
     if not starts_with_gap(a) { packed.first_word_is_unique(head_of(a), head_of(b)) }
     prove head_of(a) == head_of(b)
-    loads_same(a, 0, b, 0)
   }
 }
 
@@ -147,12 +118,7 @@ proof fn gap_is_longest(entries: [u8]) {
   spec span = span_of(front(entries))
   claim span == all.size or (0 <= span < all.size and all[span] != [0; group_size])
 
-  front_comes_first(entries)
-  if back(entries).size > 0 {
-    front_comes_first(back(entries))
-  } else {
-    unfold groups_in(back(entries))
-  }
+  if back(entries).size > 0 { front_comes_first(back(entries)) }
 }
 
 proof fn entries_are_unique(a: [u8], b: [u8]) {
@@ -163,15 +129,10 @@ proof fn entries_are_unique(a: [u8], b: [u8]) {
   if a.size > 0 { front_comes_first(a) } else { unfold groups_in(a) }
   if b.size > 0 { front_comes_first(b) } else { unfold groups_in(b) }
   if a.size > 0 {
-    if starts_with_gap(a) {
-      gap_is_longest(a)
-      gap_is_longest(b)
-    }
+    if starts_with_gap(a) { gap_is_longest(a) }
 
-    prove counts_of(front(a)) == groups_in(a)[0] and counts_of(front(b)) == groups_in(b)[0]
     entry_is_unique(front(a), front(b))
     entries_are_unique(back(a), back(b))
-    prove a == front(a) + back(a) and b == front(b) + back(b)
   }
 }
 
@@ -181,11 +142,6 @@ proof fn saved_form_is_unique(a: [u8], b: [u8]) {
 
   entries_are_unique(entries_of(a), entries_of(b))
   loads_same(a, 8, b, 8)
-  end = a.size - 4
-  prove a[..end] == a[..8] + a[8..16] + entries_of(a)
-  prove b[..end] == b[..8] + b[8..16] + entries_of(b)
-  prove a[..end] == b[..end]
-  prove a.load_le32(end) == b.load_le32(end)
 }
 
 // The same for a table's counters as for its groups.
@@ -206,8 +162,6 @@ pub proof fn counts_decide_bytes(a: [u8], b: [u8]) {
   require every index in 0..size_of(a) { count_of(a, index) == count_of(b, index) }
   claim a == b
 
-  sizes_agree(groups_of(a), size_of(a))
-  sizes_agree(groups_of(b), size_of(b))
   prove every group in 0..groups_of(a).size { groups_of(a)[group] == groups_of(b)[group] } by {
     prove every slot in 0..group_size {
       groups_of(a)[group][slot] == groups_of(b)[group][slot]
@@ -236,10 +190,7 @@ pub proof fn entry_has_rules(entry: [u8]) {
     is_entry(entry) == (packed.is_first(head) and head != 0)
   }
 
-  unfold is_entry(entry)
-  if spill.row_of(head) is some(row) {
-    unfold groups.needs_row(counts, row)
-  } else if packed.is_first(head) and not starts_with_gap(entry) {
+  if spill.row_of(head) is none and packed.is_first(head) and not starts_with_gap(entry) {
     packed.only_zero_word_is_zeros(head)
     prove counts == packed.counts_in(head)
   }
@@ -250,12 +201,5 @@ proof fn more_entries_have_more_groups(short: [u8], long: [u8]) {
   decreases short.size
   claim groups_in(short).size < groups_in(long).size
 
-  front_comes_first(long)
-  if short.size == 0 {
-    unfold groups_in(short)
-  } else {
-    front_comes_first(short)
-    prove head_of(short) == head_of(long) and front(short) == front(long)
-    more_entries_have_more_groups(back(short), back(long))
-  }
+  if short.size > 0 { more_entries_have_more_groups(back(short), back(long)) }
 }

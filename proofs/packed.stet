@@ -523,9 +523,7 @@ proof fn own_division_holds(word: u64) {
   require is_packed(word)
   claim divisions.holds(divisions.all[selector_of(word)], counts_in(word))
 
-  prove every slot in 0..group_size { count(word, slot) <= limit_at(selector_of(word), slot) } by {
-    unfold count(word, slot)
-  }
+  prove every slot in 0..group_size { count(word, slot) <= limit_at(selector_of(word), slot) }
 
   widths_are_limits(selector_of(word), counts_in(word))
 }
@@ -552,7 +550,5 @@ pub proof fn only_zero_word_is_zeros(word: u64) {
   require is_first(word)
   claim (word == 0) == (counts_in(word) == [0; group_size])
 
-  zero_word_is_zeros()
-  prove is_first(0)
   if counts_in(word) == [0; group_size] { first_word_is_unique(word, 0) }
 }

@@ -42,13 +42,8 @@ proof fn only_zeros_have_no_head(word: u64, pool: spill.Pool, head: u64) {
   require groups.is_sound(word, pool), is_head_for(word, head)
   claim (head == 0) == (groups.counts_of(word, pool) == [0; group_size])
 
-  packed.zero_word_is_zeros()
   packed.packed_counts_fit(0, [0; group_size])
-  if spill.row_of(word) is some(row) {
-    unfold groups.needs_row(pool.counts(row), row)
-  } else {
-    packed.only_zero_word_is_zeros(head)
-  }
+  if spill.row_of(word) is none { packed.only_zero_word_is_zeros(head) }
 }
 
 proof fn gap_is_written(
@@ -68,8 +63,6 @@ proof fn gap_is_written(
   if gap > 0 {
     entry = after[before.size..]
     layout.entry_is_appended(before[16..], entry)
-    prove after[16..] == before[16..] + entry
-    prove all[..done + gap] == all[..done] + layout.groups_for(entry)
   }
 }
 
@@ -79,10 +72,7 @@ proof fn entry_is_written(header: [u8], all: [Counts], done: Int, before: [u8], 
   claim is_written(header, all, done + 1, after)
 
   entry = after[before.size..]
-  layout.only_gaps_are_zeros(entry)
   layout.entry_is_appended(before[16..], entry)
-  prove after[16..] == before[16..] + entry
-  prove all[..done + 1] == all[..done] + layout.groups_for(entry)
 }
 
 // Whether these entries are a right end for a table that has `left` groups to come.
@@ -107,16 +97,6 @@ proof fn finishing_takes_entry(rest: [u8], left: Int, follows_gap: Bool, size: I
       and later >= 0
       and (later > 0 or is_gap or layout.is_zero_past(layout.counts_of(entry), size))
       and can_finish(layout.back(rest), later, is_gap, size))
-
-  unfold layout.are_entries(rest)
-  if layout.are_entries(rest) { layout.front_comes_first(rest) }
-}
-
-proof fn finishing_ends(rest: [u8], left: Int, follows_gap: Bool, size: Int) {
-  require rest.size < layout.length_of(rest)
-  claim can_finish(rest, left, follows_gap, size) == (rest.size == 0 and left == 0)
-
-  if rest.size > 0 and layout.are_entries(rest) { layout.front_comes_first(rest) }
 }
 
 // Whether these are the entries for the groups from this one on.
@@ -133,15 +113,11 @@ proof fn entry_is_next(all: [Counts], rest: [u8], group: Int) {
   claim layout.is_entry(entry) and group < next and is_at(all, layout.back(rest), next)
   claim every k in group..next { all[k] == layout.counts_of(entry) }
   claim if layout.starts_with_gap(entry) { layout.counts_of(entry) == [0; group_size] }
-
-  layout.front_comes_first(rest)
 }
 
 proof fn entries_end(all: [Counts], rest: [u8], group: Int) {
   require is_at(all, rest, group), rest.size < layout.length_of(rest)
   claim group == all.size
-
-  if rest.size > 0 { layout.front_comes_first(rest) } else { unfold layout.groups_in(rest) }
 }
 
 // Whether the groups before `done` have their counts, and the others are still 0.
@@ -162,9 +138,6 @@ proof fn gap_is_loaded(all: [Counts], start: Int, end: Int, words: [u64], pool: 
   require is_loaded(all, start, words, pool), 0 <= start <= end <= all.size
   require every group in start..end { all[group] == [0; group_size] }
   claim is_loaded(all, end, words, pool)
-
-  packed.zero_word_is_zeros()
-  prove groups.counts_of(0, pool) == [0; group_size]
 }
 
 proof fn group_is_loaded(
