@@ -1,7 +1,9 @@
 # Notes
 
 ## Open questions
-None. The owner has settled the four that were here, all as they were built:
+- **Is the caller's limit enough to keep `load` from running out of memory?** No bytes may crash loading, but 28 readable bytes can stand for 2^56 zeros. If the limit allows more counters than memory holds, the program stops as it would in `Table.new`, and Stet has no way to catch that. No second limit was added, since the ticket gives none. README.md tells callers to choose one that fits.
+
+The owner has settled these four, all as they were built:
 - Counters are 64 bits, and fail at either end.
 - Tables of different sizes aren't added.
 - Outgrown rows are kept until `halve` or `shrink_to_fit`, so that increments have no pauses.

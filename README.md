@@ -43,6 +43,44 @@ demo/main.stet is a longer example, which `stet build demo/main.stet -o tmp/demo
 
 A call that fails changes no counter. An index that's out of range panics, as a list's does.
 
+Two limits come with keeping increments fast:
+- A table keeps the rows that its groups have outgrown until `halve` or `shrink_to_fit`, so that no increment pauses to free them. If all its counters climb past 2^32 together, it ends at 16 bytes for each, twice a plain list's, and `shrink_to_fit` brings that to 8.6.
+- While any spilled group has a count of 2^32 or more, a large `increment_all` is about five times slower. Its answers are the same.
+
+## Saving and merging runs
+The three calls work on bytes, and leave files to you. This saves three runs, merges them into one file, and reads that back.
+
+```stet
+import io
+import local/counters { Table }
+
+const line_count = 10_000_000
+
+fn main() {
+  // Each run would usually be a program of its own.
+  io.make_folders("runs")
+  for run in 0..3 {
+    var hits = Table.new(line_count)
+    hits.increment(7)
+    hits.add(10_000 * run + 100, 2)
+    io.save("runs/{run}.counts", hits.save())  // Each file has 52 bytes.
+  }
+
+  var merged = Table.new(line_count)
+  for name in io.list_names("runs") { merged.add_saved(io.read("runs/{name}")) }
+  io.save("merged.counts", merged.save())
+
+  coverage = Table.load(io.read("merged.counts"), limit: line_count)
+  coverage.each_nonzero((line, count) => Console.print("{line}: {count}"))
+  // 7: 3
+  // 100: 2
+  // 10100: 2
+  // 20100: 2
+}
+```
+
+Give `load` a limit that you have the memory for, at 8 bytes for each 14 counters. A mere 28 bytes can stand for any number of zeros, and only the limit keeps them from being allocated. `add_saved` needs no limit, since it only takes memory for the groups that it spills.
+
 ## How it works
 A group of 14 counters shares a 64-bit word. The low 8 bits select one of 248 divisions of the other 56:
 
@@ -140,23 +178,37 @@ bench/main.stet compares ten million counters with a plain list, whose loops use
 
 If most of your counters get large, a plain list is faster one counter at a time. bench/unusual.stet times tiny tables, sparse ones and huge counts.
 
+bench/saving.stet times the calls on saved bytes, for ten million counters. They use one core. These are its milliseconds, with `add_table` beside them.
+
+| | A run of 1,000 hits | All small | Zipf's law | All spilled |
+|-|-:|-:|-:|-:|
+| Saved bytes | 16,020 | 5,714,308 | 5,728,856 | 25,714,316 |
+| `save` | 0.9 | 3.9 | 6.7 | 24 |
+| `load` | 0.4 | 4.9 | 9.2 | 46 |
+| `add_saved` | 0.025 | 7.3 | 16 | 47 |
+| `add_table` | 0.4 | 0.5 | 2.0 | 11 |
+
 ## What's proved
-These hold for tables of any size and any counts, on the code that really runs, with its vector loops and its work on several cores. Apart from the last, they're about calls that don't panic. The claims are in counters.stet, and their lemmas are in proofs/.
+These hold for tables of any size and any counts, on the code that really runs, with its vector loops and its work on several cores. Apart from the last, they're about calls that don't panic. The claims are in counters.stet, layout.stet states the saved format for them, and their lemmas are in proofs/.
 - **Counts are exact.** `get` and `to_list` read what plain 64-bit counters would, after any of the calls above.
 - **One counter never alters another.** `set`, `add`, `increment` and `subtract` change only the counter that they're given.
 - **A group is spilled exactly when no division holds it,** after every call. `is_spilled` and `spilled_groups` say so truly. The search finds the first division that holds a group, and a spilled group's row is always the narrowest that holds it.
 - **Whole tables go a counter at a time.** `add_table` adds each counter, `halve` halves each, and `total` is the sum of what they read. `increment_all` adds 1 for each hit, whether or not it sorts them. It never succeeds if an index is out of range.
 - **Matching words are added with one addition.** Two groups with the same division are added without being unpacked, whenever it holds their sums. Each function that adds to a field or a row where it is only declines for the reason that it states.
 - **A change fails only if it has to, and then changes no counter.** One that would take a counter out of range, or add tables of different sizes, never succeeds. `add_table` names the lowest index that would overflow, and `increment_all` the first in the batch's order. The code that can't undo its work is only reached when nothing can overflow.
-- **No room is lost.** But for one spare word, every byte of the wider storage is in a spilled group's own row, or in a vacant row. It only gains a row when none of that width is vacant, so `bytes_used` never passes 224 bytes for each group. A new table has no vacant row, and `halve` and `shrink_to_fit` leave none.
+- **No room is lost.** But for one spare word, every byte of the wider storage is in a spilled group's own row, or in a vacant row. It only gains a row when none of that width is vacant, so `bytes_used` never passes 224 bytes for each group. A new or loaded table has no vacant row, and `halve` and `shrink_to_fit` leave none.
 - **`each_nonzero` visits each nonzero counter once,** in order and with its count. It stops at the first visit that fails, and then fails too. It never walks the table twice, though a visit may start a walk of its own.
-- **A call with good arguments ends, and doesn't panic,** unless memory runs out. That's proved for every call but `increment_all` and `each_nonzero`, and for the vector code that lists the counters for `each_nonzero`.
+- **Loading undoes saving, and two tables save to the same bytes exactly when their sizes and counts are equal.** The bytes keep to both of the limits under "The saved format".
+- **Only bytes in the format are read, and all of those are.** A table that's loaded saves to the bytes that it came from, and keeps every rule here. A saved table that's cut short, added to or changed in one byte is unreadable. `load` fails as too large just when readable bytes pass the limit. Checking the bytes allocates nothing, and a `load` that fails never starts on the table.
+- **`add_saved` adds each saved counter, or changes nothing.** It fails for unreadable bytes, then for another size, then for the lowest index that would overflow, and for nothing else.
+- **A call with good arguments ends, and doesn't panic,** unless memory runs out. That's proved for every call but `increment_all` and `each_nonzero`, and for the vector code that lists the counters for `each_nonzero`. Any bytes at all are good arguments for `load` and `add_saved`.
 
 The tables of masks, and the index that's searched for a division, aren't proved to be built right. Each entry is checked against the list of divisions when the package is compiled, and the proofs start from that check. The shuffle table in nonzero.stet is proved from its values.
 
 ## What's only tested
 - That `increment_all` and `each_nonzero` end, and don't panic. Their indexes, and the arithmetic that isn't proved safe, are checked at run time. That includes the room for sorting a batch, and the 16-bit tallies of its hits.
 - That the list of divisions is the one under "How it works". The proofs take the list as it is.
+- That the format in layout.stet is the one under "The saved format". tests/by_hand.tests writes tables from those words, with its own divisions and checksum, so a change that would strand today's files fails the tests.
 - That your closure is called once for each step of a walk, and at no other time. A claim can't name a closure's calls, so the proof is about the calls of a small helper that makes them.
 
-tests/model.tests compares a table with a plain list after every step, and has its own list of the divisions. tests/refusals.tests makes calls fail at the edges of sheets, buckets and chunks. tests/recursion.tests and test/nested_visits.stet call the package from inside a visit. Other tests try every field of every division at its limit, and test/millions.stet runs five million counters. Speed, and memory beyond `bytes_used`, are only measured by hand, and only a benchmark would show that a caller had stopped using one of the other fast paths.
+tests/model.tests compares a table with a plain list after every step, and has its own list of the divisions. tests/refusals.tests makes calls fail at the edges of sheets, buckets and chunks. tests/recursion.tests and test/nested_visits.stet call the package from inside a visit. tests/saving.tests damages and crafts saved bytes. Other tests try every field of every division at its limit, test/millions.stet runs five million counters, and test/merging.stet merges a thousand runs. Speed, and memory beyond `bytes_used`, are only measured by hand. That includes that `add_saved` goes by its bytes and not by the table's size. Only a benchmark would show that a caller had stopped using one of the other fast paths.
