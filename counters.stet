@@ -117,6 +117,29 @@ pub fn Table.of(counts: [u64]) -> Table {
   Table { size: counts.size, words, pool }
 }
 
+// Adds counters at the end, which are 0, or drops those from `size` on.
+pub fn Table.resize(edit self, size: Size) {
+  group_count = size.ceil_div(group_size)
+  if size < @size {
+    @clear_from(size)
+
+    // A table never has more rows of a width than it has groups, even counting the vacant ones.
+    if @pool.has_more_rows_than(group_count) { @shrink_to_fit() }
+    @words.truncate(group_count)
+  } else {
+    @words.grow_to(group_count, 0)
+  }
+
+  @size = size
+}
+
+// Sets the counters from `start` on to 0.
+fn Table.clear_from(edit self, start: Size) {
+  for group in reverse start / group_size..@words.size {
+    groups.keep_first(edit @words[group], edit @pool, start - group * group_size)
+  }
+}
+
 // Returns every count, at eight bytes each.
 pub fn Table.to_list(self) -> List<u64> {
   claim never panics

@@ -25,6 +25,8 @@ fn make_every_call() {
   table.subtract(0, 9)
   table.shrink_to_fit()
   table.halve()
+  table.resize(20)
+  table.resize(2)
   table = Table.load(table.save(), 2)
   table.add_saved(Table.new(2).save())
   if table.to_list() != [0, 4] or table.get(1) != 4 or table.total() != 4 {

@@ -4,7 +4,7 @@ import counters { Overflow, Table, Underflow }
 import random
 import ./by_hand
 
-// A step's u16 picks a counter.
+// A step's u16 picks a counter, or a new size.
 type Step =
   | increment(u16)
   | add(u16, u64)
@@ -13,12 +13,18 @@ type Step =
   | halve
   | shrink
   | reload
+  | resize(u16)
 
 type Pair { table: Table, plain: List<u64> }
 
 fn Pair.of(counts: [u64]) -> Pair { Pair { table: Table.of(counts), plain: counts } }
 
 fn Pair.apply(edit self, step: Step) {
+  // An empty table has no counter to pick.
+  if @plain.is_empty() and step is :increment(_) | :add(_, _) | :subtract(_, _) | :set(_, _) {
+    return
+  }
+
   match step {
     :increment(pick) => {
       index = Int(pick) % @plain.size
@@ -54,6 +60,11 @@ fn Pair.apply(edit self, step: Step) {
     }
     :shrink => @table.shrink_to_fit()
     :reload => @table = Table.load(@table.save(), @plain.size)
+    :resize(pick) => {
+      size = Int(pick) % 100
+      @table.resize(size)
+      @plain = List.filled_by(size, index => @plain.get(index) else 0)
+    }
     :halve => {
       @table.halve()
       for edit count in @plain { count /= 2 }
@@ -107,6 +118,7 @@ fn Pair.compare(self) {
   }
 
   expect @table.spilled_groups() == spilled
+  expect @table.bytes_used() <= 224 * @plain.size.ceil_div(14)
   @compare_saved()
 }
 
@@ -213,6 +225,21 @@ test "it agrees through long runs in which groups keep spilling and returning" {
   var rng = random.new(mix.small_bits * 100 + mix.large_bits)
   var pair = Pair.of(List.filled_by(31, _ => mix.draw(edit rng)))
   for _ in 0..1500 { pair.apply(mix.step(edit rng)) }
+}
+
+test "it agrees when a table is resized between changes" {
+  mix = Mix { small_bits: each(0, 3, 8), large_bits: each(6, 18, 64), rarity: each(2, 6) }
+  var rng = random.new(mix.small_bits * 100 + mix.large_bits + mix.rarity)
+  var pair = Pair.of([])
+  for _ in 0..150 {
+    size = if rng.chance(0.3) { rng.below(100) } else { max(pair.plain.size - rng.below(9), 0) }
+    pair.apply(:resize(u16(size)))
+    if rng.chance(0.3) {
+      pair.add_table(Pair.of(List.filled_by(size, _ => mix.draw(edit rng))))
+    }
+
+    for _ in 0..rng.below(4) { pair.apply(mix.step(edit rng)) }
+  }
 }
 
 test "it agrees when tables are added, whether their groups are even, lent or spilled" {

@@ -33,6 +33,8 @@ fn descend(table: Table, edit scratch: Table, levels: Int) -> Int {
   scratch.subtract(0, 1 << 60)
   scratch.shrink_to_fit()
   scratch.halve()
+  scratch.resize(20)
+  scratch.resize(2)
   scratch = Table.load(scratch.save(), 2)
   scratch.add_saved(Table.new(2).save())
   expect scratch.to_list() == [0, 4] and scratch.get(1) == 4 and scratch.total() == 4
