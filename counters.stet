@@ -133,10 +133,12 @@ pub fn Table.resize(edit self, size: Size) {
   @size = size
 }
 
-// Sets the counters from `start` on to 0.
+// Sets the counters from `start` on to 0. Rebuilding the pool puts its rows in their groups' order,
+// so going from the last group lets each row be trimmed off, and spares `resize` another rebuild.
 fn Table.clear_from(edit self, start: Size) {
   for group in reverse start / group_size..@words.size {
     groups.keep_first(edit @words[group], edit @pool, start - group * group_size)
+    @pool.trim()
   }
 }
 

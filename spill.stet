@@ -102,7 +102,7 @@ pub type Pool {
     @room_by_tier[tier] == @rows_by_tier[tier] + @ledger.vacant_in(tier).size
   }
   claim @bytes.size == if @size == 0 { 0 } else { @size + 8 }
-  claim every method except [bytes_of] { @only_grows_if_full(old self) }
+  claim every method except [bytes_of, trim, remove_last] { @only_grows_if_full(old self) }
 
 // Whether this row is in use.
 pub spec fn Pool.has(self, row: Row) -> Bool { @ledger.in_use.has(row) }
@@ -270,6 +270,28 @@ internal fn Pool.release(edit self, row: Row) {
   @rows_by_tier[row.tier] -= 1
   proof row_is_released(@ledger, old @bytes, @bytes, @size, old @first_vacant, @first_vacant, row)
   @ledger = proof_only(@ledger.releasing(row))
+}
+
+// Removes rows from the end of the pool, for as long as the last one heads a list of vacant rows.
+pub fn Pool.trim(edit self) {
+  while @first_vacant_at_end() is some(row) { @remove_last(row) }
+}
+
+fn Pool.first_vacant_at_end(self) -> Row? {
+  for tier, start in @first_vacant {
+    if start != end_of_list and Int(start) + row_bytes[tier] == @size {
+      return Row { tier, start: Int(start) }
+    }
+  }
+
+  none
+}
+
+fn Pool.remove_last(edit self, row: Row) {
+  @first_vacant[row.tier] = @bytes.load_le64(row.start)
+  @room_by_tier[row.tier] -= 1
+  @size = row.start
+  @bytes.truncate(if @size == 0 { 0 } else { @size + 8 })
 }
 
 pub fn Pool.get(self, row: Row, slot: Slot) -> u64 {

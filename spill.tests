@@ -59,3 +59,15 @@ test "lanes are added to a narrow row unless one would carry, and then nothing c
   expect not pool.add_lanes(row, twos)
   expect pool.unpack(row) == counts.map(count => count + 2)
 }
+
+test "trimming removes the vacant rows at the end, and the others are still used again" {
+  groups: List<Counts> = [[200; 14], [1 << 40; 14], [201; 14], [300; 14], [202; 14]]
+  var pool = Pool.new(), rows = List<Row>()
+  for counts in groups { rows.push(pool.insert(counts)) }
+  for i in [0, 2, 3, 4] { pool.release(rows[i]) }
+
+  pool.trim()
+  expect pool.size == 16 + 112 and pool.unpack(rows[1]) == groups[1]
+  expect pool.insert(groups[4]) == rows[0] and pool.insert(groups[2]) == rows[2]
+  expect pool.unpack(rows[0]) == groups[4] and pool.unpack(rows[2]) == groups[2]
+}

@@ -106,3 +106,15 @@ test "a smaller table keeps no more rows than its own groups could use" {
   table.resize(size)
   expect table.bytes_used() <= 224 * size.ceil_div(14) and table.to_list() == List.filled(size, top)
 }
+
+test "a dropped group's row is freed if it's the last, and otherwise waits to be used again" {
+  var table = Table.new(56)
+  table.set(55, top)
+  table.set(0, top)
+  table.set(41, top)
+  table.resize(28)
+  expect table.spilled_groups() == 1 and table.bytes_used() == 2 * 8 + 2 * 112
+
+  table.set(14, top)
+  expect table.bytes_used() == 2 * 8 + 2 * 112
+}
