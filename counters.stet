@@ -24,6 +24,10 @@ pub type Table {
   // that are past the end stay 0.
   words: List<u64>,
   pool: spill.Pool,
+
+  // Whether a resize may have left `words` with spare capacity. Freeing that copies them all, even
+  // if there's none.
+  has_spare_words: Bool = false,
 } where size <= group_size * words.size
   // Every group is packed, unless no division holds it, and then it has a row of its own.
   claim groups.are_sound(@words, @pool)
@@ -119,6 +123,7 @@ pub fn Table.of(counts: [u64]) -> Table {
 
 // Adds counters at the end, which are 0, or drops those from `size` on.
 pub fn Table.resize(edit self, size: Size) {
+  if size == @size { return }
   group_count = size.ceil_div(group_size)
   if size < @size {
     @clear_from(size)
@@ -131,6 +136,7 @@ pub fn Table.resize(edit self, size: Size) {
   }
 
   @size = size
+  @has_spare_words = true
 }
 
 // Sets the counters from `start` on to 0. Rebuilding the pool puts its rows in their groups' order,
@@ -609,8 +615,8 @@ pub fn Table.bytes_used(self) -> Int {
   8 * @words.size + @pool.size
 }
 
-// Frees the wider storage that groups have left. Without this, it's kept for the next ones to
-// spill.
+// Frees the wider storage that groups have left, which is otherwise kept for the next ones to
+// spill, and the words that `resize` has kept for growth.
 pub fn Table.shrink_to_fit(edit self) {
   claim never panics
   claim terminates
@@ -633,6 +639,8 @@ pub fn Table.shrink_to_fit(edit self) {
 
   proof groups.moving_ends(old @words, old_pool, @words, @pool, 1)
   @pool.shrink_to_fit()
+  if @has_spare_words { @words.shrink_to_fit() }
+  @has_spare_words = false
 }
 
 // Whether these bytes are in README.md's format, and have this table's size and counts.
