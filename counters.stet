@@ -123,6 +123,17 @@ pub fn Table.of(counts: [u64]) -> Table {
 
 // Adds counters at the end, which are 0, or drops those from `size` on.
 pub fn Table.resize(edit self, size: Size) {
+  claim never panics
+  claim terminates
+  spec before = old self
+  claim @size == size
+  claim every index in 0..min(size, before.size) { @count(index) == before.count(index) }
+  claim every index in before.size..size { @count(index) == 0 }
+  claim if size == before.size { identical(self, before) }
+
+  // Growing leaves the wider storage alone.
+  claim if size >= before.size { identical(@pool, before.pool) }
+
   if size == @size { return }
   group_count = size.ceil_div(group_size)
   if size < @size {
@@ -130,9 +141,11 @@ pub fn Table.resize(edit self, size: Size) {
 
     // A table never has more rows of a width than it has groups, even counting the vacant ones.
     if @pool.has_more_rows_than(group_count) { @shrink_to_fit() }
+    proof groups.zero_groups_are_dropped(@words, @pool, group_count)
     @words.truncate(group_count)
   } else {
     @words.grow_to(group_count, 0)
+    proof groups.zero_groups_are_added(old @words, @words, @pool)
   }
 
   @size = size
@@ -142,9 +155,28 @@ pub fn Table.resize(edit self, size: Size) {
 // Sets the counters from `start` on to 0. Rebuilding the pool puts its rows in their groups' order,
 // so going from the last group lets each row be trimmed off, and spares `resize` another rebuild.
 fn Table.clear_from(edit self, start: Size) {
+  claim @size == old @size
+  claim every index in 0..group_size * @words.size {
+    @count(index) == if index < start { (old self).count(index) } else { 0 }
+  }
+
   for group in reverse start / group_size..@words.size {
+    invariant groups.are_sound(@words, @pool)
+    invariant every other in 0..@words.size {
+      groups.keeps_first(
+        groups.counts_of((old @words)[other], old @pool),
+        if other < group { group_size } else { start - other * group_size },
+        groups.counts_of(@words[other], @pool),
+      )
+    }
+
+    spec (words, pool) = (@words, @pool)
+    proof groups.group_is_sound(@words, @pool, group)
     groups.keep_first(edit @words[group], edit @pool, start - group * group_size)
+    proof groups.one_group_changes(words, pool, @words, @pool, group)
+    spec untrimmed = @pool
     @pool.trim()
+    proof groups.trimming_keeps_groups(@words, untrimmed, @pool)
   }
 }
 

@@ -140,6 +140,13 @@ pub spec fn Pool.keeps_rows(self, before: Pool) -> Bool {
   }
 }
 
+// Whether some vacant rows may have gone, and nothing else has changed.
+pub spec fn Pool.only_loses_vacant_rows(self, before: Pool) -> Bool {
+  @keeps_rows(before) and every tier in 0..4 {
+    @used(tier) == before.used(tier) and @room(tier) <= before.room(tier)
+  }
+}
+
 // Whether this row's counts are all that may have changed.
 pub spec fn Pool.only_rewrites(self, before: Pool, row: Row) -> Bool {
   @has(row) and @keeps_others(before, row) and every tier in 0..4 {
@@ -274,10 +281,20 @@ internal fn Pool.release(edit self, row: Row) {
 
 // Removes rows from the end of the pool, for as long as the last one heads a list of vacant rows.
 pub fn Pool.trim(edit self) {
-  while @first_vacant_at_end() is some(row) { @remove_last(row) }
+  claim @only_loses_vacant_rows(old self)
+
+  while @first_vacant_at_end() is some(row) {
+    invariant @only_loses_vacant_rows(old self)
+    decreases @size
+
+    @remove_last(row)
+  }
 }
 
 fn Pool.first_vacant_at_end(self) -> Row? {
+  claim if result is some(row) { @first_vacant[row.tier] == row.start and row.end() == @size }
+
+  proof vacant_rows_are_in_pool(@ledger, @bytes, @size, @first_vacant)
   for tier, start in @first_vacant {
     if start != end_of_list and Int(start) + row_bytes[tier] == @size {
       return Row { tier, start: Int(start) }
@@ -288,10 +305,15 @@ fn Pool.first_vacant_at_end(self) -> Row? {
 }
 
 fn Pool.remove_last(edit self, row: Row) {
+  proved require @first_vacant[row.tier] == row.start, row.end() == @size
+  claim @only_loses_vacant_rows(old self) and @size == row.start
+
   @first_vacant[row.tier] = @bytes.load_le64(row.start)
   @room_by_tier[row.tier] -= 1
   @size = row.start
   @bytes.truncate(if @size == 0 { 0 } else { @size + 8 })
+  proof row_is_removed(@ledger, old @bytes, @bytes, old @first_vacant, @first_vacant, row)
+  @ledger = proof_only(@ledger.removing(row))
 }
 
 pub fn Pool.get(self, row: Row, slot: Slot) -> u64 {

@@ -272,3 +272,46 @@ pub proof fn next_row_adds_bytes(words: [u64], group: Int) {
   claim bytes_of_rows(words[..group + 1])
     == bytes_of_rows(words[..group]) + bytes_of_row(words[group])
 }
+
+pub proof fn trimming_keeps_groups(words: [u64], old_pool: spill.Pool, pool: spill.Pool) {
+  require are_sound(words, old_pool), pool.only_loses_vacant_rows(old_pool)
+  claim are_sound(words, pool)
+  claim every group in 0..words.size {
+    counts_of(words[group], pool) == counts_of(words[group], old_pool)
+  }
+}
+
+pub proof fn zero_groups_are_added(old_words: [u64], words: [u64], pool: spill.Pool) {
+  require are_sound(old_words, pool), old_words.size <= words.size
+  require words[..old_words.size] == old_words,
+    every group in old_words.size..words.size { words[group] == 0 }
+  claim are_sound(words, pool)
+  claim every index in 0..group_size * words.size {
+    count_at(words, pool, index) == count_at(old_words, pool, index)
+  }
+
+  packed.zero_word_is_zeros()
+  prove every tier in 0..4 {
+    words[old_words.size..].count(word => has_tier(word, tier)) == 0
+  }
+}
+
+// Groups of zeros have no rows, so only vacant ones could outnumber the groups that are kept.
+pub proof fn zero_groups_are_dropped(words: [u64], pool: spill.Pool, kept: Int) {
+  require are_sound(words, pool), 0 <= kept <= words.size
+  require every index in group_size * kept..group_size * words.size {
+    count_at(words, pool, index) == 0
+  }
+
+  require pool.has_no_vacant_row() or every tier in 0..4 { pool.room(tier) <= kept }
+  claim are_sound(words[..kept], pool)
+
+  prove every group in kept..words.size { spill.row_of(words[group]) is none } by {
+    slots_are_indexes(words, pool, group)
+    packed.zero_word_is_zeros()
+    packed.packed_counts_fit(0, counts_of(words[group], pool))
+    spills_unless_it_fits(words, pool, group)
+  }
+
+  prove every tier in 0..4 { words[kept..].count(word => has_tier(word, tier)) == 0 }
+}

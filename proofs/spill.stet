@@ -32,6 +32,10 @@ spec fn Ledger.releasing(self, row: Row) -> Ledger {
   Ledger { ..@with_vacant(row.tier, @vacant_in(row.tier) + [row]), in_use: @in_use.without(row) }
 }
 
+spec fn Ledger.removing(self, row: Row) -> Ledger {
+  Ledger { ..@reusing(row.tier), rows: @rows.without(row) }
+}
+
 spec fn bytes_for(used: [Size; 4], ledger: Ledger) -> Int {
   16 * (used[0] + ledger.vacant_in(0).size)
     + 32 * (used[1] + ledger.vacant_in(1).size)
@@ -255,6 +259,42 @@ proof fn row_is_released(
   claim ledger.vacant.size == 4
 
   other_rows_are_kept(ledger.rows, before, after, size, row)
+}
+
+proof fn vacant_rows_are_in_pool(ledger: Ledger, bytes: [u8], size: Int, firsts: [u64; 4]) {
+  require is_right_ledger(ledger, bytes, size, firsts)
+  claim every tier in 0..4 {
+    firsts[tier] == end_of_list
+      or (firsts[tier] + row_bytes[tier] <= size and ledger.vacant_in(tier).size > 0)
+  }
+}
+
+proof fn row_is_removed(
+  ledger: Ledger,
+  before: [u8],
+  after: [u8],
+  old_firsts: [u64; 4],
+  firsts: [u64; 4],
+  row: Row,
+) {
+  require is_right_ledger(ledger, before, row.end(), old_firsts), old_firsts[row.tier] == row.start
+  require row.start == 0 or row.start + 8 <= after.size
+  require after.size <= before.size, after == before[..after.size]
+  require every tier in 0..4 {
+    firsts[tier]
+      == if tier == row.tier { lane_at(before, row.start, widest_tier) } else { old_firsts[tier] }
+  }
+
+  claim is_right_ledger(ledger.removing(row), after, row.start, firsts)
+  claim keeps_counts(ledger, before, after, row) and not ledger.in_use.has(row)
+  claim ledger.vacant.size == 4 and ledger.vacant_in(row.tier).size > 0
+
+  row_is_reused(ledger, before, row.end(), old_firsts, firsts, row)
+  prove every other: Row {
+    if ledger.rows.has(other) and other != row { other.end() <= row.start }
+  }
+
+  other_rows_are_kept(ledger.rows.without(row), after, before, row.start, row)
 }
 
 proof fn lane_starts_word(bytes: [u8], at: Int, tier: Tier) {
