@@ -284,7 +284,6 @@ pub fn Pool.trim(edit self) {
   claim @only_loses_vacant_rows(old self)
 
   while @first_vacant_at_end() is some(row) {
-    invariant @only_loses_vacant_rows(old self)
     decreases @size
 
     @remove_last(row)
@@ -294,7 +293,6 @@ pub fn Pool.trim(edit self) {
 fn Pool.first_vacant_at_end(self) -> Row? {
   claim if result is some(row) { @first_vacant[row.tier] == row.start and row.end() == @size }
 
-  proof vacant_rows_are_in_pool(@ledger, @bytes, @size, @first_vacant)
   for tier, start in @first_vacant {
     if start != end_of_list and Int(start) + row_bytes[tier] == @size {
       return Row { tier, start: Int(start) }

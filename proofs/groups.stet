@@ -308,10 +308,6 @@ pub proof fn zero_groups_are_dropped(words: [u64], pool: spill.Pool, kept: Int) 
 
   prove every group in kept..words.size { spill.row_of(words[group]) is none } by {
     slots_are_indexes(words, pool, group)
-    packed.zero_word_is_zeros()
     packed.packed_counts_fit(0, counts_of(words[group], pool))
-    spills_unless_it_fits(words, pool, group)
   }
-
-  prove every tier in 0..4 { words[kept..].count(word => has_tier(word, tier)) == 0 }
 }

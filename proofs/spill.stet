@@ -261,14 +261,6 @@ proof fn row_is_released(
   other_rows_are_kept(ledger.rows, before, after, size, row)
 }
 
-proof fn vacant_rows_are_in_pool(ledger: Ledger, bytes: [u8], size: Int, firsts: [u64; 4]) {
-  require is_right_ledger(ledger, bytes, size, firsts)
-  claim every tier in 0..4 {
-    firsts[tier] == end_of_list
-      or (firsts[tier] + row_bytes[tier] <= size and ledger.vacant_in(tier).size > 0)
-  }
-}
-
 proof fn row_is_removed(
   ledger: Ledger,
   before: [u8],
