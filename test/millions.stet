@@ -49,6 +49,22 @@ fn refuse_overflows(table: Table, plain: [u64], hits: [Int]) {
   compare(full, counts)
 }
 
+// The smaller size cuts through a group. The dropped counters have to come back as zeros.
+fn drop_and_add_back(table: Table, plain: [u64], smaller: Size) {
+  var resized = copy table
+  resized.resize(smaller)
+  if resized.save() != Table.of(plain[..smaller]).save() {
+    panic("a smaller table's counts are wrong")
+  }
+
+  if resized.bytes_used() > 224 * smaller.ceil_div(14) {
+    panic("a smaller table keeps too many rows")
+  }
+
+  resized.resize(size)
+  compare(resized, List.filled_by(size, index => if index < smaller { plain[index] } else { 0 }))
+}
+
 fn main() {
   var table = Table.new(size), plain = List.filled(size, u64(0)), rng = random.new(1)
   empty_bytes = table.bytes_used()
@@ -86,6 +102,8 @@ fn main() {
   table.add_saved(Table.of(plain.reversed()).save())
   for index, count in plain.reversed() { plain[index] += count }
   compare(table, plain)
+
+  for smaller in [size / 2, 1000] { drop_and_add_back(table, plain, smaller) }
 
   while plain.any(count => count > 15) {
     table.halve()
