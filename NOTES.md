@@ -1,7 +1,7 @@
 # Notes
 
 ## Open questions
-- **May a table that was made smaller keep more than 224 bytes for each group?** As built, no. That limit was already promised, and it allows no more rows of one width than there are groups. It clashes with rule 15 in one case: nearly every group is spilled at the same width, and groups change rows between resizes. Then a resize that drops a whole group may have to rebuild the wider storage, which takes time by the table's size. Rows don't know their groups, so one can't be moved by itself. A looser limit, such as twice as much, would end the clash.
+- **May a table that was made smaller keep more than 224 bytes for each group?** As built, no. That limit was already promised, and it allows no more rows of one width than there are groups. It clashes with rule 15 in one case: nearly every group is spilled at the same width, and groups change rows between resizes. Then a resize that drops a whole group may have to rebuild the wider storage, which takes time by the table's size: 24 ms for ten million counters. Rows don't know their groups, so one can't be moved by itself. A looser limit, such as twice as much, would end the clash.
 
 The owner has settled these five, all as they were built:
 - Counters are 64 bits, and fail at either end.
@@ -33,6 +33,6 @@ The owner has settled these five, all as they were built:
 - `bytes_used` counts vacant rows, so it may have grown after an `increment_all` that failed and was undone. A large batch may leave different vacant rows than a loop of `increment` would.
 - `increment_all` only sorts a batch that has at least 32,768 hits, and at least one for each group. It takes the hits one at a time while any spilled group has a count of 2^32 or more, so that it can name the first to overflow.
 - `halve` and `shrink_to_fit` rebuild the wider storage, and hold both the old and the new while they run. So does a `resize` that would otherwise leave more rows of one width than there are groups.
-- A smaller size frees the vacant rows that it finds at the end of the wider storage. Other dropped groups' rows stay vacant.
+- A smaller size frees the vacant rows that it finds at the end of the wider storage. Other dropped groups' rows stay vacant. `bytes_used` may even grow, if the group that's cut through moves to a narrower row.
 - `load` reads all of its bytes before it compares their size with the limit, so damaged bytes are `Unreadable` whatever the limit is. A negative limit accepts no table.
 - `Unreadable` doesn't say what was wrong with the bytes.

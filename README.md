@@ -25,7 +25,8 @@ demo/main.stet is a longer example, which `stet build demo/main.stet -o tmp/demo
 ## Calls
 | Call | What it does |
 |-|-|
-| `Table.new(size)`, `Table.of(counts)` | Makes a table of zeros, or of these counts. Its `size` never changes. |
+| `Table.new(size)`, `Table.of(counts)` | Makes a table of zeros, or of these counts. |
+| `size`, `resize(size)` | Reads or changes the number of counters. A larger size adds zeros at the end, and a smaller one drops the counters from that index on. No other call changes the size. |
 | `get(index)` | Returns a count, as a u64. |
 | `increment(index)`, `add(index, amount)` | Adds to a counter. Fails with `Overflow` past 2^64 - 1. |
 | `increment_all(indexes)` | Increments a batch, which is several times faster than a loop if the batch is large. |
@@ -39,13 +40,15 @@ demo/main.stet is a longer example, which `stet build demo/main.stet -o tmp/demo
 | `Table.load(bytes, limit)` | Returns the table that was saved. Fails with `Unreadable` if no table saves to those bytes, or else with `TooLarge` if it has more than `limit` counters. |
 | `add_saved(bytes)` | Adds a saved table without loading it, in a time that goes by the number of bytes. Fails with `Unreadable`, or else as `add_table` would. |
 | `is_spilled(index)`, `spilled_groups()`, `bytes_used()` | Say how the table is stored. |
-| `shrink_to_fit()` | Frees the wider storage that groups have left, as `halve` also does. Until then it's kept for the next groups to spill. |
+| `shrink_to_fit()` | Frees the wider storage that groups have left, as `halve` also does. Until then it's kept for the next groups to spill. It also frees the room for growth that `resize` keeps, which `bytes_used` leaves out. |
 
-A call that fails changes no counter. An index that's out of range panics, as a list's does.
+A call that fails changes no counter. An index that's out of range panics, as a list's does. So does a negative size, or one that memory can't hold.
 
 Two limits come with keeping increments fast:
 - A table keeps the rows that its groups have outgrown until `halve` or `shrink_to_fit`, so that no increment pauses to free them. If all its counters climb past 2^32 together, it ends at 16 bytes for each, twice a plain list's, and `shrink_to_fit` brings that to 8.6.
 - While any spilled group has a count of 2^32 or more, a large `increment_all` is about five times slower. Its answers are the same.
+
+A long series of small resizes takes time by the counters that are added or dropped, with one exception. A table never keeps more rows of one width than it has groups. So if nearly all of its groups are spilled at the same width, dropping one can rebuild the wider storage, as `shrink_to_fit` does. That only happens again if groups change rows between resizes.
 
 ## Saving and merging runs
 The three calls work on bytes, and leave files to you. This saves three runs, merges them into one file, and reads that back.
@@ -188,15 +191,25 @@ bench/saving.stet times the calls on saved bytes, for ten million counters. They
 | `add_saved` | 0.025 | 7.3 | 16 | 47 |
 | `add_table` | 0.4 | 0.5 | 2.0 | 11 |
 
+bench/resizing.stet times `resize` on ten million counters.
+
+| | All small | All spilled |
+|-|-:|-:|
+| To twice or half the size | 1 ms | 1 to 2 ms |
+| One larger, on average | 1 ns | 1 ns |
+| One smaller, on average | 40 ns | 30 ns |
+| 14 smaller, when another group has changed rows each time | 80 ns | 24 ms |
+
 ## What's proved
 These hold for tables of any size and any counts, on the code that really runs, with its vector loops and its work on several cores. Apart from the last, they're about calls that don't panic. The claims are in counters.stet, layout.stet states the saved format for them, and their lemmas are in proofs/.
 - **Counts are exact.** `get` and `to_list` read what plain 64-bit counters would, after any of the calls above.
 - **One counter never alters another.** `set`, `add`, `increment` and `subtract` change only the counter that they're given.
+- **`resize` keeps every counter that stays, and every counter that it adds reads 0.** The table then has the size that was asked for, and keeps every rule here. The same size changes nothing, and a larger one leaves the wider storage alone.
 - **A group is spilled exactly when no division holds it,** after every call. `is_spilled` and `spilled_groups` say so truly. The search finds the first division that holds a group, and a spilled group's row is always the narrowest that holds it.
 - **Whole tables go a counter at a time.** `add_table` adds each counter, `halve` halves each, and `total` is the sum of what they read. `increment_all` adds 1 for each hit, whether or not it sorts them. It never succeeds if an index is out of range.
 - **Matching words are added with one addition.** Two groups with the same division are added without being unpacked, whenever it holds their sums. Each function that adds to a field or a row where it is only declines for the reason that it states.
 - **A change fails only if it has to, and then changes no counter.** One that would take a counter out of range, or add tables of different sizes, never succeeds. `add_table` names the lowest index that would overflow, and `increment_all` the first in the batch's order. The code that can't undo its work is only reached when nothing can overflow.
-- **No room is lost.** But for one spare word, every byte of the wider storage is in a spilled group's own row, or in a vacant row. It only gains a row when none of that width is vacant, so `bytes_used` never passes 224 bytes for each group. A new or loaded table has no vacant row, and `halve` and `shrink_to_fit` leave none.
+- **No room is lost.** But for one spare word, every byte of the wider storage is in a spilled group's own row, or in a vacant row. It only gains a row when none of that width is vacant, and `bytes_used` never passes 224 bytes for each group, even after a smaller size. A new or loaded table has no vacant row, and `halve` and `shrink_to_fit` leave none.
 - **`each_nonzero` visits each nonzero counter once,** in order and with its count. It stops at the first visit that fails, and then fails too. It never walks the table twice, though a visit may start a walk of its own.
 - **Loading undoes saving, and two tables save to the same bytes exactly when their sizes and counts are equal.** The bytes keep to both of the limits under "The saved format".
 - **Only bytes in the format are read, and all of those are.** A table that's loaded saves to the bytes that it came from, and keeps every rule here. A saved table that's cut short, added to or changed in one byte is unreadable. `load` fails as too large just when readable bytes pass the limit. Checking the bytes allocates nothing, and a `load` that fails never starts on the table.
@@ -211,4 +224,4 @@ The tables of masks, and the index that's searched for a division, aren't proved
 - That the format in layout.stet is the one under "The saved format". tests/by_hand.tests writes tables from those words, with its own divisions and checksum, so a change that would strand today's files fails the tests.
 - That your closure is called once for each step of a walk, and at no other time. A claim can't name a closure's calls, so the proof is about the calls of a small helper that makes them.
 
-tests/model.tests compares a table with a plain list after every step, and has its own list of the divisions. tests/refusals.tests makes calls fail at the edges of sheets, buckets and chunks. tests/recursion.tests and test/nested_visits.stet call the package from inside a visit. tests/saving.tests damages and crafts saved bytes. Other tests try every field of every division at its limit, test/millions.stet runs five million counters, and test/merging.stet merges a thousand runs. Speed, and memory beyond `bytes_used`, are only measured by hand. That includes that `add_saved` goes by its bytes and not by the table's size. Only a benchmark would show that a caller had stopped using one of the other fast paths.
+tests/model.tests compares a table with a plain list after every step, and has its own list of the divisions. tests/refusals.tests makes calls fail at the edges of sheets, buckets and chunks. tests/recursion.tests and test/nested_visits.stet call the package from inside a visit. tests/saving.tests damages and crafts saved bytes. Other tests try every field of every division at its limit, test/millions.stet runs five million counters, and test/merging.stet merges a thousand runs. test/resizing.stet gives each of four long series of small resizes a second to finish. Other speeds, and memory beyond `bytes_used`, are only measured by hand. That includes that `add_saved` goes by its bytes and not by the table's size. Only a benchmark would show that a caller had stopped using one of the other fast paths.
