@@ -48,7 +48,7 @@ Two limits come with keeping increments fast:
 - A table keeps the rows that its groups have outgrown until `halve` or `shrink_to_fit`, so that no increment pauses to free them. If all its counters climb past 2^32 together, it ends at 16 bytes for each, twice a plain list's, and `shrink_to_fit` brings that to 8.6.
 - While any spilled group has a count of 2^32 or more, a large `increment_all` is about five times slower. Its answers are the same.
 
-A long series of small resizes takes time by the counters that are added or dropped, with one exception. A table never keeps more rows of one width than it has groups. So if nearly all of its groups are spilled at the same width, dropping one can rebuild the wider storage, as `shrink_to_fit` does. That only happens again if groups change rows between resizes.
+A long series of small resizes takes time by the counters that are added or dropped, with one exception. A table never keeps more rows of one width than it has groups. So if nearly all of its groups have been spilled at the same width, dropping one can rebuild the wider storage, as `shrink_to_fit` does. That only happens again if groups change rows between resizes.
 
 ## Saving and merging runs
 The three calls work on bytes, and leave files to you. This saves three runs, merges them into one file, and reads that back.
