@@ -201,16 +201,16 @@ bench/resizing.stet times `resize` on ten million counters.
 | 14 smaller, when another group has changed rows each time | 80 ns | 24 ms |
 
 ## What's proved
-These hold for tables of any size and any counts, on the code that really runs, with its vector loops and its work on several cores. Apart from the last, they're about calls that don't panic. The claims are in counters.stet, layout.stet states the saved format for them, and their lemmas are in proofs/.
+These hold for tables of any size and any counts, on the code that really runs, with its vector loops and its work on several cores. All but the last rule say what a call does if it doesn't panic. The claims are in counters.stet, the saved format that they refer to is in layout.stet, and their lemmas are in proofs/.
 - **Counts are exact.** `get` and `to_list` read what plain 64-bit counters would, after any of the calls above.
 - **One counter never alters another.** `set`, `add`, `increment` and `subtract` change only the counter that they're given.
 - **`resize` keeps every counter that stays, and every counter that it adds reads 0.** The table then has the size that was asked for, and keeps every rule here. The same size changes nothing, and a larger one leaves the wider storage alone.
-- **A group is spilled exactly when no division holds it,** after every call. `is_spilled` and `spilled_groups` say so truly. The search finds the first division that holds a group, and a spilled group's row is always the narrowest that holds it.
-- **Whole tables go a counter at a time.** `add_table` adds each counter, `halve` halves each, and `total` is the sum of what they read. `increment_all` adds 1 for each hit, whether or not it sorts them. It never succeeds if an index is out of range.
-- **Matching words are added with one addition.** Two groups with the same division are added without being unpacked, whenever it holds their sums. Each function that adds to a field or a row where it is only declines for the reason that it states.
-- **A change fails only if it has to, and then changes no counter.** One that would take a counter out of range, or add tables of different sizes, never succeeds. `add_table` names the lowest index that would overflow, and `increment_all` the first in the batch's order. The code that can't undo its work is only reached when nothing can overflow.
-- **No room is lost.** But for one spare word, every byte of the wider storage is in a spilled group's own row, or in a vacant row. It only gains a row when none of that width is vacant, and `bytes_used` never passes 224 bytes for each group, even after a smaller size. A new or loaded table has no vacant row, and `halve` and `shrink_to_fit` leave none.
-- **`each_nonzero` visits each nonzero counter once,** in order and with its count. It stops at the first visit that fails, and then fails too. It never walks the table twice, though a visit may start a walk of its own.
+- **A group is spilled exactly when no division holds it,** after every call, and its row is the narrowest that holds it. `is_spilled` and `spilled_groups` report this correctly.
+- **Calls on a whole table give what a loop over its counters would.** `add_table` adds each counter, `halve` halves each, and `total` is their sum. `increment_all` adds 1 for each index that's listed, and never succeeds if one is out of range.
+- **Two groups with the same division are added with one addition,** whenever that division holds their sums. That's proved of the function that adds two words, but not that `add_table` and `add_saved` use it. Their answers are proved either way.
+- **A change fails only if it has to, and then changes no counter.** One that would take a counter out of range, or add tables of different sizes, never succeeds. `add_table` names the lowest index that would overflow, and `increment_all` the first in the batch's order.
+- **No room is lost.** Every byte that `bytes_used` counts is in a group's word, a spilled group's row or a vacant row. A row is only added when none of that width is vacant, and `bytes_used` never passes 224 bytes for each group, even after a resize. A new or loaded table has no vacant row, and `halve` and `shrink_to_fit` leave none. This leaves out spare capacity: a table that's made smaller can keep all the memory that it had, until `shrink_to_fit`.
+- **`each_nonzero` visits each nonzero counter once,** in order and with its count. It stops at the first visit that fails, and then fails too. A visit may start a walk of its own. The last step, handing each index and count to your closure, is only tested.
 - **Loading undoes saving, and two tables save to the same bytes exactly when their sizes and counts are equal.** The bytes keep to both of the limits under "The saved format".
 - **Only bytes in the format are read, and all of those are.** A table that's loaded saves to the bytes that it came from, and keeps every rule here. A saved table that's cut short, added to or changed in one byte is unreadable. `load` fails as too large just when readable bytes pass the limit. Checking the bytes allocates nothing, and a `load` that fails never starts on the table.
 - **`add_saved` adds each saved counter, or changes nothing.** It fails for unreadable bytes, then for another size, then for the lowest index that would overflow, and for nothing else.
@@ -222,6 +222,6 @@ The tables of masks, and the index that's searched for a division, aren't proved
 - That `increment_all` and `each_nonzero` end, and don't panic. Their indexes, and the arithmetic that isn't proved safe, are checked at run time. That includes the room for sorting a batch, and the 16-bit tallies of its hits.
 - That the list of divisions is the one under "How it works". The proofs take the list as it is.
 - That the format in layout.stet is the one under "The saved format". tests/by_hand.tests writes tables from those words, with its own divisions and checksum, so a change that would strand today's files fails the tests.
-- That your closure is called once for each step of a walk, and at no other time. A claim can't name a closure's calls, so the proof is about the calls of a small helper that makes them.
+- That `each_nonzero` calls your closure once for each visit, with that visit's index and count, and at no other time. A claim can't name a closure's calls, so the proof stops at the small helper that makes them.
 
-tests/model.tests compares a table with a plain list after every step, and has its own list of the divisions. tests/refusals.tests makes calls fail at the edges of sheets, buckets and chunks. tests/recursion.tests and test/nested_visits.stet call the package from inside a visit. tests/saving.tests damages and crafts saved bytes. Other tests try every field of every division at its limit, test/millions.stet runs five million counters, and test/merging.stet merges a thousand runs. test/resizing.stet gives each of four long series of small resizes a second to finish. Other speeds, and memory beyond `bytes_used`, are only measured by hand. That includes that `add_saved` goes by its bytes and not by the table's size. Only a benchmark would show that a caller had stopped using one of the other fast paths.
+tests/model.tests compares a table with a plain list after every step, and has its own list of the divisions. tests/refusals.tests makes calls fail at the edges of sheets, buckets and chunks. tests/recursion.tests and test/nested_visits.stet call the package from inside a visit. tests/saving.tests damages and crafts saved bytes. Other tests try every field of every division at its limit, test/millions.stet runs five million counters, and test/merging.stet merges a thousand runs. test/resizing.stet gives each of four long series of small resizes a second to finish. Other speeds, and memory beyond `bytes_used`, are only measured by hand. That includes that `add_saved` goes by its bytes and not by the table's size. Only a benchmark would show that a call had stopped using a fast path, such as adding two groups with one addition.
