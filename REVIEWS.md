@@ -44,3 +44,18 @@ Two rules in README.md said more than their claims. In a scratch copy, `stet pro
 - `each_nonzero` hands your closure the wrong index and count.
 
 Ignoring a visit's failure was refused, as it should be. The rule on lost room now says that it leaves out spare capacity.
+
+## 2027-01-07, a second review, of commit 7c648a8
+No new bug was found. The code hasn't changed since the review above, so its bug is still open.
+
+### What was tried
+- **Other builds.** 1,040 random steps beside a plain list, on up to 229,000 counters, saved to the same bytes in plain, `--no-avx512`, `--min` and `--dev` builds. The first 312 did as JavaScript and Wasm too, where long series of small resizes are also quick.
+- **A second writer of the format,** in Python, from README.md's words alone. It agreed on the bytes, counts and spills after each of 60,000 steps, with counts at the edges of every division's fields and 4,331 refused additions. Of 225,000 ways to write 3,000 groups, `load` took only the right one for each. Headers with sizes of 2^56, 2^56 + 1, 2^63 and 2^64 - 1 got the right failures.
+- **Past 32 bits.** Five billion counters with a batch of 360 million hits, and a table with 4.4 GB of rows and 4.7 GB of saved bytes. Walking, saving and merging both gave the right counts, as did resizing the first and loading the second.
+- **Other callers.** Tables inside the caller's own parallel loop, in a constant, a Map and a Frozen, added to themselves, and in a web page. A Python host called a wrapper from six threads with 256 KB stacks, and after a fork.
+- **Time and memory.** Five shapes of batch against a loop of `increment`, on 1 to 100 million counters and either side of the size at which a batch is sorted. Sixteen programs at once on four cores, `STET_CORES=64`, and `resize` under a memory limit. The demo and all five benchmarks still build and run.
+
+### For the owner to decide
+- **Making a table smaller can run out of memory.** Inside `tasks.isolated` with a limit of 64 MiB, make 28 million counters and set each to 100, from the last to the first. That takes 48 MB. Dropping 14 of them, or half, then stops the work as out of memory. Dropping 14 succeeds if they were set from the first to the last. NOTES.md says that a rebuild holds both the old rows and the new, but README.md only warns of its time, and the ticket allows no failure for a size that memory can hold.
+- **Near a memory limit, `resize` refuses a size that `new` accepts.** Under the same limit, `new` makes 110,000,014 counters, but a table of 110,000,000 can't grow to that, since it asks for an eighth more room. At 100 million both succeed.
+- **A large batch is only several times faster on a large table.** README.md makes it depend on the batch alone. A million hits on 57,344 counters take about 3 ms either way. Scattered hits are two to three times faster on a million counters, and nine times on 100 million.
