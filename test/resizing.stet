@@ -56,8 +56,43 @@ fn add_and_withdraw() {
   if table.save() != bytes { panic("a withdrawn counter left a trace") }
 }
 
+fn withdraw_out_of_order() {
+  kept = 1_400_000
+  var table = Table.of(List.filled(kept, u64(100)))
+  expect_quick("withdrawing groups that were counted out of order", () => {
+    for _ in 0..5000 {
+      table.resize(kept + 42)
+      for group in [1, 2, 0] {
+        for slot in 0..14 { table.set(kept + 14 * group + slot, 100) }
+      }
+
+      table.resize(kept)
+    }
+  })
+
+  if table.total() != 140_000_000 { panic("a withdrawn group changed the total") }
+  if table.bytes_used() > 2_400_048 { panic("withdrawn groups' rows weren't used again") }
+}
+
+fn withdraw_as_a_count_changes() {
+  var table = Table.of(List.filled(1_400_000, u64(100)))
+  expect_quick("withdrawing while an old count changes", () => {
+    for step in 0..5000 {
+      table.set(0, if step % 2 == 0 { 1_048_576 } else { 100 })
+      table.resize(table.size - 14)
+    }
+  })
+
+  table.shrink_to_fit()
+  if table.size != 1_330_000 or table.total() != 133_000_000 or table.bytes_used() != 2_280_000 {
+    panic("the table that's left is wrong")
+  }
+}
+
 fn main() {
   grow_from_nothing()
   for step in [1, 20] { shrink_to_nothing(step) }
   add_and_withdraw()
+  withdraw_out_of_order()
+  withdraw_as_a_count_changes()
 }
