@@ -3,6 +3,7 @@
 
 import counters { Table }
 import random
+import runtime
 import sim
 
 // For each width of row, a count that needs it.
@@ -72,5 +73,23 @@ test "a smaller size needs no more memory than setting a counter can" (seed: u32
     if is_smaller {
       expect bytes <= if can_take_row { 2 * table.bytes_used() } else { 0 }
     }
+  })
+}
+
+fn steps_of(work: fn()) -> Int {
+  start = runtime.read(:test_steps) else panic("a test counts its steps")
+  work()
+  (runtime.read(:test_steps) else panic("a test counts its steps")) - start
+}
+
+test "a resize takes time by the counters added or dropped, whatever came before" (seed: u32) {
+  // The yardstick is setting one counter in a table that has only one group.
+  var tiny = Table.of([1 << 40; 14])
+  one_set = steps_of(() => tiny.set(0, 100))
+
+  var history = History.new(seed, each(spilling_counts))
+  history.run((edit table, size) => {
+    groups = (size - table.size).abs().ceil_div(14)
+    expect steps_of(() => table.resize(size)) <= (2 + groups) * one_set
   })
 }
