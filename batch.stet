@@ -41,6 +41,7 @@ spec fn are_counted(
   pool: spill.Pool,
 ) -> Bool {
   groups.are_sound(words, pool)
+    and pool.stays_within(old_pool, words.size)
     and (every index in hits { 0 <= index < size })
     and every index in 0..group_size * words.size {
       groups.count_at(words, pool, index)
@@ -114,7 +115,7 @@ inline fn add_sorted(
     groups.count_at(words, pool, index) + hits_on_all(chains, index) <= u64.max_value()
   }
 
-  claim groups.are_sound(words, pool)
+  claim groups.are_sound(words, pool) and pool.stays_within(old pool, words.size)
   claim every index in 0..group_size * words.size {
     groups.count_at(words, pool, index)
       == groups.count_at(old words, old pool, index) + hits_on_all(chains, index)
@@ -146,6 +147,7 @@ inline fn add_sorted(
   proof groups.packed_words_change(old words, words, pool)
   spec halfway = words
   for bucket, rest in rests {
+    invariant pool.stays_within(old pool, words.size)
     invariant every index in 0..group_size * words.size {
       groups.count_at(words, pool, index)
         == groups.count_at(halfway, old pool, index)
@@ -235,7 +237,7 @@ simd fn Rest.add_to(self, edit words: [u64], edit table_pool: spill.Pool, first:
       <= u64.max_value()
   }
 
-  claim groups.are_sound(words, table_pool)
+  claim groups.are_sound(words, table_pool) and table_pool.stays_within(old table_pool, words.size)
   claim every index in 0..group_size * words.size {
     groups.count_at(words, table_pool, index)
       == groups.count_at(old words, old table_pool, index)
@@ -243,6 +245,7 @@ simd fn Rest.add_to(self, edit words: [u64], edit table_pool: spill.Pool, first:
   }
 
   for i, leftover in @leftovers {
+    invariant table_pool.stays_within(old table_pool, words.size)
     invariant every index in 0..group_size * words.size {
       groups.count_at(words, table_pool, index)
         == groups.count_at(old words, old table_pool, index)

@@ -28,6 +28,9 @@ pub type Table {
   // Whether a resize may have left `words` with spare capacity. Freeing that copies them all, even
   // if there's none.
   has_spare_words: Bool = false,
+
+  // The most groups that the table has had since it was made, halved or shrunk to fit.
+  pub readonly most_groups: ProofOnly<Size>,
 } where size <= group_size * words.size
   // Every group is packed, unless no division holds it, and then it has a row of its own.
   claim groups.are_sound(@words, @pool)
@@ -35,6 +38,9 @@ pub type Table {
   claim every index in @size..group_size * @words.size {
     groups.count_at(@words, @pool, index) == 0
   }
+  // Even with the vacant ones, there are no more rows of a width than there have been groups.
+  claim @words.size <= @most_groups and every tier in 0..4 { @pool.room(tier) <= @most_groups }
+  claim every method except [resize, halve, shrink_to_fit] { @most_groups == old @most_groups }
 
 // What a counter reads, as `get` claims. The other claims are stated with this.
 pub spec fn Table.count(self, index: Int) -> u64 { groups.count_at(@words, @pool, index) }
@@ -50,6 +56,8 @@ pub spec fn Table.only_sets(self, before: Table, index: Int, count: Int) -> Bool
 pub spec fn Table.reuses_room(self, before: Table) -> Bool { @pool.only_grows_if_full(before.pool) }
 
 pub spec fn Table.has_no_vacant_room(self) -> Bool { @pool.has_no_vacant_row() }
+
+pub spec fn Table.group_count(self) -> Int { (@size + group_size - 1) / group_size }
 
 // The counter at this index would have passed 2^64 - 1. No counter has changed.
 pub data Overflow { index: Int }
@@ -95,9 +103,10 @@ pub fn Table.new(size: Size) -> Table {
   claim never panics
   claim terminates
   claim result.size == size and every index in 0..size { result.count(index) == 0 }
-  claim result.has_no_vacant_room()
+  claim result.has_no_vacant_room() and result.most_groups == result.group_count()
 
-  Table { size, words: List.filled(size.ceil_div(group_size), u64(0)), pool: spill.Pool.new() }
+  words = List.filled(size.ceil_div(group_size), u64(0))
+  Table { size, most_groups: proof_only(words.size), words, pool: spill.Pool.new() }
 }
 
 // Returns a table that starts with these counts.
@@ -105,7 +114,7 @@ pub fn Table.of(counts: [u64]) -> Table {
   claim never panics
   claim terminates
   claim result.size == counts.size and every index, count in counts { result.count(index) == count }
-  claim result.has_no_vacant_room()
+  claim result.has_no_vacant_room() and result.most_groups == result.group_count()
 
   var words = List.filled(counts.size.ceil_div(group_size), u64(0)), pool = spill.Pool.new()
   for group in 0..words.size {
@@ -118,7 +127,8 @@ pub fn Table.of(counts: [u64]) -> Table {
     words[group] = groups.place(padded, edit pool)
   }
 
-  Table { size: counts.size, words, pool }
+  proof groups.rows_are_counted(words, pool)
+  Table { size: counts.size, most_groups: proof_only(words.size), words, pool }
 }
 
 // Adds counters at the end, which are 0, or drops those from `size` on.
@@ -133,27 +143,26 @@ pub fn Table.resize(edit self, size: Size) {
 
   // Growing leaves the wider storage alone.
   claim if size >= before.size { identical(@pool, before.pool) }
+  claim @most_groups == max(before.most_groups, @group_count())
 
   if size == @size { return }
   group_count = size.ceil_div(group_size)
   if size < @size {
     @clear_from(size)
-
-    // A table never has more rows of a width than it has groups, even counting the vacant ones.
-    if @pool.has_more_rows_than(group_count) { @shrink_to_fit() }
     proof groups.zero_groups_are_dropped(@words, @pool, group_count)
     @words.truncate(group_count)
   } else {
     @words.grow_to(group_count, 0)
     proof groups.zero_groups_are_added(old @words, @words, @pool)
+    @most_groups = proof_only(max(@most_groups, group_count))
   }
 
   @size = size
   @has_spare_words = true
 }
 
-// Sets the counters from `start` on to 0. Rebuilding the pool puts its rows in their groups' order,
-// so going from the last group lets each row be trimmed off, and spares `resize` another rebuild.
+// Sets the counters from `start` on to 0. Rows are often in their groups' order, so going from the
+// last group lets each be trimmed off.
 fn Table.clear_from(edit self, start: Size) {
   claim @size == old @size
   claim every index in 0..group_size * @words.size {
@@ -161,7 +170,7 @@ fn Table.clear_from(edit self, start: Size) {
   }
 
   for group in reverse start / group_size..@words.size {
-    invariant groups.are_sound(@words, @pool)
+    invariant groups.are_sound(@words, @pool) and @pool.stays_within(old @pool, @words.size)
     invariant every other in 0..@words.size {
       groups.keeps_first(
         groups.counts_of((old @words)[other], old @pool),
@@ -582,9 +591,11 @@ pub fn Table.halve(edit self) {
   claim terminates
   claim @size == old @size
     and every index in 0..@size { @count(index) == (old self).count(index) / 2 }
-  claim @has_no_vacant_room()
+  claim @has_no_vacant_room() and @most_groups == @group_count()
 
   sweeps.halve(edit @words, edit @pool)
+  proof groups.rows_are_counted(@words, @pool)
+  @most_groups = proof_only(@words.size)
 }
 
 // Returns the sum of all the counters, which may need more than 64 bits.
@@ -640,8 +651,9 @@ pub fn Table.bytes_used(self) -> Int {
         * (@words.count(word => groups.has_tier(word, tier)) + @pool.vacant(tier))
     })
 
-  // However long it's used, a table never has more than a word and a row of each width per group.
-  claim result <= (8 + 16 + 32 + 56 + 112) * ((@size + 13) / 14)
+  // However long it's used, a table has at most a word and a row of each width for each group that
+  // it has had.
+  claim result <= (8 + 16 + 32 + 56 + 112) * @most_groups
 
   proof groups.rows_are_counted(@words, @pool)
   8 * @words.size + @pool.size
@@ -653,7 +665,7 @@ pub fn Table.shrink_to_fit(edit self) {
   claim never panics
   claim terminates
   claim @size == old @size and every index in 0..@size { @count(index) == (old self).count(index) }
-  claim @has_no_vacant_room()
+  claim @has_no_vacant_room() and @most_groups == @group_count()
 
   old_pool = replace(edit @pool, spill.Pool.new())
   proof groups.all_groups_are_sound(@words, old_pool)
@@ -673,6 +685,8 @@ pub fn Table.shrink_to_fit(edit self) {
   @pool.shrink_to_fit()
   if @has_spare_words { @words.shrink_to_fit() }
   @has_spare_words = false
+  proof groups.rows_are_counted(@words, @pool)
+  @most_groups = proof_only(@words.size)
 }
 
 // Whether these bytes are in README.md's format, and have this table's size and counts.
@@ -717,6 +731,7 @@ pub fn Table.load(bytes: [u8], limit: Int) -> Table fails Unreadable | TooLarge 
   claim if layout.is_readable(bytes) { (fails TooLarge) == (layout.size_of(bytes) > limit) }
   claim if fails TooLarge { size, limit: most } { size == layout.size_of(bytes) and most == limit }
   claim if succeeds { result.is_saved_as(bytes) and result.has_no_vacant_room() }
+  claim if succeeds { result.most_groups == result.group_count() }
 
   // Nothing is allocated for a size until the bytes and the limit have both allowed it.
   claim if fails { saved.Checked.load never called }
@@ -724,7 +739,8 @@ pub fn Table.load(bytes: [u8], limit: Int) -> Table fails Unreadable | TooLarge 
   checked = saved.check(bytes) else fail Unreadable {}
   if checked.size > limit { fail TooLarge { size: checked.size, limit } }
   (words, pool) = checked.load()
-  Table { size: checked.size, words, pool }
+  proof groups.rows_are_counted(words, pool)
+  Table { size: checked.size, most_groups: proof_only(words.size), words, pool }
 }
 
 pub proof fn loading_undoes_saving(table: Table, limit: Int) {

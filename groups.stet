@@ -50,14 +50,12 @@ pub spec fn has_tier(word: u64, tier: spill.Tier) -> Bool {
   spill.row_of(word) is some(row) and row.tier == tier
 }
 
-// Whether each group is sound, and the rows that are in use are just theirs, with none shared. Even
-// with the vacant ones, there are no more rows of a width than there are groups.
+// Whether each group is sound, and the rows that are in use are just theirs, with none shared.
 pub spec fn are_sound(words: [u64], pool: spill.Pool) -> Bool {
   opaque
   (every group in 0..words.size { is_sound(words[group], pool) })
     and have_own_rows(words)
     and every tier in 0..4 { pool.used(tier) == words.count(word => has_tier(word, tier)) }
-    and every tier in 0..4 { pool.room(tier) <= words.size }
 }
 
 pub spec fn have_own_rows(words: [u64]) -> Bool {
@@ -241,7 +239,7 @@ internal inline fn add_at(
   require group < words.size
   proved require are_sound(words, pool), is_sound(addend, addend_pool)
   proved require can_add(counts_of(words[group], pool), counts_of(addend, addend_pool))
-  claim are_sound(words, pool)
+  claim are_sound(words, pool) and pool.stays_within(old pool, words.size)
   claim is_sum(
     counts_of((old words)[group], old pool),
     counts_of(addend, addend_pool),

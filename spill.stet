@@ -89,18 +89,12 @@ pub type Pool {
   // Each tier has a list of vacant rows, in which a row's first word is the start of the next.
   first_vacant: [u64; 4],
   rows_by_tier: [Size; 4],
-
-  // Unlike rows_by_tier, this counts the vacant rows too.
-  room_by_tier: [Size; 4],
   ledger: ProofOnly<Ledger>,
 }
   // No two rows overlap, and each tier's list has just its vacant rows.
   claim is_right_ledger(@ledger, @bytes, @size, @first_vacant)
   // No byte is lost. Each is in a row that's either in use or vacant.
   claim @size == bytes_for(@rows_by_tier, @ledger)
-  claim every tier in 0..4 {
-    @room_by_tier[tier] == @rows_by_tier[tier] + @ledger.vacant_in(tier).size
-  }
   claim @bytes.size == if @size == 0 { 0 } else { @size + 8 }
   claim every method except [bytes_of, trim, remove_last] { @only_grows_if_full(old self) }
 
@@ -118,6 +112,11 @@ pub spec fn Pool.room(self, tier: Tier) -> Int { @used(tier) + @vacant(tier) }
 // Whether the pool has only made a row when all of that width were in use.
 pub spec fn Pool.only_grows_if_full(self, before: Pool) -> Bool {
   every tier in 0..4 { @room(tier) == max(before.room(tier), @used(tier)) }
+}
+
+// Whether no tier has grown to more rows than this, counting the vacant ones.
+pub spec fn Pool.stays_within(self, before: Pool, rows: Int) -> Bool {
+  every tier in 0..4 { @room(tier) <= max(before.room(tier), rows) }
 }
 
 pub spec fn Pool.has_no_vacant_row(self) -> Bool {
@@ -170,7 +169,6 @@ pub fn Pool.new() -> Pool {
     size: 0,
     first_vacant: [end_of_list; 4],
     rows_by_tier: [0; 4],
-    room_by_tier: [0; 4],
     ledger: proof_only(empty_ledger()),
   }
 }
@@ -185,13 +183,6 @@ pub fn Pool.has_widest_row(self) -> Bool { @rows_by_tier[widest_tier] > 0 }
 
 // How many rows have lanes of more than 16 bits.
 pub fn Pool.wide_rows(self) -> Int { @rows_by_tier[2] + @rows_by_tier[3] }
-
-// Whether some tier has more rows than this, counting the vacant ones.
-pub fn Pool.has_more_rows_than(self, limit: Int) -> Bool {
-  claim result == any tier in 0..4 { @room(tier) > limit }
-
-  @room_by_tier.any(room => room > limit)
-}
 
 pub fn Pool.shrink_to_fit(edit self) {
   claim identical(self, old self)
@@ -256,7 +247,6 @@ fn Pool.allocate(edit self, tier: Tier) -> Row {
 
   row = Row { tier, start: @size }
   @size += row_bytes[tier]
-  @room_by_tier[tier] += 1
   @bytes.grow_to(@size + 8, 0)
   proof row_is_made(@ledger, old @bytes, @bytes, @first_vacant, row)
   @ledger = proof_only(Ledger { ..@ledger, rows: @ledger.rows.with_key(row) })
@@ -307,7 +297,6 @@ fn Pool.remove_last(edit self, row: Row) {
   claim @only_loses_vacant_rows(old self) and @size == row.start
 
   @first_vacant[row.tier] = @bytes.load_le64(row.start)
-  @room_by_tier[row.tier] -= 1
   @size = row.start
   @bytes.truncate(if @size == 0 { 0 } else { @size + 8 })
   proof row_is_removed(@ledger, old @bytes, @bytes, old @first_vacant, @first_vacant, row)

@@ -212,7 +212,7 @@ internal fn add(edit words: [u64], edit pool: spill.Pool, addends: [u64], addend
     )
   }
 
-  claim groups.are_sound(words, pool)
+  claim groups.are_sound(words, pool) and pool.stays_within(old pool, words.size)
   claim every group in 0..words.size {
     groups.is_sum(
       groups.counts_of((old words)[group], old pool),
@@ -241,6 +241,7 @@ internal fn add(edit words: [u64], edit pool: spill.Pool, addends: [u64], addend
   proof packed_sums_are_sound(old words, addends, addend_pool, words, pool, leftovers)
   spec halfway = words
   for k, listed in leftovers {
+    invariant pool.stays_within(old pool, words.size)
     invariant every group in 0..words.size {
       gains(
         groups.counts_of(halfway[group], old pool),
@@ -276,7 +277,7 @@ simd fn finish_chunk(
       )
   }
 
-  claim groups.are_sound(words, pool)
+  claim groups.are_sound(words, pool) and pool.stays_within(old pool, words.size)
   claim every group in 0..words.size {
     gains(
       groups.counts_of((old words)[group], old pool),
@@ -287,6 +288,7 @@ simd fn finish_chunk(
   }
 
   for i, leftover in leftovers {
+    invariant pool.stays_within(old pool, words.size)
     invariant every group in 0..words.size {
       gains(
         groups.counts_of((old words)[group], old pool),

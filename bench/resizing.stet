@@ -22,8 +22,8 @@ fn main() {
     time("one larger", table, size, (edit it) => it.resize(it.size + 1))
     time("one smaller", table, size, (edit it) => it.resize(it.size - 1))
 
-    // This is the slow case. If all the groups are spilled, counter 0 takes a new row at the end of
-    // the pool each time, where it keeps the dropped group's row from being trimmed.
+    // If all the groups are spilled, counter 0 takes a new row at the end of the pool, where it
+    // keeps the dropped groups' rows from being trimmed.
     time("14 smaller, as a row moves", table, 100, (edit it) => {
       it.set(0, if it.get(0) == count { 1 << 20 } else { count })
       it.resize(it.size - 14)

@@ -25,7 +25,7 @@ pub proof fn one_group_changes(
   require are_sound(old_words, old_pool), 0 <= group < words.size, words.size == old_words.size
   require every other in 0..words.size { other == group or words[other] == old_words[other] }
   require is_local_change(old_words[group], old_pool, words[group], pool)
-  claim are_sound(words, pool)
+  claim are_sound(words, pool) and pool.stays_within(old_pool, words.size)
   claim every other in 0..words.size {
     other == group or counts_of(words[other], pool) == counts_of(old_words[other], old_pool)
   }
@@ -62,7 +62,7 @@ pub proof fn rows_are_counted(words: [u64], pool: spill.Pool) {
   claim pool.used(0) + pool.used(1) + pool.used(2) + pool.used(3)
     == words.count(word => spill.row_of(word) is not none)
   claim every tier in 0..4 { pool.used(tier) == words.count(word => has_tier(word, tier)) }
-  claim every tier in 0..4 { pool.room(tier) <= words.size }
+  claim every tier in 0..4 { pool.used(tier) <= words.size }
 
   tiers_add_up(words)
 }
@@ -296,14 +296,13 @@ pub proof fn zero_groups_are_added(old_words: [u64], words: [u64], pool: spill.P
   }
 }
 
-// Groups of zeros have no rows, so only vacant ones could outnumber the groups that are kept.
+// Groups of zeros have no rows.
 pub proof fn zero_groups_are_dropped(words: [u64], pool: spill.Pool, kept: Int) {
   require are_sound(words, pool), 0 <= kept <= words.size
   require every index in group_size * kept..group_size * words.size {
     count_at(words, pool, index) == 0
   }
 
-  require pool.has_no_vacant_row() or every tier in 0..4 { pool.room(tier) <= kept }
   claim are_sound(words[..kept], pool)
 
   prove every group in kept..words.size { spill.row_of(words[group]) is none } by {

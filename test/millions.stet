@@ -57,8 +57,8 @@ fn drop_and_add_back(table: Table, plain: [u64], smaller: Size) {
     panic("a smaller table's counts are wrong")
   }
 
-  if resized.bytes_used() > 224 * smaller.ceil_div(14) {
-    panic("a smaller table keeps too many rows")
+  if resized.bytes_used() > table.bytes_used() + 56 {
+    panic("a smaller table took more than a row")
   }
 
   resized.resize(size)

@@ -15,9 +15,12 @@ type Step =
   | reload
   | resize(u16)
 
-type Pair { table: Table, plain: List<u64> }
+// `largest` is the largest size since the table was last halved or shrunk to fit.
+type Pair { table: Table, plain: List<u64>, largest: Size }
 
-fn Pair.of(counts: [u64]) -> Pair { Pair { table: Table.of(counts), plain: counts } }
+fn Pair.of(counts: [u64]) -> Pair {
+  Pair { table: Table.of(counts), plain: counts, largest: counts.size }
+}
 
 fn Pair.apply(edit self, step: Step) {
   // An empty table has no counter to pick.
@@ -71,6 +74,12 @@ fn Pair.apply(edit self, step: Step) {
     }
   }
 
+  @largest = if step is :halve | :shrink | :reload {
+    @plain.size
+  } else {
+    max(@largest, @plain.size)
+  }
+
   @compare()
 }
 
@@ -88,7 +97,7 @@ fn Pair.add_table(edit self, other: Pair) {
   }
 
   @compare()
-  Pair { table: merged, plain: @plain }.compare()
+  Pair { table: merged, plain: @plain, largest: @largest }.compare()
 }
 
 fn Pair.increment_all(edit self, indexes: [Int]) {
@@ -118,7 +127,7 @@ fn Pair.compare(self) {
   }
 
   expect @table.spilled_groups() == spilled
-  expect @table.bytes_used() <= 224 * @plain.size.ceil_div(14)
+  expect @table.bytes_used() <= 224 * @largest.ceil_div(14)
   @compare_saved()
 }
 

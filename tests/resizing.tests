@@ -93,7 +93,7 @@ test "the rows of dropped groups are used again" {
   }
 }
 
-test "a smaller table keeps no more rows than its own groups could use" {
+test "a smaller table keeps no more rows than it had, and only its own once it's shrunk" {
   size = each(0, 1, 14, 15, 700, 1386)
   var table = Table.new(1400)
 
@@ -102,9 +102,12 @@ test "a smaller table keeps no more rows than its own groups could use" {
     for index in reverse 0..1400 { table.set(index, count) }
   }
 
-  expect table.bytes_used() == 224 * 100
+  expect table.bytes_used() == 22_400
   table.resize(size)
-  expect table.bytes_used() <= 224 * size.ceil_div(14) and table.to_list() == List.filled(size, top)
+  expect table.bytes_used() <= 22_400 and table.to_list() == List.filled(size, top)
+
+  table.shrink_to_fit()
+  expect table.bytes_used() == 120 * size.ceil_div(14) and table.to_list() == List.filled(size, top)
 }
 
 test "a dropped group's row is freed if it's the last, and otherwise waits to be used again" {
