@@ -1,6 +1,7 @@
 // Makes large tables smaller when memory is short.
 
 import counters { Table }
+import runtime
 import tasks
 
 // Under the limit there's room for one such table, which takes 48 MB, and not for two.
@@ -25,4 +26,23 @@ fn drop_counters() {
   if table.total() != 1_400_000_000 { panic("the total is wrong without half of them") }
 }
 
-fn main() { within_limit(() => drop_counters()) }
+// The memory that the process really holds, which leaves out pages that it has never written to.
+fn resident() -> Int {
+  _ = tasks.sleep(30ms)  // The runtime's sample may be 10 ms old.
+  runtime.read(:resident) else panic("the runtime knows its resident memory")
+}
+
+// A new table's words may take no memory until they're counted in. This one's would take 160 MB.
+fn drop_untouched_counters() {
+  var table = Table.new(280_000_000)
+  table.increment(5)
+  before = resident()
+  table.resize(1000)
+  if resident() > before + (16 << 20) { panic("dropping zeros took memory") }
+  if table.total() != 1 { panic("the total is wrong without the zeros") }
+}
+
+fn main() {
+  drop_untouched_counters()
+  within_limit(() => drop_counters())
+}
