@@ -1,6 +1,7 @@
 // Makes large tables smaller when memory is short.
 
 import counters { Table }
+import random
 import runtime
 import tasks
 
@@ -42,7 +43,25 @@ fn drop_untouched_counters() {
   if table.total() != 1 { panic("the total is wrong without the zeros") }
 }
 
+// The same holds wherever the hits are, whether or not they spill, and in steps of any size.
+fn drop_sparse_counters(seed: Int) {
+  var rng = random.new(seed), table = Table.new(140_000_000 + rng.below(140_000_000))
+  for _ in 0..rng.below(20) {
+    table.set(rng.below(table.size), rng.next() >> rng.below(64))
+  }
+
+  table.set(0, 7)
+  step = table.size >> (1 + rng.below(12))
+  before = resident()
+  while table.size > step { table.resize(table.size - 1 - rng.below(step)) }
+  if resident() > before + (16 << 20) { panic("a sparse table took memory to get smaller") }
+
+  // Reading the table also keeps it from being freed before it's measured.
+  if table.get(0) != 7 { panic("a sparse table lost a count") }
+}
+
 fn main() {
   drop_untouched_counters()
+  for seed in 0..8 { drop_sparse_counters(seed) }
   within_limit(() => drop_counters())
 }
