@@ -148,45 +148,63 @@ pub fn Table.resize(edit self, size: Size) {
   if size == @size { return }
   group_count = size.ceil_div(group_size)
   if size < @size {
-    @clear_from(size)
-    proof groups.zero_groups_are_dropped(@words, @pool, group_count)
-    @words.truncate(group_count)
+    while @words.size > group_count {
+      invariant size <= @size and @most_groups == before.most_groups
+      invariant every index in 0..size { @count(index) == before.count(index) }
+      decreases @words.size
+
+      @drop_last_group()
+    }
+
+    if size < @size { @cut_last_group(size) }
   } else {
     @words.grow_to(group_count, 0)
     proof groups.zero_groups_are_added(old @words, @words, @pool)
     @most_groups = proof_only(max(@most_groups, group_count))
+    @size = size
   }
 
-  @size = size
   @has_spare_words = true
 }
 
-// Sets the counters from `start` on to 0. Rows are often in their groups' order, so going from the
-// last group lets each be trimmed off.
-fn Table.clear_from(edit self, start: Size) {
-  claim @size == old @size
-  claim every index in 0..group_size * @words.size {
-    @count(index) == if index < start { (old self).count(index) } else { 0 }
-  }
+// This never writes to the group's word, since a new table's pages may take no memory until then.
+fn Table.drop_last_group(edit self) {
+  proved require @words.size > 0
+  claim never allocates
+  claim @size == group_size * (old @words.size - 1)
+  claim every index in 0..@size { @count(index) == (old self).count(index) }
 
-  for group in reverse start / group_size..@words.size {
-    invariant groups.are_sound(@words, @pool) and @pool.stays_within(old @pool, @words.size)
-    invariant every other in 0..@words.size {
-      groups.keeps_first(
-        groups.counts_of((old @words)[other], old @pool),
-        if other < group { group_size } else { start - other * group_size },
-        groups.counts_of(@words[other], @pool),
-      )
-    }
+  last = @words.size - 1
+  proof groups.group_is_sound(@words, @pool, last)
+  if spill.row_of(@words[last]) is some(row) { @pool.release(row) }
+  proof groups.last_group_is_dropped(@words, old @pool, @pool)
+  @words.truncate(last)
+  @size = group_size * last
 
-    spec (words, pool) = (@words, @pool)
-    proof groups.group_is_sound(@words, @pool, group)
-    groups.keep_first(edit @words[group], edit @pool, start - group * group_size)
-    proof groups.one_group_changes(words, pool, @words, @pool, group)
-    spec untrimmed = @pool
-    @pool.trim()
-    proof groups.trimming_keeps_groups(@words, untrimmed, @pool)
-  }
+  spec untrimmed = @pool
+  @pool.trim()
+  proof groups.trimming_keeps_groups(@words, untrimmed, @pool)
+}
+
+// Drops some of the last group's counters, but not all of them.
+fn Table.cut_last_group(edit self, size: Size) {
+  proved require group_size * (@words.size - 1) < size < @size
+  claim @size == size and every index in 0..size { @count(index) == (old self).count(index) }
+
+  last = @words.size - 1
+  @size = size
+  proof groups.group_is_sound(@words, @pool, last)
+  proof packed.zero_word_is_zeros()
+  if @words[last] == 0 { return }
+
+  var counts = groups.load(@words[last], @pool)
+  for slot in size - group_size * last..group_size { counts[slot] = 0 }
+  groups.store(edit @words[last], edit @pool, counts)
+  proof groups.one_group_changes(old @words, old @pool, @words, @pool, last)
+
+  spec untrimmed = @pool
+  @pool.trim()
+  proof groups.trimming_keeps_groups(@words, untrimmed, @pool)
 }
 
 // Returns every count, at eight bytes each.

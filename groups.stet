@@ -160,30 +160,6 @@ pub simd fn place(counts: Counts, edit pool: spill.Pool) -> u64 {
   packed.pack(counts) else pool.insert(counts).word()
 }
 
-pub spec fn keeps_first(before: Counts, kept: Int, after: Counts) -> Bool {
-  every slot in 0..group_size {
-    after[slot] == if slot < kept { before[slot] } else { 0 }
-  }
-}
-
-// Sets all but a group's first `kept` counters to 0.
-internal inline fn keep_first(edit word: u64, edit pool: spill.Pool, kept: Int) {
-  proved require is_sound(word, pool)
-  claim keeps_first(counts_of(old word, old pool), kept, counts_of(word, pool))
-  claim is_local_change(old word, old pool, word, pool)
-
-  if kept <= 0 {
-    proof packed.zero_word_is_zeros()
-    if spill.row_of(word) is some(row) { pool.release(row) }
-    word = 0
-    return
-  }
-
-  var counts = load(word, pool)
-  for slot in kept..group_size { counts[slot] = 0 }
-  store(edit word, edit pool, counts)
-}
-
 // Adds to one counter. Returns false, and changes nothing, if it would pass 2^64 - 1.
 //
 // `simd` also keeps this from being inlined, which would crowd a caller's loop of increments.

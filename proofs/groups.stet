@@ -296,17 +296,17 @@ pub proof fn zero_groups_are_added(old_words: [u64], words: [u64], pool: spill.P
   }
 }
 
-// Groups of zeros have no rows.
-pub proof fn zero_groups_are_dropped(words: [u64], pool: spill.Pool, kept: Int) {
-  require are_sound(words, pool), 0 <= kept <= words.size
-  require every index in group_size * kept..group_size * words.size {
-    count_at(words, pool, index) == 0
+pub proof fn last_group_is_dropped(words: [u64], old_pool: spill.Pool, pool: spill.Pool) {
+  spec last = words.size - 1
+
+  require are_sound(words, old_pool), last >= 0, is_local_change(words[last], old_pool, 0, pool)
+
+  claim are_sound(words[..last], pool) and pool.stays_within(old_pool, words.size)
+  claim every group in 0..last {
+    counts_of(words[group], pool) == counts_of(words[group], old_pool)
   }
 
-  claim are_sound(words[..kept], pool)
-
-  prove every group in kept..words.size { spill.row_of(words[group]) is none } by {
-    slots_are_indexes(words, pool, group)
-    packed.packed_counts_fit(0, counts_of(words[group], pool))
-  }
+  cleared = words.with_item_at(last, 0)
+  one_group_changes(words, old_pool, cleared, pool, last)
+  prove cleared[..last] == words[..last]
 }
