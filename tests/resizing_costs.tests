@@ -82,11 +82,20 @@ fn steps_of(work: fn()) -> Int {
   (runtime.read(:test_steps) else panic("a test counts its steps")) - start
 }
 
-test "a resize takes time by the counters added or dropped, whatever came before" (seed: u32) {
-  // The yardstick is setting one counter in a table that has only one group.
+// The yardstick is setting one counter in a table that has only one group.
+fn steps_of_one_set() -> Int {
   var tiny = Table.of([1 << 40; 14])
-  one_set = steps_of(() => tiny.set(0, 100))
+  steps_of(() => tiny.set(0, 100))
+}
 
+test "dropping a counter is quick after every group has returned to its word" {
+  var table = Table.of(List.filled(14_000, u64(100)))
+  for index in 0..14_000 { table.set(index, 0) }
+  expect steps_of(() => table.resize(13_999)) <= 3 * steps_of_one_set()
+}
+
+test "a resize takes time by the counters added or dropped, whatever came before" (seed: u32) {
+  one_set = steps_of_one_set()
   var history = History.new(seed, each(spilling_counts))
   history.run((edit table, size) => {
     groups = (size - table.size).abs().ceil_div(14)
