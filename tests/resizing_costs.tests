@@ -39,9 +39,12 @@ fn History.set_groups_from(edit self, first: Int, count: u64) {
 fn History.change_counts(edit self) {
   group_count = @table.size.ceil_div(14)
   count = spilling_counts[@rng.below(4)]
-  match @rng.below(4) {
+  count_or_zero = if @rng.chance(0.5) { count } else { 0 }
+  match @rng.below(8) {
     0 => @table.set(@rng.below(@table.size), count)
-    1 => @set_group(@rng.below(group_count), if @rng.chance(0.5) { count } else { 0 })
+    1 => @set_group(@rng.below(group_count), count_or_zero)
+    2 => @set_groups_from(@rng.below(group_count), count_or_zero)
+    3 => @set_groups_from(0, if @rng.chance(0.5) { @usual } else { 0 })
     else => @set_groups_from(group_count - 4, @usual)
   }
 }
