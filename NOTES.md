@@ -35,6 +35,6 @@ The owner has settled these:
 - `bytes_used` counts vacant rows, so it may have grown after an `increment_all` that failed and was undone. A large batch may leave different vacant rows than a loop of `increment` would.
 - `increment_all` only sorts a batch that has at least 32,768 hits, and at least one for each group. It takes the hits one at a time while any spilled group has a count of 2^32 or more, so that it can name the first to overflow.
 - `halve` and `shrink_to_fit` rebuild the wider storage, and hold both the old and the new while they run. `resize` never does.
-- A smaller size frees the vacant rows that it finds at the end of the wider storage. Other dropped groups' rows stay vacant. `bytes_used` may even grow, if the group that's cut through moves to a narrower row.
+- A smaller size takes vacant rows off the end of the wider storage, if they were the last of their width to be left, and at most four for each group that it drops or cuts through. They become spare room, which `bytes_used` leaves out. Other dropped groups' rows stay vacant. `bytes_used` may even grow, if the group that's cut through moves to a narrower row.
 - `load` reads all of its bytes before it compares their size with the limit, so damaged bytes are `Unreadable` whatever the limit is. A negative limit accepts no table.
 - `Unreadable` doesn't say what was wrong with the bytes.

@@ -270,14 +270,11 @@ internal fn Pool.release(edit self, row: Row) {
 }
 
 // Removes rows from the end of the pool, for as long as the last one heads a list of vacant rows.
+// It stops at four, which is one group's row of each width, so that its time has a limit.
 pub fn Pool.trim(edit self) {
   claim @only_loses_vacant_rows(old self)
 
-  while @first_vacant_at_end() is some(row) {
-    decreases @size
-
-    @remove_last(row)
-  }
+  for _ in 0..4 { @remove_last(@first_vacant_at_end() else return) }
 }
 
 fn Pool.first_vacant_at_end(self) -> Row? {
