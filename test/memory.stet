@@ -27,6 +27,18 @@ fn drop_counters() {
   if table.total() != 1_400_000_000 { panic("the total is wrong without half of them") }
 }
 
+fn replace_emptied_table() {
+  var first = spilled_table()
+  first.resize(0)
+  second = spilled_table()
+
+  // The first table is read last, so that it's still kept while the second is made.
+  if second.bytes_used() != 48_000_000 { panic("the second table's bytes are wrong") }
+  if first.bytes_used() != 0 or first.save() != Table.new(0).save() {
+    panic("the emptied table isn't empty")
+  }
+}
+
 // The memory that the process really holds, which leaves out pages that it has never written to.
 fn resident() -> Int {
   _ = tasks.sleep(30ms)  // The runtime's sample may be 10 ms old.
@@ -64,4 +76,5 @@ fn main() {
   drop_untouched_counters()
   for seed in 0..8 { drop_sparse_counters(seed) }
   within_limit(() => drop_counters())
+  within_limit(() => replace_emptied_table())
 }
