@@ -79,6 +79,24 @@ test "a smaller size needs no more memory than setting a counter can" (seed: u32
   })
 }
 
+// A table that has kept any spare room asks for less than a new one does, as it's filled.
+fn bytes_to_fill(edit table: Table) -> Int {
+  sim.bytes_allocated(() => {
+    table.resize(1)
+    table.set(0, u64.max_value())
+  })
+}
+
+test "a table that's resized to 0 keeps no more memory than a new one" (seed: u32) {
+  var history = History.new(seed, spilling_counts[Int(seed) % 4]), fresh = Table.new(0)
+  history.run((edit table, size) => table.resize(size))
+  if each(false, true) { history.table.halve() }
+
+  step = each(5, 1000, history.table.size)
+  while history.table.size > 0 { history.table.resize(max(history.table.size - step, 0)) }
+  expect bytes_to_fill(edit history.table) == bytes_to_fill(edit fresh)
+}
+
 fn steps_of(work: fn()) -> Int {
   start = runtime.read(:test_steps) else panic("a test counts its steps")
   work()
