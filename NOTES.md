@@ -17,7 +17,7 @@ The owner has settled these:
 3. A group is spilled only while none of the divisions can hold it. It's back in its word as soon as one can.
 4. Adding, halving and totaling tables give what doing so a counter at a time would.
 5. A change that's refused leaves every counter as it was.
-6. Counters that go up and down, or come and go, never leak memory: the room that a group gives back is used again, and so is a dropped group's. `bytes_used` never passes 224 for each of the most groups that the table has had since it was last halved or shrunk to fit.
+6. Counters that go up and down, or come and go, never leak memory: the room that a group gives back is used again, and so is a dropped group's. `bytes_used` never passes 224 for each of the most groups that the table has had since it was last halved, shrunk to fit or resized to 0.
 7. Loading what was saved gives the same size and counts. Two tables save to the same bytes exactly when their sizes and counts are equal.
 8. Only bytes that saving some table would give are read. No others crash loading or adding, or give a table that breaks these rules.
 9. Adding saved bytes gives just what adding their table would, or fails and changes no counter.
@@ -28,6 +28,7 @@ The owner has settled these:
 14. Every counter that resizing adds reads 0, even at an index that was dropped before.
 15. A long series of small resizes takes time by the counters that are added or dropped, whatever the counts are and however they change in between.
 16. Making a table smaller needs no more extra memory than setting one counter can.
+17. A table that's resized to 0 gives all of its memory back.
 
 ## Other rules
 - An `Overflow` from `add_table` names the lowest index that would overflow. One from `increment_all` names the first in the batch's order.

@@ -48,7 +48,7 @@ Two limits come with keeping increments fast:
 - A table keeps the rows that its groups have outgrown until `halve` or `shrink_to_fit`, so that no increment pauses to free them. If all its counters climb past 2^32 together, it ends at 16 bytes for each, twice a plain list's, and `shrink_to_fit` brings that to 8.6.
 - While any spilled group has a count of 2^32 or more, a large `increment_all` is about five times slower. Its answers are the same.
 
-A long series of small resizes takes time by the counters that are added or dropped, whatever the counts are and however they change in between. Making a table smaller needs no more extra memory than setting one counter can. The table keeps the dropped groups' room for its next ones, until `shrink_to_fit`.
+A long series of small resizes takes time by the counters that are added or dropped, whatever the counts are and however they change in between. Making a table smaller needs no more extra memory than setting one counter can. A size of 0 gives all of the table's memory back. At any other, it keeps the dropped groups' room for its next ones, until `shrink_to_fit`.
 
 ## Saving and merging runs
 The three calls work on bytes, and leave files to you. This saves three runs, merges them into one file, and reads that back.
@@ -209,7 +209,7 @@ These hold for tables of any size and any counts, on the code that really runs, 
 - **Calls on a whole table give what a loop over its counters would.** `add_table` adds each counter, `halve` halves each, and `total` is their sum. `increment_all` adds 1 for each index that's listed, and never succeeds if one is out of range.
 - **Two groups with the same division are added with one addition,** whenever that division holds their sums. That's proved of the function that adds two words, but not that `add_table` and `add_saved` use it. Their answers are proved either way.
 - **A change fails only if it has to, and then changes no counter.** One that would take a counter out of range, or add tables of different sizes, never succeeds. `add_table` names the lowest index that would overflow, and `increment_all` the first in the batch's order.
-- **No room is lost.** Every byte that `bytes_used` counts is in a group's word, a spilled group's row or a vacant row. A row is only added when none of that width is vacant, and `bytes_used` never passes 224 bytes for each of the most groups that the table has had since it was last halved or shrunk to fit. A new or loaded table has no vacant row, and `halve` and `shrink_to_fit` leave none. This leaves out spare capacity: a table that's made smaller can keep all the memory that it had, until `shrink_to_fit`.
+- **No room is lost.** Every byte that `bytes_used` counts is in a group's word, a spilled group's row or a vacant row. A row is only added when none of that width is vacant, and `bytes_used` never passes 224 bytes for each of the most groups that the table has had since it was last halved, shrunk to fit or resized to 0. A new or loaded table has no vacant row, and `halve` and `shrink_to_fit` leave none. This leaves out spare capacity: a table that's made smaller can keep all the memory that it had, until `shrink_to_fit`.
 - **`each_nonzero` visits each nonzero counter once,** in order and with its count. It stops at the first visit that fails, and then fails too. A visit may start a walk of its own. The last step, handing each index and count to your closure, is only tested.
 - **Loading undoes saving, and two tables save to the same bytes exactly when their sizes and counts are equal.** The bytes keep to both of the limits under "The saved format".
 - **Only bytes in the format are read, and all of those are.** A table that's loaded saves to the bytes that it came from, and keeps every rule here. A saved table that's cut short, added to or changed in one byte is unreadable. `load` fails as too large just when readable bytes pass the limit. Checking the bytes allocates nothing, and a `load` that fails never starts on the table.

@@ -29,7 +29,7 @@ pub type Table {
   // if there's none.
   has_spare_words: Bool = false,
 
-  // The most groups that the table has had since it was made, halved or shrunk to fit.
+  // The most groups that the table has had since it was last halved, shrunk to fit or resized to 0.
   pub readonly most_groups: ProofOnly<Size>,
 } where size <= group_size * words.size
   // Every group is packed, unless no division holds it, and then it has a row of its own.
@@ -40,6 +40,7 @@ pub type Table {
   }
   // Even with the vacant ones, there are no more rows of a width than there have been groups.
   claim @words.size <= @most_groups and every tier in 0..4 { @pool.room(tier) <= @most_groups }
+  claim if @size == 0 { @most_groups == 0 }
   claim every method except [resize, halve, shrink_to_fit] { @most_groups == old @most_groups }
 
 // What a counter reads, as `get` claims. The other claims are stated with this.
@@ -131,7 +132,8 @@ pub fn Table.of(counts: [u64]) -> Table {
   Table { size: counts.size, most_groups: proof_only(words.size), words, pool }
 }
 
-// Adds counters at the end, which are 0, or drops those from `size` on.
+// Adds counters at the end, which are 0, or drops those from `size` on. A size of 0 frees the
+// table's memory. Any other keeps it as spare room, until `shrink_to_fit`.
 pub fn Table.resize(edit self, size: Size) {
   claim never panics
   claim terminates
@@ -143,9 +145,14 @@ pub fn Table.resize(edit self, size: Size) {
 
   // Growing leaves the wider storage alone.
   claim if size >= before.size { identical(@pool, before.pool) }
-  claim @most_groups == max(before.most_groups, @group_count())
+  claim @most_groups == if size == 0 { 0 } else { max(before.most_groups, @group_count()) }
 
   if size == @size { return }
+  if size == 0 {
+    self = Table.new(0)
+    return
+  }
+
   group_count = size.ceil_div(group_size)
   if size < @size {
     while @words.size > group_count {
@@ -169,7 +176,7 @@ pub fn Table.resize(edit self, size: Size) {
 
 // This never writes to the group's word, since a new table's pages may take no memory until then.
 fn Table.drop_last_group(edit self) {
-  proved require @words.size > 0
+  proved require @words.size > 1
   claim never allocates
   claim @size == group_size * (old @words.size - 1)
   claim every index in 0..@size { @count(index) == (old self).count(index) }

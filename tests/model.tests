@@ -15,7 +15,7 @@ type Step =
   | reload
   | resize(u16)
 
-// `largest` is the largest size since the table was last halved or shrunk to fit.
+// `largest` is the largest size since the table was last halved, shrunk to fit or resized to 0.
 type Pair { table: Table, plain: List<u64>, largest: Size }
 
 fn Pair.of(counts: [u64]) -> Pair {
@@ -74,7 +74,7 @@ fn Pair.apply(edit self, step: Step) {
     }
   }
 
-  @largest = if step is :halve | :shrink | :reload {
+  @largest = if step is :halve | :shrink | :reload or @plain.is_empty() {
     @plain.size
   } else {
     max(@largest, @plain.size)
