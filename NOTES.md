@@ -29,6 +29,7 @@ The owner has settled these:
 15. A long series of small resizes takes time by the counters that are added or dropped, whatever the counts are and however they change in between.
 16. Making a table smaller needs no more extra memory than setting one counter can.
 17. A table that's resized to 0 gives all of its memory back.
+18. Two groups with the same division are added by word arithmetic whenever it holds their sums, from a table or from saved bytes.
 
 ## Other rules
 - An `Overflow` from `add_table` names the lowest index that would overflow. One from `increment_all` names the first in the batch's order.

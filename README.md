@@ -207,7 +207,7 @@ These hold for tables of any size and any counts, on the code that really runs, 
 - **`resize` keeps every counter that stays, and every counter that it adds reads 0.** The table then has the size that was asked for, and keeps every rule here. The same size changes nothing, and a larger one leaves the wider storage alone.
 - **A group is spilled exactly when no division holds it,** after every call, and its row is the narrowest that holds it. `is_spilled` and `spilled_groups` report this correctly.
 - **Calls on a whole table give what a loop over its counters would.** `add_table` adds each counter, `halve` halves each, and `total` is their sum. `increment_all` adds 1 for each index that's listed, and never succeeds if one is out of range.
-- **Two groups with the same division are added with one addition,** whenever that division holds their sums. That's proved of the function that adds two words, but not that `add_table` and `add_saved` use it. Their answers are proved either way.
+- **Two groups with the same division are added with one addition,** whenever that division holds their sums. That's proved of the function that adds two words, and neither `add_table` nor `add_saved` ever unpacks such groups to add them another way.
 - **A change fails only if it has to, and then changes no counter.** One that would take a counter out of range, or add tables of different sizes, never succeeds. `add_table` names the lowest index that would overflow, and `increment_all` the first in the batch's order.
 - **No room is lost.** Every byte that `bytes_used` counts is in a group's word, a spilled group's row or a vacant row. A row is only added when none of that width is vacant, and `bytes_used` never passes 224 bytes for each of the most groups that the table has had since it was last halved, shrunk to fit or resized to 0. A new or loaded table has no vacant row, and `halve` and `shrink_to_fit` leave none. This leaves out spare capacity: a table that's made smaller can keep all the memory that it had, until `shrink_to_fit`.
 - **`each_nonzero` visits each nonzero counter once,** in order and with its count. It stops at the first visit that fails, and then fails too. A visit may start a walk of its own. The last step, handing each index and count to your closure, is only tested.
@@ -224,4 +224,4 @@ The tables of masks, and the index that's searched for a division, aren't proved
 - That the format in layout.stet is the one under "The saved format". tests/by_hand.tests writes tables from those words, with its own divisions and checksum, so a change that would strand today's files fails the tests.
 - That `each_nonzero` calls your closure once for each visit, with that visit's index and count, and at no other time. A claim can't name a closure's calls, so the proof stops at the small helper that makes them.
 
-tests/model.tests compares a table with a plain list after every step, and has its own list of the divisions. tests/refusals.tests makes calls fail at the edges of sheets, buckets and chunks. tests/recursion.tests and test/nested_visits.stet call the package from inside a visit. tests/saving.tests damages and crafts saved bytes. Other tests try every field of every division at its limit, test/millions.stet runs five million counters, and test/merging.stet merges a thousand runs. test/resizing.stet gives each of four long series of small resizes a second to finish. Other speeds, and memory beyond `bytes_used`, are only measured by hand. That includes that `add_saved` goes by its bytes and not by the table's size. Only a benchmark would show that a call had stopped using a fast path, such as adding two groups with one addition.
+tests/model.tests compares a table with a plain list after every step, and has its own list of the divisions. tests/refusals.tests makes calls fail at the edges of sheets, buckets and chunks. tests/recursion.tests and test/nested_visits.stet call the package from inside a visit. tests/saving.tests damages and crafts saved bytes. Other tests try every field of every division at its limit, test/millions.stet runs five million counters, and test/merging.stet merges a thousand runs. test/resizing.stet gives each of four long series of small resizes a second to finish. Other speeds, and memory beyond `bytes_used`, are only measured by hand. That includes that `add_saved` goes by its bytes and not by the table's size. Only a benchmark would show that a call had stopped using its vector loops, or adding spilled rows a word at a time.

@@ -566,6 +566,10 @@ pub fn Table.add_table(edit self, other: Table) fails SizeMismatch | Overflow {
       and every index in 0..@size { @count(index) == before.count(index) + other.count(index) }
   }
 
+  // Groups with matching divisions are added by word arithmetic. `sweeps.add` claims not to unpack
+  // those, and nothing else that adds can unpack a group.
+  claim never uses packed.unpack except [Table.first_overflow, sweeps.add]
+
   if other.size != @size { fail SizeMismatch { size: @size, other_size: other.size } }
   if @first_overflow(other) is some(index) { fail Overflow { index } }
 
@@ -813,6 +817,10 @@ pub fn Table.add_saved(edit self, bytes: [u8]) fails Unreadable | SizeMismatch |
       @count(index) == before.count(index) + layout.count_of(bytes, index)
     }
   }
+
+  // Groups with matching divisions are added by word arithmetic. `add_entry` claims not to unpack
+  // those, and nothing else that adds can unpack a group.
+  claim never uses packed.unpack except [saved.check, saved.Checked.first_overflow, saved.add_entry]
 
   checked = saved.check(bytes) else fail Unreadable {}
   if checked.size != @size { fail SizeMismatch { size: @size, other_size: checked.size } }

@@ -193,3 +193,11 @@ test "a large batch names the first counter to overflow in its own order, and is
   expect table.increment_all(List.filled(33_000, 0) + [2, 1]) fails Overflow { index: 2 }
   expect table.to_list() == [0, top, top]
 }
+
+test "a full run of matching groups is added, from a table and from its saved bytes" {
+  var table = Table.of(List.filled(896, u64(1)))
+  twos = Table.of(List.filled(896, u64(2)))
+  table.add_table(twos)
+  table.add_saved(twos.save())
+  expect table.to_list() == List.filled(896, u64(5)) and table.bytes_used() == 512
+}

@@ -225,6 +225,8 @@ internal inline fn add_at(
     other == group or counts_of(words[other], pool) == counts_of((old words)[other], old pool)
   }
 
+  claim every other in 0..words.size { other == group or words[other] == (old words)[other] }
+
   add(edit words[group], edit pool, addend, addend_pool)
   proof one_group_changes(old words, old pool, words, pool, group)
 }

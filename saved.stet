@@ -389,6 +389,8 @@ inline fn add_entry(entry: [u8], edit word: u64, edit pool: spill.Pool) {
     groups.counts_of(word, pool),
   )
 
+  claim if packed.can_add_at_once(old word, layout.head_of(entry)) { packed.unpack never called }
+
   proof layout.entry_is_one_of_three(entry)
   if spill.row_of(word) is none and packed.add_words(word, entry.load_le64(0)) is some(sum) {
     word = sum

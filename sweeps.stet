@@ -221,6 +221,12 @@ internal fn add(edit words: [u64], edit pool: spill.Pool, addends: [u64], addend
     )
   }
 
+  // Groups that one addition can add are never unpacked. `add_words` claims that for itself.
+  claim never uses packed.unpack except [packed.add_words, groups.add_at]
+  claim before groups.add_at(current, _, group, addend, _) {
+    not packed.can_add_at_once(current[group], addend)
+  }
+
   if words.size <= chunk_groups {
     listed = add_packed(edit words, addends)
     proof packed_sums_are_sound(old words, addends, addend_pool, words, pool, [listed])
@@ -241,6 +247,7 @@ internal fn add(edit words: [u64], edit pool: spill.Pool, addends: [u64], addend
   proof packed_sums_are_sound(old words, addends, addend_pool, words, pool, leftovers)
   spec halfway = words
   for k, listed in leftovers {
+    invariant every group in k * chunk_groups..words.size { words[group] == halfway[group] }
     invariant pool.stays_within(old pool, words.size)
     invariant every group in 0..words.size {
       gains(
@@ -277,7 +284,20 @@ simd fn finish_chunk(
       )
   }
 
+  proved require every group in 0..words.size {
+    times_listed(leftovers, group - first) == 0
+      or not packed.can_add_at_once(words[group], addends[group])
+  }
+
   claim groups.are_sound(words, pool) and pool.stays_within(old pool, words.size)
+  claim before groups.add_at(current, _, group, addend, _) {
+    not packed.can_add_at_once(current[group], addend)
+  }
+
+  claim every group in 0..words.size {
+    times_listed(leftovers, group - first) > 0 or words[group] == (old words)[group]
+  }
+
   claim every group in 0..words.size {
     gains(
       groups.counts_of((old words)[group], old pool),
@@ -288,6 +308,10 @@ simd fn finish_chunk(
   }
 
   for i, leftover in leftovers {
+    invariant every group in 0..words.size {
+      times_listed(leftovers[..i], group - first) > 0 or words[group] == (old words)[group]
+    }
+
     invariant pool.stays_within(old pool, words.size)
     invariant every group in 0..words.size {
       gains(
@@ -313,6 +337,10 @@ pub simd fn add_packed(edit words: [u64], addends: [u64]) -> List<u16> {
   claim are_below(result, words.size)
   claim every group in 0..words.size {
     is_added_or_left((old words)[group], addends[group], words[group], times_listed(result, group))
+  }
+
+  claim every group in 0..words.size {
+    times_listed(result, group) == 0 or not packed.can_add_at_once(words[group], addends[group])
   }
 
   var unmatched = [u64(0); runs.length], leftovers = List<u16>()
