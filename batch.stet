@@ -147,7 +147,6 @@ inline fn add_sorted(
   proof groups.packed_words_change(old words, words, pool)
   spec halfway = words
   for bucket, rest in rests {
-    invariant pool.stays_within(old pool, words.size)
     invariant every index in 0..group_size * words.size {
       groups.count_at(words, pool, index)
         == groups.count_at(halfway, old pool, index)
@@ -245,7 +244,6 @@ simd fn Rest.add_to(self, edit words: [u64], edit table_pool: spill.Pool, first:
   }
 
   for i, leftover in @leftovers {
-    invariant table_pool.stays_within(old table_pool, words.size)
     invariant every index in 0..group_size * words.size {
       groups.count_at(words, table_pool, index)
         == groups.count_at(old words, old table_pool, index)

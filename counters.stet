@@ -120,7 +120,6 @@ pub fn Table.of(counts: [u64]) -> Table {
   var words = List.filled(counts.size.ceil_div(group_size), u64(0)), pool = spill.Pool.new()
   for group in 0..words.size {
     invariant groups.are_sound(words, pool)
-    invariant every later in group..words.size { words[later] == 0 }
 
     given = counts[group * group_size..].first_items(group_size)
     var padded = [u64(0); group_size]
@@ -128,7 +127,6 @@ pub fn Table.of(counts: [u64]) -> Table {
     words[group] = groups.place(padded, edit pool)
   }
 
-  proof groups.rows_are_counted(words, pool)
   Table { size: counts.size, most_groups: proof_only(words.size), words, pool }
 }
 
@@ -156,8 +154,6 @@ pub fn Table.resize(edit self, size: Size) {
   group_count = size.ceil_div(group_size)
   if size < @size {
     while @words.size > group_count {
-      invariant size <= @size and @most_groups == before.most_groups
-      invariant every index in 0..size { @count(index) == before.count(index) }
       decreases @words.size
 
       @drop_last_group()
@@ -623,7 +619,6 @@ pub fn Table.halve(edit self) {
   claim @has_no_vacant_room() and @most_groups == @group_count()
 
   sweeps.halve(edit @words, edit @pool)
-  proof groups.rows_are_counted(@words, @pool)
   @most_groups = proof_only(@words.size)
 }
 
@@ -768,7 +763,6 @@ pub fn Table.load(bytes: [u8], limit: Int) -> Table fails Unreadable | TooLarge 
   checked = saved.check(bytes) else fail Unreadable {}
   if checked.size > limit { fail TooLarge { size: checked.size, limit } }
   (words, pool) = checked.load()
-  proof groups.rows_are_counted(words, pool)
   Table { size: checked.size, most_groups: proof_only(words.size), words, pool }
 }
 

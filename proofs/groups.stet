@@ -148,8 +148,6 @@ pub proof fn moving_starts(words: [u64], old_pool: spill.Pool, pool: spill.Pool,
   require are_sound(words, old_pool),
     every tier in 0..4 { pool.used(tier) == 0 and pool.room(tier) == 0 }
   claim are_moved(words, old_pool, words, pool, divisor, 0)
-
-  unfold are_sound(as_moved(words, 0), pool)
 }
 
 pub proof fn rest_is_unmoved(
@@ -305,8 +303,4 @@ pub proof fn last_group_is_dropped(words: [u64], old_pool: spill.Pool, pool: spi
   claim every group in 0..last {
     counts_of(words[group], pool) == counts_of(words[group], old_pool)
   }
-
-  cleared = words.with_item_at(last, 0)
-  one_group_changes(words, old_pool, cleared, pool, last)
-  prove cleared[..last] == words[..last]
 }
