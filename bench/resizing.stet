@@ -24,7 +24,7 @@ fn main() {
 
     // If all the groups are spilled, counter 0 takes a new row at the end of the pool, where it
     // keeps the dropped groups' rows from being trimmed.
-    time("14 smaller, as a row moves", table, 100, (edit it) => {
+    time("14 smaller, as a row moves", table, 500_000, (edit it) => {
       it.set(0, if it.get(0) == count { 1 << 20 } else { count })
       it.resize(it.size - 14)
     })
