@@ -41,7 +41,9 @@ pub type Table {
   // Even with the vacant ones, there are no more rows of a width than there have been groups.
   claim @words.size <= @most_groups and every tier in 0..4 { @pool.room(tier) <= @most_groups }
   claim if @size == 0 { @most_groups == 0 }
-  claim every method except [resize, halve, shrink_to_fit] { @most_groups == old @most_groups }
+  claim every method except [resize, drop_from, halve, shrink_to_fit] {
+    @most_groups == old @most_groups
+  }
 
 // What a counter reads, as `get` claims. The other claims are stated with this.
 pub spec fn Table.count(self, index: Int) -> u64 { groups.count_at(@words, @pool, index) }
@@ -146,27 +148,36 @@ pub fn Table.resize(edit self, size: Size) {
   claim @most_groups == if size == 0 { 0 } else { max(before.most_groups, @group_count()) }
 
   if size == @size { return }
+  if size < @size {
+    @drop_from(size)
+    return
+  }
+
+  @words.grow_to(size.ceil_div(group_size), 0)
+  proof groups.zero_groups_are_added(old @words, @words, @pool)
+  @most_groups = proof_only(max(@most_groups, @words.size))
+  @size = size
+  @has_spare_words = true
+}
+
+// Written inside `resize`, this would slow a series of larger sizes.
+fn Table.drop_from(edit self, size: Size) {
+  proved require size < @size
+  claim @size == size and every index in 0..size { @count(index) == (old self).count(index) }
+  claim @most_groups == if size == 0 { 0 } else { old @most_groups }
+
   if size == 0 {
     self = Table.new(0)
     return
   }
 
-  group_count = size.ceil_div(group_size)
-  if size < @size {
-    while @words.size > group_count {
-      decreases @words.size
+  while @words.size > size.ceil_div(group_size) {
+    decreases @words.size
 
-      @drop_last_group()
-    }
-
-    if size < @size { @cut_last_group(size) }
-  } else {
-    @words.grow_to(group_count, 0)
-    proof groups.zero_groups_are_added(old @words, @words, @pool)
-    @most_groups = proof_only(max(@most_groups, group_count))
-    @size = size
+    @drop_last_group()
   }
 
+  if size < @size { @cut_last_group(size) }
   @has_spare_words = true
 }
 
