@@ -10,6 +10,7 @@ The owner has settled these:
 - A large batch may be slower beside a count of 2^32 or more.
 - The caller's limit is the only limit on loading. README.md warns that a few bytes can stand for more zeros than memory holds.
 - A table that's made smaller may keep more than 224 bytes for each group that's left (rule 6).
+- Growing takes the new counters' memory at once, and asks for spare room. README.md gives both limits.
 
 ## Rules that must always hold
 1. Every counter reads exactly what a plain 64-bit counter would.

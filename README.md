@@ -40,7 +40,7 @@ demo/main.stet is a longer example, which `stet build demo/main.stet -o tmp/demo
 | `Table.load(bytes, limit)` | Returns the table that was saved. Fails with `Unreadable` if no table saves to those bytes, or else with `TooLarge` if it has more than `limit` counters. |
 | `add_saved(bytes)` | Adds a saved table without loading it, in a time that goes by the number of bytes. Fails with `Unreadable`, or else as `add_table` would. |
 | `is_spilled(index)`, `spilled_groups()`, `bytes_used()` | Say how the table is stored. |
-| `shrink_to_fit()` | Frees the wider storage that groups have left, as `halve` also does. Until then it's kept for the next groups to spill. It also frees the room for growth that `resize` keeps, which `bytes_used` leaves out. |
+| `shrink_to_fit()` | Frees the wider storage that groups have left, as `halve` also does. Until then it's kept for the next groups to spill. It also frees the spare room that `resize` keeps, which `bytes_used` leaves out. |
 
 A call that fails changes no counter. An index that's out of range panics, as a list's does. So does a negative size, or one that memory can't hold.
 
@@ -49,6 +49,10 @@ Two limits come with keeping increments fast:
 - While any spilled group has a count of 2^32 or more, a large `increment_all` is about five times slower. Its answers are the same.
 
 A long series of small resizes takes time by the counters that are added or dropped, whatever the counts are and however they change in between. Making a table smaller needs no more extra memory than setting one counter can. A size of 0 gives all of the table's memory back. At any other, it keeps the dropped groups' room for its next ones, until `shrink_to_fit`.
+
+Growing has two limits:
+- It takes the new counters' memory at once, where a new table may not until they're counted in. Two billion counters with one hit hold 2 MB if they come from `new`, and 1.1 GB if they come from `resize`.
+- It also asks for spare room, so near a memory limit it can be refused a size that a new table gets. Under 64 MiB, `new` makes 110,000,014 counters, but a table of 110,000,000 can't grow to that.
 
 ## Saving and merging runs
 The three calls work on bytes, and leave files to you. This saves three runs, merges them into one file, and reads that back.
@@ -195,10 +199,10 @@ bench/resizing.stet times `resize` on ten million counters.
 
 | | All small | All spilled |
 |-|-:|-:|
-| To twice or half the size | 1 ms | 1 to 2 ms |
+| To twice or half the size | 1 to 2 ms | 2 to 3 ms |
 | One larger, on average | 1 ns | 1 ns |
-| One smaller, on average | 40 ns | 30 ns |
-| 14 smaller, when another group has changed rows each time | 80 ns | 24 ms |
+| One smaller, on average | 50 ns | 40 ns |
+| 14 smaller, when another group has changed rows each time | 100 ns | 100 ns |
 
 ## What's proved
 These hold for tables of any size and any counts, on the code that really runs, with its vector loops and its work on several cores. All but the last rule say what a call does if it doesn't panic. The claims are in counters.stet, the saved format that they refer to is in layout.stet, and their lemmas are in proofs/.
@@ -209,7 +213,7 @@ These hold for tables of any size and any counts, on the code that really runs, 
 - **Calls on a whole table give what a loop over its counters would.** `add_table` adds each counter, `halve` halves each, and `total` is their sum. `increment_all` adds 1 for each index that's listed, and never succeeds if one is out of range.
 - **Two groups with the same division are added with one addition,** whenever that division holds their sums. That's proved of the function that adds two words, and neither `add_table` nor `add_saved` ever unpacks such groups to add them another way.
 - **A change fails only if it has to, and then changes no counter.** One that would take a counter out of range, or add tables of different sizes, never succeeds. `add_table` names the lowest index that would overflow, and `increment_all` the first in the batch's order.
-- **No room is lost.** Every byte that `bytes_used` counts is in a group's word, a spilled group's row or a vacant row. A row is only added when none of that width is vacant, and `bytes_used` never passes 224 bytes for each of the most groups that the table has had since it was last halved, shrunk to fit or resized to 0. A new or loaded table has no vacant row, and `halve` and `shrink_to_fit` leave none. This leaves out spare capacity: a table that's made smaller can keep all the memory that it had, until `shrink_to_fit`.
+- **No room is lost.** Every byte that `bytes_used` counts is in a group's word, a spilled group's row or a vacant row. A row is only added when none of that width is vacant, and `bytes_used` never passes 224 bytes for each of the most groups that the table has had since it was last halved, shrunk to fit or resized to 0. A new or loaded table has no vacant row, and `halve` and `shrink_to_fit` leave none. This leaves out spare capacity: a table that's made smaller, but not empty, can keep all the memory that it had, until `shrink_to_fit`.
 - **`each_nonzero` visits each nonzero counter once,** in order and with its count. It stops at the first visit that fails, and then fails too. A visit may start a walk of its own. The last step, handing each index and count to your closure, is only tested.
 - **Loading undoes saving, and two tables save to the same bytes exactly when their sizes and counts are equal.** The bytes keep to both of the limits under "The saved format".
 - **Only bytes in the format are read, and all of those are.** A table that's loaded saves to the bytes that it came from, and keeps every rule here. A saved table that's cut short, added to or changed in one byte is unreadable. `load` fails as too large just when readable bytes pass the limit. Checking the bytes allocates nothing, and a `load` that fails never starts on the table.
@@ -220,8 +224,9 @@ The tables of masks, and the index that's searched for a division, aren't proved
 
 ## What's only tested
 - That `increment_all` and `each_nonzero` end, and don't panic. Their indexes, and the arithmetic that isn't proved safe, are checked at run time. That includes the room for sorting a batch, and the 16-bit tallies of its hits.
+- That a resize takes time by the counters added or dropped, that a smaller size needs no more memory than setting a counter can, and that a size of 0 gives the memory back. tests/resizing_costs.tests counts the steps and bytes of resizes after random histories. test/resizing.stet gives each of six long series a second to finish, and test/memory.stet watches large tables' memory.
 - That the list of divisions is the one under "How it works". The proofs take the list as it is.
 - That the format in layout.stet is the one under "The saved format". tests/by_hand.tests writes tables from those words, with its own divisions and checksum, so a change that would strand today's files fails the tests.
 - That `each_nonzero` calls your closure once for each visit, with that visit's index and count, and at no other time. A claim can't name a closure's calls, so the proof stops at the small helper that makes them.
 
-tests/model.tests compares a table with a plain list after every step, and has its own list of the divisions. tests/refusals.tests makes calls fail at the edges of sheets, buckets and chunks. tests/recursion.tests and test/nested_visits.stet call the package from inside a visit. tests/saving.tests damages and crafts saved bytes. Other tests try every field of every division at its limit, test/millions.stet runs five million counters, and test/merging.stet merges a thousand runs. test/resizing.stet gives each of four long series of small resizes a second to finish. Other speeds, and memory beyond `bytes_used`, are only measured by hand. That includes that `add_saved` goes by its bytes and not by the table's size. Only a benchmark would show that a call had stopped using its vector loops, or adding spilled rows a word at a time.
+tests/model.tests compares a table with a plain list after every step, and has its own list of the divisions. tests/refusals.tests makes calls fail at the edges of sheets, buckets and chunks. tests/recursion.tests and test/nested_visits.stet call the package from inside a visit. tests/saving.tests damages and crafts saved bytes. Other tests try every field of every division at its limit, test/millions.stet runs five million counters, and test/merging.stet merges a thousand runs. Other speeds, and other memory beyond `bytes_used`, are only measured by hand. That includes that `add_saved` goes by its bytes and not by the table's size. Only a benchmark would show that a call had stopped using its vector loops, or adding spilled rows a word at a time.
