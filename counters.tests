@@ -201,3 +201,25 @@ test "a full run of matching groups is added, from a table and from its saved by
   table.add_saved(twos.save())
   expect table.to_list() == List.filled(896, u64(5)) and table.bytes_used() == 512
 }
+
+test "a group that spills again takes back the vacant row of its own width" {
+  var table = Table.new(28)
+  table.set(0, top)
+  table.set(0, 0)
+  expect table.bytes_used() == 128
+  for index in 14..28 { table.set(index, 100) }
+  expect table.bytes_used() == 144
+  table.set(0, top)
+  expect table.bytes_used() == 144 and table.spilled_groups() == 2
+}
+
+test "a batch that's undone can leave a vacant row, which halving frees" {
+  counts = List.filled(14, u64(15)) + [top]
+  var table = Table.of(counts)
+  expect table.bytes_used() == 128
+  expect table.increment_all([0, 14]) fails Overflow { index: 14 }
+  expect table.to_list() == counts and table.spilled_groups() == 1 and table.bytes_used() == 144
+
+  table.halve()
+  expect table.to_list() == List.filled(14, u64(7)) + [(1 << 63) - 1] and table.bytes_used() == 128
+}

@@ -121,3 +121,34 @@ test "a dropped group's row is freed if it's the last, and otherwise waits to be
   table.set(14, top)
   expect table.bytes_used() == 2 * 8 + 2 * 112
 }
+
+test "a group that's cut through can move to a narrower row, and leave its own vacant" {
+  var table = Table.of(List.filled(13, u64(100)) + [top])
+  expect table.bytes_used() == 120
+  table.resize(13)
+  expect table.total() == 1300 and table.is_spilled(0) and table.bytes_used() == 136
+  table.shrink_to_fit()
+  expect table.bytes_used() == 24
+}
+
+test "dropping one group trims four vacant rows, and shrinking frees the rest" {
+  var table = Table.of(List.filled(1400, u64(100)))
+  for index in 0..1400 { table.set(index, 0) }
+  expect table.bytes_used() == 2400
+  table.resize(1386)
+  expect table.bytes_used() == 2328
+  table.shrink_to_fit()
+  expect table.bytes_used() == 792
+}
+
+test "a copy is resized and halved by itself, and can then be added to the first table" {
+  var table = Table.of([1, 100_000, top]), other = copy table
+  other.resize(2)
+  other.halve()
+  other.resize(3)
+  expect other.to_list() == [0, 50_000, 0] and table.to_list() == [1, 100_000, top]
+
+  table.add_saved(other.save())
+  expect table.to_list() == [1, 150_000, top]
+  expect table.add(2, 0) succeeds
+}

@@ -71,6 +71,24 @@ test "the limit is the most counters that are loaded" {
   expect Table.load(bytes, Int.max_value()).size == 15
 }
 
+test "a load that fails says why" {
+  expect Table.load(Table.new(15).save(), 14) fails TooLarge(too_large)
+    and "{too_large}" == "the saved table's size is 15, and the limit is 14"
+  expect Table.load([], 14) fails Unreadable(unreadable)
+    and "{unreadable}" == "the bytes aren't a saved table that this release can read"
+}
+
+test "a table of size 0 is saved as a header and a checksum, and is loaded and added like any" {
+  bytes = Table.new(0).save()
+  expect codec.hex(bytes) == "434e5452" + "01000000" + "0000000000000000" + "8c3866ed"
+  expect Table.load(bytes, 0).size == 0
+  expect Table.load(bytes, -1) fails TooLarge { size: 0, limit: -1 }
+
+  var empty = Table.new(0), single = Table.new(1)
+  expect empty.add_saved(bytes) succeeds
+  expect single.add_saved(bytes) fails SizeMismatch { size: 1, other_size: 0 }
+}
+
 test "a table's history doesn't show in its bytes, and its size does" {
   var counts = List.filled(28, u64(0)), worn = Table.new(28)
   counts[3] = 5
