@@ -1,7 +1,6 @@
 import sim
 import tasks
-
-const top = u64.max_value()
+import ./tests/helpers { top }
 
 test "a new table is all zeros, and takes a word for 14 counters" {
   (size, bytes) = each((0, 0), (1, 8), (14, 8), (15, 16), (1400, 800))

@@ -4,23 +4,18 @@ import counters { Table }
 import random
 import runtime
 import tasks
+import ../tests/helpers { table_set_backward }
 
-// Under the limit there's room for one such table, which takes 48 MB, and not for two.
+// With a count of 100 everywhere, every group is spilled and a table takes 48 MB. The limit allows
+// one such table, and not two.
 const size = 28_000_000
 
 fn within_limit(work: concurrent fn()) {
   tasks.isolated(limits: tasks.Limits { memory: 64 << 20 }, work)
 }
 
-// Every group is spilled, and their rows are in the opposite order.
-fn spilled_table() -> Table {
-  var table = Table.new(size)
-  for index in reverse 0..size { table.set(index, 100) }
-  table
-}
-
 fn drop_counters() {
-  var table = spilled_table()
+  var table = table_set_backward(size, _ => 100)
   table.resize(27_999_986)
   if table.total() != 2_799_998_600 { panic("the total is wrong without 14 counters") }
   table.resize(14_000_000)
@@ -28,9 +23,9 @@ fn drop_counters() {
 }
 
 fn replace_emptied_table() {
-  var first = spilled_table()
+  var first = table_set_backward(size, _ => 100)
   first.resize(0)
-  second = spilled_table()
+  second = table_set_backward(size, _ => 100)
 
   // The first table is read last, so that it's still kept while the second is made.
   if second.bytes_used() != 48_000_000 { panic("the second table's bytes are wrong") }

@@ -2,6 +2,7 @@
 // hours if a step went by the table's size.
 
 import counters { Table }
+import ../tests/helpers { table_set_backward }
 
 const size = 1_000_000
 
@@ -11,13 +12,9 @@ fn expect_quick<E>(series: Str, work: fn() fails E) fails E {
   if Clock.monotonic() - start > 1s { panic("{series} took over a second") }
 }
 
-// Every group is spilled at the same width, and their rows are in the opposite order. A group that
-// loses its last counters passes through the narrower widths.
-fn spilled_table() -> Table {
-  var table = Table.new(size)
-  for index in reverse 0..size { table.set(index, u64(1) << (3 * (index % 14))) }
-  table
-}
+// Every group is spilled at the same width. One that loses its last counters passes through the
+// narrower widths.
+fn rising_count(index: Int) -> u64 { u64(1) << (3 * (index % 14)) }
 
 fn grow_from_nothing() {
   var table = Table.new(0)
@@ -34,7 +31,7 @@ fn grow_from_nothing() {
 }
 
 fn shrink_to_nothing(step: Size) {
-  var table = spilled_table()
+  var table = table_set_backward(size, rising_count)
   expect_quick("shrinking by {step}", () => {
     while table.size > 0 { table.resize(max(table.size - step, 0)) }
   })
@@ -43,7 +40,7 @@ fn shrink_to_nothing(step: Size) {
 }
 
 fn add_and_withdraw() {
-  var table = spilled_table()
+  var table = table_set_backward(size, rising_count)
   bytes = table.save()
   expect_quick("adding and withdrawing", () => {
     for _ in 0..50_000 {

@@ -2,6 +2,7 @@
 // stays on the stack.
 
 import counters { Table }
+import ./helpers { make_every_call }
 
 // Returns how many calls the longest chain from this function has. `calls` has a table for each
 // function, which counts its calls of each other one.
@@ -24,22 +25,7 @@ test "a graph of tables can be walked depth first with each_nonzero" {
 fn descend(table: Table, edit scratch: Table, levels: Int) -> Int {
   if levels == 0 { return 0 }
 
-  scratch = Table.new(2)
-  scratch.set(0, 1 << 60)
-  scratch.add(1, 5)
-  scratch.increment(1)
-  scratch.increment_all([1])
-  scratch.add_table(Table.of([0, 1]))
-  scratch.subtract(0, 1 << 60)
-  scratch.shrink_to_fit()
-  scratch.halve()
-  scratch.resize(20)
-  scratch.resize(2)
-  scratch = Table.load(scratch.save(), 2)
-  scratch.add_saved(Table.new(2).save())
-  expect scratch.to_list() == [0, 4] and scratch.get(1) == 4 and scratch.total() == 4
-  expect not scratch.is_spilled(0) and scratch.spilled_groups() == 0 and scratch.bytes_used() == 8
-
+  make_every_call(edit scratch, 1 << 60)
   var visits = 0
   table.each_nonzero((_, _) => { visits += 1 + descend(table, edit scratch, levels - 1) })
   visits

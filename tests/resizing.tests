@@ -1,8 +1,7 @@
 import counters { Overflow, SizeMismatch, Table }
 import sim
 import tasks
-
-const top = u64.max_value()
+import ./helpers { top }
 
 test "a larger size adds zeros, which can be counted on" {
   var table = Table.of([1, 100_000, 2])

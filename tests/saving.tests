@@ -1,14 +1,7 @@
 import codec
 import counters { Overflow, SizeMismatch, Table, TooLarge, Unreadable }
 import ./by_hand
-
-const top = u64.max_value()
-
-fn table_with(size: Size, counts: [(Int, u64)]) -> Table {
-  var table = Table.new(size)
-  for (index, count) in counts { table.set(index, count) }
-  table
-}
+import ./helpers { table_with, top }
 
 fn expect_saved_as(counts: [u64], bytes: [u8]) {
   expect Table.of(counts).save() == bytes and Table.load(bytes, counts.size).to_list() == counts
