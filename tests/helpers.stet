@@ -5,6 +5,13 @@ import counters { Table }
 
 pub const top = u64.max_value()
 
+// Two whole chunks of 16,384 groups, and part of a third, whose last group isn't full.
+pub const large_size = 2 * 229_376 + 1000
+
+// A large table's first and last counters, and those on each side of the end of a bucket and of a
+// chunk.
+pub const edges: List<Int> = [0, 57_343, 57_344, 229_375, 229_376, large_size - 1]
+
 // An index and its count.
 pub type Counter = (Int, u64)
 

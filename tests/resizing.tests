@@ -1,3 +1,5 @@
+// What a resize does to the counts and the storage. resizing_costs.tests has what it costs.
+
 import counters { Overflow, SizeMismatch, Table }
 import sim
 import tasks

@@ -1,3 +1,5 @@
+// Saving, loading and adding saved bytes, including bytes that are damaged or crafted.
+
 import codec
 import counters { Overflow, SizeMismatch, Table, TooLarge, Unreadable }
 import ./by_hand
