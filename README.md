@@ -171,7 +171,7 @@ The times here are medians, from a noisy machine with four cores. `STET_CORES=1`
 
 The running tables end at 5.7 and 7.2 MB. While it runs, a large batch borrows about as much memory as the table's words take, or some 2 MB for a small table. It borrows two to four times that if most of the groups are spilled. `each_nonzero` borrows up to 230 KB.
 
-bench/main.stet compares ten million counters with a plain list, whose loops use only one core. These are its nanoseconds for each hit or counter.
+bench/beside_plain_list.stet compares ten million counters with a plain list, whose loops use only one core. These are its nanoseconds for each hit or counter.
 
 | | All small | Zipf's law | All spilled | A plain `List<u64>` |
 |-|-:|-:|-:|-:|

@@ -7,6 +7,7 @@
 import counters { Table }
 import io
 import random
+import ./helpers { draw_by_zipf, time }
 
 const size = 10_000_000
 const rounds = 40
@@ -19,19 +20,16 @@ const longest_block = size / block_count
 type Job = usage | coverage
 type Part = new | increment | increment_all | halve | add_table | total | get | each_nonzero
 
-// Draws one of `count` items by Zipf's law. The multiplication scatters the busy ones.
-fn draw_item(edit rng: random.Rng, count: Int) -> Int {
-  rank = (F64(count).ln() * rng.float()).exp().to_int() else panic("a rank is at most the count")
-  rank * 2_654_435_761 % count
-}
+// How far apart the busiest counters or blocks are.
+const stride = 2_654_435_761
 
-fn draw_hits(job: Job, block_lengths: [u8], edit rng: random.Rng, edit hits: List<Int>) {
+fn draw_round(job: Job, block_lengths: [u8], edit rng: random.Rng, edit hits: List<Int>) {
   hits.clear()
   while hits.size < hits_per_round {
     match job {
-      :usage => hits.push(draw_item(edit rng, size))
+      :usage => hits.push(draw_by_zipf(edit rng, size, stride))
       :coverage => {
-        block = draw_item(edit rng, block_count)
+        block = draw_by_zipf(edit rng, block_count, stride)
         for line in 0..Int(block_lengths[block]) { hits.push(block * longest_block + line) }
       }
     }
@@ -40,16 +38,8 @@ fn draw_hits(job: Job, block_lengths: [u8], edit rng: random.Rng, edit hits: Lis
   hits.truncate(hits_per_round)
 }
 
-type Times { by_part: List<Duration> }
-
-fn Times.measure<E>(edit self, part: Part, work: fn() fails E) fails E {
-  start = Clock.monotonic()
-  work()
-  @by_part[Int(part)] += Clock.monotonic() - start
-}
-
-fn log_time(name: Str, time: Duration) {
-  io.print_error("  {name.pad_end(14)}{"{time.ms()}".pad_start(6)} ms")
+fn log_time(name: Str, spent: Duration) {
+  io.print_error("  {name.pad_end(14)}{"{spent.ms()}".pad_start(6)} ms")
 }
 
 fn run(job: Job) {
@@ -57,29 +47,29 @@ fn run(job: Job) {
   hits.reserve(hits_per_round + longest_block)
   block_lengths = List.filled_by(block_count, _ => u8(3 + rng.below(longest_block - 2)))
 
-  var times = Times { by_part: List.filled(Part.all.size, 0s) }
+  var spent = List.filled(Part.all.size, 0s)
   var running = Table.new(size), totals = i128(0), reads = u64(0), visits = 0, digest = u64(0)
   for round in 0..rounds {
-    draw_hits(job, block_lengths, edit rng, edit hits)
+    draw_round(job, block_lengths, edit rng, edit hits)
 
     var fresh = Table.new(0)
-    times.measure(:new, () => { fresh = Table.new(size) })
+    spent[Int(Part.new)] += time(() => { fresh = Table.new(size) })
     if round % 2 == 0 {
-      times.measure(:increment, () => {
+      spent[Int(Part.increment)] += time(() => {
         for index in hits { fresh.increment(index) }
       })
     } else {
-      times.measure(:increment_all, () => fresh.increment_all(hits))
+      spent[Int(Part.increment_all)] += time(() => fresh.increment_all(hits))
     }
 
-    if job is :usage { times.measure(:halve, () => running.halve()) }
-    times.measure(:add_table, () => running.add_table(fresh))
-    times.measure(:total, () => { totals += running.total() })
-    times.measure(:get, () => {
+    if job is :usage { spent[Int(Part.halve)] += time(() => running.halve()) }
+    spent[Int(Part.add_table)] += time(() => running.add_table(fresh))
+    spent[Int(Part.total)] += time(() => { totals += running.total() })
+    spent[Int(Part.get)] += time(() => {
       for index in hits[..reads_per_round] { reads += running.get(index) }
     })
 
-    times.measure(:each_nonzero, () => running.each_nonzero((index, count) => {
+    spent[Int(Part.each_nonzero)] += time(() => running.each_nonzero((index, count) => {
       visits += 1
       digest = digest +% (u64(index) *% count)
     }))
@@ -87,8 +77,8 @@ fn run(job: Job) {
 
   Console.print("{job.name}: totals {totals}, reads {reads}, visits {visits}, digest {digest}")
   Console.print("  {running.spilled_groups()} groups spilled")
-  for part in Part.all { log_time(part.name, times.by_part[Int(part)]) }
-  log_time("all", times.by_part.sum())
+  for part in Part.all { log_time(part.name, spent[Int(part)]) }
+  log_time("all", spent.sum())
   io.print_error("  the running table uses {running.bytes_used().with_commas()} bytes")
 }
 

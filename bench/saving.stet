@@ -1,7 +1,7 @@
 // Times saving ten million counters, loading them, and adding their bytes to a table like them.
 
 import counters { Table }
-import random
+import ./helpers { draw_hits, time }
 
 const size = 10_000_000
 
@@ -14,24 +14,17 @@ table Shape | start: u64 | hits: Int  | is_skewed: Bool {
 }
 
 fn make(shape: Shape, seed: Int) -> Table {
-  var rng = random.new(seed), table = Table.of(List.filled(size, shape.start))
-  table.increment_all(List.filled_by(shape.hits, _ => {
-    if not shape.is_skewed { return rng.below(size) }
-    rank = F64(size).pow(rng.float()).to_int() else panic("a rank is at most the size")
-    rank * 6_180_339 % size  // This scatters the busy counters over the table.
-  }))
-
+  var table = Table.of(List.filled(size, shape.start))
+  table.increment_all(draw_hits(shape.hits, size, shape.is_skewed, seed))
   table
 }
 
-// Returns the median time of some work on a fresh copy of a table.
-fn time<E>(table: Table, work: fn(edit Table) fails E) -> Text fails E {
+// Returns the median milliseconds of some work on a fresh copy of a table, padded for its column.
+fn median_cell<E>(table: Table, work: fn(edit Table) fails E) -> Text fails E {
   var times = List<Duration>()
   for _ in 0..21 {
     var scratch = copy table
-    start = Clock.monotonic()
-    work(edit scratch)
-    times.push(Clock.monotonic() - start)
+    times.push(time(() => work(edit scratch)))
   }
 
   (times.sorted()[10].float_seconds() * 1000.0).to_fixed(3).pad_start(12)
@@ -45,10 +38,10 @@ fn main() {
     var bytes = run.save()
     cells = [
       bytes.size.with_commas().pad_start(12),
-      time(run, (edit table) => { bytes = table.save() }),
-      time(Table.new(0), (edit table) => { table = Table.load(bytes, size) }),
-      time(running, (edit table) => table.add_saved(bytes)),
-      time(running, (edit table) => table.add_table(run)),
+      median_cell(run, (edit table) => { bytes = table.save() }),
+      median_cell(Table.new(0), (edit table) => { table = Table.load(bytes, size) }),
+      median_cell(running, (edit table) => table.add_saved(bytes)),
+      median_cell(running, (edit table) => table.add_table(run)),
     ]
 
     Console.print("{shape.name.pad_end(12)}{cells.join("")}")

@@ -3,6 +3,7 @@
 
 import counters { Table }
 import random
+import ./helpers { time }
 
 // Every `stride`th counter starts at `start`, and a batch has `hits` hits on those counters.
 table Shape   | size: Int  | stride: Int | start: u64 | hits: Int | repeats: Int {
@@ -17,12 +18,6 @@ table Shape   | size: Int  | stride: Int | start: u64 | hits: Int | repeats: Int
 
 const calls: List<Text> = ["batch", "add_table", "halve", "total", "nonzero", "set"]
 
-fn time<E>(edit spent: Duration, work: fn() fails E) fails E {
-  start = Clock.monotonic()
-  work()
-  spent += Clock.monotonic() - start
-}
-
 fn run(shape: Shape) {
   var rng = random.new(1), spent = List.filled(calls.size, 0s), digest = i128(0)
   hits = List.filled_by(shape.hits, _ => rng.below(shape.size / shape.stride) * shape.stride)
@@ -31,29 +26,29 @@ fn run(shape: Shape) {
 
   // Each call is timed on many tables at once, since one may take less than the clock's tick.
   var tables = List.filled(shape.repeats, other)
-  time(edit spent[0], () => {
+  spent[0] = time(() => {
     for edit table in tables { table.increment_all(hits) }
   })
 
-  time(edit spent[1], () => {
+  spent[1] = time(() => {
     for edit table in tables { table.add_table(other) }
   })
 
-  time(edit spent[2], () => {
+  spent[2] = time(() => {
     for edit table in tables { table.halve() }
   })
 
-  time(edit spent[3], () => {
+  spent[3] = time(() => {
     for table in tables { digest += table.total() }
   })
 
-  time(edit spent[4], () => {
+  spent[4] = time(() => {
     for table in tables {
       table.each_nonzero((_, count) => { digest += count })
     }
   })
 
-  time(edit spent[5], () => {
+  spent[5] = time(() => {
     for edit table in tables {
       for index in hits { table.set(index, 9) }
     }

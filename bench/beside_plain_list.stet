@@ -1,7 +1,7 @@
 // Times a table of ten million counters beside a plain list of u64, and checks that they agree.
 
 import counters { Table }
-import random
+import ./helpers { draw_hits, time }
 
 const size = 10_000_000
 const hit_count = 20_000_000
@@ -14,21 +14,6 @@ table Load | start: u64 | is_skewed: Bool {
   crowded  | 1000       | false
 }
 
-fn draw_hits(load: Load, seed: Int) -> List<Int> {
-  var rng = random.new(seed)
-  List.filled_by(hit_count, _ => {
-    if not load.is_skewed { return rng.below(size) }
-    rank = F64(size).pow(rng.float()).to_int() else panic("a rank is at most the size")
-    rank * 6_180_339 % size  // This scatters the busy counters over the table.
-  })
-}
-
-fn time<E>(work: fn() fails E) -> Duration fails E {
-  start = Clock.monotonic()
-  work()
-  Clock.monotonic() - start
-}
-
 fn report(job: Str, items: Int, table_time: Duration, plain_time: Duration) {
   Console.print("  {job.pad_end(14)}{per_item(table_time, items)}{per_item(plain_time, items)}")
 }
@@ -38,10 +23,10 @@ fn per_item(elapsed: Duration, items: Int) -> Text {
 }
 
 fn run(load: Load) {
-  hits = draw_hits(load, 1)
+  hits = draw_hits(hit_count, size, load.is_skewed, 1)
   var plain = List.filled(size, load.start), table = Table.of(plain)
   var other_plain = List.filled(size, load.start)
-  for index in draw_hits(load, 2) { other_plain[index] += 1 }
+  for index in draw_hits(hit_count, size, load.is_skewed, 2) { other_plain[index] += 1 }
   other = Table.of(other_plain)
 
   // Fresh memory is slow the first time that it's written, so that's done before the timing.
