@@ -17,6 +17,8 @@ import ./saved
 import ./spill
 import ./sweeps
 
+part workings/dropping, workings/in_order, workings/visiting
+
 pub type Table {
   pub readonly size: Size,
 
@@ -160,67 +162,6 @@ pub fn Table.resize(edit self, size: Size) {
   @has_spare_words = true
 }
 
-// Written inside `resize`, this would slow a series of larger sizes.
-fn Table.drop_from(edit self, size: Size) {
-  proved require size < @size
-  claim @size == size and every index in 0..size { @count(index) == (old self).count(index) }
-  claim @most_groups == if size == 0 { 0 } else { old @most_groups }
-
-  if size == 0 {
-    self = Table.new(0)
-    return
-  }
-
-  while @words.size > size.ceil_div(group_size) {
-    decreases @words.size
-
-    @drop_last_group()
-  }
-
-  if size < @size { @cut_last_group(size) }
-  @has_spare_words = true
-}
-
-// This never writes to the group's word, since a new table's pages may take no memory until then.
-fn Table.drop_last_group(edit self) {
-  proved require @words.size > 1
-  claim never allocates
-  claim @size == group_size * (old @words.size - 1)
-  claim every index in 0..@size { @count(index) == (old self).count(index) }
-
-  last = @words.size - 1
-  proof groups.group_is_sound(@words, @pool, last)
-  if spill.row_of(@words[last]) is some(row) { @pool.release(row) }
-  proof groups.last_group_is_dropped(@words, old @pool, @pool)
-  @words.truncate(last)
-  @size = group_size * last
-
-  spec untrimmed = @pool
-  @pool.trim()
-  proof groups.trimming_keeps_groups(@words, untrimmed, @pool)
-}
-
-// Drops some of the last group's counters, but not all of them.
-fn Table.cut_last_group(edit self, size: Size) {
-  proved require group_size * (@words.size - 1) < size < @size
-  claim @size == size and every index in 0..size { @count(index) == (old self).count(index) }
-
-  last = @words.size - 1
-  @size = size
-  proof groups.group_is_sound(@words, @pool, last)
-  proof packed.zero_word_is_zeros()
-  if @words[last] == 0 { return }
-
-  var counts = groups.load(@words[last], @pool)
-  for slot in size - group_size * last..group_size { counts[slot] = 0 }
-  groups.store(edit @words[last], edit @pool, counts)
-  proof groups.one_group_changes(old @words, old @pool, @words, @pool, last)
-
-  spec untrimmed = @pool
-  @pool.trim()
-  proof groups.trimming_keeps_groups(@words, untrimmed, @pool)
-}
-
 // Returns every count, at eight bytes each.
 pub fn Table.to_list(self) -> List<u64> {
   claim never panics
@@ -250,128 +191,6 @@ pub fn Table.each_nonzero<E>(self, visit: fn(Int, u64) fails E) fails E {
 
   var visits: ProofOnly<Visits> = proof_only(Visits { count: 0, has_failed: false })
   @visit_nonzero(visit, edit visits)
-}
-
-// What one walk has done so far. The claims about this need no exception for a visit that starts
-// another walk, as one that counts the calls of `visit_counter` does.
-spec data Visits { count: Int, has_failed: Bool }
-
-inline fn Table.visit_nonzero<E>(self, visit: fn(Int, u64) fails E, edit visits: ProofOnly<Visits>)
-    fails E {
-  proved require visits.count == 0 and not visits.has_failed
-  claim if succeeds { @has_visited(visits, @size) } else { visits.has_failed }
-
-  proof groups.zeros_add_no_nonzero(@words, @pool, @size, group_size * @words.size)
-
-  // Sheets don't pay for a small table, or for one with many counts that are too large for them.
-  if @words.size >= sheet_groups and @pool.wide_rows() < @words.size / 4 {
-    @visit_by_sheets(visit, edit visits)
-    return
-  }
-
-  for group, word in @words {
-    invariant @has_visited(visits, group * group_size)
-    invariant visits.count == Table.visit_counter.calls.size
-
-    if word == 0 {
-      proof packed.zero_word_is_zeros()
-      proof groups.zeros_add_no_nonzero(@words, @pool, group * group_size, (group + 1) * group_size)
-      continue
-    }
-
-    for slot, count in groups.load(word, @pool) {
-      invariant @has_visited(visits, group * group_size + slot)
-      invariant visits.count == Table.visit_counter.calls.size
-
-      proof groups.nonzero_is_counted(@words, @pool, group * group_size + slot)
-      if count != 0 {
-        @visit_counter(group * group_size + slot, count, visit, edit visits)
-      }
-    }
-  }
-}
-
-// A claim can't name a closure's calls, so they all go through this.
-inline fn Table.visit_counter<E>(
-  self,
-  index: Int,
-  count: u64,
-  visit: fn(Int, u64) fails E,
-  edit visits: ProofOnly<Visits>,
-) fails E {
-  proved require 0 <= index < @size, count == @count(index), count != 0, @has_visited(visits, index)
-  claim visits.count == (old visits).count + 1 and visits.has_failed == fails
-
-  visits = proof_only(Visits { count: visits.count + 1, has_failed: true })
-  visit(index, count)
-  visits = proof_only(Visits { ..visits, has_failed: false })
-}
-
-// Whether there have been as many visits as there are nonzero counters before `end`, and none
-// failed.
-spec fn Table.has_visited(self, visits: Visits, end: Int) -> Bool {
-  visits.count == groups.nonzero_before(@words, @pool, end) and not visits.has_failed
-}
-
-// How many sheets are filled at once, on several cores. With many more, the other cores would fall
-// asleep while the sheets are visited, and waking them takes longer than filling a few.
-const sheets_at_once = 16
-
-inline fn Table.visit_by_sheets<E>(
-  self,
-  visit: fn(Int, u64) fails E,
-  edit visits: ProofOnly<Visits>,
-) fails E {
-  proved require @has_visited(visits, 0)
-  claim if succeeds { @has_visited(visits, group_size * @words.size) } else { visits.has_failed }
-
-  var sheets = nonzero.empty_sheets(min(@words.size.ceil_div(sheet_groups), sheets_at_once))
-  for first in 0..@words.size by sheets_at_once * sheet_groups {
-    // The sheets are filled ahead, but the visits still come in the table's order.
-    invariant @has_visited(visits, min(first, @words.size) * group_size)
-    invariant visits.count == Table.visit_counter.calls.size
-
-    words = @words[first..].first_items(sheets_at_once * sheet_groups)
-    needed = words.size.ceil_div(sheet_groups)
-    sheets[..needed].parallel_each((k, edit sheet) => {
-      invariant every earlier in 0..k {
-        sheets[earlier].lists(words.chunk_up_to(earlier, sheet_groups), @pool)
-      }
-
-      sheet.fill(words.chunk_up_to(k, sheet_groups), @pool)
-    })
-
-    for k, sheet in sheets[..needed] {
-      invariant @has_visited(visits, min(first + k * sheet_groups, @words.size) * group_size)
-
-      start: Size = (first + k * sheet_groups) * group_size
-      spec before = groups.nonzero_before(@words, @pool, start)
-      proof nonzero.sheet_has_next_counters(
-        @words,
-        @pool,
-        first + k * sheet_groups,
-        words.chunk_up_to(k, sheet_groups),
-        sheet,
-      )
-      if sheet.has_full_lane {
-        for i in 0..sheet.size {
-          invariant visits.count == before + i and not visits.has_failed
-          invariant visits.count == Table.visit_counter.calls.size
-
-          index = start + sheet.offsets[i]
-          count = if sheet.counts[i] == full_lane { @get(index) } else { sheet.counts[i] }
-          @visit_counter(index, count, visit, edit visits)
-        }
-      } else {
-        for i in 0..sheet.size {
-          invariant visits.count == before + i and not visits.has_failed
-          invariant visits.count == Table.visit_counter.calls.size
-
-          @visit_counter(start + sheet.offsets[i], sheet.counts[i], visit, edit visits)
-        }
-      }
-    }
-  }
 }
 
 pub inline fn Table.get(self, index: Int) -> u64 {
@@ -455,47 +274,6 @@ pub fn Table.increment_all(edit self, indexes: [Int]) fails Overflow {
     proof groups.only_widest_rows_have_large_counts(@words, @pool)
     batch.count(indexes, @size, edit @words, edit @pool)
   }
-}
-
-// How many increments ahead to ask for a row. Its group's word is needed first, so that's asked for
-// twice as far ahead.
-const prefetch_distance = 16
-
-simd fn Table.increment_in_order(edit self, indexes: [Int]) fails Overflow {
-  claim if succeeds { @gains_hits(old self, indexes) }
-  claim if succeeds {
-    every index in indexes { 0 <= index < @size }
-  }
-
-  claim if fails overflow {
-    @gains_hits(old self, []) and (old self).is_first_to_overflow(indexes, overflow.index)
-  }
-
-  for done, index in indexes {
-    invariant @gains_hits(old self, indexes[..done])
-
-    if done + 2 * prefetch_distance < indexes.size {
-      @words.prefetch(indexes[done + 2 * prefetch_distance] / group_size)
-      if @pool.size > 0 {
-        @prefetch_row(indexes[done + prefetch_distance] / group_size)
-      }
-    }
-
-    @increment(index) catch overflow {
-      for undone, earlier in indexes[..done] {
-        invariant @gains_hits(old self, indexes[undone..done])
-
-        @set(earlier, @get(earlier) - 1)
-      }
-
-      fail overflow
-    }
-  }
-}
-
-// An index that's out of range is left for `increment` to refuse when its turn comes.
-fn Table.prefetch_row(self, group: Int) {
-  if @words.get(group) is some(word) and spill.row_of(word) is some(row) { @pool.prefetch(row) }
 }
 
 pub fn Table.add(edit self, index: Int, amount: u64) fails Overflow {
