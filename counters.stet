@@ -353,10 +353,12 @@ pub fn Table.add_table(edit self, other: Table) fails SizeMismatch | Overflow {
 
   // Groups with matching divisions are added by word arithmetic. `sweeps.add` claims not to unpack
   // those, and nothing else that adds can unpack a group.
-  claim never uses packed.unpack except [Table.first_overflow, sweeps.add]
+  claim never uses packed.unpack except [sweeps.first_overflow, sweeps.add]
 
   if other.size != @size { fail SizeMismatch { size: @size, other_size: other.size } }
-  if @first_overflow(other) is some(index) { fail Overflow { index } }
+  if sweeps.first_overflow(@words, @pool, other.words, other.pool) is some(index) {
+    fail Overflow { index }
+  }
 
   // What holds for each index holds for each slot of each group.
   prove every group in 0..@words.size {
@@ -369,34 +371,6 @@ pub fn Table.add_table(edit self, other: Table) fails SizeMismatch | Overflow {
   }
 
   sweeps.add(edit @words, edit @pool, other.words, other.pool)
-}
-
-// A sum can only overflow if one of its counts is at least 2^63, and so is in the widest kind of
-// row.
-fn Table.first_overflow(self, other: Table) -> Int? {
-  proved require other.size == @size
-  claim if result is some(index) {
-    @first_overflows_at(other, index)
-  } else {
-    every index in 0..group_size * @words.size { not @overflows_at(other, index) }
-  }
-
-  proof groups.only_widest_rows_have_large_counts(@words, @pool)
-  proof groups.only_widest_rows_have_large_counts(other.words, other.pool)
-  if not @pool.has_widest_row() and not other.pool.has_widest_row() { return none }
-
-  for group, addend in other.words {
-    // This is why the first overflow that's found is the lowest.
-    invariant every index in 0..group_size * group { not @overflows_at(other, index) }
-
-    if not spill.is_widest_row(@words[group]) and not spill.is_widest_row(addend) { continue }
-    counts = groups.load(@words[group], @pool)
-    for slot, count in groups.load(addend, other.pool) {
-      if counts[slot].checked_add(count) is none { return group * group_size + slot }
-    }
-  }
-
-  none
 }
 
 // Halves every counter, rounding down. This also frees the wider storage that's no longer needed.
@@ -480,25 +454,9 @@ pub fn Table.shrink_to_fit(edit self) {
   claim @size == old @size and every index in 0..@size { @count(index) == (old self).count(index) }
   claim @has_no_vacant_room() and @most_groups == @group_count()
 
-  old_pool = replace(edit @pool, spill.Pool.new())
-  proof groups.all_groups_are_sound(@words, old_pool)
-  proof groups.moving_starts(@words, old_pool, @pool, 1)
-  for group in 0..@words.size {
-    invariant groups.are_moved(old @words, old_pool, @words, @pool, 1, group)
-
-    proof groups.rest_is_unmoved(old @words, old_pool, @words, @pool, 1, group)
-    spec (words, pool) = (@words, @pool)
-    if spill.row_of(@words[group]) is some(row) {
-      @words[group] = @pool.insert(old_pool.unpack(row)).word()
-      proof groups.group_moves(old @words, old_pool, words, pool, @words, @pool, 1, group)
-    }
-  }
-
-  proof groups.moving_ends(old @words, old_pool, @words, @pool, 1)
-  @pool.shrink_to_fit()
+  sweeps.shrink_pool(edit @words, edit @pool)
   if @has_spare_words { @words.shrink_to_fit() }
   @has_spare_words = false
-  proof groups.rows_are_counted(@words, @pool)
   @most_groups = proof_only(@words.size)
 }
 

@@ -1,5 +1,5 @@
-// Totals, halves and adds whole tables. The cores each take a chunk of the words at a time. Changes
-// to the pool are left to one core, since any group may have a row anywhere in it.
+// Totals, halves, shrinks and adds whole tables. The cores each take a chunk of the words at a
+// time. Changes to the pool are left to one core, since any group may have a row anywhere in it.
 
 import masks
 import parallel
@@ -198,6 +198,86 @@ simd fn halve_spilled(edit words: [u64], old_pool: spill.Pool, edit pool: spill.
       min(first + runs.length, words.size),
     )
   }
+}
+
+// Moves the spilled groups to a new pool, which has no vacant row and no spare capacity. Unlike
+// `halve_spilled`, it needn't search for a division, since none holds a spilled group's counts.
+internal fn shrink_pool(edit words: [u64], edit pool: spill.Pool) {
+  proved require groups.are_sound(words, pool)
+  claim groups.are_divided(old words, old pool, words, pool, 1)
+
+  old_pool = replace(edit pool, spill.Pool.new())
+  proof groups.all_groups_are_sound(words, old_pool)
+  proof groups.moving_starts(words, old_pool, pool, 1)
+  for group in 0..words.size {
+    invariant groups.are_moved(old words, old_pool, words, pool, 1, group)
+
+    proof groups.rest_is_unmoved(old words, old_pool, words, pool, 1, group)
+    spec (words_before, pool_before) = (words, pool)
+    if spill.row_of(words[group]) is some(row) {
+      words[group] = pool.insert(old_pool.unpack(row)).word()
+      proof groups.group_moves(
+        old words,
+        old_pool,
+        words_before,
+        pool_before,
+        words,
+        pool,
+        1,
+        group,
+      )
+    }
+  }
+
+  proof groups.moving_ends(old words, old_pool, words, pool, 1)
+  pool.shrink_to_fit()
+}
+
+pub spec fn overflows_at(
+  words: [u64],
+  pool: spill.Pool,
+  addends: [u64],
+  addend_pool: spill.Pool,
+  index: Int,
+) -> Bool {
+  groups.count_at(words, pool, index) + groups.count_at(addends, addend_pool, index)
+    > u64.max_value()
+}
+
+// Returns the lowest index at which two tables' counts would add up to more than 2^64 - 1. One of
+// the two would have to be at least 2^63, and so be in the widest kind of row.
+internal fn first_overflow(
+  words: [u64],
+  pool: spill.Pool,
+  addends: [u64],
+  addend_pool: spill.Pool,
+) -> Int? {
+  proved require groups.are_sound(words, pool),
+    groups.are_sound(addends, addend_pool),
+    words.size == addends.size
+  claim if result is some(index) { overflows_at(words, pool, addends, addend_pool, index) }
+  claim every index in 0..(result else group_size * words.size) {
+    not overflows_at(words, pool, addends, addend_pool, index)
+  }
+
+  proof groups.only_widest_rows_have_large_counts(words, pool)
+  proof groups.only_widest_rows_have_large_counts(addends, addend_pool)
+  if not pool.has_widest_row() and not addend_pool.has_widest_row() { return none }
+
+  for group, addend in addends {
+    // This is why the first overflow that's found is the lowest.
+    invariant every index in 0..group_size * group {
+      not overflows_at(words, pool, addends, addend_pool, index)
+    }
+
+    if not spill.is_widest_row(words[group]) and not spill.is_widest_row(addend) { continue }
+    counts = groups.load(words[group], pool)
+    for slot, count in groups.load(addend, addend_pool) {
+      if counts[slot].checked_add(count) is none { return group * group_size + slot }
+    }
+  }
+
+  none
 }
 
 // Adds each group of another table to the one in the same place here.
