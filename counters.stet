@@ -3,6 +3,9 @@
 // A group of 14 counters shares a word, and each starts with four bits. A counter that outgrows its
 // field borrows bits from the others. If no division of the word can hold the group, it spills into
 // wider storage, and returns as soon as it fits again.
+//
+// This file has the calls and their claims. Their longer workings are in workings/ and in the
+// modules that it imports.
 
 pub module
 
@@ -50,58 +53,11 @@ pub type Table {
 // What a counter reads, as `get` claims. The other claims are stated with this.
 pub spec fn Table.count(self, index: Int) -> u64 { groups.count_at(@words, @pool, index) }
 
-// Whether one counter has this count, and every other is as it was.
-pub spec fn Table.only_sets(self, before: Table, index: Int, count: Int) -> Bool {
-  @size == before.size
-    and @count(index) == count
-    and every other in 0..@size { other == index or @count(other) == before.count(other) }
-}
-
-// Whether the wider storage has only grown where it had no vacant row of the width that was needed.
-pub spec fn Table.reuses_room(self, before: Table) -> Bool { @pool.only_grows_if_full(before.pool) }
-
 pub spec fn Table.has_no_vacant_room(self) -> Bool { @pool.has_no_vacant_row() }
 
 pub spec fn Table.group_count(self) -> Int { (@size + group_size - 1) / group_size }
 
-// The counter at this index would have passed 2^64 - 1. No counter has changed.
-pub data Overflow { index: Int }
-
-// The counter at this index would have gone below 0. No counter has changed.
-pub data Underflow { index: Int }
-
-// The two tables that were to be added have different sizes.
-pub data SizeMismatch { size: Int, other_size: Int }
-
-// No table saves to these bytes. They're damaged, from a later release, or something else entirely.
-pub data Unreadable {}
-
-// The bytes are a table of more counters than the caller would accept.
-pub data TooLarge { size: Int, limit: Int }
-
-Overflow is Shown {
-  fn text(self) -> Text { "counter {@index} would pass 2^64 - 1" }
-}
-
-Underflow is Shown {
-  fn text(self) -> Text { "counter {@index} would go below 0" }
-}
-
-SizeMismatch is Shown {
-  fn text(self) -> Text {
-    "can't add a table of size {@other_size} to one of size {@size}"
-  }
-}
-
-Unreadable is Shown {
-  fn text(self) -> Text { "the bytes aren't a saved table that this release can read" }
-}
-
-TooLarge is Shown {
-  fn text(self) -> Text {
-    "the saved table's size is {@size}, and the limit is {@limit}"
-  }
-}
+// Making a table
 
 // Returns a table of `size` counters, which are all 0.
 pub fn Table.new(size: Size) -> Table {
@@ -134,64 +90,7 @@ pub fn Table.of(counts: [u64]) -> Table {
   Table { size: counts.size, most_groups: proof_only(words.size), words, pool }
 }
 
-// Adds counters at the end, which are 0, or drops those from `size` on. A size of 0 frees the
-// table's memory. Any other keeps it as spare room, until `shrink_to_fit`.
-pub fn Table.resize(edit self, size: Size) {
-  claim never panics
-  claim terminates
-  spec before = old self
-  claim @size == size
-  claim every index in 0..min(size, before.size) { @count(index) == before.count(index) }
-  claim every index in before.size..size { @count(index) == 0 }
-  claim if size == before.size { identical(self, before) }
-
-  // Growing leaves the wider storage alone.
-  claim if size >= before.size { identical(@pool, before.pool) }
-  claim @most_groups == if size == 0 { 0 } else { max(before.most_groups, @group_count()) }
-
-  if size == @size { return }
-  if size < @size {
-    @drop_from(size)
-    return
-  }
-
-  @words.grow_to(size.ceil_div(group_size), 0)
-  proof groups.zero_groups_are_added(old @words, @words, @pool)
-  @most_groups = proof_only(max(@most_groups, @words.size))
-  @size = size
-  @has_spare_words = true
-}
-
-// Returns every count, at eight bytes each.
-pub fn Table.to_list(self) -> List<u64> {
-  claim never panics
-  claim terminates
-  claim result.size == @size and every index in 0..@size { result[index] == @count(index) }
-
-  var counts = List<u64>()
-  counts.reserve(@words.size * group_size)
-  for group in 0..@words.size { counts.extend(groups.load(@words[group], @pool)) }
-  counts.truncate(@size)
-  counts
-}
-
-// Calls visit with the index and count of each counter that isn't 0, in order. It stops at the
-// first call that fails.
-pub fn Table.each_nonzero<E>(self, visit: fn(Int, u64) fails E) fails E {
-  claim if succeeds {
-    any Table.visit_nonzero(table) returned _ { identical(table, self) }
-  } else {
-    Table.visit_nonzero failed
-  }
-
-  // It never walks twice, even with a second record. The walks that a visit starts aren't counted.
-  claim before Table.visit_counter(_, index) {
-    Table.visit_counter.calls.size == groups.nonzero_before(@words, @pool, index)
-  } except [visit]
-
-  var visits: ProofOnly<Visits> = proof_only(Visits { count: 0, has_failed: false })
-  @visit_nonzero(visit, edit visits)
-}
+// One counter at a time
 
 pub inline fn Table.get(self, index: Int) -> u64 {
   require 0 <= index < @size
@@ -203,6 +102,16 @@ pub inline fn Table.get(self, index: Int) -> u64 {
   word = @words[group]
   if spill.row_of(word) is some(row) { @pool.get(row, slot) } else { packed.get(word, slot) }
 }
+
+// Whether one counter has this count, and every other is as it was.
+pub spec fn Table.only_sets(self, before: Table, index: Int, count: Int) -> Bool {
+  @size == before.size
+    and @count(index) == count
+    and every other in 0..@size { other == index or @count(other) == before.count(other) }
+}
+
+// Whether the wider storage has only grown where it had no vacant row of the width that was needed.
+pub spec fn Table.reuses_room(self, before: Table) -> Bool { @pool.only_grows_if_full(before.pool) }
 
 // Adds 1 to a counter.
 pub inline fn Table.increment(edit self, index: Int) fails Overflow {
@@ -231,6 +140,51 @@ pub inline fn Table.increment(edit self, index: Int) fails Overflow {
 
   @add(index, 1)
 }
+
+pub fn Table.add(edit self, index: Int, amount: u64) fails Overflow {
+  require 0 <= index < @size
+  claim never panics
+  claim terminates
+  spec sum = (old self).count(index) + amount
+  claim fails == (sum > u64.max_value())
+  claim if fails overflow { overflow.index == index and identical(self, old self) }
+  claim if succeeds { @only_sets(old self, index, sum) and @reuses_room(old self) }
+
+  (group, slot) = locate(index)
+  if not groups.add_to_slot(edit @words[group], edit @pool, slot, amount) {
+    prove @words == old @words
+    fail Overflow { index }
+  }
+
+  proof groups.one_group_changes(old @words, old @pool, @words, @pool, group)
+}
+
+pub fn Table.subtract(edit self, index: Int, amount: u64) fails Underflow {
+  require 0 <= index < @size
+  claim never panics
+  claim terminates
+  spec rest = (old self).count(index) - amount
+  claim fails == (rest < 0)
+  claim if fails underflow { underflow.index == index and identical(self, old self) }
+  claim if succeeds { @only_sets(old self, index, rest) and @reuses_room(old self) }
+
+  @set(index, @get(index).checked_sub(amount) else fail Underflow { index })
+}
+
+pub fn Table.set(edit self, index: Int, count: u64) {
+  require 0 <= index < @size
+  claim never panics
+  claim terminates
+  claim @only_sets(old self, index, count) and @reuses_room(old self)
+
+  (group, slot) = locate(index)
+  var counts = groups.load(@words[group], @pool)
+  counts[slot] = count
+  groups.store(edit @words[group], edit @pool, counts)
+  proof groups.one_group_changes(old @words, old @pool, @words, @pool, group)
+}
+
+// A batch of increments
 
 // Whether each counter has gained 1 for each time that it's listed.
 pub spec fn Table.gains_hits(self, before: Table, indexes: [Int]) -> Bool {
@@ -276,48 +230,7 @@ pub fn Table.increment_all(edit self, indexes: [Int]) fails Overflow {
   }
 }
 
-pub fn Table.add(edit self, index: Int, amount: u64) fails Overflow {
-  require 0 <= index < @size
-  claim never panics
-  claim terminates
-  spec sum = (old self).count(index) + amount
-  claim fails == (sum > u64.max_value())
-  claim if fails overflow { overflow.index == index and identical(self, old self) }
-  claim if succeeds { @only_sets(old self, index, sum) and @reuses_room(old self) }
-
-  (group, slot) = locate(index)
-  if not groups.add_to_slot(edit @words[group], edit @pool, slot, amount) {
-    prove @words == old @words
-    fail Overflow { index }
-  }
-
-  proof groups.one_group_changes(old @words, old @pool, @words, @pool, group)
-}
-
-pub fn Table.subtract(edit self, index: Int, amount: u64) fails Underflow {
-  require 0 <= index < @size
-  claim never panics
-  claim terminates
-  spec rest = (old self).count(index) - amount
-  claim fails == (rest < 0)
-  claim if fails underflow { underflow.index == index and identical(self, old self) }
-  claim if succeeds { @only_sets(old self, index, rest) and @reuses_room(old self) }
-
-  @set(index, @get(index).checked_sub(amount) else fail Underflow { index })
-}
-
-pub fn Table.set(edit self, index: Int, count: u64) {
-  require 0 <= index < @size
-  claim never panics
-  claim terminates
-  claim @only_sets(old self, index, count) and @reuses_room(old self)
-
-  (group, slot) = locate(index)
-  var counts = groups.load(@words[group], @pool)
-  counts[slot] = count
-  groups.store(edit @words[group], edit @pool, counts)
-  proof groups.one_group_changes(old @words, old @pool, @words, @pool, group)
-}
+// The whole table
 
 pub spec fn Table.overflows_at(self, other: Table, index: Int) -> Bool {
   @count(index) + other.count(index) > u64.max_value()
@@ -396,69 +309,66 @@ pub fn Table.total(self) -> i128 {
   sweeps.total(@words, @pool)
 }
 
-// The counts of a counter's group. Any that are past the end of the table are 0.
-pub spec fn Table.group_of(self, index: Int) -> divisions.Counts {
-  require 0 <= index < @size
-  claim every slot in 0..group_size { result[slot] == @count(index - index % group_size + slot) }
+// Calls visit with the index and count of each counter that isn't 0, in order. It stops at the
+// first call that fails.
+pub fn Table.each_nonzero<E>(self, visit: fn(Int, u64) fails E) fails E {
+  claim if succeeds {
+    any Table.visit_nonzero(table) returned _ { identical(table, self) }
+  } else {
+    Table.visit_nonzero failed
+  }
 
-  groups.counts_of(@words[index / group_size], @pool)
+  // It never walks twice, even with a second record. The walks that a visit starts aren't counted.
+  claim before Table.visit_counter(_, index) {
+    Table.visit_counter.calls.size == groups.nonzero_before(@words, @pool, index)
+  } except [visit]
+
+  var visits: ProofOnly<Visits> = proof_only(Visits { count: 0, has_failed: false })
+  @visit_nonzero(visit, edit visits)
 }
 
-// Whether this counter's group is in wider storage.
-pub fn Table.is_spilled(self, index: Int) -> Bool {
-  require 0 <= index < @size
+// Returns every count, at eight bytes each.
+pub fn Table.to_list(self) -> List<u64> {
   claim never panics
   claim terminates
-  claim result == not divisions.fits(@group_of(index))
+  claim result.size == @size and every index in 0..@size { result[index] == @count(index) }
 
-  proof groups.spills_unless_it_fits(@words, @pool, index / group_size)
-  spill.row_of(@words[index / group_size]) is not none
+  var counts = List<u64>()
+  counts.reserve(@words.size * group_size)
+  for group in 0..@words.size { counts.extend(groups.load(@words[group], @pool)) }
+  counts.truncate(@size)
+  counts
 }
 
-// Returns how many groups of 14 counters are in wider storage.
-pub fn Table.spilled_groups(self) -> Int {
+// Adds counters at the end, which are 0, or drops those from `size` on. A size of 0 frees the
+// table's memory. Any other keeps it as spare room, until `shrink_to_fit`.
+pub fn Table.resize(edit self, size: Size) {
   claim never panics
   claim terminates
-  claim result == @words.count(word => spill.row_of(word) is not none)
+  spec before = old self
+  claim @size == size
+  claim every index in 0..min(size, before.size) { @count(index) == before.count(index) }
+  claim every index in before.size..size { @count(index) == 0 }
+  claim if size == before.size { identical(self, before) }
 
-  proof groups.rows_are_counted(@words, @pool)
-  @pool.rows_in_use()
+  // Growing leaves the wider storage alone.
+  claim if size >= before.size { identical(@pool, before.pool) }
+  claim @most_groups == if size == 0 { 0 } else { max(before.most_groups, @group_count()) }
+
+  if size == @size { return }
+  if size < @size {
+    @drop_from(size)
+    return
+  }
+
+  @words.grow_to(size.ceil_div(group_size), 0)
+  proof groups.zero_groups_are_added(old @words, @words, @pool)
+  @most_groups = proof_only(max(@most_groups, @words.size))
+  @size = size
+  @has_spare_words = true
 }
 
-// Returns the bytes of the groups' words and the wider storage, including any that a group has left
-// and that no other has taken yet. It leaves out what's allocated ahead for growth.
-pub fn Table.bytes_used(self) -> Int {
-  claim never panics
-  claim terminates
-
-  // Every byte is in a word, in a spilled group's row, or in a vacant row that will be used again.
-  claim result
-    == 8 * @words.size + range_list(0, 4).sum(tier => {
-      spill.row_bytes[tier]
-        * (@words.count(word => groups.has_tier(word, tier)) + @pool.vacant(tier))
-    })
-
-  // However long it's used, a table has at most a word and a row of each width for each group that
-  // it has had.
-  claim result <= (8 + 16 + 32 + 56 + 112) * @most_groups
-
-  proof groups.rows_are_counted(@words, @pool)
-  8 * @words.size + @pool.size
-}
-
-// Frees the wider storage that groups have left, which is otherwise kept for the next ones to
-// spill, and the words that `resize` has kept for growth.
-pub fn Table.shrink_to_fit(edit self) {
-  claim never panics
-  claim terminates
-  claim @size == old @size and every index in 0..@size { @count(index) == (old self).count(index) }
-  claim @has_no_vacant_room() and @most_groups == @group_count()
-
-  sweeps.shrink_pool(edit @words, edit @pool)
-  if @has_spare_words { @words.shrink_to_fit() }
-  @has_spare_words = false
-  @most_groups = proof_only(@words.size)
-}
+// Saving and loading
 
 // Whether these bytes are in README.md's format, and have this table's size and counts.
 pub spec fn Table.is_saved_as(self, bytes: [u8]) -> Bool {
@@ -576,4 +486,111 @@ pub fn Table.add_saved(edit self, bytes: [u8]) fails Unreadable | SizeMismatch |
   }
 
   checked.add_to(edit @words, edit @pool)
+}
+
+// How the table is stored
+
+// The counts of a counter's group. Any that are past the end of the table are 0.
+pub spec fn Table.group_of(self, index: Int) -> divisions.Counts {
+  require 0 <= index < @size
+  claim every slot in 0..group_size { result[slot] == @count(index - index % group_size + slot) }
+
+  groups.counts_of(@words[index / group_size], @pool)
+}
+
+// Whether this counter's group is in wider storage.
+pub fn Table.is_spilled(self, index: Int) -> Bool {
+  require 0 <= index < @size
+  claim never panics
+  claim terminates
+  claim result == not divisions.fits(@group_of(index))
+
+  proof groups.spills_unless_it_fits(@words, @pool, index / group_size)
+  spill.row_of(@words[index / group_size]) is not none
+}
+
+// Returns how many groups of 14 counters are in wider storage.
+pub fn Table.spilled_groups(self) -> Int {
+  claim never panics
+  claim terminates
+  claim result == @words.count(word => spill.row_of(word) is not none)
+
+  proof groups.rows_are_counted(@words, @pool)
+  @pool.rows_in_use()
+}
+
+// Returns the bytes of the groups' words and the wider storage, including any that a group has left
+// and that no other has taken yet. It leaves out what's allocated ahead for growth.
+pub fn Table.bytes_used(self) -> Int {
+  claim never panics
+  claim terminates
+
+  // Every byte is in a word, in a spilled group's row, or in a vacant row that will be used again.
+  claim result
+    == 8 * @words.size + range_list(0, 4).sum(tier => {
+      spill.row_bytes[tier]
+        * (@words.count(word => groups.has_tier(word, tier)) + @pool.vacant(tier))
+    })
+
+  // However long it's used, a table has at most a word and a row of each width for each group that
+  // it has had.
+  claim result <= (8 + 16 + 32 + 56 + 112) * @most_groups
+
+  proof groups.rows_are_counted(@words, @pool)
+  8 * @words.size + @pool.size
+}
+
+// Frees the wider storage that groups have left, which is otherwise kept for the next ones to
+// spill, and the words that `resize` has kept for growth.
+pub fn Table.shrink_to_fit(edit self) {
+  claim never panics
+  claim terminates
+  claim @size == old @size and every index in 0..@size { @count(index) == (old self).count(index) }
+  claim @has_no_vacant_room() and @most_groups == @group_count()
+
+  sweeps.shrink_pool(edit @words, edit @pool)
+  if @has_spare_words { @words.shrink_to_fit() }
+  @has_spare_words = false
+  @most_groups = proof_only(@words.size)
+}
+
+// Failures
+
+// The counter at this index would have passed 2^64 - 1. No counter has changed.
+pub data Overflow { index: Int }
+
+// The counter at this index would have gone below 0. No counter has changed.
+pub data Underflow { index: Int }
+
+// The two tables that were to be added have different sizes.
+pub data SizeMismatch { size: Int, other_size: Int }
+
+// No table saves to these bytes. They're damaged, from a later release, or something else entirely.
+pub data Unreadable {}
+
+// The bytes are a table of more counters than the caller would accept.
+pub data TooLarge { size: Int, limit: Int }
+
+Overflow is Shown {
+  fn text(self) -> Text { "counter {@index} would pass 2^64 - 1" }
+}
+
+Underflow is Shown {
+  fn text(self) -> Text { "counter {@index} would go below 0" }
+}
+
+SizeMismatch is Shown {
+  fn text(self) -> Text {
+    "can't add a table of size {@other_size} to one of size {@size}"
+  }
+}
+
+Unreadable is Shown {
+  fn text(self) -> Text { "the bytes aren't a saved table that this release can read" }
+}
+
+TooLarge is Shown {
+  fn text(self) -> Text {
+    "the saved table's size is {@size}, and the limit is {@limit}"
+  }
 }
