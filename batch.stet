@@ -61,8 +61,10 @@ internal fn count(hits: [Int], size: Size, edit words: [u64], edit pool: spill.P
 
   passes = hits.size.ceil_div(max(hits_per_group * words.size, smallest_pass_limit))
   piece_size = hits.size.ceil_div(passes * piece_count)
-  room = piece_size + words.size.ceil_div(bucket_groups) * block_size
-  var blocks = List.filled_by(piece_count, _ => List.filled(room, u16(0)))
+
+  // A piece's blocks hold its hits, and each bucket's last block may be left empty.
+  sorting_space = piece_size + words.size.ceil_div(bucket_groups) * block_size
+  var blocks = List.filled_by(piece_count, _ => List.filled(sorting_space, u16(0)))
 
   var done: Size = 0
   while done < hits.size {

@@ -44,7 +44,7 @@ pub type Table {
     groups.count_at(@words, @pool, index) == 0
   }
   // Even with the vacant ones, there are no more rows of a width than there have been groups.
-  claim @words.size <= @most_groups and every tier in 0..4 { @pool.room(tier) <= @most_groups }
+  claim @words.size <= @most_groups and every tier in 0..4 { @pool.rows(tier) <= @most_groups }
   claim if @size == 0 { @most_groups == 0 }
   claim every method except [resize, drop_from, halve, shrink_to_fit] {
     @most_groups == old @most_groups
@@ -53,7 +53,9 @@ pub type Table {
 // What a counter reads, as `get` claims. The other claims are stated with this.
 pub spec fn Table.count(self, index: Int) -> u64 { groups.count_at(@words, @pool, index) }
 
-pub spec fn Table.has_no_vacant_room(self) -> Bool { @pool.has_no_vacant_row() }
+// A vacant row is one that a group has left, and that no other has taken yet. This says nothing of
+// spare capacity, which is memory that's allocated ahead for growth.
+pub spec fn Table.has_no_vacant_row(self) -> Bool { @pool.has_no_vacant_row() }
 
 pub spec fn Table.group_count(self) -> Int { (@size + group_size - 1) / group_size }
 
@@ -64,7 +66,7 @@ pub fn Table.new(size: Size) -> Table {
   claim never panics
   claim terminates
   claim result.size == size and every index in 0..size { result.count(index) == 0 }
-  claim result.has_no_vacant_room() and result.most_groups == result.group_count()
+  claim result.has_no_vacant_row() and result.most_groups == result.group_count()
 
   words = List.filled(size.ceil_div(group_size), u64(0))
   Table { size, most_groups: proof_only(words.size), words, pool: spill.Pool.new() }
@@ -75,7 +77,7 @@ pub fn Table.of(counts: [u64]) -> Table {
   claim never panics
   claim terminates
   claim result.size == counts.size and every index, count in counts { result.count(index) == count }
-  claim result.has_no_vacant_room() and result.most_groups == result.group_count()
+  claim result.has_no_vacant_row() and result.most_groups == result.group_count()
 
   var words = List.filled(counts.size.ceil_div(group_size), u64(0)), pool = spill.Pool.new()
   for group in 0..words.size {
@@ -111,7 +113,9 @@ pub spec fn Table.only_sets(self, before: Table, index: Int, count: Int) -> Bool
 }
 
 // Whether the wider storage has only grown where it had no vacant row of the width that was needed.
-pub spec fn Table.reuses_room(self, before: Table) -> Bool { @pool.only_grows_if_full(before.pool) }
+pub spec fn Table.reuses_vacant_rows(self, before: Table) -> Bool {
+  @pool.only_grows_if_full(before.pool)
+}
 
 // Adds 1 to a counter.
 pub inline fn Table.increment(edit self, index: Int) fails Overflow {
@@ -121,7 +125,7 @@ pub inline fn Table.increment(edit self, index: Int) fails Overflow {
   claim fails == ((old self).count(index) == u64.max_value())
   claim if fails overflow { overflow.index == index and identical(self, old self) }
   claim if succeeds {
-    @only_sets(old self, index, (old self).count(index) + 1) and @reuses_room(old self)
+    @only_sets(old self, index, (old self).count(index) + 1) and @reuses_vacant_rows(old self)
   }
 
   (group, slot) = locate(index)
@@ -148,7 +152,9 @@ pub fn Table.add(edit self, index: Int, amount: u64) fails Overflow {
   spec sum = (old self).count(index) + amount
   claim fails == (sum > u64.max_value())
   claim if fails overflow { overflow.index == index and identical(self, old self) }
-  claim if succeeds { @only_sets(old self, index, sum) and @reuses_room(old self) }
+  claim if succeeds {
+    @only_sets(old self, index, sum) and @reuses_vacant_rows(old self)
+  }
 
   (group, slot) = locate(index)
   if not groups.add_to_slot(edit @words[group], edit @pool, slot, amount) {
@@ -166,7 +172,9 @@ pub fn Table.subtract(edit self, index: Int, amount: u64) fails Underflow {
   spec rest = (old self).count(index) - amount
   claim fails == (rest < 0)
   claim if fails underflow { underflow.index == index and identical(self, old self) }
-  claim if succeeds { @only_sets(old self, index, rest) and @reuses_room(old self) }
+  claim if succeeds {
+    @only_sets(old self, index, rest) and @reuses_vacant_rows(old self)
+  }
 
   @set(index, @get(index).checked_sub(amount) else fail Underflow { index })
 }
@@ -175,7 +183,7 @@ pub fn Table.set(edit self, index: Int, count: u64) {
   require 0 <= index < @size
   claim never panics
   claim terminates
-  claim @only_sets(old self, index, count) and @reuses_room(old self)
+  claim @only_sets(old self, index, count) and @reuses_vacant_rows(old self)
 
   (group, slot) = locate(index)
   var counts = groups.load(@words[group], @pool)
@@ -292,7 +300,7 @@ pub fn Table.halve(edit self) {
   claim terminates
   claim @size == old @size
     and every index in 0..@size { @count(index) == (old self).count(index) / 2 }
-  claim @has_no_vacant_room() and @most_groups == @group_count()
+  claim @has_no_vacant_row() and @most_groups == @group_count()
 
   sweeps.halve(edit @words, edit @pool)
   @most_groups = proof_only(@words.size)
@@ -341,7 +349,7 @@ pub fn Table.to_list(self) -> List<u64> {
 }
 
 // Adds counters at the end, which are 0, or drops those from `size` on. A size of 0 frees the
-// table's memory. Any other keeps it as spare room, until `shrink_to_fit`.
+// table's memory. Any other keeps it as spare capacity, until `shrink_to_fit`.
 pub fn Table.resize(edit self, size: Size) {
   claim never panics
   claim terminates
@@ -387,7 +395,7 @@ pub fn Table.save(self) -> List<u8> {
   claim terminates
   claim @is_saved_as(result)
 
-  // That's 20 more than `bytes_used` claims for a table with no vacant room.
+  // That's 20 more than `bytes_used` claims for a table with no vacant row.
   spec rows = groups.bytes_of_rows(@words)
   claim result.size <= 20 + 8 * @words.size + rows
   claim result.size <= 28 + 16 * saved.nonzero_groups(groups.all_counts(@words, @pool)) + rows
@@ -411,7 +419,7 @@ pub fn Table.load(bytes: [u8], limit: Int) -> Table fails Unreadable | TooLarge 
   claim (fails Unreadable) == not layout.is_readable(bytes)
   claim if layout.is_readable(bytes) { (fails TooLarge) == (layout.size_of(bytes) > limit) }
   claim if fails TooLarge { size, limit: most } { size == layout.size_of(bytes) and most == limit }
-  claim if succeeds { result.is_saved_as(bytes) and result.has_no_vacant_room() }
+  claim if succeeds { result.is_saved_as(bytes) and result.has_no_vacant_row() }
   claim if succeeds { result.most_groups == result.group_count() }
 
   // Nothing is allocated for a size until the bytes and the limit have both allowed it.
@@ -519,8 +527,8 @@ pub fn Table.spilled_groups(self) -> Int {
   @pool.rows_in_use()
 }
 
-// Returns the bytes of the groups' words and the wider storage, including any that a group has left
-// and that no other has taken yet. It leaves out what's allocated ahead for growth.
+// Returns the bytes of the groups' words and the wider storage. It counts vacant rows, and leaves
+// out spare capacity.
 pub fn Table.bytes_used(self) -> Int {
   claim never panics
   claim terminates
@@ -540,13 +548,13 @@ pub fn Table.bytes_used(self) -> Int {
   8 * @words.size + @pool.size
 }
 
-// Frees the wider storage that groups have left, which is otherwise kept for the next ones to
-// spill, and the words that `resize` has kept for growth.
+// Frees the vacant rows, which are otherwise kept for the next groups to spill, and the spare
+// capacity.
 pub fn Table.shrink_to_fit(edit self) {
   claim never panics
   claim terminates
   claim @size == old @size and every index in 0..@size { @count(index) == (old self).count(index) }
-  claim @has_no_vacant_room() and @most_groups == @group_count()
+  claim @has_no_vacant_row() and @most_groups == @group_count()
 
   sweeps.shrink_pool(edit @words, edit @pool)
   if @has_spare_words { @words.shrink_to_fit() }

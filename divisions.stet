@@ -1,12 +1,12 @@
-// The ways that a word's 56 bits of room can be divided among its 14 counters, and the search for
-// one that holds a group's counts.
+// The ways that a word's payload, which is the 56 bits above its selector, can be divided among its
+// 14 counters, and the search for one that holds a group's counts.
 
 part proofs/divisions
 
 pub const group_size = 14
 pub const even_width = 4
-const room = group_size * even_width
-pub const selector_width = 64 - room
+const payload_width = group_size * even_width
+pub const selector_width = 64 - payload_width
 
 // A counter's position in its group.
 pub type Slot = Int where 0 <= it < group_size
@@ -60,7 +60,8 @@ fn list_divisions() -> List<Widths> {
 // Leaves the other counters `narrow` bits each, and deals the rest out to the borrowers in turn.
 fn lend_to(borrowers: [Int], narrow: Int) -> Widths {
   var widths = [u8(narrow); group_size]
-  for bit in 0..room - narrow * group_size { widths[borrowers[bit % borrowers.size]] += 1 }
+  for bit in 0..payload_width - narrow * group_size { widths[borrowers[bit % borrowers.size]] += 1 }
+
   widths
 }
 

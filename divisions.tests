@@ -1,4 +1,4 @@
-test "there are 248 different divisions, and each uses all the room" {
+test "there are 248 different divisions, and each uses the whole payload" {
   expect all.size == 248 and Set.of(all).size == 248
   expect all.all(widths => widths.sum(width => Int(width)) == 56)
   expect all[even] == [4; 14]

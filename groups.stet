@@ -153,7 +153,8 @@ internal inline fn store(edit word: u64, edit pool: spill.Pool, counts: Counts) 
   word = place(counts, edit pool)
 }
 
-// Returns a word for these counts. Nothing else spills a group, or brings one back.
+// Returns a word for these counts, which refers to a new row if no division holds them. Loading and
+// shrinking skip this search, and insert a row themselves, for a group that they know is spilled.
 pub simd fn place(counts: Counts, edit pool: spill.Pool) -> u64 {
   claim counts_of(result, pool) == counts and is_local_change(0, old pool, result, pool)
 

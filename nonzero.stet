@@ -276,7 +276,7 @@ inline fn list_nonzero(
   starts = [start; 8]
   var found: Size = 0
   for eight in 0..8 {
-    // This is why there's always room to write eight more.
+    // This is why writing eight more never passes the end.
     invariant found <= 8 * eight
 
     // What's written past the entries that are kept does no harm.

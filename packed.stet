@@ -133,18 +133,18 @@ inline fn pack_under(selector: u8, counts: Counts) -> u64 {
   claim selector_of(result) == selector
   claim every slot in 0..group_size { count(result, slot) == counts[slot] }
 
-  var room = u64(0)
+  var payload = u64(0)
   for slot in 0..group_size {
     // No count reaches past its own field, so the later fields are still 0.
-    invariant is_packed_up_to(selector, counts, slot, room)
+    invariant is_packed_up_to(selector, counts, slot, payload)
 
-    proof packs_next_slot(selector, counts, slot, room)
-    room |= counts[slot] << tables.layouts[selector].starts[slot]
+    proof packs_next_slot(selector, counts, slot, payload)
+    payload |= counts[slot] << tables.layouts[selector].starts[slot]
   }
 
-  proof packing_ends(selector, counts, room)
+  proof packing_ends(selector, counts, payload)
 
-  room | selector
+  payload | selector
 }
 
 pub inline fn unpack(word: u64) -> Counts {
@@ -221,7 +221,7 @@ pub spec fn is_added_to(word: u64, slot: Slot, amount: u64, sum: u64) -> Bool {
 }
 
 // Whether a counter's field is wide enough for this much more.
-pub spec fn has_room(word: u64, slot: Slot, amount: u64) -> Bool {
+pub spec fn field_can_take(word: u64, slot: Slot, amount: u64) -> Bool {
   opaque
   count(word, slot) + amount <= limit_at(selector_of(word), slot)
 }
@@ -229,7 +229,7 @@ pub spec fn has_room(word: u64, slot: Slot, amount: u64) -> Bool {
 // Adds to a counter where it is. Returns none if its field is too narrow for the sum.
 pub fn add(word: u64, slot: Slot, amount: u64) -> u64? {
   claim if result is some(sum) { is_added_to(word, slot, amount, sum) }
-  claim (result is not none) == has_room(word, slot, amount)
+  claim (result is not none) == field_can_take(word, slot, amount)
 
   prove every sum: u64 {
     if fields.add(word, field_of(word, slot), amount) returns some(added) and added == sum {
@@ -248,7 +248,7 @@ pub fn add(word: u64, slot: Slot, amount: u64) -> u64? {
 
 pub fn increment(word: u64, slot: Slot) -> u64? {
   claim if result is some(sum) { is_added_to(word, slot, 1, sum) }
-  claim (result is not none) == has_room(word, slot, 1)
+  claim (result is not none) == field_can_take(word, slot, 1)
 
   proof field_is_right(selector_of(word), slot)
   proof increment_adds_one(word, slot)
@@ -270,7 +270,7 @@ pub spec fn can_add_at_once(a: u64, b: u64) -> Bool {
   opaque
   is_packed(a)
     and selector_of(a) == selector_of(b)
-    and every slot in 0..group_size { has_room(a, slot, count(b, slot)) }
+    and every slot in 0..group_size { field_can_take(a, slot, count(b, slot)) }
 }
 
 // Adds two groups with one addition. Returns none if their divisions differ, if a field would carry

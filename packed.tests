@@ -3,11 +3,11 @@ expect pack([1, 2, 3, 4, 5, 6, 7, 8, 9, 10, 11, 12, 13, 15]) == 0xfdcb_a987_6543
 expect pack([0x1_ffff, 0, 0, 0, 0, 0, 0, 0, 0, 0, 0, 0, 0, 7]) == 0xe000_0000_01ff_ff01
 expect pack([16; 14]) is none
 
-const room_mask: u64 = 0xffff_ffff_ffff_ff00
+const payload_mask: u64 = 0xffff_ffff_ffff_ff00
 
 // Generated numbers tend to be small, so the multiplication spreads their bits over the word.
 fn word_of(selector: Int, seed: u64) -> u64 {
-  u64(selector) | ((seed *% 0x9e37_79b9_7f4a_7c15) & room_mask)
+  u64(selector) | ((seed *% 0x9e37_79b9_7f4a_7c15) & payload_mask)
 }
 
 // Reads a word as a number in mixed radix, without any masks.
@@ -47,7 +47,7 @@ test "every field fills to its brim and no further, without touching the others"
 
 test "every division is halved and totaled without one field reaching another" {
   for selector in 0..248 {
-    for word in [word_of(selector, u64(selector + 1)), u64(selector) | room_mask] {
+    for word in [word_of(selector, u64(selector + 1)), u64(selector) | payload_mask] {
       expect digits(halve(word)) == digits(word).map(count => count / 2)
       expect total(word) == digits(word).sum()
       expect even_total([word; 64]) == if selector == 0 { 64 * total(word) } else { 0 }
@@ -65,8 +65,8 @@ test "a group that's halved goes back to the even division once it fits" {
 test "matching words are added exactly when no field carries" {
   for selector, widths in divisions.all {
     word = word_of(selector, u64(selector + 1))
-    full = word | room_mask
-    expect add_matching(word, word ^ room_mask) == full
+    full = word | payload_mask
+    expect add_matching(word, word ^ payload_mask) == full
 
     for slot, width in widths {
       if width == 0 { continue }
@@ -93,7 +93,7 @@ test "words of any two divisions are added exactly when a division holds the sum
   b: Selector,
   seed: u64,
 ) {
-  // Halving leaves room in the fields, so that some sums fit.
+  // Halving clears each field's top bit, so that some sums fit.
   for word in [word_of(a, seed), halve(word_of(a, seed))] {
     for addend in [word_of(b, ~seed), word_of(0, seed) & 0x1111_1111_1111_1100, word_of(b, 0)] {
       var sums = digits(word)

@@ -1,5 +1,6 @@
 // Wider storage for the groups that no division can hold. Such a group gets a row of equal lanes,
-// as narrow as its largest count allows, and its own word says where that row is.
+// as narrow as its largest count allows, and its own word says where that row is. A row that its
+// group has left is vacant, until another group needs one of that width.
 
 import masks
 import ./divisions { Counts, Lanes, Slot, group_size, selector_width }
@@ -88,13 +89,15 @@ pub type Pool {
 
   // Each tier has a list of vacant rows, in which a row's first word is the start of the next.
   first_vacant: [u64; 4],
-  rows_by_tier: [Size; 4],
+
+  // How many of each tier's rows are in use.
+  used_by_tier: [Size; 4],
   ledger: ProofOnly<Ledger>,
 }
   // No two rows overlap, and each tier's list has just its vacant rows.
   claim is_right_ledger(@ledger, @bytes, @size, @first_vacant)
   // No byte is lost. Each is in a row that's either in use or vacant.
-  claim @size == bytes_for(@rows_by_tier, @ledger)
+  claim @size == bytes_for(@used_by_tier, @ledger)
   claim @bytes.size == if @size == 0 { 0 } else { @size + 8 }
   claim every method except [bytes_of, trim, remove_last] { @only_grows_if_full(old self) }
 
@@ -105,22 +108,22 @@ pub spec fn Pool.has(self, row: Row) -> Bool { @ledger.in_use.has(row) }
 pub spec fn Pool.counts(self, row: Row) -> Counts { counts_at(@bytes, row) }
 
 // How many of a tier's rows are in use, how many are vacant, and how many there are in all.
-pub spec fn Pool.used(self, tier: Tier) -> Int { @rows_by_tier[tier] }
+pub spec fn Pool.used(self, tier: Tier) -> Int { @used_by_tier[tier] }
 pub spec fn Pool.vacant(self, tier: Tier) -> Int { @ledger.vacant_in(tier).size }
-pub spec fn Pool.room(self, tier: Tier) -> Int { @used(tier) + @vacant(tier) }
+pub spec fn Pool.rows(self, tier: Tier) -> Int { @used(tier) + @vacant(tier) }
 
 // Whether the pool has only made a row when all of that width were in use.
 pub spec fn Pool.only_grows_if_full(self, before: Pool) -> Bool {
-  every tier in 0..4 { @room(tier) == max(before.room(tier), @used(tier)) }
+  every tier in 0..4 { @rows(tier) == max(before.rows(tier), @used(tier)) }
 }
 
 // Whether no tier has grown to more rows than this, counting the vacant ones.
 pub spec fn Pool.stays_within(self, before: Pool, rows: Int) -> Bool {
-  every tier in 0..4 { @room(tier) <= max(before.room(tier), rows) }
+  every tier in 0..4 { @rows(tier) <= max(before.rows(tier), rows) }
 }
 
 pub spec fn Pool.has_no_vacant_row(self) -> Bool {
-  every tier in 0..4 { @room(tier) == @used(tier) }
+  every tier in 0..4 { @rows(tier) == @used(tier) }
 }
 
 // Whether every row but this one is as it was.
@@ -142,14 +145,14 @@ pub spec fn Pool.keeps_rows(self, before: Pool) -> Bool {
 // Whether some vacant rows may have gone, and nothing else has changed.
 pub spec fn Pool.only_loses_vacant_rows(self, before: Pool) -> Bool {
   @keeps_rows(before) and every tier in 0..4 {
-    @used(tier) == before.used(tier) and @room(tier) <= before.room(tier)
+    @used(tier) == before.used(tier) and @rows(tier) <= before.rows(tier)
   }
 }
 
 // Whether this row's counts are all that may have changed.
 pub spec fn Pool.only_rewrites(self, before: Pool, row: Row) -> Bool {
   @has(row) and @keeps_others(before, row) and every tier in 0..4 {
-    @used(tier) == before.used(tier) and @room(tier) == before.room(tier)
+    @used(tier) == before.used(tier) and @rows(tier) == before.rows(tier)
   }
 }
 
@@ -162,13 +165,13 @@ pub spec fn Pool.adds_to(self, before: Pool, row: Row, slot: Slot, amount: u64) 
 
 pub fn Pool.new() -> Pool {
   claim every row: Row { not result.has(row) }
-  claim every tier in 0..4 { result.used(tier) == 0 and result.room(tier) == 0 }
+  claim every tier in 0..4 { result.used(tier) == 0 and result.rows(tier) == 0 }
 
   Pool {
     bytes: [],
     size: 0,
     first_vacant: [end_of_list; 4],
-    rows_by_tier: [0; 4],
+    used_by_tier: [0; 4],
     ledger: proof_only(empty_ledger()),
   }
 }
@@ -176,13 +179,13 @@ pub fn Pool.new() -> Pool {
 pub fn Pool.rows_in_use(self) -> Int {
   claim result == @used(0) + @used(1) + @used(2) + @used(3)
 
-  @rows_by_tier.sum()
+  @used_by_tier.sum()
 }
 
-pub fn Pool.has_widest_row(self) -> Bool { @rows_by_tier[widest_tier] > 0 }
+pub fn Pool.has_widest_row(self) -> Bool { @used_by_tier[widest_tier] > 0 }
 
-// How many rows have lanes of more than 16 bits.
-pub fn Pool.wide_rows(self) -> Int { @rows_by_tier[2] + @rows_by_tier[3] }
+// How many of the rows in use have lanes of more than 16 bits.
+pub fn Pool.wide_rows_in_use(self) -> Int { @used_by_tier[2] + @used_by_tier[3] }
 
 pub fn Pool.shrink_to_fit(edit self) {
   claim identical(self, old self)
@@ -236,7 +239,7 @@ fn Pool.allocate(edit self, tier: Tier) -> Row {
   claim @keeps_others(old self, result)
   claim every k in 0..4 { @used(k) == (old self).used(k) + Int(k == tier) }
 
-  @rows_by_tier[tier] += 1
+  @used_by_tier[tier] += 1
   if @first_vacant[tier] != end_of_list {
     vacant = Row { tier, start: Int(@first_vacant[tier]) }
     @first_vacant[tier] = @bytes.load_le64(vacant.start)
@@ -259,18 +262,19 @@ internal fn Pool.release(edit self, row: Row) {
   claim not @has(row) and @keeps_others(old self, row)
   claim every tier in 0..4 {
     @used(tier) == (old self).used(tier) - Int(tier == row.tier)
-      and @room(tier) == (old self).room(tier)
+      and @rows(tier) == (old self).rows(tier)
   }
 
   @bytes.store_le64(row.start, @first_vacant[row.tier])
   @first_vacant[row.tier] = u64(row.start)
-  @rows_by_tier[row.tier] -= 1
+  @used_by_tier[row.tier] -= 1
   proof row_is_released(@ledger, old @bytes, @bytes, @size, old @first_vacant, @first_vacant, row)
   @ledger = proof_only(@ledger.releasing(row))
 }
 
 // Removes rows from the end of the pool, for as long as the last one heads a list of vacant rows.
-// It stops at four, which is one group's row of each width, so that its time has a limit.
+// They become spare capacity. It stops at four, which is one group's row of each width, so that its
+// time has a limit.
 pub fn Pool.trim(edit self) {
   claim @only_loses_vacant_rows(old self)
 

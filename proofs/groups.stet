@@ -146,7 +146,7 @@ pub spec fn are_moved(
 
 pub proof fn moving_starts(words: [u64], old_pool: spill.Pool, pool: spill.Pool, divisor: Divisor) {
   require are_sound(words, old_pool),
-    every tier in 0..4 { pool.used(tier) == 0 and pool.room(tier) == 0 }
+    every tier in 0..4 { pool.used(tier) == 0 and pool.rows(tier) == 0 }
   claim are_moved(words, old_pool, words, pool, divisor, 0)
 }
 

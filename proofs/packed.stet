@@ -234,50 +234,50 @@ pub proof fn packed_counts_fit(word: u64, counts: Counts) {
 }
 
 // The fields before `done` have their counts, and the rest of the word is still 0.
-spec fn is_packed_up_to(selector: u8, counts: Counts, done: Int, room: u64) -> Bool {
-  (room & selector_mask) == 0 and every slot in 0..group_size {
-    (room & mask_at(selector, slot))
+spec fn is_packed_up_to(selector: u8, counts: Counts, done: Int, payload: u64) -> Bool {
+  (payload & selector_mask) == 0 and every slot in 0..group_size {
+    (payload & mask_at(selector, slot))
       == if slot < done { counts[slot] <<% start_at(selector, slot) } else { 0 }
   }
 }
 
-proof fn or_sets_one_field(room: u64, shifted: u64, field: u64, other: u64) {
-  require (shifted & ~field) == 0, (room & field) == 0
-  claim ((room | shifted) & field) == shifted by bits
-  claim if (field & other) == 0 { ((room | shifted) & other) == (room & other) } by bits
+proof fn or_sets_one_field(payload: u64, shifted: u64, field: u64, other: u64) {
+  require (shifted & ~field) == 0, (payload & field) == 0
+  claim ((payload | shifted) & field) == shifted by bits
+  claim if (field & other) == 0 { ((payload | shifted) & other) == (payload & other) } by bits
 }
 
-proof fn packs_next_slot(selector: u8, counts: Counts, slot: Slot, room: u64) {
-  require is_within_limits(selector, counts), is_packed_up_to(selector, counts, slot, room)
+proof fn packs_next_slot(selector: u8, counts: Counts, slot: Slot, payload: u64) {
+  require is_within_limits(selector, counts), is_packed_up_to(selector, counts, slot, payload)
 
   spec start = tables.layouts[selector].starts[slot]
   claim counts[slot] << start == counts[slot] <<% start
-  claim is_packed_up_to(selector, counts, slot + 1, room | (counts[slot] <<% start))
+  claim is_packed_up_to(selector, counts, slot + 1, payload | (counts[slot] <<% start))
 
   field = mask_at(selector, slot)
   shifted = counts[slot] <<% start
   field_is_right(selector, slot)
   layout_is_right(selector, slot)
   fields.count_fits_in_place(counts[slot], field, start)
-  or_sets_one_field(room, shifted, field, selector_mask)
+  or_sets_one_field(payload, shifted, field, selector_mask)
   prove every k in 0..group_size {
     if k != slot {
-      ((room | shifted) & mask_at(selector, k)) == (room & mask_at(selector, k))
+      ((payload | shifted) & mask_at(selector, k)) == (payload & mask_at(selector, k))
     }
   } by {
     fields_are_apart(selector, k, slot)
-    or_sets_one_field(room, shifted, field, mask_at(selector, k))
+    or_sets_one_field(payload, shifted, field, mask_at(selector, k))
   }
 }
 
-proof fn packing_ends(selector: u8, counts: Counts, room: u64) {
-  require is_within_limits(selector, counts), is_packed_up_to(selector, counts, group_size, room)
-  claim selector_of(room | selector) == selector
-  claim every slot in 0..group_size { count(room | selector, slot) == counts[slot] }
+proof fn packing_ends(selector: u8, counts: Counts, payload: u64) {
+  require is_within_limits(selector, counts), is_packed_up_to(selector, counts, group_size, payload)
+  claim selector_of(payload | selector) == selector
+  claim every slot in 0..group_size { count(payload | selector, slot) == counts[slot] }
 
-  prove every slot in 0..group_size { count(room | selector, slot) == counts[slot] } by {
+  prove every slot in 0..group_size { count(payload | selector, slot) == counts[slot] } by {
     field_is_right(selector, slot)
-    or_sets_one_field(room, selector, selector_mask, mask_at(selector, slot))
+    or_sets_one_field(payload, selector, selector_mask, mask_at(selector, slot))
     fields.count_fits_in_place(counts[slot], mask_at(selector, slot), start_at(selector, slot))
   }
 }
@@ -297,14 +297,14 @@ proof fn matching_words_add_up(a: u64, b: u64) {
   }
 
   tops = tables.top_bits[selector]
-  room = b & ~selector_mask
-  if selector_of(b) == selector and fields.add_all(a, room, tops) is some(sum) {
+  payload = b & ~selector_mask
+  if selector_of(b) == selector and fields.add_all(a, payload, tops) is some(sum) {
     prove selector_of(sum) == selector
     prove every slot in 0..group_size { count(sum, slot) == count(a, slot) + count(b, slot) } by {
       field = mask_at(selector, slot)
       field_is_right(selector, slot)
       field_is_above_selector(b, field)
-      fields.add_all_adds_each_field(a, room, tops, field)
+      fields.add_all_adds_each_field(a, payload, tops, field)
       fields.sum_of_fields_is_sum_of_counts(a, b, sum, field, start_at(selector, slot))
     }
   }
@@ -314,21 +314,21 @@ proof fn fitting_words_do_not_carry(a: u64, b: u64) {
   require can_add_at_once(a, b)
 
   spec selector = selector_of(a)
-  spec room = b & ~selector_mask
+  spec payload = b & ~selector_mask
   spec tops = tables.top_bits[selector]
-  claim (fields.carries(a, room) & tops) == 0
+  claim (fields.carries(a, payload) & tops) == 0
 
   // The lowest top bit to carry would have to be the selector's or a field's.
-  first = fields.lowest_bit(fields.carries(a, room) & tops)
+  first = fields.lowest_bit(fields.carries(a, payload) & tops)
   field_is_right(selector, 0)
-  fields.fitting_sum_is_not_first_to_carry(a, room, tops, selector_mask)
+  fields.fitting_sum_is_not_first_to_carry(a, payload, tops, selector_mask)
   prove every slot in 0..group_size { (first & mask_at(selector, slot)) == 0 } by {
     field = mask_at(selector, slot)
     field_is_right(selector, slot)
     field_is_above_selector(b, field)
-    prove has_room(a, slot, count(b, slot))
-    fields.fitting_counts_fit_in_place(a, room, field, start_at(selector, slot))
-    fields.fitting_sum_is_not_first_to_carry(a, room, tops, field)
+    prove field_can_take(a, slot, count(b, slot))
+    fields.fitting_counts_fit_in_place(a, payload, field, start_at(selector, slot))
+    fields.fitting_sum_is_not_first_to_carry(a, payload, tops, field)
   }
 
   fields_fill_word(selector, first)
@@ -358,9 +358,9 @@ proof fn full_word_gives_limits(word: u64) {
 
 proof fn shift_halves_counts(word: u64, halved: u64) {
   spec selector = selector_of(word)
-  spec room = fields.halve_all(word & ~selector_mask, tables.top_bits[selector])
+  spec payload = fields.halve_all(word & ~selector_mask, tables.top_bits[selector])
 
-  require halved == u64(selector) | room
+  require halved == u64(selector) | payload
 
   claim selector_of(halved) == selector
   claim every slot in 0..group_size { count(halved, slot) == count(word, slot) / 2 }
@@ -371,7 +371,7 @@ proof fn shift_halves_counts(word: u64, halved: u64) {
     field = mask_at(selector, slot)
     field_is_right(selector, slot)
     field_is_above_selector(word, field)
-    or_sets_one_field(room, selector, selector_mask, field)
+    or_sets_one_field(payload, selector, selector_mask, field)
     fields.halve_all_halves_each_count(word & ~selector_mask, tops, field, start_at(selector, slot))
   }
 }

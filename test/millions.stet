@@ -29,7 +29,8 @@ fn compare(table: Table, plain: [u64]) {
   if Table.load(bytes, size).to_list() != plain { panic("a count differs after loading") }
 }
 
-// The proofs don't rule out a panic, so this shows that an overflow is refused at full size.
+// An overflow is refused at full size. `add_table` and `add_saved` are proved not to panic instead,
+// but for `increment_all` that's only tested.
 fn refuse_overflows(table: Table, plain: [u64], hits: [Int]) {
   last = size - 1
   var full = copy table, counts = copy plain, refusals = 0

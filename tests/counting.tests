@@ -11,7 +11,7 @@ test "a new table is all zeros, and takes a word for 14 counters" {
   expect table.to_list() == List.filled(size, u64(0)) and table.bytes_used() == bytes
 }
 
-test "a counter borrows from its neighbors, spills when they need the room, and returns" {
+test "a counter borrows from its neighbors, spills when they need their bits, and returns" {
   var table = Table.new(28)
   for _ in 0..2000 { table.increment(5) }
   table.add(0, 2)
@@ -52,7 +52,7 @@ test "a count can't leave the range of a u64" {
 expect "{Overflow { index: 7 }}" == "counter 7 would pass 2^64 - 1"
 expect "{Underflow { index: 7 }}" == "counter 7 would go below 0"
 
-test "groups that spill in turn use the same room" {
+test "groups that spill in turn use the same row" {
   var table = Table.new(1400)
   for index in 0..1400 {
     table.set(index, top)

@@ -111,7 +111,7 @@ test "a smaller table keeps no more rows than it had, and only its own once it's
   expect table.bytes_used() == 120 * size.ceil_div(14) and table.to_list() == List.filled(size, top)
 }
 
-test "a dropped group's row is freed if it's the last, and otherwise waits to be used again" {
+test "a dropped group's row becomes spare capacity if it's the last, and otherwise stays vacant" {
   var table = Table.new(56)
   table.set(55, top)
   table.set(0, top)

@@ -70,8 +70,8 @@ test "a smaller size needs no more memory than setting a counter can" (seed: u32
     is_smaller = size < table.size
     bytes = sim.bytes_allocated(() => table.resize(size))
 
-    // Setting a counter can take one new row, and a full list doubles its room to add one. Only a
-    // group that's cut through and stays spilled has any use for a row.
+    // Setting a counter can take one new row, and a full list doubles its capacity to add one. Only
+    // a group that's cut through and stays spilled has any use for a row.
     can_take_row = size % 14 != 0 and table.is_spilled(size - 1)
     if is_smaller {
       expect bytes <= if can_take_row { 2 * table.bytes_used() } else { 0 }
@@ -79,7 +79,7 @@ test "a smaller size needs no more memory than setting a counter can" (seed: u32
   })
 }
 
-// A table that has kept any spare room asks for less than a new one does, as it's filled.
+// A table that has kept any spare capacity asks for less than a new one does, as it's filled.
 fn bytes_to_fill(edit table: Table) -> Int {
   sim.bytes_allocated(() => {
     table.resize(1)

@@ -5,7 +5,7 @@ import ./helpers { Counter, edges, large_size, table_with, top }
 
 const half: u64 = 1 << 63
 
-test "halving brings a group back from the widest row, and frees its room" {
+test "halving brings a group back from the widest row, and frees that row" {
   var table = Table.of([top; 14])
   for bits in reverse 0..64 {
     table.halve()

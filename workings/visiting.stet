@@ -21,7 +21,7 @@ inline fn Table.visit_nonzero<E>(self, visit: fn(Int, u64) fails E, edit visits:
   proof groups.zeros_add_no_nonzero(@words, @pool, @size, group_size * @words.size)
 
   // Sheets don't pay for a small table, or for one with many counts that are too large for them.
-  if @words.size >= sheet_groups and @pool.wide_rows() < @words.size / 4 {
+  if @words.size >= sheet_groups and @pool.wide_rows_in_use() < @words.size / 4 {
     @visit_by_sheets(visit, edit visits)
     return
   }
