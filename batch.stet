@@ -40,8 +40,7 @@ spec fn are_counted(
   words: [u64],
   pool: spill.Pool,
 ) -> Bool {
-  groups.are_sound(words, pool)
-    and pool.stays_within(old_pool, words.size)
+  groups.stay_sound(old_pool, words, pool)
     and (every index in hits { 0 <= index < size })
     and every index in 0..group_size * words.size {
       groups.count_at(words, pool, index)
@@ -52,7 +51,7 @@ spec fn are_counted(
 // Increments a counter for each hit.
 internal fn count(hits: [Int], size: Size, edit words: [u64], edit pool: spill.Pool) {
   require hits.size > 0
-  proved require groups.are_sound(words, pool), words.size == (size + group_size - 1) / group_size
+  proved require groups.are_sound(words, pool), words.size == groups.needed_for(size)
   proved require every index in 0..size {
     groups.count_at(words, pool, index) + hits.size <= u64.max_value()
   }
@@ -117,7 +116,7 @@ inline fn add_sorted(
     groups.count_at(words, pool, index) + hits_on_all(chains, index) <= u64.max_value()
   }
 
-  claim groups.are_sound(words, pool) and pool.stays_within(old pool, words.size)
+  claim groups.stay_sound(old pool, words, pool)
   claim every index in 0..group_size * words.size {
     groups.count_at(words, pool, index)
       == groups.count_at(old words, old pool, index) + hits_on_all(chains, index)
@@ -238,7 +237,7 @@ simd fn Rest.add_to(self, edit words: [u64], edit table_pool: spill.Pool, first:
       <= u64.max_value()
   }
 
-  claim groups.are_sound(words, table_pool) and table_pool.stays_within(old table_pool, words.size)
+  claim groups.stay_sound(old table_pool, words, table_pool)
   claim every index in 0..group_size * words.size {
     groups.count_at(words, table_pool, index)
       == groups.count_at(old words, old table_pool, index)

@@ -39,12 +39,12 @@ pub type Table {
 } where size <= group_size * words.size
   // Every group is packed, unless no division holds it, and then it has a row of its own.
   claim groups.are_sound(@words, @pool)
-  claim @words.size == (@size + group_size - 1) / group_size
-  claim every index in @size..group_size * @words.size {
+  claim @words.size == @group_count()
+  claim every index in @size..group_size * @group_count() {
     groups.count_at(@words, @pool, index) == 0
   }
   // Even with the vacant ones, there are no more rows of a width than there have been groups.
-  claim @words.size <= @most_groups and every tier in 0..4 { @pool.rows(tier) <= @most_groups }
+  claim @group_count() <= @most_groups and every tier in 0..4 { @pool.rows(tier) <= @most_groups }
   claim if @size == 0 { @most_groups == 0 }
   claim every method except [resize, drop_from, halve, shrink_to_fit] {
     @most_groups == old @most_groups
@@ -57,7 +57,7 @@ pub spec fn Table.count(self, index: Int) -> u64 { groups.count_at(@words, @pool
 // spare capacity, which is memory that's allocated ahead for growth.
 pub spec fn Table.has_no_vacant_row(self) -> Bool { @pool.has_no_vacant_row() }
 
-pub spec fn Table.group_count(self) -> Int { (@size + group_size - 1) / group_size }
+pub spec fn Table.group_count(self) -> Int { groups.needed_for(@size) }
 
 // Making a table
 
@@ -397,7 +397,7 @@ pub fn Table.save(self) -> List<u8> {
 
   // That's 20 more than `bytes_used` claims for a table with no vacant row.
   spec rows = groups.bytes_of_rows(@words)
-  claim result.size <= 20 + 8 * @words.size + rows
+  claim result.size <= 20 + 8 * @group_count() + rows
   claim result.size <= 28 + 16 * saved.nonzero_groups(groups.all_counts(@words, @pool)) + rows
 
   proof layout.sizes_agree(groups.all_counts(@words, @pool), @size)
@@ -535,7 +535,7 @@ pub fn Table.bytes_used(self) -> Int {
 
   // Every byte is in a word, in a spilled group's row, or in a vacant row that will be used again.
   claim result
-    == 8 * @words.size + range_list(0, 4).sum(tier => {
+    == 8 * @group_count() + range_list(0, 4).sum(tier => {
       spill.row_bytes[tier]
         * (@words.count(word => groups.has_tier(word, tier)) + @pool.vacant(tier))
     })

@@ -12,6 +12,9 @@ import ./spill
 
 part proofs/groups
 
+// How many groups a table of this size has.
+pub spec fn needed_for(size: Int) -> Int { (size + group_size - 1) / group_size }
+
 // What a group's counters read.
 pub spec fn counts_of(word: u64, pool: spill.Pool) -> Counts {
   if spill.row_of(word) is some(row) { pool.counts(row) } else { packed.counts_in(word) }
@@ -56,6 +59,17 @@ pub spec fn are_sound(words: [u64], pool: spill.Pool) -> Bool {
   (every group in 0..words.size { is_sound(words[group], pool) })
     and have_own_rows(words)
     and every tier in 0..4 { pool.used(tier) == words.count(word => has_tier(word, tier)) }
+}
+
+// What a change to any number of groups keeps to. They're still sound, and no tier has grown to
+// more rows than there are groups, counting the vacant ones.
+//
+// That limit follows from `Pool.only_grows_if_full`, since no more rows are ever in use than there
+// are groups. But that rule only holds a group at a time: one group may make a row, and the next
+// leave one vacant. This one holds for a whole series.
+pub spec fn stay_sound(old_pool: spill.Pool, words: [u64], pool: spill.Pool) -> Bool {
+  are_sound(words, pool)
+    and every tier in 0..4 { pool.rows(tier) <= max(old_pool.rows(tier), words.size) }
 }
 
 pub spec fn have_own_rows(words: [u64]) -> Bool {
@@ -216,7 +230,7 @@ internal inline fn add_at(
   require group < words.size
   proved require are_sound(words, pool), is_sound(addend, addend_pool)
   proved require can_add(counts_of(words[group], pool), counts_of(addend, addend_pool))
-  claim are_sound(words, pool) and pool.stays_within(old pool, words.size)
+  claim stay_sound(old pool, words, pool)
   claim is_sum(
     counts_of((old words)[group], old pool),
     counts_of(addend, addend_pool),

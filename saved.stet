@@ -350,7 +350,7 @@ internal simd fn Checked.add_to(self, edit words: [u64], edit pool: spill.Pool) 
 
   claim never panics
   claim terminates
-  claim groups.are_sound(words, pool) and pool.stays_within(old pool, words.size)
+  claim groups.stay_sound(old pool, words, pool)
   claim every group in 0..words.size {
     groups.is_sum(before[group], all[group], groups.counts_of(words[group], pool))
   }
@@ -358,7 +358,7 @@ internal simd fn Checked.add_to(self, edit words: [u64], edit pool: spill.Pool) 
   var rest = @entries, group: Size = 0
   while first_entry(rest) is some(entry) {
     invariant is_at(all, rest, group) and is_added(before, all, group, words, pool)
-    invariant pool.stays_within(old pool, words.size)
+    invariant groups.stay_sound(old pool, words, pool)
     decreases rest.size
 
     proof entry_is_next(all, rest, group)

@@ -99,6 +99,8 @@ pub type Pool {
   // No byte is lost. Each is in a row that's either in use or vacant.
   claim @size == bytes_for(@used_by_tier, @ledger)
   claim @bytes.size == if @size == 0 { 0 } else { @size + 8 }
+  // Trimming takes rows away, and claims that for itself. `bytes_of` only lends a row's bytes, but
+  // no method that lends a place can have such a claim, so it's its callers that keep to this.
   claim every method except [bytes_of, trim, remove_last] { @only_grows_if_full(old self) }
 
 // Whether this row is in use.
@@ -112,14 +114,10 @@ pub spec fn Pool.used(self, tier: Tier) -> Int { @used_by_tier[tier] }
 pub spec fn Pool.vacant(self, tier: Tier) -> Int { @ledger.vacant_in(tier).size }
 pub spec fn Pool.rows(self, tier: Tier) -> Int { @used(tier) + @vacant(tier) }
 
-// Whether the pool has only made a row when all of that width were in use.
+// Whether the pool has only made a row when all of that width were in use. This is the rule for one
+// group's change, and `groups.stay_sound` has the limit that it puts on a series of them.
 pub spec fn Pool.only_grows_if_full(self, before: Pool) -> Bool {
   every tier in 0..4 { @rows(tier) == max(before.rows(tier), @used(tier)) }
-}
-
-// Whether no tier has grown to more rows than this, counting the vacant ones.
-pub spec fn Pool.stays_within(self, before: Pool, rows: Int) -> Bool {
-  every tier in 0..4 { @rows(tier) <= max(before.rows(tier), rows) }
 }
 
 pub spec fn Pool.has_no_vacant_row(self) -> Bool {

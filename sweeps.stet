@@ -292,7 +292,7 @@ internal fn add(edit words: [u64], edit pool: spill.Pool, addends: [u64], addend
     )
   }
 
-  claim groups.are_sound(words, pool) and pool.stays_within(old pool, words.size)
+  claim groups.stay_sound(old pool, words, pool)
   claim every group in 0..words.size {
     groups.is_sum(
       groups.counts_of((old words)[group], old pool),
@@ -328,7 +328,7 @@ internal fn add(edit words: [u64], edit pool: spill.Pool, addends: [u64], addend
   spec halfway = words
   for k, listed in leftovers {
     invariant every group in k * chunk_groups..words.size { words[group] == halfway[group] }
-    invariant pool.stays_within(old pool, words.size)
+    invariant groups.stay_sound(old pool, words, pool)
     invariant every group in 0..words.size {
       gains(
         groups.counts_of(halfway[group], old pool),
@@ -369,7 +369,7 @@ simd fn finish_chunk(
       or not packed.can_add_at_once(words[group], addends[group])
   }
 
-  claim groups.are_sound(words, pool) and pool.stays_within(old pool, words.size)
+  claim groups.stay_sound(old pool, words, pool)
   claim before groups.add_at(current, _, group, addend, _) {
     not packed.can_add_at_once(current[group], addend)
   }
@@ -392,7 +392,7 @@ simd fn finish_chunk(
       times_listed(leftovers[..i], group - first) > 0 or words[group] == (old words)[group]
     }
 
-    invariant pool.stays_within(old pool, words.size)
+    invariant groups.stay_sound(old pool, words, pool)
     invariant every group in 0..words.size {
       gains(
         groups.counts_of((old words)[group], old pool),

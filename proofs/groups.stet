@@ -25,7 +25,7 @@ pub proof fn one_group_changes(
   require are_sound(old_words, old_pool), 0 <= group < words.size, words.size == old_words.size
   require every other in 0..words.size { other == group or words[other] == old_words[other] }
   require is_local_change(old_words[group], old_pool, words[group], pool)
-  claim are_sound(words, pool) and pool.stays_within(old_pool, words.size)
+  claim stay_sound(old_pool, words, pool)
   claim every other in 0..words.size {
     other == group or counts_of(words[other], pool) == counts_of(old_words[other], old_pool)
   }
@@ -299,7 +299,7 @@ pub proof fn last_group_is_dropped(words: [u64], old_pool: spill.Pool, pool: spi
 
   require are_sound(words, old_pool), last >= 0, is_local_change(words[last], old_pool, 0, pool)
 
-  claim are_sound(words[..last], pool) and pool.stays_within(old_pool, words.size)
+  claim stay_sound(old_pool, words[..last], pool)
   claim every group in 0..last {
     counts_of(words[group], pool) == counts_of(words[group], old_pool)
   }

@@ -26,9 +26,9 @@ fn Table.drop_from(edit self, size: Size) {
 
 // This never writes to the group's word, since a new table's pages may take no memory until then.
 fn Table.drop_last_group(edit self) {
-  proved require @words.size > 1
+  proved require @group_count() > 1
   claim never allocates
-  claim @size == group_size * (old @words.size - 1)
+  claim @size == group_size * ((old self).group_count() - 1)
   claim every index in 0..@size { @count(index) == (old self).count(index) }
 
   last = @words.size - 1
@@ -37,15 +37,12 @@ fn Table.drop_last_group(edit self) {
   proof groups.last_group_is_dropped(@words, old @pool, @pool)
   @words.truncate(last)
   @size = group_size * last
-
-  spec untrimmed = @pool
-  @pool.trim()
-  proof groups.trimming_keeps_groups(@words, untrimmed, @pool)
+  @trim_pool()
 }
 
 // Drops some of the last group's counters, but not all of them.
 fn Table.cut_last_group(edit self, size: Size) {
-  proved require group_size * (@words.size - 1) < size < @size
+  proved require group_size * (@group_count() - 1) < size < @size
   claim @size == size and every index in 0..size { @count(index) == (old self).count(index) }
 
   last = @words.size - 1
@@ -58,8 +55,13 @@ fn Table.cut_last_group(edit self, size: Size) {
   for slot in size - group_size * last..group_size { counts[slot] = 0 }
   groups.store(edit @words[last], edit @pool, counts)
   proof groups.one_group_changes(old @words, old @pool, @words, @pool, last)
+  @trim_pool()
+}
 
-  spec untrimmed = @pool
+// A group that's dropped or cut through may have left its row at the end of the pool.
+inline fn Table.trim_pool(edit self) {
+  claim @size == old @size and every index in 0..@size { @count(index) == (old self).count(index) }
+
   @pool.trim()
-  proof groups.trimming_keeps_groups(@words, untrimmed, @pool)
+  proof groups.trimming_keeps_groups(@words, old @pool, @pool)
 }

@@ -58,7 +58,7 @@ inline fn Table.visit_by_sheets<E>(
   edit visits: ProofOnly<Visits>,
 ) fails E {
   proved require @has_visited(visits, 0)
-  claim if succeeds { @has_visited(visits, group_size * @words.size) } else { visits.has_failed }
+  claim if succeeds { @has_visited(visits, group_size * @group_count()) } else { visits.has_failed }
 
   var sheets = nonzero.empty_sheets(min(@words.size.ceil_div(sheet_groups), sheets_at_once))
   for first in 0..@words.size by sheets_at_once * sheet_groups {
