@@ -5,11 +5,11 @@
 // the place of at least one group's word, so the entries are never longer than the shrunk table.
 
 import crc
-import ./divisions { Counts, Slot, group_size, selector_width }
+import ./divisions { Counts, group_size, selector_width }
 import ./groups
 import ./layout
 import ./packed
-import ./spill { Tier }
+import ./spill
 
 part proofs/saved
 
@@ -110,7 +110,7 @@ inline fn put_group(edit bytes: List<u8>, head: u64, word: u64, pool: spill.Pool
   if spill.row_of(word) is some(row) {
     start = bytes.size
     bytes.grow_by(group_size << row.tier, 0)
-    fill_row(edit bytes[start..], pool.unpack(row), row.tier)
+    spill.write_lanes(edit bytes[start..], pool.unpack(row), row.tier)
   }
 
   spec entry = bytes[old bytes.size..]
@@ -118,22 +118,6 @@ inline fn put_group(edit bytes: List<u8>, head: u64, word: u64, pool: spill.Pool
   prove layout.counts_of(entry) == groups.counts_of(word, pool)
   proof if spill.row_of(word) is none { packed.only_zero_word_is_zeros(head) }
   prove layout.is_entry(entry)
-}
-
-inline fn fill_row(edit row: [u8], counts: Counts, tier: Tier) {
-  proved require row.size == group_size << tier, spill.fit_lanes(counts, tier)
-  claim every slot in 0..group_size { lane_of(row, slot, tier) == counts[slot] }
-
-  match tier {
-    0 => for slot, count in counts { row[slot] = u8(count) }
-    1 => for slot, count in counts { row.store_le16(2 * slot, u16(count)) }
-    2 => for slot, count in counts {
-      invariant every k in 0..slot { row.load_le32(4 * k) == counts[k] }
-
-      row.store_le32(4 * slot, u32(count))
-    }
-    3 => for slot, count in counts { row.store_le64(8 * slot, count) }
-  }
 }
 
 // Bytes that `write` could have given. They're checked to their end before anything is made from
@@ -246,16 +230,7 @@ inline fn counts_in(entry: [u8]) -> Counts {
 
   head = entry.load_le64(0)
   row = spill.row_of(head) else return packed.unpack(head)
-  lanes = entry[head_size..]
-  var counts = [u64(0); group_size]
-  match row.tier {
-    0 => for slot in 0..group_size { counts[slot] = lanes[slot] }
-    1 => for slot in 0..group_size { counts[slot] = lanes.load_le16(2 * slot) }
-    2 => for slot in 0..group_size { counts[slot] = lanes.load_le32(4 * slot) }
-    3 => for slot in 0..group_size { counts[slot] = lanes.load_le64(8 * slot) }
-  }
-
-  counts
+  spill.read_lanes(entry, head_size, row.tier)
 }
 
 // Returns the saved table's words and its pool.

@@ -78,6 +78,65 @@ pub fn narrowest_tier(counts: Counts) -> Tier {
   Int(all_bits > 0xff) + Int(all_bits > 0xffff) + Int(all_bits > 0xffff_ffff)
 }
 
+// A saved table has a spilled group's lanes just as the pool does, so it's written and read by
+// these two as well. The format is fixed, so a pool with other lanes would need its own.
+internal inline fn write_lanes(edit bytes: [u8], counts: Counts, tier: Tier) {
+  proved require bytes.size >= group_size << tier, fit_lanes(counts, tier)
+  claim every slot in 0..group_size {
+    lane_at(bytes, lane_offset(tier, slot), tier) == counts[slot]
+  }
+
+  claim is_same_outside(old bytes, bytes, 0, group_size << tier)
+
+  match tier {
+    0 => for slot, count in counts { bytes[slot] = u8(count) }
+    1 => for slot, count in counts {
+      invariant every k in 0..slot { bytes.load_le16(2 * k) == counts[k] }
+
+      bytes.store_le16(2 * slot, u16(count))
+    }
+    2 => for slot, count in counts {
+      invariant every k in 0..slot { bytes.load_le32(4 * k) == counts[k] }
+
+      bytes.store_le32(4 * slot, u32(count))
+    }
+    3 => for slot, count in counts {
+      invariant every k in 0..slot { bytes.load_le64(8 * k) == counts[k] }
+
+      bytes.store_le64(8 * slot, count)
+    }
+  }
+}
+
+// Each case takes a slice of a constant size, so that it has one bounds check for all its lanes.
+pub inline fn read_lanes(bytes: [u8], start: Size, tier: Tier) -> Counts {
+  claim every slot in 0..group_size {
+    result[slot] == lane_at(bytes, start + lane_offset(tier, slot), tier)
+  }
+
+  var counts = [u64(0); group_size]
+  match tier {
+    0 => {
+      lanes = bytes[start..start + group_size]
+      for slot in 0..group_size { counts[slot] = lanes[slot] }
+    }
+    1 => {
+      lanes = bytes[start..start + 2 * group_size]
+      for slot in 0..group_size { counts[slot] = lanes.load_le16(2 * slot) }
+    }
+    2 => {
+      lanes = bytes[start..start + 4 * group_size]
+      for slot in 0..group_size { counts[slot] = lanes.load_le32(4 * slot) }
+    }
+    3 => {
+      lanes = bytes[start..start + 8 * group_size]
+      for slot in 0..group_size { counts[slot] = lanes.load_le64(8 * slot) }
+    }
+  }
+
+  counts
+}
+
 const end_of_list = u64.max_value()
 
 pub type Pool {
@@ -203,25 +262,7 @@ pub fn Pool.insert(edit self, counts: Counts) -> Row {
   spec before = @bytes
   edit bytes = @bytes[row.start..row.start + row_bytes[row.tier]]
   bytes.store_le64(bytes.size - 8, 0)
-  match row.tier {
-    0 => for slot, count in counts { bytes[slot] = u8(count) }
-    1 => for slot, count in counts {
-      invariant bytes.load_le16(28) == 0 and bytes.load_le16(30) == 0
-      invariant every k in 0..slot { bytes.load_le16(2 * k) == counts[k] }
-
-      bytes.store_le16(2 * slot, u16(count))
-    }
-    2 => for slot, count in counts {
-      invariant every k in 0..slot { bytes.load_le32(4 * k) == counts[k] }
-
-      bytes.store_le32(4 * slot, u32(count))
-    }
-    3 => for slot, count in counts {
-      invariant every k in 0..slot { bytes.load_le64(8 * k) == counts[k] }
-
-      bytes.store_le64(8 * slot, count)
-    }
-  }
+  write_lanes(edit bytes, counts, row.tier)
 
   proof row_is_filled(@ledger, before, @bytes, @size, @first_vacant, row)
   @ledger = proof_only(Ledger { ..@ledger, in_use: @ledger.in_use.with_key(row) })
@@ -318,27 +359,7 @@ inline fn Pool.bytes_of(self, row: Row, tier: Tier) -> edit [u8] {
 pub inline fn Pool.unpack(self, row: Row) -> Counts {
   claim result == @counts(row)
 
-  var counts = [u64(0); group_size]
-  match row.tier {
-    0 => {
-      bytes = @bytes_of(row, 0)
-      for slot in 0..group_size { counts[slot] = bytes[slot] }
-    }
-    1 => {
-      bytes = @bytes_of(row, 1)
-      for slot in 0..group_size { counts[slot] = bytes.load_le16(2 * slot) }
-    }
-    2 => {
-      bytes = @bytes_of(row, 2)
-      for slot in 0..group_size { counts[slot] = bytes.load_le32(4 * slot) }
-    }
-    3 => {
-      bytes = @bytes_of(row, 3)
-      for slot in 0..group_size { counts[slot] = bytes.load_le64(8 * slot) }
-    }
-  }
-
-  counts
+  read_lanes(@bytes, row.start, row.tier)
 }
 
 pub inline fn Pool.total(self, row: Row) -> i128 {
@@ -353,6 +374,8 @@ pub inline fn Pool.total(self, row: Row) -> i128 {
   sum
 }
 
+// The same counts as a vector. For speed, it reads a narrow row's 16 lanes at once, and doesn't
+// widen them to 64 bits as `unpack` does.
 pub inline fn Pool.lanes(self, row: Row) -> Lanes {
   claim if @has(row) { divisions.are_lanes_of(result, @counts(row)) }
 

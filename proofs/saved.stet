@@ -28,16 +28,6 @@ spec fn is_head_for(word: u64, head: u64) -> Bool {
   }
 }
 
-spec fn lane_of(row: [u8], slot: Slot, tier: Tier) -> u64 {
-  if row.size != group_size << tier { return 0 }
-  match tier {
-    0 => row[slot]
-    1 => row.load_le16(2 * slot)
-    2 => row.load_le32(4 * slot)
-    else => row.load_le64(8 * slot)
-  }
-}
-
 proof fn only_zeros_have_no_head(word: u64, pool: spill.Pool, head: u64) {
   require groups.is_sound(word, pool), is_head_for(word, head)
   claim (head == 0) == (groups.counts_of(word, pool) == [0; group_size])
