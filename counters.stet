@@ -556,7 +556,9 @@ pub fn Table.shrink_to_fit(edit self) {
   claim @size == old @size and every index in 0..@size { @count(index) == (old self).count(index) }
   claim @has_no_vacant_row() and @most_groups == @group_count()
 
-  sweeps.shrink_pool(edit @words, edit @pool)
+  old_pool = replace(edit @pool, spill.Pool.new())
+  sweeps.move_spilled(edit @words, old_pool, edit @pool)
+  @pool.shrink_to_fit()
   if @has_spare_words { @words.shrink_to_fit() }
   @has_spare_words = false
   @most_groups = proof_only(@words.size)

@@ -200,13 +200,12 @@ simd fn halve_spilled(edit words: [u64], old_pool: spill.Pool, edit pool: spill.
   }
 }
 
-// Moves the spilled groups to a new pool, which has no vacant row and no spare capacity. Unlike
-// `halve_spilled`, it needn't search for a division, since none holds a spilled group's counts.
-internal fn shrink_pool(edit words: [u64], edit pool: spill.Pool) {
-  proved require groups.are_sound(words, pool)
-  claim groups.are_divided(old words, old pool, words, pool, 1)
+// Moves the spilled groups to a new pool. Unlike `halve_spilled`, it needn't search for a division,
+// since none holds a spilled group's counts.
+internal fn move_spilled(edit words: [u64], old_pool: spill.Pool, edit pool: spill.Pool) {
+  proved require groups.are_sound(words, old_pool), every tier in 0..4 { pool.rows(tier) == 0 }
+  claim groups.are_divided(old words, old_pool, words, pool, 1)
 
-  old_pool = replace(edit pool, spill.Pool.new())
   proof groups.all_groups_are_sound(words, old_pool)
   proof groups.moving_starts(words, old_pool, pool, 1)
   for group in 0..words.size {
@@ -230,7 +229,6 @@ internal fn shrink_pool(edit words: [u64], edit pool: spill.Pool) {
   }
 
   proof groups.moving_ends(old words, old_pool, words, pool, 1)
-  pool.shrink_to_fit()
 }
 
 pub spec fn overflows_at(
