@@ -219,6 +219,20 @@ pub spec fn can_add(a: Counts, b: Counts) -> Bool {
   every slot in 0..group_size { a[slot] + b[slot] <= u64.max_value() }
 }
 
+// Returns the lowest slot whose sum would pass 2^64 - 1.
+pub inline fn first_overflow(counts: Counts, amounts: Counts) -> Slot? {
+  claim if result is some(slot) { counts[slot] + amounts[slot] > u64.max_value() }
+  claim every slot in 0..(result else group_size) {
+    counts[slot] + amounts[slot] <= u64.max_value()
+  }
+
+  for slot, amount in amounts {
+    if counts[slot].checked_add(amount) is none { return slot }
+  }
+
+  none
+}
+
 // Adds a group of another table to one of these.
 internal inline fn add_at(
   edit words: [u64],

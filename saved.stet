@@ -298,12 +298,8 @@ internal simd fn Checked.first_overflow(self, words: [u64], pool: spill.Pool) ->
     head = entry.load_le64(0)
     if not is_gap(head) and (spill.is_widest_row(head) or spill.is_widest_row(words[group])) {
       counts = groups.load(words[group], pool)
-      for slot, count in counts_in(entry) {
-        invariant every index in 0..group_size * group + slot {
-          not @overflows_at(words, pool, index)
-        }
-
-        if counts[slot].checked_add(count) is none { return group * group_size + slot }
+      if groups.first_overflow(counts, counts_in(entry)) is some(slot) {
+        return group * group_size + slot
       }
     }
 

@@ -270,9 +270,8 @@ internal fn first_overflow(
 
     if not spill.is_widest_row(words[group]) and not spill.is_widest_row(addend) { continue }
     counts = groups.load(words[group], pool)
-    for slot, count in groups.load(addend, addend_pool) {
-      if counts[slot].checked_add(count) is none { return group * group_size + slot }
-    }
+    slot = groups.first_overflow(counts, groups.load(addend, addend_pool)) else continue
+    return group * group_size + slot
   }
 
   none
