@@ -148,6 +148,8 @@ pub fn check(bytes: [u8]) -> Checked? {
   if check_entries(entries, size) { Checked { size, entries } } else { none }
 }
 
+// This steps through the entries by itself. A Cursor relies on their having been checked, and would
+// pass over the gaps.
 simd fn check_entries(entries: [u8], size: Size) -> Bool {
   spec are_right = layout.are_entries(entries) and layout.have_size(layout.groups_in(entries), size)
   claim never panics
@@ -233,6 +235,38 @@ inline fn counts_in(entry: [u8]) -> Counts {
   spill.read_lanes(entry, head_size, row.tier)
 }
 
+// A place in a saved table. `rest` is its entries for the groups from `group` on.
+type Cursor { table: Checked, rest: [u8], group: Size }
+  claim is_at(@table.all_counts(), @rest, @group)
+
+fn Checked.cursor(self) -> Cursor { Cursor { table: self, rest: @entries, group: 0 } }
+
+// Returns the next group that has a nonzero counter, and its entry. Gaps are passed over.
+inline fn Cursor.next(edit self) -> (Size, [u8])? {
+  spec all = (old @table).all_counts()
+  claim never panics
+  claim every zero in old @group..(if result is some((group, _)) { group } else { all.size }) {
+    all[zero] == [0; group_size]
+  }
+
+  claim if result is some((group, entry)) {
+    old @group <= group < all.size and @group == group + 1 and is_group_entry(entry, all[group])
+  }
+
+  // No gap follows another, so this needs no loop, which would be slower.
+  proof if @rest.size > 0 { entry_is_next(all, @rest, @group) }
+  var entry = try first_entry(@rest)
+  head = entry.load_le64(0)
+  if is_gap(head) {
+    (@rest, @group) = (@rest[entry.size..], @group + span_of(head))
+    proof if @rest.size > 0 { entry_is_next(all, @rest, @group) }
+    entry = try first_entry(@rest)
+  }
+
+  (@rest, @group) = (@rest[entry.size..], @group + 1)
+  (@group - 1, entry)
+}
+
 // Returns the saved table's words and its pool.
 pub simd fn Checked.load(self) -> (List<u64>, spill.Pool) {
   spec all = @all_counts()
@@ -242,31 +276,27 @@ pub simd fn Checked.load(self) -> (List<u64>, spill.Pool) {
   claim groups.all_counts(result.0, result.1) == all
 
   var words = List.filled(@size.ceil_div(group_size), u64(0)), pool = spill.Pool.new()
-  var rest = @entries, group: Size = 0
-  while first_entry(rest) is some(entry) {
-    invariant is_at(all, rest, group) and is_loaded(all, group, words, pool)
-    decreases rest.size
+  var cursor = @cursor()
+  spec var done = 0
+  while cursor.next() is some((group, entry)) {
+    invariant done == cursor.group and is_loaded(all, done, words, pool)
+    decreases all.size - cursor.group
 
-    proof entry_is_next(all, rest, group)
+    proof gap_is_loaded(all, done, group, words, pool)
     proof layout.entry_is_one_of_three(entry)
     spec (old_words, old_pool) = (words, pool)
     head = entry.load_le64(0)
-    if is_gap(head) {
-      proof gap_is_loaded(all, group, group + span_of(head), words, pool)
+    words[group] = if spill.row_of(head) is none {
+      head
     } else {
-      words[group] = if spill.row_of(head) is none {
-        head
-      } else {
-        pool.insert(counts_in(entry)).word()
-      }
-
-      proof group_is_loaded(all, group, old_words, old_pool, words, pool)
+      pool.insert(counts_in(entry)).word()
     }
 
-    (rest, group) = (rest[entry.size..], group + span_of(head))
+    proof group_is_loaded(all, group, old_words, old_pool, words, pool)
+    spec done = group + 1
   }
 
-  proof entries_end(all, rest, group)
+  proof gap_is_loaded(all, done, all.size, words, pool)
   (words, pool)
 }
 
@@ -287,26 +317,19 @@ internal simd fn Checked.first_overflow(self, words: [u64], pool: spill.Pool) ->
     not @overflows_at(words, pool, index)
   }
 
-  var rest = @entries, group: Size = 0
-  while first_entry(rest) is some(entry) {
-    invariant is_at(all, rest, group)
-    invariant every index in 0..group_size * group { not @overflows_at(words, pool, index) }
-    decreases rest.size
+  var cursor = @cursor()
+  while cursor.next() is some((group, entry)) {
+    invariant every index in 0..group_size * cursor.group { not @overflows_at(words, pool, index) }
+    decreases all.size - cursor.group
 
-    proof entry_is_next(all, rest, group)
     proof only_widest_rows_overflow(entry, words, pool, group)
-    head = entry.load_le64(0)
-    if not is_gap(head) and (spill.is_widest_row(head) or spill.is_widest_row(words[group])) {
+    if spill.is_widest_row(entry.load_le64(0)) or spill.is_widest_row(words[group]) {
       counts = groups.load(words[group], pool)
-      if groups.first_overflow(counts, counts_in(entry)) is some(slot) {
-        return group * group_size + slot
-      }
+      slot = groups.first_overflow(counts, counts_in(entry)) else continue
+      return group * group_size + slot
     }
-
-    (rest, group) = (rest[entry.size..], group + span_of(head))
   }
 
-  proof entries_end(all, rest, group)
   none
 }
 
@@ -326,27 +349,19 @@ internal simd fn Checked.add_to(self, edit words: [u64], edit pool: spill.Pool) 
     groups.is_sum(before[group], all[group], groups.counts_of(words[group], pool))
   }
 
-  var rest = @entries, group: Size = 0
-  while first_entry(rest) is some(entry) {
-    invariant is_at(all, rest, group) and is_added(before, all, group, words, pool)
+  var cursor = @cursor()
+  while cursor.next() is some((group, entry)) {
+    invariant is_added(before, all, cursor.group, words, pool)
     invariant groups.stay_sound(old pool, words, pool)
-    decreases rest.size
+    decreases all.size - cursor.group
 
-    proof entry_is_next(all, rest, group)
     spec (old_words, old_pool) = (words, pool)
-    head = entry.load_le64(0)
-    if not is_gap(head) {
-      proof groups.group_is_sound(words, pool, group)
-      prove groups.counts_of(words[group], pool) == groups.counts_of((old words)[group], old pool)
-      prove groups.can_add(groups.counts_of(words[group], pool), layout.counts_of(entry))
-      add_entry(entry, edit words[group], edit pool)
-      proof groups.one_group_changes(old_words, old_pool, words, pool, group)
-    }
-
-    (rest, group) = (rest[entry.size..], group + span_of(head))
+    proof groups.group_is_sound(words, pool, group)
+    prove groups.counts_of(words[group], pool) == groups.counts_of((old words)[group], old pool)
+    prove groups.can_add(groups.counts_of(words[group], pool), layout.counts_of(entry))
+    add_entry(entry, edit words[group], edit pool)
+    proof groups.one_group_changes(old_words, old_pool, words, pool, group)
   }
-
-  proof entries_end(all, rest, group)
 }
 
 inline fn add_entry(entry: [u8], edit word: u64, edit pool: spill.Pool) {

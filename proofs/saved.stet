@@ -94,6 +94,13 @@ spec fn is_at(all: [Counts], rest: [u8], group: Int) -> Bool {
   0 <= group <= all.size and layout.are_entries(rest) and layout.groups_in(rest) == all[group..]
 }
 
+spec fn is_group_entry(entry: [u8], counts: Counts) -> Bool {
+  layout.is_entry(entry)
+    and entry.size == layout.length_of(entry)
+    and not layout.starts_with_gap(entry)
+    and layout.counts_of(entry) == counts
+}
+
 proof fn entry_is_next(all: [Counts], rest: [u8], group: Int) {
   spec entry = layout.front(rest)
   spec next = group + layout.span_of(entry)
@@ -103,11 +110,6 @@ proof fn entry_is_next(all: [Counts], rest: [u8], group: Int) {
   claim layout.is_entry(entry) and group < next and is_at(all, layout.back(rest), next)
   claim every k in group..next { all[k] == layout.counts_of(entry) }
   claim if layout.starts_with_gap(entry) { layout.counts_of(entry) == [0; group_size] }
-}
-
-proof fn entries_end(all: [Counts], rest: [u8], group: Int) {
-  require is_at(all, rest, group), rest.size < layout.length_of(rest)
-  claim group == all.size
 }
 
 // Whether the groups before `done` have their counts, and the others are still 0.
