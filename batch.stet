@@ -28,6 +28,15 @@ const block_size = 128
 const hits_per_group = 4
 const smallest_pass_limit = 1 << 20
 
+// Sorting has a cost that doesn't go by the hits, since even the smallest table's bucket has all of
+// its tallies cleared and packed. A batch needs about this many hits to make up for that.
+const fewest_hits = 32_768
+
+// Sorting only pays if a batch also has many hits for the table's size.
+pub fn is_worth_sorting(hits: [Int], words: [u64]) -> Bool {
+  hits.size >= max(words.size, fewest_hits)
+}
+
 // How many of these hits are on one counter.
 pub spec fn hits_on(hits: [Int], index: Int) -> Int { hits.count(hit => hit == index) }
 
@@ -383,6 +392,8 @@ inline fn pack_small_tallies(tallies: Tallies, edit addends: [u64; bucket_groups
     var lanes = [u16(0); 32], twos = [u32(0); 16]
     for k in 0..32 { lanes[k] = tallies[2 * at + k] }
     for k in 0..16 { twos[k] = u32(lanes[2 * k]) | (u32(lanes[2 * k + 1]) << 16) }
+
+    // The second tally is at bit 16, so a shift by 12 takes it to bit 4, just above the first.
     for k in 0..16 { pairs[at + k] = u8.wrap(twos[k] | (twos[k] >> 12)) }
   }
 

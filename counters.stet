@@ -228,9 +228,9 @@ pub fn Table.increment_all(edit self, indexes: [Int]) fails Overflow {
     @gains_hits(old self, []) and (old self).is_first_to_overflow(indexes, overflow.index)
   }
 
-  // Sorting a batch only pays if it has many hits for the table's size. It also loses their order,
-  // which matters if one overflows, and that takes a count that's in the widest kind of row.
-  if indexes.size < max(@words.size, 1 << 15) or @pool.has_widest_row() {
+  // Sorting loses the hits' order, which matters if one overflows, and that takes a count that's in
+  // the widest kind of row.
+  if not batch.is_worth_sorting(indexes, @words) or @pool.has_widest_row() {
     @increment_in_order(indexes)
   } else {
     proof groups.only_widest_rows_have_large_counts(@words, @pool)

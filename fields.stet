@@ -71,13 +71,6 @@ pub proof fn add_all_adds_each_field(a: u64, b: u64, tops: u64, field: u64) {
 // it's masked off.
 pub fn halve_all(word: u64, tops: u64) -> u64 { (word >> 1) & ~tops }
 
-pub proof fn halve_all_halves_each_field(word: u64, tops: u64, field: u64) {
-  // A count is twice its half, plus the remainder.
-  claim if is_marked(field, tops) {
-    (word & field) == 2 * (halve_all(word, tops) & field) + (word & lowest_bit(field))
-  } by bits
-}
-
 // An empty field has 64 trailing zeros, and is taken to start at 0.
 pub fn start_of(field: u64) -> Int { field.trailing_zeros() % 64 }
 

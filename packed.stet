@@ -196,6 +196,9 @@ pub inline fn even_lanes(word: u64) -> Lanes {
 
   var pairs = [u32(0); 8], counts = [u16(0); 16]
   bytes = (word >> selector_width).le_bytes()
+
+  // A byte's second count is at bit 4, so a shift by 12 takes it to bit 16, where the next lane
+  // starts. The mask keeps one count in each of the two lanes.
   for k in 0..8 {
     pairs[k] = (u32(bytes[k]) | (u32(bytes[k]) << 12)) & 0x000f_000f
   }

@@ -22,7 +22,8 @@ pub fn row_of(word: u64) -> Row? {
   if u8.wrap(word) >= first_selector { row_in(word) } else { none }
 }
 
-// The same, for a word that's known to be a spilled group's.
+// The same, for a word that's known to be a spilled group's. `first_selector` is a multiple of 4,
+// so the word's lowest two bits are the tier.
 pub fn row_in(word: u64) -> Row {
   Row { tier: Int(word % 4), start: Int(word >> selector_width) }
 }

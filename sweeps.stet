@@ -14,6 +14,13 @@ part proofs/sweeps
 // A chunk takes some tens of microseconds, which is long enough to be worth handing to a core.
 const chunk_groups = 256 * runs.length
 
+// These bounds only serve to prove that a total fits in an i128, so they're loose. A packed word's
+// total is a u64, and so is that of a run's even words. A row's is the sum of 14 u64s. The
+// proof charges each word for all three kinds, and 2^64 + 2^64 + 2^68 is less than 2^70.
+const packed_bound: i128 = 1 << 64
+const row_bound: i128 = 1 << 68
+const word_bound: i128 = 1 << 70
+
 internal fn total(words: [u64], pool: spill.Pool) -> i128 {
   proved require groups.have_rows(words, pool)
   claim result == words.sum(word => groups.total_of(word, pool))
@@ -27,8 +34,8 @@ internal fn total(words: [u64], pool: spill.Pool) -> i128 {
     totals[k] == words.chunk_up_to(k, chunk_groups).sum(word => groups.total_of(word, pool))
   }
 
-  prove every k in 0..totals.size { 0 <= totals[k] <= chunk_groups * (1 << 70) }
-  prove every k in 0..totals.size + 1 { 0 <= totals[..k].sum() <= k * chunk_groups * (1 << 70) }
+  prove every k in 0..totals.size { 0 <= totals[k] <= chunk_groups * word_bound }
+  prove every k in 0..totals.size + 1 { 0 <= totals[..k].sum() <= k * chunk_groups * word_bound }
   prove every k in 0..totals.size + 1 {
     totals[..k].sum()
       == words[..min(k * chunk_groups, words.size)].sum(word => groups.total_of(word, pool))
@@ -41,13 +48,13 @@ simd fn total_chunk(words: [u64], pool: spill.Pool) -> i128 {
   proved require groups.have_rows(words, pool), words.size <= chunk_groups
   claim never panics
   claim terminates
-  claim 0 <= result <= chunk_groups * (1 << 70)
+  claim 0 <= result <= chunk_groups * word_bound
   claim result == words.sum(word => groups.total_of(word, pool))
 
   var sum = i128(0)
   for first in 0..words.size by runs.length {
     invariant sum == words[..min(first, words.size)].sum(word => groups.total_of(word, pool))
-    invariant 0 <= sum <= first * (1 << 70)
+    invariant 0 <= sum <= first * word_bound
 
     run = words[first..].first_items(runs.length)
     kinds = runs.kinds_of(run)
@@ -59,7 +66,7 @@ simd fn total_chunk(words: [u64], pool: spill.Pool) -> i128 {
     runs.each_bit(kinds.lent, group => {
       invariant 0 <= from <= group and every k in from..group { not has_bit(kinds.lent, k) }
       invariant from <= run.size and sum == evens + run[..from].sum(word => sum_if_lent(word))
-      invariant evens <= sum <= evens + from * (1 << 64)
+      invariant evens <= sum <= evens + from * packed_bound
 
       prove run[from..group].sum(word => sum_if_lent(word)) == 0
       sum += packed.total(run[group])
@@ -75,7 +82,7 @@ simd fn total_chunk(words: [u64], pool: spill.Pool) -> i128 {
       invariant 0 <= from <= group and every k in from..group { not has_bit(kinds.spilled, k) }
       invariant from <= run.size
         and sum == packs + run[..from].sum(word => sum_if_spilled(word, pool))
-      invariant packs <= sum <= packs + from * (1 << 68)
+      invariant packs <= sum <= packs + from * row_bound
 
       prove run[from..group].sum(word => sum_if_spilled(word, pool)) == 0
       prove pool.has(spill.row_in(run[group]))

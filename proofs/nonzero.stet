@@ -178,7 +178,7 @@ proof fn bits_count_lanes(source: [u16], bits: u8, end: Int) {
   decreases end
   claim nonzero_in(source, end) == bits_below(bits, end)
 
-  if end == 0 {} else {
+  if end > 0 {
     bits_count_lanes(source, bits, end - 1)
     prove bits_below(bits, end) == bits_below(bits, end - 1) + Int(has_bit(bits, end - 1)) by bits
   }
@@ -220,7 +220,7 @@ proof fn sheet_counts_like_table(words: [u64], pool: spill.Pool, first: Int, own
   claim groups.nonzero_before(words, pool, first * group_size + end)
     == groups.nonzero_before(words, pool, first * group_size) + nonzero_in(lanes_of(own, pool), end)
 
-  if end == 0 {} else {
+  if end > 0 {
     sheet_counts_like_table(words, pool, first, own, end - 1)
     lane_is_counted(lanes_of(own, pool), end - 1)
   }

@@ -58,6 +58,7 @@ fn drop_and_add_back(table: Table, plain: [u64], smaller: Size) {
     panic("a smaller table's counts are wrong")
   }
 
+  // The group that's cut through may move to a narrower row, and the largest of those has 56 bytes.
   if resized.bytes_used() > table.bytes_used() + 56 {
     panic("a smaller table took more than a row")
   }
