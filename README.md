@@ -29,7 +29,7 @@ demo/main.stet is a longer example, which `stet build demo/main.stet -o tmp/demo
 | `size`, `resize(size)` | Reads or changes the number of counters. A larger size adds zeros at the end, and a smaller one drops the counters from that index on. No other call changes the size. |
 | `get(index)` | Returns a count, as a u64. |
 | `increment(index)`, `add(index, amount)` | Adds to a counter. Fails with `Overflow` past 2^64 - 1. |
-| `increment_all(indexes)` | Increments a batch, which is several times faster than a loop if the batch is large. |
+| `increment_all(indexes)` | Increments a counter for each time that its index is listed, or fails with `Overflow`. "When a batch pays" compares it with a loop. |
 | `subtract(index, amount)` | Fails with `Underflow` below 0. |
 | `set(index, count)` | Replaces a count. |
 | `add_table(other)` | Adds another table's counters to these. Fails with `SizeMismatch` or `Overflow`. |
@@ -53,6 +53,20 @@ A long series of small resizes takes time by the counters that are added or drop
 Growing has two limits:
 - It takes the new counters' memory at once, where a new table may not until they're counted in. Two billion counters with one hit hold 2 MB if they come from `new`, and 1.1 GB if they come from `resize`.
 - It also asks for spare room, so near a memory limit it can be refused a size that a new table gets. Under 64 MiB, `new` makes 110,000,014 counters, but a table of 110,000,000 can't grow to that.
+
+### When a batch pays
+`increment_all` pays on a table that's too large for a core's cache, which takes a few million counters. It pays most when there are several cores and many hits. On a table that fits in the cache, a loop of `increment` is usually as fast or faster, unless there are several cores to share a large batch.
+
+A batch is sorted, and shared among the cores, if it has at least 32,768 hits and at least one for every 14 counters. A smaller one is taken in order, and only gains by asking for memory ahead of time.
+
+This is a batch's speed as a multiple of a loop's, for scattered hits, so a number below 1 is a loss. Each cell has four cores, and then one. bench/batches.stet measures them.
+
+| Counters | 10,000 hits | A million hits | Ten million hits |
+|-:|-:|-:|-:|
+| 57,344 | 0.8 and 0.7 | 1.1 and 0.7 | 0.9 and 0.7 |
+| A million | 0.8 and 0.9 | 1.6 and 0.7 | 2.0 and 1.3 |
+| Ten million | 2.1 and 1.5 | 3.6 and 1.0 | 5.0 and 1.5 |
+| 100 million | 2.5 and 2.4 | 2.0 and 1.7 | 6.1 and 1.4 |
 
 ## Saving and merging runs
 The three calls work on bytes, and leave files to you. This saves three runs, merges them into one file, and reads that back.

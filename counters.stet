@@ -216,8 +216,9 @@ spec fn Table.stops_after(self, earlier: [Int], index: Int) -> Bool {
     }
 }
 
-// Increments a counter for each time that its index is listed, which is faster than a loop. If any
-// would overflow, none is incremented.
+// Increments a counter for each time that its index is listed. If any would overflow, none is
+// incremented. It beats a loop on a table of several million counters, most of all with many hits
+// and several cores. On a table that fits in a core's cache, it can be slower.
 pub fn Table.increment_all(edit self, indexes: [Int]) fails Overflow {
   claim if succeeds { @gains_hits(old self, indexes) }
   claim if succeeds {
