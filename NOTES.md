@@ -16,7 +16,6 @@ None.
 10. Adding saved bytes gives just what adding their table would. It takes time and extra memory by their length, and not by the table's size.
 
 ## Other rules
-- A vacant row is only used again for a group that needs lanes of the same width.
 - `bytes_used` may have grown after an `increment_all` that failed and was undone. A large batch may also leave different vacant rows than a loop of `increment` would.
 - `halve` and `shrink_to_fit` rebuild the wider storage, and hold both the old and the new while they run. `resize` never does.
 - A smaller size takes vacant rows off the end of the wider storage, if they were the last of their width to be left, and at most four for each group that it drops or cuts through. They become spare capacity. Other dropped groups' rows stay vacant. `bytes_used` may even grow, if the group that's cut through moves to a narrower row.

@@ -1,7 +1,15 @@
 # counters
-Millions of exact 64-bit counters, at about 4.6 bits each while most of them are small. It suits coverage and usage statistics, where a few counters grow and the rest stay tiny.
+This Stet package keeps millions of exact 64-bit counters, at about 4.6 bits each while most of them are small. It suits coverage and usage statistics, where a few counters grow and the rest stay tiny. Its counts are proved to be what plain counters would read, and "What's proved" and "What's only tested" say where that stops.
 
-Add it to a Stet program with `stet add DIR local/counters`, where DIR is this folder.
+To try it, make a program and add the package to it. DIR is this folder.
+
+```sh
+stet new tally tool empty
+cd tally
+stet add DIR local/counters
+```
+
+Put this in src/main.stet, and run it with `stet run`.
 
 ```stet
 import local/counters { Table }
@@ -20,39 +28,49 @@ fn main() {
 }
 ```
 
-demo/main.stet is a longer example, which `stet build demo/main.stet -o tmp/demo` builds.
+demo/main.stet is a longer example, which ranks a million pages by their views. `stet run demo/main.stet` runs it from this folder.
+
+## How a table is stored
+The rest of this page uses these words.
+- A *group* is 14 neighboring counters, which share one 64-bit *word*.
+- A *division* is one way to share a word's bits among its group. Each counter starts with four, and one that outgrows them borrows from the others.
+- A group that no division can hold is *spilled*. Its counts move to a *row* in the table's *wider storage*, where each has a *lane* of 8, 16, 32 or 64 bits.
+- A *vacant row* is one that its group has left, by returning to its word, moving to another width or being dropped. It's kept for the next group that needs a row of that width.
+- *Spare capacity* is memory that a table holds for growth, and that's in no word or row.
 
 ## Calls
 | Call | What it does |
 |-|-|
 | `Table.new(size)`, `Table.of(counts)` | Makes a table of zeros, or of these counts. |
-| `size`, `resize(size)` | Reads or changes the number of counters. A larger size adds zeros at the end, and a smaller one drops the counters from that index on. No other call changes the size. |
 | `get(index)` | Returns a count, as a u64. |
 | `increment(index)`, `add(index, amount)` | Adds to a counter. Fails with `Overflow` past 2^64 - 1. |
-| `increment_all(indexes)` | Increments a counter for each time that its index is listed, or fails with `Overflow`. "When a batch pays" compares it with a loop. |
-| `subtract(index, amount)` | Fails with `Underflow` below 0. |
+| `subtract(index, amount)` | Subtracts from a counter. Fails with `Underflow` below 0. |
 | `set(index, count)` | Replaces a count. |
+| `increment_all(indexes)` | Increments a counter for each time that its index is listed, or fails with `Overflow`. "When a batch pays" compares it with a loop. |
 | `add_table(other)` | Adds another table's counters to these. Fails with `SizeMismatch` or `Overflow`. |
 | `halve()` | Halves every counter, rounding down. |
 | `total()` | Returns the sum of all the counters, as an i128. |
-| `each_nonzero(visit)`, `to_list()` | Reads the counters in order. |
+| `each_nonzero(visit)` | Calls `visit` with the index and count of each counter that isn't 0, in order. |
+| `to_list()` | Returns all the counts, in order. |
+| `size`, `resize(size)` | Reads or changes the number of counters. A larger size adds zeros at the end, and a smaller one drops the counters from that index on. No other call changes the size. |
 | `save()` | Returns the table as bytes. Two tables give the same bytes exactly when their sizes and counts are equal. |
 | `Table.load(bytes, limit)` | Returns the table that was saved. Fails with `Unreadable` if no table saves to those bytes, or else with `TooLarge` if it has more than `limit` counters. |
 | `add_saved(bytes)` | Adds a saved table without loading it, in a time that goes by the number of bytes. Fails with `Unreadable`, or else as `add_table` would. |
-| `is_spilled(index)`, `spilled_groups()`, `bytes_used()` | Say how the table is stored. |
-| `shrink_to_fit()` | Frees the wider storage that groups have left, as `halve` also does. Until then it's kept for the next groups to spill. It also frees the spare room that `resize` keeps, which `bytes_used` leaves out. |
+| `is_spilled(index)`, `spilled_groups()`, `bytes_used()` | Say whether a counter's group is spilled, how many groups are, and how many bytes the words and rows take. That includes vacant rows, and leaves out spare capacity. |
+| `shrink_to_fit()` | Frees the vacant rows, as `halve` also does, and the spare capacity. |
 
 A call that fails changes no counter. An index that's out of range panics, as a list's does. So does a negative size, or one that memory can't hold.
 
+### Limits
 Two limits come with keeping increments fast:
 - A table keeps the rows that its groups have outgrown until `halve` or `shrink_to_fit`, so that no increment pauses to free them. If all its counters climb past 2^32 together, it ends at 16 bytes for each, twice a plain list's, and `shrink_to_fit` brings that to 8.6.
 - While any spilled group has a count of 2^32 or more, a large `increment_all` is about five times slower. Its answers are the same.
 
-A long series of small resizes takes time by the counters that are added or dropped, whatever the counts are and however they change in between. Making a table smaller needs no more extra memory than setting one counter can. A size of 0 gives all of the table's memory back. At any other, it keeps the dropped groups' room for its next ones, until `shrink_to_fit`.
+A long series of small resizes takes time by the counters that are added or dropped, whatever the counts are and however they change in between. Making a table smaller needs no more extra memory than setting one counter can. A size of 0 gives all of the table's memory back. At any other, it keeps the dropped groups' memory for its next ones, until `shrink_to_fit`.
 
 Growing has two limits:
 - It takes the new counters' memory at once, where a new table may not until they're counted in. Two billion counters with one hit hold 2 MB if they come from `new`, and 1.1 GB if they come from `resize`.
-- It also asks for spare room, so near a memory limit it can be refused a size that a new table gets. Under 64 MiB, `new` makes 110,000,014 counters, but a table of 110,000,000 can't grow to that.
+- It also asks for spare capacity, so near a memory limit it can be refused a size that a new table gets. Under 64 MiB, `new` makes 110,000,014 counters, but a table of 110,000,000 can't grow to that.
 
 ### When a batch pays
 `increment_all` pays on a table that's too large for a core's cache, which takes a few million counters. It pays most when there are several cores and many hits. On a table that fits in the cache, a loop of `increment` is usually as fast or faster, unless there are several cores to share a large batch.
@@ -69,7 +87,13 @@ This is a batch's speed as a multiple of a loop's, for scattered hits, so a numb
 | 100 million | 2.5 and 2.4 | 2.0 and 1.7 | 6.1 and 1.4 |
 
 ## Saving and merging runs
-The three calls work on bytes, and leave files to you. This saves three runs, merges them into one file, and reads that back.
+`save`, `load` and `add_saved` work on bytes, and leave files to you. This example saves three runs, merges them into one file, and reads that back.
+
+A Stet program may only write the files that its package.stet lists. So the example won't build until you add this line there, under `limits src/main.stet`:
+
+```text
+  may edit runs, merged.counts
+```
 
 ```stet
 import io
@@ -115,7 +139,12 @@ A group of 14 counters shares a 64-bit word. The low 8 bits select one of 248 di
 
 When a counter outgrows its field, the word is repacked under the first division that holds the group. If there's none, the group spills into a row of 8, 16, 32 or 64-bit lanes, which takes 16 to 112 more bytes. It returns as soon as a division holds it again. Two groups with the same division are added with one addition, and a word is halved with a shift and a mask.
 
-Work on a whole table takes 64 words at a time with vector instructions, and a large table is shared among the cores. A large batch is first sorted into buckets of 57,344 counters, each of which is tallied in a core's cache and then added like a table. The answers are the same on any number of cores, and `each_nonzero` always calls your closure in order, on your own thread.
+Work on a whole table takes 64 words at a time with vector instructions, and a large table is shared among the cores in three ways:
+- `total`, `halve` and `add_table` give each core a *chunk* of 16,384 groups at a time.
+- `each_nonzero` has the cores fill *sheets*, each of which lists the nonzero counters of 256 groups. It always calls your closure in order, on your own thread.
+- `increment_all` sorts a large batch into *buckets* of 57,344 counters. Each is tallied in a core's cache, and then added like a table.
+
+The answers are the same on any number of cores.
 
 ## The saved format
 This is version 1, which later releases will go on reading. All numbers are unsigned and little-endian.
@@ -169,9 +198,9 @@ f2 ca 93 f3                The checksum
 ```
 
 ## Speed
-The times here are medians, from a noisy machine with four cores. `STET_CORES=1` keeps a program to one.
+The times here are medians, from a noisy machine with four cores. `STET_CORES=1` keeps a program to one. To run a benchmark, build it as in `stet build bench/jobs.stet -o tmp/jobs`, and run the file that it writes.
 
-`stet build bench/jobs.stet -o tmp/jobs` builds two jobs of 40 rounds over ten million counters. A round counts five million hits into a fresh table, adds it to a running one, and reads that. Usage has scattered hits and halves the running table, and coverage has runs of neighbors and spills 12% of its groups.
+bench/jobs.stet times two jobs of 40 rounds over ten million counters. A round counts five million hits into a fresh table, adds it to a running one, and reads that. Usage has scattered hits and halves the running table, and coverage has runs of neighbors and spills 12% of its groups.
 
 | Milliseconds in all | Usage | Coverage |
 |-|-:|-:|
@@ -227,7 +256,7 @@ These hold for tables of any size and any counts, on the code that really runs, 
 - **Calls on a whole table give what a loop over its counters would.** `add_table` adds each counter, `halve` halves each, and `total` is their sum. `increment_all` adds 1 for each index that's listed, and never succeeds if one is out of range.
 - **Two groups with the same division are added with one addition,** whenever that division holds their sums. That's proved of the function that adds two words, and neither `add_table` nor `add_saved` ever unpacks such groups to add them another way.
 - **A change fails only if it has to, and then changes no counter.** One that would take a counter out of range, or add tables of different sizes, never succeeds. `add_table` names the lowest index that would overflow, and `increment_all` the first in the batch's order.
-- **No room is lost.** Every byte that `bytes_used` counts is in a group's word, a spilled group's row or a vacant row. A row is only added when none of that width is vacant, and `bytes_used` never passes 224 bytes for each of the most groups that the table has had since it was last halved, shrunk to fit or resized to 0. A new or loaded table has no vacant row, and `halve` and `shrink_to_fit` leave none. This leaves out spare capacity: a table that's made smaller, but not empty, can keep all the memory that it had, until `shrink_to_fit`.
+- **No storage is lost.** Every byte that `bytes_used` counts is in a group's word, a spilled group's row or a vacant row. A row is only added when none of that width is vacant, and `bytes_used` never passes 224 bytes for each of the most groups that the table has had since it was last halved, shrunk to fit or resized to 0. A new or loaded table has no vacant row, and `halve` and `shrink_to_fit` leave none. This leaves out spare capacity: a table that's made smaller, but not empty, can keep all the memory that it had, until `shrink_to_fit`.
 - **`each_nonzero` visits each nonzero counter once,** in order and with its count. It stops at the first visit that fails, and then fails too. A visit may start a walk of its own. The last step, handing each index and count to your closure, is only tested.
 - **Loading undoes saving, and two tables save to the same bytes exactly when their sizes and counts are equal.** The bytes keep to both of the limits under "The saved format".
 - **Only bytes in the format are read, and all of those are.** A table that's loaded saves to the bytes that it came from, and keeps every rule here. A saved table that's cut short, added to or changed in one byte is unreadable. `load` fails as too large just when readable bytes pass the limit. Checking the bytes allocates nothing, and a `load` that fails never starts on the table.
@@ -237,10 +266,20 @@ These hold for tables of any size and any counts, on the code that really runs, 
 The tables of masks, and the index that's searched for a division, aren't proved to be built right. Each entry is checked against the list of divisions when the package is compiled, and the proofs start from that check. The shuffle table in nonzero.stet is proved from its values.
 
 ## What's only tested
-- That `increment_all` and `each_nonzero` end, and don't panic. Their indexes, and the arithmetic that isn't proved safe, are checked at run time. That includes the room for sorting a batch, and the 16-bit tallies of its hits.
+- That `increment_all` and `each_nonzero` end, and don't panic. Their indexes, and the arithmetic that isn't proved safe, are checked at run time. That includes the space for sorting a batch, and the 16-bit tallies of its hits.
 - That a resize takes time by the counters added or dropped, that a smaller size needs no more memory than setting a counter can, and that a size of 0 gives the memory back. tests/resizing_costs.tests counts the steps and bytes of resizes after random histories. test/resizing.stet gives each of six long series a second to finish, and test/memory.stet watches large tables' memory.
 - That the list of divisions is the one under "How it works". The proofs take the list as it is.
 - That the format in layout.stet is the one under "The saved format". tests/by_hand.tests writes tables from those words, with its own divisions and checksum, so a change that would strand today's files fails the tests.
 - That `each_nonzero` calls your closure once for each visit, with that visit's index and count, and at no other time. A claim can't name a closure's calls, so the proof stops at the small helper that makes them.
 
-tests/model.tests compares a table with a plain list after every step, and has its own list of the divisions. tests/refusals.tests makes calls fail at the edges of sheets, buckets and chunks. tests/recursion.tests and test/nested_visits.stet call the package from inside a visit. tests/saving.tests damages and crafts saved bytes. Other tests try every field of every division at its limit, test/millions.stet runs five million counters, and test/merging.stet merges a thousand runs. Other speeds, and other memory beyond `bytes_used`, are only measured by hand. That includes that `add_saved` goes by its bytes and not by the table's size. Only a benchmark would show that a call had stopped using its vector loops, or adding spilled rows a word at a time.
+Other speeds, and other memory beyond `bytes_used`, are only measured by hand. That includes that `add_saved` goes by its bytes and not by the table's size. Only a benchmark would show that a call had stopped using its vector loops, or adding spilled rows a word at a time.
+
+## Working on the package
+`stet prove` proves the claims, which takes a few minutes, and `stet test --scripts` runs all the tests. NOTES.md has the rules that a change has to keep. Start reading at counters.stet, which has the calls and their claims. Each other module begins by saying what it's for.
+
+The tests are in three places:
+- **tests/ tests the calls, and sees only what a user does.** It has a file for each topic, and helpers.stet has what they share. model.tests compares a table with a plain list after every step. whole_tables.tests and visiting.tests make calls fail at the edges of sheets, buckets and chunks, and saving.tests damages and crafts saved bytes.
+- **A file such as packed.tests tests the insides of the private module beside it.** These try every field of every division at its limit.
+- **test/ has scripts, which are whole programs, for what a test can't show.** They measure real time and memory, run five million counters, merge a thousand runs, and call the package from inside a visit.
+
+layout.stet, tests/by_hand.tests and the list of divisions in tests/model.tests repeat what the code knows, on purpose. Keep them and the other spec functions apart from the code that they check, and from each other, so that one slip can't change both.
