@@ -91,16 +91,8 @@ internal inline fn write_lanes(edit bytes: [u8], counts: Counts, tier: Tier) {
 
   match tier {
     0 => for slot, count in counts { bytes[slot] = u8(count) }
-    1 => for slot, count in counts {
-      invariant every k in 0..slot { bytes.load_le16(2 * k) == counts[k] }
-
-      bytes.store_le16(2 * slot, u16(count))
-    }
-    2 => for slot, count in counts {
-      invariant every k in 0..slot { bytes.load_le32(4 * k) == counts[k] }
-
-      bytes.store_le32(4 * slot, u32(count))
-    }
+    1 => for slot, count in counts { bytes.store_le16(2 * slot, u16(count)) }
+    2 => for slot, count in counts { bytes.store_le32(4 * slot, u32(count)) }
     3 => for slot, count in counts {
       invariant every k in 0..slot { bytes.load_le64(8 * k) == counts[k] }
 

@@ -42,8 +42,6 @@ pub proof fn entry_is_appended(entries: [u8], entry: [u8]) {
     if rest.size > 0 {
       front_comes_first(rest)
       prove head_of(rest + entry) == head_of(rest)
-    } else {
-      unfold groups_in(rest)
     }
   }
 }
@@ -53,9 +51,9 @@ proof fn row_is_unique(a: [u8], b: [u8]) {
   require a.size == length_of(a), b.size == a.size
   claim a == b
 
-  loads_same(a, 0, b, 0)
   prove every at in 8..a.size { a[at] == b[at] } by {
     if head_of(a) == 252 {
+      // Each byte is a whole count here. In the wider rows, it's a part of one.
       prove counts_of(a)[at - 8] == counts_of(b)[at - 8]
     } else if head_of(a) == 253 {
       slot = (at - 8) / 2
